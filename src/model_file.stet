@@ -1,0 +1,120 @@
+// Reads a model from text. README.md describes the format.
+import ./arrangement { Arrangement, Site, Statistics, site_bit }
+import ./model { Bond, Model, SiteCount }
+
+// Within these limits, a sum of squared weights can neither overflow nor vanish.
+const min_strength = 1e-100
+const max_strength = 1e100
+
+pub table Problem    | message: LogLine {
+  unknown_keyword    | "a line has to begin with particles, start or bond"
+  bad_particles      | "expected `particles fermions` or `particles bosons`"
+  repeated_particles | "there's already a `particles` line"
+  missing_particles  | "the model needs a line `particles fermions` or `particles bosons`"
+  bad_start          | "expected `start` and a 0 or a 1 for each site, as in `start 1010`"
+  too_many_sites     | "a lattice can have at most 64 sites"
+  empty_start        | "the start needs at least one particle"
+  repeated_start     | "there's already a `start` line"
+  missing_start      | "the model needs a line such as `start 1010`, above its bonds"
+  bad_bond           | "expected `bond SITE SITE HOPPING ENERGY`"
+  bad_site           | "a site has to be a position in the `start` line, counting from 0"
+  same_site          | "a bond has to join two different sites"
+  bad_strength       | "a strength has to be 0, or a number whose magnitude is from 1e-100 to 1e100"
+}
+
+// It has no line number if something is missing from the whole file.
+pub data ModelError { line_number: Int?, problem: Problem }
+
+// What the lines so far have said.
+type Draft {
+  statistics: Statistics? = none,
+  start: Start? = none,
+  bonds: Map<(Site, Site), Strengths> = Map(),
+}
+
+type Start { sites: SiteCount, arrangement: Arrangement }
+type Strengths { hopping: F64, energy: F64 }
+
+pub fn parse(text: Str) -> Model {
+  var draft = Draft {}
+  for index, line in text.trim_prefix("\u{feff}").lines() {
+    (content, _) = line.cut('#')
+    draft.read_line(content.words().list()) catch problem {
+      fail ModelError { line_number: index + 1, problem }
+    }
+  }
+
+  draft.finish() catch problem { fail ModelError { line_number: none, problem } }
+}
+
+fn Draft.read_line(edit self, words: [Str]) {
+  match words {
+    [] => {}
+    ["particles", ..] => {
+      if @statistics is not none { fail Problem.repeated_particles }
+      [_, name] = words else fail Problem.bad_particles
+      statistics = Statistics.from_name(name) else fail Problem.bad_particles
+      @statistics = statistics
+    }
+    ["start", ..] => {
+      if @start is not none { fail Problem.repeated_start }
+      @start = parse_start(words[1..].join(""))
+    }
+    ["bond", ..] => {
+      [_, a, b, hopping, energy] = words else fail Problem.bad_bond
+      @add_bond(@parse_site(a), @parse_site(b), parse_strengths(hopping, energy))
+    }
+    else => fail Problem.unknown_keyword
+  }
+}
+
+// Bonds between the same two sites add up, as terms of a Hamiltonian do.
+fn Draft.add_bond(edit self, a: Site, b: Site, strengths: Strengths) {
+  if a == b { fail Problem.same_site }
+  edit total = @bonds.get_or_insert((min(a, b), max(a, b)), Strengths { hopping: 0.0, energy: 0.0 })
+  total.hopping += strengths.hopping
+  total.energy += strengths.energy
+}
+
+fn Draft.finish(self) -> Model {
+  statistics = @statistics else fail Problem.missing_particles
+  start = @start else fail Problem.missing_start
+  var bonds = List<Bond>()
+  for (low, high), strengths in @bonds {
+    bonds.push(Bond { low, high, hopping: strengths.hopping, energy: strengths.energy })
+  }
+
+  Model { statistics, sites: start.sites, start: start.arrangement, bonds }
+}
+
+fn Draft.sites(self) -> SiteCount { @start?.sites else fail Problem.missing_start }
+
+fn Draft.parse_site(self, word: Str) -> Site {
+  sites = @sites()
+  if word.to_int() is some(site) and 0 <= site < sites { site } else { fail Problem.bad_site }
+}
+
+fn parse_start(pattern: Str) -> Start {
+  if pattern.is_empty() or pattern.bytes.any(digit => digit is not '0' | '1') {
+    fail Problem.bad_start
+  }
+
+  sites = SiteCount.of(pattern.size) else fail Problem.too_many_sites
+  var occupied: Arrangement = 0
+  for site, digit in pattern.bytes {
+    if digit == '1' { occupied |= site_bit(site) }
+  }
+
+  if occupied == 0 { fail Problem.empty_start }
+  Start { sites, arrangement: occupied }
+}
+
+fn parse_strengths(hopping: Str, energy: Str) -> Strengths {
+  Strengths { hopping: parse_strength(hopping), energy: parse_strength(energy) }
+}
+
+fn parse_strength(word: Str) -> F64 {
+  strength = word.to_float() else fail Problem.bad_strength
+  if strength == 0.0 or min_strength <= strength.abs() <= max_strength { return strength }
+  fail Problem.bad_strength
+}

@@ -1,0 +1,65 @@
+test "a model is read, with site 0 first in the start" {
+  text =
+    "\u{feff}# three sites\r\nparticles fermions\n\nstart 11 0 # two particles\n\tbond 2 0 1.5 -2"
+  expect parse(text) == Model {
+    statistics: :fermions,
+    sites: 3,
+    start: 0b011,
+    bonds: [Bond { low: 0, high: 2, hopping: 1.5, energy: -2.0 }],
+  }
+}
+
+test "bonds between the same sites add up" {
+  expect parse("particles bosons\nstart 10\nbond 0 1 1 2\nbond 1 0 0.5 -2").bonds
+    == [Bond { low: 0, high: 1, hopping: 1.5, energy: 0.0 }]
+}
+
+test "64 sites fit, and 65 don't" {
+  expect parse("particles bosons\nstart {"0".repeat(63)}1").start == u64(1) << 63
+  expect parse("start {"1".repeat(65)}") fails ModelError { problem: :too_many_sites, .. }
+}
+
+fn problem_in_last_line(text: Str) -> Problem? {
+  _ = parse(text) catch e {
+    expect e.line_number == text.lines().size
+    return e.problem
+  }
+
+  none
+}
+
+test "a bad heading is refused" {
+  expect problem_in_last_line("\nsites 4") == :unknown_keyword
+  expect problem_in_last_line(each("particles", "particles anyons")) == :bad_particles
+  expect problem_in_last_line("particles bosons\nparticles bosons") == :repeated_particles
+  expect problem_in_last_line(each("start", "start 102")) == :bad_start
+  expect problem_in_last_line("start 000") == :empty_start
+  expect problem_in_last_line("start 10\nstart 10") == :repeated_start
+}
+
+test "a bad bond is refused" {
+  expect problem_in_last_line("bond 0 1 1 0") == :missing_start
+  expect problem_in_last_line("start 10\nbond 0 1 1") == :bad_bond
+  expect problem_in_last_line("start 10\nbond 1 1 1 0") == :same_site
+  for site in ["2", "-1", "x"] {
+    expect problem_in_last_line("start 10\nbond 0 {site} 1 0") == :bad_site
+  }
+
+  for strength in ["nan", "inf", "-2e100", "1e-101", "1e999", "one"] {
+    expect problem_in_last_line("start 10\nbond 0 1 {strength} 0") == :bad_strength
+    expect problem_in_last_line("start 10\nbond 0 1 0 {strength}") == :bad_strength
+  }
+}
+
+test "a model needs its particles and its start" {
+  expect parse("") fails ModelError { line_number: none, problem: :missing_particles }
+  expect parse("particles bosons") fails ModelError { line_number: none, problem: :missing_start }
+}
+
+test "a damaged model is refused or stays on its lattice" (position: u8, replacement: Char) {
+  sample = "particles fermions\nstart 1010 01\nbond 0 5 1 -2e3\n"
+  at = Int(position) % sample.size
+  parsed = parse("{sample[..at]}{replacement}{sample[at + 1..]}") catch _ { return }
+  expect parsed.start.bit_width() <= parsed.sites
+  expect parsed.bonds.all(bond => bond.high < parsed.sites)
+}
