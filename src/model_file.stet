@@ -7,7 +7,7 @@ const min_strength = 1e-100
 const max_strength = 1e100
 
 pub table Problem    | message: LogLine {
-  unknown_keyword    | "a line has to begin with particles, start or bond"
+  unknown_keyword    | "a line has to begin with particles, start, bond, chain, ring, grid or torus"
   bad_particles      | "expected `particles fermions` or `particles bosons`"
   repeated_particles | "there's already a `particles` line"
   missing_particles  | "the model needs a line `particles fermions` or `particles bosons`"
@@ -17,6 +17,9 @@ pub table Problem    | message: LogLine {
   repeated_start     | "there's already a `start` line"
   missing_start      | "the model needs a line such as `start 1010`, above its bonds"
   bad_bond           | "expected `bond SITE SITE HOPPING ENERGY`"
+  bad_chain          | "expected HOPPING and ENERGY after `chain` or `ring`"
+  bad_grid           | "expected WIDTH, HOPPING and ENERGY after `grid` or `torus`"
+  bad_width          | "the width has to divide the number of sites"
   bad_site           | "a site has to be a position in the `start` line, counting from 0"
   same_site          | "a bond has to join two different sites"
   bad_strength       | "a strength has to be 0, or a number whose magnitude is from 1e-100 to 1e100"
@@ -64,7 +67,36 @@ fn Draft.read_line(edit self, words: [Str]) {
       [_, a, b, hopping, energy] = words else fail Problem.bad_bond
       @add_bond(@parse_site(a), @parse_site(b), parse_strengths(hopping, energy))
     }
+    ["chain" | "ring", ..] => {
+      [shape, hopping, energy] = words else fail Problem.bad_chain
+      @add_grid(@sites(), parse_strengths(hopping, energy), wraps: shape == "ring")
+    }
+    ["grid" | "torus", ..] => {
+      [shape, width, hopping, energy] = words else fail Problem.bad_grid
+      @add_grid(@parse_width(width), parse_strengths(hopping, energy), wraps: shape == "torus")
+    }
     else => fail Problem.unknown_keyword
+  }
+}
+
+// Lays the sites out in rows, and joins each to its neighbors. The ends of a row or a column of two
+// are neighbors already, so wrapping doesn't join them again.
+fn Draft.add_grid(edit self, width: SiteCount, strengths: Strengths, wraps: Bool) {
+  sites = @sites()
+  height = sites / width
+  for site in 0..sites {
+    (row, column) = (site / width, site % width)
+    if column + 1 < width {
+      @add_bond(site, site + 1, strengths)
+    } else if wraps and width > 2 {
+      @add_bond(site, site - column, strengths)
+    }
+
+    if row + 1 < height {
+      @add_bond(site, site + width, strengths)
+    } else if wraps and height > 2 {
+      @add_bond(site, column, strengths)
+    }
   }
 }
 
@@ -92,6 +124,12 @@ fn Draft.sites(self) -> SiteCount { @start?.sites else fail Problem.missing_star
 fn Draft.parse_site(self, word: Str) -> Site {
   sites = @sites()
   if word.to_int() is some(site) and 0 <= site < sites { site } else { fail Problem.bad_site }
+}
+
+fn Draft.parse_width(self, word: Str) -> SiteCount {
+  sites = @sites()
+  if word.to_int() is some(width) and width > 0 and sites % width == 0 { return width }
+  fail Problem.bad_width
 }
 
 fn parse_start(pattern: Str) -> Start {

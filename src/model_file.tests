@@ -63,3 +63,28 @@ test "a damaged model is refused or stays on its lattice" (position: u8, replace
   expect parsed.start.bit_width() <= parsed.sites
   expect parsed.bonds.all(bond => bond.high < parsed.sites)
 }
+
+fn joined_sites(sites: Int, shape: Str) -> Text {
+  bonds = parse("particles bosons\nstart {"1".repeat(sites)}\n{shape} 1 2").bonds
+  expect bonds.all(bond => bond.hopping == 1.0 and bond.energy == 2.0)
+  bonds.map(bond => "{bond.low}{bond.high}").sorted().join(" ")
+}
+
+test "each shape joins its neighbors once" {
+  expect joined_sites(4, "chain") == "01 12 23"
+  expect joined_sites(4, "ring") == "01 03 12 23"
+  expect joined_sites(2, "ring") == "01"
+  expect joined_sites(1, "ring") == ""
+  expect joined_sites(6, "grid 3") == "01 03 12 14 25 34 45"
+  expect joined_sites(6, "torus 3") == "01 02 03 12 14 25 34 35 45"
+  expect joined_sites(6, "torus 2") == "01 02 04 13 15 23 24 35 45"
+}
+
+test "a bad shape is refused" {
+  expect problem_in_last_line("ring 1 0") == :missing_start
+  expect problem_in_last_line("start 1010\nchain 1") == :bad_chain
+  expect problem_in_last_line("start 1010\ntorus 1 0") == :bad_grid
+  for width in ["0", "-2", "3", "8", "x"] {
+    expect problem_in_last_line("start 1010\ngrid {width} 1 0") == :bad_width
+  }
+}
