@@ -1,0 +1,110 @@
+// The physics in its slow and obvious form, for the other tests to compare with. It works a site at
+// a time, and calls none of the program's code.
+import ./arrangement { Statistics }
+import ./model { Bond, Model }
+
+pub type State = Map<u64, F64>
+
+fn is_occupied(pattern: u64, site: Int) -> Bool { (pattern >> site) & 1 == 1 }
+
+// Adding or removing a fermion flips the sign once for each particle on an earlier site.
+fn operator_sign(lattice: Model, pattern: u64, site: Int) -> F64 {
+  var sign = 1.0
+  for earlier in 0..site {
+    if lattice.statistics == :fermions and is_occupied(pattern, earlier) { sign = -sign }
+  }
+
+  sign
+}
+
+pub fn neighbor_energy(lattice: Model, pattern: u64) -> F64 {
+  lattice.bonds
+    .filter(bond => is_occupied(pattern, bond.low) and is_occupied(pattern, bond.high))
+    .sum(bond => bond.energy)
+}
+
+// Returns H times the state.
+pub fn apply(lattice: Model, state: State) -> State {
+  var product = Map<u64, F64>()
+  for pattern, weight in state {
+    product.get_or_insert(pattern, 0.0) += neighbor_energy(lattice, pattern) * weight
+    for bond in lattice.bonds {
+      for (from, to) in [(bond.low, bond.high), (bond.high, bond.low)] {
+        if bond.hopping == 0.0 or not is_occupied(pattern, from) or is_occupied(pattern, to) {
+          continue
+        }
+
+        without = pattern - (u64(1) << from)
+        sign = operator_sign(lattice, pattern, from) * operator_sign(lattice, without, to)
+        product.get_or_insert(without + (u64(1) << to), 0.0) -= bond.hopping * sign * weight
+      }
+    }
+  }
+
+  product
+}
+
+// Says whether every level of H is on one side of a bound: above it if `side` is 1, and below if
+// it's -1. That's so just when Gaussian elimination of side * (H - bound) has only positive pivots.
+fn are_levels_beyond(lattice: Model, bound: F64, side: F64) -> Bool {
+  basis = List
+    .filled_by(1 << lattice.sites, pattern => u64(pattern))
+    .filter(pattern => pattern.count_ones() == lattice.start.count_ones())
+  var matrix = basis.map(pattern => {
+    var row = apply(lattice, Map.of_pairs([(pattern, 1.0)]))
+    row[pattern] -= bound
+    basis.map(other => side * (row.get(other) else 0.0))
+  })
+
+  for pivot in 0..basis.size {
+    if not (matrix[pivot][pivot] > 0.0) { return false }
+    for row in pivot + 1..basis.size {
+      factor = matrix[row][pivot] / matrix[pivot][pivot]
+      for column in pivot..basis.size { matrix[row][column] -= factor * matrix[pivot][column] }
+    }
+  }
+
+  true
+}
+
+pub fn is_below_every_level(lattice: Model, energy: F64) -> Bool {
+  are_levels_beyond(lattice, energy, 1.0)
+}
+
+pub fn is_above_every_level(lattice: Model, energy: F64) -> Bool {
+  are_levels_beyond(lattice, energy, -1.0)
+}
+
+// A model on six sites, for tests to generate. Its strengths are quarters, so that weights often
+// tie or cancel.
+pub data SmallModel {
+  statistics: Statistics,
+  start: u8 where 1 <= it < 64,
+  strengths: [(Quarters, Quarters); 15],
+}
+
+pub type Quarters = Int where -8 <= it <= 8
+
+pub fn SmallModel.build(self) -> Model {
+  var bonds = List<Bond>()
+  for high in 0..6 {
+    for low in 0..high {
+      (hopping, energy) = @strengths[bonds.size]
+      bonds.push(Bond { low, high, hopping: F64(hopping) / 4.0, energy: F64(energy) / 4.0 })
+    }
+  }
+
+  Model { statistics: @statistics, sites: 6, start: @start, bonds }
+}
+
+test "two particles on a triangle have the textbook levels" {
+  bonds =
+    [(0, 1), (1, 2), (0, 2)].map(((low, high)) => Bond { low, high, hopping: 1.0, energy: 0.0 })
+  (statistics, lowest, highest) =
+    each((Statistics.bosons, -2.0, 1.0), (Statistics.fermions, -1.0, 2.0))
+  triangle = Model { statistics, sites: 3, start: 0b011, bonds }
+  expect is_below_every_level(triangle, lowest - 1e-9)
+  expect not is_below_every_level(triangle, lowest + 1e-9)
+  expect is_above_every_level(triangle, highest + 1e-9)
+  expect not is_above_every_level(triangle, highest - 1e-9)
+}
