@@ -44,6 +44,19 @@ pub fn apply(lattice: Model, state: State) -> State {
   product
 }
 
+// Of equal magnitudes, the higher bit pattern comes first.
+pub fn largest(state: State, count: Int) -> State {
+  ranked = state
+    .map((pattern, weight) => (pattern, weight))
+    .filter(((_, weight)) => weight != 0.0)
+    .sorted_by(((pattern, weight)) => (weight.abs(), pattern))
+  Map.of_pairs(ranked.last_items(count).list())
+}
+
+pub fn dot(left: State, right: State) -> F64 {
+  left.map((pattern, weight) => weight * (right.get(pattern) else 0.0)).sum()
+}
+
 // Says whether every level of H is on one side of a bound: above it if `side` is 1, and below if
 // it's -1. That's so just when Gaussian elimination of side * (H - bound) has only positive pivots.
 fn are_levels_beyond(lattice: Model, bound: F64, side: F64) -> Bool {

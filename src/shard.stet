@@ -4,6 +4,7 @@ import ./arrangement { Arrangement }
 pub data Entry { arrangement: Arrangement, weight: F64 }
 
 pub const slot_bytes = 16
+const batch_size = 256
 
 // A stored arrangement has at least one particle, so the one with none can mark a free slot.
 pub const vacant = Entry { arrangement: 0, weight: 0.0 }
@@ -30,6 +31,21 @@ pub inline fn add(edit slots: [Entry], entry: Entry) -> Bool {
 
 pub inline fn weight_of(slots: [Entry], wanted: Arrangement) -> F64 {
   slots[find_slot(slots, wanted)].weight
+}
+
+// Visits the slots that pass a test. It collects them a batch at a time without branching, since
+// slots are in no useful order, and a branch on the test would often be mispredicted.
+pub inline fn each_where<E>(slots: [Entry], test: fn(Entry) -> Bool, visit: fn(Entry) fails E) {
+  var picked = [u8(0); batch_size]
+  for batch in slots.chunks(batch_size) {
+    var count = 0
+    for at, entry in batch {
+      picked[count] = u8(at)
+      count += Int(test(entry))
+    }
+
+    for at in picked[..count] { visit(batch[at]) }
+  }
 }
 
 // Returns the slot that holds the arrangement, or else the vacant one where it belongs.

@@ -25,3 +25,12 @@ test "a search wraps around, and goes past a weight that has cancelled" {
   expect slots.map(entry => entry.arrangement) == [second, 0, 0, 0, first]
   expect slots.map(entry => entry.weight) == [5.0, 0.0, 0.0, 0.0, 0.0]
 }
+
+test "picking in batches visits what a filter would" {
+  slots =
+    List.filled_by(each(0, 255, 256, 257, 600), i => Entry { arrangement: u64(i), weight: 1.0 })
+  stride = u64(each(1, 3))
+  var visited = List<Entry>()
+  each_where(slots, entry => entry.arrangement % stride == 0, entry => visited.push(entry))
+  expect visited == slots.filter(entry => entry.arrangement % stride == 0)
+}
