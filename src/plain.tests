@@ -57,6 +57,21 @@ pub fn dot(left: State, right: State) -> F64 {
   left.map((pattern, weight) => weight * (right.get(pattern) else 0.0)).sum()
 }
 
+pub fn energy(lattice: Model, state: State) -> F64 {
+  dot(state, apply(lattice, state)) / dot(state, state)
+}
+
+// Returns (shift - H) times the normalized state.
+pub fn stepped(lattice: Model, state: State, shift: F64) -> State {
+  norm = dot(state, state).sqrt()
+  var sums = Map<u64, F64>()
+  for pattern, weight in apply(lattice, state) {
+    sums[pattern] = (shift * (state.get(pattern) else 0.0) - weight) / norm
+  }
+
+  sums
+}
+
 // Says whether every level of H is on one side of a bound: above it if `side` is 1, and below if
 // it's -1. That's so just when Gaussian elimination of side * (H - bound) has only positive pivots.
 fn are_levels_beyond(lattice: Model, bound: F64, side: F64) -> Bool {
@@ -80,12 +95,12 @@ fn are_levels_beyond(lattice: Model, bound: F64, side: F64) -> Bool {
   true
 }
 
-pub fn is_below_every_level(lattice: Model, energy: F64) -> Bool {
-  are_levels_beyond(lattice, energy, 1.0)
+pub fn is_below_every_level(lattice: Model, bound: F64) -> Bool {
+  are_levels_beyond(lattice, bound, 1.0)
 }
 
-pub fn is_above_every_level(lattice: Model, energy: F64) -> Bool {
-  are_levels_beyond(lattice, energy, -1.0)
+pub fn is_above_every_level(lattice: Model, bound: F64) -> Bool {
+  are_levels_beyond(lattice, bound, -1.0)
 }
 
 // A model on six sites, for tests to generate. Its strengths are quarters, so that weights often

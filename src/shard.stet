@@ -48,6 +48,10 @@ pub inline fn each_where<E>(slots: [Entry], test: fn(Entry) -> Bool, visit: fn(E
   }
 }
 
+pub inline fn each_entry<E>(slots: [Entry], visit: fn(Entry) fails E) {
+  each_where(slots, entry => not entry.is_vacant(), visit)
+}
+
 // Returns the slot that holds the arrangement, or else the vacant one where it belongs.
 inline fn find_slot(slots: [Entry], wanted: Arrangement) -> Int {
   var at = home_slot(slots.size, wanted)
