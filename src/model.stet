@@ -15,3 +15,10 @@ pub data Model {
 } where start != 0
 
 pub fn Model.particles(self) -> Int { @start.count_ones() }
+
+// How many ways there are to place the particles. The most is 64 choose 32, which fits in an Int.
+pub fn Model.arrangement_count(self) -> Int {
+  var count = i128(1)
+  for placed in 0..@particles() { count = count * (@sites - placed) / (placed + 1) }
+  Int(count)
+}
