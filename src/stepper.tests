@@ -1,0 +1,100 @@
+import math { pi }
+import ./model_file
+import ./plain { SmallModel }
+import ./tables { contents }
+
+const plenty = 1 << 30
+
+// Takes a step, and checks the rules in NOTES.md and each number in the report.
+fn checked_step(edit stepper: Stepper, lattice: Model) -> Report {
+  sums = contents(stepper.sums)
+  report = stepper.step()
+  kept = contents(stepper.kept)
+  expect report.reached == sums.size and report.kept == kept.size
+  expect 0.0 < report.occupancy <= 1.0
+  expect kept == plain.largest(sums, kept.size)
+  expect report.discarded.is_near(1.0 - plain.dot(kept, kept) / plain.dot(sums, sums), 1e-12)
+  expect report.energy.is_near(plain.energy(lattice, kept), 1e-10)
+
+  next = contents(stepper.sums)
+  expected = plain.stepped(lattice, kept, stepper.operator.shift(report.energy))
+  expect next.size == expected.size
+  for pattern, weight in next {
+    expect pattern.count_ones() == lattice.start.count_ones()
+    expect weight.is_near(expected[pattern], 1e-10)
+  }
+
+  report
+}
+
+test "every step keeps the rules, however tight the memory" (small: SmallModel, spare: u8) {
+  lattice = small.build()
+  memory_bytes = 416 + 2 * Int(spare)
+  var stepper = Stepper(lattice, memory_bytes, none)
+  for _ in 0..5 {
+    expect not plain.is_below_every_level(
+      lattice,
+      checked_step(edit stepper, lattice).energy + 1e-9,
+    )
+  }
+
+  expect (stepper.kept.slot_count() + stepper.sums.slot_count()) * 16 <= memory_bytes
+}
+
+test "the rules hold through overflows, on 64 sites and several shards" {
+  set_time_limit(120s)
+  lattice = model_file.parse("particles fermions\nstart {"1001".repeat(16)}\ntorus 8 1 0.5")
+  var stepper = Stepper(lattice, 600_000, none)
+  for _ in 0..5 { _ = checked_step(edit stepper, lattice) }
+  expect stepper.sums.shard_count() > 1 and stepper.quota < stepper.max_quota
+
+  // The quota then recovers, so that the memory is put to use.
+  for _ in 0..10 { _ = stepper.step() }
+  expect stepper.step().occupancy > 0.85
+}
+
+fn estimate(text: Str, steps: Int, keep: Quota? = none) -> F64 {
+  var stepper = Stepper(model_file.parse(text), plenty, keep)
+  for _ in 0..steps { _ = stepper.step() }
+  stepper.step().energy
+}
+
+test "free particles on a ring fill their lowest levels" {
+  fermions = estimate("particles fermions\nstart 11010100\nring 1 0", 300)
+  expect fermions.is_near(-2.0 - 4.0 * (pi / 4.0).cos(), 1e-9)
+
+  bosons = estimate("particles bosons\nstart 11010100\nring 1 0", 300)
+  expect bosons.is_near(-2.0 / (pi / 8.0).sin(), 1e-9)
+}
+
+test "the Heisenberg ring of ten spins has its published energy" {
+  // With these strengths, H is the Heisenberg model plus a quarter for each bond.
+  ring = "particles bosons\nstart 1010101010\nring -0.5 1"
+  exact = -4.515446354492 + 2.5
+  expect estimate(ring, 200).is_near(exact, 1e-9)
+  expect exact < estimate(ring, 200, keep: 100) < estimate(ring, 200, keep: 20) < 0.0
+}
+
+test "without pruning, the energy never rises" (small: SmallModel) {
+  var stepper = Stepper(small.build(), plenty, none), previous = F64.infinity()
+  for _ in 0..10 {
+    report = stepper.step()
+    expect report.energy <= previous + 1e-12 and report.discarded == 0.0
+    previous = report.energy
+  }
+}
+
+test "a start that can't move keeps its energy" {
+  expect estimate("particles bosons\nstart 1", 3) == 0.0
+  expect estimate("particles fermions\nstart {"1".repeat(64)}\nring 1 2", 3).is_near(128.0, 1e-12)
+  expect estimate("particles bosons\nstart 110\nchain 0 -3", 3).is_near(-3.0, 1e-12)
+}
+
+test "the largest and smallest strengths neither overflow nor vanish" {
+  hopping = each(1e-100, 1e100)
+  pair = estimate("particles bosons\nstart 10\nchain {hopping} 0", 100)
+  expect (pair / hopping).is_near(-1.0, 1e-12)
+
+  energy = each(-1e100, 1e-100, 1e100)
+  expect estimate("particles fermions\nstart 1100\nring {hopping} {energy}", 500).is_finite()
+}
