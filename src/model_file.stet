@@ -28,6 +28,12 @@ pub table Problem    | message: LogLine {
 // It has no line number if something is missing from the whole file.
 pub data ModelError { line_number: Int?, problem: Problem }
 
+pub ModelError is Shown {
+  fn text(self) -> LogLine {
+    if @line_number is some(line) { "line {line}: {@problem.message}" } else { @problem.message }
+  }
+}
+
 // What the lines so far have said.
 type Draft {
   statistics: Statistics? = none,

@@ -1,0 +1,39 @@
+// The output is columns of numbers. Every other line begins with #, so plotting tools skip it.
+import printf { format_double }
+import ./stepper { Report }
+
+const column_widths = [6, 19, 11, 10, 11, 10]
+
+pub fn heading() -> Text {
+  line(["# step", "energy", "reached", "occupancy", "kept", "discarded"])
+}
+
+pub fn row(step: Int, report: Report) -> Text {
+  line([
+    "{step}",
+    energy_text(report.energy),
+    "{report.reached}",
+    report.occupancy.to_fixed(4),
+    "{report.kept}",
+    format_double(report.discarded, 'e', 3),
+  ])
+}
+
+pub fn tolerance_note(was_met: Bool) -> Str {
+  if was_met {
+    "# the tolerance was met\n"
+  } else {
+    "# the steps ran out before the tolerance was met\n"
+  }
+}
+
+pub fn conclusion(lowest_energy: F64) -> Text {
+  "# lowest estimate: {energy_text(lowest_energy)}\n"
+}
+
+// Adding 0 turns -0 into 0.
+fn energy_text(energy: F64) -> Text { format_double(energy + 0.0, 'g', 12) }
+
+fn line(cells: [Text; 6]) -> Text {
+  List.filled_by(cells.size, at => cells[at].pad_start(column_widths[at])).join(" ") + "\n"
+}
