@@ -9,10 +9,8 @@ import ./spreading { Overflow }
 import ./table { Table }
 
 // How many sums a kept arrangement leads to depends on the state, so the quota is found by trial.
-// It's cut after an overflow. When the fullest shard is under `low_fill` of its capacity, it's
-// raised toward `target_fill`. The gap between those lets it settle.
-const low_fill = 0.9
-const target_fill = 0.96
+// It's cut after an overflow, and raised until the fullest shard is this close to its capacity.
+const target_fill = 0.93
 
 pub type Stepper {
   operator: Hamiltonian,
@@ -83,9 +81,12 @@ fn Stepper.back_off(edit self) {
 fn Stepper.raise_quota(edit self) {
   fullest = @sums.shard_sizes.max() else panic("a table has at least one shard")
   fill = F64(fullest) / F64(@shard_capacity())
-  if fill < low_fill {
-    @quota = (F64(@kept.size()) * target_fill / fill).to_int_clamped(@quota, @max_quota)
-  }
+  if fill >= target_fill { return }
+
+  // A newly kept arrangement shares fewer neighbors with the rest than an average one does. Growing
+  // in proportion to the room that's left would overflow again and again, so take a third of it.
+  growth = 1.0 + (1.0 / fill - 1.0) / 3.0
+  @quota = (F64(@kept.size()) * growth).to_int_clamped(@quota, @max_quota)
 }
 
 fn Stepper.shard_capacity(self) -> Int { shard.capacity(@sums.slot_count() / @sums.shard_count()) }

@@ -47,10 +47,14 @@ test "the rules hold through overflows, on 64 sites and several shards" {
   var stepper = Stepper(lattice, 600_000, none)
   for _ in 0..5 { _ = checked_step(edit stepper, lattice) }
   expect stepper.sums.shard_count() > 1 and stepper.quota < stepper.max_quota
+}
 
-  // The quota then recovers, so that the memory is put to use.
-  for _ in 0..10 { _ = stepper.step() }
-  expect stepper.step().occupancy > 0.85
+test "the quota settles with the second table nearly full" {
+  set_time_limit(120s)
+  torus = model_file.parse("particles bosons\nstart {"101010 010101".repeat(3)}\ntorus 6 -0.5 1")
+  var stepper = Stepper(torus, each(100_000, 2_000_000), none)
+  for _ in 0..40 { _ = stepper.step() }
+  for _ in 0..5 { expect stepper.step().occupancy > 0.85 }
 }
 
 fn estimate(text: Str, steps: Int, keep: Quota? = none) -> F64 {
