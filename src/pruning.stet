@@ -19,6 +19,7 @@ const lowest_nonzero_rank = i128(1) << 64
 const digit_bits = 12
 const max_candidates = 16_384
 const histogram_parts = 16
+const prefetch_distance = 256
 
 // Keeps the `quota` largest entries, or all of them if there are fewer. A weight that has cancelled
 // to zero is never kept.
@@ -34,7 +35,9 @@ pub fn prune(sums: Table, edit kept: Table, quota: Quota) -> Split {
   tallies = parallel.filled_by(sums.shard_count(), index => tally(sums.shard(index), cutoff))
   kept.refill(
     index => shard.slots_for(tallies[index].survivors),
-    (index, edit slots) => copy_survivors(sums.shard(index), edit slots, cutoff),
+    (index, edit slots) => {
+      shard.fill_where(edit slots, sums.shard(index), entry => survives(entry, cutoff))
+    },
   )
 
   Split {
@@ -54,7 +57,9 @@ type Tally { survivors: Size, weights: Split }
 
 fn tally(slots: [Entry], cutoff: Rank) -> Tally {
   var survivors = 0, kept = 0.0, discarded = 0.0
-  for entry in slots {
+  for at, entry in slots {
+    slots.prefetch(at + prefetch_distance)
+
     // Multiplying by 0 or 1 avoids a branch that can't be predicted.
     survivor = Int(survives(entry, cutoff))
     square = entry.weight * entry.weight
@@ -64,17 +69,6 @@ fn tally(slots: [Entry], cutoff: Rank) -> Tally {
   }
 
   Tally { survivors, weights: Split { kept, discarded } }
-}
-
-fn copy_survivors(from: [Entry], edit to: [Entry], cutoff: Rank) -> Int {
-  var size = 0
-  shard.each_where(
-    from,
-    entry => survives(entry, cutoff),
-    entry => { size += Int(shard.add(edit to, entry)) },
-  )
-
-  size
 }
 
 // The 2^bits ranks that start at `low`, which is a multiple of that number.

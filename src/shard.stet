@@ -20,48 +20,129 @@ pub fn slots_for(entries: Size) -> Int {
   (entries * 4).ceil_div(3) + 1
 }
 
-// Adds to the arrangement's weight, and returns whether it's new. The caller has to leave a slot
-// vacant, or the search for a new arrangement would never end.
-pub inline fn add(edit slots: [Entry], entry: Entry) -> Bool {
-  at = find_slot(slots, entry.arrangement)
-  found = slots[at]
-  slots[at] = Entry { arrangement: entry.arrangement, weight: found.weight + entry.weight }
-  found.is_vacant()
+// A shard was given more arrangements than its capacity.
+pub data Overflow {}
+
+// An entry on its way into a shard, and the slot that it will try next.
+type Probe { entry: Entry, at: Int }
+
+// For each slot of `from` that passes the test, adds its contribution to `to`, which holds
+// `old_size` entries. Returns how many it holds then.
+pub inline fn add_where(
+  edit to: [Entry],
+  old_size: Int,
+  from: [Entry],
+  test: fn(Entry) -> Bool,
+  contribution: fn(Entry) -> Entry,
+) -> Int {
+  var size = old_size
+  var picked = [u8(0); batch_size], probes = [Probe { entry: vacant, at: 0 }; batch_size]
+  for batch in from.chunks(batch_size) {
+    count = pick(batch, edit picked, test)
+    for index, at in picked[..count] { probes[index] = first_probe(to, contribution(batch[at])) }
+
+    size = settle(edit to, size, edit probes[..count])
+  }
+
+  size
+}
+
+// Fills an empty shard that has room for what passes the test, and returns how many entries it
+// holds.
+pub inline fn fill_where(edit to: [Entry], from: [Entry], test: fn(Entry) -> Bool) -> Int {
+  add_where(edit to, 0, from, test, entry => entry) catch Overflow {} {
+    panic("the shard was sized for these entries")
+  }
+}
+
+inline fn first_probe(slots: [Entry], entry: Entry) -> Probe {
+  at = home_slot(slots.size, entry.arrangement)
+  slots.prefetch(at)
+  Probe { entry, at }
+}
+
+// Adds the probes' entries, and returns the shard's new size. This is the hot loop. The length of a
+// search can't be predicted, so in place of a loop for each, every probe tries one slot in each
+// round, and those that miss go on to the next round.
+inline fn settle(edit slots: [Entry], old_size: Int, edit probes: [Probe]) -> Int {
+  var size = old_size, waiting = probes.size
+  while waiting > 0 {
+    var missed = 0
+    for index in 0..waiting {
+      Probe { entry, at } = probes[index]
+      found = slots[at]
+      slots[at] = found.absorb(entry)
+      size += Int(found.is_vacant())
+      probes[missed] = Probe { entry, at: next_slot(slots.size, at) }
+      missed += Int(not found.accepts(entry.arrangement))
+    }
+
+    if size > capacity(slots.size) { fail Overflow {} }
+    waiting = missed
+  }
+
+  size
+}
+
+// Says whether a slot is vacant or holds this arrangement, in one test.
+inline fn Entry.accepts(self, wanted: Arrangement) -> Bool {
+  min(@arrangement ^ wanted, @arrangement) == 0
+}
+
+// Returns the slot with the entry added if it accepts it, and otherwise as it was, without
+// branching.
+inline fn Entry.absorb(self, entry: Entry) -> Entry {
+  accepted = Int(@accepts(entry.arrangement))
+  Entry {
+    arrangement: @arrangement | (entry.arrangement & u64.wrap(-accepted)),
+    weight: @weight + entry.weight * F64(accepted),
+  }
 }
 
 pub inline fn weight_of(slots: [Entry], wanted: Arrangement) -> F64 {
   slots[find_slot(slots, wanted)].weight
 }
 
-// Visits the slots that pass a test. It collects them a batch at a time without branching, since
-// slots are in no useful order, and a branch on the test would often be mispredicted.
-pub inline fn each_where<E>(slots: [Entry], test: fn(Entry) -> Bool, visit: fn(Entry) fails E) {
+pub inline fn add_to_stored(edit slots: [Entry], stored: Arrangement, weight: F64) {
+  edit entry = slots[find_slot(slots, stored)]
+  if entry.is_vacant() { panic("the arrangement has to be in the shard already") }
+  entry.weight += weight
+}
+
+pub inline fn each_where(slots: [Entry], test: fn(Entry) -> Bool, visit: fn(Entry)) {
   var picked = [u8(0); batch_size]
   for batch in slots.chunks(batch_size) {
-    var count = 0
-    for at, entry in batch {
-      picked[count] = u8(at)
-      count += Int(test(entry))
-    }
-
+    count = pick(batch, edit picked, test)
     for at in picked[..count] { visit(batch[at]) }
   }
 }
 
-pub inline fn each_entry<E>(slots: [Entry], visit: fn(Entry) fails E) {
+pub inline fn each_entry(slots: [Entry], visit: fn(Entry)) {
   each_where(slots, entry => not entry.is_vacant(), visit)
+}
+
+// Lists the positions that pass a test, and returns how many there are. Slots are in no useful
+// order, so a branch on the test would often be mispredicted.
+inline fn pick(batch: [Entry], edit picked: [u8; batch_size], test: fn(Entry) -> Bool) -> Int {
+  var count = 0
+  for at, entry in batch {
+    batch.prefetch(at + batch_size)  // This is in the next batch.
+    picked[count] = u8(at)
+    count += Int(test(entry))
+  }
+
+  count
 }
 
 // Returns the slot that holds the arrangement, or else the vacant one where it belongs.
 inline fn find_slot(slots: [Entry], wanted: Arrangement) -> Int {
   var at = home_slot(slots.size, wanted)
-
-  // Whether a search ends at a match or at a vacancy can't be predicted, so one test covers both.
-  while min(slots[at].arrangement ^ wanted, slots[at].arrangement) != 0 {
-    at = if at + 1 == slots.size { 0 } else { at + 1 }
-  }
-
+  while not slots[at].accepts(wanted) { at = next_slot(slots.size, at) }
   at
+}
+
+inline fn next_slot(slot_count: Size, at: Int) -> Int {
+  if at + 1 == slot_count { 0 } else { at + 1 }
 }
 
 // The factor is 2^64 over the golden ratio. Scaling the hash lets a shard have any size.

@@ -1,11 +1,16 @@
 type Key = u8 where 1 <= it <= 12
 
-test "a shard adds up weights as a Map does" (additions: List<(Key, i8)>) {
-  var slots = List.filled(slots_for(12), vacant), expected = Map<u64, F64>()
-  for (key, amount) in additions {
-    is_new = add(edit slots, Entry { arrangement: key, weight: F64(amount) })
-    expect is_new == not expected.has(key)
-    expected.get_or_insert(key, 0.0) += F64(amount)
+fn add_all(edit slots: [Entry], size: Int, additions: [(u64, F64)]) -> Int {
+  entries = additions.map(((arrangement, weight)) => Entry { arrangement, weight })
+  add_where(edit slots, size, entries, _ => true, entry => entry)
+}
+
+test "a shard adds up weights as a Map does" (batches: List<List<(Key, i8)>>) {
+  var slots = List.filled(slots_for(12), vacant), size = 0, expected = Map<u64, F64>()
+  for batch in batches {
+    size = add_all(edit slots, size, batch.map(((key, amount)) => (u64(key), F64(amount))))
+    for (key, amount) in batch { expected.get_or_insert(key, 0.0) += F64(amount) }
+    expect size == expected.size
   }
 
   expect slots.count(entry => not entry.is_vacant()) == expected.size
@@ -18,10 +23,8 @@ test "a search wraps around, and goes past a weight that has cancelled" {
   var slots = List.filled(5, vacant)
   colliding = List.filled_by(100, i => u64(i + 1)).filter(key => home_slot(5, key) == 4)
   (first, second) = (colliding[0], colliding[1])
-  for (key, weight) in [(first, 1.0), (second, 2.0), (first, -1.0), (second, 3.0)] {
-    _ = add(edit slots, Entry { arrangement: key, weight })
-  }
-
+  size = add_all(edit slots, 0, [(first, 1.0), (second, 2.0), (first, -1.0)])
+  expect add_all(edit slots, size, [(second, 3.0)]) == 2
   expect slots.map(entry => entry.arrangement) == [second, 0, 0, 0, first]
   expect slots.map(entry => entry.weight) == [5.0, 0.0, 0.0, 0.0, 0.0]
 }
@@ -33,4 +36,9 @@ test "picking in batches visits what a filter would" {
   var visited = List<Entry>()
   each_where(slots, entry => entry.arrangement % stride == 0, entry => visited.push(entry))
   expect visited == slots.filter(entry => entry.arrangement % stride == 0)
+}
+
+test "a batch with more arrangements than slots overflows, and doesn't search forever" {
+  var slots = List.filled(5, vacant)
+  expect add_all(edit slots, 0, List.filled_by(300, i => (u64(i + 1), 1.0))) fails Overflow {}
 }

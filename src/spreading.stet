@@ -1,11 +1,8 @@
 // Sends each kept weight to the arrangements one hop away, and sums it in the second table.
 import parallel
 import ./hamiltonian { Hamiltonian, Hopping }
-import ./shard { Entry }
+import ./shard { Entry, Overflow }
 import ./table { Table }
-
-// More arrangements were reached than the second table has room for.
-pub data Overflow {}
 
 // The state is `kept` times `scale`, which has to give it a norm of 1. This fills `sums` with
 // (shift - H) times the state, and returns the state's energy. It never drops a contribution to
@@ -34,7 +31,7 @@ pub fn spread(operator: Hamiltonian, kept: Table, scale: F64, edit sums: Table) 
   shift = operator.shift(energy)
   sums.reweigh((index, edit slots) => {
     shard.each_entry(kept.shard(index), entry => {
-      _ = shard.add(edit slots, Entry { ..entry, weight: shift * (scale * entry.weight) })
+      shard.add_to_stored(edit slots, entry.arrangement, shift * (scale * entry.weight))
     })
   })
 
@@ -49,34 +46,32 @@ fn add_neighbor_energies(
   scale: F64,
   edit to: [Entry],
 ) -> Int {
-  room = shard.capacity(to.size)
-  var size = 0
-  shard.each_entry(from, entry => {
-    weight = -operator.neighbor_energy(entry.arrangement) * (scale * entry.weight)
-    size += Int(shard.add(edit to, Entry { ..entry, weight }))
-    if size > room { fail Overflow {} }
-  })
-
-  size
+  shard.add_where(
+    edit to,
+    0,
+    from,
+    entry => not entry.is_vacant(),
+    entry => {
+      weight = -operator.neighbor_energy(entry.arrangement) * (scale * entry.weight)
+      Entry { ..entry, weight }
+    },
+  )
 }
 
-// Adds what one bond sends to a shard, and returns the shard's new size. This is the hot loop.
+// Adds what one bond sends to a shard, and returns the shard's new size.
 fn add_hops(hopping: Hopping, from: [Entry], scale: F64, edit to: [Entry], old_size: Int) -> Int {
   hop = hopping.hop
   factors = [hopping.strength * scale, -hopping.strength * scale]
-  room = shard.capacity(to.size)
-  var size = old_size
-  shard.each_where(
+  shard.add_where(
+    edit to,
+    old_size,
     from,
     entry => hop.is_open(entry.arrangement),
     entry => {
       weight = factors[Int(hop.flips_sign(entry.arrangement))] * entry.weight
-      size += Int(shard.add(edit to, Entry { arrangement: hop.apply(entry.arrangement), weight }))
-      if size > room { fail Overflow {} }
+      Entry { arrangement: hop.apply(entry.arrangement), weight }
     },
   )
-
-  size
 }
 
 fn overlap(kept: Table, scale: F64, sums: Table) -> F64 {

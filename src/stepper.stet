@@ -4,8 +4,8 @@ import ./hamiltonian { Hamiltonian }
 import ./layout { Demand }
 import ./model { Model }
 import ./pruning { Quota }
-import ./shard { Entry }
-import ./spreading { Overflow }
+import ./shard { Entry, Overflow }
+import ./spreading
 import ./table { Table }
 
 // How many sums a kept arrangement leads to depends on the state, so the quota is found by trial.

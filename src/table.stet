@@ -67,14 +67,12 @@ pub inline fn Table.reweigh(edit self, change: pure fn(Int, edit [Entry])) {
 
 // Replaces the contents. Entries for the same arrangement are added together.
 pub fn Table.load(edit self, entries: [Entry]) {
+  require every entry in entries { not entry.is_vacant() }
+
   var by_shard = List.filled(@shard_count(), List<Entry>())
   for entry in entries { by_shard[@shard_of(entry.arrangement)].push(entry) }
   @refill(
     index => shard.slots_for(by_shard[index].size),
-    (index, edit slots) => {
-      var size = 0
-      for entry in by_shard[index] { size += Int(shard.add(edit slots, entry)) }
-      size
-    },
+    (index, edit slots) => shard.fill_where(edit slots, by_shard[index], _ => true),
   )
 }
