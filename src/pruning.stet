@@ -53,6 +53,13 @@ inline fn rank(entry: Entry) -> Rank {
 
 inline fn survives(entry: Entry, cutoff: Rank) -> Bool { rank(entry) >= cutoff }
 
+pub proof fn no_cutoff_prefers_a_smaller_weight(kept: Entry, discarded: Entry, cutoff: i128) {
+  require not kept.weight.is_nan(), not discarded.weight.is_nan()
+  claim if survives(kept, cutoff) and not survives(discarded, cutoff) {
+    discarded.weight.abs() <= kept.weight.abs()
+  }
+}
+
 type Tally { survivors: Size, weights: Split }
 
 fn tally(slots: [Entry], cutoff: Rank) -> Tally {

@@ -35,11 +35,19 @@ pub inline fn add_where(
   test: fn(Entry) -> Bool,
   contribution: fn(Entry) -> Entry,
 ) -> Int {
+  claim if is_searchable(old to) { is_searchable(to) }
+
   var size = old_size
   var picked = [u8(0); batch_size], probes = [Probe { entry: vacant, at: 0 }; batch_size]
   for batch in from.chunks(batch_size) {
+    invariant if is_searchable(old to) { is_searchable(to) }
+
     count = pick(batch, edit picked, test)
-    for index, at in picked[..count] { probes[index] = first_probe(to, contribution(batch[at])) }
+    for index, at in picked[..count] {
+      invariant every i in 0..index { is_on_track(to, probes[i]) }
+
+      probes[index] = first_probe(to, contribution(batch[at]))
+    }
 
     size = settle(edit to, size, edit probes[..count])
   }
@@ -65,10 +73,20 @@ inline fn first_probe(slots: [Entry], entry: Entry) -> Probe {
 // search can't be predicted, so in place of a loop for each, every probe tries one slot in each
 // round, and those that miss go on to the next round.
 inline fn settle(edit slots: [Entry], old_size: Int, edit probes: [Probe]) -> Int {
+  proved require every probe in probes { is_on_track(slots, probe) }
+  claim if is_searchable(old slots) { is_searchable(slots) }
+
   var size = old_size, waiting = probes.size
   while waiting > 0 {
+    invariant if is_searchable(old slots) { is_searchable(slots) }
+    invariant waiting <= probes.size and every i in 0..waiting { is_on_track(slots, probes[i]) }
+
     var missed = 0
     for index in 0..waiting {
+      invariant if is_searchable(old slots) { is_searchable(slots) }
+      invariant 0 <= missed <= index
+      invariant every i in 0..waiting { missed <= i < index or is_on_track(slots, probes[i]) }
+
       Probe { entry, at } = probes[index]
       found = slots[at]
       slots[at] = found.absorb(entry)
@@ -86,12 +104,16 @@ inline fn settle(edit slots: [Entry], old_size: Int, edit probes: [Probe]) -> In
 
 // Says whether a slot is vacant or holds this arrangement, in one test.
 inline fn Entry.accepts(self, wanted: Arrangement) -> Bool {
+  claim result == (@arrangement == 0 or @arrangement == wanted)
+
   min(@arrangement ^ wanted, @arrangement) == 0
 }
 
 // Returns the slot with the entry added if it accepts it, and otherwise as it was, without
 // branching.
 inline fn Entry.absorb(self, entry: Entry) -> Entry {
+  claim result.arrangement == if @is_vacant() { entry.arrangement } else { @arrangement }
+
   accepted = Int(@accepts(entry.arrangement))
   Entry {
     arrangement: @arrangement | (entry.arrangement & u64.wrap(-accepted)),
@@ -147,7 +169,39 @@ inline fn next_slot(slot_count: Size, at: Int) -> Int {
 
 // The factor is 2^64 over the golden ratio. Scaling the hash lets a shard have any size.
 inline fn home_slot(slot_count: Size, wanted: Arrangement) -> Int {
+  claim if slot_count > 0 { 0 <= result < slot_count }
+
   factor = u64(0x9e37_79b9_7f4a_7c15)
   hash = ((wanted *% factor) ^ wanted.mul_high(factor)) *% factor
   Int(hash.mul_high(u64(slot_count)))
+}
+
+// A search from `home` passes this slot on its way to `end`, wrapping around if it has to.
+spec fn is_passed(slot: Int, home: Int, end: Int) -> Bool {
+  if home <= end { home <= slot < end } else { slot >= home or slot < end }
+}
+
+// A search for the arrangement gets as far as `end`.
+spec fn is_reached(slots: [Entry], wanted: Arrangement, end: Int) -> Bool {
+  slots.size <= 1 << 48 and every slot in 0..slots.size {
+    if is_passed(slot, home_slot(slots.size, wanted), end) {
+      slots[slot].arrangement != 0 and slots[slot].arrangement != wanted
+    }
+  }
+}
+
+spec fn is_on_track(slots: [Entry], probe: Probe) -> Bool {
+  is_reached(slots, probe.entry.arrangement, probe.at)
+}
+
+// Every entry is where a search for it ends. That's true of an empty shard.
+pub spec fn is_searchable(slots: [Entry]) -> Bool {
+  every at in 0..slots.size {
+    slots[at].arrangement == 0 or is_reached(slots, slots[at].arrangement, at)
+  }
+}
+
+pub proof fn no_arrangement_appears_twice(slots: [Entry], first: Int, second: Int) {
+  require is_searchable(slots), 0 <= first < second < slots.size
+  claim slots[first].is_vacant() or slots[first].arrangement != slots[second].arrangement
 }
