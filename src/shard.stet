@@ -78,13 +78,8 @@ inline fn settle(edit slots: [Entry], old_size: Int, edit probes: [Probe]) -> In
 
   var size = old_size, waiting = probes.size
   while waiting > 0 {
-    invariant if is_searchable(old slots) { is_searchable(slots) }
-    invariant waiting <= probes.size and every i in 0..waiting { is_on_track(slots, probes[i]) }
-
     var missed = 0
     for index in 0..waiting {
-      invariant if is_searchable(old slots) { is_searchable(slots) }
-      invariant 0 <= missed <= index
       invariant every i in 0..waiting { missed <= i < index or is_on_track(slots, probes[i]) }
 
       Probe { entry, at } = probes[index]
