@@ -1,0 +1,30 @@
+#!/bin/sh
+# Runs the built program, $PROGRAM, on large models whose energies are known exactly.
+set -e
+
+expect_estimate() {
+  awk "/^# lowest estimate/ { error = \$4 - ($1); found = 1 }
+    END { exit !(found && error < 1e-8 && error > -1e-8) }" out || { tail -3 out; exit 1; }
+}
+
+# Nine free fermions on a ring of 20 have 167,960 arrangements, which all fit.
+printf 'particles fermions\nstart 1010101010 0101010100\nring 1 0\n' > ring
+"$PROGRAM" ring --tolerance 1e-11 > out
+grep -q ' 167960  0.000e+00' out
+expect_estimate '-2 * sin(9 * atan2(0, -1) / 20) / sin(atan2(0, -1) / 20)'
+
+# The largest model has all 2,016 bonds on 64 sites. One fermion has -63, and each of the others 1.
+# Whatever is two hops from the start cancels, so this fits only if signs are combined before pruning.
+awk 'BEGIN {
+  printf "particles fermions\nstart "
+  for (i = 0; i < 32; i++) printf "10"
+  for (i = 0; i < 64; i++) for (j = 0; j < i; j++) printf "\nbond %d %d 1 0", i, j
+}' > complete
+"$PROGRAM" complete --memory 16M --steps 80 > out
+expect_estimate -32
+
+# Threads share each table, and mustn't change a digit of the output.
+if taskset -c 0 true 2> /dev/null; then
+  taskset -c 0 "$PROGRAM" complete --memory 16M --steps 80 > alone
+  cmp out alone
+fi
