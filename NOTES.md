@@ -17,3 +17,17 @@
 4. Nothing that a step discards is larger in magnitude than something that it keeps.
 5. The two tables never take more memory than I allowed.
 6. An estimate is never below the true lowest energy, apart from rounding.
+
+## Other rules
+- Of two weights with the same magnitude, the one with the higher bit pattern is kept.
+- A weight that cancels to exactly zero counts as reached, and is never kept.
+- The tables' sizes are fixed at the start. A small model or a small `--keep` gets less than the
+  limit. Occupancy is 1 when three quarters of the second table's slots are taken.
+- `--keep` is a ceiling: a step keeps fewer if their sums wouldn't fit.
+- The memory limit covers the tables' slots alone. K, M and G are powers of 1,024.
+- A limit too small for one arrangement and a neighbor for each hopping bond is refused, with the
+  least that would do.
+- A start needs at least one particle, since the empty pattern marks a free slot.
+- A strength is 0, or from 1e-100 to 1e100 in magnitude.
+- A ring or a torus doesn't wrap a side of one or two sites, so it never doubles a bond.
+- The last line has the lowest energy of any step, which needn't be the last step's.

@@ -15,7 +15,6 @@ const default_memory = ByteSize { bytes: 64 << 20 }
 // Estimates the lowest energy of particles on a lattice. Reads standard input if there's no MODEL.
 data Options {
   model: cli.File?,
-  // the most that the two tables may take, such as 500K or 2G
   memory: ByteSize = default_memory,  // the most that the two tables may take, such as 500K or 2G
   keep: Quota?,  // keep at most N arrangements, even if more would fit
   steps: Int where it >= 0 = 500,  // stop after N steps

@@ -14,7 +14,7 @@ grep -q ' 167960  0.000e+00' out
 expect_estimate '-2 * sin(9 * atan2(0, -1) / 20) / sin(atan2(0, -1) / 20)'
 
 # The largest model has all 2,016 bonds on 64 sites. One fermion has -63, and each of the others 1.
-# Whatever is two hops from the start cancels, so this fits only if signs are combined before pruning.
+# Every arrangement two hops from the start gets contributions that have to cancel.
 awk 'BEGIN {
   printf "particles fermions\nstart "
   for (i = 0; i < 32; i++) printf "10"
