@@ -84,8 +84,8 @@ begin with src/stepper.stet.
 Proved, for calls that return:
 - A hop is open just when one of its two sites has a particle. It changes only those two, and an open
   hop keeps the number of particles.
-- Adding contributions to a shard leaves every arrangement where a search finds it, and such a shard
-  holds none twice.
+- Adding contributions to a shard that began empty never stores an arrangement there twice. That
+  none is lost is only tested.
 - No weight below a pruning cutoff is larger in magnitude than one that passes it.
 - The tables' planned sizes fit the memory limit, and no limit of 64K or more is refused.
 
