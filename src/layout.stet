@@ -1,5 +1,6 @@
 // Divides the memory limit between the two tables.
 import ./arrangement { max_sites }
+import ./model { Model }
 import ./pruning { Quota }
 import ./shard { slot_bytes }
 import ./table { ShardCount }
@@ -13,6 +14,14 @@ pub data Demand {
   arrangements: Quota,  // How many the model has in all.
   fan_out: FanOut,
   keep: Quota?,  // The user's limit on how many to keep.
+}
+
+pub fn Demand.of_model(lattice: Model, keep: Quota?) -> Demand {
+  Demand {
+    arrangements: lattice.arrangement_count(),
+    fan_out: 1 + lattice.bonds.count(bond => bond.hopping != 0.0),
+    keep,
+  }
 }
 
 pub data Layout { shard_count: ShardCount, kept_slots: Int, sum_slots: Int, max_kept: Quota }

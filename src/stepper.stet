@@ -1,7 +1,7 @@
 // The power method on a pair of tables: prune the sums into one, and spread that back into the
 // other.
 import ./hamiltonian { Hamiltonian }
-import ./layout { Demand }
+import ./layout { Demand, Layout }
 import ./model { Model }
 import ./pruning { Quota }
 import ./shard { Entry, Overflow }
@@ -29,14 +29,11 @@ pub data Report {
 }
 
 pub fn Stepper.new(lattice: Model, memory_bytes: Int, keep: Quota?) -> Stepper {
-  operator = Hamiltonian(lattice)
-  demand = Demand {
-    arrangements: lattice.arrangement_count(),
-    fan_out: 1 + operator.hoppings.size,
-    keep,
-  }
+  Stepper.with_layout(lattice, layout.plan(Demand.of_model(lattice, keep), memory_bytes))
+}
 
-  plan = layout.plan(demand, memory_bytes)
+pub fn Stepper.with_layout(lattice: Model, plan: Layout) -> Stepper {
+  operator = Hamiltonian(lattice)
   var sums = Table(plan.sum_slots, plan.shard_count)
   sums.load([Entry { arrangement: lattice.start, weight: 1.0 }])
   kept = Table(plan.kept_slots, plan.shard_count)

@@ -1,6 +1,8 @@
 import math { pi }
+import random
 import ./model_file
 import ./plain { SmallModel }
+import ./reference { Reference }
 import ./tables { contents }
 
 const plenty = 1 << 30
@@ -101,4 +103,37 @@ test "the largest and smallest strengths neither overflow nor vanish" {
 
   energy = each(-1e100, 1e-100, 1e100)
   expect estimate("particles fermions\nstart 1100\nring {hopping} {energy}", 500).is_finite()
+}
+
+// The discarded weight is only printed, so its sum may be in any order. All else has to be exact.
+fn expect_reference_steps(lattice: Model, plan: Layout, steps: Int) {
+  var stepper = Stepper.with_layout(lattice, plan), slow = Reference(lattice, plan)
+  for _ in 0..steps {
+    (report, expected) = (stepper.step(), slow.step())
+    expect Report { ..report, discarded: 0.0 } == Report { ..expected, discarded: 0.0 }
+    expect (report.discarded - expected.discarded).abs() <= 1e-12 * expected.discarded
+    expect contents(stepper.kept) == slow.kept_state()
+  }
+}
+
+// Real shards are much larger. Small ones give a small model overflows, ties and collisions.
+fn small_layout(shard_count: Int, shard_slots: Int) -> Layout {
+  slots = shard_count * shard_slots
+  Layout { shard_count, kept_slots: slots, sum_slots: slots, max_kept: slots / 4 }
+}
+
+test "generated models step as the reference does, bit for bit" (seed: u32) {
+  var rng = random.new(seed)
+  lattice = reference.random_model(edit rng)
+  expect_reference_steps(lattice, small_layout(1 << rng.below(5), 40 + rng.below(40)), 8)
+}
+
+test "real models step as the reference does, bit for bit" {
+  set_time_limit(120s)
+  text = each(
+    "particles bosons\nstart 1010 0101 1010 0101\ntorus 4 -0.5 1",
+    "particles fermions\nstart 1010 0101 1010 0101\ntorus 4 1 2",
+    "particles fermions\nstart 1111 1111 0000 0000\nring 1e-100 1e100",
+  )
+  expect_reference_steps(model_file.parse(text), small_layout(2, 3000), 12)
 }

@@ -1,0 +1,193 @@
+// The stepper in its plain form: two tables of entries, both filled afresh in every step. It fixes
+// the order of each sum, and so the rounding that decides which of two equal weights is kept.
+import random
+import ./arrangement { Statistics }
+import ./hamiltonian { Hamiltonian }
+import ./layout { Layout }
+import ./model { Model }
+import ./model_file
+import ./plain { State }
+import ./stepper { Report }
+
+pub data Entry { pattern: u64, weight: F64 }
+pub type Slots = List<Entry?>
+
+fn capacity(slot_count: Int) -> Int { (slot_count - 1) * 3 / 4 }
+fn entries(slots: [Entry?]) -> List<Entry> { slots.filter_map(slot => slot) }
+
+const site_codes: List<Int> = draw_site_codes()
+
+fn draw_site_codes() -> List<Int> {
+  var rng = random.new(1)
+  List.filled_by(64, _ => rng.below(1 << 32))
+}
+
+fn shard_of(pattern: u64, shard_count: Int) -> Int {
+  var code = 0
+  for site in 0..pattern.bit_width() {
+    if (pattern >> site) & 1 == 1 { code ^= site_codes[site] }
+  }
+
+  code % shard_count
+}
+
+fn home(pattern: u64, slot_count: Int) -> Int {
+  factor = u64(0x9e37_79b9_7f4a_7c15)
+  Int((((pattern *% factor) ^ pattern.mul_high(factor)) *% factor).mul_high(u64(slot_count)))
+}
+
+// The entries in each 256 slots of `from` take turns to try a slot. Returns false if one finds
+// none.
+pub fn add_all(edit to: [Entry?], from: [Entry?]) -> Bool {
+  for batch in from.chunks(256) {
+    var waiting = entries(batch), round = 0
+    while not waiting.is_empty() {
+      if round == to.size { return false }
+      waiting.retain(entry => {
+        at = (home(entry.pattern, to.size) + round) % to.size
+        found = to[at] else Entry { ..entry, weight: 0.0 }
+        if found.pattern != entry.pattern { return true }
+        to[at] = Entry { ..entry, weight: found.weight + entry.weight }
+        false
+      })
+
+      round += 1
+    }
+  }
+
+  true
+}
+
+fn state_of(shards: [Slots]) -> State {
+  Map.of(shards.flat_map(slots => entries(slots)), entry => (entry.pattern, entry.weight))
+}
+
+// Returns the table of the largest entries, and the squared weights that were kept and discarded.
+fn prune(shards: [Slots], quota: Int) -> (List<Slots>, F64, F64) {
+  largest = plain.largest(state_of(shards), quota)
+  var pruned = List<Slots>(), kept = 0.0, discarded = 0.0
+  for slots in shards {
+    var survivors = copy slots
+    for edit slot in survivors {
+      if slot is some(entry) and not largest.has(entry.pattern) {
+        discarded += entry.weight * entry.weight
+        slot = none
+      }
+    }
+
+    kept += entries(survivors).sum(entry => entry.weight * entry.weight)
+    var snug = List<Entry?>.filled((entries(survivors).size * 4).ceil_div(3) + 1, none)
+    expect add_all(edit snug, survivors)
+    pruned.push(snug)
+  }
+
+  (pruned, kept, discarded)
+}
+
+pub type Reference {
+  operator: Hamiltonian,
+  plan: Layout,
+  kept: List<Slots>,
+  sums: List<Slots>,
+  quota: Int,
+}
+
+pub fn Reference.new(lattice: Model, plan: Layout) -> Reference {
+  var sums = List<Slots>.filled(plan.shard_count, [])
+  sums[shard_of(lattice.start, plan.shard_count)].push(Entry {
+    pattern: lattice.start,
+    weight: 1.0,
+  })
+
+  Reference { operator: Hamiltonian(lattice), plan, kept: [], sums, quota: plan.max_kept }
+}
+
+pub fn Reference.kept_state(self) -> State { state_of(@kept) }
+
+// Returns a shard of -H times the state, or none if it overflows.
+fn Reference.spread_into(self, index: Int, scale: F64) -> Slots? {
+  var slots = List<Entry?>.filled(@plan.sum_slots / @plan.shard_count, none)
+  stays = @kept[index].map(slot => slot.map(entry => {
+    Entry { ..entry, weight: -@operator.neighbor_energy(entry.pattern) * (scale * entry.weight) }
+  }))
+
+  if not add_all(edit slots, stays) { return none }
+  for hopping in @operator.hoppings {
+    hop = hopping.hop
+    var moved = copy @kept[index ^ shard_of(hop.ends, @plan.shard_count)]
+    for edit slot in moved {
+      if slot is some(entry) and hop.is_open(entry.pattern) {
+        strength = if hop.flips_sign(entry.pattern) { -hopping.strength } else { hopping.strength }
+        slot = Entry { pattern: hop.apply(entry.pattern), weight: strength * scale * entry.weight }
+      } else {
+        slot = none
+      }
+    }
+
+    if not add_all(edit slots, moved) { return none }
+  }
+
+  if entries(slots).size > capacity(slots.size) { none } else { slots }
+}
+
+pub fn Reference.step(edit self) -> Report {
+  reached = state_of(@sums).size
+  room = capacity(@plan.sum_slots / @plan.shard_count)
+  var discarded = 0.0
+  loop {
+    (pruned, norm, dropped) = prune(@sums, @quota)
+    @kept = pruned
+    discarded += dropped
+    (state, scale) = (state_of(@kept), 1.0 / norm.sqrt())
+    spread = List.filled_by(@plan.shard_count, index => @spread_into(index, scale))
+    if spread.has(none) {
+      @quota = state.size * 3 / 4
+      @sums = prune(@kept, state.size).0
+      continue
+    }
+
+    @sums = spread.filter_map(slots => slots)
+    product = state_of(@sums)
+    energy = -@kept.sum(slots => {
+      entries(slots).sum(entry => scale * entry.weight * product[entry.pattern])
+    })
+
+    for edit slots in @sums {
+      for edit slot in slots {
+        if edit slot is some(entry) and state.get(entry.pattern) is some(weight) {
+          entry.weight += @operator.shift(energy) * (scale * weight)
+        }
+      }
+    }
+
+    fill = F64(@sums.map(slots => entries(slots).size).max() else 0) / F64(room)
+    if fill < 0.93 {
+      growth = 1.0 + (1.0 / fill - 1.0) / 3.0
+      @quota = (F64(state.size) * growth).to_int_clamped(@quota, @plan.max_kept)
+    }
+
+    return Report {
+      energy,
+      reached,
+      occupancy: F64(reached) / F64(room * @plan.shard_count),
+      kept: state.size,
+      discarded: discarded / (norm + discarded),
+    }
+  }
+}
+
+// A ring of 4 to 14 sites with a few more bonds. Its strengths are halves, so that weights often
+// tie or cancel.
+pub fn random_model(edit rng: random.Rng) -> Model {
+  sites = 4 + rng.below(11)
+  var text = "particles {Statistics.all[rng.below(2)].name}\nstart 1"
+  for _ in 1..sites { text.add("{rng.below(2)}") }
+  text.add("\nring {F64(2 * rng.below(4) - 3) / 2.0} {rng.below(4) - 1}")
+  for _ in 0..rng.below(10) {
+    site = rng.below(sites)
+    other = (site + 1 + rng.below(sites - 1)) % sites
+    text.add("\nbond {site} {other} {F64(rng.below(7) - 3) / 2.0} {rng.below(3) - 1}")
+  }
+
+  model_file.parse(text)
+}

@@ -1,0 +1,15 @@
+#!/bin/sh
+# Runs the four large examples, and checks every digit of their 41 rows. Rounding decides between
+# equal weights, so a sum that changes its order shows up here.
+set -e
+examples=$(dirname "$0")/../examples
+
+expect_rows() {
+  "$PROGRAM" "$examples/$1.txt" --memory 256M --steps 40 > out
+  [ "$(cksum < out)" = "$2" ] || { echo "$1 printed other rows:"; cat out; exit 1; }
+}
+
+expect_rows torus '1322156461 3100'
+expect_rows fermion_torus '1865100933 3100'
+expect_rows hubbard '2117881947 3100'
+expect_rows long_ring '4105966646 3100'
