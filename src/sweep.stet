@@ -1,0 +1,186 @@
+// Applies -H to a table that has a slot for every arrangement, for a model whose hops are all
+// positive. It works on whole rows of a block, with vectors.
+import math
+import parallel
+import ./arrangement { site_bit }
+import ./census { Block, Census }
+import ./model { Bond }
+
+const band_rows = 8
+
+// A bond's hops between columns. If it joins the halves, each goes from this block to the next.
+type ColumnHops { bond: Bond, pairs: List<ColumnPair> }
+
+// The columns with and without a particle at the bond's low end.
+type ColumnPair { filled: u32, emptied: u32 }
+
+type BlockHops { within: List<ColumnHops>, across: List<ColumnHops>, column_energies: List<F64> }
+
+// A few rows of a block, which one thread fills.
+type Band { block: Int, first_row: Int }
+
+pub type Sweep {
+  pub readonly slots: Census,
+  row_bonds: List<Bond>,
+  hops: List<BlockHops>,
+  bands: List<Band>,
+  bounds: List<Int>,
+}
+
+pub data Totals { overlap: F64, reached: Int }
+
+pub fn Sweep.new(take slots: Census, bonds: [Bond]) -> Sweep {
+  column_bonds = bonds.filter(bond => bond.high < slots.low_sites)
+  crossing_bonds = bonds.filter(bond => bond.low < slots.low_sites <= bond.high)
+  hops = slots.blocks.map(block => BlockHops {
+    within: column_bonds.map(bond => column_hops(block, bond, site_bit(bond.high))),
+    across: crossing_bonds.map(bond => column_hops(block, bond, 0)),
+    column_energies: block.columns.map(column => energy_of(column, column_bonds)),
+  })
+
+  var bands = List<Band>(), bounds = List<Int>()
+  for index, block in slots.blocks {
+    for first_row in 0..block.rows.size by band_rows {
+      bands.push(Band { block: index, first_row })
+      bounds.push(block.start + first_row * block.columns.size)
+    }
+  }
+
+  bounds.push(slots.size)
+  row_bonds = bonds.filter(bond => bond.low >= slots.low_sites)
+  Sweep { slots, row_bonds, hops, bands, bounds }
+}
+
+// `landing` is the bit that the particle moves to, or 0 if it leaves the low half.
+fn column_hops(block: Block, bond: Bond, landing: u64) -> ColumnHops {
+  ends = site_bit(bond.low) | landing
+  var pairs = List<ColumnPair>()
+  for at, column in block.columns {
+    if column & ends == site_bit(bond.low) {
+      pairs.push(ColumnPair { filled: u32(at), emptied: u32(census.position(column ^ ends)) })
+    }
+  }
+
+  pairs.shrink_to_fit()
+  ColumnHops { bond, pairs }
+}
+
+inline fn energy_of(pattern: u64, bonds: [Bond]) -> F64 {
+  bonds.sum(bond => bond.energy * F64((pattern >> bond.low) & (pattern >> bond.high) & 1))
+}
+
+// Fills `sums` with -H times the state, which is `weights` times `scale`.
+pub fn Sweep.spread(self, weights: [F64], scale: F64, edit sums: [F64]) -> Totals {
+  totals = parallel.map_parts(edit sums, @bounds, (index, edit band) => {
+    own = weights[@bounds[index]..@bounds[index + 1]]
+    @fill_band(@bands[index], own, weights, scale, edit band)
+    Totals { overlap: scale * math.dot(own, band), reached: count_reached(own, band) }
+  })
+
+  Totals { overlap: totals.sum(band => band.overlap), reached: totals.sum(band => band.reached) }
+}
+
+simd fn Sweep.fill_band(
+  self,
+  band: Band,
+  own: [F64],
+  weights: [F64],
+  scale: F64,
+  edit sums: [F64],
+) {
+  block = @slots.blocks[band.block]
+  hops = @hops[band.block]
+  width = block.columns.size
+  hop_between_columns(hops.within, width, own, scale, edit sums)
+  for at in 0..sums.size / width {
+    row = block.rows[band.first_row + at]
+    edit to = sums.chunk(at, width)
+    stay = own.chunk(at, width)
+    subtract_energies(hops.column_energies, energy_of(row, @row_bonds), stay, scale, edit to)
+    @hop_between_rows(row, weights, scale, edit to)
+    @hop_between_halves(band.block, row, stay, weights, scale, edit to)
+  }
+}
+
+// Starts a band's sums. The band is turned on its side, so that a hop moves a vector of weights.
+inline fn hop_between_columns(
+  hops: [ColumnHops],
+  width: Int,
+  weights: [F64],
+  scale: F64,
+  edit sums: [F64],
+) {
+  var from = List.filled(width, [0.0; band_rows]), to = List.filled(width, [0.0; band_rows])
+  for row in 0..sums.size / width {
+    for column, weight in weights.chunk(row, width) { from[column][row] = weight }
+  }
+
+  for hop in hops {
+    factor = hop.bond.hopping * scale
+    for pair in hop.pairs {
+      for k in 0..band_rows { to[pair.filled][k] += factor * from[pair.emptied][k] }
+      for k in 0..band_rows { to[pair.emptied][k] += factor * from[pair.filled][k] }
+    }
+  }
+
+  for row in 0..sums.size / width {
+    for column, edit sum in sums.chunk(row, width) { sum = to[column][row] }
+  }
+}
+
+inline fn subtract_energies(
+  by_column: [F64],
+  of_row: F64,
+  from: [F64],
+  scale: F64,
+  edit to: [F64],
+) {
+  require by_column.size == to.size, from.size == to.size
+
+  for at in 0..to.size { to[at] -= (by_column[at] + of_row) * (scale * from[at]) }
+}
+
+inline fn Sweep.hop_between_rows(self, row: u64, weights: [F64], scale: F64, edit to: [F64]) {
+  for bond in @row_bonds {
+    ends = site_bit(bond.low) | site_bit(bond.high)
+    if (row & ends).count_ones() != 1 { continue }
+    from = weights[@slots.slot_of(row ^ ends)..][..to.size]
+    factor = bond.hopping * scale
+    for at in 0..to.size { to[at] += factor * from[at] }
+  }
+}
+
+// This also takes off the energies of the bonds that join the halves.
+inline fn Sweep.hop_between_halves(
+  self,
+  block: Int,
+  row: u64,
+  stay: [F64],
+  weights: [F64],
+  scale: F64,
+  edit to: [F64],
+) {
+  for index, hop in @hops[block].across {
+    high_end = site_bit(hop.bond.high)
+    (factor, energy) = (hop.bond.hopping * scale, hop.bond.energy * scale)
+    if row & high_end != 0 {
+      for pair in hop.pairs { to[pair.filled] -= energy * stay[pair.filled] }
+      if block == 0 { continue }
+      from = weights[@slots.slot_of(row ^ high_end)..]
+      for pair in @hops[block - 1].across[index].pairs {
+        to[pair.emptied] += factor * from[pair.filled]
+      }
+    } else if block + 1 < @hops.size {
+      from = weights[@slots.slot_of(row ^ high_end)..]
+      for pair in hop.pairs { to[pair.filled] += factor * from[pair.emptied] }
+    }
+  }
+}
+
+simd fn count_reached(weights: [F64], sums: [F64]) -> Int {
+  require weights.size == sums.size
+
+  var count = 0
+  for at in 0..sums.size { count += Int((weights[at] != 0.0) | (sums[at] != 0.0)) }
+  count
+}
