@@ -3,7 +3,7 @@ import ./arrangement { max_sites }
 import ./model { Model }
 import ./pruning { Quota }
 import ./shard { slot_bytes }
-import ./table { ShardCount }
+import ./sharding { ShardCount }
 
 const max_shard_slots = 32_768  // That's 512 KB, which fits in a core's own cache.
 
@@ -25,6 +25,11 @@ pub fn Demand.of_model(lattice: Model, keep: Quota?) -> Demand {
 }
 
 pub data Layout { shard_count: ShardCount, kept_slots: Int, sum_slots: Int, max_kept: Quota }
+
+pub fn Layout.bytes(self) -> Int { (@kept_slots + @sum_slots) * slot_bytes }
+pub fn Layout.shard_slots(self) -> Int { @sum_slots / @shard_count }
+pub fn Layout.shard_capacity(self) -> Int { shard.capacity(@shard_slots()) }
+pub fn Layout.capacity(self) -> Int { @shard_capacity() * @shard_count }
 
 pub data TooLittleMemory { needed_bytes: Int }
 

@@ -4,11 +4,11 @@
 import cli
 import io
 import settings
+import ./engine { Engine }
 import ./layout { TooLittleMemory }
 import ./model_file { ModelError }
 import ./output
 import ./pruning { Quota }
-import ./stepper { Stepper }
 
 const default_memory = ByteSize { bytes: 64 << 20 }
 
@@ -46,12 +46,12 @@ ByteSize is FromText {
   }
 }
 
-fn prepare(options: Options) -> Stepper {
+fn prepare(options: Options) -> Engine {
   text = io.reader_or_stdin(options.model?.path()).read_all().utf8_lossy()
-  Stepper(model_file.parse(text), options.memory.bytes, options.keep)
+  Engine(model_file.parse(text), options.memory.bytes, options.keep)
 }
 
-fn run(edit state: Stepper, options: Options) {
+fn run(edit state: Engine, options: Options) {
   io.write_stdout(output.heading())
   var previous = F64.infinity(), lowest = F64.infinity(), step = 0
   loop {

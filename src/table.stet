@@ -1,11 +1,9 @@
 // A flat hash table of weights: one array that's allocated once, and divided into shards that are
 // small enough for a core's cache. Each shard is written by one thread, so there are no locks.
 import parallel
-import random
-import ./arrangement { Arrangement, max_sites }
+import ./arrangement { Arrangement }
 import ./shard { Entry }
-
-pub type ShardCount = Int where it.is_power_of_two()
+import ./sharding { ShardCount }
 
 pub type Table {
   slots: List<Entry>,
@@ -28,21 +26,8 @@ pub fn Table.shard_count(self) -> Int { @shard_sizes.size }
 // The result includes the vacant slots.
 pub fn Table.shard(self, index: Int) -> [Entry] { @slots[@bounds[index]..@bounds[index + 1]] }
 
-const site_codes: List<u32> = draw_site_codes()
-
-fn draw_site_codes() -> List<u32> {
-  var rng = random.new(1)
-  List.filled_by(max_sites, _ => u32(rng.below(1 << 32)))
-}
-
-// This hash is linear over XOR, so a hop takes everything in one shard to just one other shard.
 pub fn Table.shard_of(self, pattern: Arrangement) -> Int {
-  var code: u32 = 0
-  for site in 0..max_sites {
-    if (pattern >> site) & 1 == 1 { code ^= site_codes[site] }
-  }
-
-  Int(code) & (@shard_count() - 1)
+  sharding.shard_of(pattern, @shard_count())
 }
 
 // Empties the table, and gives each shard the number of slots that `slots_for` asks for. Then calls

@@ -1,7 +1,8 @@
 // Helpers that move a state between a Table and the Map that the plain version uses.
 import ./plain { State }
 import ./shard { Entry }
-import ./table { ShardCount, Table }
+import ./sharding { ShardCount }
+import ./table { Table }
 
 pub fn table_of(state: State, shard_count: ShardCount) -> Table {
   var loaded = Table(2 * (state.size + shard_count), shard_count)

@@ -1,0 +1,24 @@
+// Chooses between the two steppers, which print the same rows.
+import ./layout { Demand }
+import ./model { Model }
+import ./pruning { Quota }
+import ./stepper { Report, Stepper }
+import ./whole { WholeStepper }
+
+pub type Engine = general(Stepper) | whole(WholeStepper)
+
+pub fn Engine.new(lattice: Model, memory_bytes: Int, keep: Quota?) -> Engine {
+  plan = layout.plan(Demand.of_model(lattice, keep), memory_bytes)
+  if whole.suits(lattice, plan) {
+    :whole(WholeStepper(lattice, plan))
+  } else {
+    :general(Stepper(lattice, memory_bytes, keep))
+  }
+}
+
+pub fn Engine.step(edit self) -> Report {
+  match edit self {
+    :general(state) => state.step()
+    :whole(state) => state.step()
+  }
+}

@@ -1,0 +1,151 @@
+// A quicker stepper, for a model that's kept whole and whose contributions never cancel. Nothing
+// there hangs on how a sum is rounded, so it can use a perfect hash, and add in any order.
+import math
+import parallel
+import ./census { Census }
+import ./hamiltonian { Hamiltonian }
+import ./layout { Layout }
+import ./model { Bond, Model }
+import ./sharding
+import ./stepper { Report }
+import ./sweep { Sweep }
+
+// If a hop is far weaker than another strength, what it adds can be lost in that one's rounding.
+const max_strength_ratio = 1e4
+
+// A product above this hasn't lost any bits to underflow.
+const min_safe_product = 1e-300
+
+const chunk_size = 4096
+
+pub type WholeStepper {
+  operator: Hamiltonian,
+  hops: Sweep,
+  weakest_hop: F64,
+  capacity: Int,
+  weights: List<F64>,
+  sums: List<F64>,
+  summary: Summary,
+  reached: Int,
+}
+
+// Describes the weights that aren't zero.
+type Summary { count: Int, norm: F64, smallest: F64 }
+
+pub fn suits(lattice: Model, plan: Layout) -> Bool {
+  strongest = lattice.bonds.map(bond => max(bond.hopping.abs(), bond.energy.abs())).max() else 0.0
+  plan.max_kept >= lattice.arrangement_count()
+    and bytes_needed(lattice) <= plan.bytes()
+    and strongest <= max_strength_ratio * weakest_hop(lattice)
+    and is_sign_free(lattice)
+    and sharding.full_sizes(lattice, plan.shard_count).all(size => size <= plan.shard_capacity())
+}
+
+// Counts the two tables, the patterns, and a column's energy and its hop along each bond.
+fn bytes_needed(lattice: Model) -> Int {
+  census.block_shapes(lattice).sum(((rows, columns)) => {
+    8 * (2 * rows * columns + 4 * rows + columns * (2 + lattice.bonds.size))
+  })
+}
+
+fn weakest_hop(lattice: Model) -> F64 {
+  lattice.bonds.map(bond => bond.hopping.abs()).filter(hop => hop > 0.0).min() else F64.infinity()
+}
+
+// Says whether each site can be given a sign that makes every hop positive. All the paths between
+// two arrangements then have the same sign, and the signs make no difference to what's printed.
+fn is_sign_free(lattice: Model) -> Bool {
+  // Sites that the bonds so far connect share a group.
+  var groups = List.filled_by(lattice.sites, site => site)
+  var is_negated = List.filled(lattice.sites, false)
+  for bond in lattice.bonds {
+    if bond.hopping == 0.0 { continue }
+    is_negative = has_negative_hops(lattice, bond) else return false
+    must_flip = (is_negated[bond.low] != is_negated[bond.high]) != is_negative
+    (group, joining) = (groups[bond.low], groups[bond.high])
+    if group == joining and must_flip { return false }
+    for site in 0..lattice.sites {
+      if groups[site] != joining { continue }
+      groups[site] = group
+      is_negated[site] = is_negated[site] != must_flip
+    }
+  }
+
+  true
+}
+
+// Returns none if the sign depends on where the other particles are.
+fn has_negative_hops(lattice: Model, bond: Bond) -> Bool? {
+  is_negative = bond.hopping < 0.0
+  if lattice.statistics is :bosons or bond.high == bond.low + 1 { return is_negative }
+  passes_all = bond.high - bond.low == lattice.sites - 1
+  if passes_all { is_negative != (lattice.particles() % 2 == 0) } else { none }
+}
+
+pub fn WholeStepper.new(lattice: Model, plan: Layout) -> WholeStepper {
+  slots = Census(lattice)
+  var weights = List.filled(slots.size, 0.0)
+  weights[slots.slot_of(lattice.start)] = 1.0
+  WholeStepper {
+    operator: Hamiltonian(lattice),
+    weakest_hop: weakest_hop(lattice),
+    capacity: plan.capacity(),
+    weights,
+    sums: List.filled(slots.size, 0.0),
+    hops: Sweep(slots, lattice.bonds.map(bond => Bond { ..bond, hopping: bond.hopping.abs() })),
+    summary: Summary { count: 1, norm: 1.0, smallest: 1.0 },
+    reached: 1,
+  }
+}
+
+// The first call reports on the start itself.
+pub fn WholeStepper.step(edit self) -> Report {
+  (reached, kept) = (@reached, @summary.count)
+  scale = 1.0 / @summary.norm.sqrt()
+  faintly_reached = @count_despite_underflow(scale)
+  totals = @hops.spread(@weights, scale, edit @sums)
+  @reached = faintly_reached else totals.reached
+
+  energy = -totals.overlap
+  @add_shift(@operator.shift(energy), scale)
+  Report { energy, reached, occupancy: F64(reached) / F64(@capacity), kept, discarded: 0.0 }
+}
+
+// An arrangement is reached even if its contribution rounds to zero. If one could, this counts them
+// with weights of 1.
+fn WholeStepper.count_despite_underflow(edit self, scale: F64) -> Int? {
+  if @weakest_hop * scale * @summary.smallest > min_safe_product { return none }
+  ones = @weights.map(weight => F64(Int(weight != 0.0)))
+  @hops.spread(ones, 1.0, edit @sums).reached
+}
+
+// Turns the weights into the next step's.
+fn WholeStepper.add_shift(edit self, shift: F64, scale: F64) {
+  edit weights = @weights[..]
+  sums = @sums[..]
+  var parts = List.filled(sums.size.ceil_div(chunk_size), @summary)
+  parallel.each_index(parts.size, index => {
+    edit chunk = weights.chunk_up_to(index, chunk_size)
+    parts[index] = shift_chunk(edit chunk, sums.chunk_up_to(index, chunk_size), shift, scale)
+  })
+
+  @summary = Summary {
+    count: parts.sum(part => part.count),
+    norm: parts.sum(part => part.norm),
+    smallest: parts.map(part => part.smallest).min() else panic("a table has at least one slot"),
+  }
+}
+
+simd fn shift_chunk(edit weights: [F64], sums: [F64], shift: F64, scale: F64) -> Summary {
+  require weights.size == sums.size
+
+  var count = 0, smallest = F64.infinity()
+  for at in 0..weights.size {
+    weight = sums[at] + shift * (scale * weights[at])
+    weights[at] = weight
+    count += Int(weight != 0.0)
+    smallest = min(smallest, if weight != 0.0 { weight.abs() } else { F64.infinity() })
+  }
+
+  Summary { count, norm: math.dot(weights, weights), smallest }
+}
