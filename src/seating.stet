@@ -1,0 +1,86 @@
+// Finds the slots that arrangements take in one shard, which is a hash table with linear probing.
+// Squared weights and energies are added up in slot order, so a change here changes their rounding.
+import masks
+import ./arrangement { Arrangement }
+
+// The number that the caller knows an arrangement by.
+pub type Id = u16
+
+// The id of an arrangement that takes a slot, but whose own slot isn't wanted.
+pub const bystander: Id = 0xfffe
+const vacant: Id = 0xffff
+
+// Arrivals whose turns differ only in this many low bits form a batch.
+const batch_bits = 8
+
+pub data Seat { id: Id, slot: u16 }
+pub data Arrival { id: Id, home: u16, turn: u32 }
+
+// The slot where a search starts. The factor is 2^64 over the golden ratio, and scaling the hash
+// lets a shard have any size.
+pub inline fn home_slot(slot_count: Size, wanted: Arrangement) -> Int {
+  claim if slot_count > 0 { 0 <= result < slot_count }
+
+  factor = u64(0x9e37_79b9_7f4a_7c15)
+  hash = ((wanted *% factor) ^ wanted.mul_high(factor)) *% factor
+  Int(hash.mul_high(u64(slot_count)))
+}
+
+// Takes different arrangements in the order of their turns, and returns their seats in slot order.
+pub fn seat(arrivals: [Arrival], slot_count: Int) -> List<Seat> {
+  require arrivals.size < slot_count <= 1 << 15
+
+  var ids = List.filled(slot_count.round_up(64), vacant)
+  var probes = [Seat { id: vacant, slot: 0 }; 1 << batch_bits], start = 0
+  while start < arrivals.size {
+    batch = arrivals[start].turn >> batch_bits
+    var count = 0
+    for arrival in arrivals[start..] {
+      if arrival.turn >> batch_bits != batch { break }
+      probes[count] = Seat { id: arrival.id, slot: arrival.home }
+      count += 1
+    }
+
+    settle(edit ids[..slot_count], edit probes[..count])
+    start += count
+  }
+
+  list_seats(ids, arrivals.size)
+}
+
+// The length of a search can't be predicted, so in place of a loop for each, every probe tries one
+// slot in each round, and those that miss go on to the next round.
+inline fn settle(edit ids: [Id], edit probes: [Seat]) {
+  var waiting = probes.size
+  while waiting > 0 {
+    var missed = 0
+    for index in 0..waiting {
+      Seat { id, slot } = probes[index]
+      at = if Int(slot) == ids.size { 0 } else { Int(slot) }
+      found = ids[at]
+      is_taken = Int(found != vacant)
+      ids[at] = found & (id | u16.wrap(-is_taken))
+      probes[missed] = Seat { id, slot: u16(at + 1) }
+      missed += is_taken
+    }
+
+    waiting = missed
+  }
+}
+
+simd fn list_seats(ids: [Id], most: Int) -> List<Seat> {
+  var seats = List<Seat>()
+  seats.reserve_exact(most)
+  for start in 0..ids.size by 64 {
+    run = ids[start..start + 64]
+    var wanted = masks.bitmask_x64(k => run[k] < bystander)
+    while wanted != 0 {
+      slot = start + masks.first_set_bit(wanted)
+      seats.push(Seat { id: ids[slot], slot: u16(slot) })
+      wanted = masks.clear_first_set_bit(wanted)
+    }
+  }
+
+  seats.shrink_to_fit()
+  seats
+}
