@@ -1,0 +1,101 @@
+// Orders entries for pruning, and finds the cutoff that leaves a given number of them.
+import parallel
+import sorted
+import ./arrangement { Arrangement }
+
+pub type Quota = Int where it >= 1
+
+pub data Entry { arrangement: Arrangement, weight: F64 }
+
+// Entries are ordered by magnitude, and then by bit pattern, so no two in a table have the same
+// rank.
+pub type Rank = i128
+
+pub const lowest_nonzero_rank = i128(1) << 64
+
+// Without its sign, a float's bits are in the same order as its magnitude.
+pub inline fn rank(entry: Entry) -> Rank {
+  (i128(entry.weight.bits() & 0x7fff_ffff_ffff_ffff) << 64) | i128(entry.arrangement)
+}
+
+pub inline fn survives(entry: Entry, cutoff: Rank) -> Bool { rank(entry) >= cutoff }
+
+pub proof fn no_cutoff_prefers_a_smaller_weight(kept: Entry, discarded: Entry, cutoff: i128) {
+  require not kept.weight.is_nan(), not discarded.weight.is_nan()
+  claim if survives(kept, cutoff) and not survives(discarded, cutoff) {
+    discarded.weight.abs() <= kept.weight.abs()
+  }
+}
+
+// Everything larger survives, and nothing smaller does.
+pub fn magnitude(cutoff: Rank) -> F64 { F64.from_bits(u64(cutoff >> 64)) }
+
+// Some entries, as two lists of the same size.
+pub data Columns { arrangements: [Arrangement], weights: [F64] }
+
+pub trait Sharded {
+  shard_count(self) -> Int
+  columns(self, index: Int) -> Columns
+}
+
+// Returns the nth highest rank, or the lowest that isn't zero if there are fewer than n of those.
+//
+// Listing every rank would take too much memory. So a sample gives two ranks that the answer is
+// nearly sure to lie between, and only those between are listed. If it doesn't, they move apart.
+pub fn cutoff<T: Sharded>(table: T, n: Quota, sample_size: Quota = 8192) -> Rank {
+  size = List.filled_by(table.shard_count(), index => table.columns(index).weights.size).sum()
+  if n >= size { return lowest_nonzero_rank }
+
+  var sample = sample_ranks(table, size.ceil_div(sample_size))
+  var margin = 2 * sample.size.isqrt()
+  expected = Int(i128(n) * sample.size / size)
+  loop {
+    high = nth_highest(edit sample, expected - margin)
+    low = nth_highest(edit sample, expected + margin)
+    windows =
+      parallel.filled_by(table.shard_count(), index => window(table.columns(index), low, high))
+    var inside = windows.flat_map(part => part.inside)
+    position = n - windows.sum(part => part.above)
+    if 1 <= position <= inside.size {
+      return max(nth_highest(edit inside, position), lowest_nonzero_rank)
+    }
+
+    margin *= 2
+  }
+}
+
+// Counts from 1. Beyond either end, it returns a rank that's beyond every entry's.
+pub fn nth_highest(edit ranks: [Rank], n: Int) -> Rank {
+  if n < 1 { return i128.max_value() }
+  if n > ranks.size { return 0 }
+  sorted.select_nth(edit ranks, n - 1, (a, b) => a > b)
+  ranks[n - 1]
+}
+
+fn sample_ranks<T: Sharded>(table: T, stride: Quota) -> List<Rank> {
+  var ranks = List<Rank>(), at = 0
+  for index in 0..table.shard_count() {
+    Columns { arrangements, weights } = table.columns(index)
+    while at < weights.size {
+      ranks.push(rank(Entry { arrangement: arrangements[at], weight: weights[at] }))
+      at += stride
+    }
+
+    at -= weights.size
+  }
+
+  ranks
+}
+
+type Window { above: Int, inside: List<Rank> }
+
+fn window(columns: Columns, low: Rank, high: Rank) -> Window {
+  var above = 0, inside = List<Rank>()
+  for at, weight in columns.weights {
+    ranked = rank(Entry { arrangement: columns.arrangements[at], weight })
+    above += Int(ranked > high)
+    if (ranked >= low) & (ranked <= high) { inside.push(ranked) }
+  }
+
+  Window { above, inside }
+}
