@@ -1,0 +1,29 @@
+import ./plain { Quarters }
+import ./rosters { kept_state, roster_of }
+
+test "regrouping sorts members by their hash, and drops only from the reserve" (
+  drawn: List<(u32, Quarters)>,
+) {
+  state = Map.of(drawn, ((pattern, weight)) => (u64(pattern) + 1, F64(weight)))
+  var members = roster_of(state, each(1, 4))
+  members.regroup(each(1, 8), (_, pattern, _) => pattern % 2 == 0)
+  expect kept_state(members) == plain.largest(state, state.size)
+  expect members.size() == state.count((pattern, weight) => weight != 0.0 or pattern % 2 == 0)
+  expect members.buckets.sum(bucket => Int(bucket.size)) == members.size()
+  for index, bucket in members.buckets {
+    for pattern in members.shard_with(index).arrangements[bucket.first..][..bucket.size] {
+      expect sharding.shard_of(pattern, members.buckets.size) == index
+    }
+  }
+}
+
+test "a shard settles once it keeps the same members in the same slots" {
+  var shard = Shard {}
+  shard.enroll([1, 2])
+  seats = [Seat { id: 0, slot: 0 }, Seat { id: 1, slot: 1 }]
+  cutoff = ranking.rank(Entry { arrangement: 0, weight: 2.0 })
+  expect shard.keep_sums(seats, [3.0, 1.0], cutoff) == 9.0 and not shard.is_settled
+  expect shard.keep_sums(seats, [4.0, 1.0], cutoff) == 16.0 and shard.is_settled
+  expect shard.keep_again([5.0, 1.0]) == 25.0 and shard.weights[..2] == [5.0, 0.0]
+  expect shard.keep_sums(seats, [1.0, -2.0], cutoff) == 4.0 and not shard.is_settled
+}
