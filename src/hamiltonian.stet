@@ -1,8 +1,13 @@
 // A model in the form that the inner loops need.
 import ./arrangement { Arrangement, Hop, Site, site_bit }
 import ./model { Bond, Model }
+import ./sharding
 
-pub data Hopping { hop: Hop, strength: F64 }
+pub data Hopping {
+  hop: Hop,
+  strength: F64,
+  code: Int,  // What the hop does to the hash that picks a shard.
+}
 
 // Bonds that have the same length and energy, so that one shift tests them all. A regular lattice
 // has only a few such groups.
@@ -21,7 +26,7 @@ pub fn Hamiltonian.new(lattice: Model) -> Hamiltonian {
     strongest = max(strongest, max(bond.hopping.abs(), bond.energy.abs()))
     if bond.hopping == 0.0 { continue }
     hop = Hop(bond.low, bond.high, lattice.statistics)
-    hoppings.push(Hopping { hop, strength: bond.hopping })
+    hoppings.push(Hopping { hop, strength: bond.hopping, code: sharding.code_of(hop.ends) })
   }
 
   Hamiltonian {

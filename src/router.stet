@@ -1,0 +1,180 @@
+// Works out a bucket's routes, by sending each hop to a hash table that fits in a core's cache.
+import masks
+import ./arrangement { Arrangement, Hop }
+import ./roster { lanes }
+import ./routes { Routes }
+import ./seating
+import ./stage { Factors, Position, Section, Stage }
+
+// Space that's used again for each bucket. Every list but `latest` has an item for each position.
+pub type Router {
+  targets: List<Arrangement>,  // Where each position's contribution goes, or 0 if it can't hop.
+  previous: List<Position>,    // The position before it with the same target, or 0.
+  lengths: List<u16>,          // If it's the last with its target, how many have that. Otherwise 0.
+  latest: List<Position>,      // The hash table: the last position for each target, or 0 if vacant.
+}
+
+pub fn Router.new(stage_size: Int) -> Router {
+  size = stage_size.round_up(64)
+  Router {
+    targets: List.filled(size, Arrangement(0)),
+    previous: List.filled(size, Position(0)),
+    lengths: List.filled(size, u16(0)),
+    latest: List.filled(1 << (size * 3 / 2).bit_width(), Position(0)),
+  }
+}
+
+pub fn Router.route(edit self, from: Stage, shard_slots: Int) -> Routes {
+  size = from.size().round_up(64)
+  edit targets = @targets[..size]
+  edit previous = @previous[..size]
+  edit lengths = @lengths[..size]
+  flips = aim(from, edit targets)
+  link(targets, edit @latest, edit previous, edit lengths)
+  rows = sort_rows(lengths, from.section_count())
+  band_ends = measure_bands(rows, lengths)
+
+  // The lengths have been used, so their list can now give the row that ends at each position.
+  for row, last in rows { lengths[last] = u16(row) }
+  own = from.section(0)
+  members = own.arrangements[..own.size]
+  Routes {
+    factors: Factors {
+      energies: members.map(member => from.operator.neighbor_energy(member)),
+      flips,
+    },
+    terms: list_terms(rows, band_ends, previous),
+    band_ends,
+    homes: rows.map(last => u16(seating.home_slot(shard_slots, targets[last]))),
+    member_rows: members.map(member => lengths[@latest[find_slot(@latest, targets, member)]]),
+  }
+}
+
+// Fills in the targets, and returns the stage's flips.
+simd fn aim(from: Stage, edit targets: [Arrangement]) -> List<u8> {
+  var flips = List.filled(targets.size / lanes, u8(0)), start = lanes
+  for index in 0..from.section_count() {
+    section = from.section(index)
+    edit to = targets[start..][..section.arrangements.size]
+    if index == 0 {
+      to.copy_from(section.arrangements)
+    } else {
+      hop = from.operator.hoppings[index - 1].hop
+      aim_section(hop, section.arrangements, edit to, edit flips[start / lanes..])
+    }
+
+    to[section.size..].fill(0)
+    start += to.size
+  }
+
+  targets[start..].fill(0)
+  if flips.any(byte => byte != 0) { flips } else { [] }
+}
+
+inline fn aim_section(hop: Hop, from: [Arrangement], edit to: [Arrangement], edit flips: [u8]) {
+  require from.size == to.size
+
+  for vector in 0..from.size / lanes {
+    var row = [Arrangement(0); lanes], flipped: u8 = 0
+    for k in 0..lanes { row[k] = from[vector * lanes + k] }
+    for k in 0..lanes {
+      flipped |= if hop.flips_sign(row[k]) { u8(1) << k } else { 0 }
+    }
+
+    for k in 0..lanes {
+      row[k] = if hop.is_open(row[k]) { hop.apply(row[k]) } else { 0 }
+    }
+
+    for k in 0..lanes { to[vector * lanes + k] = row[k] }
+    flips[vector] = flipped
+  }
+}
+
+// Chains together the positions that have the same target.
+simd fn link(
+  targets: [Arrangement],
+  edit latest: [Position],
+  edit previous: [Position],
+  edit lengths: [u16],
+) {
+  require previous.size == targets.size,
+    lengths.size == targets.size,
+    targets.size <= stage.max_size
+
+  latest.fill(0)
+  lengths.fill(0)
+  each_nonzero(targets, 0, position => {
+    slot = find_slot(latest, targets, targets[position])
+    before = latest[slot]
+    latest[slot] = Position(position)
+    previous[position] = before
+    lengths[position] = lengths[before] + 1
+    lengths[before] = 0
+  })
+}
+
+// Returns the slot that has this target, or else the vacant one where it belongs.
+inline fn find_slot(latest: [Position], targets: [Arrangement], wanted: Arrangement) -> Int {
+  var slot = Int((wanted *% 0x9e37_79b9_7f4a_7c15).mul_high(u64(latest.size)))
+  loop {
+    found = targets[latest[slot]]
+    if min(found ^ wanted, found) == 0 { return slot }  // It's either, in one predictable test.
+    slot = if slot + 1 == latest.size { 0 } else { slot + 1 }
+  }
+}
+
+// Returns each row's last position, with the longest rows first.
+simd fn sort_rows(lengths: [u16], longest: Int) -> List<Position> {
+  var unsorted = List<Position>(), starts = List.filled(longest + 1, 0)
+  each_nonzero(lengths, 0, position => {
+    unsorted.push(Position(position))
+    starts[lengths[position] - 1] += 1
+  })
+
+  for length in reverse 0..longest { starts[length] += starts[length + 1] }
+  var rows = List.filled(unsorted.size, Position(0))
+  for last in unsorted {
+    rows[starts[lengths[last]]] = last
+    starts[lengths[last]] += 1
+  }
+
+  rows
+}
+
+fn measure_bands(rows: [Position], lengths: [u16]) -> List<u16> {
+  var end: u16 = 0
+  List.filled_by(rows.size.ceil_div(lanes), band => {
+    end += lengths[rows[band * lanes]]
+    end
+  })
+}
+
+// Follows each chain back. One that has run out stays at position 0, which is a blank.
+fn list_terms(rows: [Position], band_ends: [u16], previous: [Position]) -> List<[Position; lanes]> {
+  var terms = List.filled(band_ends.last() else 0, [Position(0); lanes]), start = 0
+  for band, end in band_ends {
+    edit to = terms[start..end]
+    for k, last in rows.chunk_up_to(band, lanes) { to[to.size - 1][k] = last }
+    for at in reverse 1..to.size {
+      for k in 0..lanes { to[at - 1][k] = previous[to[at][k]] }
+    }
+
+    start = end
+  }
+
+  terms
+}
+
+// A branch on each item would often be mispredicted, so this tests 64 at a time.
+inline fn each_nonzero<T: Equal + Plain>(items: [T], zero: T, visit: fn(Int)) {
+  require items.size % 64 == 0
+
+  for block in 0..items.size / 64 {
+    run = items[block * 64..][..64]
+    var left = masks.bitmask_x64(k => run[k] != zero)
+    while left != 0 {
+      visit(block * 64 + masks.first_set_bit(left))
+      left = masks.clear_first_set_bit(left)
+    }
+  }
+}

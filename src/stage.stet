@@ -1,0 +1,135 @@
+// A bucket's stage lists every contribution that could reach it, at positions that fit in 16 bits.
+//
+// It begins with a few blanks. Section 0 then has the bucket's own members, for their neighbor
+// energies, and each later section has the members of the one bucket that a bond leads here from.
+import parallel
+import ./arrangement { Arrangement }
+import ./hamiltonian { Hamiltonian }
+import ./roster { Roster, lanes }
+
+pub const max_size = 1 << 16
+
+pub type Position = u16
+
+// Adding -0 changes nothing, and no other sum gives it. So a sum is -0 just if it has only these.
+pub const nothing = -0.0
+
+pub inline fn is_something(sum: F64) -> Bool { sum.bits() != nothing.bits() }
+
+// The lists are rounded up to whole vectors, and what's past `size` means nothing.
+pub data Section { size: Size, arrangements: [Arrangement], weights: [F64], slots: [u16] }
+
+pub data Stage { operator: read Hamiltonian, members: read Roster, bucket: Int }
+
+pub inline fn Stage.section_count(self) -> Int { 1 + @operator.hoppings.size }
+
+pub inline fn Stage.section(self, index: Int) -> Section {
+  change = if index == 0 { 0 } else { @operator.hoppings[index - 1].code }
+  source = (@bucket ^ change) & (@members.buckets.size - 1)
+  shard = @members.shard_with(source)
+  (first, size) = (Int(@members.buckets[source].first), Int(@members.buckets[source].size))
+  end = first + size.round_up(lanes)
+  Section {
+    size,
+    arrangements: shard.arrangements[first..end],
+    weights: shard.weights[first..end],
+    slots: shard.slots[first..],
+  }
+}
+
+pub fn Stage.size(self) -> Int {
+  var size = lanes
+  for index in 0..@section_count() { size += @section(index).weights.size }
+  size
+}
+
+pub fn largest_size(operator: Hamiltonian, members: Roster) -> Int {
+  parallel
+      .filled_by(members.buckets.size, bucket => Stage { operator, members, bucket }.size())
+      .max()
+    else panic("the roster has been grouped")
+}
+
+// What a stage needs to know about its arrangements, to be filled from their weights alone.
+pub data Factors {
+  energies: List<F64>,  // For each of the bucket's own members.
+  flips: List<u8>,      // A bit for each position whose sign flips. It's empty if none does.
+}
+
+// Writes the contributions to -H times the state, which is the weights times `scale`.
+pub simd fn Stage.fill(self, factors: Factors, scale: F64, edit values: [F64]) {
+  values[..lanes].fill(nothing)
+  own = @section(0).weights
+  for at, energy in factors.energies {
+    values[lanes + at] = contribution(own[at], -energy * (scale * own[at]))
+  }
+
+  var start = lanes + own.size
+  for index, hopping in @operator.hoppings {
+    from = @section(index + 1).weights
+    edit to = values[start..][..from.size]
+    factor = hopping.strength * scale
+    if factors.flips.is_empty() {
+      fill_section(from, edit to, factor, _ => 0)
+    } else {
+      flips = factors.flips[start / lanes..]
+      fill_section(from, edit to, factor, vector => flips[vector])
+    }
+
+    start += from.size
+  }
+}
+
+inline fn fill_section(from: [F64], edit to: [F64], factor: F64, flips_in: fn(Int) -> u8) {
+  require from.size == to.size
+
+  for vector in 0..from.size / lanes {
+    (at, flips) = (vector * lanes, flips_in(vector))
+    var row = [0.0; lanes]
+    for k in 0..lanes { row[k] = from[at + k] }
+    for k in 0..lanes {
+      signed = if (flips >> k) & 1 == 1 { -factor } else { factor }
+      row[k] = contribution(row[k], signed * row[k])
+    }
+
+    for k in 0..lanes { to[at + k] = row[k] }
+  }
+}
+
+// Adding 0 turns -0 into 0, so a kept member reaches its neighbors even if the product underflows.
+inline fn contribution(weight: F64, product: F64) -> F64 {
+  if weight == 0.0 { nothing } else { product + 0.0 }
+}
+
+// Finds the member that's at a position.
+pub type Index { sections: List<Located>, section_of: List<u16> }
+
+type Located { section: Section, start: Int, ends: u64 }
+
+pub fn Stage.index(self) -> Index {
+  var sections = List<Located>(), section_of: List<u16> = [0]
+  for index in 0..@section_count() {
+    section = @section(index)
+    ends = if index == 0 { 0 } else { @operator.hoppings[index - 1].hop.ends }
+    sections.push(Located { section, start: section_of.size * lanes, ends })
+    section_of.grow_by(section.weights.size / lanes, u16(index))
+  }
+
+  Index { sections, section_of }
+}
+
+// The arrangement that a position's contribution goes to.
+pub inline fn Index.target(self, position: Position) -> Arrangement {
+  found = @sections[@section_of[position / lanes]]
+  found.section.arrangements[position - found.start] ^ found.ends
+}
+
+// Contributions arrive section by section, each in the order of its members' slots. Returns none if
+// the position sends nothing.
+pub inline fn Index.turn(self, position: Position) -> u32? {
+  if position < lanes { return none }
+  index = @section_of[position / lanes]
+  found = @sections[index]
+  at = position - found.start
+  if found.section.weights[at] == 0.0 { none } else { (u32(index) << 16) | found.section.slots[at] }
+}
