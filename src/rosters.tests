@@ -1,10 +1,13 @@
-// Helpers that move a state between a Roster and the Map that the plain version uses.
+// Helpers that move a state between the tables and the Map that the plain version uses.
 import ./plain { State }
 import ./ranking
 import ./roster { Roster }
 import ./seating { Seat }
 import ./shard as sizes
 import ./sharding { ShardCount }
+import ./router { Router }
+import ./stage
+import ./sums { Source, SumShard }
 
 // An arrangement whose weight is 0 becomes a member of the reserve.
 pub fn roster_of(state: State, shard_count: ShardCount) -> Roster {
@@ -40,6 +43,39 @@ pub fn kept_state(stored: Roster) -> State {
 
       state[members[id]] = shard.weights[id]
     }
+  }
+
+  state
+}
+
+// The whole second table: the members' stored sums, and the outsiders', which are added up again.
+// Also checks that each arrangement has one sum, in its own shard, and that it's counted.
+pub fn all_sums(source: Source, shards: [SumShard]) -> State {
+  var state = Map<u64, F64>(), fresh = Router(source.stage_size)
+  var values = List.filled(stage.max_size, 0.0)
+  for index, shard in shards {
+    size_before = state.size
+    for nth in 0..source.members.buckets_per_shard() {
+      from = source.stage(index, nth)
+      routed = shard.routes.get(nth) else fresh.route(from, source.shard_slots)
+      var row_sums = List.filled(routed.padded_rows(), 0.0)
+      from.fill(routed.factors, source.scale, edit values)
+      routed.add_up(values, edit row_sums)
+      positions = from.index()
+      for row, sum in row_sums {
+        if not stage.is_something(sum) { continue }
+        target = positions.target(routed.last_position(row))
+        expect not state.has(target) and sharding.shard_of(target, shards.size) == index
+        state[target] = sum
+      }
+    }
+
+    for id, sum in shard.sums {
+      member = source.members.shards[index].arrangements[id]
+      if sum != 0.0 or state.has(member) { state[member] = sum }
+    }
+
+    expect state.size - size_before == shard.reached
   }
 
   state

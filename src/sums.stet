@@ -1,0 +1,191 @@
+// The second table. It's summed a bucket at a time, in a core's cache. The sums of the roster's
+// members are stored, and of the rest just enough to tell whether pruning has to see them again.
+import math
+import parallel
+import ./hamiltonian { Hamiltonian }
+import ./roster { Roster }
+import ./router { Router }
+import ./routes { Routes }
+import ./shard as sizes
+import ./stage { Stage }
+
+// A shard was given more arrangements than its capacity.
+pub data Overflow {}
+
+// Describes the sums of the arrangements that aren't in the roster.
+pub data Outsiders { squares: F64 = 0.0, largest: F64 = 0.0 }
+
+// Magnitudes of the members' sums.
+pub data Extremes { smallest_kept: F64, largest_reserve: F64 }
+
+pub data SumShard {
+  sums: List<F64> = [],  // Indexed by a member's id.
+  extremes: Extremes = Extremes { smallest_kept: 0.0, largest_reserve: F64.infinity() },
+  outsiders: Outsiders = Outsiders {},
+  reached: Int = 0,
+  routes: List<Routes> = [],  // For as many of the first buckets as there's memory for.
+}
+
+// What the sums are made from. The state is the kept weights times `scale`, and has a norm of 1.
+pub data Source {
+  operator: read Hamiltonian,
+  members: read Roster,
+  scale: F64,
+  shard_slots: Int,
+  stage_size: Int,  // No stage is larger.
+}
+
+pub fn Source.stage(self, shard: Int, nth: Int) -> Stage {
+  Stage { operator: @operator, members: @members, bucket: @members.bucket_in(shard, nth) }
+}
+
+// One thread's space, which is made when it's first needed.
+pub type Workspace { router: Router? = none, values: List<F64> = [], row_sums: List<F64> = [] }
+
+// Calls `work` on every shard, on all cores. A few shards share each workspace.
+pub inline fn map_shards<T: Owned, E>(
+  edit shards: [SumShard],
+  work: pure fn(Int, edit SumShard, edit Workspace) -> T fails E,
+) -> List<T> {
+  batch = (shards.size / 32).clamp(1, 8)
+  bounds = List.filled_by(shards.size.ceil_div(batch) + 1, at => min(at * batch, shards.size))
+  var results = List<T>()
+  for part in take parallel.map_parts(edit shards, bounds, (at, edit part) => {
+    var space = Workspace {}, answers = List<T>()
+    for offset, edit shard in part {
+      answers.push(work(bounds[at] + offset, edit shard, edit space))
+    }
+
+    answers
+  }) {
+    results.append(part)
+  }
+
+  results
+}
+
+pub fn Workspace.route(edit self, source: Source, from: Stage) -> Routes {
+  if @router is none { @router = Router(source.stage_size) }
+  edit made = @router else panic("it has just been made")
+  made.route(from, source.shard_slots)
+}
+
+// Fills `row_sums` with a bucket of -H times the state.
+fn Workspace.add_up(edit self, from: Stage, routed: Routes, scale: F64) {
+  if @values.is_empty() { @values = List.filled(stage.max_size, 0.0) }
+  @row_sums.grow_to(routed.padded_rows(), 0.0)
+  @row_sums.truncate(routed.padded_rows())
+  from.fill(routed.factors, scale, edit @values)
+  routed.add_up(@values, edit @row_sums)
+}
+
+// Sums a bucket again, and offers each outsider's row that's at least `least` in magnitude. Returns
+// the squared weight of those that weren't taken.
+pub inline fn Workspace.offer_outsiders(
+  edit self,
+  from: Stage,
+  routed: Routes,
+  scale: F64,
+  least: F64,
+  is_taken: fn(Int, F64) -> Bool,
+) -> F64 {
+  @add_up(from, routed, scale)
+  for row in routed.member_rows { @row_sums[row] = 0.0 }
+  for row, edit sum in @row_sums {
+    if sum.abs() >= least and sum != 0.0 and is_taken(row, sum) { sum = 0.0 }
+  }
+
+  math.dot(@row_sums, @row_sums)
+}
+
+// Fills the table with (shift - H) times the state, and returns the state's energy. It never drops
+// a contribution to make room, and fails instead.
+pub fn spread(source: Source, edit shards: [SumShard], route_bytes: Int) -> F64 {
+  require source.members.shards.size == shards.size
+
+  overlaps = map_shards(edit shards, (index, edit shard, edit space) => {
+    shard.fill(source, index, route_bytes / source.members.shards.size, edit space)
+    kept = source.members.shards[index]
+    kept.by_slot.sum(id => (source.scale * kept.weights[id]) * shard.sums[id])
+  })
+
+  // So far, the sums are -H times the state. The shift comes last, since it depends on the energy.
+  energy = -overlaps.sum()
+  shift = source.operator.shift(energy)
+  shards.parallel_each((index, edit shard) => {
+    weights = source.members.shards[index].weights[..shard.sums.size]
+    shard.extremes = add_shift(edit shard.sums, weights, shift, source.scale)
+  })
+
+  energy
+}
+
+fn SumShard.fill(edit self, source: Source, index: Int, route_bytes: Int, edit space: Workspace) {
+  size = source.members.shards[index].size()
+  if @sums.size != size { @sums = List.filled(size, 0.0) }
+  (@reached, @outsiders) = (0, Outsiders {})
+  var spare_bytes = route_bytes - @route_bytes()
+  for nth in 0..source.members.buckets_per_shard() {
+    from = source.stage(index, nth)
+    is_new = nth >= @routes.size
+    if is_new { @routes.push(space.route(source, from)) }
+    routed = @routes[min(nth, @routes.size - 1)]
+    if is_new { spare_bytes -= routed.bytes() }
+
+    space.add_up(from, routed, source.scale)
+    @reached += count_reached(space.row_sums)
+    edit own = @sums[source.members.buckets[from.bucket].first..]
+    for at, row in routed.member_rows { own[at] = replace(edit space.row_sums[row], 0.0) }
+    @outsiders.squares += math.dot(space.row_sums, space.row_sums)
+    @outsiders.largest = max(@outsiders.largest, largest_magnitude(space.row_sums))
+
+    if is_new and spare_bytes < 0 { @routes.pop() }
+    if @reached > sizes.capacity(source.shard_slots) { fail Overflow {} }
+  }
+}
+
+pub fn SumShard.route_bytes(self) -> Int { @routes.sum(routed => routed.bytes()) }
+
+simd fn count_reached(sums: [F64]) -> Int {
+  var count = 0
+  for sum in sums { count += Int(stage.is_something(sum)) }
+  count
+}
+
+simd fn largest_magnitude(sums: [F64]) -> F64 {
+  var largest = 0.0
+  for sum in sums { largest = max(largest, sum.abs()) }
+  largest
+}
+
+simd fn add_shift(edit sums: [F64], weights: [F64], shift: F64, scale: F64) -> Extremes {
+  require sums.size == weights.size
+
+  var smallest_kept = F64.infinity(), largest_reserve = 0.0
+  for at in 0..sums.size {
+    sum = sums[at] + shift * (scale * weights[at])
+    sums[at] = sum
+    is_kept = weights[at] != 0.0
+    smallest_kept = min(smallest_kept, if is_kept { sum.abs() } else { F64.infinity() })
+    largest_reserve = max(largest_reserve, if is_kept { 0.0 } else { sum.abs() })
+  }
+
+  Extremes { smallest_kept, largest_reserve }
+}
+
+// Says whether `spread` would overflow its first shard. The roster needn't be grouped, so this
+// finds a quota that's far too high at little cost.
+pub fn first_shard_overflows(operator: Hamiltonian, members: Roster, capacity: Int) -> Bool {
+  var reached = Set.of(members.shards[0].by_slot.map(id => members.shards[0].arrangements[id]))
+  for hopping in operator.hoppings {
+    from = members.shard_with(hopping.code)
+    for id in from.by_slot {
+      member = from.arrangements[id]
+      if hopping.hop.is_open(member) { reached.add(hopping.hop.apply(member)) }
+    }
+
+    if reached.size > capacity { break }
+  }
+
+  reached.size > capacity
+}
