@@ -20,6 +20,15 @@ pub inline fn rank(entry: Entry) -> Rank {
 
 pub inline fn survives(entry: Entry, cutoff: Rank) -> Bool { rank(entry) >= cutoff }
 
+// These two answer for a magnitude, whatever its arrangement.
+pub fn might_survive(weight: F64, cutoff: Rank) -> Bool {
+  survives(Entry { arrangement: u64.max_value(), weight }, cutoff)
+}
+
+pub fn must_survive(weight: F64, cutoff: Rank) -> Bool {
+  survives(Entry { arrangement: 0, weight }, cutoff)
+}
+
 pub proof fn no_cutoff_prefers_a_smaller_weight(kept: Entry, discarded: Entry, cutoff: i128) {
   require not kept.weight.is_nan(), not discarded.weight.is_nan()
   claim if survives(kept, cutoff) and not survives(discarded, cutoff) {

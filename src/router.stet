@@ -1,8 +1,8 @@
 // Works out a bucket's routes, by sending each hop to a hash table that fits in a core's cache.
-import masks
 import ./arrangement { Arrangement, Hop }
 import ./roster { lanes }
 import ./routes { Routes }
+import ./scanning { each_index_where }
 import ./seating
 import ./stage { Factors, Position, Section, Stage }
 
@@ -103,14 +103,18 @@ simd fn link(
 
   latest.fill(0)
   lengths.fill(0)
-  each_nonzero(targets, 0, position => {
-    slot = find_slot(latest, targets, targets[position])
-    before = latest[slot]
-    latest[slot] = Position(position)
-    previous[position] = before
-    lengths[position] = lengths[before] + 1
-    lengths[before] = 0
-  })
+  each_index_where(
+    targets,
+    target => target != 0,
+    position => {
+      slot = find_slot(latest, targets, targets[position])
+      before = latest[slot]
+      latest[slot] = Position(position)
+      previous[position] = before
+      lengths[position] = lengths[before] + 1
+      lengths[before] = 0
+    },
+  )
 }
 
 // Returns the slot that has this target, or else the vacant one where it belongs.
@@ -126,10 +130,14 @@ inline fn find_slot(latest: [Position], targets: [Arrangement], wanted: Arrangem
 // Returns each row's last position, with the longest rows first.
 simd fn sort_rows(lengths: [u16], longest: Int) -> List<Position> {
   var unsorted = List<Position>(), starts = List.filled(longest + 1, 0)
-  each_nonzero(lengths, 0, position => {
-    unsorted.push(Position(position))
-    starts[lengths[position] - 1] += 1
-  })
+  each_index_where(
+    lengths,
+    length => length != 0,
+    position => {
+      unsorted.push(Position(position))
+      starts[lengths[position] - 1] += 1
+    },
+  )
 
   for length in reverse 0..longest { starts[length] += starts[length + 1] }
   var rows = List.filled(unsorted.size, Position(0))
@@ -163,18 +171,4 @@ fn list_terms(rows: [Position], band_ends: [u16], previous: [Position]) -> List<
   }
 
   terms
-}
-
-// A branch on each item would often be mispredicted, so this tests 64 at a time.
-inline fn each_nonzero<T: Equal + Plain>(items: [T], zero: T, visit: fn(Int)) {
-  require items.size % 64 == 0
-
-  for block in 0..items.size / 64 {
-    run = items[block * 64..][..64]
-    var left = masks.bitmask_x64(k => run[k] != zero)
-    while left != 0 {
-      visit(block * 64 + masks.first_set_bit(left))
-      left = masks.clear_first_set_bit(left)
-    }
-  }
 }

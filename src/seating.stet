@@ -1,7 +1,7 @@
 // Finds the slots that arrangements take in one shard, which is a hash table with linear probing.
 // Squared weights and energies are added up in slot order, so a change here changes their rounding.
-import masks
 import ./arrangement { Arrangement }
+import ./scanning { each_index_where }
 
 // The number that the caller knows an arrangement by.
 pub type Id = u16
@@ -30,7 +30,7 @@ pub inline fn home_slot(slot_count: Size, wanted: Arrangement) -> Int {
 pub fn seat(arrivals: [Arrival], slot_count: Int) -> List<Seat> {
   require arrivals.size < slot_count <= 1 << 15
 
-  var ids = List.filled(slot_count.round_up(64), vacant)
+  var ids = List.filled(slot_count, vacant)
   var probes = [Seat { id: vacant, slot: 0 }; 1 << batch_bits], start = 0
   while start < arrivals.size {
     batch = arrivals[start].turn >> batch_bits
@@ -41,7 +41,7 @@ pub fn seat(arrivals: [Arrival], slot_count: Int) -> List<Seat> {
       count += 1
     }
 
-    settle(edit ids[..slot_count], edit probes[..count])
+    settle(edit ids, edit probes[..count])
     start += count
   }
 
@@ -71,16 +71,7 @@ inline fn settle(edit ids: [Id], edit probes: [Seat]) {
 simd fn list_seats(ids: [Id], most: Int) -> List<Seat> {
   var seats = List<Seat>()
   seats.reserve_exact(most)
-  for start in 0..ids.size by 64 {
-    run = ids[start..start + 64]
-    var wanted = masks.bitmask_x64(k => run[k] < bystander)
-    while wanted != 0 {
-      slot = start + masks.first_set_bit(wanted)
-      seats.push(Seat { id: ids[slot], slot: u16(slot) })
-      wanted = masks.clear_first_set_bit(wanted)
-    }
-  }
-
+  each_index_where(ids, id => id < bystander, at => seats.push(Seat { id: ids[at], slot: u16(at) }))
   seats.shrink_to_fit()
   seats
 }
