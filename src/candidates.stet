@@ -15,6 +15,7 @@ pub data Recruits { arrangements: List<Arrangement> = [], sums: List<F64> = [] }
 
 pub data Candidates {
   seats: List<Seat> = [],  // Every sum that passes the floor, and every kept member's.
+  passing: Int = 0,        // How many pass the floor.
   recruits: Recruits = Recruits {},
   outsider_squares: F64 = 0.0,  // The squared weight of the outsiders that remain.
 }
@@ -51,7 +52,12 @@ pub simd fn find(
     }
   }
 
-  var arrivals = source.members.shards[index].arrivals(source.shard_slots)
+  kept = source.members.shards[index]
+  found.passing = wanted_homes.size + kept.by_slot.count(id => {
+    ranking.survives(Entry { arrangement: kept.arrangements[id], weight: shard.sums[id] }, floor)
+  })
+
+  var arrivals = kept.arrivals(source.shard_slots)
   if not wanted_homes.is_empty() {
     is_near = clusters_around(wanted_homes, count_homes(shard.routes, later, source.shard_slots))
     for nth, ids in stored_ids {

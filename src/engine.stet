@@ -1,7 +1,7 @@
 // Chooses between the two steppers, which print the same rows.
 import ./layout { Demand }
 import ./model { Model }
-import ./pruning { Quota }
+import ./ranking { Quota }
 import ./stepper { Report, Stepper }
 import ./whole { WholeStepper }
 
@@ -12,7 +12,7 @@ pub fn Engine.new(lattice: Model, memory_bytes: Int, keep: Quota?) -> Engine {
   if whole.suits(lattice, plan) {
     :whole(WholeStepper(lattice, plan))
   } else {
-    :general(Stepper(lattice, memory_bytes, keep))
+    :general(Stepper(lattice, plan, memory_bytes))
   }
 }
 

@@ -1,7 +1,7 @@
 // Divides the memory limit between the two tables.
 import ./arrangement { max_sites }
 import ./model { Model }
-import ./pruning { Quota }
+import ./ranking { Quota }
 import ./shard { slot_bytes }
 import ./sharding { ShardCount }
 

@@ -8,7 +8,7 @@ import ./engine { Engine }
 import ./layout { TooLittleMemory }
 import ./model_file { ModelError }
 import ./output
-import ./pruning { Quota }
+import ./ranking { Quota }
 
 const default_memory = ByteSize { bytes: 64 << 20 }
 

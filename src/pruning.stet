@@ -1,136 +1,179 @@
-// Copies the largest entries of one table into another.
+// Moves the largest sums of the second table into the first.
+import math
 import parallel
-import sorted
-import ./shard { Entry }
-import ./table { Table }
+import ./candidates { Candidates }
+import ./ranking { Columns, Entry, Quota, Rank, Sharded, lowest_nonzero_rank }
+import ./roster { Roster }
+import ./seating
+import ./shard as sizes
+import ./sums { Outsiders, Source, SumShard, Workspace }
 
-pub type Quota = Int where it >= 1
+// A floor is estimated from one shard in this many, and from no fewer than the minimum.
+const sampling_interval = 64
+const min_sampled_shards = 4
 
-// Sums of squared weights.
-pub data Split { kept: F64, discarded: F64 }
+type MemberSums { members: read Roster, shards: [SumShard] }
 
-// Entries are ordered by magnitude, and then by bit pattern, so no two in a table have the same
-// rank.
-type Rank = i128
+MemberSums is Sharded {
+  fn shard_count(self) -> Int { @shards.size }
+  fn columns(self, index: Int) -> Columns {
+    Columns { arrangements: @members.shards[index].arrangements, weights: @shards[index].sums }
+  }
+}
 
-const rank_bits = 127
-const lowest_nonzero_rank = i128(1) << 64
-
-const digit_bits = 12
-const max_candidates = 16_384
-const histogram_parts = 16
-const prefetch_distance = 256
-
-// Keeps the `quota` largest entries, or all of them if there are fewer. A weight that has cancelled
-// to zero is never kept.
-pub fn prune(sums: Table, edit kept: Table, quota: Quota) -> Split {
-  require kept.shard_count() == sums.shard_count()
-
-  cutoff = if sums.size() <= quota {
-    lowest_nonzero_rank
+// The cutoff that leaves the `quota` largest of the members' sums. A zero is never left.
+pub fn cutoff_among_members(members: Roster, shards: [SumShard], quota: Quota) -> Rank {
+  smallest_kept = shards.map(shard => shard.extremes.smallest_kept).min() else 0.0
+  is_unchanged = members.kept_count() == quota
+    and shards.all(shard => shard.extremes.largest_reserve < smallest_kept)
+  if is_unchanged {
+    ranking.rank(Entry { arrangement: 0, weight: smallest_kept })
   } else {
-    max(nth_highest_rank(sums, quota, max_candidates), lowest_nonzero_rank)
-  }
-
-  tallies = parallel.filled_by(sums.shard_count(), index => tally(sums.shard(index), cutoff))
-  kept.refill(
-    index => shard.slots_for(tallies[index].survivors),
-    (index, edit slots) => {
-      shard.fill_where(edit slots, sums.shard(index), entry => survives(entry, cutoff))
-    },
-  )
-
-  Split {
-    kept: tallies.sum(part => part.weights.kept),
-    discarded: tallies.sum(part => part.weights.discarded),
+    ranking.cutoff(MemberSums { members, shards }, quota)
   }
 }
 
-// Without its sign, a float's bits are in the same order as its magnitude.
-inline fn rank(entry: Entry) -> Rank {
-  (i128(entry.weight.bits() & 0x7fff_ffff_ffff_ffff) << 64) | i128(entry.arrangement)
+// For a cutoff that no outsider passes. A shard gets none if it's sure to stay as it is.
+pub fn candidates_among_members(
+  source: Source,
+  edit shards: [SumShard],
+  cutoff: Rank,
+) -> List<Candidates?> {
+  sums.map_shards(edit shards, (index, edit shard, edit space) => {
+    is_unchanged = source.members.shards[index].is_settled
+      and ranking.must_survive(shard.extremes.smallest_kept, cutoff)
+      and not ranking.might_survive(shard.extremes.largest_reserve, cutoff)
+    if is_unchanged {
+      none
+    } else {
+      some(candidates.find(source, index, shard, cutoff, edit space))
+    }
+  })
 }
 
-inline fn survives(entry: Entry, cutoff: Rank) -> Bool { rank(entry) >= cutoff }
+// Finds at least the `quota` largest of all the sums, and about `reserve` more. The roster is about
+// to change, so this frees the routes as it goes.
+pub fn candidates_among_all(
+  source: Source,
+  edit shards: [SumShard],
+  quota: Quota,
+  reserve: Int,
+) -> List<Candidates?> {
+  var wanted = quota + reserve
+  loop {
+    floor = estimate_floor(source, shards, wanted)
+    found = sums.map_shards(edit shards, (index, edit shard, edit space) => {
+      listed = candidates.find(source, index, shard, floor, edit space)
+      shard.routes = []
+      some(listed)
+    })
 
-pub proof fn no_cutoff_prefers_a_smaller_weight(kept: Entry, discarded: Entry, cutoff: i128) {
-  require not kept.weight.is_nan(), not discarded.weight.is_nan()
-  claim if survives(kept, cutoff) and not survives(discarded, cutoff) {
-    discarded.weight.abs() <= kept.weight.abs()
-  }
-}
-
-type Tally { survivors: Size, weights: Split }
-
-fn tally(slots: [Entry], cutoff: Rank) -> Tally {
-  var survivors = 0, kept = 0.0, discarded = 0.0
-  for at, entry in slots {
-    slots.prefetch(at + prefetch_distance)
-
-    // Multiplying by 0 or 1 avoids a branch that can't be predicted.
-    survivor = Int(survives(entry, cutoff))
-    square = entry.weight * entry.weight
-    survivors += survivor
-    kept += square * F64(survivor)
-    discarded += square * F64(1 - survivor)
-  }
-
-  Tally { survivors, weights: Split { kept, discarded } }
-}
-
-// The 2^bits ranks that start at `low`, which is a multiple of that number.
-type Window { low: Rank, bits: Int where 0 <= it <= rank_bits }
-
-inline fn Window.holds(self, entry: Entry) -> Bool {
-  high = @low | (i128.max_value() >> (rank_bits - @bits))
-  (rank(entry) >= max(@low, 1)) & (rank(entry) <= high)  // A vacant slot has rank 0.
-}
-
-// A radix selection. Listing every rank would take as much memory again as the table, so it narrows
-// the window a digit at a time, until few enough are left to list.
-fn nth_highest_rank(sums: Table, n: Quota, list_limit: Quota) -> Rank {
-  require n <= sums.size()
-
-  var window = Window { low: 0, bits: rank_bits }, inside = sums.size(), above = 0
-  while inside > list_limit {
-    bits = max(window.bits - digit_bits, 0)
-    counts = count_digits(sums, window, bits)
-    var digit = counts.size - 1
-    while above + counts[digit] < n {
-      above += counts[digit]
-      digit -= 1
+    if floor == lowest_nonzero_rank or found.sum(listed => listed?.passing else 0) >= quota {
+      return found
     }
 
-    window = Window { low: window.low + (i128(digit) << bits), bits }
-    inside = counts[digit]
+    wanted += wanted.ceil_div(16)
+  }
+}
+
+// Returns a rank that a few more than `wanted` sums are likely to pass. Any shard is a fair sample.
+fn estimate_floor(source: Source, shards: [SumShard], wanted: Int) -> Rank {
+  if shards.sum(shard => shard.reached) <= wanted { return lowest_nonzero_rank }
+
+  sampled = min(max(shards.size / sampling_interval, min_sampled_shards), shards.size)
+  var ranks =
+    parallel.filled_by(sampled, index => all_ranks(source, index, shards[index])).flatten()
+  expected = wanted.ceil_div(shards.size / sampled)
+  margin = if sampled == shards.size { 0 } else { 3 * expected.isqrt() }
+  max(ranking.nth_highest(edit ranks, expected + margin), lowest_nonzero_rank)
+}
+
+fn all_ranks(source: Source, index: Int, shard: SumShard) -> List<Rank> {
+  members = source.members.shards[index].arrangements
+  var ranks = List.filled_by(shard.sums.size, id => {
+    ranking.rank(Entry { arrangement: members[id], weight: shard.sums[id] })
+  })
+
+  var space = Workspace()
+  for nth in 0..source.members.buckets_per_shard() {
+    from = source.stage(index, nth)
+    routed = shard.routes.get(nth) else space.route(source, from)
+    positions = from.index()
+    _ = space.offer_outsiders(from, routed, source.scale, 0.0, (row, weight) => {
+      ranks.push(ranking.rank(Entry {
+        arrangement: positions.target(routed.last_position(row)),
+        weight,
+      }))
+
+      false
+    })
   }
 
-  var ranks =
-    parallel.filled_by(sums.shard_count(), index => ranks_in(sums.shard(index), window)).flatten()
-  position = n - above - 1
-  sorted.select_nth(edit ranks, position, (a, b) => a > b)
-  ranks[position]
-}
-
-// Counts the entries in each run of 2^bits ranks within the window.
-fn count_digits(sums: Table, window: Window, bits: Int) -> List<Int> {
-  parallel.fold(
-    sums.shard_count(),
-    histogram_parts,
-    List.filled(1 << digit_bits, 0),
-    (edit counts, index) => shard.each_where(
-      sums.shard(index),
-      entry => window.holds(entry),
-      entry => { counts[Int((rank(entry) - window.low) >> bits)] += 1 },
-    ),
-    (edit counts, take more) => {
-      for digit, count in more { counts[digit] += count }
-    },
-  )
-}
-
-fn ranks_in(slots: [Entry], window: Window) -> List<Rank> {
-  var ranks = List<Rank>()
-  shard.each_where(slots, entry => window.holds(entry), entry => ranks.push(rank(entry)))
   ranks
+}
+
+// Adds the candidates' recruits to the roster, with their sums.
+pub fn enroll(edit members: Roster, edit shards: [SumShard], edit found: [Candidates?]) {
+  members.buckets = []
+  edit kept = members.shards[..]
+  parallel.each_index(shards.size, index => {
+    if edit found[index] is some(listed) {
+      kept[index].enroll(listed.recruits.arrangements.take())
+      shards[index].sums.reserve_exact(listed.recruits.sums.size)
+      shards[index].sums.extend(listed.recruits.sums.take())
+      shards[index].outsiders = Outsiders { squares: listed.outsider_squares }
+      shards[index].extremes = sums.unknown_extremes
+    }
+  })
+}
+
+// Keeps the candidates that pass the cutoff, and returns the sum of their squared weights.
+pub fn keep(
+  edit members: Roster,
+  shards: [SumShard],
+  take found: List<Candidates?>,
+  cutoff: Rank,
+) -> F64 {
+  edit kept = members.shards[..]
+  var norms = List.filled(shards.size, 0.0)
+  parallel.each_index(shards.size, index => {
+    norms[index] = match found[index].take() {
+      some(listed) => kept[index].keep_sums(listed.seats, shards[index].sums, cutoff)
+      none => kept[index].keep_again(shards[index].sums)
+    }
+  })
+
+  norms.sum()
+}
+
+// Prunes what was kept further. It goes by way of the second table, in as many slots as it had.
+pub fn keep_fewer(edit members: Roster, shards: [SumShard], quota: Quota) -> F64 {
+  cutoff = cutoff_among_members(members, shards, quota)
+  edit kept = members.shards[..]
+  var norms = List.filled(shards.size, 0.0)
+  parallel.each_index(shards.size, index => {
+    slot_count = sizes.slots_for(kept[index].by_slot.size)
+    seats = seating.seat(kept[index].arrivals(slot_count), slot_count)
+    norms[index] = kept[index].keep(seats, shards[index].sums, cutoff)
+  })
+
+  norms.sum()
+}
+
+// The squared weight of the sums that weren't kept.
+pub fn discarded(members: Roster, shards: [SumShard]) -> F64 {
+  by_shard = parallel.filled_by(shards.size, index => {
+    shards[index].outsiders.squares
+      + reserve_squares(shards[index].sums, members.shards[index].weights)
+  })
+
+  by_shard.sum()
+}
+
+simd fn reserve_squares(member_sums: [F64], weights: [F64]) -> F64 {
+  require member_sums.size <= weights.size
+
+  dropped =
+    List.filled_by(member_sums.size, id => if weights[id] == 0.0 { member_sums[id] } else { 0.0 })
+  math.dot(dropped, dropped)
 }

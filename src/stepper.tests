@@ -1,24 +1,38 @@
 import math { pi }
 import random
+import ./layout { Demand }
 import ./model_file
-import ./plain { SmallModel }
+import ./plain { SmallModel, State }
 import ./reference { Reference }
-import ./tables { contents }
+import ./rosters { all_sums, kept_state }
 
 const plenty = 1 << 30
 
+fn stepper_for(lattice: Model, memory_bytes: Int, keep: Quota?) -> Stepper {
+  Stepper(lattice, layout.plan(Demand.of_model(lattice, keep), memory_bytes), memory_bytes)
+}
+
+// Before the first step, it holds just the start.
+fn Stepper.second_table(self) -> State {
+  if @members.is_grouped() { all_sums(@source(), @shards) } else { kept_state(@members) }
+}
+
+fn Stepper.stored_bytes(self) -> Int {
+  member_bytes * @members.size() + @shards.sum(shard => shard.route_bytes())
+}
+
 // Takes a step, and checks the rules in NOTES.md and each number in the report.
 fn checked_step(edit stepper: Stepper, lattice: Model) -> Report {
-  sums = contents(stepper.sums)
+  sums = stepper.second_table()
   report = stepper.step()
-  kept = contents(stepper.kept)
+  kept = kept_state(stepper.members)
   expect report.reached == sums.size and report.kept == kept.size
   expect 0.0 < report.occupancy <= 1.0
   expect kept == plain.largest(sums, kept.size)
   expect report.discarded.is_near(1.0 - plain.dot(kept, kept) / plain.dot(sums, sums), 1e-12)
   expect report.energy.is_near(plain.energy(lattice, kept), 1e-10)
 
-  next = contents(stepper.sums)
+  next = stepper.second_table()
   expected = plain.stepped(lattice, kept, stepper.operator.shift(report.energy))
   expect next.size == expected.size
   for pattern, weight in next {
@@ -32,35 +46,34 @@ fn checked_step(edit stepper: Stepper, lattice: Model) -> Report {
 test "every step keeps the rules, however tight the memory" (small: SmallModel, spare: u8) {
   lattice = small.build()
   memory_bytes = 416 + 2 * Int(spare)
-  var stepper = Stepper(lattice, memory_bytes, none)
+  var stepper = stepper_for(lattice, memory_bytes, none)
   for _ in 0..5 {
     expect not plain.is_below_every_level(
       lattice,
       checked_step(edit stepper, lattice).energy + 1e-9,
     )
+    expect stepper.stored_bytes() <= memory_bytes
   }
-
-  expect (stepper.kept.slot_count() + stepper.sums.slot_count()) * 16 <= memory_bytes
 }
 
 test "the rules hold through overflows, on 64 sites and several shards" {
   set_time_limit(120s)
   lattice = model_file.parse("particles fermions\nstart {"1001".repeat(16)}\ntorus 8 1 0.5")
-  var stepper = Stepper(lattice, 600_000, none)
+  var stepper = stepper_for(lattice, 600_000, none)
   for _ in 0..5 { _ = checked_step(edit stepper, lattice) }
-  expect stepper.sums.shard_count() > 1 and stepper.quota < stepper.max_quota
+  expect stepper.shards.size > 1 and stepper.quota < stepper.plan.max_kept
 }
 
 test "the quota settles with the second table nearly full" {
   set_time_limit(120s)
   torus = model_file.parse("particles bosons\nstart {"101010 010101".repeat(3)}\ntorus 6 -0.5 1")
-  var stepper = Stepper(torus, each(100_000, 2_000_000), none)
+  var stepper = stepper_for(torus, each(100_000, 2_000_000), none)
   for _ in 0..40 { _ = stepper.step() }
   for _ in 0..5 { expect stepper.step().occupancy > 0.85 }
 }
 
 fn estimate(text: Str, steps: Int, keep: Quota? = none) -> F64 {
-  var stepper = Stepper(model_file.parse(text), plenty, keep)
+  var stepper = stepper_for(model_file.parse(text), plenty, keep)
   for _ in 0..steps { _ = stepper.step() }
   stepper.step().energy
 }
@@ -82,7 +95,7 @@ test "the Heisenberg ring of ten spins has its published energy" {
 }
 
 test "without pruning, the energy never rises" (small: SmallModel) {
-  var stepper = Stepper(small.build(), plenty, none), previous = F64.infinity()
+  var stepper = stepper_for(small.build(), plenty, none), previous = F64.infinity()
   for _ in 0..10 {
     report = stepper.step()
     expect report.energy <= previous + 1e-12 and report.discarded == 0.0
@@ -107,12 +120,13 @@ test "the largest and smallest strengths neither overflow nor vanish" {
 
 // The discarded weight is only printed, so its sum may be in any order. All else has to be exact.
 fn expect_reference_steps(lattice: Model, plan: Layout, steps: Int) {
-  var stepper = Stepper.with_layout(lattice, plan), slow = Reference(lattice, plan)
+  var stepper = Stepper(lattice, plan, each(0, plan.bytes(), plenty))
+  var slow = Reference(lattice, plan)
   for _ in 0..steps {
     (report, expected) = (stepper.step(), slow.step())
     expect Report { ..report, discarded: 0.0 } == Report { ..expected, discarded: 0.0 }
     expect (report.discarded - expected.discarded).abs() <= 1e-12 * expected.discarded
-    expect contents(stepper.kept) == slow.kept_state()
+    expect kept_state(stepper.members) == slow.kept_state()
   }
 }
 

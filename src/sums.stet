@@ -18,9 +18,11 @@ pub data Outsiders { squares: F64 = 0.0, largest: F64 = 0.0 }
 // Magnitudes of the members' sums.
 pub data Extremes { smallest_kept: F64, largest_reserve: F64 }
 
+pub const unknown_extremes = Extremes { smallest_kept: 0.0, largest_reserve: F64.infinity() }
+
 pub data SumShard {
   sums: List<F64> = [],  // Indexed by a member's id.
-  extremes: Extremes = Extremes { smallest_kept: 0.0, largest_reserve: F64.infinity() },
+  extremes: Extremes = unknown_extremes,
   outsiders: Outsiders = Outsiders {},
   reached: Int = 0,
   routes: List<Routes> = [],  // For as many of the first buckets as there's memory for.
@@ -42,6 +44,8 @@ pub fn Source.stage(self, shard: Int, nth: Int) -> Stage {
 // One thread's space, which is made when it's first needed.
 pub type Workspace { router: Router? = none, values: List<F64> = [], row_sums: List<F64> = [] }
 
+pub fn Workspace.new() -> Workspace { Workspace {} }
+
 // Calls `work` on every shard, on all cores. A few shards share each workspace.
 pub inline fn map_shards<T: Owned, E>(
   edit shards: [SumShard],
@@ -51,7 +55,7 @@ pub inline fn map_shards<T: Owned, E>(
   bounds = List.filled_by(shards.size.ceil_div(batch) + 1, at => min(at * batch, shards.size))
   var results = List<T>()
   for part in take parallel.map_parts(edit shards, bounds, (at, edit part) => {
-    var space = Workspace {}, answers = List<T>()
+    var space = Workspace(), answers = List<T>()
     for offset, edit shard in part {
       answers.push(work(bounds[at] + offset, edit shard, edit space))
     }

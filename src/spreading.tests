@@ -1,46 +1,0 @@
-import ./model { Model }
-import ./model_file
-import ./plain { Quarters, SmallModel, State }
-import ./tables { contents, table_of }
-
-fn spread_state(lattice: Model, state: State, shard_count: Int, shard_slots: Int) -> (F64, State) {
-  var sums = Table(shard_count * shard_slots, shard_count)
-  scale = 1.0 / plain.dot(state, state).sqrt()
-  energy = spread(Hamiltonian(lattice), table_of(state, shard_count), scale, edit sums)
-  (energy, contents(sums))
-}
-
-test "the sums and the energy are the plain version's" (
-  small: SmallModel,
-  weights: [Quarters; 64],
-) {
-  lattice = small.build()
-  var state = Map.of_pairs([(lattice.start, 1.0)])
-  for pattern, weight in weights {
-    if weight != 0 and pattern.count_ones() == lattice.particles() {
-      state[u64(pattern)] = F64(weight)
-    }
-  }
-
-  (energy, sums) = spread_state(lattice, state, each(1, 4), 32)
-  expect energy.is_near(plain.energy(lattice, state), 1e-12)
-  expected = plain.stepped(lattice, state, Hamiltonian(lattice).shift(energy))
-  expect sums.size == expected.size
-  for pattern, weight in expected { expect sums[pattern].is_near(weight, 1e-12) }
-}
-
-test "large contributions of opposite sign cancel" {
-  lattice = model_file.parse("particles bosons\nstart 100\nchain 1000 0")
-  (_, sums) = spread_state(lattice, Map.of_pairs([(u64(0b001), 1.0), (0b100, -1.0)]), each(1, 4), 8)
-  expect sums[0b010] == 0.0
-}
-
-test "sums that don't fit are refused, and not cut short" {
-  lattice = model_file.parse("particles bosons\nstart 010\nchain 1 0")
-  middle = Map.of_pairs([(u64(0b010), 1.0)])
-  expect spread_state(lattice, middle, 1, shard.slots_for(3)).1.size == 3
-  expect spread_state(lattice, middle, 1, shard.slots_for(2)) fails Overflow {}
-
-  everywhere = Map.of_pairs([(u64(0b001), 1.0), (0b010, 1.0), (0b100, 1.0)])
-  expect spread_state(lattice, everywhere, 1, each(1..5)) fails Overflow {}
-}
