@@ -96,16 +96,15 @@ pub fn Shard.keep_sums(edit self, candidates: [Seat], sums: [F64], cutoff: Rank)
 }
 
 // A shortcut for `keep_sums`, if the survivors are just those that were kept.
-pub fn Shard.keep_again(edit self, sums: [F64]) -> F64 {
+pub simd fn Shard.keep_again(edit self, sums: [F64]) -> F64 {
   require @is_settled
 
-  var norm = 0.0
-  for id in @by_arrival {
-    @weights[id] = sums[id]
-    norm += sums[id] * sums[id]
+  edit weights = @weights[..sums.size]
+  for id, sum in sums {
+    weights[id] = if weights[id] == 0.0 { 0.0 } else { sum }
   }
 
-  norm
+  @by_arrival.sum(id => sums[id] * sums[id])
 }
 
 // The kept members, on their way into an empty table.

@@ -1,7 +1,11 @@
 // The outcome of hashing one bucket of the second table: which of its stage's positions make up
 // each sum. While the roster's members stay the same, a step follows these and needs no searches.
+import cpu/simd
+import cpu/simd512
 import ./roster { lanes }
 import ./stage { Factors, Position }
+
+const prefetch_distance = 128
 
 // Each arrangement that the members can reach has a row. The rows are sorted by length, and a band
 // of `lanes` rows is added up side by side. A row that's shorter than its band starts with blanks.
@@ -26,10 +30,14 @@ pub fn Routes.padded_rows(self) -> Int { @band_ends.size * lanes }
 pub simd fn Routes.add_up(self, values: [F64], edit sums: [F64]) {
   require values.size == stage.max_size
 
+  simd.enable_gathers()
+  simd512.enable()
   var start = 0
   for band, end in @band_ends {
     var totals = [stage.nothing; lanes]
-    for term in @terms[start..end] {
+    terms = @terms[start..end]
+    for at, term in terms {
+      terms.prefetch(at + prefetch_distance)
       for k in 0..lanes { totals[k] += values[term[k]] }
     }
 

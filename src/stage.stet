@@ -67,24 +67,32 @@ pub simd fn Stage.fill(self, factors: Factors, scale: F64, edit values: [F64]) {
   var start = lanes + own.size
   for index, hopping in @operator.hoppings {
     from = @section(index + 1).weights
+    next = @section(min(index + 2, @operator.hoppings.size)).weights
     edit to = values[start..][..from.size]
     factor = hopping.strength * scale
     if factors.flips.is_empty() {
-      fill_section(from, edit to, factor, _ => 0)
+      fill_section(from, next, edit to, factor, _ => 0)
     } else {
       flips = factors.flips[start / lanes..]
-      fill_section(from, edit to, factor, vector => flips[vector])
+      fill_section(from, next, edit to, factor, vector => flips[vector])
     }
 
     start += from.size
   }
 }
 
-inline fn fill_section(from: [F64], edit to: [F64], factor: F64, flips_in: fn(Int) -> u8) {
+inline fn fill_section(
+  from: [F64],
+  next: [F64],
+  edit to: [F64],
+  factor: F64,
+  flips_in: fn(Int) -> u8,
+) {
   require from.size == to.size
 
   for vector in 0..from.size / lanes {
     (at, flips) = (vector * lanes, flips_in(vector))
+    next.prefetch(at)
     var row = [0.0; lanes]
     for k in 0..lanes { row[k] = from[at + k] }
     for k in 0..lanes {

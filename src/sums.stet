@@ -3,7 +3,7 @@
 import math
 import parallel
 import ./hamiltonian { Hamiltonian }
-import ./roster { Roster }
+import ./roster { Roster, lanes }
 import ./router { Router }
 import ./routes { Routes }
 import ./shard as sizes
@@ -51,7 +51,7 @@ pub inline fn map_shards<T: Owned, E>(
   edit shards: [SumShard],
   work: pure fn(Int, edit SumShard, edit Workspace) -> T fails E,
 ) -> List<T> {
-  batch = (shards.size / 32).clamp(1, 8)
+  batch = (shards.size / 32).clamp(1, 16)
   bounds = List.filled_by(shards.size.ceil_div(batch) + 1, at => min(at * batch, shards.size))
   var results = List<T>()
   for part in take parallel.map_parts(edit shards, bounds, (at, edit part) => {
@@ -137,12 +137,13 @@ fn SumShard.fill(edit self, source: Source, index: Int, route_bytes: Int, edit s
     if is_new { spare_bytes -= routed.bytes() }
 
     space.add_up(from, routed, source.scale)
-    @reached += count_reached(space.row_sums)
     edit own = @sums[source.members.buckets[from.bucket].first..]
-    for at, row in routed.member_rows { own[at] = replace(edit space.row_sums[row], 0.0) }
-    @outsiders.squares += math.dot(space.row_sums, space.row_sums)
-    @outsiders.largest = max(@outsiders.largest, largest_magnitude(space.row_sums))
+    for at, row in routed.member_rows {
+      own[at] = replace(edit space.row_sums[row], stage.nothing)
+      @reached += Int(stage.is_something(own[at]))
+    }
 
+    @add_outsiders(space.row_sums)
     if is_new and spare_bytes < 0 { @routes.pop() }
     if @reached > sizes.capacity(source.shard_slots) { fail Overflow {} }
   }
@@ -150,16 +151,20 @@ fn SumShard.fill(edit self, source: Source, index: Int, route_bytes: Int, edit s
 
 pub fn SumShard.route_bytes(self) -> Int { @routes.sum(routed => routed.bytes()) }
 
-simd fn count_reached(sums: [F64]) -> Int {
-  var count = 0
-  for sum in sums { count += Int(stage.is_something(sum)) }
-  count
-}
+simd fn SumShard.add_outsiders(edit self, sums: [F64]) {
+  var counts = [0; lanes], squares = [0.0; lanes], largest = [0.0; lanes]
+  for vector in 0..sums.size / lanes {
+    for k in 0..lanes {
+      sum = sums[vector * lanes + k]
+      counts[k] += Int(stage.is_something(sum))
+      squares[k] += sum * sum
+      largest[k] = if sum.abs() > largest[k] { sum.abs() } else { largest[k] }
+    }
+  }
 
-simd fn largest_magnitude(sums: [F64]) -> F64 {
-  var largest = 0.0
-  for sum in sums { largest = max(largest, sum.abs()) }
-  largest
+  @reached += counts.sum()
+  @outsiders.squares += squares.sum()
+  for magnitude in largest { @outsiders.largest = max(@outsiders.largest, magnitude) }
 }
 
 simd fn add_shift(edit sums: [F64], weights: [F64], shift: F64, scale: F64) -> Extremes {
