@@ -15,7 +15,6 @@ pub data Recruits { arrangements: List<Arrangement> = [], sums: List<F64> = [] }
 
 pub data Candidates {
   seats: List<Seat> = [],  // Every sum that passes the floor, and every kept member's.
-  passing: Int = 0,        // How many pass the floor.
   recruits: Recruits = Recruits {},
   outsider_squares: F64 = 0.0,  // The squared weight of the outsiders that remain.
 }
@@ -27,19 +26,17 @@ pub simd fn find(
   floor: Rank,
   edit space: Workspace,
 ) -> Candidates {
-  is_recruiting = ranking.might_survive(shard.outsiders.largest, floor)
-  var found = Candidates {
-    outsider_squares: if is_recruiting { 0.0 } else { shard.outsiders.squares },
-  }
-
+  var found = Candidates {}
   var wanted_homes = List<u16>(), later = List<Arrival>(), stored_ids = List<List<Id>>()
   for nth in 0..source.members.buckets_per_shard() {
     from = source.stage(index, nth)
     fresh: Routes? = if nth < shard.routes.size { none } else { space.route(source, from) }
     routed = fresh else shard.routes[nth]
     var ids = label_members(from, routed, shard.sums, floor)
-    if is_recruiting {
-      found.recruit(from, routed, source.scale, floor, edit ids, edit space)
+    if ranking.might_survive(shard.outsiders[nth].largest, floor) {
+      found.recruit(from, routed, source.scale(), floor, edit ids, edit space)
+    } else {
+      found.outsider_squares += shard.outsiders[nth].squares
     }
 
     each_index_where(ids, id => id < bystander, row => wanted_homes.push(routed.homes[row]))
@@ -52,12 +49,7 @@ pub simd fn find(
     }
   }
 
-  kept = source.members.shards[index]
-  found.passing = wanted_homes.size + kept.by_slot.count(id => {
-    ranking.survives(Entry { arrangement: kept.arrangements[id], weight: shard.sums[id] }, floor)
-  })
-
-  var arrivals = kept.arrivals(source.shard_slots)
+  var arrivals = source.members.shards[index].arrivals(source.shard_slots)
   if not wanted_homes.is_empty() {
     is_near = clusters_around(wanted_homes, count_homes(shard.routes, later, source.shard_slots))
     for nth, ids in stored_ids {
@@ -80,7 +72,7 @@ pub simd fn find(
   found
 }
 
-// Gives each row its member's id, if that's in the reserve and passes the floor.
+// Gives each row its member's id, if that's idle and passes the floor.
 fn label_members(from: Stage, routed: Routes, member_sums: [F64], floor: Rank) -> List<Id> {
   var ids = List.filled(routed.homes.size, bystander)
   (own, first) = (from.section(0), from.members.buckets[from.bucket].first)
@@ -96,7 +88,7 @@ fn label_members(from: Stage, routed: Routes, member_sums: [F64], floor: Rank) -
   ids
 }
 
-fn Candidates.recruit(
+simd fn Candidates.recruit(
   edit self,
   from: Stage,
   routed: Routes,
@@ -119,7 +111,7 @@ fn Candidates.recruit(
   @outsider_squares += squares
 }
 
-// A row arrives with its first contribution. One that only the reserve leads to never does.
+// A row arrives with its first contribution. One that only idle members lead to never does.
 inline fn list_arrivals(
   from: Stage,
   routed: Routes,

@@ -73,6 +73,16 @@ pub fn cutoff<T: Sharded>(table: T, n: Quota, sample_size: Quota = 8192) -> Rank
   }
 }
 
+pub fn count_passing<T: Sharded>(table: T, floor: Rank) -> Int {
+  by_shard =
+    parallel.filled_by(table.shard_count(), index => window(table.columns(index), floor, floor - 1))
+  by_shard.sum(part => part.above)
+}
+
+pub fn ranks_passing<T: Sharded>(table: T, index: Int, floor: Rank) -> List<Rank> {
+  window(table.columns(index), floor, i128.max_value()).inside
+}
+
 // Counts from 1. Beyond either end, it returns a rank that's beyond every entry's.
 pub fn nth_highest(edit ranks: [Rank], n: Int) -> Rank {
   if n < 1 { return i128.max_value() }

@@ -1,5 +1,5 @@
-// The first table. Its members are the kept arrangements, and a reserve of those that nearly were.
-// A member keeps its id from step to step, until the roster is regrouped.
+// The first table. Its members are the kept arrangements, and idle ones that were kept earlier. A
+// member keeps its id from step to step, until the roster is regrouped.
 import parallel
 import ./arrangement { Arrangement }
 import ./ranking { Entry, Rank }
@@ -10,10 +10,14 @@ import ./sharding { ShardCount }
 // Members are read this many at a time, so lists of them end in as many zeros.
 pub const lanes = 8
 
+// The slot of a member that isn't kept.
+pub const no_slot: u16 = 0xffff
+
+// The first three lists are indexed by id. A spare id has the empty arrangement.
 pub type Shard {
   pub readonly arrangements: List<Arrangement> = List.filled(lanes, u64(0)),
   pub readonly weights: List<F64> = List.filled(lanes, 0.0),  // It's 0 unless the member is kept.
-  pub readonly slots: List<u16> = [],  // Each kept member's slot.
+  pub readonly slots: List<u16> = [],
   pub readonly by_slot: List<Id> = [],  // The kept members.
   by_arrival: List<Id> = [],  // The same, in the order of the slots that they were pruned from.
 
@@ -21,12 +25,13 @@ pub type Shard {
   pub readonly is_settled: Bool = false,
 }
 
-// The members of a shard that share some more bits of its hash. They're next to each other.
-pub data Bucket { first: Id, size: u16 }
+// The members of a shard that share some more bits of its hash. They're next to each other, with
+// spare ids after them up to `room`.
+pub data Bucket { first: Id, size: u16, room: u16 }
 
 pub data Roster {
   shards: List<Shard>,
-  buckets: List<Bucket>,  // Indexed by the hash. It's empty from when members join until `regroup`.
+  buckets: List<Bucket>,  // Indexed by the hash. It's empty while the roster awaits `regroup`.
 }
 
 pub fn Roster.new(shard_count: ShardCount) -> Roster {
@@ -40,11 +45,13 @@ pub fn Roster.is_grouped(self) -> Bool { not @buckets.is_empty() }
 pub fn Roster.buckets_per_shard(self) -> Int { @buckets.size / @shards.size }
 pub fn Roster.bucket_in(self, shard: Int, nth: Int) -> Int { nth * @shards.size + shard }
 
+pub fn Roster.has_recruits(self) -> Bool { @size() > @buckets.sum(bucket => Int(bucket.room)) }
+
 pub inline fn Roster.shard_with(self, bucket: Int) -> read Shard {
   @shards[bucket & (@shards.size - 1)]
 }
 
-// They mustn't be members already.
+// Gives ids to arrangements that aren't members, but doesn't put them in buckets.
 pub fn Shard.enroll(edit self, recruits: [Arrangement]) {
   size = @size() + recruits.size
   @arrangements.truncate(@size())
@@ -54,12 +61,12 @@ pub fn Shard.enroll(edit self, recruits: [Arrangement]) {
   @weights.reserve_exact(recruits.size)
   @weights.grow_to(size + lanes, 0.0)
   @slots.reserve_exact(recruits.size)
-  @slots.grow_to(size, 0)
+  @slots.grow_to(size, no_slot)
 }
 
 // Keeps the candidates whose sums pass the cutoff, and returns the sum of their squared weights.
 // The candidates are seats in the table that's being pruned, and include all that were kept.
-pub fn Shard.keep(edit self, candidates: [Seat], sums: [F64], cutoff: Rank) -> F64 {
+pub simd fn Shard.keep(edit self, candidates: [Seat], sums: [F64], cutoff: Rank) -> F64 {
   var arrivals = List.filled(candidates.size, Arrival { id: 0, home: 0, turn: 0 }), count = 0
   var norm = 0.0
   for Seat { id, slot } in candidates {
@@ -68,6 +75,7 @@ pub fn Shard.keep(edit self, candidates: [Seat], sums: [F64], cutoff: Rank) -> F
     survivor = Int(ranking.survives(entry, cutoff))
     weight = entry.weight * F64(survivor)
     @weights[id] = weight
+    @slots[id] = no_slot
     norm += weight * weight
     arrivals[count] = Arrival { id, home: 0, turn: slot }
     count += survivor
@@ -114,12 +122,8 @@ pub fn Shard.arrivals(self, slot_count: Int) -> List<Arrival> {
   })
 }
 
-// Sorts the members into buckets. One that isn't kept is dropped unless `stays(shard, id)`.
-pub inline fn Roster.regroup(
-  edit self,
-  per_shard: Int,
-  stays: pure fn(Int, Arrangement, Int) -> Bool,
-) {
+// Sorts the kept members into buckets, and drops the rest.
+pub inline fn Roster.regroup(edit self, per_shard: Int, room_for: pure fn(Int) -> Int) {
   require per_shard.is_power_of_two()
 
   shard_count = @shards.size
@@ -127,44 +131,100 @@ pub inline fn Roster.regroup(
   var by_shard = List.filled(shard_count, List<Bucket>())
   parallel.each_index(shard_count, index => {
     edit shard = shards[index]
-    groups = List.filled_by(shard.size(), id => {
-      member = shard.arrangements[id]
-      nth = (sharding.code_of(member) >> shard_count.trailing_zeros()) & (per_shard - 1)
-      if (shard.weights[id] != 0.0) | stays(index, member, id) { nth } else { per_shard }
-    })
+    groups = shard.by_slot.map(id => nth_bucket(shard.arrangements[id], shard_count, per_shard))
+    var counts = List.filled(per_shard, 0), size = 0
+    for nth in groups { counts[nth] += 1 }
+    for count in counts {
+      by_shard[index].push(Bucket { first: Id(size), size: 0, room: u16(room_for(count)) })
+      size += room_for(count)
+    }
 
-    by_shard[index] = shard.sort_into(groups, per_shard)
+    shard = shard.sorted_into(groups, edit by_shard[index], size)
   })
 
-  @buckets =
-    List.filled_by(per_shard * shard_count, at => by_shard[at % shard_count][at / shard_count])
+  @set_buckets(by_shard)
 }
 
-// A counting sort, which drops the members whose group is `count`.
-fn Shard.sort_into(edit self, groups: [Int], count: Int) -> List<Bucket> {
-  var buckets = List.filled(count + 1, Bucket { first: 0, size: 0 })
-  for group in groups { buckets[group].size += 1 }
-  for at in 0..count { buckets[at + 1].first = buckets[at].first + buckets[at].size }
-  var next_ids = buckets.map(bucket => bucket.first)
-  var new_ids = List.filled(groups.size, Id(0)), old_ids = List.filled(groups.size, Id(0))
-  for id, group in groups {
-    new_ids[id] = next_ids[group]
-    old_ids[next_ids[group]] = Id(id)
-    next_ids[group] += 1
+inline fn nth_bucket(member: Arrangement, shard_count: Int, per_shard: Int) -> Int {
+  (sharding.code_of(member) >> shard_count.trailing_zeros()) & (per_shard - 1)
+}
+
+fn Roster.set_buckets(edit self, by_shard: [List<Bucket>]) {
+  count = by_shard.size
+  @buckets = List.filled_by(count * by_shard[0].size, at => by_shard[at % count][at / count])
+}
+
+// `groups` has the bucket of each member in `by_slot`.
+fn Shard.sorted_into(self, groups: [Int], edit buckets: [Bucket], size: Int) -> Shard {
+  var sorted = Shard { is_settled: @is_settled }, new_ids = List.filled(@size(), Id(0))
+  sorted.enroll(List.filled(size, Arrangement(0)))
+  for at, id in @by_slot {
+    new_ids[id] = sorted.add_to(edit buckets[groups[at]], @member(id))
   }
 
-  staying = old_ids[..buckets[count].first]
-  @arrangements = padded(staying, @arrangements, 0)
-  @weights = padded(staying, @weights, 0.0)
-  @slots = staying.map(id => @slots[id])
-  for edit id in @by_slot { id = new_ids[id] }
-  for edit id in @by_arrival { id = new_ids[id] }
-  buckets.truncate(count)
-  buckets
+  sorted.by_slot = @by_slot.map(id => new_ids[id])
+  sorted.by_arrival = @by_arrival.map(id => new_ids[id])
+  sorted
 }
 
-fn padded<T: Plain>(ids: [Id], values: [T], zero: T) -> List<T> {
-  var picked = List.filled(ids.size + lanes, zero)
-  for at, id in ids { picked[at] = values[id] }
-  picked
+type Member { arrangement: Arrangement, weight: F64, slot: u16 }
+
+inline fn Shard.member(self, id: Int) -> Member {
+  Member { arrangement: @arrangements[id], weight: @weights[id], slot: @slots[id] }
+}
+
+inline fn Shard.add_to(edit self, edit bucket: Bucket, member: Member) -> Id {
+  require bucket.size < bucket.room
+
+  id = bucket.first + bucket.size
+  bucket.size += 1
+  @arrangements[id] = member.arrangement
+  @weights[id] = member.weight
+  @slots[id] = member.slot
+  id
+}
+
+// Moves the enrolled arrangements that are kept into their buckets' spare ids, and drops the rest.
+// If a bucket has too few, it returns false, and the roster has to be regrouped.
+pub fn Roster.admit(edit self) -> Bool {
+  (shard_count, per_shard) = (@shards.size, @buckets_per_shard())
+  var by_shard = List.filled_by(shard_count, index => {
+    List.filled_by(per_shard, nth => @buckets[@bucket_in(index, nth)])
+  })
+
+  edit shards = @shards[..]
+  var fitted = List.filled(shard_count, false)
+  parallel.each_index(shard_count, index => {
+    fitted[index] = shards[index].admit(edit by_shard[index], shard_count)
+  })
+
+  if fitted.has(false) { @buckets = [] } else { @set_buckets(by_shard) }
+  @is_grouped()
+}
+
+fn Shard.admit(edit self, edit buckets: [Bucket], shard_count: Int) -> Bool {
+  size = buckets.sum(bucket => Int(bucket.room))
+  if @size() == size { return true }
+
+  var new_ids = List.filled_by(@size(), id => Id(id))
+  for id in size..@size() {
+    member = @member(id)
+    if member.slot == no_slot { continue }
+    edit bucket = buckets[nth_bucket(member.arrangement, shard_count, buckets.size)]
+    if bucket.size == bucket.room { return false }
+    new_ids[id] = @add_to(edit bucket, member)
+  }
+
+  for edit id in @by_slot { id = new_ids[id] }
+  for edit id in @by_arrival { id = new_ids[id] }
+  @arrangements = padded(@arrangements[..size], 0)
+  @weights = padded(@weights[..size], 0.0)
+  @slots = copy @slots[..size]
+  true
+}
+
+fn padded<T: Plain>(values: [T], zero: T) -> List<T> {
+  var all = List.filled(values.size + lanes, zero)
+  all[..values.size].copy_from(values)
+  all
 }

@@ -1,20 +1,41 @@
 import ./plain { Quarters }
 import ./rosters { kept_state, roster_of }
 
-test "regrouping sorts members by their hash, and drops only from the reserve" (
+test "regrouping sorts members by their hash, and keeps just those that are kept" (
   drawn: List<(u32, Quarters)>,
 ) {
   state = Map.of(drawn, ((pattern, weight)) => (u64(pattern) + 1, F64(weight)))
   var members = roster_of(state, each(1, 4))
-  members.regroup(each(1, 8), (_, pattern, _) => pattern % 2 == 0)
+  members.regroup(each(1, 8), size => size)
   expect kept_state(members) == plain.largest(state, state.size)
-  expect members.size() == state.count((pattern, weight) => weight != 0.0 or pattern % 2 == 0)
-  expect members.buckets.sum(bucket => Int(bucket.size)) == members.size()
+  expect_sorted(members)
+}
+
+fn expect_sorted(members: Roster) {
+  expect members.buckets.sum(bucket => Int(bucket.size)) == members.kept_count()
+  expect not members.has_recruits()
   for index, bucket in members.buckets {
     for pattern in members.shard_with(index).arrangements[bucket.first..][..bucket.size] {
       expect sharding.shard_of(pattern, members.buckets.size) == index
     }
   }
+}
+
+test "recruits take spare ids, and none is lost if there are too few" (
+  drawn: List<(u32, Quarters)>,
+) {
+  state = Map.of(drawn, ((pattern, weight)) => (u64(pattern) + 1, F64(weight)))
+  var members = roster_of(plain.largest(state, state.size / 2), each(1, 4))
+  spare = each(1, state.size)
+  members.regroup(2, size => size + spare)
+  rosters.keep_state(edit members, state)
+  if not members.admit() {
+    expect spare == 1
+    members.regroup(2, size => size)
+  }
+
+  expect kept_state(members) == plain.largest(state, state.size)
+  expect_sorted(members)
 }
 
 test "a shard settles once it keeps the same members in the same slots" {

@@ -9,16 +9,23 @@ import ./router { Router }
 import ./stage
 import ./sums { Source, SumShard }
 
-// An arrangement whose weight is 0 becomes a member of the reserve.
+// An arrangement whose weight is 0 is enrolled, but isn't kept.
+pub fn keep_state(edit stored: Roster, state: State) {
+  shard_count = stored.shards.size
+  for index, edit shard in stored.shards {
+    shard.enroll(state.keys().filter(pattern => {
+      sharding.shard_of(pattern, shard_count) == index and not shard.arrangements.has(pattern)
+    }))
+
+    seats = List.filled_by(shard.size(), id => Seat { id: u16(id), slot: u16(id) })
+    weights = shard.arrangements.map(pattern => state.get(pattern) else 0.0)
+    _ = shard.keep(seats, weights, ranking.lowest_nonzero_rank)
+  }
+}
+
 pub fn roster_of(state: State, shard_count: ShardCount) -> Roster {
   var made = Roster(shard_count)
-  for index, edit shard in made.shards {
-    patterns = state.keys().filter(pattern => sharding.shard_of(pattern, shard_count) == index)
-    shard.enroll(patterns)
-    seats = List.filled_by(patterns.size, id => Seat { id: u16(id), slot: u16(id) })
-    _ = shard.keep(seats, patterns.map(pattern => state[pattern]), ranking.lowest_nonzero_rank)
-  }
-
+  keep_state(edit made, state)
   made
 }
 
@@ -26,7 +33,7 @@ pub fn roster_of(state: State, shard_count: ShardCount) -> Roster {
 pub fn kept_state(stored: Roster) -> State {
   var state = Map<u64, F64>()
   for index, shard in stored.shards {
-    members = shard.arrangements[..shard.size()]
+    members = shard.arrangements.filter(pattern => pattern != 0)
     expect Set.of(members).size == members.size
     expect members.all(member => sharding.shard_of(member, stored.shards.size) == index)
     expect shard.weights.count(weight => weight != 0.0) == shard.by_slot.size
@@ -35,13 +42,13 @@ pub fn kept_state(stored: Roster) -> State {
     taken = Set.of(shard.by_slot.map(id => Int(shard.slots[id])))
     expect taken.size == shard.by_slot.size
     for id in shard.by_slot {
-      var at = seating.home_slot(slot_count, members[id])
+      var at = seating.home_slot(slot_count, shard.arrangements[id])
       while at != shard.slots[id] {
         expect taken.has(at)
         at = (at + 1) % slot_count
       }
 
-      state[members[id]] = shard.weights[id]
+      state[shard.arrangements[id]] = shard.weights[id]
     }
   }
 
@@ -59,7 +66,7 @@ pub fn all_sums(source: Source, shards: [SumShard]) -> State {
       from = source.stage(index, nth)
       routed = shard.routes.get(nth) else fresh.route(from, source.shard_slots)
       var row_sums = List.filled(routed.padded_rows(), 0.0)
-      from.fill(routed.factors, source.scale, edit values)
+      from.fill(routed.factors, source.scale(), edit values)
       routed.add_up(values, edit row_sums)
       positions = from.index()
       for row, sum in row_sums {

@@ -60,21 +60,29 @@ simd fn aim(from: Stage, edit targets: [Arrangement]) -> List<u8> {
       to.copy_from(section.arrangements)
     } else {
       hop = from.operator.hoppings[index - 1].hop
-      aim_section(hop, section.arrangements, edit to, edit flips[start / lanes..])
+      next = from.section(min(index + 1, from.section_count() - 1)).arrangements
+      aim_section(hop, section.arrangements, next, edit to, edit flips[start / lanes..])
     }
 
-    to[section.size..].fill(0)
-    start += to.size
+    targets[start + section.size..start + section.room].fill(0)
+    start += section.room
   }
 
   targets[start..].fill(0)
   if flips.any(byte => byte != 0) { flips } else { [] }
 }
 
-inline fn aim_section(hop: Hop, from: [Arrangement], edit to: [Arrangement], edit flips: [u8]) {
+inline fn aim_section(
+  hop: Hop,
+  from: [Arrangement],
+  next: [Arrangement],
+  edit to: [Arrangement],
+  edit flips: [u8],
+) {
   require from.size == to.size
 
   for vector in 0..from.size / lanes {
+    next.prefetch(vector * lanes)
     var row = [Arrangement(0); lanes], flipped: u8 = 0
     for k in 0..lanes { row[k] = from[vector * lanes + k] }
     for k in 0..lanes {

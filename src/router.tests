@@ -17,7 +17,7 @@ test "routes give each arrangement that's reached one sum, which is the plain ve
 
   operator = Hamiltonian(lattice)
   var members = roster_of(state, 1 << rng.below(3))
-  members.regroup(1 << rng.below(3), (_, _, _) => true)
+  members.regroup(1 << rng.below(3), size => 2 * size)
   var router = Router(stage.largest_size(operator, members)), found = Map<u64, F64>()
   var values = List.filled(stage.max_size, 0.0)
   for bucket in 0..members.buckets.size {

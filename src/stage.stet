@@ -5,7 +5,7 @@
 import parallel
 import ./arrangement { Arrangement }
 import ./hamiltonian { Hamiltonian }
-import ./roster { Roster, lanes }
+import ./roster { Roster, lanes, no_slot }
 
 pub const max_size = 1 << 16
 
@@ -17,7 +17,14 @@ pub const nothing = -0.0
 pub inline fn is_something(sum: F64) -> Bool { sum.bits() != nothing.bits() }
 
 // The lists are rounded up to whole vectors, and what's past `size` means nothing.
-pub data Section { size: Size, arrangements: [Arrangement], weights: [F64], slots: [u16] }
+pub data Section {
+  bucket: Int,
+  size: Size,
+  room: Size,  // How many positions it takes, with those for members that may yet join.
+  arrangements: [Arrangement],
+  weights: [F64],
+  slots: [u16],
+}
 
 pub data Stage { operator: read Hamiltonian, members: read Roster, bucket: Int }
 
@@ -30,7 +37,9 @@ pub inline fn Stage.section(self, index: Int) -> Section {
   (first, size) = (Int(@members.buckets[source].first), Int(@members.buckets[source].size))
   end = first + size.round_up(lanes)
   Section {
+    bucket: source,
     size,
+    room: Int(@members.buckets[source].room).round_up(lanes),
     arrangements: shard.arrangements[first..end],
     weights: shard.weights[first..end],
     slots: shard.slots[first..],
@@ -39,15 +48,14 @@ pub inline fn Stage.section(self, index: Int) -> Section {
 
 pub fn Stage.size(self) -> Int {
   var size = lanes
-  for index in 0..@section_count() { size += @section(index).weights.size }
+  for index in 0..@section_count() { size += @section(index).room }
   size
 }
 
 pub fn largest_size(operator: Hamiltonian, members: Roster) -> Int {
-  parallel
-      .filled_by(members.buckets.size, bucket => Stage { operator, members, bucket }.size())
-      .max()
-    else panic("the roster has been grouped")
+  sizes =
+    parallel.filled_by(members.buckets.size, bucket => Stage { operator, members, bucket }.size())
+  sizes.max() else panic("the roster has been grouped")
 }
 
 // What a stage needs to know about its arrangements, to be filled from their weights alone.
@@ -64,9 +72,10 @@ pub simd fn Stage.fill(self, factors: Factors, scale: F64, edit values: [F64]) {
     values[lanes + at] = contribution(own[at], -energy * (scale * own[at]))
   }
 
-  var start = lanes + own.size
+  var start = lanes + @section(0).room
   for index, hopping in @operator.hoppings {
-    from = @section(index + 1).weights
+    section = @section(index + 1)
+    from = section.weights
     next = @section(min(index + 2, @operator.hoppings.size)).weights
     edit to = values[start..][..from.size]
     factor = hopping.strength * scale
@@ -77,7 +86,7 @@ pub simd fn Stage.fill(self, factors: Factors, scale: F64, edit values: [F64]) {
       fill_section(from, next, edit to, factor, vector => flips[vector])
     }
 
-    start += from.size
+    start += section.room
   }
 }
 
@@ -120,7 +129,7 @@ pub fn Stage.index(self) -> Index {
     section = @section(index)
     ends = if index == 0 { 0 } else { @operator.hoppings[index - 1].hop.ends }
     sections.push(Located { section, start: section_of.size * lanes, ends })
-    section_of.grow_by(section.weights.size / lanes, u16(index))
+    section_of.grow_by(section.room / lanes, u16(index))
   }
 
   Index { sections, section_of }
@@ -138,6 +147,6 @@ pub inline fn Index.turn(self, position: Position) -> u32? {
   if position < lanes { return none }
   index = @section_of[position / lanes]
   found = @sections[index]
-  at = position - found.start
-  if found.section.weights[at] == 0.0 { none } else { (u32(index) << 16) | found.section.slots[at] }
+  slot = found.section.slots[position - found.start]
+  if slot == no_slot { none } else { (u32(index) << 16) | slot }
 }

@@ -14,18 +14,22 @@ fn stepper_for(lattice: Model, memory_bytes: Int, keep: Quota?) -> Stepper {
 
 // Before the first step, it holds just the start.
 fn Stepper.second_table(self) -> State {
-  if @members.is_grouped() { all_sums(@source(), @shards) } else { kept_state(@members) }
+  if @source.members.is_grouped() {
+    all_sums(@source, @shards)
+  } else {
+    kept_state(@source.members)
+  }
 }
 
 fn Stepper.stored_bytes(self) -> Int {
-  member_bytes * @members.size() + @shards.sum(shard => shard.route_bytes())
+  member_bytes * @source.members.size() + @shards.sum(shard => shard.route_bytes())
 }
 
 // Takes a step, and checks the rules in NOTES.md and each number in the report.
 fn checked_step(edit stepper: Stepper, lattice: Model) -> Report {
   sums = stepper.second_table()
   report = stepper.step()
-  kept = kept_state(stepper.members)
+  kept = kept_state(stepper.source.members)
   expect report.reached == sums.size and report.kept == kept.size
   expect 0.0 < report.occupancy <= 1.0
   expect kept == plain.largest(sums, kept.size)
@@ -33,7 +37,7 @@ fn checked_step(edit stepper: Stepper, lattice: Model) -> Report {
   expect report.energy.is_near(plain.energy(lattice, kept), 1e-10)
 
   next = stepper.second_table()
-  expected = plain.stepped(lattice, kept, stepper.operator.shift(report.energy))
+  expected = plain.stepped(lattice, kept, stepper.source.operator.shift(report.energy))
   expect next.size == expected.size
   for pattern, weight in next {
     expect pattern.count_ones() == lattice.start.count_ones()
@@ -126,7 +130,7 @@ fn expect_reference_steps(lattice: Model, plan: Layout, steps: Int) {
     (report, expected) = (stepper.step(), slow.step())
     expect Report { ..report, discarded: 0.0 } == Report { ..expected, discarded: 0.0 }
     expect (report.discarded - expected.discarded).abs() <= 1e-12 * expected.discarded
-    expect kept_state(stepper.members) == slow.kept_state()
+    expect kept_state(stepper.source.members) == slow.kept_state()
   }
 }
 

@@ -3,9 +3,11 @@
 import math
 import parallel
 import ./hamiltonian { Hamiltonian }
+import ./ranking { Columns, Rank, Sharded }
 import ./roster { Roster, lanes }
 import ./router { Router }
 import ./routes { Routes }
+import ./scanning { each_index_where }
 import ./shard as sizes
 import ./stage { Stage }
 
@@ -13,29 +15,45 @@ import ./stage { Stage }
 pub data Overflow {}
 
 // Describes the sums of the arrangements that aren't in the roster.
-pub data Outsiders { squares: F64 = 0.0, largest: F64 = 0.0 }
+pub data Outsiders { squares: F64, largest: F64 }
 
 // Magnitudes of the members' sums.
-pub data Extremes { smallest_kept: F64, largest_reserve: F64 }
+pub data Extremes { smallest_kept: F64, largest_idle: F64 }
 
-pub const unknown_extremes = Extremes { smallest_kept: 0.0, largest_reserve: F64.infinity() }
+pub const unknown_extremes = Extremes { smallest_kept: 0.0, largest_idle: F64.infinity() }
 
 pub data SumShard {
   sums: List<F64> = [],  // Indexed by a member's id.
   extremes: Extremes = unknown_extremes,
-  outsiders: Outsiders = Outsiders {},
+  outsiders: List<Outsiders> = [],  // For each bucket.
   reached: Int = 0,
   routes: List<Routes> = [],  // For as many of the first buckets as there's memory for.
 }
 
-// What the sums are made from. The state is the kept weights times `scale`, and has a norm of 1.
+pub fn SumShard.has_outsider_above(self, floor: Rank) -> Bool {
+  @outsiders.any(bucket => ranking.might_survive(bucket.largest, floor))
+}
+
+pub data MemberSums { members: read Roster, shards: [SumShard] }
+
+pub MemberSums is Sharded {
+  fn shard_count(self) -> Int { @shards.size }
+  fn columns(self, index: Int) -> Columns {
+    Columns { arrangements: @members.shards[index].arrangements, weights: @shards[index].sums }
+  }
+}
+
+// What the sums are made from.
 pub data Source {
-  operator: read Hamiltonian,
-  members: read Roster,
-  scale: F64,
+  operator: Hamiltonian,
+  members: Roster,
+  norm: F64,  // The sum of the kept weights' squares.
   shard_slots: Int,
   stage_size: Int,  // No stage is larger.
 }
+
+// The state is the kept weights times this.
+pub fn Source.scale(self) -> F64 { 1.0 / @norm.sqrt() }
 
 pub fn Source.stage(self, shard: Int, nth: Int) -> Stage {
   Stage { operator: @operator, members: @members, bucket: @members.bucket_in(shard, nth) }
@@ -95,8 +113,10 @@ pub inline fn Workspace.offer_outsiders(
 ) -> F64 {
   @add_up(from, routed, scale)
   for row in routed.member_rows { @row_sums[row] = 0.0 }
-  for row, edit sum in @row_sums {
-    if sum.abs() >= least and sum != 0.0 and is_taken(row, sum) { sum = 0.0 }
+  var large = List<Int>()
+  each_index_where(@row_sums, sum => (sum.abs() >= least) & (sum != 0.0), row => large.push(row))
+  for row in large {
+    if is_taken(row, @row_sums[row]) { @row_sums[row] = 0.0 }
   }
 
   math.dot(@row_sums, @row_sums)
@@ -107,10 +127,11 @@ pub inline fn Workspace.offer_outsiders(
 pub fn spread(source: Source, edit shards: [SumShard], route_bytes: Int) -> F64 {
   require source.members.shards.size == shards.size
 
+  scale = source.scale()
   overlaps = map_shards(edit shards, (index, edit shard, edit space) => {
     shard.fill(source, index, route_bytes / source.members.shards.size, edit space)
     kept = source.members.shards[index]
-    kept.by_slot.sum(id => (source.scale * kept.weights[id]) * shard.sums[id])
+    kept.by_slot.sum(id => (scale * kept.weights[id]) * shard.sums[id])
   })
 
   // So far, the sums are -H times the state. The shift comes last, since it depends on the energy.
@@ -118,7 +139,7 @@ pub fn spread(source: Source, edit shards: [SumShard], route_bytes: Int) -> F64 
   shift = source.operator.shift(energy)
   shards.parallel_each((index, edit shard) => {
     weights = source.members.shards[index].weights[..shard.sums.size]
-    shard.extremes = add_shift(edit shard.sums, weights, shift, source.scale)
+    shard.extremes = add_shift(edit shard.sums, weights, shift, scale)
   })
 
   energy
@@ -127,7 +148,7 @@ pub fn spread(source: Source, edit shards: [SumShard], route_bytes: Int) -> F64 
 fn SumShard.fill(edit self, source: Source, index: Int, route_bytes: Int, edit space: Workspace) {
   size = source.members.shards[index].size()
   if @sums.size != size { @sums = List.filled(size, 0.0) }
-  (@reached, @outsiders) = (0, Outsiders {})
+  (@reached, @outsiders) = (0, [])
   var spare_bytes = route_bytes - @route_bytes()
   for nth in 0..source.members.buckets_per_shard() {
     from = source.stage(index, nth)
@@ -136,7 +157,7 @@ fn SumShard.fill(edit self, source: Source, index: Int, route_bytes: Int, edit s
     routed = @routes[min(nth, @routes.size - 1)]
     if is_new { spare_bytes -= routed.bytes() }
 
-    space.add_up(from, routed, source.scale)
+    space.add_up(from, routed, source.scale())
     edit own = @sums[source.members.buckets[from.bucket].first..]
     for at, row in routed.member_rows {
       own[at] = replace(edit space.row_sums[row], stage.nothing)
@@ -163,23 +184,22 @@ simd fn SumShard.add_outsiders(edit self, sums: [F64]) {
   }
 
   @reached += counts.sum()
-  @outsiders.squares += squares.sum()
-  for magnitude in largest { @outsiders.largest = max(@outsiders.largest, magnitude) }
+  @outsiders.push(Outsiders { squares: squares.sum(), largest: largest.max() else 0.0 })
 }
 
 simd fn add_shift(edit sums: [F64], weights: [F64], shift: F64, scale: F64) -> Extremes {
   require sums.size == weights.size
 
-  var smallest_kept = F64.infinity(), largest_reserve = 0.0
+  var smallest_kept = F64.infinity(), largest_idle = 0.0
   for at in 0..sums.size {
     sum = sums[at] + shift * (scale * weights[at])
     sums[at] = sum
     is_kept = weights[at] != 0.0
     smallest_kept = min(smallest_kept, if is_kept { sum.abs() } else { F64.infinity() })
-    largest_reserve = max(largest_reserve, if is_kept { 0.0 } else { sum.abs() })
+    largest_idle = max(largest_idle, if is_kept { 0.0 } else { sum.abs() })
   }
 
-  Extremes { smallest_kept, largest_reserve }
+  Extremes { smallest_kept, largest_idle }
 }
 
 // Says whether `spread` would overflow its first shard. The roster needn't be grouped, so this

@@ -8,10 +8,9 @@ import ./shard
 fn spread_state(lattice: Model, state: State, shard_count: Int, shard_slots: Int) -> (F64, State) {
   operator = Hamiltonian(lattice)
   var members = roster_of(state, shard_count), shards = List.filled(shard_count, SumShard {})
-  members.regroup(2, (_, _, _) => true)
-  scale = 1.0 / plain.dot(state, state).sqrt()
+  members.regroup(2, size => size + 3)
   stage_size = stage.largest_size(operator, members)
-  source = Source { operator, members, scale, shard_slots, stage_size }
+  source = Source { operator, members, norm: plain.dot(state, state), shard_slots, stage_size }
   route_bytes = each(0, 500, 1 << 20)
   energy = spread(source, edit shards, route_bytes)
   expect spread(source, edit shards, route_bytes) == energy

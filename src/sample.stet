@@ -1,0 +1,71 @@
+// Estimates the pruning cutoff from a few shards, so that only the outsiders near or above it have
+// to be listed. The hash makes any shard a fair sample.
+import parallel
+import ./ranking { Entry, Quota, Rank, lowest_nonzero_rank }
+import ./sums { MemberSums, Source, SumShard, Workspace }
+
+// One shard in this many is sampled, and no fewer than the minimum.
+const interval = 128
+const min_shards = 4
+
+pub type Sample {
+  least: Rank,        // The cutoff if no outsider were kept, so it can't be lower.
+  ranks: List<Rank>,  // Those that pass `least`.
+  expected: Int,      // How many of them should be kept.
+  recruits: Int,      // How many of those are outsiders'.
+  ratio: Int,         // How many shards there are for each that was sampled.
+}
+
+pub fn Sample.new(source: Source, shards: [SumShard], least: Rank, quota: Quota) -> Sample {
+  count = min(max(shards.size / interval, min_shards), shards.size)
+  ratio = shards.size / count
+  outsiders = parallel
+    .filled_by(count, index => outsider_ranks(source, index, shards[index], least))
+    .flatten()
+  table = MemberSums { members: source.members, shards }
+  var ranks = List<Rank>()
+  for index in 0..count { ranks.append(ranking.ranks_passing(table, index, least)) }
+
+  // Unless the members fall short of the quota, each outsider that's kept takes a member's place.
+  shortfall = if least == lowest_nonzero_rank {
+    quota - ranking.count_passing(table, least)
+  } else {
+    0
+  }
+
+  expected = ranks.size + shortfall.ceil_div(ratio)
+  ranks.extend(outsiders)
+  cutoff = ranking.nth_highest(edit ranks, expected)
+  Sample { least, ranks, expected, recruits: outsiders.count(rank => rank >= cutoff), ratio }
+}
+
+pub fn Sample.expected_recruits(self) -> Int { @recruits * @ratio }
+
+// A rank that's likely to be no higher than the cutoff. `caution` is in standard deviations.
+pub fn Sample.floor(edit self, caution: Int) -> Rank {
+  margin = if @ratio == 1 { 0 } else { caution * (caution + (2 * @recruits).isqrt()) }
+  max(ranking.nth_highest(edit @ranks, @expected + margin), @least)
+}
+
+simd fn outsider_ranks(source: Source, index: Int, shard: SumShard, least: Rank) -> List<Rank> {
+  var ranks = List<Rank>(), space = Workspace()
+  for nth, outsiders in shard.outsiders {
+    if not ranking.might_survive(outsiders.largest, least) { continue }
+    from = source.stage(index, nth)
+    routed = shard.routes.get(nth) else space.route(source, from)
+    positions = from.index()
+    _ = space.offer_outsiders(
+      from,
+      routed,
+      source.scale(),
+      ranking.magnitude(least),
+      (row, weight) => {
+        entry = Entry { arrangement: positions.target(routed.last_position(row)), weight }
+        if ranking.survives(entry, least) { ranks.push(ranking.rank(entry)) }
+        false
+      },
+    )
+  }
+
+  ranks
+}
