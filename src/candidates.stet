@@ -120,10 +120,10 @@ inline fn list_arrivals(
   matters: fn(u16) -> Bool,
 ) {
   positions = from.index()
-  for row, home in routed.homes {
-    if not matters(home) or ids[row] == already_listed { continue }
+  for row in routed.rows_where(matters) {
+    if ids[row] == already_listed { continue }
     turn = routed.find_in_row(row, position => positions.turn(position)) else continue
-    arrivals.push(Arrival { id: ids[row], home, turn })
+    arrivals.push(Arrival { id: ids[row], home: routed.homes[row], turn })
   }
 }
 

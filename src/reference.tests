@@ -191,3 +191,14 @@ pub fn random_model(edit rng: random.Rng) -> Model {
 
   model_file.parse(text)
 }
+
+// Its weights are small whole numbers, and some are 0.
+pub fn random_state(lattice: Model, edit rng: random.Rng) -> State {
+  var state = Map.of_pairs([(lattice.start, 1.0)])
+  for _ in 0..300 {
+    pattern = u64(rng.below(1 << lattice.sites))
+    if pattern.count_ones() == lattice.particles() { state[pattern] = F64(rng.below(5) - 2) }
+  }
+
+  state
+}

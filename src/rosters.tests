@@ -6,7 +6,8 @@ import ./seating { Seat }
 import ./shard as sizes
 import ./sharding { ShardCount }
 import ./router { Router }
-import ./stage
+import ./routes { Routes }
+import ./stage { Stage }
 import ./sums { Source, SumShard }
 
 // An arrangement whose weight is 0 is enrolled, but isn't kept.
@@ -55,26 +56,35 @@ pub fn kept_state(stored: Roster) -> State {
   state
 }
 
+// Adds a bucket of -H times the scaled weights, and checks that its sums are all new and its own.
+pub fn add_sums(edit state: State, from: Stage, routed: Routes, scale: F64) {
+  var values = List.filled(stage.max_size, 0.0), row_sums = List.filled(routed.homes.size, 0.0)
+  from.fill(routed.factors, scale, edit values)
+  routed.add_up(values, edit row_sums)
+  positions = from.index()
+  for row, sum in row_sums {
+    if not stage.is_something(sum) { continue }
+    target = positions.target(routed.last_position(row))
+    expect not state.has(target)
+    expect sharding.shard_of(target, from.members.buckets.size) == from.bucket
+    state[target] = sum
+  }
+
+  for at, row in routed.member_rows {
+    expect positions.target(routed.last_position(row)) == from.section(0).arrangements[at]
+  }
+}
+
 // The whole second table: the members' stored sums, and the outsiders', which are added up again.
 // Also checks that each arrangement has one sum, in its own shard, and that it's counted.
 pub fn all_sums(source: Source, shards: [SumShard]) -> State {
   var state = Map<u64, F64>(), fresh = Router(source.stage_size)
-  var values = List.filled(stage.max_size, 0.0)
   for index, shard in shards {
     size_before = state.size
     for nth in 0..source.members.buckets_per_shard() {
       from = source.stage(index, nth)
       routed = shard.routes.get(nth) else fresh.route(from, source.shard_slots)
-      var row_sums = List.filled(routed.padded_rows(), 0.0)
-      from.fill(routed.factors, source.scale(), edit values)
-      routed.add_up(values, edit row_sums)
-      positions = from.index()
-      for row, sum in row_sums {
-        if not stage.is_something(sum) { continue }
-        target = positions.target(routed.last_position(row))
-        expect not state.has(target) and sharding.shard_of(target, shards.size) == index
-        state[target] = sum
-      }
+      add_sums(edit state, from, routed, source.scale())
     }
 
     for id, sum in shard.sums {

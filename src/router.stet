@@ -32,22 +32,21 @@ pub fn Router.route(edit self, from: Stage, shard_slots: Int) -> Routes {
   flips = aim(from, edit targets)
   link(targets, edit @latest, edit previous, edit lengths)
   rows = sort_rows(lengths, from.section_count())
-  band_ends = measure_bands(rows, lengths)
-
-  // The lengths have been used, so their list can now give the row that ends at each position.
-  for row, last in rows { lengths[last] = u16(row) }
   own = from.section(0)
   members = own.arrangements[..own.size]
-  Routes {
-    factors: Factors {
-      energies: members.map(member => from.operator.neighbor_energy(member)),
-      flips,
-    },
-    terms: list_terms(rows, band_ends, previous),
-    band_ends,
-    homes: rows.map(last => u16(seating.home_slot(shard_slots, targets[last]))),
-    member_rows: members.map(member => lengths[@latest[find_slot(@latest, targets, member)]]),
+  energies = members.map(member => from.operator.neighbor_energy(member))
+  var routed = Routes { factors: Factors { energies, flips } }
+  routed.add_bands(rows.chunks(lanes).map(band => lengths[band[0]]), rows.size)
+  list_terms(rows, previous, edit routed)
+
+  // The lengths have been used, so their list can now give the row that ends at each position.
+  for row, last in rows {
+    routed.homes[row] = u16(seating.home_slot(shard_slots, targets[last]))
+    lengths[last] = u16(row)
   }
+
+  routed.member_rows = members.map(member => lengths[@latest[find_slot(@latest, targets, member)]])
+  routed
 }
 
 // Fills in the targets, and returns the stage's flips.
@@ -157,26 +156,13 @@ simd fn sort_rows(lengths: [u16], longest: Int) -> List<Position> {
   rows
 }
 
-fn measure_bands(rows: [Position], lengths: [u16]) -> List<u16> {
-  var end: u16 = 0
-  List.filled_by(rows.size.ceil_div(lanes), band => {
-    end += lengths[rows[band * lanes]]
-    end
-  })
-}
-
 // Follows each chain back. One that has run out stays at position 0, which is a blank.
-fn list_terms(rows: [Position], band_ends: [u16], previous: [Position]) -> List<[Position; lanes]> {
-  var terms = List.filled(band_ends.last() else 0, [Position(0); lanes]), start = 0
-  for band, end in band_ends {
-    edit to = terms[start..end]
-    for k, last in rows.chunk_up_to(band, lanes) { to[to.size - 1][k] = last }
-    for at in reverse 1..to.size {
-      for k in 0..lanes { to[at - 1][k] = previous[to[at][k]] }
+fn list_terms(rows: [Position], previous: [Position], edit routed: Routes) {
+  for first in 0..rows.size by lanes {
+    edit band = routed.band_of(first)
+    for k, last in rows[first..].first_items(lanes) { band[band.size - 1][k] = last }
+    for at in reverse 1..band.size {
+      for k in 0..lanes { band[at - 1][k] = previous[band[at][k]] }
     }
-
-    start = end
   }
-
-  terms
 }

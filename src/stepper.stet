@@ -86,8 +86,17 @@ fn Stepper.is_sure_to_overflow(self) -> Bool {
   sums.first_shard_overflows(@source.operator, @source.members, @plan.shard_capacity())
 }
 
+// A few recruits join the buckets and the routes as they are, unless those are largely idle.
 fn Stepper.place_recruits(edit self) {
-  if not @source.members.is_grouped() or @source.members.has_recruits() { @regroup() }
+  if not @source.members.is_grouped() { return @regroup() }
+  if not @source.members.has_recruits() { return }
+  before = copy @source.members.buckets
+  idle = before.sum(bucket => Int(bucket.size)) - @kept_count()
+  if idle <= @kept_count() / 4 and @source.members.admit() {
+    sums.patch_routes(@source, edit @shards, before, @route_bytes())
+  } else {
+    @regroup()
+  }
 }
 
 // Sorts the kept members into buckets whose stages fit, and forgets all the routes.

@@ -3,8 +3,9 @@
 import math
 import parallel
 import ./hamiltonian { Hamiltonian }
+import ./patching { Patcher }
 import ./ranking { Columns, Rank, Sharded }
-import ./roster { Roster, lanes }
+import ./roster { Bucket, Roster, lanes }
 import ./router { Router }
 import ./routes { Routes }
 import ./scanning { each_index_where }
@@ -60,7 +61,12 @@ pub fn Source.stage(self, shard: Int, nth: Int) -> Stage {
 }
 
 // One thread's space, which is made when it's first needed.
-pub type Workspace { router: Router? = none, values: List<F64> = [], row_sums: List<F64> = [] }
+pub type Workspace {
+  router: Router? = none,
+  patcher: Patcher? = none,
+  values: List<F64> = [],
+  row_sums: List<F64> = [],
+}
 
 pub fn Workspace.new() -> Workspace { Workspace {} }
 
@@ -95,8 +101,8 @@ pub fn Workspace.route(edit self, source: Source, from: Stage) -> Routes {
 // Fills `row_sums` with a bucket of -H times the state.
 fn Workspace.add_up(edit self, from: Stage, routed: Routes, scale: F64) {
   if @values.is_empty() { @values = List.filled(stage.max_size, 0.0) }
-  @row_sums.grow_to(routed.padded_rows(), 0.0)
-  @row_sums.truncate(routed.padded_rows())
+  @row_sums.grow_to(routed.homes.size, 0.0)
+  @row_sums.truncate(routed.homes.size)
   from.fill(routed.factors, scale, edit @values)
   routed.add_up(@values, edit @row_sums)
 }
@@ -168,6 +174,26 @@ fn SumShard.fill(edit self, source: Source, index: Int, route_bytes: Int, edit s
     if is_new and spare_bytes < 0 { @routes.pop() }
     if @reached > sizes.capacity(source.shard_slots) { fail Overflow {} }
   }
+}
+
+// Brings the stored routes up to date, after members have joined the buckets that were `before`.
+pub fn patch_routes(source: Source, edit shards: [SumShard], before: [Bucket], route_bytes: Int) {
+  _ = map_shards(edit shards, (index, edit shard, edit space) => {
+    if space.patcher is none {
+      space.patcher = Patcher(source.stage_size, source.shard_slots)
+    }
+
+    edit patcher = space.patcher else panic("it has just been made")
+    var spare_bytes = route_bytes / source.members.shards.size, patched = 0
+    for nth, edit routed in shard.routes {
+      if not patcher.patch(edit routed, source.stage(index, nth), before) { break }
+      spare_bytes -= routed.bytes()
+      if spare_bytes < 0 { break }
+      patched += 1
+    }
+
+    shard.routes.truncate(patched)
+  })
 }
 
 pub fn SumShard.route_bytes(self) -> Int { @routes.sum(routed => routed.bytes()) }

@@ -1,0 +1,37 @@
+import random
+import ./hamiltonian { Hamiltonian }
+import ./plain
+import ./reference
+import ./rosters
+import ./router { Router }
+
+// So few slots make many targets share a home.
+const shard_slots = 20
+
+test "routes that are patched again and again give the plain version's sums" (seed: u32) {
+  var rng = random.new(seed)
+  lattice = reference.random_model(edit rng)
+  operator = Hamiltonian(lattice)
+  var members = rosters.roster_of(Map.of_pairs([(lattice.start, 1.0)]), 1 << rng.below(2))
+  members.regroup(2, _ => 400)
+  stage_size = stage.largest_size(operator, members)
+  var fresh = Router(stage_size), patcher = Patcher(stage_size, shard_slots)
+  var stored = List.filled_by(members.buckets.size, bucket => {
+    fresh.route(Stage { operator, members, bucket }, shard_slots)
+  })
+
+  for _ in 0..4 {
+    state = reference.random_state(lattice, edit rng)
+    before = copy members.buckets
+    rosters.keep_state(edit members, state)
+    expect members.admit()
+    var found = Map<u64, F64>()
+    for bucket, edit routed in stored {
+      from = Stage { operator, members, bucket }
+      expect patcher.patch(edit routed, from, before)
+      rosters.add_sums(edit found, from, routed, -1.0)
+    }
+
+    expect found == plain.apply(lattice, plain.largest(state, state.size))
+  }
+}
