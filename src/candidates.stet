@@ -1,5 +1,6 @@
 // Finds the sums in one shard that pruning might keep, and the slots that they have there.
 import ./arrangement { Arrangement }
+import ./outsiders { Outsiders }
 import ./ranking { Entry, Rank }
 import ./routes { Routes }
 import ./scanning { each_index_where }
@@ -34,9 +35,11 @@ pub simd fn find(
     routed = fresh else shard.routes[nth]
     var ids = label_members(from, routed, shard.sums, floor)
     if ranking.might_survive(shard.outsiders[nth].largest, floor) {
-      found.recruit(from, routed, source.scale(), floor, edit ids, edit space)
+      least = ranking.magnitude(floor)
+      listed = space.outsiders_from(source, from, routed, shard.outsiders[nth], least)
+      found.recruit(from, routed, listed, floor, edit ids)
     } else {
-      found.outsider_squares += shard.outsiders[nth].squares
+      found.outsider_squares += shard.outsiders[nth].squares()
     }
 
     each_index_where(ids, id => id < bystander, row => wanted_homes.push(routed.homes[row]))
@@ -88,27 +91,27 @@ fn label_members(from: Stage, routed: Routes, member_sums: [F64], floor: Rank) -
   ids
 }
 
-simd fn Candidates.recruit(
+fn Candidates.recruit(
   edit self,
   from: Stage,
   routed: Routes,
-  scale: F64,
+  listed: Outsiders,
   floor: Rank,
   edit ids: [Id],
-  edit space: Workspace,
 ) {
   positions = from.index()
   first_id = from.members.shard_with(from.bucket).size()
-  squares = space.offer_outsiders(from, routed, scale, ranking.magnitude(floor), (row, weight) => {
-    arrangement = positions.target(routed.last_position(row))
-    if not ranking.survives(Entry { arrangement, weight }, floor) { return false }
-    ids[row] = Id(first_id + @recruits.sums.size)
-    @recruits.arrangements.push(arrangement)
-    @recruits.sums.push(weight)
-    true
-  })
-
-  @outsider_squares += squares
+  targets = listed.leaders.map(leader => positions.target(routed.last_position(leader.row)))
+  @outsider_squares += listed.unlisted_squares
+  for at, leader in listed.leaders {
+    if ranking.survives(Entry { arrangement: targets[at], weight: leader.sum }, floor) {
+      ids[leader.row] = Id(first_id + @recruits.sums.size)
+      @recruits.arrangements.push(targets[at])
+      @recruits.sums.push(leader.sum)
+    } else {
+      @outsider_squares += leader.sum * leader.sum
+    }
+  }
 }
 
 // A row arrives with its first contribution. One that only idle members lead to never does.

@@ -2,15 +2,19 @@
 import math
 import parallel
 import ./candidates { Candidates }
+import ./outsiders { Outsiders }
 import ./ranking { Entry, Quota, Rank }
 import ./roster { Roster }
 import ./sample { Sample }
 import ./seating
 import ./shard as sizes
-import ./sums { MemberSums, Outsiders, Source, SumShard }
+import ./sums { MemberSums, Source, SumShard }
 
 // Once recruits are more than one in this many, new routes are quicker than patching the old ones.
 const max_patched_share = 10
+
+// A cutoff seldom falls by more than this from one step to the next.
+const watch_ratio = 0.95
 
 // The cutoff that leaves the `quota` largest of the members' sums. A zero is never left.
 fn cutoff_among_members(members: Roster, shards: [SumShard], quota: Quota) -> Rank {
@@ -85,7 +89,7 @@ fn enroll(edit members: Roster, edit shards: [SumShard], edit found: [Candidates
       kept[index].enroll(listed.recruits.arrangements.take())
       shards[index].sums.reserve_exact(listed.recruits.sums.size)
       shards[index].sums.extend(listed.recruits.sums.take())
-      shards[index].outsiders = [Outsiders { squares: listed.outsider_squares, largest: 0.0 }]
+      shards[index].outsiders = [Outsiders { unlisted_squares: listed.outsider_squares }]
       shards[index].extremes = sums.unknown_extremes
     }
   })
@@ -109,6 +113,7 @@ fn keep(edit source: Source, shards: [SumShard], take found: List<Candidates?>, 
   })
 
   source.norm = norms.sum()
+  source.watch = watch_ratio * ranking.magnitude(cutoff)
 }
 
 // Prunes what was kept further. It goes by way of the second table, in as many slots as it had.
@@ -123,12 +128,13 @@ pub fn keep_fewer(edit source: Source, shards: [SumShard], quota: Quota) {
   })
 
   source.norm = norms.sum()
+  source.watch = watch_ratio * ranking.magnitude(cutoff)
 }
 
 // The squared weight of the sums that weren't kept.
 pub fn discarded(members: Roster, shards: [SumShard]) -> F64 {
   by_shard = parallel.filled_by(shards.size, index => {
-    shards[index].outsiders.sum(bucket => bucket.squares)
+    shards[index].outsiders.sum(bucket => bucket.squares())
       + idle_squares(shards[index].sums, members.shards[index].weights)
   })
 

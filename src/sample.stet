@@ -1,6 +1,7 @@
 // Estimates the pruning cutoff from a few shards, so that only the outsiders near or above it have
 // to be listed. The hash makes any shard a fair sample.
 import parallel
+import ./outsiders { Leader }
 import ./ranking { Entry, Quota, Rank, lowest_nonzero_rank }
 import ./sums { MemberSums, Source, SumShard, Workspace }
 
@@ -47,24 +48,18 @@ pub fn Sample.floor(edit self, caution: Int) -> Rank {
   max(ranking.nth_highest(edit @ranks, @expected + margin), @least)
 }
 
-simd fn outsider_ranks(source: Source, index: Int, shard: SumShard, least: Rank) -> List<Rank> {
+fn outsider_ranks(source: Source, index: Int, shard: SumShard, least: Rank) -> List<Rank> {
   var ranks = List<Rank>(), space = Workspace()
   for nth, outsiders in shard.outsiders {
     if not ranking.might_survive(outsiders.largest, least) { continue }
     from = source.stage(index, nth)
     routed = shard.routes.get(nth) else space.route(source, from)
     positions = from.index()
-    _ = space.offer_outsiders(
-      from,
-      routed,
-      source.scale(),
-      ranking.magnitude(least),
-      (row, weight) => {
-        entry = Entry { arrangement: positions.target(routed.last_position(row)), weight }
-        if ranking.survives(entry, least) { ranks.push(ranking.rank(entry)) }
-        false
-      },
-    )
+    listed = space.outsiders_from(source, from, routed, outsiders, ranking.magnitude(least))
+    for Leader { row, sum } in listed.leaders {
+      entry = Entry { arrangement: positions.target(routed.last_position(row)), weight: sum }
+      if ranking.survives(entry, least) { ranks.push(ranking.rank(entry)) }
+    }
   }
 
   ranks

@@ -1,22 +1,21 @@
 // The second table. It's summed a bucket at a time, in a core's cache. The sums of the roster's
 // members are stored, and of the rest just enough to tell whether pruning has to see them again.
-import math
 import parallel
 import ./hamiltonian { Hamiltonian }
+import ./outsiders { Outsiders }
 import ./patching { Patcher }
 import ./ranking { Columns, Rank, Sharded }
-import ./roster { Bucket, Roster, lanes }
+import ./roster { Bucket, Roster }
 import ./router { Router }
 import ./routes { Routes }
-import ./scanning { each_index_where }
 import ./shard as sizes
 import ./stage { Stage }
 
 // A shard was given more arrangements than its capacity.
 pub data Overflow {}
 
-// Describes the sums of the arrangements that aren't in the roster.
-pub data Outsiders { squares: F64, largest: F64 }
+// A bucket's leaders are only stored if they're no more than one in this many of its rows.
+const max_leader_share = 16
 
 // Magnitudes of the members' sums.
 pub data Extremes { smallest_kept: F64, largest_idle: F64 }
@@ -48,7 +47,8 @@ pub MemberSums is Sharded {
 pub data Source {
   operator: Hamiltonian,
   members: Roster,
-  norm: F64,  // The sum of the kept weights' squares.
+  norm: F64,         // The sum of the kept weights' squares.
+  watch: F64 = 0.0,  // The next cutoff is unlikely to be below this magnitude.
   shard_slots: Int,
   stage_size: Int,  // No stage is larger.
 }
@@ -77,18 +77,13 @@ pub inline fn map_shards<T: Owned, E>(
 ) -> List<T> {
   batch = (shards.size / 32).clamp(1, 16)
   bounds = List.filled_by(shards.size.ceil_div(batch) + 1, at => min(at * batch, shards.size))
+  parts = parallel.map_parts(edit shards, bounds, (at, edit part) => {
+    var space = Workspace()
+    List.filled_by(part.size, offset => work(bounds[at] + offset, edit part[offset], edit space))
+  })
+
   var results = List<T>()
-  for part in take parallel.map_parts(edit shards, bounds, (at, edit part) => {
-    var space = Workspace(), answers = List<T>()
-    for offset, edit shard in part {
-      answers.push(work(bounds[at] + offset, edit shard, edit space))
-    }
-
-    answers
-  }) {
-    results.append(part)
-  }
-
+  for part in take parts { results.append(part) }
   results
 }
 
@@ -107,25 +102,21 @@ fn Workspace.add_up(edit self, from: Stage, routed: Routes, scale: F64) {
   routed.add_up(@values, edit @row_sums)
 }
 
-// Sums a bucket again, and offers each outsider's row that's at least `least` in magnitude. Returns
-// the squared weight of those that weren't taken.
-pub inline fn Workspace.offer_outsiders(
+// Returns a bucket's outsiders with all those of at least this magnitude listed. If the stored ones
+// don't go that low, it sums the bucket again.
+pub fn Workspace.outsiders_from(
   edit self,
+  source: Source,
   from: Stage,
   routed: Routes,
-  scale: F64,
+  stored: Outsiders,
   least: F64,
-  is_taken: fn(Int, F64) -> Bool,
-) -> F64 {
-  @add_up(from, routed, scale)
-  for row in routed.member_rows { @row_sums[row] = 0.0 }
-  var large = List<Int>()
-  each_index_where(@row_sums, sum => (sum.abs() >= least) & (sum != 0.0), row => large.push(row))
-  for row in large {
-    if is_taken(row, @row_sums[row]) { @row_sums[row] = 0.0 }
-  }
+) -> Outsiders {
+  if stored.listed_from <= least { return stored }
 
-  math.dot(@row_sums, @row_sums)
+  @add_up(from, routed, source.scale())
+  for row in routed.member_rows { @row_sums[row] = stage.nothing }
+  Outsiders(edit @row_sums, least, @row_sums.size)
 }
 
 // Fills the table with (shift - H) times the state, and returns the state's energy. It never drops
@@ -165,12 +156,11 @@ fn SumShard.fill(edit self, source: Source, index: Int, route_bytes: Int, edit s
 
     space.add_up(from, routed, source.scale())
     edit own = @sums[source.members.buckets[from.bucket].first..]
-    for at, row in routed.member_rows {
-      own[at] = replace(edit space.row_sums[row], stage.nothing)
-      @reached += Int(stage.is_something(own[at]))
-    }
-
-    @add_outsiders(space.row_sums)
+    @reached += take_members(edit space.row_sums, routed.member_rows, edit own)
+    @outsiders.push(
+      Outsiders(edit space.row_sums, source.watch, routed.homes.size / max_leader_share)
+    )
+    @reached += @outsiders[nth].reached
     if is_new and spare_bytes < 0 { @routes.pop() }
     if @reached > sizes.capacity(source.shard_slots) { fail Overflow {} }
   }
@@ -198,19 +188,16 @@ pub fn patch_routes(source: Source, edit shards: [SumShard], before: [Bucket], r
 
 pub fn SumShard.route_bytes(self) -> Int { @routes.sum(routed => routed.bytes()) }
 
-simd fn SumShard.add_outsiders(edit self, sums: [F64]) {
-  var counts = [0; lanes], squares = [0.0; lanes], largest = [0.0; lanes]
-  for vector in 0..sums.size / lanes {
-    for k in 0..lanes {
-      sum = sums[vector * lanes + k]
-      counts[k] += Int(stage.is_something(sum))
-      squares[k] += sum * sum
-      largest[k] = if sum.abs() > largest[k] { sum.abs() } else { largest[k] }
-    }
+// Moves the members' sums out of their rows, and returns how many were reached.
+fn take_members(edit row_sums: [F64], member_rows: [u16], edit member_sums: [F64]) -> Int {
+  var reached = 0
+  for at, row in member_rows {
+    sum = replace(edit row_sums[row], stage.nothing)
+    member_sums[at] = sum
+    reached += Int(stage.is_something(sum))
   }
 
-  @reached += counts.sum()
-  @outsiders.push(Outsiders { squares: squares.sum(), largest: largest.max() else 0.0 })
+  reached
 }
 
 simd fn add_shift(edit sums: [F64], weights: [F64], shift: F64, scale: F64) -> Extremes {
