@@ -1,15 +1,20 @@
 // Finds the sums in one shard that pruning might keep, and the slots that they have there.
 import ./arrangement { Arrangement }
+import ./clusters { Clusters }
 import ./outsiders { Outsiders }
 import ./ranking { Entry, Rank }
+import ./roster { lanes }
 import ./routes { Routes }
 import ./scanning { each_index_where }
 import ./seating { Arrival, Id, Seat, bystander }
-import ./stage { Stage }
+import ./stage { Index, Stage, no_turn }
 import ./sums { Source, SumShard, Workspace }
 
 // Marks the row of a kept member, whose arrival is known without looking at its routes.
 const already_listed: Id = bystander + 1
+
+// If more than one slot in this many is wanted, nearly every row is near one.
+const max_filtered_share = 16
 
 // Outsiders that are to join the roster. Their ids follow on from the members'.
 pub data Recruits { arrangements: List<Arrangement> = [], sums: List<F64> = [] }
@@ -54,7 +59,7 @@ pub simd fn find(
 
   var arrivals = source.members.shards[index].arrivals(source.shard_slots)
   if not wanted_homes.is_empty() {
-    is_near = clusters_around(wanted_homes, count_homes(shard.routes, later, source.shard_slots))
+    is_near = homes_near(wanted_homes, shard.routes, later, source.shard_slots)
     for nth, ids in stored_ids {
       list_arrivals(
         source.stage(index, nth),
@@ -76,17 +81,22 @@ pub simd fn find(
 }
 
 // Gives each row its member's id, if that's idle and passes the floor.
-fn label_members(from: Stage, routed: Routes, member_sums: [F64], floor: Rank) -> List<Id> {
+simd fn label_members(from: Stage, routed: Routes, member_sums: [F64], floor: Rank) -> List<Id> {
   var ids = List.filled(routed.homes.size, bystander)
   (own, first) = (from.section(0), from.members.buckets[from.bucket].first)
-  for at, row in routed.member_rows {
-    if own.weights[at] != 0.0 {
-      ids[row] = already_listed
-    } else {
+  for row in routed.member_rows { ids[row] = already_listed }
+  each_index_where(
+    own.weights[..own.size],
+    weight => weight == 0.0,
+    at => {
       entry = Entry { arrangement: own.arrangements[at], weight: member_sums[first + at] }
-      if ranking.survives(entry, floor) { ids[row] = Id(first + at) }
-    }
-  }
+      ids[routed.member_rows[at]] = if ranking.survives(entry, floor) {
+        Id(first + at)
+      } else {
+        bystander
+      }
+    },
+  )
 
   ids
 }
@@ -123,49 +133,35 @@ inline fn list_arrivals(
   matters: fn(u16) -> Bool,
 ) {
   positions = from.index()
-  for row in routed.rows_where(matters) {
+  rows = routed.rows_where(matters)
+
+  // Separate passes let the cache misses of many rows overlap.
+  firsts = rows.map(row => routed.band_of(row)[0][row % lanes])
+  turns = firsts.map(first => positions.turn(first))
+  for at, row in rows {
     if ids[row] == already_listed { continue }
-    turn = routed.find_in_row(row, position => positions.turn(position)) else continue
-    arrivals.push(Arrival { id: ids[row], home: routed.homes[row], turn })
-  }
-}
-
-fn count_homes(stored: [Routes], others: [Arrival], slot_count: Int) -> List<u32> {
-  var counts = List.filled(slot_count, u32(0))
-  for arrival in others { counts[arrival.home] += 1 }
-  for routed in stored {
-    for home in routed.homes { counts[home] += 1 }
-  }
-
-  counts
-}
-
-// Marks the runs of taken slots that contain these homes. With linear probing, the runs don't
-// depend on the order of arrival, and only arrangements in the same run can get in each other's
-// way.
-fn clusters_around(homes: [u16], counts: [u32]) -> List<Bool> {
-  // A slot spills if some search goes past it. The second lap is for those that wrap around.
-  var spills = List.filled(counts.size, false), searching = 0
-  for slot, count in counts {
-    searching = max(searching + count - 1, 0)
-    spills[slot] = searching > 0
-  }
-
-  for slot, count in counts {
-    searching += Int(count) - 1
-    if searching <= 0 { break }
-    spills[slot] = true
-  }
-
-  var is_near = List.filled(counts.size, false)
-  for home in homes {
-    var slot = Int(home)
-    while not replace(edit is_near[slot], true) and spills[slot] { slot = (slot + 1) % counts.size }
-    slot = (Int(home) - 1).floor_mod(counts.size)
-    while spills[slot] and not replace(edit is_near[slot], true) {
-      slot = (slot - 1).floor_mod(counts.size)
+    turn = if turns[at] == no_turn { first_turn(routed, row, positions) } else { turns[at] }
+    if turn != no_turn {
+      arrivals.push(Arrival { id: ids[row], home: routed.homes[row], turn })
     }
   }
+}
 
-  is_near
+fn first_turn(routed: Routes, row: u16, positions: Index) -> u32 {
+  for term in routed.band_of(row) {
+    turn = positions.turn(term[row % lanes])
+    if turn != no_turn { return turn }
+  }
+
+  no_turn
+}
+
+// Marks the homes whose arrivals could affect the wanted ones'.
+fn homes_near(wanted: [u16], stored: [Routes], others: [Arrival], slot_count: Int) -> List<Bool> {
+  if wanted.size > slot_count / max_filtered_share { return List.filled(slot_count, true) }
+
+  var runs = Clusters(slot_count)
+  runs.add(others.map(arrival => arrival.home))
+  for routed in stored { runs.add(routed.homes) }
+  runs.around(wanted)
 }

@@ -2,6 +2,7 @@
 import parallel
 import sorted
 import ./arrangement { Arrangement }
+import ./scanning { each_index_where }
 
 pub type Quota = Int where it >= 1
 
@@ -37,7 +38,7 @@ pub proof fn no_cutoff_prefers_a_smaller_weight(kept: Entry, discarded: Entry, c
 }
 
 // Everything larger survives, and nothing smaller does.
-pub fn magnitude(cutoff: Rank) -> F64 { F64.from_bits(u64(cutoff >> 64)) }
+pub inline fn magnitude(cutoff: Rank) -> F64 { F64.from_bits(u64(cutoff >> 64)) }
 
 // Some entries, as two lists of the same size.
 pub data Columns { arrangements: [Arrangement], weights: [F64] }
@@ -108,13 +109,30 @@ fn sample_ranks<T: Sharded>(table: T, stride: Quota) -> List<Rank> {
 
 type Window { above: Int, inside: List<Rank> }
 
-fn window(columns: Columns, low: Rank, high: Rank) -> Window {
-  var above = 0, inside = List<Rank>()
-  for at, weight in columns.weights {
-    ranked = rank(Entry { arrangement: columns.arrangements[at], weight })
-    above += Int(ranked > high)
-    if (ranked >= low) & (ranked <= high) { inside.push(ranked) }
+simd fn window(columns: Columns, low: Rank, high: Rank) -> Window {
+  weights = columns.weights
+  arrangements = columns.arrangements[..weights.size]
+
+  // Vectors can't compare ranks whole, so this compares their halves.
+  (low_weight, low_pattern) = (magnitude(low), u64.wrap(low))
+  (high_weight, high_pattern) = (magnitude(high), u64.wrap(high))
+  var above = 0, is_inside = List.filled(weights.size, u8(0))
+  for at in 0..weights.size {
+    (weight, pattern) = (weights[at].abs(), arrangements[at])
+    is_above = (weight > high_weight) | ((weight == high_weight) & (pattern > high_pattern))
+    is_below = (weight < low_weight) | ((weight == low_weight) & (pattern < low_pattern))
+    above += Int(is_above)
+    is_inside[at] = if is_above | is_below { 0 } else { 1 }
   }
+
+  var inside = List<Rank>()
+  each_index_where(
+    is_inside,
+    flag => flag != 0,
+    at => {
+      inside.push(rank(Entry { arrangement: arrangements[at], weight: weights[at] }))
+    },
+  )
 
   Window { above, inside }
 }

@@ -116,7 +116,7 @@ pub simd fn Shard.keep_again(edit self, sums: [F64]) -> F64 {
 }
 
 // The kept members, on their way into an empty table.
-pub fn Shard.arrivals(self, slot_count: Int) -> List<Arrival> {
+pub simd fn Shard.arrivals(self, slot_count: Int) -> List<Arrival> {
   @by_slot.map(id => {
     Arrival { id, home: u16(seating.home_slot(slot_count, @arrangements[id])), turn: @slots[id] }
   })

@@ -54,7 +54,7 @@ pub fn Routes.add_bands(edit self, heights: [u16], row_count: Int) {
 }
 
 // The row is lane `row % lanes` of these terms.
-pub inline fn Routes.band_of(self, row: Int) -> edit [[Position; lanes]] {
+pub inline fn Routes.band_of(self, row: Size) -> edit [[Position; lanes]] {
   band = row / lanes
   @terms[if band == 0 { 0 } else { @band_ends[band - 1] }..@band_ends[band]]
 }
@@ -91,15 +91,6 @@ pub simd fn Routes.add_up(self, values: [F64], edit sums: [F64]) {
   }
 }
 
-pub inline fn Routes.last_position(self, row: Int) -> Position {
+pub inline fn Routes.last_position(self, row: Size) -> Position {
   @terms[@band_ends[row / lanes] - 1][row % lanes]
-}
-
-// Tries a row's positions in order, and returns the first answer.
-pub inline fn Routes.find_in_row<T>(self, row: Int, answer: fn(Position) -> T?) -> T? {
-  for term in @band_of(row) {
-    if answer(term[row % lanes]) is some(found) { return found }
-  }
-
-  none
 }

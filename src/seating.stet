@@ -1,5 +1,6 @@
 // Finds the slots that arrangements take in one shard, which is a hash table with linear probing.
 // Squared weights and energies are added up in slot order, so a change here changes their rounding.
+import hint
 import ./arrangement { Arrangement }
 import ./scanning { each_index_where }
 
@@ -27,40 +28,48 @@ pub inline fn home_slot(slot_count: Size, wanted: Arrangement) -> Int {
 }
 
 // Takes different arrangements in the order of their turns, and returns their seats in slot order.
-pub fn seat(arrivals: [Arrival], slot_count: Int) -> List<Seat> {
+pub simd fn seat(arrivals: [Arrival], slot_count: Int) -> List<Seat> {
   require arrivals.size < slot_count <= 1 << 15
 
+  if arrivals.is_empty() { return [] }
   var ids = List.filled(slot_count, vacant)
-  var probes = [Seat { id: vacant, slot: 0 }; 1 << batch_bits], start = 0
+  var probes = [Probe(0); 1 << batch_bits], start = 0
   while start < arrivals.size {
-    batch = arrivals[start].turn >> batch_bits
+    last_turn = arrivals[start].turn | ((1 << batch_bits) - 1)
     var count = 0
-    for arrival in arrivals[start..] {
-      if arrival.turn >> batch_bits != batch { break }
-      probes[count] = Seat { id: arrival.id, slot: arrival.home }
-      count += 1
+    for at, arrival in arrivals[start..].first_items(probes.size) {
+      if arrival.turn > last_turn { break }
+      probes[at] = (u32(arrival.id) << 16) | arrival.home
+      count = at + 1
     }
 
     settle(edit ids, edit probes[..count])
     start += count
   }
 
-  list_seats(ids, arrivals.size)
+  list_seats(ids)
 }
+
+// An id in the high half, and the slot that it will try next in the low half.
+type Probe = u32
 
 // The length of a search can't be predicted, so in place of a loop for each, every probe tries one
 // slot in each round, and those that miss go on to the next round.
-inline fn settle(edit ids: [Id], edit probes: [Seat]) {
+inline fn settle(edit ids: [Id], edit probes: [Probe]) {
   var waiting = probes.size
   while waiting > 0 {
     var missed = 0
     for index in 0..waiting {
-      Seat { id, slot } = probes[index]
-      at = if Int(slot) == ids.size { 0 } else { Int(slot) }
-      found = ids[at]
+      var probe = probes[index]
+      if Int(probe & 0xffff) >= ids.size {
+        hint.cold_path()
+        probe &= 0xffff_0000
+      }
+
+      found = ids[probe & 0xffff]
       is_taken = Int(found != vacant)
-      ids[at] = found & (id | u16.wrap(-is_taken))
-      probes[missed] = Seat { id, slot: u16(at + 1) }
+      ids[probe & 0xffff] = found & (Id(probe >> 16) | u16.wrap(-is_taken))
+      probes[missed] = probe + 1
       missed += is_taken
     }
 
@@ -68,10 +77,16 @@ inline fn settle(edit ids: [Id], edit probes: [Seat]) {
   }
 }
 
-simd fn list_seats(ids: [Id], most: Int) -> List<Seat> {
-  var seats = List<Seat>()
-  seats.reserve_exact(most)
-  each_index_where(ids, id => id < bystander, at => seats.push(Seat { id: ids[at], slot: u16(at) }))
-  seats.shrink_to_fit()
+inline fn list_seats(ids: [Id]) -> List<Seat> {
+  var seats = List.filled(ids.count(id => id < bystander), Seat { id: 0, slot: 0 }), count = 0
+  each_index_where(
+    ids,
+    id => id < bystander,
+    at => {
+      seats[count] = Seat { id: ids[at], slot: u16(at) }
+      count += 1
+    },
+  )
+
   seats
 }

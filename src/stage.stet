@@ -118,18 +118,24 @@ inline fn contribution(weight: F64, product: F64) -> F64 {
   if weight == 0.0 { nothing } else { product + 0.0 }
 }
 
-// Finds the member that's at a position.
+// Finds the member that's at a position. `section_of` has an item for each vector of positions.
 pub type Index { sections: List<Located>, section_of: List<u16> }
 
-type Located { section: Section, start: Int, ends: u64 }
+type Located { start: Size, ends: u64, arrangements: [Arrangement], slots: [u16] }
 
-pub fn Stage.index(self) -> Index {
-  var sections = List<Located>(), section_of: List<u16> = [0]
-  for index in 0..@section_count() {
-    section = @section(index)
+pub simd fn Stage.index(self) -> Index {
+  var size = lanes
+  sections = List.filled_by(@section_count(), index => {
+    Section { room, arrangements, slots, .. } = @section(index)
     ends = if index == 0 { 0 } else { @operator.hoppings[index - 1].hop.ends }
-    sections.push(Located { section, start: section_of.size * lanes, ends })
-    section_of.grow_by(section.room / lanes, u16(index))
+    size += room
+    Located { start: size - room, ends, arrangements, slots }
+  })
+
+  var section_of = List.filled(size / lanes, u16(0))
+  for index, section in reverse sections {
+    section_of[section.start / lanes..size / lanes].fill(u16(index))
+    size = section.start
   }
 
   Index { sections, section_of }
@@ -138,15 +144,17 @@ pub fn Stage.index(self) -> Index {
 // The arrangement that a position's contribution goes to.
 pub inline fn Index.target(self, position: Position) -> Arrangement {
   found = @sections[@section_of[position / lanes]]
-  found.section.arrangements[position - found.start] ^ found.ends
+  found.arrangements[position - found.start] ^ found.ends
 }
 
-// Contributions arrive section by section, each in the order of its members' slots. Returns none if
-// the position sends nothing.
-pub inline fn Index.turn(self, position: Position) -> u32? {
-  if position < lanes { return none }
+// The turn of a position that sends nothing.
+pub const no_turn = u32.max_value()
+
+// Contributions arrive section by section, each in the order of its members' slots.
+pub inline fn Index.turn(self, position: Position) -> u32 {
+  if position < lanes { return no_turn }
   index = @section_of[position / lanes]
   found = @sections[index]
-  slot = found.section.slots[position - found.start]
-  if slot == no_slot { none } else { (u32(index) << 16) | slot }
+  slot = found.slots[position - found.start]
+  if slot == no_slot { no_turn } else { (u32(index) << 16) | slot }
 }

@@ -1,3 +1,5 @@
+import ./seating { Arrival, bystander }
+
 type Home = u16 where it < 24
 
 test "leaving out the other clusters doesn't move a wanted arrangement" (
@@ -13,13 +15,17 @@ test "leaving out the other clusters doesn't move a wanted arrangement" (
     Arrival { id: if at == wanted { 0 } else { bystander }, home: homes[at], turn: u32(at * 100) }
   })
 
-  var counts = List.filled(24, u32(0))
-  for home in homes { counts[home] += 1 }
-  is_near = clusters_around([homes[wanted]], counts)
+  var runs = Clusters(24)
+  runs.add(homes.map(home => u16(home)))
+  is_near = runs.around([homes[wanted]])
   expect seating.seat(arrivals.filter(arrival => is_near[arrival.home]), 24)
     == seating.seat(arrivals, 24)
 }
 
 test "a cluster wraps around, and ends where no search goes further" {
-  expect clusters_around([each(0, 1, 4)], [1, 0, 1, 1, 2]) == [true, true, false, false, true]
+  last = each(u16(4), 63, 64, 130)
+  var runs = Clusters(last + 1)
+  runs.add([0, 2, 3, last, last])
+  is_near = runs.around([each(0, 1, last)])
+  expect is_near == List.filled_by(last + 1, slot => slot <= 1 or slot == last)
 }
