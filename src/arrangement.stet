@@ -38,6 +38,8 @@ pub inline fn Hop.is_open(self, from: Arrangement) -> Bool {
 
 pub inline fn Hop.apply(self, from: Arrangement) -> Arrangement { from ^ @ends }
 
+pub fn Hop.is_signed(self) -> Bool { @sign_sites != 0 }
+
 pub inline fn Hop.flips_sign(self, from: Arrangement) -> Bool {
   (from & @sign_sites).count_ones() & 1 == 1
 }

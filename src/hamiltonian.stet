@@ -48,6 +48,19 @@ pub inline fn Hamiltonian.neighbor_energy(self, occupied: Arrangement) -> F64 {
   total
 }
 
+// The same for each of several arrangements, in a form that's vectorized.
+pub inline fn Hamiltonian.neighbor_energies(self, occupied: [Arrangement], edit totals: [F64]) {
+  require occupied.size == totals.size
+
+  totals.fill(0.0)
+  for group in @groups {
+    for at, pattern in occupied {
+      pairs = pattern & (pattern >> group.length) & group.low_ends
+      totals[at] += group.energy * F64(pairs.count_ones())
+    }
+  }
+}
+
 // A step multiplies the state by shift - H, which favors the level that's furthest from the shift.
 // That's the lowest one if the shift is above the middle of the spectrum. A state's energy is never
 // below the lowest level, so more than half of the way from there to the ceiling is enough, and a

@@ -42,31 +42,24 @@ pub fn Patcher.patch(edit self, edit routed: Routes, from: Stage, before: [Bucke
 
 simd fn Patcher.add_new_hops(edit self, edit routed: Routes, from: Stage, before: [Bucket]) {
   own = from.section(0)
-  joined = own.size - before[own.bucket].size
-  routed.member_rows.reserve_exact(joined)
-  routed.factors.energies.reserve_exact(joined)
-  for at in own.size - joined..own.size {
-    routed.member_rows.push(0)
-    routed.factors.energies.push(from.operator.neighbor_energy(own.arrangements[at]))
+  routed.member_rows.reserve_exact(own.size - routed.member_rows.size)
+  routed.member_rows.grow_to(own.size, 0)
+  for at in before[own.bucket].size..own.size {
     @add_term(own.arrangements[at], Position(lanes + at))
   }
 
-  var start = lanes + own.room
+  var start = lanes + own.room, flips_start = 0
   for index, hopping in from.operator.hoppings {
-    section = from.section(index + 1)
+    (hop, section) = (hopping.hop, from.section(index + 1))
     for at in before[section.bucket].size..section.size {
       member = section.arrangements[at]
-      if not hopping.hop.is_open(member) { continue }
-      @add_term(hopping.hop.apply(member), Position(start + at))
-      if hopping.hop.flips_sign(member) {
-        if routed.factors.flips.is_empty() {
-          routed.factors.flips = List.filled(from.size() / lanes, u8(0))
-        }
-
-        routed.factors.flips[(start + at) / lanes] |= u8(1) << (at % lanes)
+      if hop.is_open(member) { @add_term(hop.apply(member), Position(start + at)) }
+      if hop.is_signed() {
+        routed.flips[flips_start + at / lanes] |= u8(Int(hop.flips_sign(member))) << (at % lanes)
       }
     }
 
+    if hop.is_signed() { flips_start += section.room / lanes }
     start += section.room
   }
 }

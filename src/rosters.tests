@@ -59,7 +59,7 @@ pub fn kept_state(stored: Roster) -> State {
 // Adds a bucket of -H times the scaled weights, and checks that its sums are all new and its own.
 pub fn add_sums(edit state: State, from: Stage, routed: Routes, scale: F64) {
   var values = List.filled(stage.max_size, 0.0), row_sums = List.filled(routed.homes.size, 0.0)
-  from.fill(routed.factors, scale, edit values)
+  from.fill(routed.flips, scale, edit values)
   routed.add_up(values, edit row_sums)
   positions = from.index()
   for row, sum in row_sums {

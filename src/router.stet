@@ -4,7 +4,7 @@ import ./roster { lanes }
 import ./routes { Routes }
 import ./scanning { each_index_where }
 import ./seating
-import ./stage { Factors, Position, Section, Stage }
+import ./stage { Position, Stage }
 
 // Space that's used again for each bucket. Every list but `latest` has an item for each position.
 pub type Router {
@@ -34,8 +34,7 @@ pub fn Router.route(edit self, from: Stage, shard_slots: Int) -> Routes {
   rows = sort_rows(lengths, from.section_count())
   own = from.section(0)
   members = own.arrangements[..own.size]
-  energies = members.map(member => from.operator.neighbor_energy(member))
-  var routed = Routes { factors: Factors { energies, flips } }
+  var routed = Routes { flips }
   routed.add_bands(rows.chunks(lanes).map(band => lengths[band[0]]), rows.size)
   list_terms(rows, previous, edit routed)
 
@@ -51,24 +50,22 @@ pub fn Router.route(edit self, from: Stage, shard_slots: Int) -> Routes {
 
 // Fills in the targets, and returns the stage's flips.
 simd fn aim(from: Stage, edit targets: [Arrangement]) -> List<u8> {
-  var flips = List.filled(targets.size / lanes, u8(0)), start = lanes
-  for index in 0..from.section_count() {
-    section = from.section(index)
+  own = from.section(0)
+  targets[lanes..][..own.size].copy_from(own.arrangements[..own.size])
+  targets[lanes + own.size..lanes + own.room].fill(0)
+  var flips = List.filled(targets.size / lanes, u8(0)), flips_size = 0, start = lanes + own.room
+  for index, hopping in from.operator.hoppings {
+    section = from.section(index + 1)
+    next = from.section(min(index + 2, from.operator.hoppings.size)).arrangements
     edit to = targets[start..][..section.arrangements.size]
-    if index == 0 {
-      to.copy_from(section.arrangements)
-    } else {
-      hop = from.operator.hoppings[index - 1].hop
-      next = from.section(min(index + 1, from.section_count() - 1)).arrangements
-      aim_section(hop, section.arrangements, next, edit to, edit flips[start / lanes..])
-    }
-
+    aim_section(hopping.hop, section.arrangements, next, edit to, edit flips[flips_size..])
     targets[start + section.size..start + section.room].fill(0)
+    if hopping.hop.is_signed() { flips_size += section.room / lanes }
     start += section.room
   }
 
   targets[start..].fill(0)
-  if flips.any(byte => byte != 0) { flips } else { [] }
+  copy flips[..flips_size]
 }
 
 inline fn aim_section(

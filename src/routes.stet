@@ -3,14 +3,14 @@
 import cpu/simd
 import cpu/simd512
 import ./roster { lanes }
-import ./stage { Factors, Position }
+import ./stage { Position }
 
 const prefetch_distance = 128
 
 // Each arrangement that the members can reach has a row. The rows are sorted by length, and a band
 // of `lanes` rows is added up side by side. A row that's shorter than its band starts with blanks.
 pub data Routes {
-  factors: Factors,
+  flips: List<u8>,  // The signs that the stage is filled with.
   terms: List<[Position; lanes]> = [],
   band_ends: List<u16> = [],    // Where each band's terms end.
   homes: List<u16> = [],        // Each row's home slot in its shard.
@@ -27,9 +27,8 @@ pub inline fn index_in(packed: ByHeight) -> Int { packed & 0xffff }
 
 pub fn Routes.bytes(self) -> Int {
   2 * (lanes * @terms.size + @band_ends.size + @homes.size + @member_rows.size)
-    + 8 * @factors.energies.size
     + 4 * @holes.size
-    + @factors.flips.size
+    + @flips.size
 }
 
 // Adds blank bands for `row_count` more rows. Those that are left over in the last band are holes.

@@ -58,32 +58,29 @@ pub fn largest_size(operator: Hamiltonian, members: Roster) -> Int {
   sizes.max() else panic("the roster has been grouped")
 }
 
-// What a stage needs to know about its arrangements, to be filled from their weights alone.
-pub data Factors {
-  energies: List<F64>,  // For each of the bucket's own members.
-  flips: List<u8>,      // A bit for each position whose sign flips. It's empty if none does.
-}
-
-// Writes the contributions to -H times the state, which is the weights times `scale`.
-pub simd fn Stage.fill(self, factors: Factors, scale: F64, edit values: [F64]) {
+// Writes the contributions to -H times the state, which is the weights times `scale`. `flips` has a
+// bit for each position of each signed hop's section, which is set if the sign flips.
+pub simd fn Stage.fill(self, flips: [u8], scale: F64, edit values: [F64]) {
   values[..lanes].fill(nothing)
-  own = @section(0).weights
-  for at, energy in factors.energies {
-    values[lanes + at] = contribution(own[at], -energy * (scale * own[at]))
+  own = @section(0)
+  edit stays = values[lanes..][..own.weights.size]
+  @operator.neighbor_energies(own.arrangements, edit stays)
+  for at, weight in own.weights {
+    stays[at] = contribution(weight, -stays[at] * (scale * weight))
   }
 
-  var start = lanes + @section(0).room
+  var start = lanes + own.room, flips_start = 0
   for index, hopping in @operator.hoppings {
     section = @section(index + 1)
-    from = section.weights
     next = @section(min(index + 2, @operator.hoppings.size)).weights
-    edit to = values[start..][..from.size]
+    edit to = values[start..][..section.weights.size]
     factor = hopping.strength * scale
-    if factors.flips.is_empty() {
-      fill_section(from, next, edit to, factor, _ => 0)
+    if hopping.hop.is_signed() {
+      own_flips = flips[flips_start..]
+      fill_section(section.weights, next, edit to, factor, vector => own_flips[vector])
+      flips_start += section.room / lanes
     } else {
-      flips = factors.flips[start / lanes..]
-      fill_section(from, next, edit to, factor, vector => flips[vector])
+      fill_section(section.weights, next, edit to, factor, _ => 0)
     }
 
     start += section.room

@@ -22,7 +22,7 @@ const member_bytes = 34
 const min_spare_bytes = 4096
 
 // Buckets are divided until an average stage is this small, which leaves room for uneven ones.
-const target_stage_size = 56_000
+const target_stage_size = 64_000
 
 pub type Stepper {
   plan: Layout,

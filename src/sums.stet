@@ -98,7 +98,7 @@ fn Workspace.add_up(edit self, from: Stage, routed: Routes, scale: F64) {
   if @values.is_empty() { @values = List.filled(stage.max_size, 0.0) }
   @row_sums.grow_to(routed.homes.size, 0.0)
   @row_sums.truncate(routed.homes.size)
-  from.fill(routed.factors, scale, edit @values)
+  from.fill(routed.flips, scale, edit @values)
   routed.add_up(@values, edit @row_sums)
 }
 
