@@ -36,7 +36,7 @@ pub simd fn find(
   var wanted_homes = List<u16>(), later = List<Arrival>(), stored_ids = List<List<Id>>()
   for nth in 0..source.members.buckets_per_shard() {
     from = source.stage(index, nth)
-    fresh: Routes? = if nth < shard.routes.size { none } else { space.route(source, from) }
+    fresh: Routes? = if nth < shard.routes.size { none } else { space.route(from) }
     routed = fresh else shard.routes[nth]
     var ids = label_members(from, routed, shard.sums, floor)
     if ranking.might_survive(shard.outsiders[nth].largest, floor) {
@@ -61,13 +61,8 @@ pub simd fn find(
   if not wanted_homes.is_empty() {
     is_near = homes_near(wanted_homes, shard.routes, later, source.shard_slots)
     for nth, ids in stored_ids {
-      list_arrivals(
-        source.stage(index, nth),
-        shard.routes[nth],
-        ids,
-        edit later,
-        home => is_near[home],
-      )
+      from = source.stage(index, nth)
+      list_arrivals(from, shard.routes[nth], ids, edit later, home => is_near[home])
     }
 
     later.sort_by_int(arrival => Int(arrival.turn))

@@ -17,17 +17,18 @@ pub type Patcher {
   previous: List<Position>,  // The next link in each position's chain, or 0.
 }
 
-pub fn Patcher.new(stage_size: Int, shard_slots: Int) -> Patcher {
+pub fn Patcher.new(shard_slots: Int) -> Patcher {
   Patcher {
     lifted: [Lifted { target: 0, home: 0, same_home: 0, last: 0, length: 0 }],
     by_home: List.filled(shard_slots, u16(0)),
-    previous: List.filled(stage_size, Position(0)),
+    previous: [],
   }
 }
 
 // `before` has the buckets as they were when the routes were last right. Returns false if the rows
 // or the terms might outgrow their 16-bit numbers, and the routes then have to be made afresh.
 pub fn Patcher.patch(edit self, edit routed: Routes, from: Stage, before: [Bucket]) -> Bool {
+  @previous.grow_to(stage.max_size, 0)
   @add_new_hops(edit routed, from, before)
   fits = routed.homes.size + @lifted.size + lanes <= 1 << 16 and routed.terms.size <= 1 << 15
   if fits and @lifted.size > 1 {

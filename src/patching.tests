@@ -14,10 +14,9 @@ test "routes that are patched again and again give the plain version's sums" (se
   operator = Hamiltonian(lattice)
   var members = rosters.roster_of(Map.of_pairs([(lattice.start, 1.0)]), 1 << rng.below(2))
   members.regroup(2, _ => 400)
-  stage_size = stage.largest_size(operator, members)
-  var fresh = Router(stage_size), patcher = Patcher(stage_size, shard_slots)
+  var fresh = Router(shard_slots), patcher = Patcher(shard_slots)
   var stored = List.filled_by(members.buckets.size, bucket => {
-    fresh.route(Stage { operator, members, bucket }, shard_slots)
+    fresh.route(Stage { operator, members, bucket })
   })
 
   for _ in 0..4 {

@@ -8,7 +8,7 @@ import ./roster { Roster }
 import ./sample { Sample }
 import ./seating
 import ./shard as sizes
-import ./sums { MemberSums, Source, SumShard }
+import ./sums { MemberSums, Source, SumShard, SumTable }
 
 // Once recruits are more than one in this many, new routes are quicker than patching the old ones.
 const max_patched_share = 10
@@ -30,21 +30,22 @@ fn cutoff_among_members(members: Roster, shards: [SumShard], quota: Quota) -> Ra
 
 // Keeps the `quota` largest sums. If outsiders are among them, they're left enrolled in the roster.
 // If that's a lot of them, the roster is also left ungrouped, and the routes are freed.
-pub fn prune(edit source: Source, edit shards: [SumShard], quota: Quota) {
-  among_members = cutoff_among_members(source.members, shards, quota)
-  if not shards.any(shard => shard.has_outsider_above(among_members)) {
-    found = find_candidates(source, edit shards, among_members, frees_routes: false)
-    keep(edit source, shards, found, among_members)
+pub fn prune(edit source: Source, edit summed: SumTable, quota: Quota) {
+  among_members = cutoff_among_members(source.members, summed.shards, quota)
+  if not summed.shards.any(shard => shard.has_outsider_above(among_members)) {
+    found = find_candidates(source, edit summed, among_members, frees_routes: false)
+    keep(edit source, summed.shards, found, among_members)
     return
   }
 
-  var sampled = Sample(source, shards, among_members, quota)
+  var sampled = Sample(source, edit summed, among_members, quota)
   is_upheaval = sampled.expected_recruits() > source.members.kept_count() / max_patched_share
   var found = List<Candidates?>(), caution = 3
   loop {
     floor = sampled.floor(caution)
-    found = find_candidates(source, edit shards, floor, frees_routes: is_upheaval)
-    if floor == among_members or count_passing(source.members, shards, found, floor) >= quota {
+    found = find_candidates(source, edit summed, floor, frees_routes: is_upheaval)
+    if floor == among_members
+        or count_passing(source.members, summed.shards, found, floor) >= quota {
       break
     }
 
@@ -52,19 +53,19 @@ pub fn prune(edit source: Source, edit shards: [SumShard], quota: Quota) {
   }
 
   if is_upheaval { source.members.buckets = [] }
-  enroll(edit source.members, edit shards, edit found)
-  cutoff = cutoff_among_members(source.members, shards, quota)
-  keep(edit source, shards, found, cutoff)
+  enroll(edit source.members, edit summed.shards, edit found)
+  cutoff = cutoff_among_members(source.members, summed.shards, quota)
+  keep(edit source, summed.shards, found, cutoff)
 }
 
 // A shard gets none if only its kept members could pass the floor.
 fn find_candidates(
   source: Source,
-  edit shards: [SumShard],
+  edit summed: SumTable,
   floor: Rank,
   frees_routes: Bool,
 ) -> List<Candidates?> {
-  sums.map_shards(edit shards, (index, edit shard, edit space) => {
+  summed.map((index, edit shard, edit space) => {
     var found: Candidates? = none
     if shard.has_outsider_above(floor)
         or ranking.might_survive(shard.extremes.largest_idle, floor) {

@@ -217,14 +217,10 @@ fn Shard.admit(edit self, edit buckets: [Bucket], shard_count: Int) -> Bool {
 
   for edit id in @by_slot { id = new_ids[id] }
   for edit id in @by_arrival { id = new_ids[id] }
-  @arrangements = padded(@arrangements[..size], 0)
-  @weights = padded(@weights[..size], 0.0)
-  @slots = copy @slots[..size]
+  @arrangements.truncate(size)
+  @arrangements.grow_by(lanes, 0)
+  @weights.truncate(size)
+  @weights.grow_by(lanes, 0.0)
+  @slots.truncate(size)
   true
-}
-
-fn padded<T: Plain>(values: [T], zero: T) -> List<T> {
-  var all = List.filled(values.size + lanes, zero)
-  all[..values.size].copy_from(values)
-  all
 }

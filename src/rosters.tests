@@ -78,12 +78,12 @@ pub fn add_sums(edit state: State, from: Stage, routed: Routes, scale: F64) {
 // The whole second table: the members' stored sums, and the outsiders', which are added up again.
 // Also checks that each arrangement has one sum, in its own shard, and that it's counted.
 pub fn all_sums(source: Source, shards: [SumShard]) -> State {
-  var state = Map<u64, F64>(), fresh = Router(source.stage_size)
+  var state = Map<u64, F64>(), fresh = Router(source.shard_slots)
   for index, shard in shards {
     size_before = state.size
     for nth in 0..source.members.buckets_per_shard() {
       from = source.stage(index, nth)
-      routed = shard.routes.get(nth) else fresh.route(from, source.shard_slots)
+      routed = shard.routes.get(nth) else fresh.route(from)
       add_sums(edit state, from, routed, source.scale())
     }
 

@@ -8,24 +8,23 @@ import ./stage { Position, Stage }
 
 // Space that's used again for each bucket. Every list but `latest` has an item for each position.
 pub type Router {
+  shard_slots: Int,
   targets: List<Arrangement>,  // Where each position's contribution goes, or 0 if it can't hop.
   previous: List<Position>,    // The position before it with the same target, or 0.
   lengths: List<u16>,          // If it's the last with its target, how many have that. Otherwise 0.
   latest: List<Position>,      // The hash table: the last position for each target, or 0 if vacant.
 }
 
-pub fn Router.new(stage_size: Int) -> Router {
-  size = stage_size.round_up(64)
-  Router {
-    targets: List.filled(size, Arrangement(0)),
-    previous: List.filled(size, Position(0)),
-    lengths: List.filled(size, u16(0)),
-    latest: List.filled(1 << (size * 3 / 2).bit_width(), Position(0)),
-  }
+pub fn Router.new(shard_slots: Int) -> Router {
+  Router { shard_slots, targets: [], previous: [], lengths: [], latest: [] }
 }
 
-pub fn Router.route(edit self, from: Stage, shard_slots: Int) -> Routes {
-  size = from.size().round_up(64)
+pub simd fn Router.route(edit self, from: Stage) -> Routes {
+  size = from.size()
+  @targets.grow_to(size, 0)
+  @previous.grow_to(size, 0)
+  @lengths.grow_to(size, 0)
+  @latest.grow_to(3 * size, 0)
   edit targets = @targets[..size]
   edit previous = @previous[..size]
   edit lengths = @lengths[..size]
@@ -40,7 +39,7 @@ pub fn Router.route(edit self, from: Stage, shard_slots: Int) -> Routes {
 
   // The lengths have been used, so their list can now give the row that ends at each position.
   for row, last in rows {
-    routed.homes[row] = u16(seating.home_slot(shard_slots, targets[last]))
+    routed.homes[row] = u16(seating.home_slot(@shard_slots, targets[last]))
     lengths[last] = u16(row)
   }
 
@@ -64,7 +63,6 @@ simd fn aim(from: Stage, edit targets: [Arrangement]) -> List<u8> {
     start += section.room
   }
 
-  targets[start..].fill(0)
   copy flips[..flips_size]
 }
 

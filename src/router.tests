@@ -13,10 +13,10 @@ test "routes give each arrangement that's reached one sum, which is the plain ve
   operator = Hamiltonian(lattice)
   var members = roster_of(state, 1 << rng.below(3))
   members.regroup(1 << rng.below(3), size => 2 * size)
-  var router = Router(stage.largest_size(operator, members)), found = Map<u64, F64>()
+  var router = Router(100), found = Map<u64, F64>()
   for bucket in 0..members.buckets.size {
     from = Stage { operator, members, bucket }
-    rosters.add_sums(edit found, from, router.route(from, 100), -1.0)
+    rosters.add_sums(edit found, from, router.route(from), -1.0)
   }
 
   expect found == plain.apply(lattice, plain.largest(state, state.size))

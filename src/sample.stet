@@ -1,9 +1,8 @@
 // Estimates the pruning cutoff from a few shards, so that only the outsiders near or above it have
 // to be listed. The hash makes any shard a fair sample.
-import parallel
 import ./outsiders { Leader }
 import ./ranking { Entry, Quota, Rank, lowest_nonzero_rank }
-import ./sums { MemberSums, Source, SumShard, Workspace }
+import ./sums { MemberSums, Source, SumShard, SumTable, Workspace }
 
 // One shard in this many is sampled, and no fewer than the minimum.
 const interval = 128
@@ -17,13 +16,16 @@ pub type Sample {
   ratio: Int,         // How many shards there are for each that was sampled.
 }
 
-pub fn Sample.new(source: Source, shards: [SumShard], least: Rank, quota: Quota) -> Sample {
-  count = min(max(shards.size / interval, min_shards), shards.size)
-  ratio = shards.size / count
-  outsiders = parallel
-    .filled_by(count, index => outsider_ranks(source, index, shards[index], least))
-    .flatten()
-  table = MemberSums { members: source.members, shards }
+pub fn Sample.new(source: Source, edit summed: SumTable, least: Rank, quota: Quota) -> Sample {
+  shard_count = summed.shards.size
+  count = min(max(shard_count / interval, min_shards), shard_count)
+  ratio = shard_count / count
+  by_shard = summed.map((index, edit shard, edit space) => {
+    if index < count { outsider_ranks(source, index, shard, least, edit space) } else { [] }
+  })
+
+  outsiders = by_shard.flatten()
+  table = MemberSums { members: source.members, shards: summed.shards }
   var ranks = List<Rank>()
   for index in 0..count { ranks.append(ranking.ranks_passing(table, index, least)) }
 
@@ -48,12 +50,18 @@ pub fn Sample.floor(edit self, caution: Int) -> Rank {
   max(ranking.nth_highest(edit @ranks, @expected + margin), @least)
 }
 
-fn outsider_ranks(source: Source, index: Int, shard: SumShard, least: Rank) -> List<Rank> {
-  var ranks = List<Rank>(), space = Workspace()
+fn outsider_ranks(
+  source: Source,
+  index: Int,
+  shard: SumShard,
+  least: Rank,
+  edit space: Workspace,
+) -> List<Rank> {
+  var ranks = List<Rank>()
   for nth, outsiders in shard.outsiders {
     if not ranking.might_survive(outsiders.largest, least) { continue }
     from = source.stage(index, nth)
-    routed = shard.routes.get(nth) else space.route(source, from)
+    routed = shard.routes.get(nth) else space.route(from)
     positions = from.index()
     listed = space.outsiders_from(source, from, routed, outsiders, ranking.magnitude(least))
     for Leader { row, sum } in listed.leaders {

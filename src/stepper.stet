@@ -9,7 +9,7 @@ import ./roster { Roster }
 import ./seating { Seat }
 import ./sharding
 import ./stage
-import ./sums { Overflow, Source, SumShard }
+import ./sums { Overflow, Source, SumShard, SumTable }
 
 // How many sums a kept arrangement leads to depends on the state, so the quota is found by trial.
 // It's cut after an overflow, and raised until the fullest shard is this close to its capacity.
@@ -28,7 +28,7 @@ pub type Stepper {
   plan: Layout,
   memory_bytes: Int,
   source: Source,
-  shards: List<SumShard>,  // Between steps, these have the complete sums that the next will prune.
+  summed: SumTable,  // Between steps, this has the complete sums that the next one will prune.
   quota: Quota,
 }
 
@@ -41,28 +41,28 @@ pub data Report {
 }
 
 pub fn Stepper.new(lattice: Model, plan: Layout, memory_bytes: Int) -> Stepper {
-  var members = Roster(plan.shard_count), shards = List.filled(plan.shard_count, SumShard {})
+  var members = Roster(plan.shard_count), summed = SumTable(plan.shard_count, plan.shard_slots())
   index = sharding.shard_of(lattice.start, plan.shard_count)
-  shards[index] = SumShard { sums: [1.0], reached: 1 }
+  summed.shards[index] = SumShard { sums: [1.0], reached: 1 }
   members.shards[index].enroll([lattice.start])
   _ = members.shards[index].keep([Seat { id: 0, slot: 0 }], [1.0], ranking.lowest_nonzero_rank)
   operator = Hamiltonian(lattice)
-  source = Source { operator, members, norm: 1.0, shard_slots: plan.shard_slots(), stage_size: 0 }
-  Stepper { plan, memory_bytes, source, shards, quota: plan.max_kept }
+  source = Source { operator, members, norm: 1.0, shard_slots: plan.shard_slots() }
+  Stepper { plan, memory_bytes, source, summed, quota: plan.max_kept }
 }
 
 // The first call reports on the start itself, which is kept already.
 pub fn Stepper.step(edit self) -> Report {
-  reached = @shards.sum(shard => shard.reached)
-  if @source.members.is_grouped() { pruning.prune(edit @source, edit @shards, @quota) }
+  reached = @summed.shards.sum(shard => shard.reached)
+  if @source.members.is_grouped() { pruning.prune(edit @source, edit @summed, @quota) }
   while not @source.members.is_grouped() and @is_sure_to_overflow() { @back_off() }
-  var discarded = pruning.discarded(@source.members, @shards)
+  var discarded = pruning.discarded(@source.members, @summed.shards)
   @place_recruits()
   loop {
-    energy = sums.spread(@source, edit @shards, @route_bytes()) catch Overflow {} {
+    energy = @summed.spread(@source, @route_bytes()) catch Overflow {} {
       @restore_sums()
       @back_off()
-      discarded += pruning.discarded(@source.members, @shards)
+      discarded += pruning.discarded(@source.members, @summed.shards)
       continue
     }
 
@@ -93,7 +93,7 @@ fn Stepper.place_recruits(edit self) {
   before = copy @source.members.buckets
   idle = before.sum(bucket => Int(bucket.size)) - @kept_count()
   if idle <= @kept_count() / 4 and @source.members.admit() {
-    sums.patch_routes(@source, edit @shards, before, @route_bytes())
+    @summed.patch_routes(@source, before, @route_bytes())
   } else {
     @regroup()
   }
@@ -101,7 +101,7 @@ fn Stepper.place_recruits(edit self) {
 
 // Sorts the kept members into buckets whose stages fit, and forgets all the routes.
 fn Stepper.regroup(edit self) {
-  @shards = List.filled(@plan.shard_count, SumShard {})
+  @summed.shards = List.filled(@plan.shard_count, SumShard {})
   has_spare_memory = 2 * member_bytes * @kept_count() < @memory_bytes - min_spare_bytes
   sections = 1 + @source.operator.hoppings.size
   var per_shard = 1
@@ -109,8 +109,7 @@ fn Stepper.regroup(edit self) {
     average = room_for(@kept_count() / (@plan.shard_count * per_shard), has_spare_memory)
     if sections * (average + roster.lanes / 2) <= target_stage_size {
       @source.members.regroup(per_shard, size => room_for(size, has_spare_memory))
-      @source.stage_size = stage.largest_size(@source.operator, @source.members)
-      if @source.stage_size <= stage.max_size { return }
+      if stage.largest_size(@source.operator, @source.members) <= stage.max_size { return }
     }
 
     per_shard *= 2
@@ -124,7 +123,7 @@ fn room_for(size: Int, has_spare_memory: Bool) -> Int {
 // Replaces unfinished sums with what was kept, to be pruned further. Those are still this step's
 // complete sums, so it's as if the quota had been lower all along.
 fn Stepper.restore_sums(edit self) {
-  for index, edit shard in @shards {
+  for index, edit shard in @summed.shards {
     kept = @source.members.shards[index]
     shard = SumShard { sums: kept.weights[..kept.size()], routes: shard.routes.take() }
   }
@@ -136,11 +135,12 @@ fn Stepper.back_off(edit self) {
   }
 
   @quota = @kept_count() * 3 / 4
-  pruning.keep_fewer(edit @source, @shards, @quota)
+  pruning.keep_fewer(edit @source, @summed.shards, @quota)
 }
 
 fn Stepper.raise_quota(edit self) {
-  fullest = @shards.map(shard => shard.reached).max() else panic("a table has at least one shard")
+  fullest =
+    @summed.shards.map(shard => shard.reached).max() else panic("a table has at least one shard")
   fill = F64(fullest) / F64(@plan.shard_capacity())
   if fill >= target_fill { return }
 

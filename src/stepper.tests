@@ -15,14 +15,14 @@ fn stepper_for(lattice: Model, memory_bytes: Int, keep: Quota?) -> Stepper {
 // Before the first step, it holds just the start.
 fn Stepper.second_table(self) -> State {
   if @source.members.is_grouped() {
-    all_sums(@source, @shards)
+    all_sums(@source, @summed.shards)
   } else {
     kept_state(@source.members)
   }
 }
 
 fn Stepper.stored_bytes(self) -> Int {
-  member_bytes * @source.members.size() + @shards.sum(shard => shard.route_bytes())
+  member_bytes * @source.members.size() + @summed.shards.sum(shard => shard.route_bytes())
 }
 
 // Takes a step, and checks the rules in NOTES.md and each number in the report.
@@ -65,7 +65,7 @@ test "the rules hold through overflows, on 64 sites and several shards" {
   lattice = model_file.parse("particles fermions\nstart {"1001".repeat(16)}\ntorus 8 1 0.5")
   var stepper = stepper_for(lattice, 600_000, none)
   for _ in 0..5 { _ = checked_step(edit stepper, lattice) }
-  expect stepper.shards.size > 1 and stepper.quota < stepper.plan.max_kept
+  expect stepper.summed.shards.size > 1 and stepper.quota < stepper.plan.max_kept
 }
 
 test "the quota settles with the second table nearly full" {

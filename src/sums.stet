@@ -1,6 +1,6 @@
 // The second table. It's summed a bucket at a time, in a core's cache. The sums of the roster's
 // members are stored, and of the rest just enough to tell whether pruning has to see them again.
-import parallel
+import ./crew
 import ./hamiltonian { Hamiltonian }
 import ./outsiders { Outsiders }
 import ./patching { Patcher }
@@ -50,7 +50,6 @@ pub data Source {
   norm: F64,         // The sum of the kept weights' squares.
   watch: F64 = 0.0,  // The next cutoff is unlikely to be below this magnitude.
   shard_slots: Int,
-  stage_size: Int,  // No stage is larger.
 }
 
 // The state is the kept weights times this.
@@ -60,37 +59,30 @@ pub fn Source.stage(self, shard: Int, nth: Int) -> Stage {
   Stage { operator: @operator, members: @members, bucket: @members.bucket_in(shard, nth) }
 }
 
-// One thread's space, which is made when it's first needed.
-pub type Workspace {
-  router: Router? = none,
-  patcher: Patcher? = none,
-  values: List<F64> = [],
-  row_sums: List<F64> = [],
+// One thread's space, which grows as it's needed.
+pub type Workspace { router: Router, patcher: Patcher, values: List<F64>, row_sums: List<F64> }
+
+pub fn Workspace.new(shard_slots: Int) -> Workspace {
+  Workspace { router: Router(shard_slots), patcher: Patcher(shard_slots), values: [], row_sums: [] }
 }
 
-pub fn Workspace.new() -> Workspace { Workspace {} }
+pub fn Workspace.route(edit self, from: Stage) -> Routes { @router.route(from) }
 
-// Calls `work` on every shard, on all cores. A few shards share each workspace.
-pub inline fn map_shards<T: Owned, E>(
-  edit shards: [SumShard],
-  work: pure fn(Int, edit SumShard, edit Workspace) -> T fails E,
+pub data SumTable { shards: List<SumShard>, spaces: List<Workspace> }
+
+pub fn SumTable.new(shard_count: Int, shard_slots: Int) -> SumTable {
+  SumTable {
+    shards: List.filled(shard_count, SumShard {}),
+    spaces: crew.new_pool(shard_count, Workspace(shard_slots)),
+  }
+}
+
+// Calls `work` on every shard, on all cores.
+pub inline fn SumTable.map<T: Owned>(
+  edit self,
+  work: pure fn(Int, edit SumShard, edit Workspace) -> T,
 ) -> List<T> {
-  batch = (shards.size / 32).clamp(1, 16)
-  bounds = List.filled_by(shards.size.ceil_div(batch) + 1, at => min(at * batch, shards.size))
-  parts = parallel.map_parts(edit shards, bounds, (at, edit part) => {
-    var space = Workspace()
-    List.filled_by(part.size, offset => work(bounds[at] + offset, edit part[offset], edit space))
-  })
-
-  var results = List<T>()
-  for part in take parts { results.append(part) }
-  results
-}
-
-pub fn Workspace.route(edit self, source: Source, from: Stage) -> Routes {
-  if @router is none { @router = Router(source.stage_size) }
-  edit made = @router else panic("it has just been made")
-  made.route(from, source.shard_slots)
+  crew.map(edit @shards, edit @spaces, work, _ => false) else panic("nothing ends the loop early")
 }
 
 // Fills `row_sums` with a bucket of -H times the state.
@@ -121,20 +113,21 @@ pub fn Workspace.outsiders_from(
 
 // Fills the table with (shift - H) times the state, and returns the state's energy. It never drops
 // a contribution to make room, and fails instead.
-pub fn spread(source: Source, edit shards: [SumShard], route_bytes: Int) -> F64 {
-  require source.members.shards.size == shards.size
+pub fn SumTable.spread(edit self, source: Source, route_bytes: Int) -> F64 {
+  require source.members.shards.size == @shards.size
 
-  scale = source.scale()
-  overlaps = map_shards(edit shards, (index, edit shard, edit space) => {
-    shard.fill(source, index, route_bytes / source.members.shards.size, edit space)
-    kept = source.members.shards[index]
-    kept.by_slot.sum(id => (scale * kept.weights[id]) * shard.sums[id])
-  })
+  (scale, shard_bytes) = (source.scale(), route_bytes / @shards.size)
+  overlaps = crew.map(
+    edit @shards,
+    edit @spaces,
+    (index, edit shard, edit space) => shard.fill(source, index, shard_bytes, edit space),
+    overlap => overlap is none,
+  ) else fail Overflow {}
 
   // So far, the sums are -H times the state. The shift comes last, since it depends on the energy.
-  energy = -overlaps.sum()
+  energy = -overlaps.filter_map(overlap => overlap).sum()
   shift = source.operator.shift(energy)
-  shards.parallel_each((index, edit shard) => {
+  @shards.parallel_each((index, edit shard) => {
     weights = source.members.shards[index].weights[..shard.sums.size]
     shard.extremes = add_shift(edit shard.sums, weights, shift, scale)
   })
@@ -142,19 +135,28 @@ pub fn spread(source: Source, edit shards: [SumShard], route_bytes: Int) -> F64 
   energy
 }
 
-fn SumShard.fill(edit self, source: Source, index: Int, route_bytes: Int, edit space: Workspace) {
-  size = source.members.shards[index].size()
-  if @sums.size != size { @sums = List.filled(size, 0.0) }
+// Returns the shard's part of the state's overlap with the sums, or none if it overflows.
+fn SumShard.fill(
+  edit self,
+  source: Source,
+  index: Int,
+  route_bytes: Int,
+  edit space: Workspace,
+) -> F64? {
+  kept = source.members.shards[index]
+  scale = source.scale()
+  if @sums.size < kept.size() { @sums = List.filled(kept.size(), 0.0) }
+  @sums.truncate(kept.size())
   (@reached, @outsiders) = (0, [])
   var spare_bytes = route_bytes - @route_bytes()
   for nth in 0..source.members.buckets_per_shard() {
     from = source.stage(index, nth)
     is_new = nth >= @routes.size
-    if is_new { @routes.push(space.route(source, from)) }
+    if is_new { @routes.push(space.route(from)) }
     routed = @routes[min(nth, @routes.size - 1)]
     if is_new { spare_bytes -= routed.bytes() }
 
-    space.add_up(from, routed, source.scale())
+    space.add_up(from, routed, scale)
     edit own = @sums[source.members.buckets[from.bucket].first..]
     @reached += take_members(edit space.row_sums, routed.member_rows, edit own)
     @outsiders.push(
@@ -162,21 +164,18 @@ fn SumShard.fill(edit self, source: Source, index: Int, route_bytes: Int, edit s
     )
     @reached += @outsiders[nth].reached
     if is_new and spare_bytes < 0 { @routes.pop() }
-    if @reached > sizes.capacity(source.shard_slots) { fail Overflow {} }
+    if @reached > sizes.capacity(source.shard_slots) { return none }
   }
+
+  kept.by_slot.sum(id => (scale * kept.weights[id]) * @sums[id])
 }
 
 // Brings the stored routes up to date, after members have joined the buckets that were `before`.
-pub fn patch_routes(source: Source, edit shards: [SumShard], before: [Bucket], route_bytes: Int) {
-  _ = map_shards(edit shards, (index, edit shard, edit space) => {
-    if space.patcher is none {
-      space.patcher = Patcher(source.stage_size, source.shard_slots)
-    }
-
-    edit patcher = space.patcher else panic("it has just been made")
+pub fn SumTable.patch_routes(edit self, source: Source, before: [Bucket], route_bytes: Int) {
+  _ = @map((index, edit shard, edit space) => {
     var spare_bytes = route_bytes / source.members.shards.size, patched = 0
     for nth, edit routed in shard.routes {
-      if not patcher.patch(edit routed, source.stage(index, nth), before) { break }
+      if not space.patcher.patch(edit routed, source.stage(index, nth), before) { break }
       spare_bytes -= routed.bytes()
       if spare_bytes < 0 { break }
       patched += 1

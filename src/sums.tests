@@ -7,17 +7,16 @@ import ./shard
 // Spreads twice, so that any routes that there was room for are used again.
 fn spread_state(lattice: Model, state: State, shard_count: Int, shard_slots: Int) -> (F64, State) {
   operator = Hamiltonian(lattice)
-  var members = roster_of(state, shard_count), shards = List.filled(shard_count, SumShard {})
+  var members = roster_of(state, shard_count), summed = SumTable(shard_count, shard_slots)
   members.regroup(2, size => size + 3)
-  stage_size = stage.largest_size(operator, members)
-  source = Source { operator, members, norm: plain.dot(state, state), shard_slots, stage_size }
+  source = Source { operator, members, norm: plain.dot(state, state), shard_slots }
   route_bytes = each(0, 500, 1 << 20)
-  energy = spread(source, edit shards, route_bytes)
-  expect spread(source, edit shards, route_bytes) == energy
-  expect shards.sum(shard => shard.route_bytes()) <= route_bytes
-  expect not first_shard_overflows(operator, members, shards[0].reached)
-  expect first_shard_overflows(operator, members, shards[0].reached - 1)
-  (energy, all_sums(source, shards))
+  energy = summed.spread(source, route_bytes)
+  expect summed.spread(source, route_bytes) == energy
+  expect summed.shards.sum(shard => shard.route_bytes()) <= route_bytes
+  expect not first_shard_overflows(operator, members, summed.shards[0].reached)
+  expect first_shard_overflows(operator, members, summed.shards[0].reached - 1)
+  (energy, all_sums(source, summed.shards))
 }
 
 test "the sums and the energy are the plain version's" (
