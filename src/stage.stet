@@ -118,6 +118,8 @@ inline fn contribution(weight: F64, product: F64) -> F64 {
 // Finds the member that's at a position. `section_of` has an item for each vector of positions.
 pub type Index { sections: List<Located>, section_of: List<u16> }
 
+const index_run = 32
+
 type Located { start: Size, ends: u64, arrangements: [Arrangement], slots: [u16] }
 
 pub simd fn Stage.index(self) -> Index {
@@ -129,10 +131,14 @@ pub simd fn Stage.index(self) -> Index {
     Located { start: size - room, ends, arrangements, slots }
   })
 
-  var section_of = List.filled(size / lanes, u16(0))
-  for index, section in reverse sections {
-    section_of[section.start / lanes..size / lanes].fill(u16(index))
-    size = section.start
+  // Whole runs are quicker to write than exact ones, and the next section mends what one overruns.
+  var section_of = List.filled(size / lanes + index_run, u16(0))
+  for index, section in sections {
+    end = if index + 1 < sections.size { sections[index + 1].start } else { size }
+    for at in section.start / lanes..end / lanes by index_run {
+      edit run = section_of[at..][..index_run]
+      for k in 0..index_run { run[k] = u16(index) }
+    }
   }
 
   Index { sections, section_of }

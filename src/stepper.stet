@@ -79,8 +79,11 @@ pub fn Stepper.step(edit self) -> Report {
 
 fn Stepper.kept_count(self) -> Int { @source.members.kept_count() }
 
-// The routes get what memory the members leave.
-fn Stepper.route_bytes(self) -> Int { @memory_bytes - member_bytes * @source.members.size() }
+// The routes get what the members leave, apart from a fifth for freed pages that the heap holds on
+// to.
+fn Stepper.route_bytes(self) -> Int {
+  @memory_bytes / 5 * 4 - member_bytes * @source.members.size()
+}
 
 fn Stepper.is_sure_to_overflow(self) -> Bool {
   sums.first_shard_overflows(@source.operator, @source.members, @plan.shard_capacity())

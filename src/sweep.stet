@@ -111,21 +111,32 @@ inline fn hop_between_columns(
   edit sums: [F64],
 ) {
   var from = List.filled(width, [0.0; band_rows]), to = List.filled(width, [0.0; band_rows])
-  for row in 0..sums.size / width {
-    for column, weight in weights.chunk(row, width) { from[column][row] = weight }
-  }
-
+  rows = sums.size / width
+  each_cell(rows, width, (row, column) => { from[column][row] = weights[row * width + column] })
   for hop in hops {
     factor = hop.bond.hopping * scale
     for pair in hop.pairs {
-      for k in 0..band_rows { to[pair.filled][k] += factor * from[pair.emptied][k] }
-      for k in 0..band_rows { to[pair.emptied][k] += factor * from[pair.filled][k] }
+      add_scaled(edit to[pair.filled], factor, from[pair.emptied])
+      add_scaled(edit to[pair.emptied], factor, from[pair.filled])
     }
   }
 
-  for row in 0..sums.size / width {
-    for column, edit sum in sums.chunk(row, width) { sum = to[column][row] }
+  each_cell(rows, width, (row, column) => { sums[row * width + column] = to[column][row] })
+}
+
+// Nearly every band is full, and a constant count lets its loop be unrolled.
+inline fn each_cell(rows: Int, width: Int, visit: fn(Int, Int)) {
+  for column in 0..width {
+    if rows == band_rows {
+      for row in 0..band_rows { visit(row, column) }
+    } else {
+      for row in 0..rows { visit(row, column) }
+    }
   }
+}
+
+inline fn add_scaled(edit to: [F64; band_rows], factor: F64, from: [F64; band_rows]) {
+  for k in 0..band_rows { to[k] += factor * from[k] }
 }
 
 inline fn subtract_energies(

@@ -13,8 +13,8 @@ import ./sweep { Sweep }
 // If a hop is far weaker than another strength, what it adds can be lost in that one's rounding.
 const max_strength_ratio = 1e4
 
-// A product above this hasn't lost any bits to underflow.
-const min_safe_product = 1e-300
+// The product of two numbers above this can't underflow.
+const min_safe_weight = 1e-150
 
 const chunk_size = 4096
 
@@ -30,7 +30,7 @@ pub type WholeStepper {
 }
 
 // Describes the weights that aren't zero.
-type Summary { count: Int, norm: F64, smallest: F64 }
+type Summary { count: Int, norm: F64, has_faint: Bool }
 
 pub fn suits(lattice: Model, plan: Layout) -> Bool {
   strongest = lattice.bonds.map(bond => max(bond.hopping.abs(), bond.energy.abs())).max() else 0.0
@@ -93,7 +93,7 @@ pub fn WholeStepper.new(lattice: Model, plan: Layout) -> WholeStepper {
     weights,
     sums: List.filled(slots.size, 0.0),
     hops: Sweep(slots, lattice.bonds.map(bond => Bond { ..bond, hopping: bond.hopping.abs() })),
-    summary: Summary { count: 1, norm: 1.0, smallest: 1.0 },
+    summary: Summary { count: 1, norm: 1.0, has_faint: false },
     reached: 1,
   }
 }
@@ -114,7 +114,7 @@ pub fn WholeStepper.step(edit self) -> Report {
 // An arrangement is reached even if its contribution rounds to zero. If one could, this counts them
 // with weights of 1.
 fn WholeStepper.count_despite_underflow(edit self, scale: F64) -> Int? {
-  if @weakest_hop * scale * @summary.smallest > min_safe_product { return none }
+  if not @summary.has_faint and @weakest_hop * scale > min_safe_weight { return none }
   ones = @weights.map(weight => F64(Int(weight != 0.0)))
   @hops.spread(ones, 1.0, edit @sums).reached
 }
@@ -132,20 +132,20 @@ fn WholeStepper.add_shift(edit self, shift: F64, scale: F64) {
   @summary = Summary {
     count: parts.sum(part => part.count),
     norm: parts.sum(part => part.norm),
-    smallest: parts.map(part => part.smallest).min() else panic("a table has at least one slot"),
+    has_faint: parts.any(part => part.has_faint),
   }
 }
 
 simd fn shift_chunk(edit weights: [F64], sums: [F64], shift: F64, scale: F64) -> Summary {
   require weights.size == sums.size
 
-  var count = 0, smallest = F64.infinity()
+  var count = 0, faint = 0
   for at in 0..weights.size {
     weight = sums[at] + shift * (scale * weights[at])
     weights[at] = weight
     count += Int(weight != 0.0)
-    smallest = min(smallest, if weight != 0.0 { weight.abs() } else { F64.infinity() })
+    faint += Int(weight.abs() < min_safe_weight)
   }
 
-  Summary { count, norm: math.dot(weights, weights), smallest }
+  Summary { count, norm: math.dot(weights, weights), has_faint: faint > weights.size - count }
 }
