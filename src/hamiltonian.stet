@@ -37,18 +37,7 @@ pub fn Hamiltonian.new(lattice: Model) -> Hamiltonian {
   }
 }
 
-// Adds up the energies of the bonds that have a particle at both ends.
-pub inline fn Hamiltonian.neighbor_energy(self, occupied: Arrangement) -> F64 {
-  var total = 0.0
-  for group in @groups {
-    pairs = occupied & (occupied >> group.length) & group.low_ends
-    total += group.energy * F64(pairs.count_ones())
-  }
-
-  total
-}
-
-// The same for each of several arrangements, in a form that's vectorized.
+// For each arrangement, adds up the energies of the bonds that have a particle at both ends.
 pub inline fn Hamiltonian.neighbor_energies(self, occupied: [Arrangement], edit totals: [F64]) {
   require occupied.size == totals.size
 

@@ -1,16 +1,17 @@
 import ./model_file
 import ./plain { SmallModel }
+import ./reference { neighbor_energy }
 
 test "grouped bonds give the energy that single ones do" (small: SmallModel) {
   lattice = small.build()
-  expect Hamiltonian(lattice).neighbor_energy(lattice.start)
+  expect neighbor_energy(Hamiltonian(lattice), lattice.start)
     == plain.neighbor_energy(lattice, lattice.start)
 }
 
 test "a torus of 64 sites needs only four groups" {
   torus = Hamiltonian(model_file.parse("particles bosons\nstart {"10".repeat(32)}\ntorus 8 1 0.5"))
   expect torus.groups.size == 4
-  expect torus.neighbor_energy(u64.max_value()) == 64.0
+  expect neighbor_energy(torus, u64.max_value()) == 64.0
 }
 
 test "no level is above the ceiling" (small: SmallModel) {

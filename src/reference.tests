@@ -58,6 +58,13 @@ pub fn add_all(edit to: [Entry?], from: [Entry?]) -> Bool {
   true
 }
 
+// The order of this sum is the program's own. hamiltonian.tests checks its value.
+pub fn neighbor_energy(operator: Hamiltonian, pattern: u64) -> F64 {
+  var totals = [0.0]
+  operator.neighbor_energies([pattern], edit totals)
+  totals[0]
+}
+
 fn state_of(shards: [Slots]) -> State {
   Map.of(shards.flat_map(slots => entries(slots)), entry => (entry.pattern, entry.weight))
 }
@@ -108,7 +115,7 @@ pub fn Reference.kept_state(self) -> State { state_of(@kept) }
 fn Reference.spread_into(self, index: Int, scale: F64) -> Slots? {
   var slots = List<Entry?>.filled(@plan.sum_slots / @plan.shard_count, none)
   stays = @kept[index].map(slot => slot.map(entry => {
-    Entry { ..entry, weight: -@operator.neighbor_energy(entry.pattern) * (scale * entry.weight) }
+    Entry { ..entry, weight: -neighbor_energy(@operator, entry.pattern) * (scale * entry.weight) }
   }))
 
   if not add_all(edit slots, stays) { return none }
