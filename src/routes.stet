@@ -1,7 +1,5 @@
 // The outcome of hashing one bucket of the second table: which of its stage's positions make up
 // each sum. While the roster's members stay the same, a step follows these and needs no searches.
-import cpu/simd
-import cpu/simd512
 import ./roster { lanes }
 import ./stage { Position }
 
@@ -73,8 +71,6 @@ pub inline fn Routes.rows_where(self, test: fn(u16) -> Bool) -> List<u16> {
 pub simd fn Routes.add_up(self, values: [F64], edit sums: [F64]) {
   require values.size == stage.max_size
 
-  simd.enable_gathers()
-  simd512.enable()
   var start = 0
   for band, end in @band_ends {
     var totals = [stage.nothing; lanes]

@@ -1,6 +1,5 @@
 // Finds the slots that arrangements take in one shard, which is a hash table with linear probing.
 // Squared weights and energies are added up in slot order, so a change here changes their rounding.
-import hint
 import ./arrangement { Arrangement }
 import ./scanning { each_index_where }
 
@@ -61,10 +60,7 @@ inline fn settle(edit ids: [Id], edit probes: [Probe]) {
     var missed = 0
     for index in 0..waiting {
       var probe = probes[index]
-      if Int(probe & 0xffff) >= ids.size {
-        hint.cold_path()
-        probe &= 0xffff_0000
-      }
+      if Int(probe & 0xffff) >= ids.size { probe &= 0xffff_0000 }
 
       found = ids[probe & 0xffff]
       is_taken = Int(found != vacant)
