@@ -1,4 +1,4 @@
-// Chooses between the two steppers, which print the same rows.
+// Chooses between the two steppers, whose reports differ only in how an energy is rounded.
 import ./layout { Demand }
 import ./model { Model }
 import ./ranking { Quota }

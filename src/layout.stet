@@ -1,8 +1,8 @@
-// Divides the memory limit between the two tables.
+// Divides the memory limit between the two tables, which settles how much each of them may hold.
 import ./arrangement { max_sites }
 import ./model { Model }
 import ./ranking { Quota }
-import ./shard { slot_bytes }
+import ./sizes { slot_bytes }
 import ./sharding { ShardCount }
 
 const max_shard_slots = 32_768  // That's 512 KB, which fits in a core's own cache.
@@ -28,12 +28,12 @@ pub data Layout { shard_count: ShardCount, kept_slots: Int, sum_slots: Int, max_
 
 pub fn Layout.bytes(self) -> Int { (@kept_slots + @sum_slots) * slot_bytes }
 pub fn Layout.shard_slots(self) -> Int { @sum_slots / @shard_count }
-pub fn Layout.shard_capacity(self) -> Int { shard.capacity(@shard_slots()) }
+pub fn Layout.shard_capacity(self) -> Int { sizes.capacity(@shard_slots()) }
 pub fn Layout.capacity(self) -> Int { @shard_capacity() * @shard_count }
 
 pub data TooLittleMemory { needed_bytes: Int }
 
-// A small model gets only the memory that it can use, since every step goes over all the slots.
+// A small model gets only the memory that it can use.
 pub fn plan(demand: Demand, memory_bytes: Int) -> Layout {
   claim if succeeds { (result.kept_slots + result.sum_slots) * 16 <= memory_bytes }
   claim if succeeds and demand.keep is some(keep) { result.max_kept <= keep }
@@ -42,11 +42,11 @@ pub fn plan(demand: Demand, memory_bytes: Int) -> Layout {
   // Keeping fewer arrangements always ends an overflow, as one shard has room for all that one
   // sends.
   claim if succeeds {
-    shard.capacity(result.sum_slots / result.shard_count) >= demand.fan_out
+    sizes.capacity(result.sum_slots / result.shard_count) >= demand.fan_out
   }
 
-  min_kept_slots = shard.slots_for(1)
-  min_sum_slots = shard.slots_for(demand.fan_out)
+  min_kept_slots = sizes.slots_for(1)
+  min_sum_slots = sizes.slots_for(demand.fan_out)
   slots = memory_bytes / slot_bytes
   if slots < min_kept_slots + min_sum_slots {
     fail TooLittleMemory { needed_bytes: (min_kept_slots + min_sum_slots) * slot_bytes }

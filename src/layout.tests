@@ -29,6 +29,6 @@ test "a refusal names the least memory that works" {
 test "what's kept fits, even if every shard rounds up" (demand: Demand, memory_bytes: u32) {
   planned = plan(demand, memory_bytes) catch _ { return }
   singles = planned.shard_count - 1
-  expect singles * shard.slots_for(1) + shard.slots_for(planned.max_kept - singles)
+  expect singles * sizes.slots_for(1) + sizes.slots_for(planned.max_kept - singles)
     <= planned.kept_slots
 }

@@ -7,7 +7,7 @@ import ./ranking { Entry, Quota, Rank }
 import ./roster { Roster }
 import ./sample { Sample }
 import ./seating
-import ./shard as sizes
+import ./sizes
 import ./sums { MemberSums, Source, SumShard, SumTable }
 
 // Once recruits are more than one in this many, new routes are quicker than patching the old ones.

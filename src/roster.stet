@@ -4,7 +4,7 @@ import parallel
 import ./arrangement { Arrangement }
 import ./ranking { Entry, Rank }
 import ./seating { Arrival, Id, Seat }
-import ./shard as sizes
+import ./sizes
 import ./sharding { ShardCount }
 
 // Members are read this many at a time, so lists of them end in as many zeros.
@@ -13,10 +13,11 @@ pub const lanes = 8
 // The slot of a member that isn't kept.
 pub const no_slot: u16 = 0xffff
 
-// The first three lists are indexed by id. A spare id has the empty arrangement.
+// The first three lists are indexed by id. A member that isn't kept has a weight of 0, and a spare
+// id also has the empty arrangement.
 pub type Shard {
   pub readonly arrangements: List<Arrangement> = List.filled(lanes, u64(0)),
-  pub readonly weights: List<F64> = List.filled(lanes, 0.0),  // It's 0 unless the member is kept.
+  pub readonly weights: List<F64> = List.filled(lanes, 0.0),
   pub readonly slots: List<u16> = [],
   pub readonly by_slot: List<Id> = [],  // The kept members.
   by_arrival: List<Id> = [],  // The same, in the order of the slots that they were pruned from.

@@ -3,7 +3,7 @@ import ./plain { State }
 import ./ranking
 import ./roster { Roster }
 import ./seating { Seat }
-import ./shard as sizes
+import ./sizes
 import ./sharding { ShardCount }
 import ./router { Router }
 import ./routes { Routes }

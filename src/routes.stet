@@ -5,8 +5,8 @@ import ./stage { Position }
 
 const prefetch_distance = 128
 
-// Each arrangement that the members can reach has a row. The rows are sorted by length, and a band
-// of `lanes` rows is added up side by side. A row that's shorter than its band starts with blanks.
+// Each arrangement that the members can reach has a row. A band of `lanes` rows of similar length
+// is added up side by side, and a row that's shorter than its band starts with blanks.
 pub data Routes {
   flips: List<u8>,  // The signs that the stage is filled with.
   terms: List<[Position; lanes]> = [],
@@ -56,6 +56,7 @@ pub inline fn Routes.band_of(self, row: Size) -> edit [[Position; lanes]] {
   @terms[if band == 0 { 0 } else { @band_ends[band - 1] }..@band_ends[band]]
 }
 
+// The rows whose home slots pass the test.
 pub inline fn Routes.rows_where(self, test: fn(u16) -> Bool) -> List<u16> {
   var rows = List.filled(@homes.size, u16(0)), count = 0
   for row, home in @homes {

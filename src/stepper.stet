@@ -79,8 +79,7 @@ pub fn Stepper.step(edit self) -> Report {
 
 fn Stepper.kept_count(self) -> Int { @source.members.kept_count() }
 
-// The routes get what the members leave, apart from a fifth for freed pages that the heap holds on
-// to.
+// The routes get what the members leave. A fifth is set aside for the heap's overhead.
 fn Stepper.route_bytes(self) -> Int {
   @memory_bytes / 5 * 4 - member_bytes * @source.members.size()
 }

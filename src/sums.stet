@@ -8,7 +8,7 @@ import ./ranking { Columns, Rank, Sharded }
 import ./roster { Bucket, Roster }
 import ./router { Router }
 import ./routes { Routes }
-import ./shard as sizes
+import ./sizes
 import ./stage { Stage }
 
 // A shard was given more arrangements than its capacity.

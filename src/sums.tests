@@ -2,7 +2,7 @@ import ./model { Model }
 import ./model_file
 import ./plain { Quarters, SmallModel, State }
 import ./rosters { all_sums, roster_of }
-import ./shard
+import ./sizes
 
 // Spreads twice, so that any routes that there was room for are used again.
 fn spread_state(lattice: Model, state: State, shard_count: Int, shard_slots: Int) -> (F64, State) {
@@ -47,8 +47,8 @@ test "large contributions of opposite sign cancel" {
 test "sums that don't fit are refused, and not cut short" {
   lattice = model_file.parse("particles bosons\nstart 010\nchain 1 0")
   middle = Map.of_pairs([(u64(0b010), 1.0)])
-  expect spread_state(lattice, middle, 1, shard.slots_for(3)).1.size == 3
-  expect spread_state(lattice, middle, 1, shard.slots_for(2)) fails Overflow {}
+  expect spread_state(lattice, middle, 1, sizes.slots_for(3)).1.size == 3
+  expect spread_state(lattice, middle, 1, sizes.slots_for(2)) fails Overflow {}
 
   everywhere = Map.of_pairs([(u64(0b001), 1.0), (0b010, 1.0), (0b100, 1.0)])
   expect spread_state(lattice, everywhere, 1, each(1..5)) fails Overflow {}
