@@ -7,6 +7,9 @@
   So the program throws the unfinished sums away, keeps fewer arrangements, and sums again.
 - **What is "discarded weight"?** Signed weights could cancel, so it's taken to be the discarded
   share of the sum of squared weights.
+- **Must all of the second table be in memory at once?** It's taken not to. Each bucket is hashed and
+  summed in full, and the sums that pruning won't need are dropped once they've been counted. Any
+  that it does need are summed again first, so rules 3 and 4 hold.
 - **Lowest among which states?** Those that overlap the starting arrangement. If a symmetry makes
   the start orthogonal to the ground state, the estimate settles on a higher level.
 
@@ -21,10 +24,12 @@
 ## Other rules
 - Of two weights with the same magnitude, the one with the higher bit pattern is kept.
 - A weight that cancels to exactly zero counts as reached, and is never kept.
-- The tables' sizes are fixed at the start. A small model or a small `--keep` gets less than the
-  limit. Occupancy is 1 when three quarters of the second table's slots are taken.
+- How much each table may hold is fixed at the start, at 16 bytes of the limit for each slot. A small
+  model or a small `--keep` gets fewer slots. Occupancy is 1 when three quarters of the second table's
+  slots are taken.
 - `--keep` is a ceiling: a step keeps fewer if their sums wouldn't fit.
-- The memory limit covers the tables' slots alone. K, M and G are powers of 1,024.
+- The memory limit covers what the tables store and their remembered routes, which get the room that's
+  spare. It doesn't cover scratch space or the heap's overhead. K, M and G are powers of 1,024.
 - A limit too small for one arrangement and a neighbor for each hopping bond is refused, with the
   least that would do.
 - A start needs at least one particle, since the empty pattern marks a free slot.

@@ -68,30 +68,58 @@ each site to its twin by a bond with no hopping.
 - A start that a symmetry makes orthogonal to the ground state leads to a higher level. Try another.
 - Steps are small when neighbor energies dwarf the hopping, so a tolerance can then be met too soon.
 
-On four cores, a step on that torus takes about 0.05 s in 64M, and 1.2 s in 1G. The process peaked at
-3 MB and 8 MB above those limits.
+## Time and memory
+
+These are for `--memory 256M --steps 40`, on four cores:
+
+| Model | Time | Peak memory |
+|-|-|-|
+| examples/torus.txt | 1.7 s | 186 MB |
+| examples/fermion_torus.txt | 1.3 s | 138 MB |
+| examples/hubbard.txt | 2.9 s | 270 MB |
+| examples/long_ring.txt | 0.37 s | 45 MB |
+
+Steps are quickest once few arrangements come and go. If what's kept fills most of the limit, there's
+no room to remember routes (below), and a step takes several times as long.
+
+The limit covers the tables and the routes. Each core's scratch space and the heap's overhead are
+extra, and the process has peaked at up to 36 MB above the limit.
 
 ## How it works
 
-Each table is one array of 16-byte slots, divided into shards that fit in a core's cache. An
-arrangement's shard is a hash that's linear over XOR, so each bond maps a whole shard onto one other.
-A thread therefore fetches all of its shard's contributions itself, with no locks, and the output
-doesn't depend on the number of cores. Pruning finds its cutoff by radix selection. To read the code,
-begin with src/stepper.stet.
+Both tables are divided into shards, and those into buckets, by a hash that's linear over XOR. So each
+bond maps a whole bucket onto one other. A thread therefore fetches all of a bucket's contributions
+itself, with no locks, and the output doesn't depend on the number of cores.
+
+- **Routes.** Hashing a bucket's hops into the second table shows which contributions make up each
+  sum. That's remembered, at two bytes a hop, so later steps only gather and add. A few newcomers are
+  patched in, and many cause a fresh hashing.
+- **Sums.** Every sum is completed in every step. Those of the first table's members are stored. Of
+  the rest, a bucket stores its totals and its largest, and is summed again if pruning needs more.
+- **Order.** Symmetry makes many weights equal apart from rounding, which then decides what's kept.
+  So the order of every sum is fixed, as src/reference.tests spells out. Much of the pruning code
+  is there to keep that order.
+- **Whole models.** If all of a model is kept and its signs can't cancel, nothing hangs on rounding.
+  It then usually gets two tables with a perfect hash, which need no keys or routes.
+
+To read the code, begin with src/stepper.stet, or src/whole.stet for that last case.
 
 ## What's proved, and what's tested
 
 Proved, for calls that return:
 - A hop is open just when one of its two sites has a particle. It changes only those two, and an open
-  hop keeps the number of particles.
-- Adding contributions to a shard that began empty never stores an arrangement there twice. That
-  none is lost is only tested.
+  hop keeps the number of particles. The perfectly hashed tables have hops of their own, which are
+  only tested.
 - No weight below a pruning cutoff is larger in magnitude than one that passes it.
-- The tables' planned sizes fit the memory limit, and no limit of 64K or more is refused.
+- The tables' planned sizes fit the memory limit, and no limit of 64K or more is refused. That what's
+  really stored fits it is only tested.
 
 Only tested, mostly against a slow, plain version of the physics on generated models:
+- That no arrangement is stored twice, and that none is lost.
 - That whole steps, which put those parts together, keep the number of particles, put each
   arrangement in just one shard, and keep exactly the largest weights.
+- That kept weights and energies match a plain stepper's bit for bit, however many routes fit. With
+  the perfect hash, the counts match, and the energies do to within rounding.
 - Fermion signs, and that every contribution is summed before pruning, also after an overflow.
 - Each printed number, and that an estimate is never below the true energy. Free particles and two
   Heisenberg models are compared with their known energies.
