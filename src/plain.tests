@@ -61,9 +61,37 @@ pub fn energy(lattice: Model, state: State) -> F64 {
   dot(state, apply(lattice, state)) / dot(state, state)
 }
 
+fn top_total(values: [F64], count: Int) -> F64 {
+  values.sorted_by(value => value).reversed().first_items(count).sum()
+}
+
+// A bound on the highest level, from the bonds at each site.
+fn ceiling(lattice: Model) -> F64 {
+  particles = lattice.start.count_ones()
+  var hop_totals = List<F64>(), repulsions = List<F64>(), fermion_limit = 0.0
+  for site in 0..lattice.sites {
+    bonds = lattice.bonds.filter(bond => site == bond.low or site == bond.high)
+    hop_totals.push(bonds.sum(bond => bond.hopping.abs()))
+    repulsions.push(top_total(bonds.map(bond => max(bond.energy, 0.0)), particles - 1))
+    fermion_limit += bonds.sum(bond => bond.hopping * bond.hopping).sqrt() / 2.0
+  }
+
+  var hops = top_total(hop_totals, min(particles, lattice.sites - particles))
+  if lattice.statistics == :fermions { hops = min(hops, fermion_limit) }
+  hops + top_total(repulsions, particles) / 2.0
+}
+
+// It's 55% of the way from the energy to the ceiling, or 55% of the largest strength if that's
+// more.
+pub fn shift_for(lattice: Model, energy: F64) -> F64 {
+  strongest = lattice.bonds.map(bond => max(bond.hopping.abs(), bond.energy.abs())).max() else 0.0
+  energy + 0.55 * max(ceiling(lattice) - energy, if strongest == 0.0 { 1.0 } else { strongest })
+}
+
 // Returns (shift - H) times the normalized state.
-pub fn stepped(lattice: Model, state: State, shift: F64) -> State {
+pub fn stepped(lattice: Model, state: State) -> State {
   norm = dot(state, state).sqrt()
+  shift = shift_for(lattice, energy(lattice, state))
   var sums = Map<u64, F64>()
   for pattern, weight in apply(lattice, state) {
     sums[pattern] = (shift * (state.get(pattern) else 0.0) - weight) / norm
@@ -123,6 +151,18 @@ pub fn SmallModel.build(self) -> Model {
   }
 
   Model { statistics: @statistics, sites: 6, start: @start, bonds }
+}
+
+// The start, and each arrangement of a small model whose weight isn't 0.
+pub fn state_from(lattice: Model, weights: [Quarters; 64]) -> State {
+  var state = Map.of_pairs([(lattice.start, 1.0)])
+  for pattern, weight in weights {
+    if weight != 0 and pattern.count_ones() == lattice.start.count_ones() {
+      state[u64(pattern)] = F64(weight)
+    }
+  }
+
+  state
 }
 
 test "two particles on a triangle have the textbook levels" {

@@ -92,6 +92,7 @@ fn prune(shards: [Slots], quota: Int) -> (List<Slots>, F64, F64) {
 }
 
 pub type Reference {
+  lattice: Model,
   operator: Hamiltonian,
   plan: Layout,
   kept: List<Slots>,
@@ -106,7 +107,7 @@ pub fn Reference.new(lattice: Model, plan: Layout) -> Reference {
     weight: 1.0,
   })
 
-  Reference { operator: Hamiltonian(lattice), plan, kept: [], sums, quota: plan.max_kept }
+  Reference { lattice, operator: Hamiltonian(lattice), plan, kept: [], sums, quota: plan.max_kept }
 }
 
 pub fn Reference.kept_state(self) -> State { state_of(@kept) }
@@ -159,10 +160,11 @@ pub fn Reference.step(edit self) -> Report {
       entries(slots).sum(entry => scale * entry.weight * product[entry.pattern])
     })
 
+    shift = plain.shift_for(@lattice, energy)
     for edit slots in @sums {
       for edit slot in slots {
         if edit slot is some(entry) and state.get(entry.pattern) is some(weight) {
-          entry.weight += @operator.shift(energy) * (scale * weight)
+          entry.weight += shift * (scale * weight)
         }
       }
     }

@@ -37,7 +37,7 @@ fn checked_step(edit stepper: Stepper, lattice: Model) -> Report {
   expect report.energy.is_near(plain.energy(lattice, kept), 1e-10)
 
   next = stepper.second_table()
-  expected = plain.stepped(lattice, kept, stepper.source.operator.shift(report.energy))
+  expected = plain.stepped(lattice, kept)
   expect next.size == expected.size
   for pattern, weight in next {
     expect pattern.count_ones() == lattice.start.count_ones()

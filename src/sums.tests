@@ -24,16 +24,10 @@ test "the sums and the energy are the plain version's" (
   weights: [Quarters; 64],
 ) {
   lattice = small.build()
-  var state = Map.of_pairs([(lattice.start, 1.0)])
-  for pattern, weight in weights {
-    if weight != 0 and pattern.count_ones() == lattice.particles() {
-      state[u64(pattern)] = F64(weight)
-    }
-  }
-
+  state = plain.state_from(lattice, weights)
   (energy, sums) = spread_state(lattice, state, each(1, 4), 32)
   expect energy.is_near(plain.energy(lattice, state), 1e-12)
-  expected = plain.stepped(lattice, state, Hamiltonian(lattice).shift(energy))
+  expected = plain.stepped(lattice, state)
   expect sums.size == expected.size
   for pattern, weight in expected { expect sums[pattern].is_near(weight, 1e-12) }
 }
