@@ -1,13 +1,41 @@
 import random
 import ./model_file
+import ./plain { State }
 import ./reference { Reference }
 
 const roomy = Layout { shard_count: 2, kept_slots: 20_000, sum_slots: 6000, max_kept: 4000 }
 
+// Reads the table by its rows and columns, and checks that each slot has an arrangement of its own.
+fn WholeStepper.stored_state(self, lattice: Model) -> State {
+  patterns = @hops.slots.blocks.flat_map(block => {
+    block.rows.flat_map(row => block.columns.map(column => row | column))
+  })
+
+  expect Set.of(patterns).size == patterns.size and patterns.size == @weights.size
+  var state = Map<u64, F64>()
+  for slot, pattern in patterns {
+    expect pattern.count_ones() == lattice.start.count_ones()
+    expect pattern.bit_width() <= lattice.sites
+    if @weights[slot] != 0.0 { state[pattern] = @weights[slot] }
+  }
+
+  state
+}
+
+// The table leaves out the signs, which can't cancel, so it holds the reference's magnitudes.
+fn expect_magnitudes(stored: State, expected: State) {
+  expect stored.size == expected.size
+  for pattern, weight in expected {
+    expect (stored[pattern] - weight.abs()).abs() <= 1e-10 * weight.abs()
+  }
+}
+
 fn expect_reference_steps(lattice: Model, steps: Int) {
   var quick = WholeStepper(lattice, roomy), slow = Reference(lattice, roomy)
   for _ in 0..steps {
+    stored = quick.stored_state(lattice)
     (report, expected) = (quick.step(), slow.step())
+    expect_magnitudes(stored, slow.kept_state())
     expect report == Report { ..expected, energy: report.energy }
     expect report.energy.is_near(expected.energy, 1e-12)
   }
@@ -21,6 +49,16 @@ test "a model that suits it steps as the reference does" (seed: u32) {
 
 test "an arrangement is reached even if its weight underflows" {
   expect_reference_steps(model_file.parse("particles bosons\nstart 11000000\nchain 1e-90 1"), 8)
+}
+
+test "the stored weights are right on the top sites, and with a half that's full or empty" {
+  text = each(
+    "particles bosons\nstart 1{"0".repeat(62)}1\nring -1 0.5",
+    "particles bosons\nstart 0{"1".repeat(62)}0\nring 1 0.5",
+    "particles fermions\nstart 0000 11111\nring 1 2",
+    "particles bosons\nstart 1\nchain 1 1",
+  )
+  expect_reference_steps(model_file.parse(text), 5)
 }
 
 fn suits_text(text: Str, plan: Layout = roomy) -> Bool { suits(model_file.parse(text), plan) }
