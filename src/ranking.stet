@@ -60,16 +60,16 @@ pub fn cutoff<T: Sharded>(table: T, n: Quota, sample_size: Quota = 8192) -> Rank
   var margin = 2 * sample.size.isqrt()
   expected = Int(i128(n) * sample.size / size)
   loop {
-    high = nth_highest(edit sample, expected - margin)
-    low = nth_highest(edit sample, expected + margin)
+    high = max(nth_highest(edit sample, expected - margin), lowest_nonzero_rank)
+
+    // Spare ids all have a rank of 0, and are too many to list.
+    low = max(nth_highest(edit sample, expected + margin), lowest_nonzero_rank)
     windows =
       parallel.filled_by(table.shard_count(), index => window(table.columns(index), low, high))
     var inside = windows.flat_map(part => part.inside)
     position = n - windows.sum(part => part.above)
-    if 1 <= position <= inside.size {
-      return max(nth_highest(edit inside, position), lowest_nonzero_rank)
-    }
-
+    if 1 <= position <= inside.size { return nth_highest(edit inside, position) }
+    if position > inside.size and low == lowest_nonzero_rank { return low }
     margin *= 2
   }
 }
