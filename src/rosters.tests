@@ -25,7 +25,7 @@ pub fn keep_state(edit stored: Roster, state: State) {
 }
 
 pub fn roster_of(state: State, shard_count: ShardCount) -> Roster {
-  var made = Roster(shard_count)
+  var made = Roster(state.keys()[0].count_ones(), shard_count)
   keep_state(edit made, state)
   made
 }

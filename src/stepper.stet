@@ -41,7 +41,8 @@ pub data Report {
 }
 
 pub fn Stepper.new(lattice: Model, plan: Layout, memory_bytes: Int) -> Stepper {
-  var members = Roster(plan.shard_count), summed = SumTable(plan.shard_count, plan.shard_slots())
+  var members = Roster(lattice.particles(), plan.shard_count)
+  var summed = SumTable(plan.shard_count, plan.shard_slots())
   index = sharding.shard_of(lattice.start, plan.shard_count)
   summed.shards[index] = SumShard { sums: [1.0], reached: 1 }
   members.shards[index].enroll([lattice.start])
