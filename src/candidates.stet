@@ -2,7 +2,7 @@
 import ./arrangement { Arrangement }
 import ./clusters { Clusters }
 import ./outsiders { Outsiders }
-import ./ranking { Entry, Rank }
+import ./ranking { Entry, Rank, magnitude }
 import ./roster { lanes }
 import ./routes { Routes }
 import ./scanning { each_index_where }
@@ -22,7 +22,17 @@ pub data Recruits { arrangements: List<Arrangement> = [], sums: List<F64> = [] }
 pub data Candidates {
   seats: List<Seat> = [],  // Every sum that passes the floor, and every kept member's.
   recruits: Recruits = Recruits {},
-  outsider_squares: F64 = 0.0,  // The squared weight of the outsiders that remain.
+  left_behind: Outsiders = Outsiders.empty(),
+}
+
+spec fn Candidates.has_recruit(self, sum: F64) -> Bool {
+  any recruited in @recruits.sums { identical(recruited, sum) }
+}
+
+spec fn Candidates.has_leaders_of(self, bucket: Outsiders, floor: Rank) -> Bool {
+  every leader in bucket.leaders {
+    magnitude(leader.sum) <= ranking.threshold(floor) or @has_recruit(leader.sum)
+  }
 }
 
 pub simd fn find(
@@ -32,19 +42,31 @@ pub simd fn find(
   floor: Rank,
   edit space: Workspace,
 ) -> Candidates {
+  claim result.left_behind.largest <= ranking.threshold(floor)
+  claim every nth in 0..source.members.buckets_per_shard() {
+    shard.outsiders.get(nth) is some(bucket)
+      and (bucket.listed_from > ranking.threshold(floor) or result.has_leaders_of(bucket, floor))
+  }
+
   var found = Candidates {}
   var wanted_homes = List<u16>(), later = List<Arrival>(), stored_ids = List<List<Id>>()
   for nth in 0..source.members.buckets_per_shard() {
+    invariant found.left_behind.largest <= ranking.threshold(floor)
+    invariant every done in 0..nth {
+      shard.outsiders.get(done) is some(bucket)
+        and (bucket.listed_from > ranking.threshold(floor) or found.has_leaders_of(bucket, floor))
+    }
+
     from = source.stage(index, nth)
     fresh: Routes? = if nth < shard.routes.size { none } else { space.route(from) }
     routed = fresh else shard.routes[nth]
     var ids = label_members(from, routed, shard.sums, floor)
     if ranking.might_survive(shard.outsiders[nth].largest, floor) {
-      least = ranking.magnitude(floor)
+      least = ranking.threshold(floor)
       listed = space.outsiders_from(source, from, routed, shard.outsiders[nth], least)
       found.recruit(from, routed, listed, floor, edit ids)
     } else {
-      found.outsider_squares += shard.outsiders[nth].squares()
+      found.leave_behind(shard.outsiders[nth])
     }
 
     each_index_where(ids, id => id < bystander, row => wanted_homes.push(routed.homes[row]))
@@ -104,19 +126,36 @@ fn Candidates.recruit(
   floor: Rank,
   edit ids: [Id],
 ) {
+  proved require listed.listed_from <= ranking.threshold(floor)
+  claim @left_behind.largest <= max(old @left_behind.largest, ranking.threshold(floor))
+  claim @has_leaders_of(listed, floor) and every sum in old @recruits.sums { @has_recruit(sum) }
+
   positions = from.index()
   first_id = from.members.shard_with(from.bucket).size()
   targets = listed.leaders.map(leader => positions.target(routed.last_position(leader.row)))
-  @outsider_squares += listed.unlisted_squares
+  @left_behind.add_unlisted(listed)
   for at, leader in listed.leaders {
+    invariant @left_behind.largest <= max(old @left_behind.largest, ranking.threshold(floor))
+    invariant every sum in old @recruits.sums { @has_recruit(sum) }
+    invariant every done in listed.leaders[..at] {
+      magnitude(done.sum) <= ranking.threshold(floor) or @has_recruit(done.sum)
+    }
+
     if ranking.survives(Entry { arrangement: targets[at], weight: leader.sum }, floor) {
       ids[leader.row] = Id(first_id + @recruits.sums.size)
       @recruits.arrangements.push(targets[at])
       @recruits.sums.push(leader.sum)
     } else {
-      @outsider_squares += leader.sum * leader.sum
+      @left_behind.add(leader.sum)
     }
   }
+}
+
+fn Candidates.leave_behind(edit self, bucket: Outsiders) {
+  claim @left_behind.largest <= max(old @left_behind.largest, bucket.largest)
+
+  @left_behind.add_unlisted(bucket)
+  for leader in bucket.leaders { @left_behind.add(leader.sum) }
 }
 
 // A row arrives with its first contribution. One that only idle members lead to never does.

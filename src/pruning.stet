@@ -2,8 +2,7 @@
 import math
 import parallel
 import ./candidates { Candidates }
-import ./outsiders { Outsiders }
-import ./ranking { Entry, Quota, Rank }
+import ./ranking { Quota, Rank }
 import ./roster { Roster }
 import ./sample { Sample }
 import ./seating
@@ -18,11 +17,11 @@ const watch_ratio = 0.95
 
 // The cutoff that leaves the `quota` largest of the members' sums. A zero is never left.
 fn cutoff_among_members(members: Roster, shards: [SumShard], quota: Quota) -> Rank {
-  smallest_kept = shards.map(shard => shard.extremes.smallest_kept).min() else 0.0
+  smallest_kept = shards.map(shard => shard.extremes.smallest_kept).min() else 0
   is_unchanged = members.kept_count() == quota
     and shards.all(shard => shard.extremes.largest_idle < smallest_kept)
   if is_unchanged {
-    ranking.rank(Entry { arrangement: 0, weight: smallest_kept })
+    ranking.lowest_rank_of(smallest_kept)
   } else {
     ranking.cutoff(MemberSums { members, shards }, quota)
   }
@@ -90,7 +89,7 @@ fn enroll(edit members: Roster, edit shards: [SumShard], edit found: [Candidates
       kept[index].enroll(listed.recruits.arrangements.take())
       shards[index].sums.reserve_exact(listed.recruits.sums.size)
       shards[index].sums.extend(listed.recruits.sums.take())
-      shards[index].outsiders = [Outsiders { unlisted_squares: listed.outsider_squares }]
+      shards[index].outsiders = [listed.left_behind]
       shards[index].extremes = sums.unknown_extremes
     }
   })
@@ -114,7 +113,7 @@ fn keep(edit source: Source, shards: [SumShard], take found: List<Candidates?>, 
   })
 
   source.norm = norms.sum()
-  source.watch = watch_ratio * ranking.magnitude(cutoff)
+  source.watch = ranking.magnitude(watch_ratio * ranking.threshold_weight(cutoff))
 }
 
 // Prunes what was kept further. It goes by way of the second table, in as many slots as it had.
@@ -129,7 +128,7 @@ pub fn keep_fewer(edit source: Source, shards: [SumShard], quota: Quota) {
   })
 
   source.norm = norms.sum()
-  source.watch = watch_ratio * ranking.magnitude(cutoff)
+  source.watch = ranking.magnitude(watch_ratio * ranking.threshold_weight(cutoff))
 }
 
 // The squared weight of the sums that weren't kept.

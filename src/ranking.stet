@@ -10,35 +10,58 @@ pub data Entry { arrangement: Arrangement, weight: F64 }
 
 // Entries are ordered by magnitude, and then by bit pattern, so no two in a table have the same
 // rank.
-pub type Rank = i128
+pub type Rank = i128 where it >= 0
 
 pub const lowest_nonzero_rank = i128(1) << 64
 
-// Without its sign, a float's bits are in the same order as its magnitude.
+// A float's bits without its sign, which are in the same order as its absolute value.
+pub type Magnitude = Int where it >= 0
+
+pub inline fn magnitude(weight: F64) -> Magnitude { Int(weight.bits() & 0x7fff_ffff_ffff_ffff) }
+
+pub proof fn magnitudes_order_weights(a: F64, b: F64) {
+  claim if magnitude(a) <= magnitude(b) { not (a.abs() > b.abs()) }
+  claim (magnitude(a) == 0) == (a == 0.0)
+}
+
 pub inline fn rank(entry: Entry) -> Rank {
-  (i128(entry.weight.bits() & 0x7fff_ffff_ffff_ffff) << 64) | i128(entry.arrangement)
+  claim result == magnitude(entry.weight) * lowest_nonzero_rank + entry.arrangement
+
+  (i128(magnitude(entry.weight)) << 64) | i128(entry.arrangement)
 }
 
 pub inline fn survives(entry: Entry, cutoff: Rank) -> Bool { rank(entry) >= cutoff }
 
+// Everything larger survives, and nothing smaller does.
+pub inline fn threshold(cutoff: Rank) -> Magnitude { Int(cutoff >> 64) }
+
+pub inline fn threshold_weight(cutoff: Rank) -> F64 { F64.from_bits(u64(threshold(cutoff))) }
+
 // These two answer for a magnitude, whatever its arrangement.
-pub fn might_survive(weight: F64, cutoff: Rank) -> Bool {
-  survives(Entry { arrangement: u64.max_value(), weight }, cutoff)
+pub fn might_survive(largest: Magnitude, cutoff: Rank) -> Bool {
+  claim every entry: Entry {
+    if magnitude(entry.weight) <= largest and survives(entry, cutoff) { result }
+  }
+
+  largest >= threshold(cutoff)
 }
 
-pub fn must_survive(weight: F64, cutoff: Rank) -> Bool {
-  survives(Entry { arrangement: 0, weight }, cutoff)
+pub fn must_survive(smallest: Magnitude, cutoff: Rank) -> Bool {
+  claim every entry: Entry {
+    if result and magnitude(entry.weight) >= smallest { survives(entry, cutoff) }
+  }
+
+  lowest_rank_of(smallest) >= cutoff
 }
 
-pub proof fn no_cutoff_prefers_a_smaller_weight(kept: Entry, discarded: Entry, cutoff: i128) {
+pub fn lowest_rank_of(size: Magnitude) -> Rank { size * lowest_nonzero_rank }
+
+pub proof fn no_cutoff_prefers_a_smaller_weight(kept: Entry, discarded: Entry, cutoff: Rank) {
   require not kept.weight.is_nan(), not discarded.weight.is_nan()
   claim if survives(kept, cutoff) and not survives(discarded, cutoff) {
     discarded.weight.abs() <= kept.weight.abs()
   }
 }
-
-// Everything larger survives, and nothing smaller does.
-pub inline fn magnitude(cutoff: Rank) -> F64 { F64.from_bits(u64(cutoff >> 64)) }
 
 // Some entries, as two lists of the same size.
 pub data Columns { arrangements: [Arrangement], weights: [F64] }
@@ -114,8 +137,8 @@ simd fn window(columns: Columns, low: Rank, high: Rank) -> Window {
   arrangements = columns.arrangements[..weights.size]
 
   // Vectors can't compare ranks whole, so this compares their halves.
-  (low_weight, low_pattern) = (magnitude(low), u64.wrap(low))
-  (high_weight, high_pattern) = (magnitude(high), u64.wrap(high))
+  (low_weight, low_pattern) = (threshold_weight(low), u64.wrap(low))
+  (high_weight, high_pattern) = (threshold_weight(high), u64.wrap(high))
   var above = 0, is_inside = List.filled(weights.size, u8(0))
   for at in 0..weights.size {
     (weight, pattern) = (weights[at].abs(), arrangements[at])

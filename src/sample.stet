@@ -63,7 +63,7 @@ fn outsider_ranks(
     from = source.stage(index, nth)
     routed = shard.routes.get(nth) else space.route(from)
     positions = from.index()
-    listed = space.outsiders_from(source, from, routed, outsiders, ranking.magnitude(least))
+    listed = space.outsiders_from(source, from, routed, outsiders, ranking.threshold(least))
     for Leader { row, sum } in listed.leaders {
       entry = Entry { arrangement: positions.target(routed.last_position(row)), weight: sum }
       if ranking.survives(entry, least) { ranks.push(ranking.rank(entry)) }

@@ -4,7 +4,7 @@ import ./crew
 import ./hamiltonian { Hamiltonian }
 import ./outsiders { Outsiders }
 import ./patching { Patcher }
-import ./ranking { Columns, Rank, Sharded }
+import ./ranking { Columns, Magnitude, Rank, Sharded, magnitude }
 import ./roster { Bucket, Roster }
 import ./router { Router }
 import ./routes { Routes }
@@ -17,10 +17,20 @@ pub data Overflow {}
 // A bucket's leaders are only stored if they're no more than one in this many of its rows.
 const max_leader_share = 16
 
-// Magnitudes of the members' sums.
-pub data Extremes { smallest_kept: F64, largest_idle: F64 }
+// Bounds on the members' sums.
+pub data Extremes { smallest_kept: Magnitude, largest_idle: Magnitude }
 
-pub const unknown_extremes = Extremes { smallest_kept: 0.0, largest_idle: F64.infinity() }
+pub spec fn Extremes.are_true_of(self, sums: [F64], weights: [F64]) -> Bool {
+  sums.size <= weights.size and every id, sum in sums {
+    if weights[id] == 0.0 {
+      magnitude(sum) <= @largest_idle
+    } else {
+      magnitude(sum) >= @smallest_kept
+    }
+  }
+}
+
+pub const unknown_extremes = Extremes { smallest_kept: 0, largest_idle: Int.max_value() }
 
 pub data SumShard {
   sums: List<F64> = [],  // Indexed by a member's id.
@@ -47,8 +57,8 @@ pub MemberSums is Sharded {
 pub data Source {
   operator: Hamiltonian,
   members: Roster,
-  norm: F64,         // The sum of the kept weights' squares.
-  watch: F64 = 0.0,  // The next cutoff is unlikely to be below this magnitude.
+  norm: F64,             // The sum of the kept weights' squares.
+  watch: Magnitude = 0,  // The next cutoff is unlikely to be below this magnitude.
   shard_slots: Int,
 }
 
@@ -102,8 +112,11 @@ pub fn Workspace.outsiders_from(
   from: Stage,
   routed: Routes,
   stored: Outsiders,
-  least: F64,
+  least: Magnitude,
 ) -> Outsiders {
+  claim result.listed_from <= least
+  claim if stored.listed_from <= least { identical(result, stored) }
+
   if stored.listed_from <= least { return stored }
 
   @add_up(from, routed, source.scale())
@@ -201,14 +214,17 @@ fn take_members(edit row_sums: [F64], member_rows: [u16], edit member_sums: [F64
 
 simd fn add_shift(edit sums: [F64], weights: [F64], shift: F64, scale: F64) -> Extremes {
   require sums.size == weights.size
+  claim result.are_true_of(sums, weights)
 
-  var smallest_kept = F64.infinity(), largest_idle = 0.0
+  var smallest_kept: Magnitude = Int.max_value(), largest_idle: Magnitude = 0
   for at in 0..sums.size {
+    invariant Extremes { smallest_kept, largest_idle }.are_true_of(sums[..at], weights)
+
     sum = sums[at] + shift * (scale * weights[at])
     sums[at] = sum
     is_kept = weights[at] != 0.0
-    smallest_kept = min(smallest_kept, if is_kept { sum.abs() } else { F64.infinity() })
-    largest_idle = max(largest_idle, if is_kept { 0.0 } else { sum.abs() })
+    smallest_kept = min(smallest_kept, if is_kept { magnitude(sum) } else { Int.max_value() })
+    largest_idle = max(largest_idle, if is_kept { 0 } else { magnitude(sum) })
   }
 
   Extremes { smallest_kept, largest_idle }
