@@ -39,6 +39,7 @@ pub simd fn find(
   source: Source,
   index: Int,
   shard: SumShard,
+  stored: [Routes],
   floor: Rank,
   edit space: Workspace,
 ) -> Candidates {
@@ -58,8 +59,8 @@ pub simd fn find(
     }
 
     from = source.stage(index, nth)
-    fresh: Routes? = if nth < shard.routes.size { none } else { space.route(from) }
-    routed = fresh else shard.routes[nth]
+    fresh: Routes? = if nth < stored.size { none } else { space.route(from) }
+    routed = fresh else stored[nth]
     var ids = label_members(from, routed, shard.sums, floor)
     if ranking.might_survive(shard.outsiders[nth].largest, floor) {
       least = ranking.threshold(floor)
@@ -81,10 +82,10 @@ pub simd fn find(
 
   var arrivals = source.members.shards[index].arrivals(source.shard_slots)
   if not wanted_homes.is_empty() {
-    is_near = homes_near(wanted_homes, shard.routes, later, source.shard_slots)
+    is_near = homes_near(wanted_homes, stored, later, source.shard_slots)
     for nth, ids in stored_ids {
       from = source.stage(index, nth)
-      list_arrivals(from, shard.routes[nth], ids, edit later, home => is_near[home])
+      list_arrivals(from, stored[nth], ids, edit later, home => is_near[home])
     }
 
     later.sort_by_int(arrival => Int(arrival.turn))

@@ -7,7 +7,16 @@ import ./whole { WholeStepper }
 
 pub type Engine = general(Stepper) | whole(WholeStepper)
 
+pub spec fn Engine.is_ready(self) -> Bool {
+  match self {
+    :general(state) => state.is_ready()
+    :whole(_) => true
+  }
+}
+
 pub fn Engine.new(lattice: Model, memory_bytes: Int, keep: Quota?) -> Engine {
+  claim if succeeds { result.is_ready() }
+
   plan = layout.plan(Demand.of_model(lattice, keep), memory_bytes)
   if whole.suits(lattice, plan) {
     :whole(WholeStepper(lattice, plan))
@@ -17,6 +26,9 @@ pub fn Engine.new(lattice: Model, memory_bytes: Int, keep: Quota?) -> Engine {
 }
 
 pub fn Engine.step(edit self) -> Report {
+  proved require @is_ready()
+  claim @is_ready()
+
   match edit self {
     :general(state) => state.step()
     :whole(state) => state.step()

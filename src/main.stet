@@ -47,14 +47,20 @@ ByteSize is FromText {
 }
 
 fn prepare(options: Options) -> Engine {
+  claim if succeeds { result.is_ready() }
+
   text = io.reader_or_stdin(options.model?.path()).read_all().utf8_lossy()
   Engine(model_file.parse(text), options.memory.bytes, options.keep)
 }
 
 fn run(edit state: Engine, options: Options) {
+  proved require state.is_ready()
+
   io.write_stdout(output.heading())
   var previous = F64.infinity(), lowest = F64.infinity(), step = 0
   loop {
+    invariant state.is_ready()
+
     report = state.step()
     lowest = min(lowest, report.energy)
     has_settled = options.tolerance is some(limit) and (report.energy - previous).abs() < limit

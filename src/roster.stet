@@ -93,18 +93,33 @@ pub proof fn scopes_keep_members_apart(members: Roster, particles: Int) {
   claim members.has_each_once(particles)
 }
 
+pub proof fn moving_members_changes_no_rule(before: Roster, after: Roster, cutoff: Rank) {
+  require after.keeps_the_same_as(before), before.keeps_only_above(cutoff)
+  claim after.keeps_only_above(cutoff) and after.has_scopes_of(before)
+}
+
 pub spec fn Roster.has_scopes_of(self, other: Roster) -> Bool {
   @shards.size == other.shards.size
     and every index, shard in @shards { shard.scope == other.shards[index].scope }
 }
 
-pub spec fn Roster.keeps_all_of(self, other: Roster) -> Bool {
+pub spec fn Roster.keeps_the_same_as(self, other: Roster) -> Bool {
   @has_scopes_of(other)
-    and every index, shard in @shards { shard.keeps_all_of(other.shards[index]) }
+    and every index, shard in @shards { shard.keeps_the_same_as(other.shards[index]) }
+}
+
+pub spec fn Roster.keeps_only_above(self, cutoff: Rank) -> Bool {
+  every shard in @shards {
+    every id, weight in shard.weights {
+      weight == 0.0
+        or ranking.survives(Entry { arrangement: shard.arrangements[id], weight }, cutoff)
+    }
+  }
 }
 
 pub fn Roster.new(particles: Int, shard_count: ShardCount) -> Roster {
-  claim result.is_for(particles)
+  claim result.is_for(particles) and result.shards.size == shard_count and result.buckets.size == 0
+  claim every shard in result.shards { shard.size() == 0 }
 
   shards = List.filled_by(shard_count, shard => Shard(Scope { particles, shard, shard_count }, 0))
   Roster { shards, buckets: [] }
@@ -126,7 +141,7 @@ pub inline fn Roster.shard_with(self, bucket: Int) -> read Shard {
 // Gives ids to arrangements that aren't members, but doesn't put them in buckets. This is the only
 // way in. Recruits come from a parallel loop that no proof can follow, so they're checked here.
 pub fn Shard.enroll(edit self, recruits: [Arrangement]) {
-  claim @scope == old @scope
+  claim @scope == old @scope and @size() == old @size() + recruits.size
 
   if not @can_enroll(recruits) { panic("recruits are new, and belong in their shard") }
 
@@ -154,10 +169,23 @@ fn Shard.can_enroll(self, recruits: [Arrangement]) -> Bool {
     and not @arrangements.any(member => newcomers.has(member))
 }
 
+// Each member whose sum passes the cutoff has that as its weight, and the others have 0.
+pub spec fn Shard.has_kept(self, sums: [F64], cutoff: Rank) -> Bool {
+  sums.size == @slots.size and every id, weight in sums {
+    entry = Entry { arrangement: @arrangements[id], weight }
+    if entry.arrangement != 0 and ranking.survives(entry, cutoff) {
+      identical(@weights[id], weight)
+    } else {
+      @weights[id] == 0.0
+    }
+  }
+}
+
 // Keeps the members whose sums pass the cutoff, and returns the sum of their squared weights. The
 // candidates are seats in the table that's being pruned, and include all of those.
 pub simd fn Shard.keep(edit self, candidates: [Seat], sums: [F64], cutoff: Rank) -> F64 {
-  claim @scope == old @scope
+  require sums.size == @size()
+  claim @scope == old @scope and @has_kept(sums, cutoff)
 
   survivors = copy_survivors(@arrangements[..@size()], sums, cutoff, edit @weights[..@size()])
   @slots.fill(no_slot)
@@ -192,7 +220,7 @@ inline fn copy_survivors(
   cutoff: Rank,
   edit weights: [F64],
 ) -> Int {
-  require members.size == weights.size <= sums.size
+  require members.size == weights.size == sums.size
 
   var count = 0
   for id, arrangement in members {
@@ -207,7 +235,7 @@ inline fn copy_survivors(
 
 // The same as `keep`, for candidates from the second table.
 pub fn Shard.keep_sums(edit self, candidates: [Seat], sums: [F64], cutoff: Rank) -> F64 {
-  claim @scope == old @scope
+  claim @scope == old @scope and @has_kept(sums, cutoff)
 
   before = @by_slot.take()
   norm = @keep(candidates, sums, cutoff)
@@ -217,8 +245,11 @@ pub fn Shard.keep_sums(edit self, candidates: [Seat], sums: [F64], cutoff: Rank)
 
 // A shortcut for `keep_sums`, if the survivors are just those that were kept.
 pub simd fn Shard.keep_again(edit self, sums: [F64]) -> F64 {
-  require @is_settled
-  claim @scope == old @scope
+  require @is_settled, sums.size == @size()
+  claim @scope == old @scope and @arrangements == old @arrangements
+  claim every id, sum in sums {
+    identical(@weights[id], if (old @weights)[id] == 0.0 { 0.0 } else { sum })
+  }
 
   edit weights = @weights[..sums.size]
   for id, sum in sums {
@@ -238,7 +269,7 @@ pub simd fn Shard.arrivals(self, slot_count: Int) -> List<Arrival> {
 // Sorts the kept members into buckets, and drops the rest.
 pub inline fn Roster.regroup(edit self, per_shard: Int, room_for: pure fn(Int) -> Int) {
   require per_shard.is_power_of_two()
-  claim @keeps_all_of(old self)
+  claim @keeps_the_same_as(old self)
 
   shard_count = @shards.size
   edit shards = @shards[..]
@@ -310,7 +341,11 @@ spec fn Shard.has_at(self, other: Shard, old_id: Int, id: Int) -> Bool {
     }
 }
 
-pub spec fn Shard.keeps_all_of(self, other: Shard) -> Bool {
+pub spec fn Shard.keeps_the_same_as(self, other: Shard) -> Bool {
+  @scope == other.scope and @keeps_all_of(other) and other.keeps_all_of(self)
+}
+
+spec fn Shard.keeps_all_of(self, other: Shard) -> Bool {
   every old_id in 0..other.weights.size {
     any id in 0..@weights.size { @has_at(other, old_id, id) }
   }
@@ -319,12 +354,12 @@ pub spec fn Shard.keeps_all_of(self, other: Shard) -> Bool {
 // `groups` has the bucket of each member in `ids`.
 fn Shard.sorted_into(self, ids: [Id], groups: [Int], edit buckets: [Bucket], size: Int) -> Shard {
   proved require @are_kept_ids(ids)
-  claim result.scope == @scope and result.keeps_all_of(self)
+  claim result.keeps_the_same_as(self)
 
   var sorted = Shard(@scope, size), new_ids = List.filled(@size(), Id(0))
   for at, id in ids {
     invariant sorted.scope == @scope
-    invariant new_ids.size == @size()
+    invariant new_ids.size == @size() and @keeps_all_of(sorted)
     invariant every i in 0..at { sorted.has_at(self, ids[i], new_ids[ids[i]]) }
     invariant every i in at..ids.size { not sorted.arrangements.has(@arrangements[ids[i]]) }
 
@@ -369,7 +404,7 @@ inline fn Shard.put(edit self, id: Int, member: Member) {
 // Moves the enrolled arrangements that are kept into their buckets' spare ids, and drops the rest.
 // If a bucket has too few, it returns false, and the roster has to be regrouped.
 pub fn Roster.admit(edit self) -> Bool {
-  claim @keeps_all_of(old self)
+  claim @keeps_the_same_as(old self)
 
   (shard_count, per_shard) = (@shards.size, @buckets_per_shard())
   var by_shard = List.filled_by(shard_count, index => {
@@ -387,7 +422,7 @@ pub fn Roster.admit(edit self) -> Bool {
 }
 
 fn Shard.admit(edit self, edit buckets: [Bucket], shard_count: Int) -> Bool {
-  claim @scope == old @scope and @keeps_all_of(old self)
+  claim @keeps_the_same_as(old self)
 
   size = buckets.sum(bucket => Int(bucket.room))
   if @size() == size { return true }
@@ -402,7 +437,7 @@ fn Shard.admit(edit self, edit buckets: [Bucket], shard_count: Int) -> Bool {
   }
 
   for id in size..new_ids.size {
-    invariant @scope == old @scope and @slots.size == new_ids.size
+    invariant @scope == old @scope and @slots.size == new_ids.size and (old self).keeps_all_of(self)
     invariant every moved in size..id { @arrangements[moved] == 0 }
     invariant every i in 0..new_ids.size {
       @has_at(old self, i, if size <= i < id { new_ids[i] } else { i })

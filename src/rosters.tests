@@ -19,7 +19,7 @@ pub fn keep_state(edit stored: Roster, state: State) {
     }))
 
     seats = List.filled_by(shard.size(), id => Seat { id: u16(id), slot: u16(id) })
-    weights = shard.arrangements.map(pattern => state.get(pattern) else 0.0)
+    weights = shard.arrangements[..shard.size()].map(pattern => state.get(pattern) else 0.0)
     _ = shard.keep(seats, weights, ranking.lowest_nonzero_rank)
   }
 }

@@ -2,6 +2,7 @@
 // to be listed. The hash makes any shard a fair sample.
 import ./outsiders { Leader }
 import ./ranking { Entry, Quota, Rank, lowest_nonzero_rank }
+import ./routes { Routes }
 import ./sums { MemberSums, Source, SumShard, SumTable, Workspace }
 
 // One shard in this many is sampled, and no fewer than the minimum.
@@ -17,11 +18,17 @@ pub type Sample {
 }
 
 pub fn Sample.new(source: Source, edit summed: SumTable, least: Rank, quota: Quota) -> Sample {
+  claim summed.has_sums_of(old summed.shards)
+
   shard_count = summed.shards.size
   count = min(max(shard_count / interval, min_shards), shard_count)
   ratio = shard_count / count
-  by_shard = summed.map((index, edit shard, edit space) => {
-    if index < count { outsider_ranks(source, index, shard, least, edit space) } else { [] }
+  by_shard = summed.map((index, shard, edit routes, edit space) => {
+    if index < count {
+      outsider_ranks(source, index, shard, routes, least, edit space)
+    } else {
+      []
+    }
   })
 
   outsiders = by_shard.flatten()
@@ -54,6 +61,7 @@ fn outsider_ranks(
   source: Source,
   index: Int,
   shard: SumShard,
+  stored: [Routes],
   least: Rank,
   edit space: Workspace,
 ) -> List<Rank> {
@@ -61,7 +69,7 @@ fn outsider_ranks(
   for nth, outsiders in shard.outsiders {
     if not ranking.might_survive(outsiders.largest, least) { continue }
     from = source.stage(index, nth)
-    routed = shard.routes.get(nth) else space.route(from)
+    routed = stored.get(nth) else space.route(from)
     positions = from.index()
     listed = space.outsiders_from(source, from, routed, outsiders, ranking.threshold(least))
     for Leader { row, sum } in listed.leaders {

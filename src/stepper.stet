@@ -25,11 +25,13 @@ const min_spare_bytes = 4096
 const target_stage_size = 64_000
 
 pub type Stepper {
+  pub readonly particles: ProofOnly<Int>,  // How many the start had.
   plan: Layout,
   memory_bytes: Int,
-  source: Source,
-  summed: SumTable,  // Between steps, this has the complete sums that the next one will prune.
-  quota: Quota,
+  pub readonly source: Source,
+  // Between steps, this has the complete sums that the next one will prune.
+  pub readonly summed: SumTable,
+  pub readonly quota: Quota,
 }
 
 pub data Report {
@@ -40,7 +42,19 @@ pub data Report {
   discarded: F64,  // The share of the squared weight that was pruned.
 }
 
+// What holds between steps. The roster is only ungrouped before the first.
+pub spec fn Stepper.is_ready(self) -> Bool {
+  @source.members.is_for(@particles)
+    and if @source.members.buckets.size > 0 {
+      sums.has_true_extremes(@source.members, @summed.shards)
+    } else {
+      pruning.is_pruned(@source, @summed.shards)
+    }
+}
+
 pub fn Stepper.new(lattice: Model, plan: Layout, memory_bytes: Int) -> Stepper {
+  claim result.is_ready() and result.particles == lattice.start.count_ones()
+
   var members = Roster(lattice.particles(), plan.shard_count)
   var summed = SumTable(plan.shard_count, plan.shard_slots())
   index = sharding.shard_of(lattice.start, plan.shard_count)
@@ -49,21 +63,48 @@ pub fn Stepper.new(lattice: Model, plan: Layout, memory_bytes: Int) -> Stepper {
   _ = members.shards[index].keep([Seat { id: 0, slot: 0 }], [1.0], ranking.lowest_nonzero_rank)
   operator = Hamiltonian(lattice)
   source = Source { operator, members, norm: 1.0, shard_slots: plan.shard_slots() }
-  Stepper { plan, memory_bytes, source, summed, quota: plan.max_kept }
+  Stepper {
+    particles: proof_only(lattice.particles()),
+    plan,
+    memory_bytes,
+    source,
+    summed,
+    quota: plan.max_kept,
+  }
 }
 
 // The first call reports on the start itself, which is kept already.
 pub fn Stepper.step(edit self) -> Report {
+  proved require @is_ready()
+  claim @is_ready() and @particles == old @particles
+  claim every pruning.discarded(members, shards) returned _ {
+    pruning.discards_less_than(members, shards, @source.members)
+  }
+
   reached = @summed.shards.sum(shard => shard.reached)
   if @source.members.is_grouped() { pruning.prune(edit @source, edit @summed, @quota) }
-  while not @source.members.is_grouped() and @is_sure_to_overflow() { @back_off() }
+  while not @source.members.is_grouped() and @is_sure_to_overflow() {
+    invariant @source.members.is_for(@particles) and pruning.is_pruned(@source, @summed.shards)
+
+    @back_off()
+  }
+
   var discarded = pruning.discarded(@source.members, @summed.shards)
+  proof pruning.a_cutoff_divides_the_sums(@source, @summed.shards)
+  prove @source.members.is_for(@particles)
   @place_recruits()
   loop {
+    invariant @source.members.is_for(@particles)
+      and @source.members.keeps_only_above(@source.cutoff)
+    invariant every pruning.discarded(members, shards) returned _ {
+      pruning.discards_only_below(members, shards, @source.cutoff)
+    }
+
     energy = @summed.spread(@source, @route_bytes()) catch Overflow {} {
       @restore_sums()
       @back_off()
       discarded += pruning.discarded(@source.members, @summed.shards)
+      proof pruning.a_cutoff_divides_the_sums(@source, @summed.shards)
       continue
     }
 
@@ -91,6 +132,15 @@ fn Stepper.is_sure_to_overflow(self) -> Bool {
 
 // A few recruits join the buckets and the routes as they are, unless those are largely idle.
 fn Stepper.place_recruits(edit self) {
+  claim @source.cutoff == old @source.cutoff
+  claim if (old @source.members).keeps_only_above(@source.cutoff) {
+    @source.members.keeps_only_above(@source.cutoff)
+  } by {
+    roster.moving_members_changes_no_rule(old @source.members, @source.members, @source.cutoff)
+  }
+
+  claim @source.members.keeps_the_same_as(old @source.members)
+
   if not @source.members.is_grouped() { return @regroup() }
   if not @source.members.has_recruits() { return }
   before = copy @source.members.buckets
@@ -104,11 +154,15 @@ fn Stepper.place_recruits(edit self) {
 
 // Sorts the kept members into buckets whose stages fit, and forgets all the routes.
 fn Stepper.regroup(edit self) {
+  claim @source.members.keeps_the_same_as(old @source.members)
+
   @summed.shards = List.filled(@plan.shard_count, SumShard {})
   has_spare_memory = 2 * member_bytes * @kept_count() < @memory_bytes - min_spare_bytes
   sections = 1 + @source.operator.hoppings.size
   var per_shard = 1
   loop {
+    invariant @source.members.keeps_the_same_as(old @source.members)
+
     average = room_for(@kept_count() / (@plan.shard_count * per_shard), has_spare_memory)
     if sections * (average + roster.lanes / 2) <= target_stage_size {
       @source.members.regroup(per_shard, size => room_for(size, has_spare_memory))
@@ -126,6 +180,10 @@ fn room_for(size: Int, has_spare_memory: Bool) -> Int {
 // Replaces unfinished sums with what was kept, to be pruned further. Those are still this step's
 // complete sums, so it's as if the quota had been lower all along.
 fn Stepper.restore_sums(edit self) {
+  proved require @source.members.keeps_only_above(@source.cutoff)
+  require @summed.shards.size == @source.members.shards.size
+  claim pruning.is_pruned(@source, @summed.shards)
+
   for index, edit shard in @summed.shards {
     kept = @source.members.shards[index]
     shard = SumShard { sums: kept.weights[..kept.size()], routes: shard.routes.take() }
@@ -133,6 +191,10 @@ fn Stepper.restore_sums(edit self) {
 }
 
 fn Stepper.back_off(edit self) {
+  proved require pruning.is_pruned(@source, @summed.shards)
+  claim pruning.is_pruned(@source, @summed.shards) and @source.cutoff >= old @source.cutoff
+  claim @source.members.has_scopes_of(old @source.members)
+
   if @kept_count() == 1 {
     panic("the layout leaves room for all that one arrangement reaches")
   }

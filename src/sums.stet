@@ -17,16 +17,16 @@ pub data Overflow {}
 // A bucket's leaders are only stored if they're no more than one in this many of its rows.
 const max_leader_share = 16
 
+// A cutoff seldom falls by more than this from one step to the next.
+const watch_ratio = 0.95
+
 // Bounds on the members' sums.
 pub data Extremes { smallest_kept: Magnitude, largest_idle: Magnitude }
 
 pub spec fn Extremes.are_true_of(self, sums: [F64], weights: [F64]) -> Bool {
-  sums.size <= weights.size and every id, sum in sums {
-    if weights[id] == 0.0 {
-      magnitude(sum) <= @largest_idle
-    } else {
-      magnitude(sum) >= @smallest_kept
-    }
+  every id, sum in sums {
+    is_kept = id < weights.size and weights[id] != 0.0
+    if is_kept { magnitude(sum) >= @smallest_kept } else { magnitude(sum) <= @largest_idle }
   }
 }
 
@@ -44,6 +44,10 @@ pub fn SumShard.has_outsider_above(self, floor: Rank) -> Bool {
   @outsiders.any(bucket => ranking.might_survive(bucket.largest, floor))
 }
 
+pub fn SumShard.has_idle_above(self, floor: Rank) -> Bool {
+  ranking.might_survive(@extremes.largest_idle, floor)
+}
+
 pub data MemberSums { members: read Roster, shards: [SumShard] }
 
 pub MemberSums is Sharded {
@@ -57,13 +61,16 @@ pub MemberSums is Sharded {
 pub data Source {
   operator: Hamiltonian,
   members: Roster,
-  norm: F64,             // The sum of the kept weights' squares.
-  watch: Magnitude = 0,  // The next cutoff is unlikely to be below this magnitude.
+  norm: F64,                                   // The sum of the kept weights' squares.
+  cutoff: Rank = ranking.lowest_nonzero_rank,  // What the kept weights last had to pass.
   shard_slots: Int,
 }
 
 // The state is the kept weights times this.
 pub fn Source.scale(self) -> F64 { 1.0 / @norm.sqrt() }
+
+// The next cutoff is unlikely to be below this.
+fn Source.watch(self) -> Magnitude { magnitude(watch_ratio * ranking.threshold_weight(@cutoff)) }
 
 pub fn Source.stage(self, shard: Int, nth: Int) -> Stage {
   Stage { operator: @operator, members: @members, bucket: @members.bucket_in(shard, nth) }
@@ -81,18 +88,50 @@ pub fn Workspace.route(edit self, from: Stage) -> Routes { @router.route(from) }
 pub data SumTable { shards: List<SumShard>, spaces: List<Workspace> }
 
 pub fn SumTable.new(shard_count: Int, shard_slots: Int) -> SumTable {
+  claim result.shards.size == shard_count
+  claim every shard in result.shards { shard.sums.size == 0 and shard.outsiders.size == 0 }
+
   SumTable {
     shards: List.filled(shard_count, SumShard {}),
     spaces: crew.new_pool(shard_count, Workspace(shard_slots)),
   }
 }
 
-// Calls `work` on every shard, on all cores.
+// Calls `work` on every shard, on all cores. A shard's routes are lent apart from the rest of it,
+// so that nothing else can change.
 pub inline fn SumTable.map<T: Owned>(
   edit self,
-  work: pure fn(Int, edit SumShard, edit Workspace) -> T,
+  work: pure fn(Int, SumShard, edit List<Routes>, edit Workspace) -> T,
 ) -> List<T> {
-  crew.map(edit @shards, edit @spaces, work, _ => false) else panic("nothing ends the loop early")
+  claim @has_sums_of(old @shards)
+
+  var lent = List<List<Routes>>()
+  for edit shard in @shards { lent.push(shard.routes.take()) }
+  shards = @shards[..]
+  answers = crew.map(
+    edit lent,
+    edit @spaces,
+    (index, edit routes, edit space) => work(index, shards[index], edit routes, edit space),
+    _ => false,
+  ) else panic("nothing ends the loop early")
+
+  for index, edit shard in @shards { shard.routes = lent[index].take() }
+  answers
+}
+
+pub spec fn SumTable.has_sums_of(self, others: [SumShard]) -> Bool {
+  @shards.size == others.size and every index, shard in @shards {
+    other = others[index]
+    identical(shard.sums, other.sums)
+      and identical(shard.outsiders, other.outsiders)
+      and shard.extremes == other.extremes
+  }
+}
+
+pub spec fn has_true_extremes(members: Roster, shards: [SumShard]) -> Bool {
+  shards.size == members.shards.size and every index, shard in shards {
+    shard.extremes.are_true_of(shard.sums, members.shards[index].weights)
+  }
 }
 
 // Fills `row_sums` with a bucket of -H times the state.
@@ -127,7 +166,8 @@ pub fn Workspace.outsiders_from(
 // Fills the table with (shift - H) times the state, and returns the state's energy. It never drops
 // a contribution to make room, and fails instead.
 pub fn SumTable.spread(edit self, source: Source, route_bytes: Int) -> F64 {
-  require source.members.shards.size == @shards.size
+  require source.members.shards.size == @shards.size, source.members.is_grouped()
+  claim if succeeds { has_true_extremes(source.members, @shards) }
 
   (scale, shard_bytes) = (source.scale(), route_bytes / @shards.size)
   overlaps = crew.map(
@@ -136,6 +176,8 @@ pub fn SumTable.spread(edit self, source: Source, route_bytes: Int) -> F64 {
     (index, edit shard, edit space) => shard.fill(source, index, shard_bytes, edit space),
     overlap => overlap is none,
   ) else fail Overflow {}
+
+  if @shards.size != source.members.shards.size { panic("the crew returns every shard") }
 
   // So far, the sums are -H times the state. The shift comes last, since it depends on the energy.
   energy = -overlaps.filter_map(overlap => overlap).sum()
@@ -173,7 +215,7 @@ fn SumShard.fill(
     edit own = @sums[source.members.buckets[from.bucket].first..]
     @reached += take_members(edit space.row_sums, routed.member_rows, edit own)
     @outsiders.push(
-      Outsiders(edit space.row_sums, source.watch, routed.homes.size / max_leader_share)
+      Outsiders(edit space.row_sums, source.watch(), routed.homes.size / max_leader_share)
     )
     @reached += @outsiders[nth].reached
     if is_new and spare_bytes < 0 { @routes.pop() }
@@ -185,16 +227,16 @@ fn SumShard.fill(
 
 // Brings the stored routes up to date, after members have joined the buckets that were `before`.
 pub fn SumTable.patch_routes(edit self, source: Source, before: [Bucket], route_bytes: Int) {
-  _ = @map((index, edit shard, edit space) => {
+  _ = @map((index, _, edit routes, edit space) => {
     var spare_bytes = route_bytes / source.members.shards.size, patched = 0
-    for nth, edit routed in shard.routes {
+    for nth, edit routed in routes {
       if not space.patcher.patch(edit routed, source.stage(index, nth), before) { break }
       spare_bytes -= routed.bytes()
       if spare_bytes < 0 { break }
       patched += 1
     }
 
-    shard.routes.truncate(patched)
+    routes.truncate(patched)
   })
 }
 
