@@ -14,7 +14,9 @@ pub type Statistics = fermions | bosons
 pub type Hop {
   pub readonly ends: u64,
   sign_sites: u64,  // Each particle on one of these sites flips the sign.
+  sites: ProofOnly<(Site, Site)>,
 }
+  claim @sites.0 < @sites.1 and @ends == site_bit(@sites.0) | site_bit(@sites.1)
 
 pub fn Hop.new(low: Site, high: Site, statistics: Statistics) -> Hop {
   require low < high
@@ -26,6 +28,7 @@ pub fn Hop.new(low: Site, high: Site, statistics: Statistics) -> Hop {
       :fermions => between
       :bosons => 0
     },
+    sites: proof_only((low, high)),
   }
 }
 
@@ -44,7 +47,7 @@ pub inline fn Hop.flips_sign(self, from: Arrangement) -> Bool {
   (from & @sign_sites).count_ones() & 1 == 1
 }
 
-spec fn is_occupied(arrangement: Arrangement, site: Int) -> Bool {
+pub spec fn is_occupied(arrangement: Arrangement, site: Int) -> Bool {
   0 <= site < 64 and (arrangement >> site) & 1 == 1
 }
 
@@ -71,12 +74,19 @@ pub proof fn a_hop_changes_only_its_ends(
     == (site == low or site == high) by bits
 }
 
-pub proof fn an_open_hop_keeps_the_particle_count(
-  from: Arrangement,
-  low: Site,
-  high: Site,
-  statistics: Statistics,
-) {
-  require low < high, Hop(low, high, statistics).is_open(from)
-  claim Hop(low, high, statistics).apply(from).count_ones() == from.count_ones() by bits
+pub proof fn an_open_hop_keeps_the_particle_count(hop: Hop, from: Arrangement) {
+  require hop.is_open(from)
+  claim hop.apply(from).count_ones() == from.count_ones()
+
+  (low, high) = hop.sites
+  prove is_occupied(from, low) != is_occupied(from, high) by bits
+  prove is_occupied(from ^ site_bit(low), high) == is_occupied(from, high) by bits
+  prove hop.apply(from) == (from ^ site_bit(low)) ^ site_bit(high) by bits
+  flipping_a_site_changes_the_count(from, low)
+  flipping_a_site_changes_the_count(from ^ site_bit(low), high)
+}
+
+pub proof fn flipping_a_site_changes_the_count(from: Arrangement, site: Site) {
+  claim (from ^ site_bit(site)).count_ones()
+    == from.count_ones() + if is_occupied(from, site) { -1 } else { 1 } by bits
 }

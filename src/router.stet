@@ -49,11 +49,19 @@ pub simd fn Router.route(edit self, from: Stage) -> Routes {
 
 // Fills in the targets, and returns the stage's flips.
 simd fn aim(from: Stage, edit targets: [Arrangement]) -> List<u8> {
+  proved require targets.size == from.aims().size
+  claim targets == from.aims()
+
   own = from.section(0)
+  targets[..lanes].fill(0)
   targets[lanes..][..own.size].copy_from(own.arrangements[..own.size])
   targets[lanes + own.size..lanes + own.room].fill(0)
   var flips = List.filled(targets.size / lanes, u8(0)), flips_size = 0, start = lanes + own.room
   for index, hopping in from.operator.hoppings {
+    invariant targets.size == from.aims().size and start == from.start_of(index + 1)
+    invariant start <= targets.size
+      and targets[..start] == from.aims_before(from.members.buckets, index + 1)
+
     section = from.section(index + 1)
     next = from.section(min(index + 2, from.operator.hoppings.size)).arrangements
     edit to = targets[start..][..section.arrangements.size]
@@ -74,8 +82,15 @@ inline fn aim_section(
   edit flips: [u8],
 ) {
   require from.size == to.size
+  claim every at in 0..from.size / lanes * lanes {
+    to[at] == if hop.is_open(from[at]) { hop.apply(from[at]) } else { 0 }
+  }
 
   for vector in 0..from.size / lanes {
+    invariant every at in 0..vector * lanes {
+      to[at] == if hop.is_open(from[at]) { hop.apply(from[at]) } else { 0 }
+    }
+
     next.prefetch(vector * lanes)
     var row = [Arrangement(0); lanes], flipped: u8 = 0
     for k in 0..lanes { row[k] = from[vector * lanes + k] }

@@ -2,10 +2,12 @@
 //
 // It begins with a few blanks. Section 0 then has the bucket's own members, for their neighbor
 // energies, and each later section has the members of the one bucket that a bond leads here from.
+part aims
+
 import parallel
 import ./arrangement { Arrangement }
 import ./hamiltonian { Hamiltonian }
-import ./roster { Roster, lanes, no_slot }
+import ./roster { Bucket, Roster, lanes, no_slot }
 
 pub const max_size = 1 << 16
 
@@ -31,6 +33,11 @@ pub data Stage { operator: read Hamiltonian, members: read Roster, bucket: Int }
 pub inline fn Stage.section_count(self) -> Int { 1 + @operator.hoppings.size }
 
 pub inline fn Stage.section(self, index: Int) -> Section {
+  claim result.bucket == @source_of(index) and result.room == @room_of(index)
+  claim @members.buckets.get(result.bucket) is some(bucket) and result.size == bucket.size
+  claim result.arrangements.size == (result.size + lanes - 1) / lanes * lanes
+  claim every at, member in result.arrangements { member == @member_of(index, at) }
+
   change = if index == 0 { 0 } else { @operator.hoppings[index - 1].code }
   source = (@bucket ^ change) & (@members.buckets.size - 1)
   shard = @members.shard_with(source)
@@ -47,8 +54,15 @@ pub inline fn Stage.section(self, index: Int) -> Section {
 }
 
 pub fn Stage.size(self) -> Int {
+  claim result == @aims().size
+
   var size = lanes
-  for index in 0..@section_count() { size += @section(index).room }
+  for index in 0..@section_count() {
+    invariant size == @start_of(index)
+
+    size += @section(index).room
+  }
+
   size
 }
 

@@ -1,0 +1,71 @@
+// Says, for proofs, where each of a stage's contributions has to go.
+//
+// A stage's *aims* list the arrangement that each position sends weight to, or 0 if it sends none.
+// They come from the members and the bonds alone, with no hashing.
+part of stage
+
+// The bucket that a section's members come from.
+pub spec fn Stage.source_of(self, section: Int) -> Int {
+  change = if @operator.hoppings.get(section - 1) is some(hopping) { hopping.code } else { 0 }
+  (@bucket ^ change) & (@members.buckets.size - 1)
+}
+
+spec fn Stage.bucket_of(self, section: Int) -> Bucket {
+  @members.buckets.get(@source_of(section)) else Bucket { first: 0, size: 0, room: 0 }
+}
+
+pub spec fn Stage.room_of(self, section: Int) -> Int {
+  (Int(@bucket_of(section).room) + lanes - 1) / lanes * lanes
+}
+
+pub spec fn Stage.start_of(self, section: Int) -> Int {
+  claim result >= lanes and result % lanes == 0
+
+  if section <= 0 { lanes } else { @start_of(section - 1) + @room_of(section - 1) }
+}
+
+pub spec fn Stage.member_of(self, section: Int, at: Int) -> Arrangement {
+  shard = @members.shards.get(@source_of(section) & (@members.shards.size - 1)) else return 0
+  shard.arrangements.get(@bucket_of(section).first + at) else 0
+}
+
+// Where a member sends weight by a section's bond. In section 0 it stays put.
+pub spec fn Stage.destination(self, section: Int, member: Arrangement) -> Arrangement {
+  claim result == 0 or result.count_ones() == member.count_ones() by {
+    if @operator.hoppings.get(section - 1) is some(hopping) and hopping.hop.is_open(member) {
+      arrangement.an_open_hop_keeps_the_particle_count(hopping.hop, member)
+    }
+  }
+
+  hopping = @operator.hoppings.get(section - 1) else return member
+  if hopping.hop.is_open(member) { hopping.hop.apply(member) } else { 0 }
+}
+
+// Only the members that `buckets` count send anything.
+pub spec fn Stage.aim(self, buckets: [Bucket], section: Int, at: Int) -> Arrangement {
+  is_counted = buckets.get(@source_of(section)) is some(bucket) and at < bucket.size
+  if is_counted { @destination(section, @member_of(section, at)) } else { 0 }
+}
+
+pub spec fn Stage.aims_before(self, buckets: [Bucket], section: Int) -> [Arrangement] {
+  claim result.size == @start_of(section) and every position in 0..lanes { result[position] == 0 }
+
+  if section <= 0 { return range_list(0, lanes).map(_ => Arrangement(0)) }
+  @aims_before(buckets, section - 1)
+    + range_list(0, @room_of(section - 1)).map(at => @aim(buckets, section - 1, at))
+}
+
+pub spec fn Stage.aims(self) -> [Arrangement] {
+  @aims_before(@members.buckets, 1 + @operator.hoppings.size)
+}
+
+pub proof fn aims_follow_sections(from: Stage, buckets: [Bucket], section: Int, count: Int) {
+  require 0 <= section < count
+  claim from.start_of(section) + from.room_of(section) <= from.start_of(count)
+  claim every position in from.start_of(section)..from.start_of(section + 1) {
+    from.aims_before(buckets, count)[position]
+      == from.aim(buckets, section, position - from.start_of(section))
+  }
+
+  if section < count - 1 { aims_follow_sections(from, buckets, section, count - 1) }
+}
