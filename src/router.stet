@@ -1,5 +1,6 @@
 // Works out a bucket's routes, by sending each hop to a hash table that fits in a core's cache.
 import ./arrangement { Arrangement, Hop }
+import ./chains { is_linked, tally }
 import ./roster { lanes }
 import ./routes { Routes }
 import ./scanning { each_index_where }
@@ -117,15 +118,25 @@ simd fn link(
   require previous.size == targets.size,
     lengths.size == targets.size,
     targets.size <= stage.max_size
+  proved require targets.size > 0 and targets[0] == 0
+  claim is_table_of(latest, targets, targets.size) and is_linked(targets, previous, targets.size)
+  claim previous[0] == 0 and are_lengths(lengths, targets, targets.size)
 
+  previous[0] = 0
   latest.fill(0)
   lengths.fill(0)
   each_index_where(
     targets,
     target => target != 0,
     position => {
+      invariant is_table_of(latest, targets, position)
+      invariant previous[0] == 0 and is_linked(targets, previous, position)
+      invariant are_lengths(lengths, targets, position)
+
       slot = find_slot(latest, targets, targets[position])
       before = latest[slot]
+      proof a_search_finds_the_latest(latest, targets, position, targets[position], slot)
+      proof chains.tally_follows_latest(targets, targets[position], position)
       latest[slot] = Position(position)
       previous[position] = before
       lengths[position] = lengths[before] + 1
@@ -134,10 +145,83 @@ simd fn link(
   )
 }
 
+// The table has the latest position before `end` for each target, where a search for it ends.
+spec fn is_table_of(latest: [Position], targets: [Arrangement], end: Int) -> Bool {
+  0 <= end <= targets.size
+    and latest.size <= 1 << 48
+    and (every slot, position in latest {
+      position == 0
+        or (position < end
+          and targets[position] != 0
+          and position == chains.latest(targets, targets[position], end)
+          and is_reached(latest, targets, targets[position], slot))
+    })
+    and every position in 1..end {
+      targets[position] == 0
+        or any found in latest { found < targets.size and targets[found] == targets[position] }
+    }
+}
+
+// A search for the arrangement gets as far as `end`, wrapping around if it has to.
+spec fn is_reached(
+  latest: [Position],
+  targets: [Arrangement],
+  wanted: Arrangement,
+  end: Int,
+) -> Bool {
+  latest.size <= 1 << 48 and every slot, position in latest {
+    home = first_slot(latest.size, wanted)
+    is_passed = if home <= end { home <= slot < end } else { slot >= home or slot < end }
+    not is_passed
+      or (position < targets.size and targets[position] != 0 and targets[position] != wanted)
+  }
+}
+
+spec fn ends_search(
+  latest: [Position],
+  targets: [Arrangement],
+  wanted: Arrangement,
+  slot: Int,
+) -> Bool {
+  0 <= slot < latest.size
+    and latest[slot] < targets.size
+    and (targets[latest[slot]] == 0 or targets[latest[slot]] == wanted)
+    and is_reached(latest, targets, wanted, slot)
+}
+
+proof fn a_search_finds_the_latest(
+  latest: [Position],
+  targets: [Arrangement],
+  end: Int,
+  wanted: Arrangement,
+  slot: Int,
+) {
+  require is_table_of(latest, targets, end), ends_search(latest, targets, wanted, slot)
+  require wanted != 0, targets[0] == 0
+  claim latest[slot] == chains.latest(targets, wanted, end)
+  claim every other, position in latest { other == slot or targets[position] != wanted }
+}
+
+// The latest position before `end` with each target has the count of them, and the others have 0.
+spec fn are_lengths(lengths: [u16], targets: [Arrangement], end: Int) -> Bool {
+  lengths.size == targets.size and every position, target in targets {
+    is_latest = target != 0 and position > 0 and chains.latest(targets, target, end) == position
+    lengths[position] == if is_latest { 1 + tally(targets, target, position) } else { 0 }
+  }
+}
+
+inline fn first_slot(slot_count: Size, wanted: Arrangement) -> Int {
+  Int((wanted *% 0x9e37_79b9_7f4a_7c15).mul_high(u64(slot_count)))
+}
+
 // Returns the slot that has this target, or else the vacant one where it belongs.
 inline fn find_slot(latest: [Position], targets: [Arrangement], wanted: Arrangement) -> Int {
-  var slot = Int((wanted *% 0x9e37_79b9_7f4a_7c15).mul_high(u64(latest.size)))
+  claim ends_search(latest, targets, wanted, result)
+
+  var slot = first_slot(latest.size, wanted)
   loop {
+    invariant slot >= 0 and is_reached(latest, targets, wanted, slot)
+
     found = targets[latest[slot]]
     if min(found ^ wanted, found) == 0 { return slot }  // It's either, in one predictable test.
     slot = if slot + 1 == latest.size { 0 } else { slot + 1 }

@@ -1,0 +1,99 @@
+// Terms for proofs about the positions that share a target, in a stage's aims.
+import ./arrangement { Arrangement }
+
+// The last position before `end` that's aimed at the target, or 0 if there's none.
+pub spec fn latest(aims: [Arrangement], target: Arrangement, end: Int) -> Int {
+  opaque
+
+  claim result == 0 or (0 < result < min(end, aims.size) and aims[result] == target)
+  claim every position in result + 1..min(end, aims.size) { aims[position] != target }
+
+  if end <= 1 { return 0 }
+  if end <= aims.size and aims[end - 1] == target { end - 1 } else { latest(aims, target, end - 1) }
+}
+
+// How many positions before `end` are aimed at the target.
+pub spec fn tally(aims: [Arrangement], target: Arrangement, end: Int) -> Int {
+  claim result >= 0
+
+  if end <= 1 { return 0 }
+  tally(aims, target, end - 1) + Int(end <= aims.size and aims[end - 1] == target)
+}
+
+pub proof fn tally_follows_latest(aims: [Arrangement], target: Arrangement, end: Int) {
+  claim tally(aims, target, end)
+    == if latest(aims, target, end) == 0 {
+      0
+    } else {
+      1 + tally(aims, target, latest(aims, target, end))
+    }
+
+  if end > 1 { tally_follows_latest(aims, target, end - 1) }
+}
+
+// No later position has this one's target.
+pub spec fn is_last(aims: [Arrangement], position: Int) -> Bool {
+  0 < position < aims.size
+    and aims[position] != 0
+    and latest(aims, aims[position], aims.size) == position
+}
+
+// Each position before `end` that has a target is linked to the one before it with that target.
+pub spec fn is_linked(aims: [Arrangement], previous: [u16], end: Int) -> Bool {
+  end <= min(aims.size, previous.size) and every position in 1..end {
+    aims[position] == 0 or previous[position] == latest(aims, aims[position], position)
+  }
+}
+
+// The lane has every position that's aimed at the target, once and in order, after any blanks.
+pub spec fn is_route(lane: [u16], aims: [Arrangement], target: Arrangement) -> Bool {
+  lane.size > 0
+    and lane[lane.size - 1] == latest(aims, target, aims.size)
+    and (every at in 1..lane.size { lane[at - 1] == latest(aims, target, lane[at]) })
+    and latest(aims, target, lane[0]) == 0
+}
+
+// Each of the lane's positions is the link from the next.
+pub spec fn follows(lane: [u16], previous: [u16]) -> Bool {
+  every at in 1..lane.size {
+    lane[at] < previous.size and lane[at - 1] == previous[lane[at]]
+  }
+}
+
+pub proof fn links_give_a_route(lane: [u16], previous: [u16], aims: [Arrangement], last: Int) {
+  require is_linked(aims, previous, aims.size), previous.size > 0, previous[0] == 0
+  require is_last(aims, last), lane.size >= tally(aims, aims[last], aims.size), lane.size > 0
+  require lane[lane.size - 1] == last, follows(lane, previous)
+  claim is_route(lane, aims, aims[last])
+
+  tally_follows_latest(aims, aims[last], aims.size)
+  links_stay_on_target(lane, previous, aims, aims[last], lane.size - 1)
+}
+
+proof fn links_stay_on_target(
+  lane: [u16],
+  previous: [u16],
+  aims: [Arrangement],
+  target: Arrangement,
+  from: Int,
+) {
+  require is_linked(aims, previous, aims.size), previous.size > 0, previous[0] == 0
+  require follows(lane, previous), target != 0, 0 <= from < lane.size
+  require lane[from] == 0 or (lane[from] < aims.size and aims[lane[from]] == target)
+  require tally(aims, target, lane[from]) <= from
+  claim every at in 1..from + 1 { lane[at - 1] == latest(aims, target, lane[at]) }
+  claim latest(aims, target, lane[0]) == 0
+  decreases from
+
+  tally_follows_latest(aims, target, lane[from])
+  if from > 0 { links_stay_on_target(lane, previous, aims, target, from - 1) }
+}
+
+pub proof fn links_keep_a_blank(lane: [u16], previous: [u16], from: Int) {
+  require follows(lane, previous), previous.size > 0, previous[0] == 0
+  require 0 <= from < lane.size, lane[from] == 0
+  claim every at in 0..from + 1 { lane[at] == 0 }
+  decreases from
+
+  if from > 0 { links_keep_a_blank(lane, previous, from - 1) }
+}
