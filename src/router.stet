@@ -1,7 +1,8 @@
 // Works out a bucket's routes, by sending each hop to a hash table that fits in a core's cache.
 import ./arrangement { Arrangement, Hop }
-import ./chains { is_linked, tally }
+import ./chains { follows, is_last, is_linked, tally }
 import ./roster { lanes }
+import ./row_order
 import ./routes { Routes }
 import ./scanning { each_index_where }
 import ./seating
@@ -31,7 +32,7 @@ pub simd fn Router.route(edit self, from: Stage) -> Routes {
   edit lengths = @lengths[..size]
   flips = aim(from, edit targets)
   link(targets, edit @latest, edit previous, edit lengths)
-  rows = sort_rows(lengths, from.section_count())
+  rows = row_order.sort_rows(lengths, from.section_count())
   own = from.section(0)
   members = own.arrangements[..own.size]
   var routed = Routes { flips }
@@ -228,35 +229,46 @@ inline fn find_slot(latest: [Position], targets: [Arrangement], wanted: Arrangem
   }
 }
 
-// Returns each row's last position, with the longest rows first.
-simd fn sort_rows(lengths: [u16], longest: Int) -> List<Position> {
-  var unsorted = List<Position>(), starts = List.filled(longest + 1, 0)
-  each_index_where(
-    lengths,
-    length => length != 0,
-    position => {
-      unsorted.push(Position(position))
-      starts[lengths[position] - 1] += 1
-    },
-  )
-
-  for length in reverse 0..longest { starts[length] += starts[length + 1] }
-  var rows = List.filled(unsorted.size, Position(0))
-  for last in unsorted {
-    rows[starts[lengths[last]]] = last
-    starts[lengths[last]] += 1
-  }
-
-  rows
-}
-
 // Follows each chain back. One that has run out stays at position 0, which is a blank.
 fn list_terms(rows: [Position], previous: [Position], edit routed: Routes) {
-  for first in 0..rows.size by lanes {
-    edit band = routed.band_of(first)
-    for k, last in rows[first..].first_items(lanes) { band[band.size - 1][k] = last }
-    for at in reverse 1..band.size {
-      for k in 0..lanes { band[at - 1][k] = previous[band[at][k]] }
+  proved require routed.has_bands() and rows.size <= routed.homes.size < rows.size + lanes
+  claim routed.has_bands() and every row in 0..routed.homes.size {
+    routed.lane(row).size == (old routed).lane(row).size
+      and routed.last_of(row) == (rows.get(row) else 0)
+      and follows(routed.lane(row), previous)
+  }
+
+  for index in 0..routed.band_ends.size {
+    invariant routed.terms.size == (old routed.terms).size
+    invariant every row in 0..index * lanes {
+      routed.last_of(row) == (rows.get(row) else 0) and follows(routed.lane(row), previous)
     }
+
+    list_band(
+      rows[index * lanes..].first_items(lanes),
+      previous,
+      edit routed.band_of(index * lanes),
+    )
+  }
+}
+
+inline fn list_band(lasts: [Position], previous: [Position], edit band: [[Position; lanes]]) {
+  claim every k in 0..lanes { band[band.size - 1][k] == (lasts.get(k) else 0) }
+  claim every at in 1..band.size {
+    every k in 0..lanes {
+      band[at][k] < previous.size and band[at - 1][k] == previous[band[at][k]]
+    }
+  }
+
+  for k in 0..lanes { band[band.size - 1][k] = lasts.get(k) else 0 }
+  for at in reverse 1..band.size {
+    invariant every k in 0..lanes { band[band.size - 1][k] == (lasts.get(k) else 0) }
+    invariant every done in at..band.size {
+      every k in 0..lanes {
+        band[done][k] < previous.size and band[done - 1][k] == previous[band[done][k]]
+      }
+    }
+
+    for k in 0..lanes { band[at - 1][k] = previous[band[at][k]] }
   }
 }

@@ -1,6 +1,9 @@
 // The outcome of hashing one bucket of the second table: which of its stage's positions make up
 // each sum. While the roster's members stay the same, a step follows these and needs no searches.
+import ./arrangement { Arrangement }
+import ./chains { is_last, is_route }
 import ./roster { lanes }
+import ./seating
 import ./stage { Position }
 
 const prefetch_distance = 128
@@ -16,10 +19,91 @@ pub data Routes {
   holes: List<ByHeight> = [],   // The rows that are all blanks.
 }
 
+// Rules 2 and 3: each arrangement that's aimed at has just one row, which has all its positions.
+pub spec fn Routes.are_right_for(self, aims: [Arrangement], shard_slots: Size) -> Bool {
+  @has_rows_for(aims, shard_slots)
+    and (every position in 0..aims.size {
+      not is_last(aims, position) or any row in 0..@homes.size { @last_of(row) == position }
+    })
+    and every at, row in @member_rows {
+      lanes + at < aims.size and (aims[lanes + at] == 0 or @is_row_of(row, aims, aims[lanes + at]))
+    }
+}
+
+// Each row is blank, or is the route of an arrangement that no other row has.
+pub spec fn Routes.has_rows_for(self, aims: [Arrangement], shard_slots: Size) -> Bool {
+  @has_bands()
+    and (every row in 0..@homes.size { @is_blank(row) or @is_right_row(row, aims, shard_slots) })
+    and (every row in 0..@homes.size {
+      every earlier in 0..row { @last_of(row) == 0 or @last_of(row) != @last_of(earlier) }
+    })
+    and @are_holes(@holes)
+}
+
+pub spec fn Routes.is_right_row(self, row: Int, aims: [Arrangement], shard_slots: Size) -> Bool {
+  last = @last_of(row)
+  0 <= row < @homes.size
+    and is_last(aims, last)
+    and is_route(@lane(row), aims, aims[last])
+    and @homes[row] == seating.home_slot(shard_slots, aims[last])
+}
+
+pub spec fn Routes.is_row_of(self, row: Int, aims: [Arrangement], target: Arrangement) -> Bool {
+  0 <= row < @homes.size and 0 < @last_of(row) < aims.size and aims[@last_of(row)] == target
+}
+
+pub spec fn Routes.are_holes(self, holes: [ByHeight]) -> Bool {
+  holes.all_distinct(hole => index_in(hole))
+    and every hole in holes { index_in(hole) < @homes.size and @is_blank(index_in(hole)) }
+}
+
+// The bands divide up the terms, and none is empty.
+pub spec fn Routes.has_bands(self) -> Bool {
+  @homes.size == lanes * @band_ends.size
+    and @band_start(@band_ends.size) == @terms.size
+    and every band, end in @band_ends {
+      end > 0 and every earlier in 0..band { @band_ends[earlier] < end }
+    }
+}
+
+pub spec fn Routes.band_start(self, band: Int) -> Int { @band_ends.get(band - 1) else 0 }
+
+// A row's positions.
+pub spec fn Routes.lane(self, row: Int) -> [Position] {
+  opaque
+
+  claim result.size
+    == if row >= 0 and @band_start(row / lanes + 1) <= @terms.size {
+      max(@band_start(row / lanes + 1) - @band_start(row / lanes), 0)
+    } else {
+      0
+    }
+
+  claim every at, position in result {
+    position == @terms[@band_start(row / lanes) + at][row % lanes]
+  }
+
+  (start, end) = (@band_start(row / lanes), @band_start(row / lanes + 1))
+  if row < 0 or not (start <= end <= @terms.size) { return [] }
+  @terms[start..end].map(term => term[row % lanes])
+}
+
+pub spec fn Routes.last_of(self, row: Int) -> Int { @lane(row).last() else 0 }
+
+pub spec fn Routes.is_blank(self, row: Int) -> Bool {
+  every position in @lane(row) { position == 0 }
+}
+
 // An index with a height, packed so that they sort by the height.
 pub type ByHeight = u32
 
-pub inline fn by_height(height: Int, index: Int) -> ByHeight { u32((height << 16) | index) }
+pub inline fn by_height(height: Int, index: Int) -> ByHeight {
+  require 0 <= index < 1 << 16
+  claim index_in(result) == index
+
+  u32((height << 16) | index)
+}
+
 pub inline fn height_in(packed: ByHeight) -> Int { packed >> 16 }
 pub inline fn index_in(packed: ByHeight) -> Int { packed & 0xffff }
 
@@ -31,11 +115,44 @@ pub fn Routes.bytes(self) -> Int {
 
 // Adds blank bands for `row_count` more rows. Those that are left over in the last band are holes.
 pub fn Routes.add_bands(edit self, heights: [u16], row_count: Int) {
-  require heights.size == row_count.ceil_div(lanes)
+  require row_count >= 0,
+    heights.size == row_count.ceil_div(lanes),
+    heights.all(height => height > 0)
+  claim @homes.size == old @homes.size + lanes * heights.size
+    and @homes[..old @homes.size] == old @homes
+  claim if (old self).has_bands() {
+    @has_bands()
+      and (every row in 0..old @homes.size { @lane(row) == (old self).lane(row) })
+      and every row in old @homes.size..@homes.size {
+        @is_blank(row) and @lane(row).size == heights[(row - old @homes.size) / lanes]
+      }
+  }
+
+  claim if (old self).has_bands() {
+    old @holes.size <= @holes.size
+      and @holes[..old @holes.size] == old @holes
+      and @holes.size - old @holes.size == lanes * heights.size - row_count
+      and every at in old @holes.size..@holes.size {
+        index_in(@holes[at]) == old @homes.size + row_count + at - old @holes.size
+      }
+  }
 
   var end = @terms.size
   @band_ends.reserve_exact(heights.size)
-  for height in heights {
+  for band, height in heights {
+    invariant @band_ends.size == old @band_ends.size + band
+      and @band_ends[..old @band_ends.size] == old @band_ends
+    invariant end >= @terms.size
+    invariant if (old self).has_bands() {
+      end == @band_start(@band_ends.size)
+        and (every at, own_end in @band_ends {
+          0 < own_end <= end and every earlier in 0..at { @band_ends[earlier] < own_end }
+        })
+        and every at in old @band_ends.size..@band_ends.size {
+          @band_ends[at] == @band_start(at) + heights[at - old @band_ends.size]
+        }
+    }
+
     end += height
     @band_ends.push(u16(end))
   }
@@ -43,6 +160,12 @@ pub fn Routes.add_bands(edit self, heights: [u16], row_count: Int) {
   @terms.reserve_exact(end - @terms.size)
   @terms.grow_to(end, [Position(0); lanes])
   for row in @homes.size + row_count..@band_ends.size * lanes {
+    invariant @holes.size == old @holes.size + row - @homes.size - row_count
+      and @holes[..old @holes.size] == old @holes
+    invariant every at in old @holes.size..@holes.size {
+      index_in(@holes[at]) == @homes.size + row_count + at - old @holes.size
+    }
+
     @holes.push(by_height(heights[heights.size - 1], row))
   }
 
