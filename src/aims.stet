@@ -47,6 +47,11 @@ pub spec fn Stage.aim(self, buckets: [Bucket], section: Int, at: Int) -> Arrange
   if is_counted { @destination(section, @member_of(section, at)) } else { 0 }
 }
 
+// How many of the bucket's own members `buckets` count.
+pub spec fn Stage.own_size(self, buckets: [Bucket]) -> Int {
+  buckets.get(@source_of(0))?.size else 0
+}
+
 pub spec fn Stage.aims_before(self, buckets: [Bucket], section: Int) -> [Arrangement] {
   claim result.size == @start_of(section) and every position in 0..lanes { result[position] == 0 }
 
@@ -68,4 +73,16 @@ pub proof fn aims_follow_sections(from: Stage, buckets: [Bucket], section: Int, 
   }
 
   if section < count - 1 { aims_follow_sections(from, buckets, section, count - 1) }
+}
+
+// The bucket's own members come first, and are all different.
+pub proof fn own_members_come_first(from: Stage, buckets: [Bucket]) {
+  require from.own_size(buckets) <= from.room_of(0)
+
+  spec aims = from.aims_before(buckets, 1 + from.operator.hoppings.size)
+  claim lanes + from.own_size(buckets) <= aims.size
+  claim every at in 0..from.own_size(buckets) { aims[lanes + at] == from.member_of(0, at) }
+  claim roster.has_no_repeats(aims[..lanes + from.own_size(buckets)])
+
+  aims_follow_sections(from, buckets, 0, 1 + from.operator.hoppings.size)
 }

@@ -10,7 +10,7 @@ import ./stage { Position, Stage }
 
 // Space that's used again for each bucket. Every list but `latest` has an item for each position.
 pub type Router {
-  shard_slots: Int,
+  pub readonly shard_slots: Size,
   targets: List<Arrangement>,  // Where each position's contribution goes, or 0 if it can't hop.
   previous: List<Position>,    // The position before it with the same target, or 0.
   lengths: List<u16>,          // If it's the last with its target, how many have that. Otherwise 0.
@@ -22,6 +22,8 @@ pub fn Router.new(shard_slots: Int) -> Router {
 }
 
 pub simd fn Router.route(edit self, from: Stage) -> Routes {
+  claim result.suit(from, @shard_slots) and @shard_slots == old @shard_slots
+
   size = from.size()
   @targets.grow_to(size, 0)
   @previous.grow_to(size, 0)
@@ -33,20 +35,90 @@ pub simd fn Router.route(edit self, from: Stage) -> Routes {
   flips = aim(from, edit targets)
   link(targets, edit @latest, edit previous, edit lengths)
   rows = row_order.sort_rows(lengths, from.section_count())
-  own = from.section(0)
-  members = own.arrangements[..own.size]
-  var routed = Routes { flips }
-  routed.add_bands(rows.chunks(lanes).map(band => lengths[band[0]]), rows.size)
-  list_terms(rows, previous, edit routed)
+  var routed = lay_out(rows, targets, previous, lengths, @shard_slots)
+  routed.flips = flips
 
   // The lengths have been used, so their list can now give the row that ends at each position.
   for row, last in rows {
-    routed.homes[row] = u16(seating.home_slot(@shard_slots, targets[last]))
+    invariant lengths.size == size and every done in 0..row { lengths[rows[done]] == done }
+
     lengths[last] = u16(row)
   }
 
-  routed.member_rows = members.map(member => lengths[@latest[find_slot(@latest, targets, member)]])
+  own = from.section(0)
+  proof stage.own_members_come_first(from, from.members.buckets)
+  routed.member_rows = find_rows(own.arrangements[..own.size], @latest, targets, lengths)
+  prove targets == from.aims() and own.size == from.own_size(from.members.buckets)
+  prove every at, row in routed.member_rows {
+    routed.is_row_of(row, targets, targets[lanes + at])
+  } by {
+    prove own.arrangements[at] == targets[lanes + at] and own.arrangements[at] != 0
+    last = chains.latest(targets, own.arrangements[at], targets.size)
+    prove is_last(targets, last) and lengths[last] == row
+    prove any listed in rows { listed == last }
+    prove row < rows.size and rows[row] == last
+  }
+
   routed
+}
+
+// Gives each row a lane, in the order of `rows`.
+inline fn lay_out(
+  rows: [Position],
+  targets: [Arrangement],
+  previous: [Position],
+  lengths: [u16],
+  shard_slots: Size,
+) -> Routes {
+  proved require is_linked(targets, previous, targets.size)
+    and previous.size > 0
+    and previous[0] == 0
+  proved require are_lengths(lengths, targets, targets.size) and row_order.are_rows(rows, lengths)
+  claim result.are_right_for(targets, shard_slots) and rows.size <= result.homes.size
+  claim every row, last in rows { result.last_of(row) == last }
+
+  var routed = Routes { flips: [] }
+  heights = List.filled_by(rows.size.ceil_div(lanes), band => lengths[rows[band * lanes]])
+  routed.add_bands(heights, rows.size)
+  list_terms(rows, previous, edit routed)
+  for row, last in rows {
+    invariant routed.homes.size == heights.size * lanes and every done in 0..row {
+      routed.homes[done] == seating.home_slot(shard_slots, targets[rows[done]])
+    }
+
+    routed.homes[row] = u16(seating.home_slot(shard_slots, targets[last]))
+  }
+
+  prove every row, last in rows { routed.is_right_row(row, targets, shard_slots) } by {
+    chains.tally_follows_latest(targets, targets[last], targets.size)
+    prove lengths[last] <= heights[row / lanes]
+    chains.links_give_a_route(routed.lane(row), previous, targets, last)
+  }
+
+  prove every row in rows.size..routed.homes.size { routed.is_blank(row) } by {
+    chains.links_keep_a_blank(routed.lane(row), previous, routed.lane(row).size - 1)
+  }
+
+  routed
+}
+
+inline fn find_rows(
+  members: [Arrangement],
+  latest: [Position],
+  targets: [Arrangement],
+  row_at: [u16],
+) -> List<u16> {
+  require members.all(member => member != 0)
+  proved require is_table_of(latest, targets, targets.size) and targets.size > 0 and targets[0] == 0
+  claim result.size == members.size and every at, row in result {
+    members[at] != 0 and row_at.get(chains.latest(targets, members[at], targets.size)) == some(row)
+  }
+
+  members.map(member => {
+    slot = find_slot(latest, targets, member)
+    proof a_search_finds_the_latest(latest, targets, targets.size, member, slot)
+    row_at[latest[slot]]
+  })
 }
 
 // Fills in the targets, and returns the stage's flips.

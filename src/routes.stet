@@ -4,7 +4,7 @@ import ./arrangement { Arrangement }
 import ./chains { is_last, is_route }
 import ./roster { lanes }
 import ./seating
-import ./stage { Position }
+import ./stage { Position, Stage }
 
 const prefetch_distance = 128
 
@@ -26,8 +26,13 @@ pub spec fn Routes.are_right_for(self, aims: [Arrangement], shard_slots: Size) -
       not is_last(aims, position) or any row in 0..@homes.size { @last_of(row) == position }
     })
     and every at, row in @member_rows {
-      lanes + at < aims.size and (aims[lanes + at] == 0 or @is_row_of(row, aims, aims[lanes + at]))
+      lanes + at < aims.size and @is_row_of(row, aims, aims[lanes + at])
     }
+}
+
+pub spec fn Routes.suit(self, from: Stage, shard_slots: Size) -> Bool {
+  @are_right_for(from.aims(), shard_slots)
+    and @member_rows.size == from.own_size(from.members.buckets)
 }
 
 // Each row is blank, or is the route of an arrangement that no other row has.
