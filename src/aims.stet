@@ -77,7 +77,7 @@ pub proof fn aims_follow_sections(from: Stage, buckets: [Bucket], section: Int, 
 
 // The bucket's own members come first, and are all different.
 pub proof fn own_members_come_first(from: Stage, buckets: [Bucket]) {
-  require from.own_size(buckets) <= from.room_of(0)
+  require from.own_size(buckets) <= from.own_size(from.members.buckets)
 
   spec aims = from.aims_before(buckets, 1 + from.operator.hoppings.size)
   claim lanes + from.own_size(buckets) <= aims.size

@@ -1,5 +1,6 @@
 // Terms for proofs about the positions that share a target, in a stage's aims.
 import ./arrangement { Arrangement }
+import ./stage
 
 // The last position before `end` that's aimed at the target, or 0 if there's none.
 pub spec fn latest(aims: [Arrangement], target: Arrangement, end: Int) -> Int {
@@ -96,4 +97,67 @@ pub proof fn links_keep_a_blank(lane: [u16], previous: [u16], from: Int) {
   decreases from
 
   if from > 0 { links_keep_a_blank(lane, previous, from - 1) }
+}
+
+// Rule 3: all the values that are aimed at the target from before `end`, added up in order.
+pub spec fn total(values: [F64], aims: [Arrangement], target: Arrangement, end: Int) -> F64 {
+  if end <= 1 { return stage.nothing }
+  earlier = total(values, aims, target, end - 1)
+  is_aimed = end <= min(aims.size, values.size) and aims[end - 1] == target
+  if is_aimed { earlier + values[end - 1] } else { earlier }
+}
+
+// The values at a lane's first `count` positions, added up in order.
+pub spec fn lane_total(values: [F64], lane: [u16], count: Int) -> F64 {
+  position = lane.get(count - 1) else return stage.nothing
+  lane_total(values, lane, count - 1) + (values.get(position) else stage.nothing)
+}
+
+pub proof fn a_route_adds_up_to_the_total(
+  values: [F64],
+  lane: [u16],
+  aims: [Arrangement],
+  target: Arrangement,
+  count: Int,
+) {
+  require is_route(lane, aims, target), 0 <= count <= lane.size
+  require 0 < aims.size <= values.size, identical(values[0], stage.nothing)
+  claim identical(
+    lane_total(values, lane, count),
+    total(values, aims, target, lane.get(count) else aims.size),
+  )
+  decreases count
+
+  adding_nothing_to_nothing(values[0], values[0])
+  total_follows_latest(values, aims, target, lane.get(count) else aims.size)
+  if count > 0 {
+    a_route_adds_up_to_the_total(values, lane, aims, target, count - 1)
+  }
+}
+
+proof fn total_follows_latest(values: [F64], aims: [Arrangement], target: Arrangement, end: Int) {
+  require aims.size <= values.size
+
+  spec last = latest(aims, target, end)
+  claim identical(
+    total(values, aims, target, end),
+    if last == 0 { stage.nothing } else { total(values, aims, target, last) + values[last] },
+  )
+
+  if end > 1 { total_follows_latest(values, aims, target, end - 1) }
+}
+
+pub proof fn blanks_add_up_to_nothing(values: [F64], lane: [u16], count: Int) {
+  require values.size > 0,
+    identical(values[0], stage.nothing),
+    every position in lane { position == 0 }
+  claim identical(lane_total(values, lane, count), stage.nothing)
+
+  adding_nothing_to_nothing(values[0], values[0])
+  if count > 0 { blanks_add_up_to_nothing(values, lane, count - 1) }
+}
+
+proof fn adding_nothing_to_nothing(a: F64, b: F64) {
+  require identical(a, stage.nothing), identical(b, stage.nothing)
+  claim identical(a + b, stage.nothing)
 }

@@ -61,6 +61,11 @@ pub simd fn Outsiders.new(edit sums: [F64], least: Magnitude, most: Int) -> Outs
   }
 }
 
+pub spec fn Outsiders.has(self, sum: F64) -> Bool {
+  (any other in @unlisted { identical(other, sum) })
+    or any leader in @leaders { identical(leader.sum, sum) }
+}
+
 pub spec fn Outsiders.has_leader(self, row: Int, sum: F64) -> Bool {
   any leader in @leaders { leader.row == row and identical(leader.sum, sum) }
 }

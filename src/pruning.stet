@@ -40,6 +40,7 @@ fn cutoff_among_members(members: Roster, shards: [SumShard], quota: Quota) -> Ra
 // Keeps the `quota` largest sums. If outsiders are among them, they're left enrolled in the roster.
 // If that's a lot of them, the roster is also left ungrouped, and the routes are freed.
 pub fn prune(edit source: Source, edit summed: SumTable, quota: Quota) {
+  proved require summed.is_complete_for(source.members)
   proved require sums.has_true_extremes(source.members, summed.shards)
   claim is_pruned(source, summed.shards) and source.members.has_scopes_of(old source.members)
 

@@ -58,7 +58,7 @@ fn Shard.new(scope: Scope, spare_ids: Size) -> Shard {
 
 // The members of a shard that share some more bits of its hash. They're next to each other, with
 // spare ids after them up to `room`.
-pub data Bucket { first: Id, size: u16, room: u16 }
+pub data Bucket { first: Id, size: u16, room: u16 } where size <= room
 
 pub data Roster {
   shards: List<Shard>,

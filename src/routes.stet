@@ -1,7 +1,7 @@
 // The outcome of hashing one bucket of the second table: which of its stage's positions make up
 // each sum. While the roster's members stay the same, a step follows these and needs no searches.
 import ./arrangement { Arrangement }
-import ./chains { is_last, is_route }
+import ./chains { is_last, is_route, lane_total }
 import ./roster { lanes }
 import ./seating
 import ./stage { Position, Stage }
@@ -31,7 +31,8 @@ pub spec fn Routes.are_right_for(self, aims: [Arrangement], shard_slots: Size) -
 }
 
 pub spec fn Routes.suit(self, from: Stage, shard_slots: Size) -> Bool {
-  @are_right_for(from.aims(), shard_slots)
+  from.aims().size <= stage.max_size
+    and @are_right_for(from.aims(), shard_slots)
     and @member_rows.size == from.own_size(from.members.buckets)
 }
 
@@ -196,15 +197,29 @@ pub inline fn Routes.rows_where(self, test: fn(u16) -> Bool) -> List<u16> {
   rows
 }
 
+pub spec fn Routes.are_sums(self, sums: [F64], values: [F64], count: Int) -> Bool {
+  count <= sums.size and every row in 0..count {
+    identical(sums[row], lane_total(values, @lane(row), @lane(row).size))
+  }
+}
+
 // Adds up each row of a filled stage, in the order of its positions. This is the hot loop.
 pub simd fn Routes.add_up(self, values: [F64], edit sums: [F64]) {
   require values.size == stage.max_size
+  claim if @has_bands() { @are_sums(sums, values, @homes.size) }
 
   var start = 0
   for band, end in @band_ends {
+    invariant start == @band_start(band)
+    invariant if @has_bands() { @are_sums(sums, values, band * lanes) }
+
     var totals = [stage.nothing; lanes]
     terms = @terms[start..end]
     for at, term in terms {
+      invariant every k in 0..lanes {
+        identical(totals[k], lane_total(values, @lane(band * lanes + k), at))
+      }
+
       terms.prefetch(at + prefetch_distance)
       for k in 0..lanes { totals[k] += values[term[k]] }
     }
@@ -217,4 +232,44 @@ pub simd fn Routes.add_up(self, values: [F64], edit sums: [F64]) {
 
 pub inline fn Routes.last_position(self, row: Size) -> Position {
   @terms[@band_ends[row / lanes] - 1][row % lanes]
+}
+
+// Each row has all that's aimed at its arrangement, or nothing if it's blank.
+pub spec fn Routes.are_totals(self, sums: [F64], values: [F64], aims: [Arrangement]) -> Bool {
+  sums.size == @homes.size and every row, sum in sums {
+    last = @last_of(row)
+    if last == 0 {
+      identical(sum, stage.nothing)
+    } else {
+      last < aims.size and identical(sum, chains.total(values, aims, aims[last], aims.size))
+    }
+  }
+}
+
+pub proof fn rows_add_up_to_totals(
+  routed: Routes,
+  aims: [Arrangement],
+  shard_slots: Size,
+  values: [F64],
+  sums: [F64],
+) {
+  require routed.has_rows_for(aims, shard_slots), sums.size == routed.homes.size
+  require routed.are_sums(sums, values, sums.size)
+  require 0 < aims.size <= values.size, identical(values[0], stage.nothing)
+  claim routed.are_totals(sums, values, aims)
+
+  prove every row, sum in sums {
+    if routed.is_blank(row) { identical(sum, stage.nothing) }
+  } by {
+    chains.blanks_add_up_to_nothing(values, routed.lane(row), routed.lane(row).size)
+  }
+
+  prove every row, sum in sums {
+    if not routed.is_blank(row) {
+      identical(sum, chains.total(values, aims, aims[routed.last_of(row)], aims.size))
+    }
+  } by {
+    lane = routed.lane(row)
+    chains.a_route_adds_up_to_the_total(values, lane, aims, aims[routed.last_of(row)], lane.size)
+  }
 }

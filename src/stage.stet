@@ -75,6 +75,8 @@ pub fn largest_size(operator: Hamiltonian, members: Roster) -> Int {
 // Writes the contributions to -H times the state, which is the weights times `scale`. `flips` has a
 // bit for each position of each signed hop's section, which is set if the sign flips.
 pub simd fn Stage.fill(self, flips: [u8], scale: F64, edit values: [F64]) {
+  claim identical(values[0], nothing)
+
   values[..lanes].fill(nothing)
   own = @section(0)
   edit stays = values[lanes..][..own.weights.size]
@@ -85,6 +87,8 @@ pub simd fn Stage.fill(self, flips: [u8], scale: F64, edit values: [F64]) {
 
   var start = lanes + own.room, flips_start = 0
   for index, hopping in @operator.hoppings {
+    invariant start >= lanes and identical(values[0], nothing)
+
     section = @section(index + 1)
     next = @section(min(index + 2, @operator.hoppings.size)).weights
     edit to = values[start..][..section.weights.size]

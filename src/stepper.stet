@@ -46,7 +46,8 @@ pub data Report {
 pub spec fn Stepper.is_ready(self) -> Bool {
   @source.members.is_for(@particles)
     and if @source.members.buckets.size > 0 {
-      sums.has_true_extremes(@source.members, @summed.shards)
+      @summed.is_complete_for(@source.members)
+        and sums.has_true_extremes(@source.members, @summed.shards)
     } else {
       pruning.is_pruned(@source, @summed.shards)
     }

@@ -1,11 +1,12 @@
 // The second table. It's summed a bucket at a time, in a core's cache. The sums of the roster's
 // members are stored, and of the rest just enough to tell whether pruning has to see them again.
+import ./chains
 import ./crew
 import ./hamiltonian { Hamiltonian }
 import ./outsiders { Outsiders }
 import ./patching { Patcher }
 import ./ranking { Columns, Magnitude, Rank, Sharded, magnitude }
-import ./roster { Bucket, Roster }
+import ./roster { Bucket, Roster, lanes }
 import ./router { Router }
 import ./routes { Routes }
 import ./sizes
@@ -136,11 +137,70 @@ pub spec fn has_true_extremes(members: Roster, shards: [SumShard]) -> Bool {
 
 // Fills `row_sums` with a bucket of -H times the state.
 fn Workspace.add_up(edit self, from: Stage, routed: Routes, scale: F64) {
+  claim if routed.suit(from, @router.shard_slots) { @has_totals(from, routed) }
+
   if @values.is_empty() { @values = List.filled(stage.max_size, 0.0) }
   @row_sums.grow_to(routed.homes.size, 0.0)
   @row_sums.truncate(routed.homes.size)
   from.fill(routed.flips, scale, edit @values)
   routed.add_up(@values, edit @row_sums)
+  prove if routed.suit(from, @router.shard_slots) { @has_totals(from, routed) } by {
+    routes.rows_add_up_to_totals(routed, from.aims(), @router.shard_slots, @values, @row_sums)
+  }
+}
+
+// Each row has the total for its arrangement, or nothing if it has none.
+spec fn Workspace.has_totals(self, from: Stage, routed: Routes) -> Bool {
+  routed.are_totals(@row_sums, @values, from.aims())
+}
+
+// Stores the sums of a bucket's members. Returns how many of them were reached, and the outsiders.
+fn Workspace.sum_bucket(
+  edit self,
+  from: Stage,
+  routed: Routes,
+  scale: F64,
+  watch: Magnitude,
+  edit member_sums: [F64],
+) -> (Int, Outsiders) {
+  claim if routed.suit(from, @router.shard_slots) {
+    has_every_total(from, @values, member_sums, result.1)
+  }
+
+  @add_up(from, routed, scale)
+  spec totals = @row_sums
+  reached = take_members(edit @row_sums, routed.member_rows, edit member_sums)
+  spec rest = @row_sums
+  others = Outsiders(edit @row_sums, watch, routed.homes.size / max_leader_share)
+  prove if routed.suit(from, @router.shard_slots) {
+    has_every_total(from, @values, member_sums, others)
+  } by {
+    stage.own_members_come_first(from, from.members.buckets)
+    prove routed.member_rows.all_distinct(row => row)
+    aims = from.aims()
+    prove every position, target in aims {
+      target == 0 or any row in 0..totals.size { routed.is_row_of(row, aims, target) }
+    } by {
+      prove chains.is_last(aims, chains.latest(aims, target, aims.size))
+    }
+  }
+
+  (reached, others)
+}
+
+// Rule 3: each arrangement that's aimed at has the total of all its contributions, as a member's
+// sum or as an outsider's.
+spec fn has_every_total(from: Stage, values: [F64], member_sums: [F64], others: Outsiders) -> Bool {
+  (aims, members) = (from.aims(), from.own_size(from.members.buckets))
+  members <= min(member_sums.size, aims.size - lanes)
+    and (every at in 0..members {
+      identical(member_sums[at], chains.total(values, aims, aims[lanes + at], aims.size))
+    })
+    and every target in aims {
+      target == 0
+        or (any at in 0..members { aims[lanes + at] == target })
+        or others.has(chains.total(values, aims, target, aims.size))
+    }
 }
 
 // Returns a bucket's outsiders with all those of at least this magnitude listed. If the stored ones
@@ -167,7 +227,9 @@ pub fn Workspace.outsiders_from(
 // a contribution to make room, and fails instead.
 pub fn SumTable.spread(edit self, source: Source, route_bytes: Int) -> F64 {
   require source.members.shards.size == @shards.size, source.members.is_grouped()
-  claim if succeeds { has_true_extremes(source.members, @shards) }
+  claim if succeeds {
+    @is_complete_for(source.members) and has_true_extremes(source.members, @shards)
+  }
 
   (scale, shard_bytes) = (source.scale(), route_bytes / @shards.size)
   overlaps = crew.map(
@@ -177,7 +239,8 @@ pub fn SumTable.spread(edit self, source: Source, route_bytes: Int) -> F64 {
     overlap => overlap is none,
   ) else fail Overflow {}
 
-  if @shards.size != source.members.shards.size { panic("the crew returns every shard") }
+  // No proof can follow a shard through the crew, so this repeats the claim of `fill`.
+  if not @is_complete_for(source.members) { panic("the crew fills every shard") }
 
   // So far, the sums are -H times the state. The shift comes last, since it depends on the energy.
   energy = -overlaps.filter_map(overlap => overlap).sum()
@@ -190,6 +253,19 @@ pub fn SumTable.spread(edit self, source: Source, route_bytes: Int) -> F64 {
   energy
 }
 
+// Every bucket of every shard has been summed.
+pub fn SumTable.is_complete_for(self, members: Roster) -> Bool {
+  claim result
+    == (@shards.size == members.shards.size
+      and every shard in @shards { shard.is_complete_for(members) })
+
+  @shards.size == members.shards.size and @shards.all(shard => shard.is_complete_for(members))
+}
+
+fn SumShard.is_complete_for(self, members: Roster) -> Bool {
+  members.shards.size > 0 and @outsiders.size == members.buckets_per_shard()
+}
+
 // Returns the shard's part of the state's overlap with the sums, or none if it overflows.
 fn SumShard.fill(
   edit self,
@@ -198,6 +274,8 @@ fn SumShard.fill(
   route_bytes: Int,
   edit space: Workspace,
 ) -> F64? {
+  claim if result is not none { @is_complete_for(source.members) }
+
   kept = source.members.shards[index]
   scale = source.scale()
   if @sums.size < kept.size() { @sums = List.filled(kept.size(), 0.0) }
@@ -205,19 +283,18 @@ fn SumShard.fill(
   (@reached, @outsiders) = (0, [])
   var spare_bytes = route_bytes - @route_bytes()
   for nth in 0..source.members.buckets_per_shard() {
+    invariant @outsiders.size == nth
+
     from = source.stage(index, nth)
     is_new = nth >= @routes.size
     if is_new { @routes.push(space.route(from)) }
     routed = @routes[min(nth, @routes.size - 1)]
     if is_new { spare_bytes -= routed.bytes() }
 
-    space.add_up(from, routed, scale)
     edit own = @sums[source.members.buckets[from.bucket].first..]
-    @reached += take_members(edit space.row_sums, routed.member_rows, edit own)
-    @outsiders.push(
-      Outsiders(edit space.row_sums, source.watch(), routed.homes.size / max_leader_share)
-    )
-    @reached += @outsiders[nth].reached
+    (members_reached, others) = space.sum_bucket(from, routed, scale, source.watch(), edit own)
+    @reached += members_reached + others.reached
+    @outsiders.push(others)
     if is_new and spare_bytes < 0 { @routes.pop() }
     if @reached > sizes.capacity(source.shard_slots) { return none }
   }
@@ -242,10 +319,25 @@ pub fn SumTable.patch_routes(edit self, source: Source, before: [Bucket], route_
 
 pub fn SumShard.route_bytes(self) -> Int { @routes.sum(routed => routed.bytes()) }
 
+spec fn are_taken(before: [F64], rows: [u16], after: [F64], taken: [F64]) -> Bool {
+  after.size == before.size
+    and rows.size <= taken.size
+    and (every row, sum in before {
+      identical(after[row], sum) or any moved in rows { moved == row }
+    })
+    and every at, row in rows {
+      row < before.size and (identical(taken[at], before[row]) or any i in 0..at { rows[i] == row })
+    }
+}
+
 // Moves the members' sums out of their rows, and returns how many were reached.
 fn take_members(edit row_sums: [F64], member_rows: [u16], edit member_sums: [F64]) -> Int {
+  claim are_taken(old row_sums, member_rows, row_sums, member_sums)
+
   var reached = 0
   for at, row in member_rows {
+    invariant are_taken(old row_sums, member_rows[..at], row_sums, member_sums)
+
     sum = replace(edit row_sums[row], stage.nothing)
     member_sums[at] = sum
     reached += Int(stage.is_something(sum))
