@@ -43,7 +43,8 @@ pub spec fn Stage.destination(self, section: Int, member: Arrangement) -> Arrang
 
 // Only the members that `buckets` count send anything.
 pub spec fn Stage.aim(self, buckets: [Bucket], section: Int, at: Int) -> Arrangement {
-  is_counted = buckets.get(@source_of(section)) is some(bucket) and at < bucket.size
+  is_counted = buckets.get(@source_of(section)) is some(bucket)
+    and at < min(bucket.size, @bucket_of(section).size)
   if is_counted { @destination(section, @member_of(section, at)) } else { 0 }
 }
 
@@ -60,8 +61,10 @@ pub spec fn Stage.aims_before(self, buckets: [Bucket], section: Int) -> [Arrange
     + range_list(0, @room_of(section - 1)).map(at => @aim(buckets, section - 1, at))
 }
 
-pub spec fn Stage.aims(self) -> [Arrangement] {
-  @aims_before(@members.buckets, 1 + @operator.hoppings.size)
+pub spec fn Stage.aims(self) -> [Arrangement] { @aims_with(@members.buckets) }
+
+pub spec fn Stage.aims_with(self, buckets: [Bucket]) -> [Arrangement] {
+  @aims_before(buckets, 1 + @operator.hoppings.size)
 }
 
 pub proof fn aims_follow_sections(from: Stage, buckets: [Bucket], section: Int, count: Int) {
@@ -79,10 +82,75 @@ pub proof fn aims_follow_sections(from: Stage, buckets: [Bucket], section: Int, 
 pub proof fn own_members_come_first(from: Stage, buckets: [Bucket]) {
   require from.own_size(buckets) <= from.own_size(from.members.buckets)
 
-  spec aims = from.aims_before(buckets, 1 + from.operator.hoppings.size)
+  spec aims = from.aims_with(buckets)
   claim lanes + from.own_size(buckets) <= aims.size
   claim every at in 0..from.own_size(buckets) { aims[lanes + at] == from.member_of(0, at) }
   claim roster.has_no_repeats(aims[..lanes + from.own_size(buckets)])
 
   aims_follow_sections(from, buckets, 0, 1 + from.operator.hoppings.size)
+}
+
+// The section that a position is in, of the first `count`.
+pub spec fn Stage.section_at(self, position: Int, count: Int) -> Int {
+  claim if lanes <= position < @start_of(count) {
+    0 <= result < count and @start_of(result) <= position < @start_of(result + 1)
+  }
+
+  if count <= 1 or position >= @start_of(count - 1) {
+    count - 1
+  } else {
+    @section_at(position, count - 1)
+  }
+}
+
+// The index can say where each position's contribution goes.
+pub spec fn Index.knows(self, aims: [Arrangement]) -> Bool {
+  every position, aim in aims { aim == 0 or @target_at(position) == aim }
+}
+
+pub spec fn Index.target_at(self, position: Int) -> Arrangement {
+  section = @section_of.get(position / lanes) else return 0
+  found = @sections.get(section) else return 0
+  member = found.arrangements.get(position - found.start) else return 0
+  member ^ found.ends
+}
+
+spec fn Located.is_section(self, from: Stage, section: Int) -> Bool {
+  @start == from.start_of(section)
+    and @ends
+      == (if from.operator.hoppings.get(section - 1) is some(hopping) {
+        hopping.hop.ends
+      } else {
+        0
+      })
+    and @arrangements.size >= from.bucket_of(section).size
+    and every at, member in @arrangements { member == from.member_of(section, at) }
+}
+
+// Each vector of positions before `end` is labeled with its section.
+spec fn are_sections(from: Stage, section_of: [u16], end: Int) -> Bool {
+  end / lanes <= section_of.size and every vector in 1..end / lanes {
+    section = section_of[vector]
+    section <= from.operator.hoppings.size
+      and from.start_of(section) <= vector * lanes < from.start_of(section + 1)
+  }
+}
+
+proof fn an_index_knows_the_aims(from: Stage, index: Index) {
+  spec count = 1 + from.operator.hoppings.size
+
+  require index.sections.size == count
+    and are_sections(from, index.section_of, from.start_of(count))
+  require every section, found in index.sections { found.is_section(from, section) }
+
+  claim index.knows(from.aims())
+
+  prove every position, aim in from.aims() { aim == 0 or index.target_at(position) == aim } by {
+    aims_follow_sections(
+      from,
+      from.members.buckets,
+      index.section_of[position / lanes],
+      1 + from.operator.hoppings.size,
+    )
+  }
 }

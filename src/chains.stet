@@ -161,3 +161,26 @@ proof fn adding_nothing_to_nothing(a: F64, b: F64) {
   require identical(a, stage.nothing), identical(b, stage.nothing)
   claim identical(a + b, stage.nothing)
 }
+
+pub spec fn have_the_same_positions(
+  a: [Arrangement],
+  b: [Arrangement],
+  target: Arrangement,
+) -> Bool {
+  a.size == b.size
+    and every position in 0..a.size { (a[position] == target) == (b[position] == target) }
+}
+
+pub proof fn other_targets_do_not_matter(a: [Arrangement], b: [Arrangement], target: Arrangement) {
+  require have_the_same_positions(a, b, target)
+  claim every end in 0..a.size + 1 { latest(a, target, end) == latest(b, target, end) }
+  claim every end in 0..a.size + 1 { tally(a, target, end) == tally(b, target, end) }
+}
+
+pub proof fn one_more_position(aims: [Arrangement], position: Int, target: Arrangement) {
+  require 0 < position < aims.size, aims[position] != target
+  claim every end in 0..aims.size + 1 {
+    tally(aims.with_item_at(position, target), target, end)
+      == tally(aims, target, end) + Int(position < end)
+  }
+}

@@ -2,130 +2,158 @@
 // leaves a hole, and is put back in a hole that's tall enough or else in a new band.
 import sorted/numbers
 import ./arrangement { Arrangement }
+import ./lifting { Lifted, LiftedRows }
 import ./roster { Bucket, lanes }
 import ./routes { Routes }
-import ./seating
 import ./stage { Position, Stage }
 
-// A row that has been lifted out, or is new. Its positions are a chain, from the last to the first.
-type Lifted { target: Arrangement, home: u16, same_home: u16, last: Position, length: u16 }
-
 // Space that's used again for each bucket.
-pub type Patcher {
-  lifted: List<Lifted>,      // Index 0 stands for none.
-  by_home: List<u16>,        // The latest of those that has each home slot.
-  previous: List<Position>,  // The next link in each position's chain, or 0.
-}
+pub type Patcher { lifted: LiftedRows }
 
-pub fn Patcher.new(shard_slots: Int) -> Patcher {
-  Patcher {
-    lifted: [Lifted { target: 0, home: 0, same_home: 0, last: 0, length: 0 }],
-    by_home: List.filled(shard_slots, u16(0)),
-    previous: [],
-  }
-}
+pub fn Patcher.new(shard_slots: Int) -> Patcher { Patcher { lifted: LiftedRows(shard_slots) } }
 
 // `before` has the buckets as they were when the routes were last right. Returns false if the rows
 // or the terms might outgrow their 16-bit numbers, and the routes then have to be made afresh.
 pub fn Patcher.patch(edit self, edit routed: Routes, from: Stage, before: [Bucket]) -> Bool {
-  @previous.grow_to(stage.max_size, 0)
+  require from.size() <= stage.max_size
+
+  @lifted.clear()
   @add_new_hops(edit routed, from, before)
-  fits = routed.homes.size + @lifted.size + lanes <= 1 << 16 and routed.terms.size <= 1 << 15
-  if fits and @lifted.size > 1 {
+  count = @lifted.rows.size
+  if routed.homes.size + count + lanes > 1 << 16 or routed.terms.size > 1 << 15 { return false }
+  if count > 1 {
     @lift_old_rows(edit routed, from)
     @put_rows_back(edit routed)
   }
 
-  for row in @lifted { @by_home[row.home] = 0 }
-  @lifted.truncate(1)
-  fits
+  true
+}
+
+// The aims of the members that have joined since `before`, for the positions before `end`.
+spec fn new_aims(from: Stage, before: [Bucket], end: Int) -> [Arrangement] {
+  opaque
+
+  claim result.size == from.aims().size and every position, aim in result {
+    aim
+      == if position < end and from.aims_with(before)[position] == 0 {
+        from.aims()[position]
+      } else {
+        0
+      }
+  }
+
+  range_list(0, from.aims().size).map(position => {
+    if position < end and from.aims_with(before)[position] == 0 { from.aims()[position] } else { 0 }
+  })
 }
 
 simd fn Patcher.add_new_hops(edit self, edit routed: Routes, from: Stage, before: [Bucket]) {
+  proved require @lifted.rows.size == 1 and from.aims().size <= @lifted.previous.size
+  claim @lifted.have_chains_of(new_aims(from, before, from.aims().size))
+  claim @lifted.by_home.size == old @lifted.by_home.size
+    and @lifted.previous.size == old @lifted.previous.size
+  claim routed.member_rows.size == from.own_size(from.members.buckets)
+    and (old routed.member_rows).is_prefix_of(routed.member_rows)
+  claim every at in from.own_size(before)..routed.member_rows.size { from.member_of(0, at) != 0 }
+
   own = from.section(0)
+  if routed.member_rows.size > own.size { panic("no member leaves between patches") }
   routed.member_rows.reserve_exact(own.size - routed.member_rows.size)
   routed.member_rows.grow_to(own.size, 0)
-  for at in before[own.bucket].size..own.size {
-    @add_term(own.arrangements[at], Position(lanes + at))
-  }
+  @add_section(from, before, 0, lanes)
 
   var start = lanes + own.room, flips_start = 0
   for index, hopping in from.operator.hoppings {
+    invariant start == from.start_of(index + 1)
+      and @lifted.have_chains_of(new_aims(from, before, start))
+    invariant @lifted.by_home.size == old @lifted.by_home.size
+      and @lifted.previous.size == old @lifted.previous.size
+
     (hop, section) = (hopping.hop, from.section(index + 1))
-    for at in before[section.bucket].size..section.size {
-      member = section.arrangements[at]
-      if hop.is_open(member) { @add_term(hop.apply(member), Position(start + at)) }
-      if hop.is_signed() {
-        routed.flips[flips_start + at / lanes] |= u8(Int(hop.flips_sign(member))) << (at % lanes)
+    @add_section(from, before, index + 1, start)
+    if hop.is_signed() {
+      for at in before[section.bucket].size..section.size {
+        flips = Int(hop.flips_sign(section.arrangements[at]))
+        routed.flips[flips_start + at / lanes] |= u8(flips) << (at % lanes)
       }
+
+      flips_start += section.room / lanes
     }
 
-    if hop.is_signed() { flips_start += section.room / lanes }
     start += section.room
   }
 }
 
-inline fn Patcher.add_term(edit self, target: Arrangement, position: Position) {
-  home = u16(seating.home_slot(@by_home.size, target))
-  var index = @find(target, home)
-  if index == 0 {
-    index = u16(@lifted.size)
-    @lifted.push(Lifted { target, home, same_home: @by_home[home], last: 0, length: 0 })
-    @by_home[home] = index
+// Adds a term for each of a section's new members that sends weight.
+inline fn Patcher.add_section(edit self, from: Stage, before: [Bucket], index: Int, start: Int) {
+  proved require 0 <= index <= from.operator.hoppings.size and start == from.start_of(index)
+  proved require @lifted.have_chains_of(new_aims(from, before, start))
+    and from.aims().size <= @lifted.previous.size
+  claim @lifted.have_chains_of(new_aims(from, before, from.start_of(index + 1)))
+  claim @lifted.by_home.size == old @lifted.by_home.size
+    and @lifted.previous.size == old @lifted.previous.size
+  claim index > 0 or every at in from.own_size(before)..from.own_size(from.members.buckets) {
+    from.member_of(0, at) != 0
   }
 
-  edit row = @lifted[index]
-  @previous[position] = replace(edit row.last, position)
-  row.length += 1
-}
+  section = from.section(index)
+  first = min(Int(before[section.bucket].size), section.size)
+  proof stage.aims_follow_sections(from, before, index, 1 + from.operator.hoppings.size)
+  proof stage.aims_follow_sections(
+    from,
+    from.members.buckets,
+    index,
+    1 + from.operator.hoppings.size,
+  )
+  prove new_aims(from, before, start) == new_aims(from, before, start + first)
+  for at in first..section.size {
+    invariant @lifted.have_chains_of(new_aims(from, before, start + at))
+    invariant @lifted.by_home.size == old @lifted.by_home.size
+      and @lifted.previous.size == old @lifted.previous.size
+    invariant index > 0 or every done in first..at { from.member_of(0, done) != 0 }
 
-inline fn Patcher.find(self, target: Arrangement, home: u16) -> u16 {
-  var index = @by_home[home]
-  while index != 0 and @lifted[index].target != target { index = @lifted[index].same_home }
-  index
+    member = section.arrangements[at]
+    spec linked = new_aims(from, before, start + at)
+    if index > 0 and not from.operator.hoppings[index - 1].hop.is_open(member) {
+      prove new_aims(from, before, start + at + 1) == linked
+      continue
+    }
+
+    target = if index == 0 { member } else { from.operator.hoppings[index - 1].hop.apply(member) }
+    @lifted.add_term(target, Position(start + at), proof_only(linked))
+    prove new_aims(from, before, start + at + 1) == linked.with_item_at(start + at, target)
+  }
+
+  prove new_aims(from, before, start + section.size)
+    == new_aims(from, before, from.start_of(index + 1))
 }
 
 fn Patcher.lift_old_rows(edit self, edit routed: Routes, from: Stage) {
   positions = from.index()
-  suspects = routed.rows_where(home => @by_home[home] != 0)
+  suspects = routed.rows_where(home => @lifted.by_home[home] != 0)
 
   // Separate passes let the cache misses of many rows overlap.
   lasts = suspects.map(row => routed.last_position(row))
   targets = lasts.map(last => if last == 0 { 0 } else { positions.target(last) })
   for at, row in suspects {
-    index = @find(targets[at], routed.homes[row])
+    index = @lifted.find(targets[at], routed.homes[row])
     if index == 0 { continue }
     edit band = routed.band_of(row)
-    @merge(index, edit band, row % lanes)
+    @lifted.merge(index, edit band, row % lanes, proof_only([]), proof_only([]))
     routed.holes.push(routes.by_height(band.size, row))
   }
 }
 
-// Moves a lane's positions into a lifted row's chain, in order.
-inline fn Patcher.merge(edit self, index: u16, edit band: [[Position; lanes]], lane: Int) {
-  edit row = @lifted[index]
-  var later: Position = 0  // Position 0 is always blank, so it can serve as the chain's head.
-  @previous[0] = row.last
-  for at in reverse 0..band.size {
-    position = replace(edit band[at][lane], 0)
-    if position == 0 { break }
-    while @previous[later] > position { later = @previous[later] }
-    @previous[position] = replace(edit @previous[later], position)
-    later = position
-    row.length += 1
-  }
-
-  row.last = @previous[0]
-}
-
 fn Patcher.put_rows_back(self, edit routed: Routes) {
-  var rows =
-    List.filled_by(@lifted.size - 1, at => routes.by_height(@lifted[at + 1].length, at + 1))
+  var rows = List.filled_by(
+    @lifted.rows.size - 1,
+    at => routes.by_height(@lifted.rows[at + 1].length, at + 1),
+  )
   var holes = routed.holes.take(), next_hole = 0, homeless = List<Lifted>()
   numbers.sort_u32s(edit rows)
   numbers.sort_u32s(edit holes)
   for key in rows {
-    row = @lifted[routes.index_in(key)]
+    row = @lifted.rows[routes.index_in(key)]
     while holes.get(next_hole) is some(hole) and routes.height_in(hole) < row.length {
       routed.holes.push(hole)
       next_hole += 1
@@ -152,7 +180,7 @@ inline fn Patcher.write(self, row: Lifted, edit routed: Routes, hole: Int) {
   var position = row.last, first = row.last
   for at in reverse band.size - row.length..band.size {
     band[at][hole % lanes] = position
-    first = replace(edit position, @previous[position])
+    first = replace(edit position, @lifted.previous[position])
   }
 
   routed.homes[hole] = row.home

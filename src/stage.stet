@@ -141,29 +141,43 @@ const index_run = 32
 type Located { start: Size, ends: u64, arrangements: [Arrangement], slots: [u16] }
 
 pub simd fn Stage.index(self) -> Index {
-  var size = lanes
-  sections = List.filled_by(@section_count(), index => {
+  claim result.knows(@aims())
+
+  var size = lanes, sections = List<Located>()
+  sections.reserve_exact(@section_count())
+  for index in 0..@section_count() {
+    invariant size == @start_of(index) and sections.size == index
+    invariant every done, found in sections { found.is_section(self, done) }
+
     Section { room, arrangements, slots, .. } = @section(index)
     ends = if index == 0 { 0 } else { @operator.hoppings[index - 1].hop.ends }
+    sections.push(Located { start: size, ends, arrangements, slots })
     size += room
-    Located { start: size - room, ends, arrangements, slots }
-  })
+  }
 
   // Whole runs are quicker to write than exact ones, and the next section mends what one overruns.
   var section_of = List.filled(size / lanes + index_run, u16(0))
   for index, section in sections {
+    invariant are_sections(self, section_of, @start_of(index))
+
     end = if index + 1 < sections.size { sections[index + 1].start } else { size }
     for at in section.start / lanes..end / lanes by index_run {
+      invariant are_sections(self, section_of, min(at * lanes, end))
+
       edit run = section_of[at..][..index_run]
       for k in 0..index_run { run[k] = u16(index) }
     }
   }
 
-  Index { sections, section_of }
+  made = Index { sections, section_of }
+  proof an_index_knows_the_aims(self, made)
+  made
 }
 
 // The arrangement that a position's contribution goes to.
 pub inline fn Index.target(self, position: Position) -> Arrangement {
+  claim result == @target_at(position)
+
   found = @sections[@section_of[position / lanes]]
   found.arrangements[position - found.start] ^ found.ends
 }
