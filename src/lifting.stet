@@ -41,6 +41,10 @@ pub spec fn LiftedRows.has(self, target: Arrangement) -> Bool {
   any index in 1..@rows.size { @rows[index].target == target }
 }
 
+pub spec fn LiftedRows.has_targets_of(self, other: LiftedRows) -> Bool {
+  @rows.size == other.rows.size and every at, row in @rows { row.target == other.rows[at].target }
+}
+
 // Each position that `linked` gives a target is on that target's chain, and no other position is.
 pub spec fn LiftedRows.have_chains_of(self, linked: [Arrangement]) -> Bool {
   linked.size > 0
@@ -196,8 +200,7 @@ pub inline fn LiftedRows.merge(
   spec target = (old @rows)[index].target
   spec is_sound = (old self).have_chains_of(linked)
     and can_join((old band).map(term => term[lane]), aims, linked, target)
-  claim @by_home == old @by_home and @rows.size == old @rows.size
-  claim every at, row in @rows { row.target == (old @rows)[at].target }
+  claim @by_home == old @by_home and @has_targets_of(old self)
   claim if is_sound { @have_chains_of(joined(linked, aims, target, 0)) }
   claim if is_sound {
     every term in band { term[lane] == 0 }
@@ -334,4 +337,58 @@ inline fn insert(
   proof {
     if is_sound { chains.one_more_position(linked, position, target) }
   }
+}
+
+// Writes the chain at the end of a blank lane, and returns its first position.
+pub inline fn Lifted.write(
+  self,
+  previous: [Position],
+  edit band: [[Position; lanes]],
+  lane: Int,
+  aims: ProofOnly<List<Arrangement>>,
+) -> Position {
+  require 0 <= lane < lanes, @length <= band.size
+  claim if @has_chain_of(aims, previous) and every term in old band { term[lane] == 0 } {
+    chains.is_route(band.map(term => term[lane]), aims, @target)
+      and 0 < result < aims.size
+      and aims[result] == @target
+      and latest(aims, @target, result) == 0
+  }
+
+  claim every at, term in band {
+    every k in 0..lanes { k == lane or term[k] == (old band)[at][k] }
+  }
+
+  var position = @last, first = @last
+  proof chains.tally_follows_latest(aims, @target, aims.size)
+  for at in reverse band.size - @length..band.size {
+    invariant every i, term in band {
+      every k in 0..lanes { (k == lane and i >= at) or term[k] == (old band)[i][k] }
+    }
+
+    invariant if @has_chain_of(aims, previous) {
+      end = if at < band.size { Int(first) } else { aims.size }
+      position == latest(aims, @target, end)
+        and tally(aims, @target, end) == at - (band.size - @length)
+        and (at == band.size
+          or (first == band[at][lane]
+            and 0 < first < aims.size
+            and aims[first] == @target
+            and band[band.size - 1][lane] == @last))
+        and every i in at + 1..band.size {
+          band[i - 1][lane] == latest(aims, @target, band[i][lane])
+        }
+    }
+
+    proof chains.tally_follows_latest(
+      aims,
+      @target,
+      if at + 1 < band.size { Int(first) } else { aims.size },
+    )
+    band[at][lane] = position
+    first = replace(edit position, previous[position])
+  }
+
+  proof chains.tally_follows_latest(aims, @target, first)
+  first
 }

@@ -58,9 +58,26 @@ pub spec fn Routes.is_row_of(self, row: Int, aims: [Arrangement], target: Arrang
   0 <= row < @homes.size and 0 < @last_of(row) < aims.size and aims[@last_of(row)] == target
 }
 
+pub spec fn Routes.has_row_of(self, aims: [Arrangement], target: Arrangement) -> Bool {
+  any row in 0..@homes.size { @is_row_of(row, aims, target) }
+}
+
 pub spec fn Routes.are_holes(self, holes: [ByHeight]) -> Bool {
   holes.all_distinct(hole => index_in(hole))
     and every hole in holes { index_in(hole) < @homes.size and @is_blank(index_in(hole)) }
+}
+
+pub spec fn Routes.has_other_rows_of(self, other: Routes, changed: Int) -> Bool {
+  @has_bands() and @homes.size == other.homes.size and every row, home in @homes {
+    row == changed or (@lane(row) == other.lane(row) and home == other.homes[row])
+  }
+}
+
+// It has the other's rows, and then only blank ones.
+pub spec fn Routes.extends(self, other: Routes) -> Bool {
+  @has_bands() and other.homes.is_prefix_of(@homes) and every row in 0..@homes.size {
+    if row < other.homes.size { @lane(row) == other.lane(row) } else { @is_blank(row) }
+  }
 }
 
 // The bands divide up the terms, and none is empty.
@@ -187,8 +204,22 @@ pub inline fn Routes.band_of(self, row: Size) -> edit [[Position; lanes]] {
 
 // The rows whose home slots pass the test.
 pub inline fn Routes.rows_where(self, test: fn(u16) -> Bool) -> List<u16> {
+  claim result.all_distinct(row => row) and every row in result { row < @homes.size }
+  claim every row, home in @homes {
+    not test(home) or any listed in result { listed == row }
+  }
+
   var rows = List.filled(@homes.size, u16(0)), count = 0
   for row, home in @homes {
+    invariant 0 <= count <= row and rows.size == @homes.size
+    invariant every at in 0..count {
+      rows[at] < row and every earlier in 0..at { rows[earlier] < rows[at] }
+    }
+
+    invariant every done in 0..row {
+      not test(@homes[done]) or any at in 0..count { rows[at] == done }
+    }
+
     rows[count] = u16(row)
     count += Int(test(home))
   }
@@ -231,6 +262,8 @@ pub simd fn Routes.add_up(self, values: [F64], edit sums: [F64]) {
 }
 
 pub inline fn Routes.last_position(self, row: Size) -> Position {
+  claim if @has_bands() { result == @last_of(row) }
+
   @terms[@band_ends[row / lanes] - 1][row % lanes]
 }
 
