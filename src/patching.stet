@@ -25,9 +25,9 @@ spec fn Patcher.were_right(self, routed: Routes, from: Stage, before: [Bucket]) 
 // `before` has the buckets as they were when the routes were last right. Returns false if the rows
 // or the terms might outgrow their 16-bit numbers, and the routes then have to be made afresh.
 pub fn Patcher.patch(edit self, edit routed: Routes, from: Stage, before: [Bucket]) -> Bool {
-  require from.size() <= stage.max_size
   claim if result and @were_right(old routed, from, before) { routed.suit(from, @slots()) }
 
+  if from.size() > stage.max_size { panic("regrouping makes every stage fit") }
   @lifted.clear()
   @add_new_hops(edit routed, from, before)
   spec is_sound = @were_right(old routed, from, before)
