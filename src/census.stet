@@ -2,23 +2,9 @@
 //
 // The arrangements with the same number of particles in the high half of the sites form a block.
 // The high half's pattern picks a row of it, and the low half's a column.
-import ./arrangement { Arrangement, max_sites, site_bit }
+import ./arrangement { Arrangement, site_bit }
 import ./model { Model }
-
-const max_half = max_sites / 2
-
-// choices[n][k] is the number of ways to choose k of n sites.
-const choices = pascals_triangle()
-
-fn pascals_triangle() -> [[Int; max_half + 1]; max_half + 1] {
-  var triangle = [[0; max_half + 1]; max_half + 1]
-  for n in 0..=max_half {
-    triangle[n][0] = 1
-    for k in 1..=n { triangle[n][k] = triangle[n - 1][k - 1] + triangle[n - 1][k] }
-  }
-
-  triangle
-}
+import ./patterns { choices, position }
 
 pub data Block { start: Int, rows: List<Arrangement>, columns: List<Arrangement> }
 
@@ -45,8 +31,8 @@ pub fn Census.new(lattice: Model) -> Census {
   low_sites = lattice.sites / 2
   var blocks = List<Block>(), size = 0
   for (high, low) in splits(lattice) {
-    rows = patterns(lattice.sites - low_sites, high).map(pattern => pattern << low_sites)
-    block = Block { start: size, rows, columns: patterns(low_sites, low) }
+    rows = patterns.all(lattice.sites - low_sites, high).map(pattern => pattern << low_sites)
+    block = Block { start: size, rows, columns: patterns.all(low_sites, low) }
     size += block.rows.size * block.columns.size
     blocks.push(block)
   }
@@ -59,30 +45,4 @@ pub inline fn Census.slot_of(self, pattern: Arrangement) -> Int {
   high = pattern >> @low_sites
   block = @blocks[high.count_ones() - @blocks[0].rows[0].count_ones()]
   block.start + position(high) * block.columns.size + position(pattern & (site_bit(@low_sites) - 1))
-}
-
-// How many smaller patterns have as many particles.
-pub inline fn position(pattern: u64) -> Int {
-  var rest = pattern, total = 0, placed = 0
-  while rest != 0 {
-    placed += 1
-    total += choices[rest.trailing_zeros()][placed]
-    rest &= rest - 1
-  }
-
-  total
-}
-
-// Lists them in rising order, by Gosper's method.
-fn patterns(sites: Int, particles: Int) -> List<u64> {
-  var pattern = site_bit(particles) - 1
-  var all: List<u64> = [pattern]
-  for _ in 1..choices[sites][particles] {
-    lowest = pattern.trailing_zeros()
-    carried = pattern + site_bit(lowest)
-    pattern = carried | ((pattern ^ carried) >> (lowest + 2))
-    all.push(pattern)
-  }
-
-  all
 }

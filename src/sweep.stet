@@ -5,6 +5,7 @@ import parallel
 import ./arrangement { site_bit }
 import ./census { Block, Census }
 import ./model { Bond }
+import ./patterns
 
 const band_rows = 8
 
@@ -57,7 +58,7 @@ fn column_hops(block: Block, bond: Bond, landing: u64) -> ColumnHops {
   var pairs = List<ColumnPair>()
   for at, column in block.columns {
     if column & ends == site_bit(bond.low) {
-      pairs.push(ColumnPair { filled: u32(at), emptied: u32(census.position(column ^ ends)) })
+      pairs.push(ColumnPair { filled: u32(at), emptied: u32(patterns.position(column ^ ends)) })
     }
   }
 
