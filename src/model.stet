@@ -12,7 +12,7 @@ pub data Model {
   sites: SiteCount,
   start: Arrangement,
   bonds: List<Bond>,  // There's at most one for each pair of sites.
-} where start != 0
+} where start != 0, start.bit_width() <= sites, bonds.all(bond => bond.high < sites)
 
 pub fn Model.particles(self) -> Int { @start.count_ones() }
 

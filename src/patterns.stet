@@ -28,6 +28,10 @@ pub spec fn are_all(list: [u64], sites: Half, particles: Int) -> Bool {
     }
 }
 
+pub spec fn is_listed(list: [u64], sites: Half, pattern: u64) -> Bool {
+  pattern >> sites == 0 and list.get(position_in(pattern, sites)) == some(pattern)
+}
+
 pub spec fn fits(pattern: u64, sites: Half, particles: Int) -> Bool {
   pattern >> sites == 0 and pattern.count_ones() == particles
 }
