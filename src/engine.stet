@@ -1,12 +1,31 @@
 // Chooses between the two steppers, whose reports differ only in how an energy is rounded.
+import ./census
 import ./layout { Demand }
 import ./model { Model }
+import ./pruning
 import ./ranking { Quota }
+import ./roster
 import ./stepper { Report, Stepper }
 import ./whole { WholeStepper }
 
 pub type Engine = general(Stepper) | whole(WholeStepper)
 
+// How many particles the start had.
+pub spec fn Engine.particles(self) -> Int {
+  match self {
+    :general(state) => state.particles
+    :whole(state) => state.hops.slots.particles
+  }
+}
+
+spec fn Engine.stores_each_once(self) -> Bool {
+  match self {
+    :general(state) => state.source.members.has_each_once(@particles())
+    :whole(state) => state.hops.slots.has_each_once(@particles())
+  }
+}
+
+// What a step needs of the one before it.
 pub spec fn Engine.is_ready(self) -> Bool {
   match self {
     :general(state) => state.is_ready()
@@ -15,7 +34,9 @@ pub spec fn Engine.is_ready(self) -> Bool {
 }
 
 pub fn Engine.new(lattice: Model, memory_bytes: Int, keep: Quota?) -> Engine {
-  claim if succeeds { result.is_ready() }
+  claim if succeeds {
+    result.is_ready() and result.particles() == lattice.start.count_ones()
+  }
 
   plan = layout.plan(Demand.of_model(lattice, keep), memory_bytes)
   if whole.suits(lattice, plan) {
@@ -27,7 +48,27 @@ pub fn Engine.new(lattice: Model, memory_bytes: Int, keep: Quota?) -> Engine {
 
 pub fn Engine.step(edit self) -> Report {
   proved require @is_ready()
-  claim @is_ready()
+  claim @is_ready() and @particles() == old @particles()
+
+  // Rules 1 and 2: each stored arrangement has the start's number of particles, and is stored once.
+  claim @stores_each_once() by {
+    if self is :general(state) {
+      roster.scopes_keep_members_apart(state.source.members, state.particles)
+    }
+
+    if self is :whole(state) { census.each_slot_has_its_own_arrangement(state.hops.slots) }
+  }
+
+  // Rule 3: pruning starts from a table whose every bucket has been summed.
+  claim before pruning.prune(source, summed, _) { summed.is_complete_for(source.members) }
+
+  // Rule 4: nothing that's discarded, even after an overflow, is larger than a weight that's kept.
+  claim every pruning.discarded(members, shards) returned _ {
+    self is :general(state) and pruning.discards_less_than(members, shards, state.source.members)
+  }
+
+  claim after pruning.prune(_, _, _) returned _ { pruning.discarded called }
+  claim after pruning.keep_fewer(_, _, _) returned _ { pruning.discarded called }
 
   match edit self {
     :general(state) => state.step()

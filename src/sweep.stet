@@ -59,7 +59,7 @@ pub data Totals { overlap: F64, reached: Int }
 
 pub fn Sweep.new(take slots: Census, bonds: [Bond]) -> Sweep {
   require bonds.all(bond => bond.high < slots.sites())
-  claim result.slots.particles == slots.particles
+  claim identical(result.slots, slots)
 
   hops = List.filled_by(slots.blocks.size, index => BlockHops(slots, index, bonds))
   var bands = List<Band>(), bounds = List<Int>()

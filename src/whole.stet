@@ -20,7 +20,7 @@ const chunk_size = 4096
 
 pub type WholeStepper {
   operator: Hamiltonian,
-  hops: Sweep,
+  pub readonly hops: Sweep,
   weakest_hop: F64,
   capacity: Int,
   weights: List<F64>,
@@ -28,6 +28,7 @@ pub type WholeStepper {
   summary: Summary,
   reached: Int,
 }
+  claim @weights.size == @sums.size == @hops.slots.size
 
 // Describes the weights that aren't zero.
 type Summary { count: Int, norm: F64, has_faint: Bool }
@@ -83,6 +84,8 @@ fn has_negative_hops(lattice: Model, bond: Bond) -> Bool? {
 }
 
 pub fn WholeStepper.new(lattice: Model, plan: Layout) -> WholeStepper {
+  claim result.hops.slots.particles == lattice.start.count_ones()
+
   slots = Census(lattice)
   var weights = List.filled(slots.size, 0.0)
   weights[slots.slot_of(lattice.start)] = 1.0
@@ -100,6 +103,8 @@ pub fn WholeStepper.new(lattice: Model, plan: Layout) -> WholeStepper {
 
 // The first call reports on the start itself.
 pub fn WholeStepper.step(edit self) -> Report {
+  claim identical(@hops, old @hops)
+
   (reached, kept) = (@reached, @summary.count)
   scale = 1.0 / @summary.norm.sqrt()
   faintly_reached = @count_despite_underflow(scale)
@@ -121,10 +126,24 @@ fn WholeStepper.count_despite_underflow(edit self, scale: F64) -> Int? {
 
 // Turns the weights into the next step's.
 fn WholeStepper.add_shift(edit self, shift: F64, scale: F64) {
+  // Nothing is discarded.
+  claim every at, weight in @weights {
+    is_shifted(weight, @sums[at], (old @weights)[at], shift, scale)
+  }
+
   edit weights = @weights[..]
   sums = @sums[..]
   var parts = List.filled(sums.size.ceil_div(chunk_size), @summary)
   parallel.each_index(parts.size, index => {
+    invariant every at, weight in weights {
+      before = (old @weights)[at]
+      if at < index * chunk_size {
+        is_shifted(weight, sums[at], before, shift, scale)
+      } else {
+        identical(weight, before)
+      }
+    }
+
     edit chunk = weights.chunk_up_to(index, chunk_size)
     parts[index] = shift_chunk(edit chunk, sums.chunk_up_to(index, chunk_size), shift, scale)
   })
@@ -136,8 +155,15 @@ fn WholeStepper.add_shift(edit self, shift: F64, scale: F64) {
   }
 }
 
+spec fn is_shifted(weight: F64, sum: F64, before: F64, shift: F64, scale: F64) -> Bool {
+  identical(weight, sum + shift * (scale * before))
+}
+
 simd fn shift_chunk(edit weights: [F64], sums: [F64], shift: F64, scale: F64) -> Summary {
   require weights.size == sums.size
+  claim every at, weight in weights {
+    is_shifted(weight, sums[at], (old weights)[at], shift, scale)
+  }
 
   var count = 0, faint = 0
   for at in 0..weights.size {
