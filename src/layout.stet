@@ -36,6 +36,9 @@ pub data TooLittleMemory { needed_bytes: Int }
 // A small model gets only the memory that it can use.
 pub fn plan(demand: Demand, memory_bytes: Int) -> Layout {
   claim if succeeds { (result.kept_slots + result.sum_slots) * 16 <= memory_bytes }
+
+  // As many members as may be kept leave a fifth of the limit free.
+  claim if succeeds { 5 * result.max_kept * sizes.member_bytes <= 4 * memory_bytes }
   claim if succeeds and demand.keep is some(keep) { result.max_kept <= keep }
   claim if memory_bytes >= 64 * 1024 { succeeds }
 

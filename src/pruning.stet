@@ -51,24 +51,33 @@ pub fn prune(edit source: Source, edit summed: SumTable, quota: Quota) {
     return
   }
 
-  var sampled = Sample(source, edit summed, among_members, quota)
-  is_upheaval = sampled.expected_recruits() > source.members.kept_count() / max_patched_share
-  var floor = sampled.floor(3), caution = 3
-  var found = find_candidates(source, edit summed, floor, frees_routes: is_upheaval)
-  while floor != among_members
-      and count_passing(source.members, summed.shards, found, floor) < quota {
-    invariant sums.has_true_extremes(source.members, summed.shards)
-    invariant are_searched(summed.shards, found, floor)
+  var searched = search_for_quota(source, edit summed, among_members, quota)
+  if searched.is_upheaval { source.members.buckets = [] }
+  enroll(edit source.members, edit summed.shards, edit searched.found, proof_only(searched.floor))
+  cutoff = max(cutoff_among_members(source.members, summed.shards, quota), searched.floor)
+  keep(edit source, summed.shards, take searched.found, cutoff)
+}
 
-    caution *= 2
+type Search { floor: Rank, found: List<Candidates?>, is_upheaval: Bool }
+
+// Lowers a floor until `quota` sums pass it, or it's down to `least`.
+fn search_for_quota(source: Source, edit summed: SumTable, least: Rank, quota: Quota) -> Search {
+  claim summed.has_sums_of(old summed.shards)
+  claim are_searched(summed.shards, result.found, result.floor)
+
+  var sampled = Sample(source, edit summed, least, quota), caution = 3
+  is_upheaval = sampled.expected_recruits() > source.members.kept_count() / max_patched_share
+  loop {
+    invariant summed.has_sums_of(old summed.shards)
+
     floor = sampled.floor(caution)
     found = find_candidates(source, edit summed, floor, frees_routes: is_upheaval)
-  }
+    if floor == least or count_passing(source.members, summed.shards, found, floor) >= quota {
+      return Search { floor, found, is_upheaval }
+    }
 
-  if is_upheaval { source.members.buckets = [] }
-  enroll(edit source.members, edit summed.shards, edit found, proof_only(floor))
-  cutoff = max(cutoff_among_members(source.members, summed.shards, quota), floor)
-  keep(edit source, summed.shards, found, cutoff)
+    caution *= 2
+  }
 }
 
 fn find_candidates(

@@ -1,8 +1,10 @@
 import ./hamiltonian { Hamiltonian }
+import ./layout { Demand }
 import ./model_file
 import ./plain
-import ./rosters { all_sums, kept_state, roster_of }
+import ./rosters { all_sums, bytes_in, kept_state, roster_of }
 import ./sharding
+import ./stepper { Stepper }
 
 test "the largest sums are kept, even if the sampled shards are unlike the rest" {
   lattice = model_file.parse("particles bosons\nstart 1011{"0".repeat(20)}\nbond 0 1 1 0")
@@ -29,4 +31,45 @@ test "the largest sums are kept, even if the sampled shards are unlike the rest"
   expect source.norm.is_near(plain.dot(kept, kept), 1e-12)
   expect discarded(source.members, summed.shards)
     .is_near(plain.dot(before, before) - source.norm, 1e-12)
+}
+
+// The tables are fullest within a pruning, when the candidates and then the recruits are added.
+// This takes a copy of them that far, and returns the most that they held.
+fn peak_bytes(state: Stepper) -> Int {
+  var members = copy state.source.members, summed = copy state.summed
+  at_rest = bytes_in(members) + bytes_in(summed.shards)
+  least = cutoff_among_members(members, summed.shards, state.quota)
+  var searched = search_for_quota(state.source, edit summed, least, state.quota)
+  with_candidates = bytes_in(members) + bytes_in(summed.shards) + bytes_in(searched.found)
+  enroll(edit members, edit summed.shards, edit searched.found, proof_only(searched.floor))
+  with_recruits = bytes_in(members) + bytes_in(summed.shards) + bytes_in(searched.found)
+  max(at_rest, max(with_candidates, with_recruits))
+}
+
+test "what the tables really hold fits the limit, even in the middle of a step" {
+  set_time_limit(120s)
+  (text, memory_bytes) = each(
+    // It's kept whole, in the least memory that allows that.
+    ("particles fermions\nstart 1010 1010 1010 1010\nring 1 1", 44 * 12_870),
+    // What's kept and its routes fill the limit, and a few recruits join in each step.
+    ("particles fermions\nstart 1010101010 1010101010\nring 1 1", 600_000),
+    ("particles fermions\nstart 11{"0".repeat(30)}1{"0".repeat(31)}\ntorus 8 1 1", 300_000),
+    // Each arrangement reaches many more, so steps overflow.
+    ("particles bosons\nstart {"101010 010101".repeat(3)}\ntorus 6 -0.5 1", 200_000),
+    ("particles fermions\nstart 1010101010\nring 1 2", 4096),
+    // These are so small that the lists' headers and rounding matter.
+    ("particles bosons\nstart 000100000000000000000100\nchain -1 0", 14_272),
+    ("particles bosons\nstart 1{"0".repeat(25)}100000\nchain -1 0", 19_840),
+  )
+
+  lattice = model_file.parse(text)
+  var state =
+    Stepper(lattice, layout.plan(Demand.of_model(lattice, none), memory_bytes), memory_bytes)
+  var peak = 0
+  for _ in 0..60 {
+    _ = state.step()
+    peak = max(peak, peak_bytes(state))
+  }
+
+  expect memory_bytes / 4 < peak <= memory_bytes
 }

@@ -1,4 +1,5 @@
 // Helpers that move a state between the tables and the Map that the plain version uses.
+import bytes
 import ./plain { State }
 import ./ranking
 import ./roster { Roster }
@@ -9,6 +10,11 @@ import ./router { Router }
 import ./routes { Routes }
 import ./stage { Stage }
 import ./sums { Source, SumShard }
+
+// The memory that a value holds, by the runtime's own count.
+pub fn bytes_in<T: Owned>(value: T) -> Int {
+  bytes.memory_size(value) else panic("it's plain data")
+}
 
 // An arrangement whose weight is 0 is enrolled, but isn't kept.
 pub fn keep_state(edit stored: Roster, state: State) {

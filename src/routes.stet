@@ -136,6 +136,8 @@ pub fn Routes.bytes(self) -> Int {
     + @flips.size
 }
 
+pub spec fn bytes_of(stored: [Routes]) -> Int { stored.sum(routed => routed.bytes()) }
+
 // Adds blank bands for `row_count` more rows. Those that are left over in the last band are holes.
 pub fn Routes.add_bands(edit self, heights: [u16], row_count: Int) {
   require row_count >= 0,

@@ -8,6 +8,7 @@ import ./ranking { Quota }
 import ./roster { Roster }
 import ./seating { Seat }
 import ./sharding
+import ./sizes { member_bytes }
 import ./stage
 import ./sums { Overflow, Source, SumShard, SumTable }
 
@@ -15,10 +16,7 @@ import ./sums { Overflow, Source, SumShard, SumTable }
 // It's cut after an overflow, and raised until the fullest shard is this close to its capacity.
 const target_fill = 0.93
 
-// A member has an arrangement, a weight, a sum, a slot, two places in an order and at times a seat.
-const member_bytes = 34
-
-// Buckets only get spare ids if this much memory is left over.
+// Spare ids and routes leave this much for the lists' headers and rounding.
 const min_spare_bytes = 4096
 
 // Buckets are divided until an average stage is this small, which leaves room for uneven ones.
@@ -122,9 +120,10 @@ pub fn Stepper.step(edit self) -> Report {
 
 fn Stepper.kept_count(self) -> Int { @source.members.kept_count() }
 
-// The routes get what the members leave. A fifth is set aside for the heap's overhead.
+// The routes get what the members leave. A fifth is set aside for leaders, the next recruits and
+// the heap's overhead.
 fn Stepper.route_bytes(self) -> Int {
-  @memory_bytes / 5 * 4 - member_bytes * @source.members.size()
+  @memory_bytes / 5 * 4 - min_spare_bytes - member_bytes * @source.members.size()
 }
 
 fn Stepper.is_sure_to_overflow(self) -> Bool {

@@ -4,7 +4,8 @@ import ./layout { Demand }
 import ./model_file
 import ./plain { SmallModel, State }
 import ./reference { Reference }
-import ./rosters { all_sums, kept_state }
+import ./rosters { all_sums, bytes_in, kept_state }
+import ./router { Router }
 
 const plenty = 1 << 30
 
@@ -154,4 +155,26 @@ test "real models step as the reference does, bit for bit" {
     "particles fermions\nstart 1111 1111 0000 0000\nring 1e-100 1e100",
   )
   expect_reference_steps(model_file.parse(text), small_layout(2, 3000), 12)
+}
+
+test "a member and a route take the bytes that they're charged" {
+  set_time_limit(120s)
+  ring = model_file.parse("particles fermions\nstart 1010 1010 1010 1010\nring 1 1")
+  var stepper = stepper_for(ring, 44 * 12_870, none)
+  for _ in 0..40 { _ = stepper.step() }
+  expect stepper.kept_count() == stepper.source.members.size() == 12_870
+
+  // The heap rounds each list up, so the members are compared with lists of plain bytes.
+  (widths, seat_bytes) = ([8, 8, 8, 2, 2, 2], 4)
+  expect widths.sum() + seat_bytes == member_bytes
+  expect bytes_in(List.filled(64, Seat { id: 0, slot: 0 }))
+    == bytes_in(List.filled(64 * seat_bytes, u8(0)))
+  shard = stepper.source.members.shards[0]
+  held = bytes_in(shard) + bytes_in(stepper.summed.shards[0].sums)
+  charged = widths.sum(width => bytes_in(List.filled(width * shard.arrangements.size, u8(0))))
+  expect (held - charged).abs() < 256
+
+  var fresh = Router(100)
+  routed = fresh.route(stepper.source.stage(0, 0))
+  expect routed.bytes() <= bytes_in(routed) < routed.bytes() * 9 / 8
 }

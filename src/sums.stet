@@ -275,6 +275,7 @@ fn SumShard.fill(
   edit space: Workspace,
 ) -> F64? {
   claim if result is not none { @is_complete_for(source.members) }
+  claim routes.bytes_of(@routes) <= max(route_bytes, routes.bytes_of(old @routes))
 
   kept = source.members.shards[index]
   scale = source.scale()
@@ -283,7 +284,8 @@ fn SumShard.fill(
   (@reached, @outsiders) = (0, [])
   var spare_bytes = route_bytes - @route_bytes()
   for nth in 0..source.members.buckets_per_shard() {
-    invariant @outsiders.size == nth
+    invariant @outsiders.size == nth and spare_bytes <= route_bytes - routes.bytes_of(@routes)
+    invariant routes.bytes_of(@routes) <= max(route_bytes, routes.bytes_of(old @routes))
 
     from = source.stage(index, nth)
     is_new = nth >= @routes.size
@@ -304,20 +306,42 @@ fn SumShard.fill(
 
 // Brings the stored routes up to date, after members have joined the buckets that were `before`.
 pub fn SumTable.patch_routes(edit self, source: Source, before: [Bucket], route_bytes: Int) {
-  _ = @map((index, _, edit routes, edit space) => {
-    var spare_bytes = route_bytes / source.members.shards.size, patched = 0
-    for nth, edit routed in routes {
-      if not space.patcher.patch(edit routed, source.stage(index, nth), before) { break }
-      spare_bytes -= routed.bytes()
-      if spare_bytes < 0 { break }
-      patched += 1
-    }
-
-    routes.truncate(patched)
+  shard_bytes = route_bytes / source.members.shards.size
+  _ = @map((index, _, edit stored, edit space) => {
+    patch_shard(source, index, before, shard_bytes, edit stored, edit space.patcher)
   })
 }
 
-pub fn SumShard.route_bytes(self) -> Int { @routes.sum(routed => routed.bytes()) }
+// Drops the routes from the first that can't be patched, or that no longer fits.
+fn patch_shard(
+  source: Source,
+  index: Int,
+  before: [Bucket],
+  route_bytes: Int,
+  edit stored: List<Routes>,
+  edit patcher: Patcher,
+) {
+  claim routes.bytes_of(stored) <= max(route_bytes, 0)
+
+  var spare_bytes = route_bytes, patched = 0
+  while patched < stored.size {
+    invariant 0 <= patched <= stored.size and (patched == 0 or spare_bytes >= 0)
+    invariant spare_bytes == route_bytes - routes.bytes_of(stored[..patched])
+
+    if not patcher.patch(edit stored[patched], source.stage(index, patched), before) { break }
+    if stored[patched].bytes() > spare_bytes { break }
+    spare_bytes -= stored[patched].bytes()
+    patched += 1
+  }
+
+  stored.truncate(patched)
+}
+
+pub fn SumShard.route_bytes(self) -> Int {
+  claim result == routes.bytes_of(@routes)
+
+  @routes.sum(routed => routed.bytes())
+}
 
 spec fn are_taken(before: [F64], rows: [u16], after: [F64], taken: [F64]) -> Bool {
   after.size == before.size

@@ -2,6 +2,7 @@ import random
 import ./model_file
 import ./plain { State }
 import ./reference { Reference }
+import ./rosters { bytes_in }
 
 const roomy = Layout { shard_count: 2, kept_slots: 20_000, sum_slots: 6000, max_kept: 4000 }
 
@@ -80,4 +81,17 @@ test "it's only for models that are never pruned" {
   expect not suits_text(ring, Layout { ..snug, max_kept: 19 })
   expect not suits_text(ring, Layout { ..snug, sum_slots: 27 })
   expect not suits_text(ring, Layout { ..snug, kept_slots: 28 })
+}
+
+test "what it really holds is within what it asks for" {
+  lattice = model_file.parse(
+    each(
+      "particles bosons\nstart 1010 0101 1010 0101\ntorus 4 -0.5 1",
+      "particles bosons\nstart 1{"0".repeat(62)}1\nring 1 1",
+      "particles fermions\nstart 1010101010 1010101000\nring 1 1",
+    )
+  )
+  var quick = WholeStepper(lattice, roomy)
+  _ = quick.step()
+  expect bytes_in(quick) <= bytes_needed(lattice)
 }
