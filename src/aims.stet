@@ -25,8 +25,7 @@ pub spec fn Stage.start_of(self, section: Int) -> Int {
 }
 
 pub spec fn Stage.member_of(self, section: Int, at: Int) -> Arrangement {
-  shard = @members.shards.get(@source_of(section) & (@members.shards.size - 1)) else return 0
-  shard.arrangements.get(@bucket_of(section).first + at) else 0
+  @members.member_of(@source_of(section), at)
 }
 
 // Where a member sends weight by a section's bond. In section 0 it stays put.
@@ -88,6 +87,43 @@ pub proof fn own_members_come_first(from: Stage, buckets: [Bucket]) {
   claim roster.has_no_repeats(aims[..lanes + from.own_size(buckets)])
 
   aims_follow_sections(from, buckets, 0, 1 + from.operator.hoppings.size)
+}
+
+// Rules 2 and 3: just one bucket sums each arrangement. It's the one that the arrangement hashes
+// to, and a member's hop there has a position in that bucket's stage.
+pub proof fn each_hop_is_aimed_from_one_stage(from: Stage, section: Int, source: Int, at: Int) {
+  require from.members.are_in_their_buckets(), 0 <= from.bucket < from.members.buckets.size
+  require 0 <= section <= from.operator.hoppings.size, from.members.buckets.size.is_power_of_two()
+  require 0 <= source < from.members.buckets.size, 0 <= at < from.members.buckets[source].size
+
+  spec target = from.destination(section, from.members.member_of(source, at))
+
+  require target != 0
+
+  claim (sharding.shard_of(target, from.members.buckets.size) == from.bucket)
+    == (source == from.source_of(section))
+  claim source != from.source_of(section)
+    or from.aims().get(from.start_of(section) + at) == some(target)
+
+  aims_follow_sections(from, from.members.buckets, section, 1 + from.operator.hoppings.size)
+  member = from.members.member_of(source, at)
+  if from.operator.hoppings.get(section - 1) is some(hopping) {
+    sharding.the_hash_is_linear(member, hopping.hop.ends)
+    a_hop_pairs_up_buckets(
+      u32(sharding.code_of(member)),
+      u32(hopping.code),
+      from.bucket,
+      from.members.buckets.size,
+    )
+  } else {
+    a_hop_pairs_up_buckets(u32(sharding.code_of(member)), 0, from.bucket, from.members.buckets.size)
+  }
+}
+
+proof fn a_hop_pairs_up_buckets(code: u32, change: u32, bucket: Size, count: Size) {
+  require count.is_power_of_two(), bucket < count
+  claim (Int(code ^ change) & (count - 1) == bucket)
+    == (Int(code) & (count - 1) == (bucket ^ Int(change)) & (count - 1)) by bits
 }
 
 // The section that a position is in, of the first `count`.

@@ -19,6 +19,7 @@ pub type Hamiltonian {
   ceiling: F64,  // No state has a higher energy.
   unit: F64,     // The largest strength in the model, or 1 if they're all 0.
 }
+  claim every hopping in @hoppings { hopping.code == sharding.code_of(hopping.hop.ends) }
 
 pub fn Hamiltonian.new(lattice: Model) -> Hamiltonian {
   var hoppings = List<Hopping>(), strongest = 0.0

@@ -98,6 +98,20 @@ pub proof fn moving_members_changes_no_rule(before: Roster, after: Roster, cutof
   claim after.keeps_only_above(cutoff) and after.has_scopes_of(before)
 }
 
+pub spec fn Roster.member_of(self, bucket: Int, at: Int) -> Arrangement {
+  shard = @shards.get(bucket & (@shards.size - 1)) else return 0
+  shard.arrangements.get((@buckets.get(bucket)?.first else 0) + at) else 0
+}
+
+// That regrouping and admitting bring this about is only tested.
+pub spec fn Roster.are_in_their_buckets(self) -> Bool {
+  every index, bucket in @buckets {
+    every at in 0..bucket.size {
+      sharding.shard_of(@member_of(index, at), @buckets.size) == index
+    }
+  }
+}
+
 pub spec fn Roster.has_scopes_of(self, other: Roster) -> Bool {
   @shards.size == other.shards.size
     and every index, shard in @shards { shard.scope == other.shards[index].scope }

@@ -20,11 +20,7 @@ test "regrouping sorts members by their hash, and keeps just those that are kept
 fn expect_sorted(members: Roster) {
   expect members.buckets.sum(bucket => Int(bucket.size)) == members.kept_count()
   expect not members.has_recruits()
-  for index, bucket in members.buckets {
-    for pattern in members.shard_with(index).arrangements[bucket.first..][..bucket.size] {
-      expect sharding.shard_of(pattern, members.buckets.size) == index
-    }
-  }
+  rosters.expect_in_buckets(members)
 }
 
 test "recruits take spare ids, and none is lost if there are too few" (

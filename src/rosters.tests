@@ -62,6 +62,18 @@ pub fn kept_state(stored: Roster) -> State {
   state
 }
 
+// The proofs about stages suppose this: each member is in the bucket that it hashes to.
+pub fn expect_in_buckets(members: Roster) {
+  expect members.buckets.size.is_power_of_two()
+  expect members.buckets.sum(bucket => Int(bucket.size))
+    == members.shards.sum(shard => shard.arrangements.count(pattern => pattern != 0))
+  for index, bucket in members.buckets {
+    for pattern in members.shard_with(index).arrangements[bucket.first..][..bucket.size] {
+      expect pattern != 0 and sharding.shard_of(pattern, members.buckets.size) == index
+    }
+  }
+}
+
 // Adds a bucket of -H times the scaled weights, and checks that its sums are all new and its own.
 pub fn add_sums(edit state: State, from: Stage, routed: Routes, scale: F64) {
   var values = List.filled(stage.max_size, 0.0), row_sums = List.filled(routed.homes.size, 0.0)

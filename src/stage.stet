@@ -7,6 +7,7 @@ part aims
 import parallel
 import ./arrangement { Arrangement }
 import ./hamiltonian { Hamiltonian }
+import ./sharding
 import ./roster { Bucket, Roster, lanes, no_slot }
 
 pub const max_size = 1 << 16

@@ -31,6 +31,7 @@ fn checked_step(edit stepper: Stepper, lattice: Model) -> Report {
   sums = stepper.second_table()
   report = stepper.step()
   kept = kept_state(stepper.source.members)
+  rosters.expect_in_buckets(stepper.source.members)
   expect report.reached == sums.size and report.kept == kept.size
   expect 0.0 < report.occupancy <= 1.0
   expect kept == plain.largest(sums, kept.size)
@@ -132,6 +133,7 @@ fn expect_reference_steps(lattice: Model, plan: Layout, steps: Int) {
     expect Report { ..report, discarded: 0.0 } == Report { ..expected, discarded: 0.0 }
     expect (report.discarded - expected.discarded).abs() <= 1e-12 * expected.discarded
     expect kept_state(stepper.source.members) == slow.kept_state()
+    rosters.expect_in_buckets(stepper.source.members)
   }
 }
 
