@@ -82,7 +82,6 @@ pub proof fn an_open_hop_keeps_the_particle_count(hop: Hop, from: Arrangement) {
   prove is_occupied(from, low) != is_occupied(from, high) by bits
   prove is_occupied(from ^ site_bit(low), high) == is_occupied(from, high) by bits
   prove hop.apply(from) == (from ^ site_bit(low)) ^ site_bit(high) by bits
-  flipping_a_site_changes_the_count(from, low)
   flipping_a_site_changes_the_count(from ^ site_bit(low), high)
 }
 

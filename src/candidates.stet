@@ -52,7 +52,6 @@ pub simd fn find(
   var found = Candidates {}
   var wanted_homes = List<u16>(), later = List<Arrival>(), stored_ids = List<List<Id>>()
   for nth in 0..source.members.buckets_per_shard() {
-    invariant found.left_behind.largest <= ranking.threshold(floor)
     invariant every done in 0..nth {
       shard.outsiders.get(done) is some(bucket)
         and (bucket.listed_from > ranking.threshold(floor) or found.has_leaders_of(bucket, floor))
@@ -136,12 +135,6 @@ fn Candidates.recruit(
   targets = listed.leaders.map(leader => positions.target(routed.last_position(leader.row)))
   @left_behind.add_unlisted(listed)
   for at, leader in listed.leaders {
-    invariant @left_behind.largest <= max(old @left_behind.largest, ranking.threshold(floor))
-    invariant every sum in old @recruits.sums { @has_recruit(sum) }
-    invariant every done in listed.leaders[..at] {
-      magnitude(done.sum) <= ranking.threshold(floor) or @has_recruit(done.sum)
-    }
-
     if ranking.survives(Entry { arrangement: targets[at], weight: leader.sum }, floor) {
       ids[leader.row] = Id(first_id + @recruits.sums.size)
       @recruits.arrangements.push(targets[at])

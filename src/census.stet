@@ -148,11 +148,6 @@ pub fn Census.new(lattice: Model) -> Census {
   (particles, (fewest_high, most_high)) = (lattice.particles(), high_counts(lattice))
   var blocks = List<Block>(), size = 0
   while fewest_high + blocks.size <= most_high {
-    invariant are_packed(blocks, size) and every index, block in blocks {
-      patterns.are_all(block.columns, low_sites, particles - fewest_high - index)
-        and are_rows(block.rows, low_sites, high_sites, fewest_high + index)
-    }
-
     high = fewest_high + blocks.size
     rows = list_rows(low_sites, high_sites, high)
     block = Block { start: size, rows, columns: patterns.all(low_sites, particles - high) }
@@ -177,16 +172,6 @@ fn list_rows(low_sites: Half, high_sites: Half, particles: Half) -> List<Arrange
     shifting_keeps_the_count(row, low_sites)
   }
 
-  prove every row: u64 {
-    if is_row(row, low_sites, high_sites, particles) {
-      rows.get(position_in(row >> low_sites, high_sites)) == some(row)
-    }
-  } by {
-    shifting_keeps_the_count(row, low_sites)
-    prove (row >> low_sites) <<% low_sites == row by bits
-    prove patterns.fits(row >> low_sites, high_sites, particles)
-  }
-
   rows
 }
 
@@ -200,7 +185,6 @@ pub inline fn Census.row_start(self, index: Int, row: Arrangement) -> Int {
 
   block = @blocks[index]
   at = position(row >> @low_sites)
-  prove block.rows.get(at) == some(row)
   block.start + at * block.columns.size
 }
 

@@ -67,7 +67,6 @@ pub proof fn links_give_a_route(lane: [u16], previous: [u16], aims: [Arrangement
   require lane[lane.size - 1] == last, follows(lane, previous)
   claim is_route(lane, aims, aims[last])
 
-  tally_follows_latest(aims, aims[last], aims.size)
   links_stay_on_target(lane, previous, aims, aims[last], lane.size - 1)
 }
 
@@ -86,7 +85,6 @@ proof fn links_stay_on_target(
   claim latest(aims, target, lane[0]) == 0
   decreases from
 
-  tally_follows_latest(aims, target, lane[from])
   if from > 0 { links_stay_on_target(lane, previous, aims, target, from - 1) }
 }
 

@@ -142,7 +142,6 @@ pub inline fn LiftedRows.add_term(
   spec after = linked.with_item_at(position, target)
   proof chains.tally_follows_latest(linked, target, linked.size)
   proof chains.one_more_position(linked, position, target)
-  prove @rows[index].has_chain_of(after, @previous)
   prove every other in 1..@rows.size {
     other == index or @rows[other].has_chain_of(after, @previous)
   } by {
@@ -218,7 +217,6 @@ pub inline fn LiftedRows.merge(
 
   prove if is_sound { @have_chains_of(joined(linked, aims, target, 0)) } by {
     after = joined(linked, aims, target, 0)
-    prove @rows[index].has_chain_of(after, @previous)
     prove every other in 1..@rows.size {
       other == index or @rows[other].has_chain_of(after, @previous)
     } by {
@@ -258,12 +256,6 @@ inline fn join(
   var later: Position = 0, length = old_length
   for at in reverse 0..band.size {
     spec start = if at < band.size { route[at] } else { aims.size }
-
-    invariant every i, term in band {
-      every k in 0..lanes {
-        term[k] == if k == lane and i >= at { 0 } else { (old band)[i][k] }
-      }
-    }
 
     invariant if is_sound {
       later == (route.get(at) else 0)
@@ -362,10 +354,6 @@ pub inline fn Lifted.write(
   var position = @last, first = @last
   proof chains.tally_follows_latest(aims, @target, aims.size)
   for at in reverse band.size - @length..band.size {
-    invariant every i, term in band {
-      every k in 0..lanes { (k == lane and i >= at) or term[k] == (old band)[i][k] }
-    }
-
     invariant if @has_chain_of(aims, previous) {
       end = if at < band.size { Int(first) } else { aims.size }
       position == latest(aims, @target, end)
@@ -380,15 +368,9 @@ pub inline fn Lifted.write(
         }
     }
 
-    proof chains.tally_follows_latest(
-      aims,
-      @target,
-      if at + 1 < band.size { Int(first) } else { aims.size },
-    )
     band[at][lane] = position
     first = replace(edit position, previous[position])
   }
 
-  proof chains.tally_follows_latest(aims, @target, first)
   first
 }

@@ -59,6 +59,7 @@ fn run(edit state: Engine, options: Options) {
   io.write_stdout(output.heading())
   var previous = F64.infinity(), lowest = F64.infinity(), step = 0
   loop {
+    // So the claims of `Engine.step` hold at every step of a run.
     invariant state.is_ready()
 
     report = state.step()

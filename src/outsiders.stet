@@ -42,7 +42,6 @@ pub simd fn Outsiders.new(edit sums: [F64], least: Magnitude, most: Int) -> Outs
 
   leaders = list_leaders(sums, least, leading)
   for at, leader in leaders {
-    invariant sums.size == (old sums).size
     invariant every i in 0..at { magnitude(sums[leaders[i].row]) == 0 }
     invariant every row, sum in sums {
       identical(sum, (old sums)[row]) or (magnitude(sum) == 0 and is_leader((old sums)[row], least))
@@ -103,11 +102,7 @@ inline fn list_leaders(sums: [F64], least: Magnitude, count: Int) -> List<Leader
   each_index_where(
     sums,
     sum => is_leader(sum, least),
-    row => {
-      invariant are_leaders(leaders, sums, least, row)
-
-      leaders.push(Leader { row, sum: sums[row] })
-    },
+    row => { leaders.push(Leader { row, sum: sums[row] }) },
   )
 
   leaders

@@ -41,7 +41,6 @@ pub fn Patcher.patch(edit self, edit routed: Routes, from: Stage, before: [Bucke
     @lift_old_rows(edit routed, from, proof_only(before))
     @put_rows_back(edit routed, proof_only(from.aims()))
   } else {
-    proof new_members_only_add_aims(from, before)
     prove if is_sound { from.aims() == from.aims_with(before) }
   }
 
@@ -82,10 +81,6 @@ simd fn Patcher.add_new_hops(edit self, edit routed: Routes, from: Stage, before
 
   var start = lanes + own.room, flips_start = 0
   for index, hopping in from.operator.hoppings {
-    invariant start == from.start_of(index + 1)
-      and @lifted.have_chains_of(new_aims(from, before, start))
-    invariant @slots() == old @slots() and @lifted.previous.size == old @lifted.previous.size
-
     (hop, section) = (hopping.hop, from.section(index + 1))
     @add_section(from, before, index + 1, start)
     if hop.is_signed() {
@@ -123,8 +118,6 @@ inline fn Patcher.add_section(edit self, from: Stage, before: [Bucket], index: I
   )
   prove new_aims(from, before, start) == new_aims(from, before, start + first)
   for at in first..section.size {
-    invariant @lifted.have_chains_of(new_aims(from, before, start + at))
-    invariant @slots() == old @slots() and @lifted.previous.size == old @lifted.previous.size
     invariant index > 0 or every done in first..at { from.member_of(0, done) != 0 }
 
     member = section.arrangements[at]
@@ -235,7 +228,6 @@ fn Patcher.put_rows_back(self, edit routed: Routes, aims: ProofOnly<List<Arrange
 
   places = find_places(@lifted.rows, edit routed)
   spec is_sound = awaits(old routed, @lifted, aims, 1)
-  prove if is_sound { routed.has_rows_for(aims, @slots()) }
   for index in 1..@lifted.rows.size {
     invariant if is_sound {
       awaits(routed, @lifted, aims, index) and are_places(routed, places, index, routed.holes)
@@ -262,12 +254,10 @@ fn find_places(rows: [Lifted], edit routed: Routes) -> List<u16?> {
   numbers.sort_u32s(edit holes)
   proof permutation_distinct(holes, old routed.holes, hole => routes.index_in(hole))
   for key in by_length {
-    invariant places.size == rows.size and 0 <= next_hole <= holes.size
     invariant if is_sound { is_dealing(routed, places, holes, next_hole) }
 
     (index, length) = (routes.index_in(key), routes.height_in(key))
     while holes.get(next_hole) is some(hole) and routes.height_in(hole) < length {
-      invariant 0 <= next_hole <= holes.size
       invariant if is_sound { is_dealing(routed, places, holes, next_hole) }
 
       routed.holes.push(hole)
@@ -291,12 +281,7 @@ fn find_places(rows: [Lifted], edit routed: Routes) -> List<u16?> {
   homeless.reverse()
   first = routed.homes.size
   routed.add_bands(homeless.chunks(lanes).map(band => rows[band[0]].length), homeless.size)
-  prove if is_sound {
-    routed.extends(old routed) and routed.are_holes(routed.holes)
-  }
-
   for at, index in homeless {
-    invariant places.size == rows.size
     invariant if is_sound {
       are_places(routed, places, 0, routed.holes)
         and every place in places { (place else -1) < first + at }

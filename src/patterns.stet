@@ -138,7 +138,6 @@ proof fn the_next_particle(pattern: u64, done: Half, site: Int) {
   prove done <= site and below(pattern, site) == below(pattern, done) by bits
   prove below(pattern, site + 1) == below(pattern, done) ^ site_bit(site) by bits
   prove not is_occupied(below(pattern, done), site) by bits
-  arrangement.flipping_a_site_changes_the_count(below(pattern, done), site)
   empty_sites_add_nothing(pattern, done, site)
 }
 
@@ -147,7 +146,6 @@ proof fn later_sites_add_nothing(a: u64, b: u64, sites: Half) {
   claim position_in(a, sites) == position_in(b, sites)
 
   if sites > 0 {
-    prove below(a, sites - 1) == below(b, sites - 1) by bits
     prove is_occupied(a, sites - 1) == is_occupied(b, sites - 1) by bits
     later_sites_add_nothing(a, b, sites - 1)
   }
@@ -166,12 +164,10 @@ proof fn filling_the_last_site(pattern: u64, sites: Half, particles: Half) {
     position_in(filled, sites) == choices[sites - 1][particles] + position_in(pattern, sites - 1)
   }
 
-  arrangement.flipping_a_site_changes_the_count(pattern, sites - 1)
   prove (pattern >> (sites - 1) == 0)
     == (pattern >> sites == 0 and not is_occupied(pattern, sites - 1)) by bits
   prove (pattern >> (sites - 1) == 0)
     == (filled >> sites == 0 and is_occupied(filled, sites - 1)) by bits
-  prove below(pattern, sites - 1) == below(filled, sites - 1) by bits
   prove filled >> sites != 0 or below(filled, sites) == filled by bits
   later_sites_add_nothing(pattern, filled, sites - 1)
 }

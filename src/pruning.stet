@@ -68,8 +68,6 @@ fn search_for_quota(source: Source, edit summed: SumTable, least: Rank, quota: Q
   var sampled = Sample(source, edit summed, least, quota), caution = 3
   is_upheaval = sampled.expected_recruits() > source.members.kept_count() / max_patched_share
   loop {
-    invariant summed.has_sums_of(old summed.shards)
-
     floor = sampled.floor(caution)
     found = find_candidates(source, edit summed, floor, frees_routes: is_upheaval)
     if floor == least or count_passing(source.members, summed.shards, found, floor) >= quota {

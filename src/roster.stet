@@ -324,11 +324,7 @@ fn Shard.kept_ids(self) -> List<Id> {
     @weights,
     weight => weight != 0.0,
     id => {
-      invariant ids.all_distinct(listed => listed)
       invariant every listed in ids { listed < id and @weights[listed] != 0.0 }
-      invariant every i in 0..id {
-        @weights[i] == 0.0 or any listed in ids { listed == i }
-      }
 
       ids.push(Id(id))
     },
@@ -372,8 +368,6 @@ fn Shard.sorted_into(self, ids: [Id], groups: [Int], edit buckets: [Bucket], siz
 
   var sorted = Shard(@scope, size), new_ids = List.filled(@size(), Id(0))
   for at, id in ids {
-    invariant sorted.scope == @scope
-    invariant new_ids.size == @size() and @keeps_all_of(sorted)
     invariant every i in 0..at { sorted.has_at(self, ids[i], new_ids[ids[i]]) }
     invariant every i in at..ids.size { not sorted.arrangements.has(@arrangements[ids[i]]) }
 

@@ -56,7 +56,6 @@ pub simd fn Router.route(edit self, from: Stage) -> Routes {
     last = chains.latest(targets, own.arrangements[at], targets.size)
     prove is_last(targets, last) and lengths[last] == row
     prove any listed in rows { listed == last }
-    prove row < rows.size and rows[row] == last
   }
 
   routed
@@ -116,7 +115,6 @@ inline fn find_rows(
 
   members.map(member => {
     slot = find_slot(latest, targets, member)
-    proof a_search_finds_the_latest(latest, targets, targets.size, member, slot)
     row_at[latest[slot]]
   })
 }
@@ -132,7 +130,6 @@ simd fn aim(from: Stage, edit targets: [Arrangement]) -> List<u8> {
   targets[lanes + own.size..lanes + own.room].fill(0)
   var flips = List.filled(targets.size / lanes, u8(0)), flips_size = 0, start = lanes + own.room
   for index, hopping in from.operator.hoppings {
-    invariant targets.size == from.aims().size and start == from.start_of(index + 1)
     invariant start <= targets.size
       and targets[..start] == from.aims_before(from.members.buckets, index + 1)
 
@@ -161,10 +158,6 @@ inline fn aim_section(
   }
 
   for vector in 0..from.size / lanes {
-    invariant every at in 0..vector * lanes {
-      to[at] == if hop.is_open(from[at]) { hop.apply(from[at]) } else { 0 }
-    }
-
     next.prefetch(vector * lanes)
     var row = [Arrangement(0); lanes], flipped: u8 = 0
     for k in 0..lanes { row[k] = from[vector * lanes + k] }
@@ -203,8 +196,6 @@ simd fn link(
     target => target != 0,
     position => {
       invariant is_table_of(latest, targets, position)
-      invariant previous[0] == 0 and is_linked(targets, previous, position)
-      invariant are_lengths(lengths, targets, position)
 
       slot = find_slot(latest, targets, targets[position])
       before = latest[slot]
@@ -311,11 +302,6 @@ fn list_terms(rows: [Position], previous: [Position], edit routed: Routes) {
   }
 
   for index in 0..routed.band_ends.size {
-    invariant routed.terms.size == (old routed.terms).size
-    invariant every row in 0..index * lanes {
-      routed.last_of(row) == (rows.get(row) else 0) and follows(routed.lane(row), previous)
-    }
-
     list_band(
       rows[index * lanes..].first_items(lanes),
       previous,
@@ -334,13 +320,6 @@ inline fn list_band(lasts: [Position], previous: [Position], edit band: [[Positi
 
   for k in 0..lanes { band[band.size - 1][k] = lasts.get(k) else 0 }
   for at in reverse 1..band.size {
-    invariant every k in 0..lanes { band[band.size - 1][k] == (lasts.get(k) else 0) }
-    invariant every done in at..band.size {
-      every k in 0..lanes {
-        band[done][k] < previous.size and band[done - 1][k] == previous[band[done][k]]
-      }
-    }
-
     for k in 0..lanes { band[at - 1][k] = previous[band[at][k]] }
   }
 }

@@ -167,7 +167,6 @@ pub fn Routes.add_bands(edit self, heights: [u16], row_count: Int) {
   for band, height in heights {
     invariant @band_ends.size == old @band_ends.size + band
       and @band_ends[..old @band_ends.size] == old @band_ends
-    invariant end >= @terms.size
     invariant if (old self).has_bands() {
       end == @band_start(@band_ends.size)
         and (every at, own_end in @band_ends {
@@ -187,9 +186,6 @@ pub fn Routes.add_bands(edit self, heights: [u16], row_count: Int) {
   for row in @homes.size + row_count..@band_ends.size * lanes {
     invariant @holes.size == old @holes.size + row - @homes.size - row_count
       and @holes[..old @holes.size] == old @holes
-    invariant every at in old @holes.size..@holes.size {
-      index_in(@holes[at]) == @homes.size + row_count + at - old @holes.size
-    }
 
     @holes.push(by_height(heights[heights.size - 1], row))
   }
@@ -213,15 +209,6 @@ pub inline fn Routes.rows_where(self, test: fn(u16) -> Bool) -> List<u16> {
 
   var rows = List.filled(@homes.size, u16(0)), count = 0
   for row, home in @homes {
-    invariant 0 <= count <= row and rows.size == @homes.size
-    invariant every at in 0..count {
-      rows[at] < row and every earlier in 0..at { rows[earlier] < rows[at] }
-    }
-
-    invariant every done in 0..row {
-      not test(@homes[done]) or any at in 0..count { rows[at] == done }
-    }
-
     rows[count] = u16(row)
     count += Int(test(home))
   }
@@ -244,7 +231,6 @@ pub simd fn Routes.add_up(self, values: [F64], edit sums: [F64]) {
   var start = 0
   for band, end in @band_ends {
     invariant start == @band_start(band)
-    invariant if @has_bands() { @are_sums(sums, values, band * lanes) }
 
     var totals = [stage.nothing; lanes]
     terms = @terms[start..end]

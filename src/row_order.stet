@@ -11,11 +11,7 @@ pub simd fn sort_rows(lengths: [u16], longest: Int) -> List<Position> {
     lengths,
     length => length != 0,
     position => {
-      invariant unsorted.all_distinct(last => last)
       invariant every last in unsorted { last < position and lengths[last] != 0 }
-      invariant every i in 0..position {
-        lengths[i] == 0 or any last in unsorted { last == i }
-      }
 
       invariant starts.size == longest + 1 and count_longer(unsorted, lengths, starts.size) == 0
       invariant every length, count in starts {
@@ -35,8 +31,6 @@ pub simd fn sort_rows(lengths: [u16], longest: Int) -> List<Position> {
         } else {
           count_as_long(unsorted, lengths, at + 1)
         }
-    } by {
-      lengths_are_counted_once(unsorted, lengths, length)
     }
 
     starts[length] += starts[length + 1]
@@ -69,9 +63,6 @@ proof fn every_place_is_taken(unsorted: [Position], lengths: [u16], rows: [Posit
   }
 
   pigeonhole_in_range(ats, at => place_of(unsorted, lengths, at), 0, rows.size)
-  prove every row in 0..rows.size {
-    any at in 0..ats.size { place_of(unsorted, lengths, at) == row }
-  }
 }
 
 // A counting sort's last pass. Each length's rows go from its start.
@@ -123,11 +114,6 @@ spec fn place_of(lasts: [Position], lengths: [u16], at: Int) -> Int {
   count_longer(lasts, lengths, length) + count_as_long(lasts[..at], lengths, length)
 }
 
-proof fn lengths_are_counted_once(lasts: [Position], lengths: [u16], length: Int) {
-  claim count_longer(lasts, lengths, length)
-    == count_longer(lasts, lengths, length + 1) + count_as_long(lasts, lengths, length + 1)
-}
-
 proof fn places_are_in_order(lasts: [Position], lengths: [u16], a: Int, b: Int) {
   require 0 <= a < b < lasts.size
   claim place_of(lasts, lengths, a) != place_of(lasts, lengths, b)
@@ -135,9 +121,6 @@ proof fn places_are_in_order(lasts: [Position], lengths: [u16], a: Int, b: Int) 
     == (length_at(lengths, lasts[a]) >= length_at(lengths, lasts[b]))
 
   (first, second) = (length_at(lengths, lasts[a]), length_at(lengths, lasts[b]))
-  prove count_as_long(lasts[..a], lengths, first) < count_as_long(lasts[..b], lengths, first)
-  prove count_as_long(lasts[..a], lengths, first) < count_as_long(lasts, lengths, first)
-  prove count_as_long(lasts[..b], lengths, second) < count_as_long(lasts, lengths, second)
   longer_rows_come_first(lasts, lengths, first, second)
   longer_rows_come_first(lasts, lengths, second, first)
 }

@@ -6,7 +6,6 @@ pub inline fn each_index_where<T: Plain>(items: [T], test: fn(T) -> Bool, visit:
   var run = Run { start: 0, left: first_passes(items, test) }
   var at = run.next(items, test, proof_only(0))
   while at < items.size {
-    invariant 0 <= at <= items.size
     invariant if at < items.size { test(items[at]) and run.has_passes(items, test, at + 1) }
 
     visit(at)
@@ -39,20 +38,12 @@ inline fn Run.next<T: Plain>(
   while @left == 0 {
     invariant @has_passes(items, test, from)
 
-    prove every i in from..min(@start + 64, items.size) { not test(items[i]) } by {
-      prove i < @start or (@left >> (i - @start)) & 1 == 0
-    }
-
     if @start + 64 >= items.size { return items.size }
     @start += 64
     @left = first_passes(items[@start..], test)
   }
 
   at = @start + masks.first_set_bit(@left)
-  prove every i in from..at { not test(items[i]) } by {
-    prove i < @start or (@left >> (i - @start)) & 1 == 0
-  }
-
   @left = masks.clear_first_set_bit(@left)
   at
 }
@@ -64,12 +55,7 @@ inline fn first_passes<T: Plain>(items: [T], test: fn(T) -> Bool) -> u64 {
 
   if items.size >= 64 { return masks.bitmask_x64(k => test(items[k])) }
   var passed: u64 = 0
-  for k, item in items {
-    invariant every j in 0..64 { ((passed >> j) & 1 == 1) == (j < k and test(items[j])) }
-
-    passed |= u64(Int(test(item))) << k
-  }
-
+  for k, item in items { passed |= u64(Int(test(item))) << k }
   passed
 }
 

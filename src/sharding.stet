@@ -30,20 +30,6 @@ pub inline fn code_of(pattern: Arrangement) -> Int {
 
 pub proof fn the_hash_is_linear(a: Arrangement, b: Arrangement) {
   claim code_of(a ^ b) == code_of(a) ^ code_of(b)
-
-  prove every byte in 0..8 {
-    (x, y) = (u8.wrap(a >> (8 * byte)), u8.wrap(b >> (8 * byte)))
-    byte_codes[byte][u8.wrap((a ^ b) >> (8 * byte))] == byte_codes[byte][x] ^ byte_codes[byte][y]
-  } by {
-    prove u8.wrap((a ^ b) >> (8 * byte))
-      == u8.wrap(a >> (8 * byte)) ^ u8.wrap(b >> (8 * byte)) by bits
-    each_table_is_linear(byte, u8.wrap(a >> (8 * byte)), u8.wrap(b >> (8 * byte)))
-  }
-}
-
-proof fn each_table_is_linear(byte: Int, x: u8, y: u8) {
-  require 0 <= byte < 8
-  claim byte_codes[byte][x ^ y] == byte_codes[byte][x] ^ byte_codes[byte][y] by bits
 }
 
 pub inline fn shard_of(pattern: Arrangement, shard_count: Int) -> Int {

@@ -58,11 +58,7 @@ pub fn Stage.size(self) -> Int {
   claim result == @aims().size
 
   var size = lanes
-  for index in 0..@section_count() {
-    invariant size == @start_of(index)
-
-    size += @section(index).room
-  }
+  for index in 0..@section_count() { size += @section(index).room }
 
   size
 }
@@ -88,8 +84,6 @@ pub simd fn Stage.fill(self, flips: [u8], scale: F64, edit values: [F64]) {
 
   var start = lanes + own.room, flips_start = 0
   for index, hopping in @operator.hoppings {
-    invariant start >= lanes and identical(values[0], nothing)
-
     section = @section(index + 1)
     next = @section(min(index + 2, @operator.hoppings.size)).weights
     edit to = values[start..][..section.weights.size]

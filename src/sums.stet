@@ -180,8 +180,6 @@ fn Workspace.sum_bucket(
     aims = from.aims()
     prove every position, target in aims {
       target == 0 or any row in 0..totals.size { routed.is_row_of(row, aims, target) }
-    } by {
-      prove chains.is_last(aims, chains.latest(aims, target, aims.size))
     }
   }
 
@@ -325,7 +323,6 @@ fn patch_shard(
 
   var spare_bytes = route_bytes, patched = 0
   while patched < stored.size {
-    invariant 0 <= patched <= stored.size and (patched == 0 or spare_bytes >= 0)
     invariant spare_bytes == route_bytes - routes.bytes_of(stored[..patched])
 
     if not patcher.patch(edit stored[patched], source.stage(index, patched), before) { break }
@@ -360,8 +357,6 @@ fn take_members(edit row_sums: [F64], member_rows: [u16], edit member_sums: [F64
 
   var reached = 0
   for at, row in member_rows {
-    invariant are_taken(old row_sums, member_rows[..at], row_sums, member_sums)
-
     sum = replace(edit row_sums[row], stage.nothing)
     member_sums[at] = sum
     reached += Int(stage.is_something(sum))
@@ -376,8 +371,6 @@ simd fn add_shift(edit sums: [F64], weights: [F64], shift: F64, scale: F64) -> E
 
   var smallest_kept: Magnitude = Int.max_value(), largest_idle: Magnitude = 0
   for at in 0..sums.size {
-    invariant Extremes { smallest_kept, largest_idle }.are_true_of(sums[..at], weights)
-
     sum = sums[at] + shift * (scale * weights[at])
     sums[at] = sum
     is_kept = weights[at] != 0.0

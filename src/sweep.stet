@@ -100,7 +100,6 @@ fn hops_within(slots: Census, index: Int, bond: Bond) -> ColumnHops {
       patterns.is_listed(columns, slots.low_sites, column ^ ends)
     }
   } by {
-    prove (column & ends).count_ones() == 1 by bits
     a_hop_in_one_half_keeps_its_count(column, bond)
     prove column >> slots.low_sites == 0 and bond.low < bond.high < slots.low_sites
     prove (column ^ ends) >> slots.low_sites == 0 by bits
@@ -155,8 +154,6 @@ fn column_hops(
   ends = site_bit(bond.low) | landing
   var pairs = List<ColumnPair>()
   for at, column in block.columns {
-    invariant if are_listed { ColumnHops { bond, pairs }.joins(block.columns, to, landing) }
-
     if column & ends == site_bit(bond.low) {
       pairs.push(ColumnPair { filled: u32(at), emptied: u32(patterns.position(column ^ ends)) })
     }

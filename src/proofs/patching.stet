@@ -94,10 +94,6 @@ proof fn only_one_target_changes(
   prove every other in 0..filled.homes.size {
     emptied.last_of(other) == if other == row { 0 } else { filled.last_of(other) }
   }
-
-  prove every other in 0..filled.homes.size {
-    other == row or not filled.is_row_of(other, aims, aims[filled.last_of(row)])
-  }
 }
 
 // While rows are lifted. Each position that has a target is either in a row or `linked`.
@@ -169,7 +165,6 @@ proof fn lifted_rows_await_their_places(
     routed.is_blank(row) or routed.is_right_row(row, aims, lifted.by_home.size)
   } by {
     target = old_aims[routed.last_of(row)]
-    prove routed.is_row_of(row, old_aims, target) and not lifted.has(target)
     chains.other_targets_do_not_matter(old_aims, aims, target)
   }
 
@@ -204,15 +199,6 @@ proof fn one_less_row_awaits(
   claim awaits(routed, lifted, aims, index + 1)
 
   only_one_target_changes(before, routed, aims, lifted.by_home.size, hole)
-  prove every at in 0..routed.member_rows.size {
-    (aims[lanes + at] == target) == (lanes + at == first)
-  }
-
-  prove every later in index + 1..lifted.rows.size {
-    not routed.has_row_of(aims, lifted.rows[later].target)
-  } by {
-    prove aims[lifted.rows[later].last] == lifted.rows[later].target
-  }
 }
 
 spec fn is_place(routed: Routes, row: Int, holes: [ByHeight]) -> Bool {
