@@ -2,6 +2,8 @@
 //
 // The arrangements with the same number of particles in the high half of the sites form a block.
 // The high half's pattern picks a row of it, and the low half's a column.
+part proofs/census
+
 import ./arrangement { Arrangement, Site, site_bit }
 import ./model { Model }
 import ./patterns { Half, choices, position, position_in }
@@ -48,23 +50,6 @@ spec fn are_packed(blocks: [Block], size: Int) -> Bool {
 
 pub fn Census.sites(self) -> Int { @low_sites + @high_sites }
 
-pub proof fn flipping_a_high_site(all: Census, row: Arrangement, site: Site) {
-  require all.low_sites <= site < all.sites(),
-    is_row(row, all.low_sites, all.high_sites, row.count_ones())
-  claim is_row(
-    row ^ site_bit(site),
-    all.low_sites,
-    all.high_sites,
-    row.count_ones() + if row & site_bit(site) == 0 { 1 } else { -1 },
-  )
-
-  arrangement.flipping_a_site_changes_the_count(row, site)
-  prove arrangement.is_occupied(row, site) == (row & site_bit(site) != 0) by bits
-  (low_sites, high_sites) = (all.low_sites, all.high_sites)
-  prove (row >> low_sites) >> high_sites == 0 and low_sites <= site < low_sites + high_sites
-  prove ((row ^ site_bit(site)) >> low_sites) >> high_sites == 0 by bits
-}
-
 // Says whether a pattern of the high half has the right number of particles for a block.
 pub spec fn Census.has_row(self, index: Int, row: Arrangement) -> Bool {
   0 <= index < @blocks.size and is_row(row, @low_sites, @high_sites, @fewest_high + index)
@@ -95,34 +80,6 @@ spec fn Census.has_only_at(
       }
     }
   }
-}
-
-pub proof fn each_slot_has_its_own_arrangement(all: Census) {
-  claim all.has_each_once(all.particles)
-
-  prove every block in all.blocks {
-    every row in block.rows {
-      every column in block.columns {
-        (row | column).count_ones() == all.particles
-          and (row | column) & (site_bit(all.low_sites) - 1) == column
-          and (row | column) ^ column == row
-      }
-    }
-  } by {
-    halves_do_not_overlap(row, column, all.low_sites)
-  }
-}
-
-proof fn halves_do_not_overlap(row: Arrangement, column: Arrangement, low_sites: Half) {
-  require row & (site_bit(low_sites) - 1) == 0, column >> low_sites == 0
-  claim (row | column) & (site_bit(low_sites) - 1) == column
-    and (row | column) ^ column == row by bits
-  claim (row | column).count_ones() == row.count_ones() + column.count_ones() by bits
-}
-
-proof fn shifting_keeps_the_count(row: Arrangement, low_sites: Half) {
-  require row & (site_bit(low_sites) - 1) == 0
-  claim (row >> low_sites).count_ones() == row.count_ones() by bits
 }
 
 // The height and the width of each block, without the cost of listing their patterns.

@@ -1,4 +1,6 @@
 // Sorts a bucket's rows by their lengths, so that a band has few blanks.
+part proofs/row_order
+
 import ./scanning { each_index_where }
 import ./stage { Position }
 
@@ -39,30 +41,6 @@ pub simd fn sort_rows(lengths: [u16], longest: Int) -> List<Position> {
   rows = deal_rows(unsorted, lengths, edit starts)
   proof every_place_is_taken(unsorted, lengths, rows)
   rows
-}
-
-proof fn every_place_is_taken(unsorted: [Position], lengths: [u16], rows: [Position]) {
-  require unsorted.all_distinct(last => last), rows.size == unsorted.size
-  require every last in unsorted { last < lengths.size and lengths[last] != 0 }
-  require every position, length in lengths {
-    length == 0 or any last in unsorted { last == position }
-  }
-
-  require every at, last in unsorted { rows.get(place_of(unsorted, lengths, at)) == some(last) }
-  claim are_rows(rows, lengths)
-
-  ats = range_list(0, unsorted.size)
-  prove every b in 0..ats.size {
-    every a in 0..b {
-      place_of(unsorted, lengths, a) != place_of(unsorted, lengths, b)
-        and (place_of(unsorted, lengths, a) < place_of(unsorted, lengths, b))
-          == (lengths[unsorted[a]] >= lengths[unsorted[b]])
-    }
-  } by {
-    places_are_in_order(unsorted, lengths, a, b)
-  }
-
-  pigeonhole_in_range(ats, at => place_of(unsorted, lengths, at), 0, rows.size)
 }
 
 // A counting sort's last pass. Each length's rows go from its start.
@@ -112,24 +90,6 @@ spec fn place_of(lasts: [Position], lengths: [u16], at: Int) -> Int {
   last = lasts.get(at) else return 0
   length = length_at(lengths, last)
   count_longer(lasts, lengths, length) + count_as_long(lasts[..at], lengths, length)
-}
-
-proof fn places_are_in_order(lasts: [Position], lengths: [u16], a: Int, b: Int) {
-  require 0 <= a < b < lasts.size
-  claim place_of(lasts, lengths, a) != place_of(lasts, lengths, b)
-  claim (place_of(lasts, lengths, a) < place_of(lasts, lengths, b))
-    == (length_at(lengths, lasts[a]) >= length_at(lengths, lasts[b]))
-
-  (first, second) = (length_at(lengths, lasts[a]), length_at(lengths, lasts[b]))
-  longer_rows_come_first(lasts, lengths, first, second)
-  longer_rows_come_first(lasts, lengths, second, first)
-}
-
-proof fn longer_rows_come_first(lasts: [Position], lengths: [u16], long: Int, short: Int) {
-  claim if long > short {
-    count_longer(lasts, lengths, long) + count_as_long(lasts, lengths, long)
-      <= count_longer(lasts, lengths, short)
-  }
 }
 
 // Each position that has a length is listed once, with the longest first.
