@@ -25,14 +25,23 @@ pub data Candidates {
   left_behind: Outsiders = Outsiders.empty(),
 }
 
-spec fn Candidates.has_recruit(self, sum: F64) -> Bool {
-  any recruited in @recruits.sums { identical(recruited, sum) }
+spec fn Candidates.has(self, sum: F64) -> Bool {
+  @left_behind.has(sum) or any recruited in @recruits.sums { identical(recruited, sum) }
 }
 
-spec fn Candidates.has_leaders_of(self, bucket: Outsiders, floor: Rank) -> Bool {
-  every leader in bucket.leaders {
-    magnitude(leader.sum) <= ranking.threshold(floor) or @has_recruit(leader.sum)
-  }
+// Each of the bucket's sums has been recruited or left behind.
+spec fn Candidates.has_all_of(self, bucket: Outsiders) -> Bool {
+  (every sum in bucket.unlisted { @has(sum) })
+    and every leader in bucket.leaders { @has(leader.sum) }
+}
+
+spec fn Candidates.extends(self, other: Candidates) -> Bool {
+  @has_all_of(other.left_behind) and every sum in other.recruits.sums { @has(sum) }
+}
+
+// What's remembered of the bucket is enough, so it won't be summed again.
+spec fn is_known(bucket: Outsiders, floor: Rank) -> Bool {
+  bucket.largest < ranking.threshold(floor) or bucket.listed_from <= ranking.threshold(floor)
 }
 
 pub simd fn find(
@@ -46,7 +55,7 @@ pub simd fn find(
   claim result.left_behind.largest <= ranking.threshold(floor)
   claim every nth in 0..source.members.buckets_per_shard() {
     shard.outsiders.get(nth) is some(bucket)
-      and (bucket.listed_from > ranking.threshold(floor) or result.has_leaders_of(bucket, floor))
+      and (not is_known(bucket, floor) or result.has_all_of(bucket))
   }
 
   var found = Candidates {}
@@ -54,7 +63,7 @@ pub simd fn find(
   for nth in 0..source.members.buckets_per_shard() {
     invariant every done in 0..nth {
       shard.outsiders.get(done) is some(bucket)
-        and (bucket.listed_from > ranking.threshold(floor) or found.has_leaders_of(bucket, floor))
+        and (not is_known(bucket, floor) or found.has_all_of(bucket))
     }
 
     from = source.stage(index, nth)
@@ -128,7 +137,7 @@ fn Candidates.recruit(
 ) {
   proved require listed.listed_from <= ranking.threshold(floor)
   claim @left_behind.largest <= max(old @left_behind.largest, ranking.threshold(floor))
-  claim @has_leaders_of(listed, floor) and every sum in old @recruits.sums { @has_recruit(sum) }
+  claim @has_all_of(listed) and @extends(old self)
 
   positions = from.index()
   first_id = from.members.shard_with(from.bucket).size()
@@ -147,6 +156,7 @@ fn Candidates.recruit(
 
 fn Candidates.leave_behind(edit self, bucket: Outsiders) {
   claim @left_behind.largest <= max(old @left_behind.largest, bucket.largest)
+  claim @has_all_of(bucket) and @extends(old self)
 
   @left_behind.add_unlisted(bucket)
   for leader in bucket.leaders { @left_behind.add(leader.sum) }

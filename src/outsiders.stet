@@ -129,6 +129,7 @@ pub fn Outsiders.empty() -> Outsiders { Outsiders {} }
 
 pub fn Outsiders.add(edit self, sum: F64) {
   claim @largest == max(old @largest, magnitude(sum))
+  claim identical(@unlisted, old @unlisted + [sum])
 
   @unlisted_squares += sum * sum
   @unlisted = proof_only(@unlisted + [sum])
@@ -137,6 +138,7 @@ pub fn Outsiders.add(edit self, sum: F64) {
 
 pub fn Outsiders.add_unlisted(edit self, other: Outsiders) {
   claim @largest == max(old @largest, min(other.largest, other.listed_from))
+  claim identical(@unlisted, old @unlisted + other.unlisted)
 
   @unlisted_squares += other.unlisted_squares
   @unlisted = proof_only(@unlisted + other.unlisted)

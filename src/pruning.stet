@@ -148,6 +148,9 @@ fn enroll(
   proved require sums.has_true_extremes(members, shards) and are_searched(shards, found, floor)
   claim members.has_scopes_of(old members) and sums.has_true_extremes(members, shards)
   claim every shard in shards { has_no_outsider_over(shard, floor) }
+  claim every index, shard in shards {
+    identical(shard.sums, (old shards)[index].sums + ((old found)[index]?.recruits.sums else []))
+  }
 
   edit kept = members.shards[..]
   parallel.each_index(shards.size, index => {
