@@ -10,6 +10,10 @@
 - **Must all of the second table be in memory at once?** It's taken not to. Each bucket is hashed and
   summed in full, and the sums that pruning won't need are dropped once they've been counted. Any
   that it does need are summed again first, so rules 3 and 4 hold.
+- **Does the memory limit cover the whole process?** It's taken to cover what the two tables hold.
+  Holding the process to it would leave less room for routes, and cost time. README.md has measured
+  peaks. The lists' headers and rounding count as the heap's overhead, and they alone can take the
+  tables a few K past a limit of less than about 12K.
 - **Lowest among which states?** Those that overlap the starting arrangement. If a symmetry makes
   the start orthogonal to the ground state, the estimate settles on a higher level.
 

@@ -82,8 +82,17 @@ These are for `--memory 256M --steps 40`, on four cores:
 Steps are quickest once few arrangements come and go. If what's kept fills most of the limit, there's
 no room to remember routes (below), and a step takes several times as long.
 
-The limit covers the tables and the routes. Each core's scratch space and the heap's overhead are
-extra, and the process has peaked at up to 36 MB above the limit.
+The limit covers the tables and the routes, and isn't a cap on the process. Scratch space, the heap's
+overhead and the freed memory that it holds on to are extra, and nothing bounds those. These peaks
+were measured on four cores, and vary by several MB from run to run:
+
+| Model | Options | Peak memory |
+|-|-|-|
+| Five fermions on sites 0, 1, 16, 32 and 48 of 64, with `torus 8 1 1` | `-m 2M -n 40` | 17 MB |
+| The same | `-m 32M -n 50` | 61 MB |
+| The same | `-m 128M -n 50` | 171 MB |
+| The same | `-m 512M -n 30` | 551 MB |
+| examples/hubbard.txt | `-m 1G -n 25` | 1,059 MB |
 
 ## How it works
 
@@ -102,27 +111,58 @@ itself, with no locks, and the output doesn't depend on the number of cores.
 - **Whole models.** If all of a model is kept and its signs can't cancel, nothing hangs on rounding.
   It then usually gets two tables with a perfect hash, which need no keys or routes.
 
-To read the code, begin with src/stepper.stet, or src/whole.stet for that last case.
+To read the code, begin with src/stepper.stet, or src/whole.stet for that last case. The rules are
+claimed in src/engine.stet, and `stet doc FILE --code` prints a file without its proofs.
 
 ## What's proved, and what's tested
 
-Proved, for calls that return:
-- A hop is open just when one of its two sites has a particle. It changes only those two, and an open
-  hop keeps the number of particles. The perfectly hashed tables have hops of their own, which are
-  only tested.
-- No weight below a pruning cutoff is larger in magnitude than one that passes it.
-- The tables' planned sizes fit the memory limit, and no limit of 64K or more is refused. That what's
-  really stored fits it is only tested.
+The rules are numbered as in NOTES.md. Rules 1 to 4 are claimed of `Engine.step`, which main calls.
+The proofs are about calls that return, so a failed check ends the program with 101. No proof can
+follow a value through src/crew.stet, which hands shards to the cores, and most of them stop there.
 
-Only tested, mostly against a slow, plain version of the physics on generated models:
-- That no arrangement is stored twice, and that none is lost.
-- That whole steps, which put those parts together, keep the number of particles, put each
-  arrangement in just one shard, and keep exactly the largest weights.
+**Rules 1 and 2: the right number of particles, and nothing stored twice**
+- Proved: after every step, each arrangement in the first table has the start's number of particles
+  and is there once. Regrouping and admitting neither lose nor change a kept weight.
+- Checked on every call: that newcomers to that table are new, have the right number of particles
+  and belong in their shard. The proof above rests on that check.
+- Proved: an open hop moves just one particle, along its bond. Hashing a bucket of the second table
+  gives one row to each arrangement that's reached. A patch keeps that true, if it was before.
+- Proved: only one bucket sums each arrangement, if the members are in their own buckets.
+- Proved, with no such check, for the perfect hash: each slot stands for a different arrangement
+  with the right number of particles. Each hop looks up the row or column that it leads to.
+- Only tested: that members are in their own buckets, that remembered routes are used with the
+  members that they were made for, and how the perfect hash's loops move weight between those slots.
+
+**Rule 3: everything is summed before pruning**
+- Proved: with right routes, a bucket's sum for an arrangement adds each contribution to it once, in
+  order. A step only prunes a table whose every bucket was summed, and after an overflow it goes back
+  to the complete sums that it had kept.
+- Checked on every call: that the cores return a summary of every bucket.
+- Only tested: each contribution's value and sign, and that summing a bucket again gives the same.
+
+**Rule 4: nothing discarded is larger than something kept**
+- Proved: no sum that a step counts as discarded is larger in magnitude than a weight that it keeps,
+  even after an overflow. A member is kept just if its sum passes the cutoff.
+- Proved: a bucket's largest and leaders and a shard's extremes are true of their sums, and so
+  whatever pruning skips by them is on the right side of the cutoff.
+- Checked on every call: that the cores' searches left nothing behind that's above their floor.
+- Only tested: that the cutoff keeps as many as it should, and that each sum which a search finds
+  reaches the table with its own arrangement.
+- With the perfect hash, every sum is proved to go into the next step's weights.
+
+**Rule 5: memory**
+- Proved: the most that may be kept takes at most four fifths of the limit, at 34 bytes each. A shard
+  adds no routes beyond the share that it's given. No limit of 64K or more is refused.
+- Only tested, by the runtime's own count of bytes: that a member takes those 34, and that all that
+  the tables hold fits, even in the middle of pruning. The process's peak is only measured by hand.
+
+**Only tested, mostly against a slow, plain version of the physics on generated models**
+- Rule 6, that an estimate is never below the true energy. Free particles and two Heisenberg models
+  are compared with their known energies.
 - That kept weights and energies match a plain stepper's bit for bit, however many routes fit. With
-  the perfect hash, the counts match, and the energies do to within rounding.
-- Fermion signs, and that every contribution is summed before pruning, also after an overflow.
-- Each printed number, and that an estimate is never below the true energy. Free particles and two
-  Heisenberg models are compared with their known energies.
-- Reading models and options, and getting the same output on one core.
+  the perfect hash, the arrangements and counts match, and the weights' magnitudes and the energies
+  do to within rounding.
+- The shift, against the tests' own formula and against the models' levels.
+- Each printed number, reading models and options, and getting the same output on one core.
 
 Indexes and integer arithmetic that aren't proved safe are checked at run time.
