@@ -124,14 +124,16 @@ follow a value through src/crew.stet, which hands shards to the cores, and most 
 - Proved: after every step, each arrangement in the first table has the start's number of particles
   and is there once. Regrouping and admitting neither lose nor change a kept weight.
 - Checked on every call: that newcomers to that table are new, have the right number of particles
-  and belong in their shard. The proof above rests on that check.
+  and belong in their shard, and that a member only moves to a spare id. The proof above rests on
+  those checks.
 - Proved: an open hop moves just one particle, along its bond. Hashing a bucket of the second table
   gives one row to each arrangement that's reached. A patch keeps that true, if it was before.
 - Proved: only one bucket sums each arrangement, if the members are in their own buckets.
-- Proved, with no such check, for the perfect hash: each slot stands for a different arrangement
+- Proved, with no such checks, for the perfect hash: each slot stands for a different arrangement
   with the right number of particles. Each hop looks up the row or column that it leads to.
 - Only tested: that members are in their own buckets, that remembered routes are used with the
-  members that they were made for, and how the perfect hash's loops move weight between those slots.
+  members that they were made for, and how the perfect hash places the start and moves weight
+  between its slots.
 
 **Rule 3: everything is summed before pruning**
 - Proved: with right routes, a bucket's sum for an arrangement adds each contribution to it once, in
