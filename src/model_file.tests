@@ -51,6 +51,13 @@ test "a bad bond is refused" {
   }
 }
 
+test "a strength that's too small for a float is refused, and not read as 0" {
+  expect parse("particles bosons\nstart 10\nchain 1e-400 0") fails ModelError {
+    problem: :bad_strength,
+    ..,
+  }
+}
+
 test "a model needs its particles and its start" {
   expect parse("") fails ModelError { line_number: none, problem: :missing_particles }
   expect parse("particles bosons") fails ModelError { line_number: none, problem: :missing_start }
