@@ -58,6 +58,38 @@ test "a strength that's too small for a float is refused, and not read as 0" {
   }
 }
 
+// A number as it's written, which may be far beyond what a float can hold.
+data Written {
+  is_negative: Bool,
+  digit: Int where 0 <= it <= 9,
+  exponent: Int where -999 <= it <= 999,
+}
+
+fn Written.spellings(self) -> List<Text> {
+  (sign, zeros) = (if @is_negative { "-" } else { "" }, "0".repeat(@exponent.abs()))
+  in_full = if @exponent < 0 { "0.{zeros[1..]}{@digit}" } else { "{@digit}{zeros}" }
+  ["{sign}{@digit}e{@exponent}", "{sign}.{@digit}0E{@exponent + 1}", "{sign}{in_full}"]
+}
+
+fn Written.is_in_range(self) -> Bool {
+  @digit == 0 or -100 <= @exponent < 100 or (@digit, @exponent) == (1, 100)
+}
+
+test "a strength is read as it's written if that's in range, or else refused" (written: Written) {
+  for word in written.spellings() {
+    for index, line in ["chain {word} 1", "bond 0 1 1 {word}"] {
+      bonds = parse("particles bosons\nstart 10\n{line}").bonds catch e {
+        expect e.problem == :bad_strength and not written.is_in_range()
+        continue
+      }
+
+      strength = [bonds[0].hopping, bonds[0].energy][index]
+      expect written.is_in_range() and (strength == 0.0) == (written.digit == 0)
+      expect word.to_float() == strength
+    }
+  }
+}
+
 test "a model needs its particles and its start" {
   expect parse("") fails ModelError { line_number: none, problem: :missing_particles }
   expect parse("particles bosons") fails ModelError { line_number: none, problem: :missing_start }
