@@ -159,6 +159,12 @@ fn parse_strengths(hopping: Str, energy: Str) -> Strengths {
 
 fn parse_strength(word: Str) -> F64 {
   strength = word.to_float() else fail Problem.bad_strength
-  if strength == 0.0 or min_strength <= strength.abs() <= max_strength { return strength }
+  if is_zero(word) or min_strength <= strength.abs() <= max_strength { return strength }
   fail Problem.bad_strength
+}
+
+// This goes by the digits, since a number that's too small for a float also rounds to 0.
+fn is_zero(number: Str) -> Bool {
+  (mantissa, _) = number.lower_ascii().cut('e')
+  not mantissa.bytes.any(digit => digit is '1'..='9')
 }
