@@ -1,7 +1,10 @@
+import random
+import ./engine { Engine }
 import ./hamiltonian { Hamiltonian }
-import ./layout { Demand }
+import ./model { Model }
 import ./model_file
 import ./plain
+import ./reference
 import ./rosters { all_sums, bytes_in, kept_state, roster_of }
 import ./sharding
 import ./stepper { Stepper }
@@ -46,6 +49,22 @@ fn peak_bytes(state: Stepper) -> Int {
   max(at_rest, max(with_candidates, with_recruits))
 }
 
+// It starts as main does. The limit for routes changes no output, so only this can check it.
+fn peak_of_run(lattice: Model, memory_bytes: Int, steps: Int) -> Int {
+  var state = Engine(lattice, memory_bytes, none), peak = 0
+  for _ in 0..steps {
+    _ = state.step()
+    held = match state {
+      :general(general) => peak_bytes(general)
+      :whole(whole) => bytes_in(whole)
+    }
+
+    peak = max(peak, held)
+  }
+
+  peak
+}
+
 test "what the tables really hold fits the limit, even in the middle of a step" {
   set_time_limit(120s)
   (text, memory_bytes) = each(
@@ -62,14 +81,13 @@ test "what the tables really hold fits the limit, even in the middle of a step" 
     ("particles bosons\nstart 1{"0".repeat(25)}100000\nchain -1 0", 19_840),
   )
 
-  lattice = model_file.parse(text)
-  var state =
-    Stepper(lattice, layout.plan(Demand.of_model(lattice, none), memory_bytes), memory_bytes)
-  var peak = 0
-  for _ in 0..60 {
-    _ = state.step()
-    peak = max(peak, peak_bytes(state))
-  }
+  expect memory_bytes / 4 < peak_of_run(model_file.parse(text), memory_bytes, 60) <= memory_bytes
+}
 
-  expect memory_bytes / 4 < peak <= memory_bytes
+// These limits range from heavy pruning to room for every route. NOTES.md says why none is lower.
+test "a generated model's tables fit any limit from 12K" (seed: u32) {
+  var rng = random.new(seed)
+  lattice = reference.random_model(edit rng)
+  memory_bytes = 12 * 1024 + rng.below(80 * lattice.arrangement_count())
+  expect peak_of_run(lattice, memory_bytes, 12) <= memory_bytes
 }
