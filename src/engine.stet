@@ -6,6 +6,8 @@ import ./pruning
 import ./ranking { Quota }
 import ./roster
 import ./stepper { Report, Stepper }
+import ./sums { SumTable }
+import ./sweep { Sweep }
 import ./whole { WholeStepper }
 
 pub type Engine = general(Stepper) | whole(WholeStepper)
@@ -62,6 +64,11 @@ pub fn Engine.step(edit self) -> Report {
   // Rule 3: pruning starts from a table whose every bucket has been summed.
   claim before pruning.prune(source, summed, _) { summed.is_complete_for(source.members) }
 
+  // What's kept is summed afresh, so the next step doesn't prune this one's sums again.
+  claim if self is :general(_) { SumTable.spread returned _ }
+  claim after pruning.prune(_, _, _) returned _ { SumTable.spread returned _ }
+  claim after pruning.keep_fewer(_, _, _) returned _ { SumTable.spread returned _ }
+
   // Rule 4: nothing that's discarded, even after an overflow, is larger than a weight that's kept.
   claim every pruning.discarded(members, shards) returned _ {
     self is :general(state) and pruning.discards_less_than(members, shards, state.source.members)
@@ -69,6 +76,10 @@ pub fn Engine.step(edit self) -> Report {
 
   claim after pruning.prune(_, _, _) returned _ { pruning.discarded called }
   claim after pruning.keep_fewer(_, _, _) returned _ { pruning.discarded called }
+
+  // With the perfect hash, the last sums that a step makes become its weights.
+  claim if self is :whole(_) { Sweep.spread returned _ }
+  claim after Sweep.spread(_, _, _, _) returned _ { WholeStepper.add_shift called }
 
   match edit self {
     :general(state) => state.step()
