@@ -159,6 +159,26 @@ test "real models step as the reference does, bit for bit" {
   expect_reference_steps(model_file.parse(text), small_layout(2, 3000), 12)
 }
 
+test "a model with several buckets in each shard steps as the reference does, bit for bit" {
+  set_time_limit(120s)
+  var text = "particles fermions\nstart 111{"0".repeat(21)}", rng = random.new(1)
+  for high in 0..24 {
+    for low in 0..high {
+      text.add("\nbond {low} {high} {rng.below(5) - 2} {rng.below(3)}")
+    }
+  }
+
+  (lattice, plan) = (model_file.parse(text), small_layout(2, 2000))
+  expect_reference_steps(lattice, plan, 12)
+
+  var stepper = Stepper(lattice, plan, plenty)
+  for _ in 0..12 { _ = stepper.step() }
+  expect stepper.source.members.buckets_per_shard() > 1
+
+  // Only a patch leaves more holes than one band has.
+  expect stepper.summed.shards[0].routes.any(routed => routed.holes.size >= roster.lanes)
+}
+
 test "a member and a route take the bytes that they're charged" {
   set_time_limit(120s)
   ring = model_file.parse("particles fermions\nstart 1010 1010 1010 1010\nring 1 1")
