@@ -108,7 +108,9 @@ inline fn Patcher.add_section(edit self, from: Stage, before: [Bucket], index: I
   }
 
   section = from.section(index)
-  first = min(Int(before[section.bucket].size), section.size)
+  first = Int(before[section.bucket].size)
+  if first > section.size { panic("no member leaves between patches") }
+
   proof stage.aims_follow_sections(from, before, index, 1 + from.operator.hoppings.size)
   proof stage.aims_follow_sections(
     from,

@@ -27,7 +27,8 @@ spec fn has_no_outsider_over(shard: SumShard, cutoff: Rank) -> Bool {
 
 // The cutoff that leaves the `quota` largest of the members' sums. A zero is never left.
 fn cutoff_among_members(members: Roster, shards: [SumShard], quota: Quota) -> Rank {
-  smallest_kept = shards.map(shard => shard.extremes.smallest_kept).min() else 0
+  smallest_kept = shards.map(shard => shard.extremes.smallest_kept).min()
+    else panic("a table has at least one shard")
   is_unchanged = members.kept_count() == quota
     and shards.all(shard => shard.extremes.largest_idle < smallest_kept)
   if is_unchanged {
@@ -205,7 +206,9 @@ pub fn keep_fewer(edit source: Source, shards: [SumShard], quota: Quota) {
   claim is_pruned(source, shards) and source.members.has_scopes_of(old source.members)
   claim source.cutoff >= old source.cutoff
 
-  cutoff = max(cutoff_among_members(source.members, shards, quota), source.cutoff)
+  cutoff = cutoff_among_members(source.members, shards, quota)
+  if cutoff < source.cutoff { panic("keeping fewer never lowers the cutoff") }
+
   edit kept = source.members.shards[..]
   var norms = List.filled(shards.size, 0.0)
   parallel.each_index(shards.size, index => {

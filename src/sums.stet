@@ -241,7 +241,7 @@ pub fn SumTable.spread(edit self, source: Source, route_bytes: Int) -> F64 {
   if not @is_complete_for(source.members) { panic("the crew fills every shard") }
 
   // So far, the sums are -H times the state. The shift comes last, since it depends on the energy.
-  energy = -overlaps.filter_map(overlap => overlap).sum()
+  energy = -overlaps.map(overlap => overlap else panic("no shard overflowed")).sum()
   shift = source.operator.shift(energy)
   @shards.parallel_each((index, edit shard) => {
     weights = source.members.shards[index].weights[..shard.sums.size]
