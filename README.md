@@ -33,7 +33,7 @@ prints
 | `-e`, `--every N` | Print only every Nth step, and the last |
 
 It exits with 1 for a mistake in the model, 2 for a bad option or an unreadable file, 3 if output was
-lost, and 102 if the machine refuses the memory.
+lost, 141 if its reader has gone, and 102 if the machine refuses the memory.
 
 ## Models
 
@@ -61,12 +61,16 @@ each site to its twin by a bond with no hopping.
 
 ## Reading the estimate
 
-- A model is kept whole if there are about 44 bytes for each of its arrangements. Otherwise the
-  estimate settles above the true energy, even when little is discarded in each step, so compare
-  several limits. The torus above gives -5.33 in 64M and -5.80 in 1G, and its true energy is -6.44.
+- A model is kept whole if there are about 44 bytes for each of its arrangements, and 22 for each
+  bond. Otherwise the estimate settles above the true energy, even when little is discarded in each
+  step, so compare several limits. The torus above gives -5.33 in 64M and -5.80 in 1G, and its true
+  energy is -6.44.
 - What's kept stays near the start, so start from an arrangement that you expect to matter.
-- A start that a symmetry makes orthogonal to the ground state leads to a higher level. Try another.
-- Steps are small when neighbor energies dwarf the hopping, so a tolerance can then be met too soon.
+- A start that a symmetry makes orthogonal to the ground state leads to a higher level, with no
+  warning, so compare several starts. With `grid 3 1 1`, fermions settle on -2.508 from `100100`, and
+  on the true -3.206 from `110000`.
+- A tolerance that's met doesn't bound the error. Steps are small when neighbor energies dwarf the
+  hopping, and heavy pruning can leave the state swapping between two sets of the same energy.
 
 ## Time and memory
 
@@ -138,7 +142,7 @@ follow a value through src/crew.stet, which hands shards to the cores, and most 
 **Rule 3: everything is summed before pruning**
 - Proved: with right routes, a bucket's sum for an arrangement adds each contribution to it once, in
   order. A step only prunes a table whose every bucket was summed, and after an overflow it goes back
-  to the complete sums that it had kept.
+  to the complete sums that it had kept. Each step sums afresh after it has pruned.
 - Checked on every call: that the cores return a summary of every bucket.
 - Only tested: each contribution's value and sign, and that summing a bucket again gives the same.
 
@@ -147,16 +151,21 @@ follow a value through src/crew.stet, which hands shards to the cores, and most 
   even after an overflow. A member is kept just if its sum passes the cutoff.
 - Proved: a bucket's largest and leaders and a shard's extremes are true of their sums, and so
   whatever pruning skips by them is on the right side of the cutoff.
-- Checked on every call: that the cores' searches left nothing behind that's above their floor.
+- Checked on every call: that the cores' searches left nothing behind that's above their floor, and
+  that pruning further after an overflow doesn't lower the cutoff.
 - Only tested: that the cutoff keeps as many as it should, and that each sum which a search finds
   reaches the table with its own arrangement.
-- With the perfect hash, every sum is proved to go into the next step's weights.
+- Proved, for the perfect hash: each step fills the second table, and then adds every slot of it
+  into the weights. What those slots hold is only tested.
 
 **Rule 5: memory**
-- Proved: the most that may be kept takes at most four fifths of the limit, at 34 bytes each. A shard
-  adds no routes beyond the share that it's given. No limit of 64K or more is refused.
-- Only tested, by the runtime's own count of bytes: that a member takes those 34, and that all that
-  the tables hold fits, even in the middle of pruning. The process's peak is only measured by hand.
+- Proved: the most that the plan allows to be kept takes at most four fifths of the limit, at 34
+  bytes each. A shard adds no routes beyond the share that it's given. No limit of 64K or more is
+  refused.
+- Only tested: that a step keeps no more than the plan or `--keep` allows, and the size of that share.
+- Only tested, by the runtime's estimate of a copy's size: that a member takes those 34, and that all
+  that the tables hold fits a limit of 12K or more, even in the middle of pruning. That estimate
+  leaves out the lists' spare capacity. The process's peak is only measured by hand.
 
 **Only tested, mostly against a slow, plain version of the physics on generated models**
 - Rule 6, that an estimate is never below the true energy. Free particles and two Heisenberg models
