@@ -13,7 +13,7 @@
 - **Does the memory limit cover the whole process?** It's taken to cover what the two tables hold.
   README.md has measured peaks, whose excess is scratch space and freed pages. Giving the members and
   routes half of the limit, in place of four fifths, would bring its five fermions in 128M from 173 MB
-  to 112 MB, but makes large runs up to twice as slow, and still isn't a cap. The lists' headers and
+  to 112 MB, but can double a large run's time, and still isn't a cap. The lists' headers and
   rounding count as the heap's overhead, and they alone can take the tables a few K past a limit of
   less than about 12K. Charging for them would mean refusing the smallest limits.
 - **Lowest among which states?** Those that overlap the starting arrangement. If a symmetry makes
