@@ -53,6 +53,12 @@ pub fn largest(state: State, count: Int) -> State {
   Map.of_pairs(ranked.last_items(count).list())
 }
 
+pub fn factor(pattern: u64) -> F64 { 1.0 + F64(Int(37 * i128(pattern) % 101)) / 100.0 }
+
+pub fn stirred(state: State) -> State {
+  Map.of_pairs(state.map((pattern, weight) => (pattern, weight * factor(pattern))))
+}
+
 pub fn dot(left: State, right: State) -> F64 {
   left.map((pattern, weight) => weight * (right.get(pattern) else 0.0)).sum()
 }

@@ -91,6 +91,17 @@ fn prune(shards: [Slots], quota: Int) -> (List<Slots>, F64, F64) {
   (pruned, kept, discarded)
 }
 
+// Returns the squared weight that the table then has.
+fn stir(edit shards: [Slots]) -> F64 {
+  for edit slots in shards {
+    for edit slot in slots {
+      if edit slot is some(entry) { entry.weight *= plain.factor(entry.pattern) }
+    }
+  }
+
+  shards.sum(slots => entries(slots).sum(entry => entry.weight * entry.weight))
+}
+
 pub type Reference {
   lattice: Model,
   operator: Hamiltonian,
@@ -138,7 +149,7 @@ fn Reference.spread_into(self, index: Int, scale: F64) -> Slots? {
   if entries(slots).size > capacity(slots.size) { none } else { slots }
 }
 
-pub fn Reference.step(edit self) -> Report {
+pub fn Reference.step(edit self, stirs: Bool) -> Report {
   reached = state_of(@sums).size
   room = capacity(@plan.sum_slots / @plan.shard_count)
   var discarded = 0.0
@@ -146,11 +157,12 @@ pub fn Reference.step(edit self) -> Report {
     (pruned, norm, dropped) = prune(@sums, @quota)
     @kept = pruned
     discarded += dropped
-    (state, scale) = (state_of(@kept), 1.0 / norm.sqrt())
+    kept_norm = if stirs { stir(edit @kept) } else { norm }
+    (state, scale) = (state_of(@kept), 1.0 / kept_norm.sqrt())
     spread = List.filled_by(@plan.shard_count, index => @spread_into(index, scale))
     if spread.has(none) {
       @quota = state.size * 3 / 4
-      @sums = prune(@kept, state.size).0
+      @sums = prune(pruned, state.size).0
       continue
     }
 

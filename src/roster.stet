@@ -7,6 +7,7 @@ import ./scanning { each_index_where }
 import ./seating { Arrival, Id, Seat }
 import ./sizes
 import ./sharding { ShardCount }
+import ./stirring
 
 // Members are read this many at a time, so lists of them end in as many zeros.
 pub const lanes = 8
@@ -271,6 +272,20 @@ pub simd fn Shard.keep_again(edit self, sums: [F64]) -> F64 {
   }
 
   @by_arrival.sum(id => sums[id] * sums[id])
+}
+
+// Multiplies each weight by its factor, and returns the sum of their squares.
+pub fn Roster.stir(edit self) -> F64 {
+  edit shards = @shards[..]
+  var norms = List.filled(shards.size, 0.0)
+  parallel.each_index(shards.size, index => { norms[index] = shards[index].stir() })
+  norms.sum()
+}
+
+fn Shard.stir(edit self) -> F64 {
+  for id, edit weight in @weights { weight = stirring.stirred(weight, @arrangements[id]) }
+
+  @by_slot.sum(id => @weights[id] * @weights[id])
 }
 
 // The kept members, on their way into an empty table.

@@ -118,6 +118,15 @@ pub fn Stepper.step(edit self) -> Report {
   }
 }
 
+// Stirs what the last step kept, sums it afresh, and returns its energy. Only a finished step knows
+// what it keeps, as an overflow has to prune the weights further while they're still its sums.
+pub fn Stepper.stir(edit self) -> F64 {
+  @source.norm = @source.members.stir()
+  @summed.spread(@source, @route_bytes()) catch Overflow {} {
+    panic("the same arrangements reach the same sums, which have just fitted")
+  }
+}
+
 fn Stepper.kept_count(self) -> Int { @source.members.kept_count() }
 
 // The routes get what the members leave. A fifth is set aside for leaders, the next recruits and

@@ -26,16 +26,22 @@ fn Stepper.stored_bytes(self) -> Int {
   member_bytes * @source.members.size() + @summed.shards.sum(shard => shard.route_bytes())
 }
 
+fn Stepper.step_and_stir(edit self, stirs: Bool) -> Report {
+  report = @step()
+  if stirs { Report { ..report, energy: @stir() } } else { report }
+}
+
 // Takes a step, and checks the rules in NOTES.md and each number in the report.
-fn checked_step(edit stepper: Stepper, lattice: Model) -> Report {
+fn checked_step(edit stepper: Stepper, lattice: Model, stirs: Bool) -> Report {
   sums = stepper.second_table()
-  report = stepper.step()
+  report = stepper.step_and_stir(stirs)
   kept = kept_state(stepper.source.members)
   rosters.expect_in_buckets(stepper.source.members)
   expect report.reached == sums.size and report.kept == kept.size
   expect 0.0 < report.occupancy <= 1.0
-  expect kept == plain.largest(sums, kept.size)
-  expect report.discarded.is_near(1.0 - plain.dot(kept, kept) / plain.dot(sums, sums), 1e-12)
+  chosen = plain.largest(sums, kept.size)
+  expect kept == if stirs { plain.stirred(chosen) } else { chosen }
+  expect report.discarded.is_near(1.0 - plain.dot(chosen, chosen) / plain.dot(sums, sums), 1e-12)
   expect report.energy.is_near(plain.energy(lattice, kept), 1e-10)
 
   next = stepper.second_table()
@@ -53,10 +59,11 @@ test "every step keeps the rules, however tight the memory" (small: SmallModel, 
   lattice = small.build()
   memory_bytes = 416 + 2 * Int(spare)
   var stepper = stepper_for(lattice, memory_bytes, none)
-  for _ in 0..5 {
+  stirs = each(false, true)
+  for step in 0..5 {
     expect not plain.is_below_every_level(
       lattice,
-      checked_step(edit stepper, lattice).energy + 1e-9,
+      checked_step(edit stepper, lattice, stirs and step > 0).energy + 1e-9,
     )
     expect stepper.stored_bytes() <= memory_bytes
   }
@@ -66,8 +73,21 @@ test "the rules hold through overflows, on 64 sites and several shards" {
   set_time_limit(120s)
   lattice = model_file.parse("particles fermions\nstart {"1001".repeat(16)}\ntorus 8 1 0.5")
   var stepper = stepper_for(lattice, 600_000, none)
-  for _ in 0..5 { _ = checked_step(edit stepper, lattice) }
+  stirs = each(false, true)
+  for step in 0..5 { _ = checked_step(edit stepper, lattice, stirs and step > 0) }
   expect stepper.summed.shards.size > 1 and stepper.quota < stepper.plan.max_kept
+}
+
+test "a stirred step that overflows chooses by its sums, and multiplies each weight once" {
+  torus = model_file.parse("particles fermions\nstart 1010 0101 1010 0101\ntorus 4 1 2")
+  var stepper = Stepper(torus, small_layout(2, 300), plenty), overflows = 0
+  for step in 0..=5 {
+    quota = stepper.quota
+    offered = plain.largest(stepper.second_table(), quota).size
+    if checked_step(edit stepper, torus, stirs: step > 0).kept < offered { overflows += 1 }
+  }
+
+  expect overflows > 0
 }
 
 test "the quota settles with the second table nearly full" {
@@ -128,8 +148,10 @@ test "the largest and smallest strengths neither overflow nor vanish" {
 fn expect_reference_steps(lattice: Model, plan: Layout, steps: Int) {
   var stepper = Stepper(lattice, plan, each(0, plan.bytes(), plenty))
   var slow = Reference(lattice, plan)
-  for _ in 0..steps {
-    (report, expected) = (stepper.step(), slow.step())
+  is_stirred = each(false, true)
+  for step in 0..steps {
+    stirs = is_stirred and 1 <= step <= 5
+    (report, expected) = (stepper.step_and_stir(stirs), slow.step(stirs))
     expect Report { ..report, discarded: 0.0 } == Report { ..expected, discarded: 0.0 }
     expect (report.discarded - expected.discarded).abs() <= 1e-12 * expected.discarded
     expect kept_state(stepper.source.members) == slow.kept_state()

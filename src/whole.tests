@@ -35,7 +35,7 @@ fn expect_reference_steps(lattice: Model, steps: Int) {
   var quick = WholeStepper(lattice, roomy), slow = Reference(lattice, roomy)
   for _ in 0..steps {
     stored = quick.stored_state(lattice)
-    (report, expected) = (quick.step(), slow.step())
+    (report, expected) = (quick.step(), slow.step(stirs: false))
     expect_magnitudes(stored, slow.kept_state())
     expect report == Report { ..expected, energy: report.energy }
     expect report.energy.is_near(expected.energy, 1e-12)
