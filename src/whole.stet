@@ -8,6 +8,7 @@ import ./layout { Layout }
 import ./model { Bond, Model }
 import ./sharding
 import ./stepper { Report }
+import ./stirring
 import ./sweep { Sweep }
 
 // If a hop is far weaker than another strength, what it adds can be lost in that one's rounding.
@@ -114,6 +115,19 @@ pub fn WholeStepper.step(edit self) -> Report {
   energy = -totals.overlap
   @add_shift(@operator.shift(energy), scale)
   Report { energy, reached, occupancy: F64(reached) / F64(@capacity), kept, discarded: 0.0 }
+}
+
+// Stirs the weights that the next step will report on. The factors are positive, so the signs that
+// are left out make no difference, and at least 1, so no weight becomes faint.
+pub fn WholeStepper.stir(edit self) {
+  for block in @hops.slots.blocks {
+    for at, row in block.rows {
+      edit weights = @weights[block.start..].chunk(at, block.columns.size)
+      for k, edit weight in weights { weight = stirring.stirred(weight, row | block.columns[k]) }
+    }
+  }
+
+  @summary.norm = math.dot(@weights, @weights)
 }
 
 // An arrangement is reached even if its contribution rounds to zero. If one could, this counts them

@@ -33,9 +33,12 @@ fn expect_magnitudes(stored: State, expected: State) {
 
 fn expect_reference_steps(lattice: Model, steps: Int) {
   var quick = WholeStepper(lattice, roomy), slow = Reference(lattice, roomy)
-  for _ in 0..steps {
+  is_stirred = each(false, true)
+  for step in 0..steps {
+    stirs = is_stirred and 1 <= step <= 5
+    if stirs { quick.stir() }
     stored = quick.stored_state(lattice)
-    (report, expected) = (quick.step(), slow.step(stirs: false))
+    (report, expected) = (quick.step(), slow.step(stirs))
     expect_magnitudes(stored, slow.kept_state())
     expect report == Report { ..expected, energy: report.energy }
     expect report.energy.is_near(expected.energy, 1e-12)
@@ -45,7 +48,7 @@ fn expect_reference_steps(lattice: Model, steps: Int) {
 test "a model that suits it steps as the reference does" (seed: u32) {
   var rng = random.new(seed), lattice = reference.random_model(edit rng)
   while not suits(lattice, roomy) { lattice = reference.random_model(edit rng) }
-  expect_reference_steps(lattice, 6)
+  expect_reference_steps(lattice, 7)
 }
 
 test "an arrangement is reached even if its weight underflows" {
