@@ -48,7 +48,7 @@ pub fn Engine.new(lattice: Model, memory_bytes: Int, keep: Quota?) -> Engine {
   }
 }
 
-pub fn Engine.step(edit self) -> Report {
+pub fn Engine.step(edit self, stirs: Bool) -> Report {
   proved require @is_ready()
   claim @is_ready() and @particles() == old @particles()
 
@@ -82,7 +82,13 @@ pub fn Engine.step(edit self) -> Report {
   claim after Sweep.spread(_, _, _, _) returned _ { WholeStepper.add_shift called }
 
   match edit self {
-    :general(state) => state.step()
-    :whole(state) => state.step()
+    :general(state) => {
+      report = state.step()
+      if stirs { Report { ..report, energy: state.stir() } } else { report }
+    }
+    :whole(state) => {
+      if stirs { state.stir() }
+      state.step()
+    }
   }
 }

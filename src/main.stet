@@ -9,6 +9,7 @@ import ./layout { TooLittleMemory }
 import ./model_file { ModelError }
 import ./output
 import ./ranking { Quota }
+import ./stirring
 
 const default_memory = ByteSize { bytes: 64 << 20 }
 
@@ -20,6 +21,7 @@ data Options {
   steps: Int where it >= 0 = 500,  // stop after N steps
   tolerance: Tolerance?,  // stop sooner, once a step changes the energy by less than this
   interval: Int where it >= 1 = 1,  // print only every Nth step, and the last
+  stir: Bool,  // vary the weights in steps 1 to 5, to escape the start's symmetry
 }
 
 Options is cli.Cli {
@@ -28,7 +30,8 @@ Options is cli.Cli {
   keep as "-k --keep N",
   steps as "-n --steps N",
   tolerance as "-t --tolerance ENERGY",
-  interval as "-e --every N"
+  interval as "-e --every N",
+  stir as "-s --stir"
 }
 
 type Tolerance = F64 where it > 0.0, "has to be above 0"
@@ -62,9 +65,11 @@ fn run(edit state: Engine, options: Options) {
     // So the claims of `Engine.step` hold at every step of a run.
     invariant state.is_ready()
 
-    report = state.step()
+    stirs = options.stir and stirring.is_due(step)
+    report = state.step(stirs)
     lowest = min(lowest, report.energy)
-    has_settled = options.tolerance is some(limit) and (report.energy - previous).abs() < limit
+    has_settled =
+      not stirs and options.tolerance is some(limit) and (report.energy - previous).abs() < limit
     is_last = has_settled or step == options.steps
     if is_last or step % options.interval == 0 { io.write_stdout(output.row(step, report)) }
     if is_last {

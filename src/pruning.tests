@@ -52,8 +52,9 @@ fn peak_bytes(state: Stepper) -> Int {
 // It starts as main does. The limit for routes changes no output, so only this can check it.
 fn peak_of_run(lattice: Model, memory_bytes: Int, steps: Int) -> Int {
   var state = Engine(lattice, memory_bytes, none), peak = 0
-  for _ in 0..steps {
-    _ = state.step()
+  is_stirred = each(false, true)
+  for step in 0..steps {
+    _ = state.step(stirs: is_stirred and 1 <= step <= 5)
     held = match state {
       :general(general) => peak_bytes(general)
       :whole(whole) => bytes_in(whole)

@@ -1,6 +1,8 @@
 // The rule of --stir, which breaks a start's symmetry by giving each arrangement its own factor.
 import ./arrangement { Arrangement }
 
+pub fn is_due(step: Int) -> Bool { 1 <= step <= 5 }
+
 pub inline fn stirred(weight: F64, pattern: Arrangement) -> F64 {
   weight * (1.0 + F64(remainder(pattern)) / 100.0)
 }

@@ -13,6 +13,11 @@ printf 'particles fermions\nstart 1010101010 0101010100\nring 1 0\n' > ring
 grep -q ' 167960  0.000e+00' out
 expect_estimate '-2 * sin(9 * atan2(0, -1) / 20) / sin(atan2(0, -1) / 20)'
 
+# Stirring doesn't keep a run from the true energy.
+"$PROGRAM" ring --stir --tolerance 1e-11 --steps 2000 > stirred_ring
+cp stirred_ring out
+expect_estimate '-2 * sin(9 * atan2(0, -1) / 20) / sin(atan2(0, -1) / 20)'
+
 # The largest model has all 2,016 bonds on 64 sites. One fermion has -63, and each of the others 1.
 # Every arrangement two hops from the start gets contributions that have to cancel.
 awk 'BEGIN {
@@ -23,8 +28,14 @@ awk 'BEGIN {
 "$PROGRAM" complete --memory 16M --steps 80 > out
 expect_estimate -32
 
+# Its stirred steps overflow, and have to keep fewer.
+"$PROGRAM" complete --stir --memory 16M --steps 8 > stirred_complete
+awk '!/^#/ && $2 < -32 - 1e-8 { exit 1 }' stirred_complete
+
 # Threads share each table, and mustn't change a digit of the output.
 if taskset -c 0 true 2> /dev/null; then
   taskset -c 0 "$PROGRAM" complete --memory 16M --steps 80 > alone
   cmp out alone
+  taskset -c 0 "$PROGRAM" complete --stir --memory 16M --steps 8 | cmp - stirred_complete
+  taskset -c 0 "$PROGRAM" ring --stir --tolerance 1e-11 --steps 2000 | cmp - stirred_ring
 fi
