@@ -4,7 +4,7 @@ import ./layout { Demand }
 import ./model { Model }
 import ./pruning
 import ./ranking { Quota }
-import ./roster
+import ./roster { Roster }
 import ./stepper { Report, Stepper }
 import ./sums { SumTable }
 import ./sweep { Sweep }
@@ -77,6 +77,13 @@ pub fn Engine.step(edit self, stirs: Bool) -> Report {
   claim after pruning.prune(_, _, _) returned _ { pruning.discarded called }
   claim after pruning.keep_fewer(_, _, _) returned _ { pruning.discarded called }
 
+  // A step stirs once if it's asked to, after all of its pruning, and sums what it has stirred.
+  claim Stepper.stir.calls.size + WholeStepper.stir.calls.size == if stirs { 1 } else { 0 }
+  claim before pruning.prune(_, _, _) { Roster.stir never called }
+  claim before pruning.keep_fewer(_, _, _) { Roster.stir never called }
+  claim after Roster.stir(_) returned _ { SumTable.spread returned _ }
+  claim after WholeStepper.stir(_) returned _ { Sweep.spread returned _ }
+
   // With the perfect hash, the last sums that a step makes become its weights.
   claim if self is :whole(_) { Sweep.spread returned _ }
   claim after Sweep.spread(_, _, _, _) returned _ { WholeStepper.add_shift called }
@@ -84,7 +91,12 @@ pub fn Engine.step(edit self, stirs: Bool) -> Report {
   match edit self {
     :general(state) => {
       report = state.step()
-      if stirs { Report { ..report, energy: state.stir() } } else { report }
+      if not stirs { return report }
+
+      spec chosen = state.source.members
+      energy = state.stir()
+      proof pruning.stirring_leaves_the_kept_largest(chosen, state.source.members)
+      Report { ..report, energy }
     }
     :whole(state) => {
       if stirs { state.stir() }

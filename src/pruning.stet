@@ -264,6 +264,13 @@ pub proof fn what_is_kept_is_largest(
   claim discards_less_than(members, shards, kept)
 }
 
+pub proof fn stirring_leaves_the_kept_largest(chosen: Roster, stirred: Roster) {
+  require stirred.is_stirred_from(chosen)
+  claim every members: Roster, shards: List<SumShard> {
+    if discards_less_than(members, shards, chosen) { discards_less_than(members, shards, stirred) }
+  }
+}
+
 // The squared weight of the sums that weren't kept.
 pub fn discarded(members: Roster, shards: [SumShard]) -> F64 {
   by_shard = parallel.filled_by(shards.size, index => {

@@ -274,8 +274,22 @@ pub simd fn Shard.keep_again(edit self, sums: [F64]) -> F64 {
   @by_arrival.sum(id => sums[id] * sums[id])
 }
 
+// It has the same members, and each weight has been multiplied just once, by its own factor.
+pub spec fn Roster.is_stirred_from(self, other: Roster) -> Bool {
+  @has_scopes_of(other)
+    and every index, shard in @shards { shard.is_stirred_from(other.shards[index]) }
+}
+
+spec fn Shard.is_stirred_from(self, other: Shard) -> Bool {
+  @scope == other.scope and @arrangements == other.arrangements and every id, weight in @weights {
+    identical(weight, stirring.stirred(other.weights[id], @arrangements[id]))
+  }
+}
+
 // Multiplies each weight by its factor, and returns the sum of their squares.
 pub fn Roster.stir(edit self) -> F64 {
+  claim @is_stirred_from(old self)
+
   edit shards = @shards[..]
   var norms = List.filled(shards.size, 0.0)
   parallel.each_index(shards.size, index => { norms[index] = shards[index].stir() })
@@ -283,6 +297,8 @@ pub fn Roster.stir(edit self) -> F64 {
 }
 
 fn Shard.stir(edit self) -> F64 {
+  claim @is_stirred_from(old self)
+
   for id, edit weight in @weights { weight = stirring.stirred(weight, @arrangements[id]) }
 
   @by_slot.sum(id => @weights[id] * @weights[id])

@@ -121,6 +121,10 @@ pub fn Stepper.step(edit self) -> Report {
 // Stirs what the last step kept, sums it afresh, and returns its energy. Only a finished step knows
 // what it keeps, as an overflow has to prune the weights further while they're still its sums.
 pub fn Stepper.stir(edit self) -> F64 {
+  proved require @is_ready()
+  claim @is_ready() and @particles == old @particles
+  claim @source.members.is_stirred_from(old @source.members)
+
   @source.norm = @source.members.stir()
   @summed.spread(@source, @route_bytes()) catch Overflow {} {
     panic("the same arrangements reach the same sums, which have just fitted")

@@ -120,6 +120,8 @@ pub fn WholeStepper.step(edit self) -> Report {
 // Stirs the weights that the next step will report on. The factors are positive, so the signs that
 // are left out make no difference, and at least 1, so no weight becomes faint.
 pub fn WholeStepper.stir(edit self) {
+  claim identical(@hops, old @hops)
+
   for block in @hops.slots.blocks {
     for at, row in block.rows {
       edit weights = @weights[block.start..].chunk(at, block.columns.size)
