@@ -61,6 +61,7 @@ pub simd fn find(
   var found = Candidates {}
   var wanted_homes = List<u16>(), later = List<Arrival>(), stored_ids = List<List<Id>>()
   for nth in 0..source.members.buckets_per_shard() {
+    // No sum that was remembered of the buckets so far has been dropped unseen.
     invariant every done in 0..nth {
       shard.outsiders.get(done) is some(bucket)
         and (not is_known(bucket, floor) or found.has_all_of(bucket))

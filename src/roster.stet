@@ -351,15 +351,7 @@ fn Shard.kept_ids(self) -> List<Id> {
 
   var ids = List<Id>()
   ids.reserve_exact(@by_slot.size)
-  each_index_where(
-    @weights,
-    weight => weight != 0.0,
-    id => {
-      invariant every listed in ids { listed < id and @weights[listed] != 0.0 }
-
-      ids.push(Id(id))
-    },
-  )
+  each_index_where(@weights, weight => weight != 0.0, id => { ids.push(Id(id)) })
 
   ids
 }

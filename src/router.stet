@@ -195,6 +195,7 @@ simd fn link(
     targets,
     target => target != 0,
     position => {
+      // The table leads to the latest position so far of each target.
       invariant is_table_of(latest, targets, position)
 
       slot = find_slot(latest, targets, targets[position])

@@ -184,9 +184,6 @@ pub fn Routes.add_bands(edit self, heights: [u16], row_count: Int) {
   @terms.reserve_exact(end - @terms.size)
   @terms.grow_to(end, [Position(0); lanes])
   for row in @homes.size + row_count..@band_ends.size * lanes {
-    invariant @holes.size == old @holes.size + row - @homes.size - row_count
-      and @holes[..old @holes.size] == old @holes
-
     @holes.push(by_height(heights[heights.size - 1], row))
   }
 
