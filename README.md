@@ -31,6 +31,7 @@ prints
 | `-n`, `--steps N` | Stop after N steps (500 by default) |
 | `-t`, `--tolerance ENERGY` | Stop sooner, once a step changes the energy by less than this |
 | `-e`, `--every N` | Print only every Nth step, and the last |
+| `-s`, `--stir` | Vary the weights in steps 1 to 5, to escape the start's symmetry (see Stirring) |
 
 It exits with 1 for a mistake in the model, 2 for a bad option or an unreadable file, 3 if output was
 lost, 141 if its reader has gone, and 102 if the machine refuses the memory.
@@ -67,10 +68,29 @@ each site to its twin by a bond with no hopping.
   energy is -6.44.
 - What's kept stays near the start, so start from an arrangement that you expect to matter.
 - A start that a symmetry makes orthogonal to the ground state leads to a higher level, with no
-  warning, so compare several starts. With `grid 3 1 1`, fermions settle on -2.508 from `100100`, and
-  on the true -3.206 from `110000`.
+  warning. With `grid 3 1 1`, fermions settle on -2.508 from `100100`, and with `--stir` on the true
+  -3.206.
 - A tolerance that's met doesn't bound the error. Steps are small when neighbor energies dwarf the
   hopping, and heavy pruning can leave the state swapping between two sets of the same energy.
+
+## Stirring
+
+Use `--stir` when you want the ground state, and your start shares a symmetry with the model, such as
+a mirror, a rotation or a swap of the spins. If you aren't sure, run both ways and trust the lower
+estimate. Leave it off if you want the lowest level of your start's symmetry. A stirred run can take
+several times as many steps to settle, and the example above takes 73 in place of 29, with `-t 1e-9`.
+
+In each of steps 1 to 5, once pruning has chosen what's kept, each kept weight is multiplied by
+1 + R/100. R is the remainder of 37 A on division by 101, and A is the arrangement as a number, in
+which site i is worth 2 to the power i. The row has the stirred state's energy, which is still an upper
+bound, and `discarded` goes by the sums before they're multiplied. `--tolerance` can't stop the run
+before step 6. Nothing is random, so a run prints the same each time.
+
+It doesn't always find the ground state:
+- It can't reach arrangements that no hops lead to, such as those with other numbers of each spin.
+  Those need a start of their own.
+- A run can still linger on a higher level, and meet a tolerance there. Stirred fermions with
+  `start 11010000` and `grid 4 1 4` are at -3.158 after 500 steps, and at -3.189 after 3,000.
 
 ## Time and memory
 
@@ -84,7 +104,8 @@ These are for `--memory 256M --steps 40`, on four cores:
 | examples/long_ring.txt | 0.37 s | 45 MB |
 
 Steps are quickest once few arrangements come and go. If what's kept fills most of the limit, there's
-no room to remember routes (below), and a step takes several times as long.
+no room to remember routes (below), and a step takes several times as long. A stirred step
+that doesn't use the perfect hash sums twice: to find how many fit, and then with the stirred weights.
 
 The limit covers the tables and the routes, and isn't a cap on the process. Scratch space, the heap's
 overhead and the freed memory that it holds on to are extra, and nothing bounds those. These peaks
@@ -166,6 +187,17 @@ follow a value through src/crew.stet, which hands shards to the cores, and most 
 - Only tested, by the runtime's estimate of a copy's size: that a member takes those 34, and that all
   that the tables hold fits a limit of 12K or more, even in the middle of pruning. That estimate
   leaves out the lists' spare capacity. The process's peak is only measured by hand.
+
+**Stirring**
+- What's proved above holds for stirred steps too. No discarded sum is larger than a kept weight,
+  either before or after that's multiplied.
+- Proved: a step that's told to stir does so once, after all its pruning, and then sums afresh. Any
+  other step doesn't stir. R is exact for every arrangement.
+- Proved, except with the perfect hash: stirring keeps the same members, and multiplies each weight
+  once, by its own arrangement's factor.
+- Checked on every call: that the stirred sums fit where the unstirred ones did.
+- Only tested: which steps are told to stir, the factor that R gives, which factor each slot of the
+  perfect hash gets, the stirred energy, and that the tolerance waits for step 6.
 
 **Only tested, mostly against a slow, plain version of the physics on generated models**
 - Rule 6, that an estimate is never below the true energy. Free particles and two Heisenberg models
