@@ -78,7 +78,7 @@ pub fn Engine.step(edit self, stirs: Bool) -> Report {
   claim after pruning.keep_fewer(_, _, _) returned _ { pruning.discarded called }
 
   // A step stirs once if it's asked to, after all of its pruning, and sums what it has stirred.
-  claim Stepper.stir.calls.size + WholeStepper.stir.calls.size == if stirs { 1 } else { 0 }
+  claim Roster.stir.calls.size + WholeStepper.stir.calls.size == if stirs { 1 } else { 0 }
   claim before pruning.prune(_, _, _) { Roster.stir never called }
   claim before pruning.keep_fewer(_, _, _) { Roster.stir never called }
   claim after Roster.stir(_) returned _ { SumTable.spread returned _ }
