@@ -1,7 +1,12 @@
 # Notes
 
 ## Open questions about the spec
-None. The owner has decided all seven, as "Other rules" records.
+1. **Should the printed extrapolation be rounded down?** It's never above the lowest estimate, but it's
+   printed to 6 digits and the estimate to 12. So when the two nearly agree, it can look higher, as
+   -4.03089 does beside -4.0308927. For now it's rounded to the nearest, as an energy is.
+2. **Should a new rung try its full number again, once memory has made a step keep fewer?** For now it
+   doesn't. It goes on from as many as were found to fit, and keeps more as there's room, just as the
+   next step under `--keep` would.
 
 ## Rules that must always hold
 1. Every stored arrangement has exactly as many particles as I started with.
@@ -10,6 +15,10 @@ None. The owner has decided all seven, as "Other rules" records.
 4. Nothing that a step discards is larger in magnitude than something that it keeps.
 5. The two tables never take more memory than I allowed.
 6. An estimate is never below the true lowest energy, apart from rounding.
+7. A row's variance is that of the very state whose energy is beside it, and is never negative.
+8. The extrapolation is never above the lowest estimate, and never counts as an estimate.
+
+They hold on every rung of a ladder, within one `--memory`.
 
 ## Other rules
 
@@ -41,6 +50,29 @@ None. The owner has decided all seven, as "Other rules" records.
   stops it sooner, the tolerance wasn't met.
 - A run prints the same each time, on any number of cores.
 
+### With `--variance`
+- The last column is `<H²> - <H>²` in the row's state, after any stirring, with the width and form of
+  `discarded`. Every arrangement one hop away counts, kept or not. No other number changes.
+- It keeps its digits when it's small, down to 1e-16 for strengths near 1.
+
+### With `--ladder`
+- It takes 2 to 16 whole numbers with commas between, each at least 1 and larger than the one before,
+  and turns on `--variance`. Any other list, or a ladder with `--keep` or `--steps 0`, is a bad option.
+- Each number is a rung, whose steps work as under `--keep` with that number. The tables are sized
+  once, as for `--keep` with the last.
+- Each rung goes on from the state that the one before ended with, and step numbers run on. `--every`
+  and `--stir` go by those numbers, so the tolerance can't end a stirred run's rung before step 6.
+- `--steps` and `--tolerance` end a rung. Step 0 isn't counted, and a rung's first step is compared
+  with the step before it.
+- A rung's last row is always printed, then the line about any tolerance, then `# end of rung N`.
+- The extrapolation uses each rung's last energy and variance, unrounded. With E and V for the last
+  rung's, each earlier rung has x, its variance minus V, and y, its energy minus E. The slope is the
+  sum of x·y over the sum of x². The result is E minus the slope times V, or the lowest estimate if
+  that's lower.
+- It's printed to 6 digits, just above the last line. It's `none` unless V is below 0.9 times the first
+  rung's variance and the slope is above 0. Either way the run exits with 0.
+- A run prints the same on any number of cores.
+
 ### The rest
 - Of two weights with the same magnitude, the one with the higher bit pattern is kept.
 - A weight that cancels to exactly zero counts as reached, and is never kept.
@@ -54,4 +86,4 @@ None. The owner has decided all seven, as "Other rules" records.
 - A start needs at least one particle, since the empty pattern marks a free slot.
 - A strength as it's written is 0, or from 1e-100 to 1e100 in magnitude.
 - A ring or a torus doesn't wrap a side of one or two sites, so it never doubles a bond.
-- The last line has the lowest energy of any step, which needn't be the last step's.
+- The last line has the lowest energy of any step on any rung, which needn't be the last step's.
