@@ -94,9 +94,9 @@ pub fn Engine.step(edit self, stirs: Bool) -> Report {
       if not stirs { return report }
 
       spec chosen = state.source.members
-      energy = state.stir()
+      moments = state.stir(measures: false)
       proof pruning.stirring_leaves_the_kept_largest(chosen, state.source.members)
-      Report { ..report, energy }
+      Report { ..report, energy: moments.energy }
     }
     :whole(state) => {
       if stirs { state.stir() }

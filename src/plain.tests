@@ -67,6 +67,12 @@ pub fn energy(lattice: Model, state: State) -> F64 {
   dot(state, apply(lattice, state)) / dot(state, state)
 }
 
+// It's <H²> - <H>² as that's written, so it's only good to about 1e-16 of <H²>.
+pub fn variance(lattice: Model, state: State) -> F64 {
+  product = apply(lattice, state)
+  dot(product, product) / dot(state, state) - energy(lattice, state).powi(2)
+}
+
 fn top_total(values: [F64], count: Int) -> F64 {
   values.sorted_by(value => value).reversed().first_items(count).sum()
 }

@@ -24,7 +24,7 @@ test "the largest sums are kept, even if the sampled shards are unlike the rest"
   members.regroup(1, size => size)
   norm = plain.dot(state, state)
   var source = Source { operator: Hamiltonian(lattice), members, norm, shard_slots: 200 }
-  _ = summed.spread(source, 1 << 20)
+  _ = summed.spread(source, 1 << 20, measures: false)
   before = all_sums(source, summed.shards)
   quota = each(state.size, state.size * 3 / 2)
   prune(edit source, edit summed, quota)

@@ -193,6 +193,7 @@ pub fn Reference.step(edit self, stirs: Bool) -> Report {
       occupancy: F64(reached) / F64(room * @plan.shard_count),
       kept: state.size,
       discarded: discarded / (norm + discarded),
+      variance: none,
     }
   }
 }

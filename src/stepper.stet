@@ -11,6 +11,7 @@ import ./sharding
 import ./sizes { member_bytes }
 import ./stage
 import ./sums { Overflow, Source, SumShard, SumTable }
+import ./variance { Moments, Variance }
 
 // How many sums a kept arrangement leads to depends on the state, so the quota is found by trial.
 // It's cut after an overflow, and raised until the fullest shard is this close to its capacity.
@@ -37,7 +38,8 @@ pub data Report {
   reached: Int,    // How many arrangements had a sum, before pruning.
   occupancy: F64,  // The share of the second table's capacity that they took.
   kept: Int,
-  discarded: F64,  // The share of the squared weight that was pruned.
+  discarded: F64,       // The share of the squared weight that was pruned.
+  variance: Variance?,  // That of the state that was kept, if the step measured it.
 }
 
 // What holds between steps. The roster is only ungrouped before the first.
@@ -73,7 +75,7 @@ pub fn Stepper.new(lattice: Model, plan: Layout, memory_bytes: Int) -> Stepper {
 }
 
 // The first call reports on the start itself, which is kept already.
-pub fn Stepper.step(edit self) -> Report {
+pub fn Stepper.step(edit self, measures: Bool = false) -> Report {
   proved require @is_ready()
   claim @is_ready() and @particles == old @particles
   claim every pruning.discarded(members, shards) returned _ {
@@ -99,7 +101,7 @@ pub fn Stepper.step(edit self) -> Report {
       pruning.discards_only_below(members, shards, @source.cutoff)
     }
 
-    energy = @summed.spread(@source, @route_bytes()) catch Overflow {} {
+    moments = @summed.spread(@source, @route_bytes(), measures) catch Overflow {} {
       @restore_sums()
       @back_off()
       discarded += pruning.discarded(@source.members, @summed.shards)
@@ -109,24 +111,26 @@ pub fn Stepper.step(edit self) -> Report {
 
     @raise_quota()
     return Report {
-      energy,
+      energy: moments.energy,
       reached,
       occupancy: F64(reached) / F64(@plan.capacity()),
       kept: @kept_count(),
       discarded: discarded / (@source.norm + discarded),
+      variance: moments.variance,
     }
   }
 }
 
-// Stirs what the last step kept, sums it afresh, and returns its energy. Only a finished step knows
-// what it keeps, as an overflow has to prune the weights further while they're still its sums.
-pub fn Stepper.stir(edit self) -> F64 {
+// Stirs what the last step kept, sums it afresh, and returns its moments. Only a finished step
+// knows what it keeps, as an overflow has to prune the weights further while they're still its
+// sums.
+pub fn Stepper.stir(edit self, measures: Bool) -> Moments {
   proved require @is_ready()
   claim @is_ready() and @particles == old @particles
   claim @source.members.is_stirred_from(old @source.members)
 
   @source.norm = @source.members.stir()
-  @summed.spread(@source, @route_bytes()) catch Overflow {} {
+  @summed.spread(@source, @route_bytes(), measures) catch Overflow {} {
     panic("the same arrangements reach the same sums, which have just fitted")
   }
 }

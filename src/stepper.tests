@@ -26,15 +26,17 @@ fn Stepper.stored_bytes(self) -> Int {
   member_bytes * @source.members.size() + @summed.shards.sum(shard => shard.route_bytes())
 }
 
-fn Stepper.step_and_stir(edit self, stirs: Bool) -> Report {
-  report = @step()
-  if stirs { Report { ..report, energy: @stir() } } else { report }
+fn Stepper.step_and_stir(edit self, stirs: Bool, measures: Bool) -> Report {
+  report = @step(measures)
+  if not stirs { return report }
+  moments = @stir(measures)
+  Report { ..report, energy: moments.energy, variance: moments.variance }
 }
 
 // Takes a step, and checks the rules in NOTES.md and each number in the report.
 fn checked_step(edit stepper: Stepper, lattice: Model, stirs: Bool) -> Report {
   sums = stepper.second_table()
-  report = stepper.step_and_stir(stirs)
+  report = stepper.step_and_stir(stirs, measures: true)
   kept = kept_state(stepper.source.members)
   rosters.expect_in_buckets(stepper.source.members)
   expect report.reached == sums.size and report.kept == kept.size
@@ -43,6 +45,7 @@ fn checked_step(edit stepper: Stepper, lattice: Model, stirs: Bool) -> Report {
   expect kept == if stirs { plain.stirred(chosen) } else { chosen }
   expect report.discarded.is_near(1.0 - plain.dot(chosen, chosen) / plain.dot(sums, sums), 1e-12)
   expect report.energy.is_near(plain.energy(lattice, kept), 1e-10)
+  expect report.variance is some(found) and found.is_near(plain.variance(lattice, kept), 1e-10)
 
   next = stepper.second_table()
   expected = plain.stepped(lattice, kept)
@@ -151,7 +154,7 @@ fn expect_reference_steps(lattice: Model, plan: Layout, steps: Int) {
   is_stirred = each(false, true)
   for step in 0..steps {
     stirs = is_stirred and 1 <= step <= 5
-    (report, expected) = (stepper.step_and_stir(stirs), slow.step(stirs))
+    (report, expected) = (stepper.step_and_stir(stirs, measures: false), slow.step(stirs))
     expect Report { ..report, discarded: 0.0 } == Report { ..expected, discarded: 0.0 }
     expect (report.discarded - expected.discarded).abs() <= 1e-12 * expected.discarded
     expect kept_state(stepper.source.members) == slow.kept_state()

@@ -1,5 +1,6 @@
 // The second table. It's summed a bucket at a time, in a core's cache. The sums of the roster's
 // members are stored, and of the rest just enough to tell whether pruning has to see them again.
+import parallel
 import ./chains
 import ./crew
 import ./hamiltonian { Hamiltonian }
@@ -11,6 +12,7 @@ import ./router { Router }
 import ./routes { Routes }
 import ./sizes
 import ./stage { Stage }
+import ./variance { Moments, Variance }
 
 // A shard was given more arrangements than its capacity.
 pub data Overflow {}
@@ -221,9 +223,9 @@ pub fn Workspace.outsiders_from(
   Outsiders(edit @row_sums, least, @row_sums.size)
 }
 
-// Fills the table with (shift - H) times the state, and returns the state's energy. It never drops
-// a contribution to make room, and fails instead.
-pub fn SumTable.spread(edit self, source: Source, route_bytes: Int) -> F64 {
+// Fills the table with (shift - H) times the state, and returns the state's energy, with its
+// variance if it `measures`. It never drops a contribution to make room, and fails instead.
+pub fn SumTable.spread(edit self, source: Source, route_bytes: Int, measures: Bool) -> Moments {
   require source.members.shards.size == @shards.size, source.members.is_grouped()
   claim if succeeds {
     @is_complete_for(source.members) and has_true_extremes(source.members, @shards)
@@ -242,13 +244,26 @@ pub fn SumTable.spread(edit self, source: Source, route_bytes: Int) -> F64 {
 
   // So far, the sums are -H times the state. The shift comes last, since it depends on the energy.
   energy = -overlaps.map(overlap => overlap else panic("no shard overflowed")).sum()
+  moments = Moments { energy, variance: if measures { @variance(source, energy) } else { none } }
   shift = source.operator.shift(energy)
   @shards.parallel_each((index, edit shard) => {
     weights = source.members.shards[index].weights[..shard.sums.size]
     shard.extremes = add_shift(edit shard.sums, weights, shift, scale)
   })
 
-  energy
+  moments
+}
+
+// The sums have to be -H times the state. An outsider has no weight, so its sum is its residual.
+fn SumTable.variance(self, source: Source, energy: F64) -> Variance {
+  by_shard = parallel.filled_by(@shards.size, index => {
+    shard = @shards[index]
+    weights = source.members.shards[index].weights[..shard.sums.size]
+    variance.squared_residual(shard.sums, weights, source.scale(), energy)
+      + shard.outsiders.sum(bucket => bucket.squares())
+  })
+
+  by_shard.sum()
 }
 
 // Every bucket of every shard has been summed.

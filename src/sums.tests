@@ -5,28 +5,34 @@ import ./rosters { all_sums, roster_of }
 import ./sizes
 
 // Spreads twice, so that any routes that there was room for are used again.
-fn spread_state(lattice: Model, state: State, shard_count: Int, shard_slots: Int) -> (F64, State) {
+fn spread_state(
+  lattice: Model,
+  state: State,
+  shard_count: Int,
+  shard_slots: Int,
+) -> (Moments, State) {
   operator = Hamiltonian(lattice)
   var members = roster_of(state, shard_count), summed = SumTable(shard_count, shard_slots)
   members.regroup(2, size => size + 3)
   source = Source { operator, members, norm: plain.dot(state, state), shard_slots }
   route_bytes = each(0, 500, 1 << 20)
-  energy = summed.spread(source, route_bytes)
-  expect summed.spread(source, route_bytes) == energy
+  moments = summed.spread(source, route_bytes, measures: true)
+  expect summed.spread(source, route_bytes, measures: true) == moments
   expect summed.shards.sum(shard => shard.route_bytes()) <= route_bytes
   expect not first_shard_overflows(operator, members, summed.shards[0].reached)
   expect first_shard_overflows(operator, members, summed.shards[0].reached - 1)
-  (energy, all_sums(source, summed.shards))
+  (moments, all_sums(source, summed.shards))
 }
 
-test "the sums and the energy are the plain version's" (
+test "the sums, the energy and the variance are the plain version's" (
   small: SmallModel,
   weights: [Quarters; 64],
 ) {
   lattice = small.build()
   state = plain.state_from(lattice, weights)
-  (energy, sums) = spread_state(lattice, state, each(1, 4), 32)
-  expect energy.is_near(plain.energy(lattice, state), 1e-12)
+  (moments, sums) = spread_state(lattice, state, each(1, 4), 32)
+  expect moments.energy.is_near(plain.energy(lattice, state), 1e-12)
+  expect moments.variance is some(found) and found.is_near(plain.variance(lattice, state), 1e-11)
   expected = plain.stepped(lattice, state)
   expect sums.size == expected.size
   for pattern, weight in expected { expect sums[pattern].is_near(weight, 1e-12) }

@@ -114,7 +114,14 @@ pub fn WholeStepper.step(edit self) -> Report {
 
   energy = -totals.overlap
   @add_shift(@operator.shift(energy), scale)
-  Report { energy, reached, occupancy: F64(reached) / F64(@capacity), kept, discarded: 0.0 }
+  Report {
+    energy,
+    reached,
+    occupancy: F64(reached) / F64(@capacity),
+    kept,
+    discarded: 0.0,
+    variance: none,
+  }
 }
 
 // Stirs the weights that the next step will report on. The factors are positive, so the signs that
