@@ -1,4 +1,4 @@
-// Chooses between the two steppers, whose reports differ only in how an energy is rounded.
+// Chooses between the two steppers, whose reports differ only in how their sums are rounded.
 import ./census
 import ./layout { Demand }
 import ./model { Model }
@@ -48,7 +48,8 @@ pub fn Engine.new(lattice: Model, memory_bytes: Int, keep: Quota?) -> Engine {
   }
 }
 
-pub fn Engine.step(edit self, stirs: Bool) -> Report {
+// The report has a variance just if the step `measures` it.
+pub fn Engine.step(edit self, stirs: Bool, measures: Bool = false) -> Report {
   proved require @is_ready()
   claim @is_ready() and @particles() == old @particles()
 
@@ -90,17 +91,17 @@ pub fn Engine.step(edit self, stirs: Bool) -> Report {
 
   match edit self {
     :general(state) => {
-      report = state.step()
+      report = state.step(measures)
       if not stirs { return report }
 
       spec chosen = state.source.members
-      moments = state.stir(measures: false)
+      moments = state.stir(measures)
       proof pruning.stirring_leaves_the_kept_largest(chosen, state.source.members)
-      Report { ..report, energy: moments.energy }
+      Report { ..report, energy: moments.energy, variance: moments.variance }
     }
     :whole(state) => {
       if stirs { state.stir() }
-      state.step()
+      state.step(measures)
     }
   }
 }

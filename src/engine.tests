@@ -1,21 +1,75 @@
 import ./model { Bond }
+import ./model_file
 import ./plain { SmallModel }
 
-test "no stirred energy is below the true lowest, whether or not it's pruned" (small: SmallModel) {
-  var lattice = small.build()
-
-  // Bosons whose hops all have the same sign usually get the perfect hash.
-  if each(false, true) {
-    lattice = Model {
-      ..lattice,
-      statistics: :bosons,
-      bonds: lattice.bonds.map(bond => Bond { ..bond, hopping: bond.hopping.abs() }),
-    }
+// Bosons whose hops all have the same sign usually get the perfect hash.
+fn with_and_without_signs(lattice: Model) -> Model {
+  if each(true, false) { return lattice }
+  Model {
+    ..lattice,
+    statistics: :bosons,
+    bonds: lattice.bonds.map(bond => Bond { ..bond, hopping: bond.hopping.abs() }),
   }
+}
 
+test "no stirred energy is below the true lowest, whether or not it's pruned" (small: SmallModel) {
+  lattice = with_and_without_signs(small.build())
   var state = Engine(lattice, each(416, 1 << 20), none)
   for step in 0..8 {
     energy = state.step(stirs: 1 <= step <= 5).energy
     expect not plain.is_below_every_level(lattice, energy + 1e-9)
+  }
+}
+
+test "measuring the variance changes no other number" (small: SmallModel) {
+  var measured = Engine(with_and_without_signs(small.build()), each(416, 1 << 20), none)
+  var unmeasured = copy measured
+  for step in 0..8 {
+    stirs = 1 <= step <= 5
+    report = measured.step(stirs, measures: true)
+    expect report.variance is not none
+    expect Report { ..report, variance: none } == unmeasured.step(stirs)
+  }
+}
+
+fn Engine.next_variance(edit self, stirs: Bool) -> F64 {
+  @step(stirs, measures: true).variance else panic("it was measured")
+}
+
+test "a stirred row has the stirred state's variance" {
+  lattice = model_file.parse("particles bosons\nstart 1010\nring 1 0.5")
+  var state = Engine(lattice, 1 << 20, each(none, some(5)))
+  var weights = Map.of_pairs([(lattice.start, 1.0)])
+  _ = state.step(stirs: false)
+  weights = plain.stirred(plain.stepped(lattice, weights))
+  expect state.next_variance(stirs: true).is_near(plain.variance(lattice, weights), 1e-12)
+}
+
+test "a small variance keeps its digits, with any strength and either stepper" {
+  // One particle on two sites has the levels -t and t. The idle third site lets a limit of 2 rule
+  // out the perfect hash, and still keep all that's reached.
+  t = each(1.0, 1e-100, 1e100)
+  lattice = model_file.parse("particles bosons\nstart 100\nbond 0 1 {t} 0")
+  keep = each(none, some(2))
+  var state = Engine(lattice, 1 << 20, keep)
+  expect (state is :whole(_)) == (keep is none)
+
+  // This is the upper level's weight over the lower's, which involves no small difference.
+  var ratio = 1.0, expected = 1.0
+  while expected > 1e-16 {
+    expected = (2.0 * ratio / (1.0 + ratio * ratio)).powi(2)
+    expect (state.next_variance(stirs: false) / (t * t) / expected).is_near(1.0, 1e-5)
+    energy = (ratio * ratio - 1.0) / (ratio * ratio + 1.0)
+    shift = energy + 0.55 * (1.0 - energy)
+    ratio *= (shift - 1.0) / (shift + 1.0)
+  }
+}
+
+test "a vast energy that the state avoids doesn't blur its variance" {
+  lattice = model_file.parse("particles bosons\nstart 101000\nring 1 1e100")
+  var state = Engine(lattice, 1 << 20, none), weights = Map.of_pairs([(lattice.start, 1.0)])
+  for _ in 0..5 {
+    expect state.next_variance(stirs: false).is_near(plain.variance(lattice, weights), 1e-12)
+    weights = plain.stepped(lattice, weights)
   }
 }

@@ -10,6 +10,7 @@ import ./sharding
 import ./stepper { Report }
 import ./stirring
 import ./sweep { Sweep }
+import ./variance { Variance }
 
 // If a hop is far weaker than another strength, what it adds can be lost in that one's rounding.
 const max_strength_ratio = 1e4
@@ -103,7 +104,7 @@ pub fn WholeStepper.new(lattice: Model, plan: Layout) -> WholeStepper {
 }
 
 // The first call reports on the start itself.
-pub fn WholeStepper.step(edit self) -> Report {
+pub fn WholeStepper.step(edit self, measures: Bool = false) -> Report {
   claim identical(@hops, old @hops)
 
   (reached, kept) = (@reached, @summary.count)
@@ -113,6 +114,7 @@ pub fn WholeStepper.step(edit self) -> Report {
   @reached = faintly_reached else totals.reached
 
   energy = -totals.overlap
+  measured = if measures { some(@variance(scale, energy)) } else { none }
   @add_shift(@operator.shift(energy), scale)
   Report {
     energy,
@@ -120,8 +122,18 @@ pub fn WholeStepper.step(edit self) -> Report {
     occupancy: F64(reached) / F64(@capacity),
     kept,
     discarded: 0.0,
-    variance: none,
+    variance: measured,
   }
+}
+
+// The sums have to be -H times the state. The signs that are left out vanish in the squares.
+fn WholeStepper.variance(self, scale: F64, energy: F64) -> Variance {
+  by_chunk = parallel.filled_by(@sums.size.ceil_div(chunk_size), index => {
+    weights = @weights.chunk_up_to(index, chunk_size)
+    variance.squared_residual(@sums.chunk_up_to(index, chunk_size), weights, scale, energy)
+  })
+
+  by_chunk.sum()
 }
 
 // Stirs the weights that the next step will report on. The factors are positive, so the signs that

@@ -38,10 +38,12 @@ fn expect_reference_steps(lattice: Model, steps: Int) {
     stirs = is_stirred and 1 <= step <= 5
     if stirs { quick.stir() }
     stored = quick.stored_state(lattice)
-    (report, expected) = (quick.step(), slow.step(stirs))
+    (report, expected) = (quick.step(measures: true), slow.step(stirs))
     expect_magnitudes(stored, slow.kept_state())
-    expect report == Report { ..expected, energy: report.energy }
+    expect report == Report { ..expected, energy: report.energy, variance: report.variance }
     expect report.energy.is_near(expected.energy, 1e-12)
+    expect report.variance is some(found)
+      and found.is_near(plain.variance(lattice, slow.kept_state()), 1e-10)
   }
 }
 
