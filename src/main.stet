@@ -22,6 +22,7 @@ data Options {
   tolerance: Tolerance?,  // stop sooner, once a step changes the energy by less than this
   interval: Int where it >= 1 = 1,  // print only every Nth step, and the last
   stir: Bool,  // vary the weights in steps 1 to 5, to escape the start's symmetry
+  variance: Bool,  // add a column with the variance of each state's energy
 }
 
 Options is cli.Cli {
@@ -31,7 +32,8 @@ Options is cli.Cli {
   steps as "-n --steps N",
   tolerance as "-t --tolerance ENERGY",
   interval as "-e --every N",
-  stir as "-s --stir"
+  stir as "-s --stir",
+  variance as "-v --variance"
 }
 
 type Tolerance = F64 where it > 0.0, "has to be above 0"
@@ -59,14 +61,14 @@ fn prepare(options: Options) -> Engine {
 fn run(edit state: Engine, options: Options) {
   proved require state.is_ready()
 
-  io.write_stdout(output.heading())
+  io.write_stdout(output.heading(options.variance))
   var previous = F64.infinity(), lowest = F64.infinity(), step = 0
   loop {
     // So the claims of `Engine.step` hold at every step of a run.
     invariant state.is_ready()
 
     stirs = options.stir and stirring.is_due(step)
-    report = state.step(stirs)
+    report = state.step(stirs, options.variance)
     lowest = min(lowest, report.energy)
     has_settled =
       not stirs and options.tolerance is some(limit) and (report.energy - previous).abs() < limit

@@ -2,21 +2,25 @@
 import printf { format_double }
 import ./stepper { Report }
 
-const column_widths = [6, 19, 11, 10, 11, 10]
+const column_widths = [6, 19, 11, 10, 11, 10, 10]
 
-pub fn heading() -> Text {
-  line(["# step", "energy", "reached", "occupancy", "kept", "discarded"])
+pub fn heading(has_variance: Bool) -> Text {
+  var cells: List<Text> = ["# step", "energy", "reached", "occupancy", "kept", "discarded"]
+  if has_variance { cells.push("variance") }
+  line(cells)
 }
 
 pub fn row(step: Int, report: Report) -> Text {
-  line([
+  var cells: List<Text> = [
     "{step}",
     energy_text(report.energy),
     "{report.reached}",
     report.occupancy.to_fixed(4),
     "{report.kept}",
     format_double(report.discarded, 'e', 3),
-  ])
+  ]
+  if report.variance is some(variance) { cells.push(format_double(variance, 'e', 3)) }
+  line(cells)
 }
 
 pub fn tolerance_note(was_met: Bool) -> Str {
@@ -34,6 +38,6 @@ pub fn conclusion(lowest_energy: F64) -> Text {
 // Adding 0 turns -0 into 0.
 fn energy_text(energy: F64) -> Text { format_double(energy + 0.0, 'g', 12) }
 
-fn line(cells: [Text; 6]) -> Text {
+fn line(cells: [Text]) -> Text {
   List.filled_by(cells.size, at => cells[at].pad_start(column_widths[at])).join(" ") + "\n"
 }
