@@ -35,17 +35,35 @@ pub spec fn Engine.is_ready(self) -> Bool {
   }
 }
 
-pub fn Engine.new(lattice: Model, memory_bytes: Int, keep: Quota?) -> Engine {
+// The tables are sized for `keep`. With a `first_ceiling`, steps keep no more than that until it's
+// raised.
+pub fn Engine.new(
+  lattice: Model,
+  memory_bytes: Int,
+  keep: Quota?,
+  first_ceiling: Quota? = none,
+) -> Engine {
   claim if succeeds {
     result.is_ready() and result.particles() == lattice.start.count_ones()
   }
 
   plan = layout.plan(Demand.of_model(lattice, keep), memory_bytes)
-  if whole.suits(lattice, plan) {
-    :whole(WholeStepper(lattice, plan))
-  } else {
-    :general(Stepper(lattice, plan, memory_bytes))
+  ceiling = first_ceiling else plan.max_kept
+  if ceiling >= lattice.arrangement_count() and whole.suits(lattice, plan) {
+    return :whole(WholeStepper(lattice, plan))
   }
+
+  var state = Stepper(lattice, plan, memory_bytes)
+  state.set_ceiling(ceiling)
+  :general(state)
+}
+
+// The perfect hash has no ceiling to raise, as it's only used if the first lets it keep everything.
+pub fn Engine.raise_ceiling(edit self, ceiling: Quota) {
+  proved require @is_ready()
+  claim @is_ready() and @particles() == old @particles()
+
+  if edit self is :general(state) { state.set_ceiling(ceiling) }
 }
 
 // The report has a variance just if the step `measures` it.

@@ -73,3 +73,16 @@ test "a vast energy that the state avoids doesn't blur its variance" {
     weights = plain.stepped(lattice, weights)
   }
 }
+
+test "a model that could be kept whole is still pruned to its first ceiling" {
+  lattice = model_file.parse("particles bosons\nstart 101010\nring 1 1")
+  first = each(5, 19, 20)
+  var state = Engine(lattice, 1 << 20, 1000, first)
+  expect (state is :whole(_)) == (first == 20)
+  for _ in 0..10 { expect state.step(stirs: false).kept <= first }
+  expect state.step(stirs: false).kept == first
+
+  state.raise_ceiling(1000)
+  for _ in 0..3 { _ = state.step(stirs: false) }
+  expect state.step(stirs: false).kept == 20
+}

@@ -41,12 +41,19 @@ test "the largest sums are kept, even if the sampled shards are unlike the rest"
 fn peak_bytes(state: Stepper) -> Int {
   var members = copy state.source.members, summed = copy state.summed
   at_rest = bytes_in(members) + bytes_in(summed.shards)
-  least = cutoff_among_members(members, summed.shards, state.quota)
-  var searched = search_for_quota(state.source, edit summed, least, state.quota)
+  least = cutoff_among_members(members, summed.shards, state.allowance())
+  var searched = search_for_quota(state.source, edit summed, least, state.allowance())
   with_candidates = bytes_in(members) + bytes_in(summed.shards) + bytes_in(searched.found)
   enroll(edit members, edit summed.shards, edit searched.found, proof_only(searched.floor))
   with_recruits = bytes_in(members) + bytes_in(summed.shards) + bytes_in(searched.found)
   max(at_rest, max(with_candidates, with_recruits))
+}
+
+fn held_bytes(state: Engine) -> Int {
+  match state {
+    :general(general) => peak_bytes(general)
+    :whole(whole) => bytes_in(whole)
+  }
 }
 
 // It starts as main does. The limit for routes changes no output, so only this can check it.
@@ -55,12 +62,7 @@ fn peak_of_run(lattice: Model, memory_bytes: Int, steps: Int) -> Int {
   is_stirred = each(false, true)
   for step in 0..steps {
     _ = state.step(stirs: is_stirred and 1 <= step <= 5)
-    held = match state {
-      :general(general) => peak_bytes(general)
-      :whole(whole) => bytes_in(whole)
-    }
-
-    peak = max(peak, held)
+    peak = max(peak, held_bytes(state))
   }
 
   peak
@@ -91,4 +93,22 @@ test "a generated model's tables fit any limit from 12K" (seed: u32) {
   lattice = reference.random_model(edit rng)
   memory_bytes = 12 * 1024 + rng.below(80 * lattice.arrangement_count())
   expect peak_of_run(lattice, memory_bytes, 12) <= memory_bytes
+}
+
+// A settled state has had time to fill the spare room with routes, and then its recruits flood in.
+test "the tables fit the limit when a ceiling is raised" (seed: u32) {
+  var rng = random.new(seed)
+  lattice = reference.random_model(edit rng)
+  count = lattice.arrangement_count()
+  (memory_bytes, first) = (12 * 1024 + rng.below(80 * count), 1 + rng.below(count))
+  ceilings = [first, first + 1 + rng.below(first), 2 * count + 1]
+  var state = Engine(lattice, memory_bytes, ceilings[2], first)
+  _ = state.step(stirs: false)
+  for ceiling in ceilings {
+    state.raise_ceiling(ceiling)
+    for _ in 0..8 {
+      expect held_bytes(state) <= memory_bytes
+      expect state.step(stirs: false, measures: true).kept <= ceiling
+    }
+  }
 }

@@ -149,12 +149,12 @@ fn Reference.spread_into(self, index: Int, scale: F64) -> Slots? {
   if entries(slots).size > capacity(slots.size) { none } else { slots }
 }
 
-pub fn Reference.step(edit self, stirs: Bool) -> Report {
+pub fn Reference.step(edit self, stirs: Bool, ceiling: Int = Int.max_value()) -> Report {
   reached = state_of(@sums).size
   room = capacity(@plan.sum_slots / @plan.shard_count)
   var discarded = 0.0
   loop {
-    (pruned, norm, dropped) = prune(@sums, @quota)
+    (pruned, norm, dropped) = prune(@sums, min(@quota, ceiling))
     @kept = pruned
     discarded += dropped
     kept_norm = if stirs { stir(edit @kept) } else { norm }

@@ -30,7 +30,8 @@ pub type Stepper {
   pub readonly source: Source,
   // Between steps, this has the complete sums that the next one will prune.
   pub readonly summed: SumTable,
-  pub readonly quota: Quota,
+  pub readonly quota: Quota,  // How many are thought to fit.
+  ceiling: Quota,             // How many may be kept for now, even if more would fit.
 }
 
 pub data Report {
@@ -71,8 +72,15 @@ pub fn Stepper.new(lattice: Model, plan: Layout, memory_bytes: Int) -> Stepper {
     source,
     summed,
     quota: plan.max_kept,
+    ceiling: plan.max_kept,
   }
 }
+
+// What's been learned about how many fit still holds, so the quota stays as it is.
+pub fn Stepper.set_ceiling(edit self, ceiling: Quota) { @ceiling = ceiling }
+
+// How many the next step will try to keep.
+pub fn Stepper.allowance(self) -> Quota { min(@quota, @ceiling) }
 
 // The first call reports on the start itself, which is kept already.
 pub fn Stepper.step(edit self, measures: Bool = false) -> Report {
@@ -83,7 +91,7 @@ pub fn Stepper.step(edit self, measures: Bool = false) -> Report {
   }
 
   reached = @summed.shards.sum(shard => shard.reached)
-  if @source.members.is_grouped() { pruning.prune(edit @source, edit @summed, @quota) }
+  if @source.members.is_grouped() { pruning.prune(edit @source, edit @summed, @allowance()) }
   while not @source.members.is_grouped() and @is_sure_to_overflow() {
     invariant @source.members.is_for(@particles) and pruning.is_pruned(@source, @summed.shards)
 

@@ -148,13 +148,16 @@ test "the largest and smallest strengths neither overflow nor vanish" {
 }
 
 // The discarded weight is only printed, so its sum may be in any order. All else has to be exact.
-fn expect_reference_steps(lattice: Model, plan: Layout, steps: Int) {
+// With `ceilings`, it takes that many steps under each of them.
+fn expect_reference_steps(lattice: Model, plan: Layout, steps: Int, ceilings: [Quota] = []) {
   var stepper = Stepper(lattice, plan, each(0, plan.bytes(), plenty))
   var slow = Reference(lattice, plan)
   is_stirred = each(false, true)
-  for step in 0..steps {
+  for step in 0..steps * max(ceilings.size, 1) {
     stirs = is_stirred and 1 <= step <= 5
-    (report, expected) = (stepper.step_and_stir(stirs, measures: false), slow.step(stirs))
+    ceiling = ceilings.get(step / steps) else Int.max_value()
+    if not ceilings.is_empty() { stepper.set_ceiling(ceiling) }
+    (report, expected) = (stepper.step_and_stir(stirs, measures: false), slow.step(stirs, ceiling))
     expect Report { ..report, discarded: 0.0 } == Report { ..expected, discarded: 0.0 }
     expect (report.discarded - expected.discarded).abs() <= 1e-12 * expected.discarded
     expect kept_state(stepper.source.members) == slow.kept_state()
@@ -172,6 +175,30 @@ test "generated models step as the reference does, bit for bit" (seed: u32) {
   var rng = random.new(seed)
   lattice = reference.random_model(edit rng)
   expect_reference_steps(lattice, small_layout(1 << rng.below(5), 40 + rng.below(40)), 8)
+}
+
+test "under rising ceilings, generated models step as the reference does" (seed: u32) {
+  var rng = random.new(seed)
+  lattice = reference.random_model(edit rng)
+  (low, rise) = (1 + rng.below(10), 1 + rng.below(30))
+  plan = small_layout(1 << rng.below(5), 40 + rng.below(40))
+  expect_reference_steps(lattice, plan, 3, ceilings: [low, low + rise, 1000])
+}
+
+test "the rules hold under each ceiling, and when a higher one doesn't fit" {
+  torus = model_file.parse("particles fermions\nstart 1010 0101 1010 0101\ntorus 4 1 2")
+  var stepper = Stepper(torus, small_layout(2, 300), plenty)
+  _ = stepper.step()
+  stirs = each(false, true)
+  for ceiling in [2, 9, 150] {
+    stepper.set_ceiling(ceiling)
+    for _ in 0..3 {
+      kept = checked_step(edit stepper, torus, stirs).kept
+      expect if ceiling < 150 { kept == ceiling } else { 9 < kept < ceiling }
+    }
+  }
+
+  expect stepper.quota < stepper.plan.max_kept
 }
 
 test "real models step as the reference does, bit for bit" {
