@@ -5,6 +5,7 @@ import cli
 import io
 import settings
 import ./engine { Engine }
+import ./ladder { Ladder }
 import ./layout { TooLittleMemory }
 import ./model_file { ModelError }
 import ./output
@@ -23,7 +24,12 @@ data Options {
   interval: Int where it >= 1 = 1,  // print only every Nth step, and the last
   stir: Bool,  // vary the weights in steps 1 to 5, to escape the start's symmetry
   variance: Bool,  // add a column with the variance of each state's energy
+  ladder: Ladder?,  // run as with --keep for each N in turn
 }
+  where ladder is none or keep is none, "--ladder can't be used with --keep",
+    ladder is none or steps > 0, "--ladder needs --steps of at least 1"
+
+fn Options.shows_variance(self) -> Bool { @variance or @ladder is not none }
 
 Options is cli.Cli {
   model as "MODEL",
@@ -33,7 +39,8 @@ Options is cli.Cli {
   tolerance as "-t --tolerance ENERGY",
   interval as "-e --every N",
   stir as "-s --stir",
-  variance as "-v --variance"
+  variance as "-v --variance",
+  ladder as "-l --ladder N,N,..."
 }
 
 type Tolerance = F64 where it > 0.0, "has to be above 0"
@@ -55,32 +62,61 @@ fn prepare(options: Options) -> Engine {
   claim if succeeds { result.is_ready() }
 
   text = io.reader_or_stdin(options.model?.path()).read_all().utf8_lossy()
-  Engine(model_file.parse(text), options.memory.bytes, options.keep)
+  keep = options.ladder?.top() else options.keep
+  Engine(model_file.parse(text), options.memory.bytes, keep, options.ladder?.bottom())
 }
+
+// How far a run has come.
+type Progress { next_step: Int = 0, previous: F64 = F64.infinity(), lowest: F64 = F64.infinity() }
 
 fn run(edit state: Engine, options: Options) {
   proved require state.is_ready()
 
-  io.write_stdout(output.heading(options.variance))
-  var previous = F64.infinity(), lowest = F64.infinity(), step = 0
+  io.write_stdout(output.heading(options.shows_variance()))
+  var progress = Progress {}
+  if options.ladder is some(limits) {
+    for index, ceiling in limits.rungs {
+      invariant state.is_ready()
+
+      state.raise_ceiling(ceiling)
+      run_rung(edit state, edit progress, options)
+      io.write_stdout(output.end_of_rung(index + 1))
+    }
+  } else {
+    run_rung(edit state, edit progress, options)
+  }
+
+  io.write_stdout(output.conclusion(progress.lowest))
+}
+
+// Steps until --steps or --tolerance says to stop. A run without a ladder is a single rung.
+fn run_rung(edit state: Engine, edit progress: Progress, options: Options) {
+  proved require state.is_ready()
+  claim state.is_ready()
+
+  // Step 0 only reports on the start, so it isn't counted.
+  first_counted = max(progress.next_step, 1)
   loop {
     // So the claims of `Engine.step` hold at every step of a run.
     invariant state.is_ready()
 
+    step = progress.next_step
     stirs = options.stir and stirring.is_due(step)
-    report = state.step(stirs, options.variance)
-    lowest = min(lowest, report.energy)
-    has_settled =
-      not stirs and options.tolerance is some(limit) and (report.energy - previous).abs() < limit
-    is_last = has_settled or step == options.steps
+    report = state.step(stirs, options.shows_variance())
+    change = (report.energy - progress.previous).abs()
+    progress = Progress {
+      next_step: step + 1,
+      previous: report.energy,
+      lowest: min(progress.lowest, report.energy),
+    }
+
+    has_settled = not stirs and options.tolerance is some(limit) and change < limit
+    is_last = has_settled or progress.next_step - first_counted == options.steps
     if is_last or step % options.interval == 0 { io.write_stdout(output.row(step, report)) }
     if is_last {
       if options.tolerance is not none { io.write_stdout(output.tolerance_note(has_settled)) }
-      return io.write_stdout(output.conclusion(lowest))
+      return
     }
-
-    previous = report.energy
-    step += 1
   }
 }
 

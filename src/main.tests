@@ -289,3 +289,62 @@ test "the variance keeps its digits down to 1e-16" with scenarios {
       """,
   )
 }
+
+test "a ladder has 2 to 16 rising whole numbers, and no --keep or --steps 0" with scenarios {
+  sixteen = List.filled_by(16, at => "{at + 1}").join(",")
+  with_tool(() => {
+    for list in ["1,2", sixteen, "1,9223372036854775807"] {
+      expect run_command("pair -n 1 -l {list}").exit_code == 0
+    }
+
+    for options in [
+      "--ladder 8,8",
+      "-l 8",
+      "-l {sixteen},17",
+      "-l 9,8",
+      "-l 1,3,2",
+      "-l 0,1",
+      "-l -1,1",
+      "-l 1,2,",
+      "-l ,1,2",
+      "-l 1,,2",
+      "-l 1,2.5",
+      "-l 1K,2K",
+      "-l 1,9223372036854775808",
+      "--ladder=",
+      "-l 1,2 -k 2",
+      "-l 1,2 -n 0",
+    ] {
+      refused = run_command(options, input: ring)
+      expect refused.exit_code == 2 and refused.stdout == "" and refused.stderr.contains("ladder")
+    }
+  })
+}
+
+test "each rung takes --steps of its own, and its last row is printed once" with scenarios {
+  with_tool(() => {
+    stdout = run_command("-l 2,3,5 -n 3 -e 2", input: ring).stdout
+    expect column(stdout, 0) == ["0", "2", "3", "4", "6", "8", "9"]
+    expect column(stdout, 4) == ["1", "2", "2", "3", "3", "5", "5"]
+    expect stdout.lines()[4] == "# end of rung 1" and stdout.lines()[10] == "# end of rung 3"
+  })
+}
+
+test "the tolerance compares a rung's first step with the step before it" with scenarios {
+  (options, ends) = each(("", "0 1 2 3"), ("--stir", "0 6 7 8"))
+  with_tool(() => {
+    stdout =
+      run_command("-l 2,3,5 -t 100 -e 100 -n 9223372036854775807 {options}", input: ring).stdout
+    expect column(stdout, 0).join(" ") == ends
+    expect stdout.count("# the tolerance was met\n# end of rung") == 3
+  })
+}
+
+test "rungs that are too high to matter step as one long run does" with scenarios {
+  (model, memory) = (each(ring, uneven), each("2K", "1M"))
+  with_tool(() => {
+    climbed = run_command("-s -m {memory} -l 300,400,500 -n 4", input: model).stdout
+    straight = run_command("-s -m {memory} -v -k 500 -n 12", input: model).stdout
+    for index in 0..7 { expect column(climbed, index) == column(straight, index) }
+  })
+}

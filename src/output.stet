@@ -31,6 +31,8 @@ pub fn tolerance_note(was_met: Bool) -> Str {
   }
 }
 
+pub fn end_of_rung(number: Int) -> Text { "# end of rung {number}\n" }
+
 pub fn conclusion(lowest_energy: F64) -> Text {
   "# lowest estimate: {energy_text(lowest_energy)}\n"
 }
