@@ -5,11 +5,13 @@ import cli
 import io
 import settings
 import ./engine { Engine }
+import ./extrapolation { Point }
 import ./ladder { Ladder }
 import ./layout { TooLittleMemory }
 import ./model_file { ModelError }
 import ./output
 import ./ranking { Quota }
+import ./stepper { Report }
 import ./stirring
 
 const default_memory = ByteSize { bytes: 64 << 20 }
@@ -24,7 +26,7 @@ data Options {
   interval: Int where it >= 1 = 1,  // print only every Nth step, and the last
   stir: Bool,  // vary the weights in steps 1 to 5, to escape the start's symmetry
   variance: Bool,  // add a column with the variance of each state's energy
-  ladder: Ladder?,  // run as with --keep for each N in turn
+  ladder: Ladder?,  // run as with --keep for each N in turn, and extrapolate to zero variance
 }
   where ladder is none or keep is none, "--ladder can't be used with --keep",
     ladder is none or steps > 0, "--ladder needs --steps of at least 1"
@@ -75,22 +77,34 @@ fn run(edit state: Engine, options: Options) {
   io.write_stdout(output.heading(options.shows_variance()))
   var progress = Progress {}
   if options.ladder is some(limits) {
-    for index, ceiling in limits.rungs {
-      invariant state.is_ready()
-
-      state.raise_ceiling(ceiling)
-      run_rung(edit state, edit progress, options)
-      io.write_stdout(output.end_of_rung(index + 1))
-    }
+    climb(edit state, edit progress, options, limits)
   } else {
-    run_rung(edit state, edit progress, options)
+    _ = run_rung(edit state, edit progress, options)
   }
 
   io.write_stdout(output.conclusion(progress.lowest))
 }
 
-// Steps until --steps or --tolerance says to stop. A run without a ladder is a single rung.
-fn run_rung(edit state: Engine, edit progress: Progress, options: Options) {
+fn climb(edit state: Engine, edit progress: Progress, options: Options, limits: Ladder) {
+  proved require state.is_ready()
+
+  var ends = List<Point>()
+  for ceiling in limits.rungs {
+    invariant state.is_ready()
+
+    state.raise_ceiling(ceiling)
+    last = run_rung(edit state, edit progress, options)
+    variance = last.variance else panic("a ladder turns on --variance")
+    ends.push(Point { energy: last.energy, variance })
+    io.write_stdout(output.end_of_rung(ends.size))
+  }
+
+  io.write_stdout(output.extrapolated(extrapolation.to_zero_variance(ends, progress.lowest)))
+}
+
+// Steps until --steps or --tolerance says to stop, and returns the last report. A run without a
+// ladder is a single rung.
+fn run_rung(edit state: Engine, edit progress: Progress, options: Options) -> Report {
   proved require state.is_ready()
   claim state.is_ready()
 
@@ -115,7 +129,7 @@ fn run_rung(edit state: Engine, edit progress: Progress, options: Options) {
     if is_last or step % options.interval == 0 { io.write_stdout(output.row(step, report)) }
     if is_last {
       if options.tolerance is not none { io.write_stdout(output.tolerance_note(has_settled)) }
-      return
+      return report
     }
   }
 }

@@ -33,12 +33,19 @@ pub fn tolerance_note(was_met: Bool) -> Str {
 
 pub fn end_of_rung(number: Int) -> Text { "# end of rung {number}\n" }
 
+pub fn extrapolated(energy: F64?) -> Text {
+  match energy {
+    some(found) => "# extrapolated: {energy_text(found, digits: 6)} (not a bound)\n"
+    none => "# extrapolated: none\n"
+  }
+}
+
 pub fn conclusion(lowest_energy: F64) -> Text {
   "# lowest estimate: {energy_text(lowest_energy)}\n"
 }
 
 // Adding 0 turns -0 into 0.
-fn energy_text(energy: F64) -> Text { format_double(energy + 0.0, 'g', 12) }
+fn energy_text(energy: F64, digits: Int = 12) -> Text { format_double(energy + 0.0, 'g', digits) }
 
 fn line(cells: [Text]) -> Text {
   List.filled_by(cells.size, at => cells[at].pad_start(column_widths[at])).join(" ") + "\n"

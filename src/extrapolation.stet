@@ -1,0 +1,30 @@
+// Follows a straight line through the last rung's energy and variance down to a variance of zero.
+import math
+import ./variance { Variance }
+
+// Rungs whose variances are closer than this say too little about the slope.
+const max_variance_ratio = 0.9
+
+// Where a rung ended.
+pub data Point { energy: F64, variance: Variance }
+
+// `lowest` is the lowest estimate. Returns none if the energy doesn't fall with the variance.
+pub fn to_zero_variance(ends: [Point], lowest: F64) -> F64? {
+  require ends.size >= 2
+
+  // Rule 8: it's never above the lowest estimate.
+  claim if result is some(energy) { not (energy > lowest) }
+
+  (earlier, last) = (ends[..ends.size - 1], ends[ends.size - 1])
+  if not (last.variance < max_variance_ratio * ends[0].variance) { return none }
+
+  // A variance can be 1e200 or 1e-200, whose squares are out of range. So each x is measured in
+  // a unit near the largest. That's a power of two, so that dividing by it rounds nothing.
+  gaps = earlier.map(end => end.variance - last.variance)
+  widest = gaps.map(gap => gap.abs()).max() else panic("there's an earlier rung")
+  unit = widest.log2().floor().exp2()
+  (xs, ys) = (gaps.map(gap => gap / unit), earlier.map(end => end.energy - last.energy))
+  slope = math.dot(xs, ys) / math.dot(xs, xs)
+  if not (slope > 0.0) { return none }
+  min(last.energy - slope * (last.variance / unit), lowest)
+}
