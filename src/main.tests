@@ -437,3 +437,17 @@ test "a ladder works with the largest and smallest strengths" with scenarios {
     expect stdout.contains("# extrapolated: {extrapolated} (not a bound)")
   })
 }
+
+// Here the line itself ends at about -0.799, as stirring has raised the last rung's energy.
+test "the extrapolation is never above an earlier rung's estimate" with scenarios {
+  model = "particles bosons\nstart 110\nbond 0 1 -1.44 0\nbond 0 2 1.31 2.4\nbond 1 2 1.29 1.7"
+  with_tool(() => {
+    stdout = run_command("-l 2,3,5,6,7 -n 1 -s", input: model).stdout
+    expect column(stdout, 1)[3..] == ["-0.805821691794", "-0.74038448206", "-0.784993414858"]
+    expect stdout.ends_with("""
+      # extrapolated: -0.805822 (not a bound)
+      # lowest estimate: -0.805821691794
+
+      """)
+  })
+}

@@ -13,3 +13,7 @@ expect_rows torus '1322156461 3100'
 expect_rows fermion_torus '1865100933 3100'
 expect_rows hubbard '2117881947 3100'
 expect_rows long_ring '4105966646 3100'
+
+# This is README.md's ladder. The true energy is -6.44.
+"$PROGRAM" "$examples/torus.txt" --ladder 16000,32000,64000 --steps 60 > out
+grep -q '^# extrapolated: -6.33336 (not a bound)$' out || { tail -3 out; exit 1; }

@@ -32,10 +32,23 @@ expect_estimate -32
 "$PROGRAM" complete --stir --memory 16M --steps 8 > stirred_complete
 awk '!/^#/ && $2 < -32 - 1e-8 { exit 1 }' stirred_complete
 
+# It climbs the longest ladder, whose top rungs don't fit.
+rungs=1,2,3,4,6,8,12,16,24,32,64,128,256,1024,4096,1000000
+"$PROGRAM" complete --stir --memory 16M --steps 2 --ladder $rungs > climbed_complete
+awk '!/^#/ && ($2 < -32 - 1e-8 || $7 < 0) { exit 1 }' climbed_complete
+grep -q '^# end of rung 16$' climbed_complete
+
+# The ring's variance falls with its error, and measuring it changes no other number.
+"$PROGRAM" ring --stir --tolerance 1e-11 --steps 2000 --variance > measured_ring
+cut -c 1-72 measured_ring | cmp - stirred_ring
+awk '!/^#/ { last = $7 } END { exit !(0 < last && last < 1e-8) }' measured_ring
+
 # Threads share each table, and mustn't change a digit of the output.
 if taskset -c 0 true 2> /dev/null; then
   taskset -c 0 "$PROGRAM" complete --memory 16M --steps 80 > alone
   cmp out alone
   taskset -c 0 "$PROGRAM" complete --stir --memory 16M --steps 8 | cmp - stirred_complete
   taskset -c 0 "$PROGRAM" ring --stir --tolerance 1e-11 --steps 2000 | cmp - stirred_ring
+  taskset -c 0 "$PROGRAM" complete --stir --memory 16M --steps 2 --ladder $rungs | cmp - climbed_complete
+  taskset -c 0 "$PROGRAM" ring --stir --tolerance 1e-11 --steps 2000 --variance | cmp - measured_ring
 fi
