@@ -8,6 +8,7 @@ import ./roster { Roster }
 import ./stepper { Report, Stepper }
 import ./sums { SumTable }
 import ./sweep { Sweep }
+import ./variance { Moments }
 import ./whole { WholeStepper }
 
 pub type Engine = general(Stepper) | whole(WholeStepper)
@@ -106,6 +107,12 @@ pub fn Engine.step(edit self, stirs: Bool, measures: Bool = false) -> Report {
   // With the perfect hash, the last sums that a step makes become its weights.
   claim if self is :whole(_) { Sweep.spread returned _ }
   claim after Sweep.spread(_, _, _, _) returned _ { WholeStepper.add_shift called }
+
+  // Rule 7: a variance that's asked for is of the state whose energy is beside it.
+  claim (result.variance is not none) == measures
+  claim if self is :general(state) {
+    state.has_just_measured(Moments { energy: result.energy, variance: result.variance })
+  }
 
   match edit self {
     :general(state) => {

@@ -74,6 +74,11 @@ type Progress { next_step: Int = 0, previous: F64 = F64.infinity(), lowest: F64 
 fn run(edit state: Engine, options: Options) {
   proved require state.is_ready()
 
+  // Rule 8: no extrapolation that's printed is above the lowest estimate.
+  claim before output.conclusion(lowest) {
+    every output.extrapolated(energy) returned _ { not (energy is some(found) and found > lowest) }
+  }
+
   io.write_stdout(output.heading(options.shows_variance()))
   var progress = Progress {}
   if options.ladder is some(limits) {

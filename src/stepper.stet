@@ -54,6 +54,14 @@ pub spec fn Stepper.is_ready(self) -> Bool {
     }
 }
 
+// Rule 7: the energy and the variance come from one summing, the last, which was of what's kept
+// now.
+pub spec fn Stepper.has_just_measured(self, reported: Moments) -> Bool {
+  last SumTable.spread(_, source, _, _) returned moments
+    and identical(source, @source)
+    and identical(moments, reported)
+}
+
 pub fn Stepper.new(lattice: Model, plan: Layout, memory_bytes: Int) -> Stepper {
   claim result.is_ready() and result.particles == lattice.start.count_ones()
 
@@ -89,6 +97,9 @@ pub fn Stepper.step(edit self, measures: Bool = false) -> Report {
   claim every pruning.discarded(members, shards) returned _ {
     pruning.discards_less_than(members, shards, @source.members)
   }
+
+  claim (result.variance is not none) == measures
+  claim @has_just_measured(Moments { energy: result.energy, variance: result.variance })
 
   reached = @summed.shards.sum(shard => shard.reached)
   if @source.members.is_grouped() { pruning.prune(edit @source, edit @summed, @allowance()) }
@@ -136,6 +147,7 @@ pub fn Stepper.stir(edit self, measures: Bool) -> Moments {
   proved require @is_ready()
   claim @is_ready() and @particles == old @particles
   claim @source.members.is_stirred_from(old @source.members)
+  claim (result.variance is not none) == measures and @has_just_measured(result)
 
   @source.norm = @source.members.stir()
   @summed.spread(@source, @route_bytes(), measures) catch Overflow {} {

@@ -231,6 +231,8 @@ pub fn SumTable.spread(edit self, source: Source, route_bytes: Int, measures: Bo
     @is_complete_for(source.members) and has_true_extremes(source.members, @shards)
   }
 
+  claim if succeeds { (result.variance is not none) == measures }
+
   (scale, shard_bytes) = (source.scale(), route_bytes / @shards.size)
   overlaps = crew.map(
     edit @shards,
