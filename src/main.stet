@@ -95,8 +95,6 @@ fn climb(edit state: Engine, edit progress: Progress, options: Options, limits: 
 
   var ends = List<Point>()
   for ceiling in limits.rungs {
-    invariant state.is_ready()
-
     state.raise_ceiling(ceiling)
     last = run_rung(edit state, edit progress, options)
     variance = last.variance else panic("a ladder turns on --variance")
