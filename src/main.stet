@@ -28,8 +28,6 @@ data Options {
   variance: Bool,  // add a column with the variance of each state's energy
   ladder: Ladder?,  // run as with --keep for each N in turn, and extrapolate to zero variance
 }
-  where ladder is none or keep is none, "--ladder can't be used with --keep",
-    ladder is none or steps > 0, "--ladder needs --steps of at least 1"
 
 fn Options.shows_variance(self) -> Bool { @variance or @ladder is not none }
 
@@ -58,6 +56,16 @@ ByteSize is FromText {
   fn read(text: Str) -> ByteSize? {
     ByteSize { bytes: try settings.SizeBase.binary.parse_size(text) }
   }
+}
+
+// This rule isn't a `where` on Options, which would hide that the only file read is the MODEL.
+fn read_options() -> Options {
+  options = cli.read<Options>("lattice-stepper")
+  if options.ladder is not none and (options.keep is not none or options.steps == 0) {
+    fail cli.invalid("lattice-stepper", "--ladder can't be used with --keep or --steps 0")
+  }
+
+  options
 }
 
 fn prepare(options: Options) -> Engine {
@@ -142,7 +150,7 @@ fn report_error(exit_code: u8, message: LogLine) -> u8 {
 }
 
 fn main() -> u8 {
-  options = cli.read<Options>("lattice-stepper") catch e { return cli.report(e) }
+  options = read_options() catch e { return cli.report(e) }
   var state = prepare(options) catch e {
     return match e {
       ModelError(mistake) => report_error(1, "{mistake}")
