@@ -23,6 +23,7 @@ prints
 | occupancy | Their share of that table's capacity |
 | kept | How many went into the first table |
 | discarded | The share of the sum of squared weights that this step pruned |
+| variance | `<H²> - <H>²` in the same state as the energy, with `--variance` or `--ladder` |
 
 | Option | Meaning |
 |-|-|
@@ -32,6 +33,8 @@ prints
 | `-t`, `--tolerance ENERGY` | Stop sooner, once a step changes the energy by less than this |
 | `-e`, `--every N` | Print only every Nth step, and the last |
 | `-s`, `--stir` | Vary the weights in steps 1 to 5, to escape the start's symmetry (see Stirring) |
+| `-v`, `--variance` | Add the last column, which changes no other number |
+| `-l`, `--ladder N,N,...` | Run as with `--keep` for each N in turn, and extrapolate (see Ladders) |
 
 It exits with 1 for a mistake in the model, 2 for a bad option or an unreadable file, 3 if output was
 lost, 141 if its reader has gone, and 102 if the machine refuses the memory.
@@ -64,8 +67,8 @@ each site to its twin by a bond with no hopping.
 
 - A model is kept whole if there are about 44 bytes for each of its arrangements, and 22 for each
   bond. Otherwise the estimate settles above the true energy, even when little is discarded in each
-  step, so compare several limits. The torus above gives -5.33 in 64M and -5.80 in 1G, and its true
-  energy is -6.44.
+  step, so compare several limits, or climb a ladder. The torus above gives -5.33 in 64M and -5.80 in
+  1G, and its true energy is -6.44.
 - What's kept stays near the start, so start from an arrangement that you expect to matter.
 - A start that a symmetry makes orthogonal to the ground state leads to a higher level, with no
   warning. With `grid 3 1 1`, fermions settle on -2.508 from `100100`, and with `--stir` on the true
@@ -92,6 +95,62 @@ It doesn't always find the ground state:
 - A run can still linger on a higher level, and meet a tolerance there. Stirred fermions with
   `start 11010000` and `grid 4 1 4` are at -3.158 after 500 steps, and at -3.189 after 3,000.
 
+## Ladders
+
+A level of H has a variance of zero, and a pruned state's energy tends to fall in step with its
+variance. So `--ladder` runs under several limits, and follows a line through them down to zero.
+
+    tmp/lattice-stepper examples/torus.txt --ladder 16000,32000,64000 --steps 60 --every 60
+
+prints
+
+    # step              energy     reached  occupancy        kept  discarded   variance
+         0                   0           1     0.0000           1  0.000e+00  1.800e+01
+        60      -4.72783307574      303836     0.0986       16000  3.236e-03  5.783e+00
+    # end of rung 1
+       120      -4.96302101087      539861     0.1752       32000  2.785e-03  5.004e+00
+    # end of rung 2
+       180      -5.22164048918     1057284     0.3431       64000  2.225e-03  4.022e+00
+    # end of rung 3
+    # extrapolated: -6.33336 (not a bound)
+    # lowest estimate: -5.22164048918
+
+A ladder has 2 to 16 rising numbers, and can't be used with `--keep` or `--steps 0`. Each rung goes on
+from where the last one ended, until `--steps` more steps or `--tolerance` ends it. `--every` and
+`--stir` go by the run's step numbers, and one `--memory` covers all the rungs.
+
+The line goes through the last rung's energy and variance, with the slope that best fits the others.
+If it ends above the lowest estimate, that's printed instead. Either is rounded to 6 digits. You get
+`# extrapolated: none` unless the last variance is below 0.9 times the first, and the slope is above 0.
+
+**Choosing rungs**
+- Start with three, each twice the one before. Make the last as large as you can afford.
+- Look at `kept`. A rung is only a ceiling, and those that don't fit all end up alike. The torus keeps
+  about 158,000 in 64M, so 200,000, 400,000 and 800,000 give `none` there.
+- Give each rung enough steps for its energy and variance to settle. The torus needs about 60.
+- If the variance hardly falls, spread the rungs further apart, or raise them all.
+- Try a second, higher ladder, and see how far the answer moves.
+
+These were measured with `--steps 60`. The true energies come from whole runs, a formula or
+published results.
+
+| Model | Rungs | Lowest estimate | Extrapolated | True energy |
+|-|-|-|-|-|
+| examples/ring.txt | 25, 50, 100 | -3.61 | -3.84 | -4.03 |
+| examples/long_ring.txt | 16,000, 32,000, 64,000 | -4.45 | -4.66 | -4.67 |
+| examples/torus.txt | The same | -5.22 | -6.33 | -6.44 |
+| examples/hubbard.txt | The same | -11.45 | -15.01 | -13.62 |
+| Free fermions on every other site of a ring of 30 | The same | -15.00 | -20.74 | -19.13 |
+| examples/torus.txt, in 1G | 500,000, 1,000,000, 2,000,000 | -5.73 | -6.34 | -6.44 |
+
+**Limits**
+- The extrapolation isn't a bound. It can overshoot, as it does for the Hubbard model and the free
+  fermions, whose last rungs are still far from a variance of zero. Only the lowest estimate is a bound.
+- A small variance means that the state is near some level, and not always the lowest. With
+  `grid 3 1 1` and `-t 1e-9`, fermions from `100100` end at -2.508 with 5e-10, and the lowest is -3.206.
+- A variance keeps its digits down to 1e-16 for strengths near 1, and that floor goes with the square
+  of the energies in the state. Far below it there's only rounding, so even a level seldom shows 0.
+
 ## Time and memory
 
 These are for `--memory 256M --steps 40`, on four cores:
@@ -106,6 +165,7 @@ These are for `--memory 256M --steps 40`, on four cores:
 Steps are quickest once few arrangements come and go. If what's kept fills most of the limit, there's
 no room to remember routes (below), and a step takes several times as long. A stirred step
 that doesn't use the perfect hash sums twice: to find how many fit, and then with the stirred weights.
+`--variance` adds about a quarter to a step with the perfect hash, and too little to measure otherwise.
 
 The limit covers the tables and the routes, and isn't a cap on the process. Scratch space, the heap's
 overhead and the freed memory that it holds on to are extra, and nothing bounds those. These peaks
@@ -198,6 +258,16 @@ follow a value through src/crew.stet, which hands shards to the cores, and most 
 - Checked on every call: that the stirred sums fit where the unstirred ones did.
 - Only tested: which steps are told to stir, the factor that R gives, which factor each slot of the
   perfect hash gets, the stirred energy, and that the tolerance waits for step 6.
+
+**Rules 7 and 8: the variance and the extrapolation**
+- What's proved above holds on every rung of a ladder.
+- Proved: a step reports a variance just if it's asked for one. Except with the perfect hash, that and
+  the energy come from one summing, of what the step finally kept, after any overflow or stirring.
+- Checked on every call: that a variance isn't negative. It's a sum of squares.
+- Proved: before they're rounded for printing, the extrapolation isn't above the last line's number.
+- Only tested: the variance's value and its digits, which state it's of with the perfect hash, and
+  that it changes no other number. So are where rungs end, that a step keeps no more than its rung,
+  the extrapolation's value, and that the last line has the lowest step's energy and nothing else.
 
 **Only tested, mostly against a slow, plain version of the physics on generated models**
 - Rule 6, that an estimate is never below the true energy. Free particles and two Heisenberg models
