@@ -1,12 +1,11 @@
 # Notes
 
 ## Open questions about the spec
-1. **Should the printed extrapolation be rounded down?** It's never above the lowest estimate, but it's
-   printed to 6 digits and the estimate to 12. So when the two nearly agree, it can look higher, as
-   -4.03089 does beside -4.0308927. For now it's rounded to the nearest, as an energy is.
-2. **Should a new rung try its full number again, once memory has made a step keep fewer?** For now it
-   doesn't. It goes on from as many as were found to fit, and keeps more as there's room, just as the
-   next step under `--keep` would.
+1. **Should a start that doesn't fit be pruned instead?** For now it's refused, since step 0 has to report
+   on the whole start, and pruning could break the symmetry that it was written for. That includes a
+   start with more arrangements than a ladder's first rung, even if the tables have room for it.
+2. **Should an arrangement whose start lines cancel count as reached in step 0?** For now it doesn't,
+   since that row reports on the lines' sum. In a later step, a sum that cancels does count.
 
 ## Rules that must always hold
 1. Every stored arrangement has exactly as many particles as I started with.
@@ -16,7 +15,10 @@
 5. The two tables never take more memory than I allowed.
 6. An estimate is never below the true lowest energy, apart from rounding.
 7. A row's variance is that of the very state whose energy is beside it, and is never negative.
-8. The extrapolation is never above the lowest estimate, and never counts as an estimate.
+8. The extrapolation is never above the lowest estimate, and never counts as an estimate. That's the
+   unrounded value.
+9. A model with one start line prints the same whatever its weight, and a weight doesn't slow it down.
+10. Neither the order of the start lines nor the number of cores changes a run's output.
 
 They hold on every rung of a ladder, within one `--memory`.
 
@@ -36,6 +38,24 @@ They hold on every rung of a ladder, within one `--memory`.
 - **`--tolerance`** judges one step's change, and not the error.
 - **A start's symmetry** is kept by default, so a run settles on the lowest level that overlaps its
   start. `-s` or `--stir`, which takes no value, breaks it, but needn't find the ground state.
+- **The extrapolation is rounded to the nearest,** so it can look just above the lowest estimate.
+- **A new rung** goes on from as many as were found to fit, and doesn't try its full number again.
+- **For fermions,** a hop's sign flips once for each particle on a site numbered between its two ends.
+
+### Start lines
+- A model has one or more, all before its bonds. Each may end with `weight` and a number, which is
+  written as a strength is but can't be 0. It's 1 if it's left out.
+- The run begins from their sum, each arrangement times its weight. Step 0 reports on all of that state,
+  and discards nothing. The tables are sized as they would be for one line.
+- Only the weights' ratios matter. Each is read to a float's precision, which holds any 15 digits. Lines
+  with the same arrangement then add up exactly, as decimals, so 0.1, 0.2 and -0.3 cancel. An arrangement
+  whose lines cancel is left out.
+- These are mistakes in the model, which exit with 1, print nothing on standard output, and name a line:
+  - A start line with a bad weight, after a bond, or with other numbers of digits or of particles than
+    the first. The message names that line.
+  - Lines that all cancel. The message names the last start line.
+  - A sum with more arrangements than `--keep`, the first rung or `--memory` lets a step keep, or whose
+    own sums would overflow the second table. The message names the last start line.
 
 ### With `--stir`
 - In each of steps 1 to 5, once pruning has chosen what's kept, each kept weight is multiplied once by
