@@ -98,7 +98,7 @@ fn high_counts(lattice: Model) -> (Int, Int) {
 }
 
 pub fn Census.new(lattice: Model) -> Census {
-  claim result.particles == lattice.start.count_ones()
+  claim result.particles == lattice.particles()
   claim result.low_sites + result.high_sites == lattice.sites
 
   (high_sites, low_sites) = (lattice.sites - lattice.sites / 2, lattice.sites / 2)

@@ -1,8 +1,10 @@
+import ./plain
+
 test "every arrangement has a slot of its own, and no slot is spare" {
   sites = each(1, 2, 7, 8, 64)
   particles = each(1, min(sites, 2), max(sites - 2, 1), sites)
   start = u64.max_value() >> (64 - particles)
-  lattice = Model { statistics: :bosons, sites, start, bonds: [] }
+  lattice = Model { statistics: :bosons, sites, start: plain.only(start), bonds: [] }
   all = Census(lattice)
   var slot = 0
   for block in all.blocks {

@@ -45,7 +45,7 @@ pub fn Engine.new(
   first_ceiling: Quota? = none,
 ) -> Engine {
   claim if succeeds {
-    result.is_ready() and result.particles() == lattice.start.count_ones()
+    result.is_ready() and result.particles() == lattice.particles()
   }
 
   plan = layout.plan(Demand.of_model(lattice, keep), memory_bytes)

@@ -1,6 +1,7 @@
 import ./model { Bond }
 import ./model_file
 import ./plain { SmallModel }
+import ./ranking { Entry }
 
 // Bosons whose hops all have the same sign usually get the perfect hash.
 fn with_and_without_signs(lattice: Model) -> Model {
@@ -39,7 +40,7 @@ fn Engine.next_variance(edit self, stirs: Bool) -> F64 {
 test "a stirred row has the stirred state's variance" {
   lattice = model_file.parse("particles bosons\nstart 1010\nring 1 0.5")
   var state = Engine(lattice, 1 << 20, each(none, some(5)))
-  var weights = Map.of_pairs([(lattice.start, 1.0)])
+  var weights = plain.start_of(lattice)
   _ = state.step(stirs: false)
   weights = plain.stirred(plain.stepped(lattice, weights))
   expect state.next_variance(stirs: true).is_near(plain.variance(lattice, weights), 1e-12)
@@ -67,11 +68,19 @@ test "a small variance keeps its digits, with any strength and either stepper" {
 
 test "a vast energy that the state avoids doesn't blur its variance" {
   lattice = model_file.parse("particles bosons\nstart 101000\nring 1 1e100")
-  var state = Engine(lattice, 1 << 20, none), weights = Map.of_pairs([(lattice.start, 1.0)])
+  var state = Engine(lattice, 1 << 20, none), weights = plain.start_of(lattice)
   for _ in 0..5 {
     expect state.next_variance(stirs: false).is_near(plain.variance(lattice, weights), 1e-12)
     weights = plain.stepped(lattice, weights)
   }
+}
+
+test "a mixed start keeps its signs, in a model whose hops have none" {
+  // One particle on two sites has the level 1, whose weights are opposite.
+  var lattice = model_file.parse("particles bosons\nstart 10\nchain 1 0")
+  lattice.start.push(Entry { arrangement: 0b10, weight: -1.0 })
+  var state = Engine(lattice, 1 << 20, none)
+  for _ in 0..3 { expect state.step(stirs: false).energy.is_near(1.0, 1e-12) }
 }
 
 test "a model that could be kept whole is still pruned to its first ceiling" {

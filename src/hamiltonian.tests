@@ -4,8 +4,8 @@ import ./reference { neighbor_energy }
 
 test "grouped bonds give the energy that single ones do" (small: SmallModel) {
   lattice = small.build()
-  expect neighbor_energy(Hamiltonian(lattice), lattice.start)
-    == plain.neighbor_energy(lattice, lattice.start)
+  expect neighbor_energy(Hamiltonian(lattice), small.start)
+    == plain.neighbor_energy(lattice, small.start)
 }
 
 test "a torus of 64 sites needs only four groups" {

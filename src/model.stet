@@ -1,7 +1,8 @@
 // The lattice model that the user describes, whose Hamiltonian is a sum over bonds (i, j):
 //
 //     H = sum of  -hopping * (c†_i c_j + c†_j c_i) + energy * n_i n_j
-import ./arrangement { Arrangement, Site, Statistics, max_sites }
+import ./arrangement { Site, Statistics, max_sites }
+import ./ranking { Entry }
 
 pub type SiteCount = Int where 1 <= it <= max_sites
 
@@ -10,11 +11,21 @@ pub data Bond { low: Site, high: Site, hopping: F64, energy: F64 } where low < h
 pub data Model {
   statistics: Statistics,
   sites: SiteCount,
-  start: Arrangement,
-  bonds: List<Bond>,  // There's at most one for each pair of sites.
-} where start != 0, start.bit_width() <= sites, bonds.all(bond => bond.high < sites)
+  start: List<Entry>,  // The state that a run begins from. It has each arrangement once.
+  bonds: List<Bond>,   // There's at most one for each pair of sites.
+} where is_start(start, sites), bonds.all(bond => bond.high < sites)
 
-pub fn Model.particles(self) -> Int { @start.count_ones() }
+// Rule 1: all of a start's arrangements have the same number of particles.
+fn is_start(entries: [Entry], sites: SiteCount) -> Bool {
+  first = entries.first() else return false
+  first.arrangement != 0 and entries.all(entry => {
+    entry.arrangement.count_ones() == first.arrangement.count_ones()
+      and entry.arrangement.bit_width() <= sites
+      and entry.weight != 0.0
+  })
+}
+
+pub fn Model.particles(self) -> Int { @start[0].arrangement.count_ones() }
 
 // How many ways there are to place the particles. The most is 64 choose 32, which fits in an Int.
 pub fn Model.arrangement_count(self) -> Int {

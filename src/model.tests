@@ -1,5 +1,7 @@
-fn count_for(sites: SiteCount, start: Arrangement) -> Int {
-  Model { statistics: :bosons, sites, start, bonds: [] }.arrangement_count()
+import ./plain
+
+fn count_for(sites: SiteCount, start: u64) -> Int {
+  Model { statistics: :bosons, sites, start: plain.only(start), bonds: [] }.arrangement_count()
 }
 
 test "arrangements are counted, up to the largest lattice" {

@@ -1,6 +1,7 @@
 // Reads a model from text. README.md describes the format.
 import ./arrangement { Arrangement, Site, Statistics, site_bit }
 import ./model { Bond, Model, SiteCount }
+import ./ranking { Entry }
 
 // Within these limits, a sum of squared weights can neither overflow nor vanish.
 const min_strength = 1e-100
@@ -122,7 +123,8 @@ fn Draft.finish(self) -> Model {
     bonds.push(Bond { low, high, hopping: strengths.hopping, energy: strengths.energy })
   }
 
-  Model { statistics, sites: start.sites, start: start.arrangement, bonds }
+  entry = Entry { arrangement: start.arrangement, weight: 1.0 }
+  Model { statistics, sites: start.sites, start: [entry], bonds }
 }
 
 fn Draft.sites(self) -> SiteCount { @start?.sites else fail Problem.missing_start }

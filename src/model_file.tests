@@ -1,10 +1,12 @@
+import ./plain { only }
+
 test "a model is read, with site 0 first in the start" {
   text =
     "\u{feff}# three sites\r\nparticles fermions\n\nstart 11 0 # two particles\n\tbond 2 0 1.5 -2"
   expect parse(text) == Model {
     statistics: :fermions,
     sites: 3,
-    start: 0b011,
+    start: only(0b011),
     bonds: [Bond { low: 0, high: 2, hopping: 1.5, energy: -2.0 }],
   }
 }
@@ -15,7 +17,7 @@ test "bonds between the same sites add up" {
 }
 
 test "64 sites fit, and 65 don't" {
-  expect parse("particles bosons\nstart {"0".repeat(63)}1").start == u64(1) << 63
+  expect parse("particles bosons\nstart {"0".repeat(63)}1").start == only(u64(1) << 63)
   expect parse("start {"1".repeat(65)}") fails ModelError { problem: :too_many_sites, .. }
 }
 
@@ -99,7 +101,7 @@ test "a damaged model is refused or stays on its lattice" (position: u8, replace
   sample = "particles fermions\nstart 1010 01\nbond 0 5 1 -2e3\n"
   at = Int(position) % sample.size
   parsed = parse("{sample[..at]}{replacement}{sample[at + 1..]}") catch _ { return }
-  expect parsed.start.bit_width() <= parsed.sites
+  expect parsed.start.all(entry => entry.arrangement.bit_width() <= parsed.sites)
   expect parsed.bonds.all(bond => bond.high < parsed.sites)
 }
 

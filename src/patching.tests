@@ -12,7 +12,7 @@ test "routes that are patched again and again give the plain version's sums" (se
   var rng = random.new(seed)
   lattice = reference.random_model(edit rng)
   operator = Hamiltonian(lattice)
-  var members = rosters.roster_of(Map.of_pairs([(lattice.start, 1.0)]), 1 << rng.below(2))
+  var members = rosters.roster_of(plain.start_of(lattice), 1 << rng.below(2))
   members.regroup(2, _ => 400)
   var fresh = Router(shard_slots), patcher = Patcher(shard_slots)
   var stored = List.filled_by(members.buckets.size, bucket => {

@@ -2,8 +2,18 @@
 // a time, and calls none of the program's code.
 import ./arrangement { Statistics }
 import ./model { Bond, Model }
+import ./ranking { Entry }
 
 pub type State = Map<u64, F64>
+
+// The start of a model that begins from one arrangement.
+pub fn only(arrangement: u64) -> List<Entry> { [Entry { arrangement, weight: 1.0 }] }
+
+pub fn start_of(lattice: Model) -> State {
+  Map.of(lattice.start, entry => (entry.arrangement, entry.weight))
+}
+
+pub fn particles_in(lattice: Model) -> Int { lattice.start[0].arrangement.count_ones() }
 
 fn is_occupied(pattern: u64, site: Int) -> Bool { (pattern >> site) & 1 == 1 }
 
@@ -79,7 +89,7 @@ fn top_total(values: [F64], count: Int) -> F64 {
 
 // A bound on the highest level, from the bonds at each site.
 fn ceiling(lattice: Model) -> F64 {
-  particles = lattice.start.count_ones()
+  particles = particles_in(lattice)
   var hop_totals = List<F64>(), repulsions = List<F64>(), fermion_limit = 0.0
   for site in 0..lattice.sites {
     bonds = lattice.bonds.filter(bond => site == bond.low or site == bond.high)
@@ -117,7 +127,7 @@ pub fn stepped(lattice: Model, state: State) -> State {
 fn are_levels_beyond(lattice: Model, bound: F64, side: F64) -> Bool {
   basis = List
     .filled_by(1 << lattice.sites, pattern => u64(pattern))
-    .filter(pattern => pattern.count_ones() == lattice.start.count_ones())
+    .filter(pattern => pattern.count_ones() == particles_in(lattice))
   var matrix = basis.map(pattern => {
     var row = apply(lattice, Map.of_pairs([(pattern, 1.0)]))
     row[pattern] -= bound
@@ -162,14 +172,14 @@ pub fn SmallModel.build(self) -> Model {
     }
   }
 
-  Model { statistics: @statistics, sites: 6, start: @start, bonds }
+  Model { statistics: @statistics, sites: 6, start: only(@start), bonds }
 }
 
 // The start, and each arrangement of a small model whose weight isn't 0.
 pub fn state_from(lattice: Model, weights: [Quarters; 64]) -> State {
-  var state = Map.of_pairs([(lattice.start, 1.0)])
+  var state = start_of(lattice)
   for pattern, weight in weights {
-    if weight != 0 and pattern.count_ones() == lattice.start.count_ones() {
+    if weight != 0 and pattern.count_ones() == particles_in(lattice) {
       state[u64(pattern)] = F64(weight)
     }
   }
@@ -182,7 +192,7 @@ test "two particles on a triangle have the textbook levels" {
     [(0, 1), (1, 2), (0, 2)].map(((low, high)) => Bond { low, high, hopping: 1.0, energy: 0.0 })
   (statistics, lowest, highest) =
     each((Statistics.bosons, -2.0, 1.0), (Statistics.fermions, -1.0, 2.0))
-  triangle = Model { statistics, sites: 3, start: 0b011, bonds }
+  triangle = Model { statistics, sites: 3, start: only(0b011), bonds }
   expect is_below_every_level(triangle, lowest - 1e-9)
   expect not is_below_every_level(triangle, lowest + 1e-9)
   expect is_above_every_level(triangle, highest + 1e-9)

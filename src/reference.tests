@@ -7,6 +7,7 @@ import ./layout { Layout }
 import ./model { Model }
 import ./model_file
 import ./plain { State }
+import ./ranking
 import ./stepper { Report }
 
 pub data Entry { pattern: u64, weight: F64 }
@@ -113,10 +114,9 @@ pub type Reference {
 
 pub fn Reference.new(lattice: Model, plan: Layout) -> Reference {
   var sums = List<Slots>.filled(plan.shard_count, [])
-  sums[shard_of(lattice.start, plan.shard_count)].push(Entry {
-    pattern: lattice.start,
-    weight: 1.0,
-  })
+  for pattern, weight in plain.start_of(lattice) {
+    sums[shard_of(pattern, plan.shard_count)].push(Entry { pattern, weight })
+  }
 
   Reference { lattice, operator: Hamiltonian(lattice), plan, kept: [], sums, quota: plan.max_kept }
 }
@@ -214,9 +214,23 @@ pub fn random_model(edit rng: random.Rng) -> Model {
   model_file.parse(text)
 }
 
+// The same model, started from up to `most` arrangements. Their weights often tie or cancel.
+pub fn with_random_start(lattice: Model, most: Int, edit rng: random.Rng) -> Model {
+  var sites = List.filled_by(lattice.sites, site => u64(1) << site), start = Map<u64, F64>()
+  for _ in 0..most {
+    rng.shuffle(edit sites)
+    start[sites[..lattice.particles()].sum()] = [-1.0, -0.5, 0.3, 1.0][rng.below(4)]
+  }
+
+  Model {
+    ..lattice,
+    start: start.map((arrangement, weight) => ranking.Entry { arrangement, weight }),
+  }
+}
+
 // Its weights are small whole numbers, and some are 0.
 pub fn random_state(lattice: Model, edit rng: random.Rng) -> State {
-  var state = Map.of_pairs([(lattice.start, 1.0)])
+  var state = plain.start_of(lattice)
   for _ in 0..300 {
     pattern = u64(rng.below(1 << lattice.sites))
     if pattern.count_ones() == lattice.particles() { state[pattern] = F64(rng.below(5) - 2) }

@@ -1,3 +1,5 @@
+import ./plain
+
 test "a hop changes every arrangement's shard in the same way" (pattern: u64, ends: u64) {
   expect shard_of(pattern ^ ends, 1024) == shard_of(pattern, 1024) ^ shard_of(ends, 1024)
 }
@@ -9,5 +11,6 @@ test "a half-filled lattice is spread evenly over the shards" {
   }
 
   expect sizes.all(size => (size - 12_870 / 4).abs() < 100)
-  expect full_sizes(Model { statistics: :bosons, sites: 16, start: 0xff, bonds: [] }, 4) == sizes
+  expect full_sizes(Model { statistics: :bosons, sites: 16, start: plain.only(0xff), bonds: [] }, 4)
+    == sizes
 }

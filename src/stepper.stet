@@ -63,16 +63,23 @@ pub spec fn Stepper.has_just_measured(self, reported: Moments) -> Bool {
 }
 
 pub fn Stepper.new(lattice: Model, plan: Layout, memory_bytes: Int) -> Stepper {
-  claim result.is_ready() and result.particles == lattice.start.count_ones()
+  claim result.is_ready() and result.particles == lattice.particles()
 
   var members = Roster(lattice.particles(), plan.shard_count)
   var summed = SumTable(plan.shard_count, plan.shard_slots())
-  index = sharding.shard_of(lattice.start, plan.shard_count)
-  summed.shards[index] = SumShard { sums: [1.0], reached: 1 }
-  members.shards[index].enroll([lattice.start])
-  _ = members.shards[index].keep([Seat { id: 0, slot: 0 }], [1.0], ranking.lowest_nonzero_rank)
+  var norm = 0.0
+  by_shard = lattice.start.group_by(entry => sharding.shard_of(entry.arrangement, plan.shard_count))
+  for index in 0..plan.shard_count {
+    entries = by_shard.get(index) else continue
+    weights = entries.map(entry => entry.weight)
+    seats = List.filled_by(entries.size, id => Seat { id: u16(id), slot: u16(id) })
+    members.shards[index].enroll(entries.map(entry => entry.arrangement))
+    norm += members.shards[index].keep(seats, weights, ranking.lowest_nonzero_rank)
+    summed.shards[index] = SumShard { sums: weights, reached: entries.size }
+  }
+
   operator = Hamiltonian(lattice)
-  source = Source { operator, members, norm: 1.0, shard_slots: plan.shard_slots() }
+  source = Source { operator, members, norm, shard_slots: plan.shard_slots() }
   Stepper {
     particles: proof_only(lattice.particles()),
     plan,

@@ -51,7 +51,7 @@ fn checked_step(edit stepper: Stepper, lattice: Model, stirs: Bool) -> Report {
   expected = plain.stepped(lattice, kept)
   expect next.size == expected.size
   for pattern, weight in next {
-    expect pattern.count_ones() == lattice.start.count_ones()
+    expect pattern.count_ones() == plain.particles_in(lattice)
     expect weight.is_near(expected[pattern], 1e-10)
   }
 
@@ -183,6 +183,30 @@ test "under rising ceilings, generated models step as the reference does" (seed:
   (low, rise) = (1 + rng.below(10), 1 + rng.below(30))
   plan = small_layout(1 << rng.below(5), 40 + rng.below(40))
   expect_reference_steps(lattice, plan, 3, ceilings: [low, low + rise, 1000])
+}
+
+test "from a mixed start, generated models step as the reference does" (seed: u32) {
+  var rng = random.new(seed)
+  lattice =
+    reference.with_random_start(reference.random_model(edit rng), 2 + rng.below(6), edit rng)
+  expect_reference_steps(lattice, small_layout(1 << rng.below(4), 250), 6)
+}
+
+test "step 0 reports on all of a mixed start, and the rules hold from there" (
+  small: SmallModel,
+  seed: u32,
+) {
+  var rng = random.new(seed)
+  lattice = reference.with_random_start(small.build(), 2 + rng.below(20), edit rng)
+  var stepper = Stepper(lattice, small_layout(1 << rng.below(3), 80), plenty)
+  expect checked_step(edit stepper, lattice, stirs: false).discarded == 0.0
+  expect kept_state(stepper.source.members) == plain.start_of(lattice)
+
+  stepper.set_ceiling(1 + rng.below(20))
+  for _ in 0..3 {
+    energy = checked_step(edit stepper, lattice, stirs: rng.below(2) == 0).energy
+    expect not plain.is_below_every_level(lattice, energy + 1e-9)
+  }
 }
 
 test "the rules hold under each ceiling, and when a higher one doesn't fit" {

@@ -9,7 +9,7 @@ test "a sweep gives the plain version's sums" (seed: u32) {
   bonds = drawn.bonds.map(bond => Bond { ..bond, hopping: bond.hopping.abs() })
   lattice = Model { ..drawn, statistics: :bosons, bonds }
   sweep = Sweep(Census(lattice), lattice.bonds)
-  var state = Map.of_pairs([(lattice.start, 1.0)]), weights = List.filled(sweep.slots.size, 0.0)
+  var state = plain.start_of(lattice), weights = List.filled(sweep.slots.size, 0.0)
   for _ in 0..200 {
     pattern = u64(rng.below(1 << lattice.sites))
     if pattern.count_ones() == lattice.particles() { state[pattern] = rng.float() + 0.5 }

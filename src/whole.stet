@@ -37,7 +37,10 @@ type Summary { count: Int, norm: F64, has_faint: Bool }
 
 pub fn suits(lattice: Model, plan: Layout) -> Bool {
   strongest = lattice.bonds.map(bond => max(bond.hopping.abs(), bond.energy.abs())).max() else 0.0
-  plan.max_kept >= lattice.arrangement_count()
+
+  // The parts of a mixed start can cancel each other, even if the hops' signs can't.
+  lattice.start.size == 1
+    and plan.max_kept >= lattice.arrangement_count()
     and bytes_needed(lattice) <= plan.bytes()
     and strongest <= max_strength_ratio * weakest_hop(lattice)
     and is_sign_free(lattice)
@@ -86,11 +89,12 @@ fn has_negative_hops(lattice: Model, bond: Bond) -> Bool? {
 }
 
 pub fn WholeStepper.new(lattice: Model, plan: Layout) -> WholeStepper {
-  claim result.hops.slots.particles == lattice.start.count_ones()
+  require lattice.start.size == 1
+  claim result.hops.slots.particles == lattice.particles()
 
   slots = Census(lattice)
   var weights = List.filled(slots.size, 0.0)
-  weights[slots.slot_of(lattice.start)] = 1.0
+  weights[slots.slot_of(lattice.start[0].arrangement)] = 1.0
   WholeStepper {
     operator: Hamiltonian(lattice),
     weakest_hop: weakest_hop(lattice),

@@ -15,7 +15,7 @@ fn WholeStepper.stored_state(self, lattice: Model) -> State {
   expect Set.of(patterns).size == patterns.size and patterns.size == @weights.size
   var state = Map<u64, F64>()
   for slot, pattern in patterns {
-    expect pattern.count_ones() == lattice.start.count_ones()
+    expect pattern.count_ones() == plain.particles_in(lattice)
     expect pattern.bit_width() <= lattice.sites
     if @weights[slot] != 0.0 { state[pattern] = @weights[slot] }
   }
