@@ -5,7 +5,7 @@ import ./model { Model }
 import ./pruning
 import ./ranking { Quota }
 import ./roster { Roster }
-import ./stepper { Report, Stepper }
+import ./stepper { Report, StartTooLarge, Stepper }
 import ./sums { SumTable }
 import ./sweep { Sweep }
 import ./variance { Moments }
@@ -50,6 +50,7 @@ pub fn Engine.new(
 
   plan = layout.plan(Demand.of_model(lattice, keep), memory_bytes)
   ceiling = first_ceiling else plan.max_kept
+  if lattice.start.size > ceiling { fail StartTooLarge {} }
   if ceiling >= lattice.arrangement_count() and whole.suits(lattice, plan) {
     return :whole(WholeStepper(lattice, plan))
   }

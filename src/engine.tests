@@ -83,6 +83,16 @@ test "a mixed start keeps its signs, in a model whose hops have none" {
   for _ in 0..3 { expect state.step(stirs: false).energy.is_near(1.0, 1e-12) }
 }
 
+test "a start has to fit under --keep and under the first ceiling" {
+  var lattice = model_file.parse("particles bosons\nstart 1000\nchain 1 0")
+  lattice.start.push(Entry { arrangement: 0b10, weight: 1.0 })
+  expect Engine(lattice, 1 << 20, 1) fails StartTooLarge {}
+  expect Engine(lattice, 1 << 20, 4, 1) fails StartTooLarge {}
+
+  var state = Engine(lattice, 1 << 20, each(2, 4), 2)
+  expect state.step(stirs: false).kept == 2
+}
+
 test "a model that could be kept whole is still pruned to its first ceiling" {
   lattice = model_file.parse("particles bosons\nstart 101010\nring 1 1")
   first = each(5, 19, 20)

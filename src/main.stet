@@ -11,7 +11,7 @@ import ./layout { TooLittleMemory }
 import ./model_file { ModelError }
 import ./output
 import ./ranking { Quota }
-import ./stepper { Report }
+import ./stepper { Report, StartTooLarge }
 import ./stirring
 
 const default_memory = ByteSize { bytes: 64 << 20 }
@@ -73,7 +73,10 @@ fn prepare(options: Options) -> Engine {
 
   text = io.reader_or_stdin(options.model?.path()).read_all().utf8_lossy()
   keep = options.ladder?.top() else options.keep
-  Engine(model_file.parse(text), options.memory.bytes, keep, options.ladder?.bottom())
+  lattice = model_file.parse(text)
+  Engine(lattice, options.memory.bytes, keep, options.ladder?.bottom()) catch StartTooLarge {} {
+    fail ModelError { line_number: lattice.last_start_line, problem: :start_too_large }
+  }
 }
 
 // How far a run has come.

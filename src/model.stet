@@ -11,8 +11,9 @@ pub data Bond { low: Site, high: Site, hopping: F64, energy: F64 } where low < h
 pub data Model {
   statistics: Statistics,
   sites: SiteCount,
-  start: List<Entry>,  // The state that a run begins from. It has each arrangement once.
-  bonds: List<Bond>,   // There's at most one for each pair of sites.
+  start: List<Entry>,            // The state that a run begins from. It has each arrangement once.
+  bonds: List<Bond>,             // There's at most one for each pair of sites.
+  last_start_line: Int? = none,  // For messages, if the model was read from text.
 } where is_start(start, sites), bonds.all(bond => bond.high < sites)
 
 // Rule 1: all of a start's arrangements have the same number of particles.

@@ -16,6 +16,7 @@ pub table Problem    | message: LogLine {
   too_many_sites     | "a lattice can have at most 64 sites"
   empty_start        | "the start needs at least one particle"
   repeated_start     | "there's already a `start` line"
+  start_too_large    | "the start doesn't fit, so raise --memory, --keep or the first rung of --ladder"
   missing_start      | "the model needs a line such as `start 1010`, above its bonds"
   bad_bond           | "expected `bond SITE SITE HOPPING ENERGY`"
   bad_chain          | "expected HOPPING and ENERGY after `chain` or `ring`"

@@ -1,5 +1,6 @@
 // The power method on a pair of tables: prune the sums into one, and spread that back into the
 // other.
+import parallel
 import ./hamiltonian { Hamiltonian }
 import ./layout { Layout }
 import ./model { Model }
@@ -43,6 +44,9 @@ pub data Report {
   variance: Variance?,  // That of the state that was kept, if the step measured it.
 }
 
+// The first step couldn't keep all of the start, or couldn't hold all the sums that it leads to.
+pub data StartTooLarge {}
+
 // What holds between steps. The roster is only ungrouped before the first.
 pub spec fn Stepper.is_ready(self) -> Bool {
   @source.members.is_for(@particles)
@@ -62,15 +66,20 @@ pub spec fn Stepper.has_just_measured(self, reported: Moments) -> Bool {
     and identical(moments, reported)
 }
 
+// It fails unless the first step can report on the whole start, and so never has to prune it.
 pub fn Stepper.new(lattice: Model, plan: Layout, memory_bytes: Int) -> Stepper {
-  claim result.is_ready() and result.particles == lattice.particles()
+  claim if succeeds {
+    result.is_ready() and result.particles == lattice.particles()
+  }
 
+  if lattice.start.size > plan.max_kept { fail StartTooLarge {} }
   var members = Roster(lattice.particles(), plan.shard_count)
   var summed = SumTable(plan.shard_count, plan.shard_slots())
   var norm = 0.0
   by_shard = lattice.start.group_by(entry => sharding.shard_of(entry.arrangement, plan.shard_count))
   for index in 0..plan.shard_count {
     entries = by_shard.get(index) else continue
+    if entries.size > plan.shard_capacity() { fail StartTooLarge {} }
     weights = entries.map(entry => entry.weight)
     seats = List.filled_by(entries.size, id => Seat { id: u16(id), slot: u16(id) })
     members.shards[index].enroll(entries.map(entry => entry.arrangement))
@@ -79,6 +88,7 @@ pub fn Stepper.new(lattice: Model, plan: Layout, memory_bytes: Int) -> Stepper {
   }
 
   operator = Hamiltonian(lattice)
+  if would_overflow(operator, members, plan.shard_capacity()) { fail StartTooLarge {} }
   source = Source { operator, members, norm, shard_slots: plan.shard_slots() }
   Stepper {
     particles: proof_only(lattice.particles()),
@@ -89,6 +99,16 @@ pub fn Stepper.new(lattice: Model, plan: Layout, memory_bytes: Int) -> Stepper {
     quota: plan.max_kept,
     ceiling: plan.max_kept,
   }
+}
+
+fn would_overflow(operator: Hamiltonian, members: Roster, capacity: Int) -> Bool {
+  if members.kept_count() * (1 + operator.hoppings.size) <= capacity { return false }
+  parallel
+    .filled_by(
+      members.shards.size,
+      index => sums.shard_overflows(operator, members, index, capacity),
+    )
+    .has(true)
 }
 
 // What's been learned about how many fit still holds, so the quota stays as it is.
@@ -170,8 +190,9 @@ fn Stepper.route_bytes(self) -> Int {
   @memory_bytes / 5 * 4 - min_spare_bytes - member_bytes * @source.members.size()
 }
 
+// Trying just the first shard finds a quota that's far too high at little cost.
 fn Stepper.is_sure_to_overflow(self) -> Bool {
-  sums.first_shard_overflows(@source.operator, @source.members, @plan.shard_capacity())
+  sums.shard_overflows(@source.operator, @source.members, 0, @plan.shard_capacity())
 }
 
 // A few recruits join the buckets and the routes as they are, unless those are largely idle.

@@ -209,6 +209,37 @@ test "step 0 reports on all of a mixed start, and the rules hold from there" (
   }
 }
 
+test "a start is refused just if the reference would prune it, and otherwise fits" (seed: u32) {
+  var rng = random.new(seed)
+  lattice =
+    reference.with_random_start(reference.random_model(edit rng), 1 + rng.below(30), edit rng)
+  plan = small_layout(1 << rng.below(4), 40 + rng.below(40))
+  var slow = Reference(lattice, plan)
+  fits = slow.step(stirs: false).kept == lattice.start.size
+  var stepper = Stepper(lattice, plan, plenty) catch StartTooLarge {} {
+    expect not fits
+    return
+  }
+
+  expect fits and checked_step(edit stepper, lattice, stirs: false).kept == lattice.start.size
+  for _ in 0..2 { _ = checked_step(edit stepper, lattice, stirs: false) }
+}
+
+test "a start that crowds one shard is refused, though the table has room" {
+  var lattice = model_file.parse("particles bosons\nstart 1{"0".repeat(63)}")
+  shard = each(0, 1)
+  crowd = List
+    .filled_by(64, site => u64(1) << site)
+    .filter(pattern => sharding.shard_of(pattern, 2) == shard)
+  plan = Layout { ..small_layout(2, 9), max_kept: 12 }
+  lattice.start = crowd[..6].flat_map(pattern => plain.only(pattern))
+  var stepper = Stepper(lattice, plan, plenty)
+  expect stepper.step().kept == 6
+
+  lattice.start.extend(plain.only(crowd[6]))
+  expect Stepper(lattice, plan, plenty) fails StartTooLarge {}
+}
+
 test "the rules hold under each ceiling, and when a higher one doesn't fit" {
   torus = model_file.parse("particles fermions\nstart 1010 0101 1010 0101\ntorus 4 1 2")
   var stepper = Stepper(torus, small_layout(2, 300), plenty)

@@ -398,12 +398,12 @@ simd fn add_shift(edit sums: [F64], weights: [F64], shift: F64, scale: F64) -> E
   Extremes { smallest_kept, largest_idle }
 }
 
-// Says whether `spread` would overflow its first shard. The roster needn't be grouped, so this
-// finds a quota that's far too high at little cost.
-pub fn first_shard_overflows(operator: Hamiltonian, members: Roster, capacity: Int) -> Bool {
-  var reached = Set.of(members.shards[0].by_slot.map(id => members.shards[0].arrangements[id]))
+// Says whether `spread` would overflow a shard. The roster needn't be grouped.
+pub fn shard_overflows(operator: Hamiltonian, members: Roster, index: Int, capacity: Int) -> Bool {
+  own = members.shards[index]
+  var reached = Set.of(own.by_slot.map(id => own.arrangements[id]))
   for hopping in operator.hoppings {
-    from = members.shard_with(hopping.code)
+    from = members.shard_with(index ^ hopping.code)
     for id in from.by_slot {
       member = from.arrangements[id]
       if hopping.hop.is_open(member) { reached.add(hopping.hop.apply(member)) }

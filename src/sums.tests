@@ -19,8 +19,11 @@ fn spread_state(
   moments = summed.spread(source, route_bytes, measures: true)
   expect summed.spread(source, route_bytes, measures: true) == moments
   expect summed.shards.sum(shard => shard.route_bytes()) <= route_bytes
-  expect not first_shard_overflows(operator, members, summed.shards[0].reached)
-  expect first_shard_overflows(operator, members, summed.shards[0].reached - 1)
+  for index, shard in summed.shards {
+    expect not shard_overflows(operator, members, index, shard.reached)
+    expect shard_overflows(operator, members, index, shard.reached - 1)
+  }
+
   (moments, all_sums(source, summed.shards))
 }
 
