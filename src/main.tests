@@ -451,3 +451,113 @@ test "the extrapolation is never above an earlier rung's estimate" with scenario
       """)
   })
 }
+
+test "step 0 reports on the weighted sum of the start lines" with scenarios {
+  expect_measured_rows(
+    "-v -n 2",
+    "particles bosons\nstart 10 weight 3\nstart 01 weight 4\nchain 1 0",
+    """
+           0               -0.96           2     1.0000           2  0.000e+00  7.840e-02
+           1     -0.974915468478           2     1.0000           2  0.000e+00  4.954e-02
+           2      -0.98388454221           2     1.0000           2  0.000e+00  3.197e-02
+      # lowest estimate: -0.98388454221
+      """,
+  )
+}
+
+test "a pattern minus its shifted copy settles on the next level" with scenarios {
+  expect_rows(
+    "-t 1e-09 -e 1000",
+    "particles fermions\nstart 1010101010\nstart 0101010101 weight -1\nring 1 2",
+    """
+           0                   0           2     0.0053           2  0.000e+00
+          31      -3.18441469287         252     0.6684         252  0.000e+00
+      # the tolerance was met
+      # lowest estimate: -3.18441469287
+      """,
+  )
+}
+
+test "a mixed start of fermions has the hops' signs" with scenarios {
+  expect_measured_rows(
+    "-v -n 2",
+    "particles fermions\nstart 11 00 weight 2  # the larger part\nstart 01 10\nring 1 1\nbond 0 2 0.5 0",
+    """
+           0                 1.4           2     0.2500           2  0.000e+00  2.090e+00
+           1     -0.761863799371           4     0.5000           4  0.000e+00  1.439e+00
+           2      -1.42099857091           6     0.7500           6  0.000e+00  9.516e-02
+      # lowest estimate: -1.42099857091
+      """,
+  )
+}
+
+test "a mixed start of bosons keeps its own signs" with scenarios {
+  expect_measured_rows(
+    "-v -n 3",
+    "particles bosons\nstart 110000 weight 3\nstart 101000 weight 2\nstart 000101 weight -1\nchain -1 0.5",
+    """
+           0       1.17857142857           3     0.1429           3  0.000e+00  9.145e-01
+           1      0.156413463701           8     0.3810           8  0.000e+00  1.727e+00
+           2      -1.22298564571          12     0.5714          12  0.000e+00  1.665e+00
+           3      -1.97562066968          15     0.7143          15  0.000e+00  3.446e-01
+      # lowest estimate: -1.97562066968
+      """,
+  )
+}
+
+test "a mixed start can be stirred, and climb a ladder" with scenarios {
+  expect_measured_rows(
+    "-s --ladder 4,9 -n 4 -e 4",
+    "particles fermions\nstart 110010 weight 0.7\nstart 011010 weight -0.4\ngrid 3 1 1.5",
+    """
+           0                   3           2     0.0690           2  0.000e+00  3.138e+00
+           4      0.848580903522          12     0.4138           4  1.200e-01  3.332e+00
+      # end of rung 1
+           8      -1.30573038823          19     0.6552           9  5.200e-02  1.865e+00
+      # end of rung 2
+      # extrapolated: -4.04572 (not a bound)
+      # lowest estimate: -1.30573038823
+      """,
+  )
+}
+
+test "a lone start's weight changes nothing" with scenarios {
+  expect_rows(
+    "-n 3",
+    "particles bosons\nstart 10100 weight -1e100\nring 1 0.5",
+    """
+           0                   0           1     0.0714           1  0.000e+00
+           1      -1.85667551386           5     0.3571           5  0.000e+00
+           2      -2.59335075823          10     0.7143          10  0.000e+00
+           3      -2.96283569077          10     0.7143          10  0.000e+00
+      # lowest estimate: -2.96283569077
+      """,
+  )
+}
+
+test "a mistake in a start line is refused, with its number" with scenarios {
+  with_tool(() => {
+    expect run_command("", input: "particles bosons\nstart 1010\nstart 01010\nchain 1 0\n")
+      == refusal(1, "line 3: every start needs as many digits as the first")
+    expect run_command("", input: "particles bosons\nstart 1010 weight 0\nstart 0101\nchain 1 0\n")
+      == refusal(
+        1,
+        "line 2: `weight` has to be followed by one number whose magnitude is from 1e-100 to 1e100",
+      )
+  })
+}
+
+test "a start that doesn't fit is refused before anything is printed" with scenarios {
+  model = "particles fermions\nstart 1010101010\nstart 0101010101 weight -1\nring 1 2"
+  message = "line 3: the start doesn't fit, so raise --memory, --keep or the first rung of --ladder"
+  with_tool(() => {
+    // In 500 bytes there's room to keep both, but not for their 22 sums.
+    for options in ["-k 1", "-l 1,100", "-m 304", "-m 500"] {
+      expect run_command(options, input: model) == refusal(1, message)
+    }
+
+    for options in ["-k 2", "-l 2,100", "-m 700"] {
+      expect column(run_command("-n 2 {options}", input: model).stdout, 4)[0] == "2"
+    }
+  })
+}

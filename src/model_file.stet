@@ -1,7 +1,7 @@
 // Reads a model from text. README.md describes the format.
 import ./arrangement { Arrangement, Site, Statistics, site_bit }
+import ./mix { Mix, Weight }
 import ./model { Bond, Model, SiteCount }
-import ./ranking { Entry }
 
 // Within these limits, a sum of squared weights can neither overflow nor vanish.
 const min_strength = 1e-100
@@ -15,7 +15,11 @@ pub table Problem    | message: LogLine {
   bad_start          | "expected `start` and a 0 or a 1 for each site, as in `start 1010`"
   too_many_sites     | "a lattice can have at most 64 sites"
   empty_start        | "the start needs at least one particle"
-  repeated_start     | "there's already a `start` line"
+  bad_weight         | "`weight` has to be followed by one number whose magnitude is from 1e-100 to 1e100"
+  unequal_sites      | "every start needs as many digits as the first"
+  unequal_particles  | "every start needs as many particles as the first"
+  late_start         | "every `start` line has to come before the bonds"
+  canceled_start     | "the `start` lines add up to nothing"
   start_too_large    | "the start doesn't fit, so raise --memory, --keep or the first rung of --ladder"
   missing_start      | "the model needs a line such as `start 1010`, above its bonds"
   bad_bond           | "expected `bond SITE SITE HOPPING ENERGY`"
@@ -39,7 +43,10 @@ pub ModelError is Shown {
 // What the lines so far have said.
 type Draft {
   statistics: Statistics? = none,
-  start: Start? = none,
+  first_start: Start? = none,
+  starts: Mix = Mix(),
+  last_start_line: Int? = none,
+  has_bond_line: Bool = false,  // On one site, a shape adds no bonds.
   bonds: Map<(Site, Site), Strengths> = Map(),
 }
 
@@ -50,15 +57,18 @@ pub fn parse(text: Str) -> Model {
   var draft = Draft {}
   for index, line in text.trim_prefix("\u{feff}").lines() {
     (content, _) = line.cut('#')
-    draft.read_line(content.words().list()) catch problem {
+    draft.read_line(content.words().list(), index + 1) catch problem {
       fail ModelError { line_number: index + 1, problem }
     }
   }
 
-  draft.finish() catch problem { fail ModelError { line_number: none, problem } }
+  draft.finish() catch problem {
+    line_number = if problem is :canceled_start { draft.last_start_line } else { none }
+    fail ModelError { line_number, problem }
+  }
 }
 
-fn Draft.read_line(edit self, words: [Str]) {
+fn Draft.read_line(edit self, words: [Str], line_number: Int) {
   match words {
     [] => {}
     ["particles", ..] => {
@@ -68,8 +78,8 @@ fn Draft.read_line(edit self, words: [Str]) {
       @statistics = statistics
     }
     ["start", ..] => {
-      if @start is not none { fail Problem.repeated_start }
-      @start = parse_start(words[1..].join(""))
+      @add_start(words[1..])
+      @last_start_line = line_number
     }
     ["bond", ..] => {
       [_, a, b, hopping, energy] = words else fail Problem.bad_bond
@@ -87,9 +97,25 @@ fn Draft.read_line(edit self, words: [Str]) {
   }
 }
 
+fn Draft.add_start(edit self, words: [Str]) {
+  if @has_bond_line { fail Problem.late_start }
+  digits_end = words.find_where(word => word == "weight") else words.size
+  start = parse_start(words[..digits_end].join(""))
+  weight = parse_weight(words[digits_end..])
+  first = @first_start else start
+  if start.sites != first.sites { fail Problem.unequal_sites }
+  if start.arrangement.count_ones() != first.arrangement.count_ones() {
+    fail Problem.unequal_particles
+  }
+
+  @first_start = first
+  @starts.add(start.arrangement, weight)
+}
+
 // Lays the sites out in rows, and joins each to its neighbors. The ends of a row or a column of two
 // are neighbors already, so wrapping doesn't join them again.
 fn Draft.add_grid(edit self, width: SiteCount, strengths: Strengths, wraps: Bool) {
+  @has_bond_line = true
   sites = @sites()
   height = sites / width
   for site in 0..sites {
@@ -111,6 +137,7 @@ fn Draft.add_grid(edit self, width: SiteCount, strengths: Strengths, wraps: Bool
 // Bonds between the same two sites add up, as terms of a Hamiltonian do.
 fn Draft.add_bond(edit self, a: Site, b: Site, strengths: Strengths) {
   if a == b { fail Problem.same_site }
+  @has_bond_line = true
   edit total = @bonds.get_or_insert((min(a, b), max(a, b)), Strengths { hopping: 0.0, energy: 0.0 })
   total.hopping += strengths.hopping
   total.energy += strengths.energy
@@ -118,17 +145,17 @@ fn Draft.add_bond(edit self, a: Site, b: Site, strengths: Strengths) {
 
 fn Draft.finish(self) -> Model {
   statistics = @statistics else fail Problem.missing_particles
-  start = @start else fail Problem.missing_start
+  (sites, start) = (@sites(), @starts.entries())
+  if start.is_empty() { fail Problem.canceled_start }
   var bonds = List<Bond>()
   for (low, high), strengths in @bonds {
     bonds.push(Bond { low, high, hopping: strengths.hopping, energy: strengths.energy })
   }
 
-  entry = Entry { arrangement: start.arrangement, weight: 1.0 }
-  Model { statistics, sites: start.sites, start: [entry], bonds }
+  Model { statistics, sites, start, bonds, last_start_line: @last_start_line }
 }
 
-fn Draft.sites(self) -> SiteCount { @start?.sites else fail Problem.missing_start }
+fn Draft.sites(self) -> SiteCount { @first_start?.sites else fail Problem.missing_start }
 
 fn Draft.parse_site(self, word: Str) -> Site {
   sites = @sites()
@@ -154,6 +181,14 @@ fn parse_start(pattern: Str) -> Start {
 
   if occupied == 0 { fail Problem.empty_start }
   Start { sites, arrangement: occupied }
+}
+
+// Takes what follows a start's digits.
+fn parse_weight(words: [Str]) -> Weight {
+  if words.is_empty() { return 1.0 }
+  ["weight", word] = words else fail Problem.bad_weight
+  number = word.to_float() else fail Problem.bad_weight
+  Weight.of(number) else fail Problem.bad_weight
 }
 
 fn parse_strengths(hopping: Str, energy: Str) -> Strengths {

@@ -8,6 +8,7 @@ test "a model is read, with site 0 first in the start" {
     sites: 3,
     start: only(0b011),
     bonds: [Bond { low: 0, high: 2, hopping: 1.5, energy: -2.0 }],
+    last_start_line: 4,
   }
 }
 
@@ -36,7 +37,37 @@ test "a bad heading is refused" {
   expect problem_in_last_line("particles bosons\nparticles bosons") == :repeated_particles
   expect problem_in_last_line(each("start", "start 102")) == :bad_start
   expect problem_in_last_line("start 000") == :empty_start
-  expect problem_in_last_line("start 10\nstart 10") == :repeated_start
+}
+
+test "start lines add up, with a weight of 1 if it's left out" {
+  text =
+    "start 0 1 weight -4 # the larger\nstart 10\nparticles bosons\nstart 10 weight 2\nchain 1 0"
+  expect parse(text).start.map(entry => (entry.arrangement, entry.weight)) == [(1, -0.75), (2, 1.0)]
+}
+
+test "a start line that can't join the others is refused" {
+  expect problem_in_last_line("start 10\nstart {each("1", "100")}") == :unequal_sites
+  expect problem_in_last_line("start 110\nstart {each("100", "111")}") == :unequal_particles
+  expect problem_in_last_line("start 10\nstart 10 weight -1\nstart 11") == :unequal_particles
+  expect problem_in_last_line("start 10\n{each("bond 0 1 0 0", "ring 1 0")}\nstart 01")
+    == :late_start
+  expect problem_in_last_line("start 1\nchain 1 0\nstart 1") == :late_start
+}
+
+test "start lines that all cancel are refused, at the last of them" {
+  expect parse("particles bosons\nstart 10\nstart 10 weight -1\nchain 1 0") fails ModelError {
+    line_number: 3,
+    problem: :canceled_start,
+  }
+}
+
+test "a bad weight is refused" {
+  for rest in ["", "0", "-0.0", "nan", "inf", "1e-400", "1e999", "one", "1 1", "1 weight 1"] {
+    expect problem_in_last_line("start 10 weight {rest}") == :bad_weight
+  }
+
+  expect problem_in_last_line(each("start weight 1", "start 10weight 1", "start 10 -1"))
+    == :bad_start
 }
 
 test "a bad bond is refused" {
@@ -92,13 +123,22 @@ test "a strength is read as it's written if that's in range, or else refused" (w
   }
 }
 
+test "a weight is read just if it's a strength that isn't 0" (written: Written) {
+  for word in written.spellings() {
+    problem = problem_in_last_line("particles bosons\nstart 10 weight {word}")
+    expect problem
+      == if written.is_in_range() and written.digit != 0 { none } else { some(Problem.bad_weight) }
+  }
+}
+
 test "a model needs its particles and its start" {
   expect parse("") fails ModelError { line_number: none, problem: :missing_particles }
   expect parse("particles bosons") fails ModelError { line_number: none, problem: :missing_start }
 }
 
 test "a damaged model is refused or stays on its lattice" (position: u8, replacement: Char) {
-  sample = "particles fermions\nstart 1010 01\nbond 0 5 1 -2e3\n"
+  more = each("", "start 0110 01 weight -2\n")
+  sample = "particles fermions\nstart 1010 01\n{more}bond 0 5 1 -2e3\n"
   at = Int(position) % sample.size
   parsed = parse("{sample[..at]}{replacement}{sample[at + 1..]}") catch _ { return }
   expect parsed.start.all(entry => entry.arrangement.bit_width() <= parsed.sites)
