@@ -5,6 +5,7 @@ import ./model { Model }
 import ./pruning
 import ./ranking { Quota }
 import ./roster { Roster }
+import ./sizes
 import ./stepper { Report, StartTooLarge, Stepper }
 import ./sums { SumTable }
 import ./sweep { Sweep }
@@ -47,6 +48,17 @@ pub fn Engine.new(
   claim if succeeds {
     result.is_ready() and result.particles() == lattice.particles()
   }
+
+  // Rule 1 holds for every part of the start, and no start is larger than a step may keep.
+  claim if succeeds {
+    (every entry in lattice.start { entry.arrangement.count_ones() == result.particles() })
+      and not (keep is some(most) and lattice.start.size > most)
+      and not (first_ceiling is some(first) and lattice.start.size > first)
+      and 5 * lattice.start.size * sizes.member_bytes <= 4 * memory_bytes
+  }
+
+  // The perfect hash, which leaves out the signs, never gets a mixed start.
+  claim if succeeds and result is :whole(_) { lattice.start.size == 1 }
 
   plan = layout.plan(Demand.of_model(lattice, keep), memory_bytes)
   ceiling = first_ceiling else plan.max_kept

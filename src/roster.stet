@@ -123,6 +123,17 @@ pub spec fn Roster.keeps_the_same_as(self, other: Roster) -> Bool {
     and every index, shard in @shards { shard.keeps_the_same_as(other.shards[index]) }
 }
 
+pub spec fn Roster.keeps(self, entry: Entry) -> Bool {
+  shard = @shards.get(sharding.shard_of(entry.arrangement, @shards.size)) else return false
+  shard.keeps(entry)
+}
+
+pub spec fn Shard.keeps(self, entry: Entry) -> Bool {
+  any id, weight in @weights {
+    @arrangements[id] == entry.arrangement and identical(weight, entry.weight)
+  }
+}
+
 pub spec fn Roster.keeps_only_above(self, cutoff: Rank) -> Bool {
   every shard in @shards {
     every id, weight in shard.weights {
@@ -157,6 +168,7 @@ pub inline fn Roster.shard_with(self, bucket: Int) -> read Shard {
 // way in. Recruits come from a parallel loop that no proof can follow, so they're checked here.
 pub fn Shard.enroll(edit self, recruits: [Arrangement]) {
   claim @scope == old @scope and @size() == old @size() + recruits.size
+  claim every at, recruit in recruits { @arrangements[old @size() + at] == recruit }
 
   if not @can_enroll(recruits) { panic("recruits are new, and belong in their shard") }
 
@@ -200,7 +212,7 @@ pub spec fn Shard.has_kept(self, sums: [F64], cutoff: Rank) -> Bool {
 // candidates are seats in the table that's being pruned, and include all of those.
 pub simd fn Shard.keep(edit self, candidates: [Seat], sums: [F64], cutoff: Rank) -> F64 {
   require sums.size == @size()
-  claim @scope == old @scope and @has_kept(sums, cutoff)
+  claim @scope == old @scope and @arrangements == old @arrangements and @has_kept(sums, cutoff)
 
   survivors = copy_survivors(@arrangements[..@size()], sums, cutoff, edit @weights[..@size()])
   @slots.fill(no_slot)

@@ -5,10 +5,10 @@ import ./hamiltonian { Hamiltonian }
 import ./layout { Layout }
 import ./model { Model }
 import ./pruning
-import ./ranking { Quota }
+import ./ranking { Entry, Quota }
 import ./roster { Roster }
 import ./seating { Seat }
-import ./sharding
+import ./sharding { ShardCount }
 import ./sizes { member_bytes }
 import ./stage
 import ./sums { Overflow, Source, SumShard, SumTable }
@@ -72,18 +72,34 @@ pub fn Stepper.new(lattice: Model, plan: Layout, memory_bytes: Int) -> Stepper {
     result.is_ready() and result.particles == lattice.particles()
   }
 
+  // Nothing of the start is lost on its way into the first table.
+  claim if succeeds {
+    every entry in lattice.start { result.source.members.keeps(entry) }
+  }
+
   if lattice.start.size > plan.max_kept { fail StartTooLarge {} }
   var members = Roster(lattice.particles(), plan.shard_count)
   var summed = SumTable(plan.shard_count, plan.shard_slots())
   var norm = 0.0
-  by_shard = lattice.start.group_by(entry => sharding.shard_of(entry.arrangement, plan.shard_count))
-  for index in 0..plan.shard_count {
-    entries = by_shard.get(index) else continue
+  by_shard = split_by_shard(lattice.start, plan.shard_count)
+  for index, entries in by_shard {
+    invariant every done in 0..index {
+      every entry in by_shard[done] { members.shards[done].keeps(entry) }
+    }
+
+    invariant every later in index..plan.shard_count { members.shards[later].size() == 0 }
+
+    if entries.is_empty() { continue }
     if entries.size > plan.shard_capacity() { fail StartTooLarge {} }
     weights = entries.map(entry => entry.weight)
     seats = List.filled_by(entries.size, id => Seat { id: u16(id), slot: u16(id) })
     members.shards[index].enroll(entries.map(entry => entry.arrangement))
     norm += members.shards[index].keep(seats, weights, ranking.lowest_nonzero_rank)
+    prove every id, entry in entries {
+      members.shards[index].arrangements[id] == entry.arrangement
+        and identical(members.shards[index].weights[id], entry.weight)
+    }
+
     summed.shards[index] = SumShard { sums: weights, reached: entries.size }
   }
 
@@ -99,6 +115,27 @@ pub fn Stepper.new(lattice: Model, plan: Layout, memory_bytes: Int) -> Stepper {
     quota: plan.max_kept,
     ceiling: plan.max_kept,
   }
+}
+
+fn split_by_shard(start: [Entry], shard_count: ShardCount) -> List<List<Entry>> {
+  proved require every entry in start { entry.arrangement != 0 and entry.weight != 0.0 }
+  claim result.size == shard_count
+  claim every entries in result {
+    every entry in entries { entry.arrangement != 0 and entry.weight != 0.0 }
+  }
+
+  claim every entry in start {
+    any listed in result[sharding.shard_of(entry.arrangement, shard_count)] {
+      identical(listed, entry)
+    }
+  }
+
+  var by_shard = List.filled(shard_count, List<Entry>())
+  for entry in start {
+    by_shard[sharding.shard_of(entry.arrangement, shard_count)].push(entry)
+  }
+
+  by_shard
 }
 
 fn would_overflow(operator: Hamiltonian, members: Roster, capacity: Int) -> Bool {
