@@ -1,0 +1,39 @@
+#!/bin/sh
+# Runs the built program, $PROGRAM, from large mixed starts.
+set -e
+
+# Nine free fermions on a ring of 18. A pattern minus its shifted copy lifts the highest one from
+# momentum 4 to momentum 13.
+printf 'particles fermions\nstart 101010101010101010\nstart 010101010101010101 weight -1\nring 1 0\n' > ring
+"$PROGRAM" ring --tolerance 1e-11 > out
+awk '/^# lowest estimate/ { pi = atan2(0, -1); error = $4 + 2 / sin(pi / 18) - 4 * cos(4 * pi / 9); found = 1 }
+  END { exit !(found && error < 1e-8 && error > -1e-8) }' out || { tail -3 out; exit 1; }
+
+# These 60,000 lines have 20,000 arrangements of 64 sites, each with three weights. Their sums fill
+# many shards, and many tie.
+awk 'BEGIN {
+  split("0.1 0.2 -0.7 1e20 0.4 -1e20", weights)
+  for (n = 0; n < 20000; n++) {
+    pattern = ""
+    for (bit = 0; bit < 32; bit++) pattern = pattern (int(n / 2 ^ (bit % 15)) % 2 ? "10" : "01")
+    for (k = 1; k <= 3; k++) print "start", pattern, "weight", weights[n % 2 * 3 + k]
+  }
+}' > lines
+model() { echo 'particles fermions'; cat; echo 'torus 8 1 1'; }
+model < lines > forward
+sort -r lines | model > sorted
+
+options='--stir --variance --steps 6'
+"$PROGRAM" forward $options > out
+awk '$1 == 0 { found = $3 == 20000 && $5 == 20000 && $6 == 0 } END { exit !found }' out
+"$PROGRAM" sorted $options | cmp - out
+if taskset -c 0 true 2> /dev/null; then
+  taskset -c 0 "$PROGRAM" sorted $options | cmp - out
+fi
+
+# In 8M they could all be kept, but their sums would overflow.
+code=0
+"$PROGRAM" forward --memory 8M > out 2> err || code=$?
+[ "$code" = 1 ]
+[ ! -s out ]
+grep -q "line 60001: the start doesn't fit" err
