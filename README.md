@@ -36,8 +36,9 @@ prints
 | `-v`, `--variance` | Add the last column, which changes no other number |
 | `-l`, `--ladder N,N,...` | Run as with `--keep` for each N in turn, and extrapolate (see Ladders) |
 
-It exits with 1 for a mistake in the model, 2 for a bad option or an unreadable file, 3 if output was
-lost, 141 if its reader has gone, and 102 if the machine refuses the memory.
+It exits with 1 for a mistake in the model or a start that doesn't fit, 2 for a bad option or an
+unreadable file, 3 if output was lost, 141 if its reader has gone, and 102 if the machine refuses the
+memory.
 
 ## Models
 
@@ -56,6 +57,7 @@ This is examples/ring.txt, whose lowest energy is -4.0308927:
 |-|-|
 | `particles fermions` or `particles bosons` | Whether exchanging two particles flips the sign |
 | `start 1010` | A digit for each site, from site 0, with any spaces. It comes before the bonds |
+| `start 0101 weight -1` | Several starts add up, each times its weight, which is 1 if it's left out (see Gaps) |
 | `bond I J HOPPING ENERGY` | Joins two sites |
 | `chain HOPPING ENERGY` | Joins each site to the next. `ring` also joins the ends |
 | `grid WIDTH HOPPING ENERGY` | Joins neighbors, with the sites in rows. `torus` also wraps both ways |
@@ -75,6 +77,45 @@ each site to its twin by a bond with no hopping.
   -3.206.
 - A tolerance that's met doesn't bound the error. Steps are small when neighbor energies dwarf the
   hopping, and heavy pruning can leave the state swapping between two sets of the same energy.
+
+## Gaps
+
+A run settles on the lowest level that overlaps its start. So a start of another symmetry finds another
+level, and the difference is a gap. This is examples/ring_gap.txt, a pattern minus its shifted copy:
+
+    particles fermions
+    start 1010101010
+    start 0101010101 weight -1
+    ring 1 2
+
+With `--tolerance 1e-9 --every 1000`, it prints
+
+    # step              energy     reached  occupancy        kept  discarded
+         0                   0           2     0.0053           2  0.000e+00
+        31      -3.18441469287         252     0.6684         252  0.000e+00
+    # the tolerance was met
+    # lowest estimate: -3.18441469287
+
+The ring's lowest level is -4.0309 and this is the next, -3.1844, so the gap is 0.8465.
+
+**A run can slip down to a lower level, with no warning.** Only the start has the symmetry, and no step
+restores it. An estimate is still a bound on the lowest energy, but not on the level that you wanted.
+- **Pruning** can keep an arrangement and drop its partner. With `--keep 200`, the run above ends at
+  -4.02. Keep the model whole if you can, and check that `discarded` stays 0.
+- **Stirring** breaks the symmetry on purpose. With `--stir`, it ends at -4.0309.
+- **Rounding** can leave a trace of a lower level, which grows with each step. From `1111100000` minus
+  `0111110000`, the ring is at -3.1844 from step 100 to step 450, and at -4.0309 by step 650. Use
+  `--tolerance`, or read the first plateau and not the last line.
+
+**Writing the starts**
+- All have the same numbers of digits and of particles, and come before the bonds, in any order.
+- A weight's magnitude is from 1e-100 to 1e100, and only the ratios matter. Lines with the same
+  arrangement add up, and something has to be left.
+- For fermions, a hop's sign flips once for each particle on a site numbered between its two ends. So a
+  shift that carries one of an even number of fermions around a ring's ends flips that pattern's sign.
+- Step 0 reports on the whole start, which is never pruned to fit. It's refused if it has more
+  arrangements than `--keep`, a ladder's first rung or `--memory` allows, or if their sums would
+  overflow the second table.
 
 ## Stirring
 
@@ -166,10 +207,13 @@ Steps are quickest once few arrangements come and go. If what's kept fills most 
 no room to remember routes (below), and a step takes several times as long. A stirred step
 that doesn't use the perfect hash sums twice: to find how many fit, and then with the stirred weights.
 `--variance` adds about a quarter to a step with the perfect hash, and too little to measure otherwise.
+A start of several arrangements never uses the perfect hash. So examples/long_ring.txt minus its shifted
+copy takes 4 s and 239 MB.
 
 The limit covers the tables and the routes, and isn't a cap on the process. Scratch space, the heap's
-overhead and the freed memory that it holds on to are extra, and nothing bounds those. These peaks
-were measured on four cores, and vary by several MB from run to run:
+overhead and the freed memory that it holds on to are extra, and nothing bounds those. So is reading
+the model, which takes about 2 s and 250 MB for a million start lines. These peaks were measured on four
+cores, and vary by several MB from run to run:
 
 | Model | Options | Peak memory |
 |-|-|-|
@@ -193,8 +237,9 @@ itself, with no locks, and the output doesn't depend on the number of cores.
 - **Order.** Symmetry makes many weights equal apart from rounding, which then decides what's kept.
   So the order of every sum is fixed, as src/reference.tests spells out. Much of the pruning code
   is there to keep that order.
-- **Whole models.** If all of a model is kept and its signs can't cancel, nothing hangs on rounding.
-  It then usually gets two tables with a perfect hash, which need no keys or routes.
+- **Whole models.** If all of a model is kept, it starts from one arrangement and its signs can't cancel,
+  nothing hangs on rounding. It then usually gets two tables with a perfect hash, which need no keys or
+  routes.
 
 To read the code, begin with src/stepper.stet, or src/whole.stet for that last case. The rules are
 claimed in src/engine.stet, and `stet doc FILE --code` prints a file without its proofs.
@@ -268,6 +313,17 @@ follow a value through src/crew.stet, which hands shards to the cores, and most 
 - Only tested: the variance's value and its digits, which state it's of with the perfect hash, and
   that it changes no other number. So are where rungs end, that a step keeps no more than its rung,
   the extrapolation's value, and that the last line has the lowest step's energy and nothing else.
+
+**Mixed starts, and rules 9 and 10**
+- What's proved above holds from any start.
+- Proved, except with the perfect hash: once the lines have been added up, each of their arrangements
+  is put in the first table with its weight. The perfect hash only gets a start of one arrangement.
+- Proved: a start that's accepted has no more arrangements than `--keep` or the first rung, and at 34
+  bytes each they take at most four fifths of the limit.
+- Checked on every call: that they all have the same number of particles, and that none is there twice.
+- Only tested: reading and adding up the lines, that just the starts that don't fit are refused, and that
+  step 0 discards nothing. So is that the lines' order, the weights' scale and the number of cores change
+  no output. The speed of a lone start was only measured by hand.
 
 **Only tested, mostly against a slow, plain version of the physics on generated models**
 - Rule 6, that an estimate is never below the true energy. Free particles and two Heisenberg models
