@@ -246,92 +246,85 @@ claimed in src/engine.stet, and `stet doc FILE --code` prints a file without its
 
 ## What's proved, and what's tested
 
-The rules are numbered as in NOTES.md. Rules 1 to 4 are claimed of `Engine.step`, which main calls.
-The proofs are about calls that return, so a failed check ends the program with 101. No proof can
-follow a value through src/crew.stet, which hands shards to the cores, and most of them stop there.
+The rules are numbered as in NOTES.md, and the section above explains buckets, routes and the perfect hash.
+What's *proved* holds from any start, stirred or not, and on every rung of a ladder. What's *checked* is
+tested on every call, and the program exits with 101 if it fails. Indexes and integer arithmetic are
+either proved safe or checked.
+
+Two gaps apply throughout:
+- The proofs begin once the model and the options have been read. Reading them, passing them to the
+  stepper and printing its answers are only tested.
+- No proof follows work out to the cores and back (src/crew.stet). So rules 3 and 4 are proved in parts,
+  and that the parts add up to a right step is only tested.
 
 **Rules 1 and 2: the right number of particles, and nothing stored twice**
 - Proved: after every step, each arrangement in the first table has the start's number of particles
-  and is there once. Regrouping and admitting neither lose nor change a kept weight.
-- Checked on every call: that newcomers to that table are new, have the right number of particles
-  and belong in their shard, and that a member only moves to a spare id. The proof above rests on
-  those checks.
-- Proved: an open hop moves just one particle, along its bond. Hashing a bucket of the second table
-  gives one row to each arrangement that's reached. A patch keeps that true, if it was before.
-- Proved: only one bucket sums each arrangement, if the members are in their own buckets.
-- Proved, with no such checks, for the perfect hash: each slot stands for a different arrangement
-  with the right number of particles. Each hop looks up the row or column that it leads to.
-- Only tested: that members are in their own buckets, that remembered routes are used with the
-  members that they were made for, and how the perfect hash places the start and moves weight
-  between its slots.
+  and is there once. Except with the perfect hash, that rests on checking each one as it enters or
+  moves. Rearranging that table neither loses nor changes a kept weight.
+- Proved: a hop moves just one particle, along its bond.
+- Proved: fresh routes give each arrangement that's reached just one sum in the second table, and
+  patching them keeps that so. This assumes that kept arrangements are in the right buckets, and that
+  remembered routes are up to date. Both are only tested.
+- Proved, for the perfect hash: each hop looks up the arrangement that it leads to. How it places the
+  start and moves weight is only tested.
 
 **Rule 3: everything is summed before pruning**
-- Proved: with right routes, a bucket's sum for an arrangement adds each contribution to it once, in
-  order. A step only prunes a table whose every bucket was summed, and after an overflow it goes back
-  to the complete sums that it had kept. Each step sums afresh after it has pruned.
-- Checked on every call: that the cores return a summary of every bucket.
+- Proved: if its routes are right, a sum has each of its contributions once, in a fixed order.
+- Proved: a step only prunes once every bucket has reported, and then sums what it kept afresh. If the
+  second table overflows, it goes back to the finished sums that it had kept, and prunes those further.
+- Checked: that every bucket did report.
 - Only tested: each contribution's value and sign, and that summing a bucket again gives the same.
 
 **Rule 4: nothing discarded is larger than something kept**
-- Proved: no sum that a step counts as discarded is larger in magnitude than a weight that it keeps,
-  even after an overflow. A member is kept just if its sum passes the cutoff.
-- Proved: a bucket's largest and leaders and a shard's extremes are true of their sums, and so
-  whatever pruning skips by them is on the right side of the cutoff.
-- Checked on every call: that the cores' searches left nothing behind that's above their floor, and
-  that pruning further after an overflow doesn't lower the cutoff.
-- Only tested: that the cutoff keeps as many as it should, and that each sum which a search finds
-  reaches the table with its own arrangement.
-- Proved, for the perfect hash: each step fills the second table, and then adds every slot of it
-  into the weights. What those slots hold is only tested.
+- Proved: nothing that's counted in `discarded` is larger in magnitude than a weight that's kept, even
+  after an overflow, and both before and after stirring.
+- Checked: that the search for the largest sums reports none left behind, and that pruning further
+  never lowers the bar for being kept. The proof rests on those checks.
+- Only tested: that every sum ends up either kept or counted in `discarded`, that each kept weight
+  goes with its own arrangement, and that a step keeps as many as it should.
+- Proved, for the perfect hash: each step adds every slot of the second table into the weights.
 
 **Rule 5: memory**
-- Proved: the most that the plan allows to be kept takes at most four fifths of the limit, at 34
-  bytes each. A shard adds no routes beyond the share that it's given. No limit of 64K or more is
-  refused.
-- Only tested: that a step keeps no more than the plan or `--keep` allows, and the size of that share.
-- Only tested, by the runtime's estimate of a copy's size: that a member takes those 34, and that all
-  that the tables hold fits a limit of 12K or more, even in the middle of pruning. That estimate
-  leaves out the lists' spare capacity. The process's peak is only measured by hand.
+- Proved: the limit on how many may be kept leaves a fifth of `--memory` free, at 34 bytes each. No
+  shard adds routes beyond the share that it's given.
+- Proved: 64K is enough to set up the tables for any model. A mixed start can still be refused as too
+  large for them.
+- Only tested: that a step keeps within that limit, `--keep` and its rung, that 34 bytes and the routes'
+  share are right, and so that the tables fit any `--memory` of 12K or more. The tests leave out the
+  lists' spare capacity, and the whole process's peak is only measured by hand.
 
-**Stirring**
-- What's proved above holds for stirred steps too. No discarded sum is larger than a kept weight,
-  either before or after that's multiplied.
-- Proved: a step that's told to stir does so once, after all its pruning, and then sums afresh. Any
-  other step doesn't stir. R is exact for every arrangement.
-- Proved, except with the perfect hash: stirring keeps the same members, and multiplies each weight
-  once, by its own arrangement's factor.
-- Checked on every call: that the stirred sums fit where the unstirred ones did.
-- Only tested: which steps are told to stir, the factor that R gives, which factor each slot of the
-  perfect hash gets, the stirred energy, and that the tolerance waits for step 6.
+**Rule 6: an estimate is never below the true energy**
+- Only tested, on generated models, and on free particles and two Heisenberg models whose energies are
+  known. That a run heads for the lowest level is only tested too.
 
 **Rules 7 and 8: the variance and the extrapolation**
-- What's proved above holds on every rung of a ladder.
 - Proved: a step reports a variance just if it's asked for one. Except with the perfect hash, that and
-  the energy come from one summing, of what the step finally kept, after any overflow or stirring.
-- Checked on every call: that a variance isn't negative. It's a sum of squares.
+  the energy come from one summing of what was finally kept, after any overflow or stirring.
+- Checked: that a variance isn't negative.
 - Proved: before they're rounded for printing, the extrapolation isn't above the last line's number.
-- Only tested: the variance's value and its digits, which state it's of with the perfect hash, and
-  that it changes no other number. So are where rungs end, that a step keeps no more than its rung,
-  the extrapolation's value, and that the last line has the lowest step's energy and nothing else.
+- Only tested: the variance's value, which state it's of with the perfect hash, and that it changes no
+  other number. So are where rungs end, the extrapolation's value, and that the last line has the
+  lowest step's energy.
+
+**Stirring**
+- Proved: a step that's told to stir does so once, after all its pruning, and then sums afresh. Any
+  other step doesn't stir. R is exact for every arrangement.
+- Proved, except with the perfect hash: stirring keeps the same arrangements, and multiplies each weight
+  once, by its own factor.
+- Checked: that the stirred sums fit where the unstirred ones did.
+- Only tested: which steps stir, that the factor is 1 + R/100, that each weight gets its own with the
+  perfect hash, and that the tolerance waits for step 6.
 
 **Mixed starts, and rules 9 and 10**
-- What's proved above holds from any start.
-- Proved, except with the perfect hash: once the lines have been added up, each of their arrangements
-  is put in the first table with its weight. The perfect hash only gets a start of one arrangement.
-- Proved: a start that's accepted has no more arrangements than `--keep` or the first rung, and at 34
-  bytes each they take at most four fifths of the limit.
-- Checked on every call: that they all have the same number of particles, and that none is there twice.
-- Only tested: reading and adding up the lines, that just the starts that don't fit are refused, and that
-  step 0 discards nothing. So is that the lines' order, the weights' scale and the number of cores change
-  no output. The speed of a lone start was only measured by hand.
+- Proved: once a mix's lines have been added up, each of its arrangements is put in the first table
+  with its weight. A mix never goes to the perfect hash, which would lose its signs.
+- Proved: a start that's accepted has no more arrangements than `--keep` or the first rung, and they
+  leave a fifth of `--memory` free, at 34 bytes each.
+- Checked: that they all have the same number of particles, and that none is there twice.
+- Only tested: adding up the lines, that just the starts that don't fit are refused, and that step 0
+  reports on exactly the start. So is that the lines' order, the weights' scale and the number of cores
+  change no output. The speed of a lone start was only measured by hand.
 
-**Only tested, mostly against a slow, plain version of the physics on generated models**
-- Rule 6, that an estimate is never below the true energy. Free particles and two Heisenberg models
-  are compared with their known energies.
-- That kept weights and energies match a plain stepper's bit for bit, however many routes fit. With
-  the perfect hash, the arrangements and counts match, and the weights' magnitudes and the energies
-  do to within rounding.
-- The shift, against the tests' own formula and against the models' levels.
-- Each printed number, reading models and options, and getting the same output on one core.
-
-Indexes and integer arithmetic that aren't proved safe are checked at run time.
+**The numbers themselves** are only tested, mostly against a slow, plain stepper on generated models.
+Kept weights and energies match it bit for bit, however many routes fit. With the perfect hash, the
+arrangements and counts match, and the weights' magnitudes and the energies do to within rounding.
