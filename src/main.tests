@@ -422,6 +422,34 @@ test "rungs that are too close give no extrapolation" with scenarios {
     """)
 }
 
+test "a line that would reach an energy that no state has gives no extrapolation" with scenarios {
+  // Four particles with four bonds each can't go below -16, and the line ends at -34.
+  with_tool(() => {
+    model = "particles bosons\nstart 100000110010\ntorus 4 1 1"
+    expect run_command("--ladder 10,20,40 -e 500", input: model).stdout
+      .contains("# extrapolated: none\n")
+  })
+}
+
+test "a line that falls by more than twice the variance's root gives no extrapolation"
+    with scenarios {
+  expect_measured_rows(
+    "--ladder 6,12,24 -n 40 -e 40",
+    "particles bosons\nstart 110110000\ntorus 3 1 1\nbond 1 2 0.45 0\nbond 4 5 0.3 0.5\nbond 6 7 0.45 0",
+    """
+           0                   4           1     0.0053           1  0.000e+00  9.793e+00
+          40      0.591050756605          36     0.1915           6  6.822e-02  1.245e+01
+      # end of rung 1
+          80      -1.07136494892          58     0.3085          12  6.088e-02  1.262e+01
+      # end of rung 2
+         120      -2.96195325762          90     0.4787          24  4.302e-02  1.011e+01
+      # end of rung 3
+      # extrapolated: none
+      # lowest estimate: -2.96195325762
+      """,
+  )
+}
+
 // A particle that's kept to the first 2 sites of a chain settles on -t with a variance of t² / 2,
 // and on 3 sites on -√2 t with t² / 4. So the line ends at (1 - 2√2) t.
 test "a ladder works with the largest and smallest strengths" with scenarios {
