@@ -42,7 +42,10 @@ test "it follows the plain formula, whatever the size of the strengths" (
   size = 2.0.powi(each(0, 332, -332))
   ends = (earlier + [last]).map(rung => (F64(rung.energy) * size, F64(rung.variance) * size * size))
   found = extrapolate(ends, F64(last.energy) * size)
-  if 10 * Int(last.variance) < 9 * Int(first.variance) and products > 0 {
+
+  // The line falls by products / squares * V, whose square has to be at most 4 V.
+  is_near = i128(products) * products * last.variance <= 4 * i128(squares) * squares
+  if 10 * Int(last.variance) < 9 * Int(first.variance) and products > 0 and is_near {
     expected = F64(last.energy) - F64(products) / F64(squares) * F64(last.variance)
     expect found is some(energy) and (energy / size).is_near(expected, 1e-9)
   } else {
@@ -54,4 +57,13 @@ test "a slope that cancels to exactly 0 gives none" {
   expect extrapolate([(1.0, 11.0), (-5.0, 2.0), (-5.0, 2.0), (0.0, 1.0)], -5.0) is none
   expect extrapolate([(3.0, 11.0), (-10.0, 4.0), (0.0, 1.0)], -10.0) is none
   expect extrapolate([(-3.0, 11.0), (10.0, 2.0), (10.0, 3.0), (0.0, 1.0)], -3.0) is none
+}
+
+test "there's none if the line falls by more than twice the root of the last variance" {
+  expect extrapolate([(0.0, 8.0), (-4.0, 4.0)], -4.0) == some(-8.0)
+  expect extrapolate([(0.001, 8.0), (-4.0, 4.0)], -4.0) is none
+
+  // It's the line that's judged, however low an earlier estimate was.
+  expect extrapolate([(0.001, 8.0), (-4.0, 4.0)], -20.0) is none
+  expect extrapolate([(0.0, 8.0), (-4.0, 4.0)], -20.0) == some(-20.0)
 }
