@@ -19,6 +19,8 @@
    unrounded value.
 9. A model with one start line prints the same whatever its weight, and a weight doesn't slow it down.
 10. Neither the order of the start lines nor the number of cores changes a run's output.
+11. The extrapolation is never more than twice the root of the last rung's variance below that rung's
+    energy, unless it's the lowest estimate itself.
 
 They hold on every rung of a ladder, within one `--memory`.
 
@@ -90,7 +92,8 @@ They hold on every rung of a ladder, within one `--memory`.
   sum of x·y over the sum of x². The result is E minus the slope times V, or the lowest estimate if
   that's lower.
 - It's printed to 6 digits, just above the last line. It's `none` unless V is below 0.9 times the first
-  rung's variance and the slope is above 0. Either way the run exits with 0.
+  rung's variance, the slope is above 0, and the slope times V is at most twice the square root of V.
+  Either way the run exits with 0.
 - A run prints the same on any number of cores.
 
 ### The rest

@@ -162,7 +162,8 @@ from where the last one ended, until `--steps` more steps or `--tolerance` ends 
 
 The line goes through the last rung's energy and variance, with the slope that best fits the others.
 If it ends above the lowest estimate, that's printed instead. Either is rounded to 6 digits. You get
-`# extrapolated: none` unless the last variance is below 0.9 times the first, and the slope is above 0.
+`# extrapolated: none` unless the last variance, V, is below 0.9 times the first, the slope is above 0,
+and the slope times V is at most twice the square root of V.
 
 **Choosing rungs**
 - Start with three, each twice the one before. Make the last as large as you can afford.
@@ -187,6 +188,7 @@ published results.
 **Limits**
 - The extrapolation isn't a bound. It can overshoot, as it does for the Hubbard model and the free
   fermions, whose last rungs are still far from a variance of zero. Only the lowest estimate is a bound.
+- An extrapolation that's printed can still be further from the true energy than the lowest estimate is.
 - A small variance means that the state is near some level, and not always the lowest. With
   `grid 3 1 1` and `-t 1e-9`, fermions from `100100` end at -2.508 with 5e-10, and the lowest is -3.206.
 - A variance keeps its digits down to 1e-16 for strengths near 1, and that floor goes with the square
@@ -297,11 +299,12 @@ Two gaps apply throughout:
 - Only tested, on generated models, and on free particles and two Heisenberg models whose energies are
   known. That a run heads for the lowest level is only tested too.
 
-**Rules 7 and 8: the variance and the extrapolation**
+**Rules 7, 8 and 11: the variance and the extrapolation**
 - Proved: a step reports a variance just if it's asked for one. Except with the perfect hash, that and
   the energy come from one summing of what was finally kept, after any overflow or stirring.
 - Checked: that a variance isn't negative.
 - Proved: before they're rounded for printing, the extrapolation isn't above the last line's number.
+  If it's below that, it's no more than twice the root of the last rung's variance below that rung's energy.
 - Only tested: the variance's value, which state it's of with the perfect hash, and that it changes no
   other number. So are where rungs end, the extrapolation's value, and that the last line has the
   lowest step's energy.

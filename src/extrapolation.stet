@@ -8,7 +8,8 @@ const max_variance_ratio = 0.9
 // Where a rung ended.
 pub data Point { energy: F64, variance: Variance }
 
-// `lowest` is the lowest estimate. Returns none if the energy doesn't fall with the variance.
+// `lowest` is the lowest estimate. Returns none if the energy doesn't fall with the variance, or if
+// the line has too far to fall to be believed.
 pub fn to_zero_variance(ends: [Point], lowest: F64) -> F64? {
   require ends.size >= 2
 
@@ -30,6 +31,13 @@ pub fn to_zero_variance(ends: [Point], lowest: F64) -> F64? {
   unit = widest.log2().floor().exp2()
   (xs, ys) = (gaps.map(gap => gap / unit), earlier.map(end => end.energy - last.energy))
   slope = math.dot(xs, ys) / math.dot(xs, xs)
-  if not (slope > 0.0) { return none }
-  min(last.energy - slope * (last.variance / unit), lowest)
+  fall = slope * (last.variance / unit)
+  if not (slope > 0.0) or fall > 2.0 * last.variance.sqrt() { return none }
+  proof a_shorter_fall_ends_no_lower(last.energy, fall, 2.0 * last.variance.sqrt())
+  min(last.energy - fall, lowest)
+}
+
+proof fn a_shorter_fall_ends_no_lower(from: F64, fall: F64, most: F64) {
+  require not (fall > most)
+  claim not (from - fall < from - most)
 }

@@ -16,8 +16,8 @@ test "it's the lowest estimate if that's lower" {
 }
 
 test "there's none unless the variance ends below 0.9 of the first rung's" {
-  expect extrapolate([(-1.0, 10.0), (-2.0, 8.999)], -2.0) is not none
-  expect extrapolate([(-1.0, 10.0), (-2.0, 9.0)], -2.0) is none
+  expect extrapolate([(-1.9, 10.0), (-2.0, 8.999)], -2.0) is not none
+  expect extrapolate([(-1.9, 10.0), (-2.0, 9.0)], -2.0) is none
   expect extrapolate([(-1.0, 10.0), (0.0, 50.0), (-2.0, 9.0)], -2.0) is none
   expect extrapolate([(-1.0, 0.0), (-1.0, 0.0)], -1.0) is none
 }

@@ -543,7 +543,7 @@ test "a mixed start can be stirred, and climb a ladder" with scenarios {
       # end of rung 1
            8      -1.30573038823          19     0.6552           9  5.200e-02  1.865e+00
       # end of rung 2
-      # extrapolated: -4.04572 (not a bound)
+      # extrapolated: none
       # lowest estimate: -1.30573038823
       """,
   )
