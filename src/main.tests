@@ -137,15 +137,19 @@ test "--stir finds a half-filled grid's ground state" with scenarios {
   )
 }
 
-test "--stir finds a Hubbard ring's ground state" with scenarios {
-  var hubbard = "particles fermions\nstart 1010 1010"
-  for site in 0..4 {
-    next = (site + 1) % 4
-    hubbard.add("\nbond {site} {next} 1 0\nbond {site + 4} {next + 4} 1 0")
-    hubbard.add("\nbond {site} {site + 4} 0 4")
+fn hubbard_ring(ups: Str, downs: Str) -> Text {
+  var model = "particles fermions\nstart {ups} {downs}"
+  for site in 0..ups.size {
+    next = (site + 1) % ups.size
+    model.add("\nbond {site} {next} 1 0\nbond {site + ups.size} {next + ups.size} 1 0")
+    model.add("\nbond {site} {site + ups.size} 0 4")
   }
 
-  expect_rows("--stir -t 1e-06 -e 1000", hubbard, """
+  model
+}
+
+test "--stir finds a Hubbard ring's ground state" with scenarios {
+  expect_rows("--stir -t 1e-06 -e 1000", hubbard_ring("1010", "1010"), """
          0                   8           1     0.0096           1  0.000e+00
        160      -2.10273551388          36     0.3462          36  0.000e+00
     # the tolerance was met
@@ -588,4 +592,42 @@ test "a start that doesn't fit is refused before anything is printed" with scena
       expect column(run_command("-n 2 {options}", input: model).stdout, 4)[0] == "2"
     }
   })
+}
+
+test "a model whose hops reach few arrangements is small, whatever --memory allows" with scenarios {
+  set_time_limit(120s)
+  expect_rows(
+    "--memory 16G -n 2000 -e 2000",
+    hubbard_ring("{"1".repeat(31)}0", "1{"0".repeat(31)}"),
+    """
+           0                   4           1     0.0007           1  0.000e+00
+        2000      -1.64924635828        1024     0.6671        1024  0.000e+00
+      # lowest estimate: -1.64924635828
+      """,
+  )
+}
+
+// The first and last lines reach the same 18, and the second reaches 12 others.
+test "each arrangement that a mix can reach is counted once" with scenarios {
+  expect_rows(
+    "-n 30 -e 30",
+    """
+      particles fermions
+      start 1100 100 0
+      start 1000 110 0 weight -0.5
+      start 0110 010 0 weight 0.3
+      bond 0 1 1 0
+      bond 1 2 0.8 1
+      bond 2 3 1.1 0
+      bond 4 5 1 0.5
+      bond 5 6 0.7 0
+      bond 3 4 0 2
+      bond 6 7 0 1
+      """,
+    """
+           0      0.160447761194           3     0.0682           3  0.000e+00
+          30      -3.10084530119          30     0.6818          30  0.000e+00
+      # lowest estimate: -3.10084530119
+      """,
+  )
 }
