@@ -1,7 +1,10 @@
+import random
 import ./model { Bond }
 import ./model_file
 import ./plain { SmallModel }
 import ./ranking { Entry }
+import ./reference
+import ./sharding
 
 // Bosons whose hops all have the same sign usually get the perfect hash.
 fn with_and_without_signs(lattice: Model) -> Model {
@@ -104,4 +107,64 @@ test "a model that could be kept whole is still pruned to its first ceiling" {
   state.raise_ceiling(1000)
   for _ in 0..3 { _ = state.step(stirs: false) }
   expect state.step(stirs: false).kept == 20
+}
+
+test "occupancy and what fits go by how many arrangements hops can reach" (seed: u32) {
+  var rng = random.new(seed)
+  lattice = reference.random_split_model(edit rng)
+  (count, bonds) = (plain.reachable(lattice).size, lattice.bonds.size)
+  memory_bytes =
+    100 + 22 * bonds + [44 * count, rng.below(400 * count) + 44 * count, 1 << 24][rng.below(3)]
+  keep = [none, some(count), some(2 * count)][rng.below(3)]
+  fan_out = 1 + lattice.bonds.count(bond => bond.hopping != 0.0)
+  capacity = layout.plan(Demand { arrangements: count, fan_out, keep }, memory_bytes).capacity()
+
+  var state = Engine(lattice, memory_bytes, keep), weights = plain.start_of(lattice)
+  for _ in 0..8 {
+    report = state.step(stirs: false)
+    expect report.occupancy == F64(report.reached) / F64(capacity) and report.discarded == 0.0
+    expect report.energy.is_near(plain.energy(lattice, weights), 1e-10)
+    weights = plain.stepped(lattice, weights)
+  }
+}
+
+// A step visits every shard, or every slot of the perfect hash, however few of them are in use.
+test "however generous the limit, a step's work goes by what hops can reach" (seed: u32) {
+  var rng = random.new(seed)
+  var lattice = reference.random_split_model(edit rng)
+  count = plain.reachable(lattice).size
+  lattice.sites += rng.below(20)
+  match Engine(lattice, 1 << (20 + rng.below(15)), none) {
+    :general(state) => expect state.summed.shards.size <= count.ceil_div(128)
+    :whole(state) => expect state.hops.slots.size <= 10 * count
+  }
+}
+
+test "the perfect hash is still used if hops reach much of a model" {
+  lattice =
+    model_file.parse("particles bosons\nstart 101010 01\nchain 1 1\nbond 5 6 -1 0\nbond 6 7 -1 0")
+  expect Engine(lattice, 1 << 20, none) is :whole(_)
+}
+
+// Each particle hops between two sites that the hash doesn't tell apart, in up to this many shards.
+fn crowded_pairs(pairs: Int, shard_count: Int) -> Model {
+  var unpaired = Map<Int, Int>(), bonds = List<Bond>()
+  for high in 0..64 {
+    shard = sharding.shard_of(u64(1) << high, shard_count)
+    match unpaired.swap_remove(shard) {
+      some(low) => bonds.push(Bond { low, high, hopping: 1.0, energy: 0.0 })
+      none => unpaired[shard] = high
+    }
+  }
+
+  start = plain.only(bonds[..pairs].sum(bond => u64(1) << bond.low))
+  Model { statistics: :bosons, sites: 64, start, bonds: bonds[..pairs] }
+}
+
+test "a small model is kept whole even if it crowds into few shards" {
+  set_time_limit(120s)
+  lattice = crowded_pairs(15, each(4, 64))
+  var state = Engine(lattice, 1 << each(26, 28), none)
+  for _ in 0..15 { expect state.step(stirs: false).discarded == 0.0 }
+  expect state.step(stirs: false).kept == 1 << 15
 }

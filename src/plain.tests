@@ -54,6 +54,16 @@ pub fn apply(lattice: Model, state: State) -> State {
   product
 }
 
+// All the arrangements that any number of hops lead to from the start.
+pub fn reachable(lattice: Model) -> Set<u64> {
+  var state = start_of(lattice)
+  loop {
+    next = apply(lattice, Map.of(state.keys(), pattern => (pattern, 1.0)))
+    if next.size == state.size { return Set.of(next.keys()) }
+    state = next
+  }
+}
+
 // Of equal magnitudes, the higher bit pattern comes first.
 pub fn largest(state: State, count: Int) -> State {
   ranked = state

@@ -214,6 +214,25 @@ pub fn random_model(edit rng: random.Rng) -> Model {
   model_file.parse(text)
 }
 
+// Hops join its sites into up to five sets, which only energies connect. Half of these models have a
+// mixed start.
+pub fn random_split_model(edit rng: random.Rng) -> Model {
+  sites = 2 + rng.below(11)
+  var text = "particles {Statistics.all[rng.below(2)].name}\nstart 1"
+  for _ in 1..sites { text.add("{rng.below(2)}") }
+
+  set_count = 1 + rng.below(5)
+  sets = List.filled_by(sites, _ => rng.below(set_count))
+  for _ in 0..3 * sites {
+    site = rng.below(sites)
+    other = (site + 1 + rng.below(sites - 1)) % sites
+    hopping = if sets[site] == sets[other] { F64(1 + rng.below(3)) / 2.0 } else { 0.0 }
+    text.add("\nbond {site} {other} {hopping} {rng.below(3) - 1}")
+  }
+
+  with_random_start(model_file.parse(text), [1, 6][rng.below(2)], edit rng)
+}
+
 // The same model, started from up to `most` arrangements. Their weights often tie or cancel.
 pub fn with_random_start(lattice: Model, most: Int, edit rng: random.Rng) -> Model {
   var sites = List.filled_by(lattice.sites, site => u64(1) << site), start = Map<u64, F64>()
