@@ -28,9 +28,12 @@ fn is_start(entries: [Entry], sites: SiteCount) -> Bool {
 
 pub fn Model.particles(self) -> Int { @start[0].arrangement.count_ones() }
 
-// How many ways there are to place the particles. The most is 64 choose 32, which fits in an Int.
-pub fn Model.arrangement_count(self) -> Int {
+// How many arrangements it has in all, whether or not hops can reach them.
+pub fn Model.arrangement_count(self) -> Int { ways_to_place(@particles(), @sites) }
+
+// The most is 64 choose 32, which fits in an Int.
+pub fn ways_to_place(particles: Int, sites: SiteCount) -> Int {
   var count = i128(1)
-  for placed in 0..@particles() { count = count * (@sites - placed) / (placed + 1) }
+  for placed in 0..particles { count = count * (sites - placed) / (placed + 1) }
   Int(count)
 }
