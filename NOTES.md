@@ -21,6 +21,8 @@
 10. Neither the order of the start lines nor the number of cores changes a run's output.
 11. The extrapolation is never more than twice the root of the last rung's variance below that rung's
     energy, unless it's the lowest estimate itself.
+12. Going by what hops can reach never prunes a model that tables for all its arrangements would keep
+    whole. If hops can reach all of them, it changes no row.
 
 They hold on every rung of a ladder, within one `--memory`.
 
@@ -102,6 +104,9 @@ They hold on every rung of a ladder, within one `--memory`.
 - How much each table may hold is fixed at the start, at 16 bytes of the limit for each slot. A small
   model or a small `--keep` gets fewer slots. Occupancy is 1 when three quarters of the second table's
   slots are taken.
+- A model's size is how many arrangements hops can reach from its start. For a mix, each that can be
+  reached from any of its arrangements counts once. Lines that cancel, and bonds whose hopping adds up
+  to 0, reach nothing. `occupancy` and what fits go by that size.
 - `--keep` is a ceiling: a step keeps fewer if their sums wouldn't fit.
 - Remembered routes get the room that's spare in the memory limit. K, M and G are powers of 1,024.
 - A limit too small for one arrangement and a neighbor for each hopping bond is refused, with the

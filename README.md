@@ -67,10 +67,11 @@ each site to its twin by a bond with no hopping.
 
 ## Reading the estimate
 
-- A model is kept whole if there are about 44 bytes for each of its arrangements, and 22 for each
-  bond. Otherwise the estimate settles above the true energy, even when little is discarded in each
-  step, so compare several limits, or climb a ladder. The torus above gives -5.33 in 64M and -5.80 in
-  1G, and its true energy is -6.44.
+- A model is kept whole if there are about 44 bytes for each arrangement that hops can reach from the
+  start, and 22 for each bond. Its tables then take only what they can use, however high `--memory`
+  is. Otherwise the estimate settles above the true energy, even when little is discarded in each step,
+  so compare several limits, or climb a ladder. The torus above gives -5.33 in 64M and -5.80 in 1G, and
+  its true energy is -6.44.
 - What's kept stays near the start, so start from an arrangement that you expect to matter.
 - A start that a symmetry makes orthogonal to the ground state leads to a higher level, with no
   warning. With `grid 3 1 1`, fermions settle on -2.508 from `100100`, and with `--stir` on the true
@@ -241,7 +242,10 @@ itself, with no locks, and the output doesn't depend on the number of cores.
   is there to keep that order.
 - **Whole models.** If all of a model is kept, it starts from one arrangement and its signs can't cancel,
   nothing hangs on rounding. It then usually gets two tables with a perfect hash, which need no keys or
-  routes.
+  routes. Those have a slot for every arrangement, so they're only used if hops reach a tenth or more.
+- **Split models.** Hops can't take a particle out of its connected set of sites, such as its spin's.
+  So what they reach is counted exactly, and sets the tables' capacity. Spare memory lets such a
+  model have more shards than it needs, which keeps the cores busy and makes up for an uneven hash.
 
 To read the code, begin with src/stepper.stet, or src/whole.stet for that last case. The rules are
 claimed in src/engine.stet, and `stet doc FILE --code` prints a file without its proofs.
@@ -327,6 +331,10 @@ Two gaps apply throughout:
 - Only tested: adding up the lines, that just the starts that don't fit are refused, and that step 0
   reports on exactly the start. So is that the lines' order, the weights' scale and the number of cores
   change no output. The speed of a lone start was only measured by hand.
+
+**Rule 12: what hops can reach**
+- Only tested: the count, against a plain search, that `occupancy` and what fits go by it, and that no
+  model that would otherwise be kept whole is pruned. That none is slower was only measured by hand.
 
 **The numbers themselves** are only tested, mostly against a slow, plain stepper on generated models.
 Kept weights and energies match it bit for bit, however many routes fit. With the perfect hash, the

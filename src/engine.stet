@@ -1,9 +1,10 @@
 // Chooses between the two steppers, whose reports differ only in how their sums are rounded.
 import ./census
-import ./layout { Demand }
+import ./layout
 import ./model { Model }
 import ./pruning
 import ./ranking { Quota }
+import ./reach { Reach }
 import ./roster { Roster }
 import ./sizes
 import ./stepper { Report, StartTooLarge, Stepper }
@@ -11,6 +12,9 @@ import ./sums { SumTable }
 import ./sweep { Sweep }
 import ./variance { Moments }
 import ./whole { WholeStepper }
+
+// The perfect hash sweeps every arrangement, reached or not, but at best ten times as quickly.
+const max_swept_ratio = 10
 
 pub type Engine = general(Stepper) | whole(WholeStepper)
 
@@ -60,10 +64,14 @@ pub fn Engine.new(
   // The perfect hash, which leaves out the signs, never gets a mixed start.
   claim if succeeds and result is :whole(_) { lattice.start.size == 1 }
 
-  plan = layout.plan(Demand.of_model(lattice, keep), memory_bytes)
+  reachable = Reach(lattice)
+  plan = layout.for_model(lattice, reachable, keep, memory_bytes)
   ceiling = first_ceiling else plan.max_kept
   if lattice.start.size > ceiling { fail StartTooLarge {} }
-  if ceiling >= lattice.arrangement_count() and whole.suits(lattice, plan) {
+  all = lattice.arrangement_count()
+  if ceiling >= all
+      and all.ceil_div(max_swept_ratio) <= reachable.count
+      and whole.suits(lattice, plan) {
     return :whole(WholeStepper(lattice, plan))
   }
 

@@ -1,4 +1,5 @@
 import random
+import ./layout { Demand }
 import ./model { Bond }
 import ./model_file
 import ./plain { SmallModel }

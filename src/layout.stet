@@ -2,44 +2,84 @@
 import ./arrangement { max_sites }
 import ./model { Model }
 import ./ranking { Quota }
+import ./reach { Reach }
 import ./sizes { slot_bytes }
 import ./sharding { ShardCount }
 
 const max_shard_slots = 32_768  // That's 512 KB, which fits in a core's own cache.
 
+// A model that's cut off from some of its arrangements is laid out as if it reached up to this many
+// times as many. That leaves each shard a few hundred, which is enough to be worth a visit.
+const spread = 32
+
 // The most arrangements that one can send weight to: itself, and one for each bond.
 pub type FanOut = Int where 1 <= it <= 1 + max_sites * (max_sites - 1) / 2
 
 pub data Demand {
-  arrangements: Quota,  // How many the model has in all.
+  arrangements: Quota,  // How many the tables could ever be given.
   fan_out: FanOut,
   keep: Quota?,  // The user's limit on how many to keep.
 }
 
-pub fn Demand.of_model(lattice: Model, keep: Quota?) -> Demand {
-  Demand {
-    arrangements: lattice.arrangement_count(),
-    fan_out: 1 + lattice.bonds.count(bond => bond.hopping != 0.0),
-    keep,
-  }
+pub data Layout {
+  shard_count: ShardCount,
+  kept_slots: Int,
+  sum_slots: Int,
+  max_kept: Quota,
+  spare_capacity: Int = 0,  // What the shards can hold just because the sums were spread out.
 }
-
-pub data Layout { shard_count: ShardCount, kept_slots: Int, sum_slots: Int, max_kept: Quota }
 
 pub fn Layout.bytes(self) -> Int { (@kept_slots + @sum_slots) * slot_bytes }
 pub fn Layout.shard_slots(self) -> Int { @sum_slots / @shard_count }
 pub fn Layout.shard_capacity(self) -> Int { sizes.capacity(@shard_slots()) }
-pub fn Layout.capacity(self) -> Int { @shard_capacity() * @shard_count }
+
+// What occupancy is a share of.
+pub fn Layout.capacity(self) -> Int { @shard_capacity() * @shard_count - @spare_capacity }
 
 pub data TooLittleMemory { needed_bytes: Int }
 
+// What may be kept, and the capacity, go by how many arrangements hops can reach. If there's room
+// for all their sums, more shards only change the rounding. Those keep more cores busy, and take in
+// a model that the hash divides unevenly.
+pub fn for_model(lattice: Model, reachable: Reach, keep: Quota?, memory_bytes: Int) -> Layout {
+  claim if succeeds { result.is_within(keep, memory_bytes) }
+  claim if memory_bytes >= 64 * 1024 { succeeds }
+
+  fan_out = 1 + lattice.bonds.count(bond => bond.hopping != 0.0)
+  var demand = Demand { arrangements: reachable.count, fan_out, keep }
+  snug = plan(demand, memory_bytes)
+  if snug.capacity() < reachable.count { return snug }
+
+  all = lattice.arrangement_count()
+  widest = plan(Demand { ..demand, arrangements: all }, memory_bytes)
+  demand.arrangements = Int(min(i128(reachable.count) * spread, i128(all)))
+  loop {
+    wider = plan(demand, memory_bytes)
+    if wider.max_kept < snug.max_kept { return snug }
+    if wider == widest or wider.holds_all_sums(reachable) {
+      return Layout { ..wider, spare_capacity: wider.capacity() - snug.capacity() }
+    }
+
+    demand.arrangements = min(2 * demand.arrangements, all)
+  }
+}
+
+fn Layout.holds_all_sums(self, reachable: Reach) -> Bool {
+  var counts = List.filled(@shard_count, 0)
+  reachable.each_arrangement(pattern => { counts[sharding.shard_of(pattern, @shard_count)] += 1 })
+  counts.all(count => count <= @shard_capacity())
+}
+
+pub spec fn Layout.is_within(self, keep: Quota?, memory_bytes: Int) -> Bool {
+  (@kept_slots + @sum_slots) * 16 <= memory_bytes
+    // As many members as may be kept leave a fifth of the limit free.
+    and 5 * @max_kept * sizes.member_bytes <= 4 * memory_bytes
+    and not (keep is some(most) and @max_kept > most)
+}
+
 // A small model gets only the memory that it can use.
 pub fn plan(demand: Demand, memory_bytes: Int) -> Layout {
-  claim if succeeds { (result.kept_slots + result.sum_slots) * 16 <= memory_bytes }
-
-  // As many members as may be kept leave a fifth of the limit free.
-  claim if succeeds { 5 * result.max_kept * sizes.member_bytes <= 4 * memory_bytes }
-  claim if succeeds and demand.keep is some(keep) { result.max_kept <= keep }
+  claim if succeeds { result.is_within(demand.keep, memory_bytes) }
   claim if memory_bytes >= 64 * 1024 { succeeds }
 
   // Keeping fewer arrangements always ends an overflow, as one shard has room for all that one

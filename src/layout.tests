@@ -1,3 +1,7 @@
+import random
+import ./model { Bond }
+import ./plain
+
 const huge = Demand { arrangements: Int.max_value(), fan_out: 129, keep: none }
 
 test "a small model is kept whole, in little memory" {
@@ -31,4 +35,36 @@ test "what's kept fits, even if every shard rounds up" (demand: Demand, memory_b
   singles = planned.shard_count - 1
   expect singles * sizes.slots_for(1) + sizes.slots_for(planned.max_kept - singles)
     <= planned.kept_slots
+}
+
+// A chain of up to 22 sites with a few links missing, beside some sites that have no bonds.
+fn broken_chain(edit rng: random.Rng) -> Model {
+  length = 12 + rng.below(11)
+  var bonds =
+    List.filled_by(length - 1, low => Bond { low, high: low + 1, hopping: 1.0, energy: 0.0 })
+  for _ in 0..rng.below(4) { bonds[rng.below(bonds.size)].hopping = 0.0 }
+  start = plain.only(u64(1 + rng.below((1 << length) - 1)))
+  Model { statistics: :bosons, sites: length + [0, 1, 40][rng.below(3)], start, bonds }
+}
+
+test "a model loses nothing by being laid out for just what hops can reach" (seed: u32) {
+  var rng = random.new(seed)
+  lattice = broken_chain(edit rng)
+  reachable = Reach(lattice)
+  memory_bytes = 1000 + reachable.count * (30 + rng.below(1 << rng.below(14)))
+  keep = [none, some(1 + rng.below(2 * reachable.count))][rng.below(2)]
+  fan_out = 1 + lattice.bonds.count(bond => bond.hopping != 0.0)
+  demand = Demand { arrangements: reachable.count, fan_out, keep }
+  snug = plan(demand, memory_bytes)
+  full = plan(Demand { ..demand, arrangements: lattice.arrangement_count() }, memory_bytes)
+
+  chosen = for_model(lattice, reachable, keep, memory_bytes)
+  expect chosen.capacity() == snug.capacity()
+  expect min(chosen.max_kept, reachable.count) == snug.max_kept
+  if reachable.count == lattice.arrangement_count() { expect chosen == full }
+  if [snug, full].any(
+    other => other.max_kept >= reachable.count and other.holds_all_sums(reachable)
+  ) {
+    expect chosen.max_kept >= reachable.count and chosen.holds_all_sums(reachable)
+  }
 }

@@ -150,8 +150,8 @@ fn hubbard_ring(ups: Str, downs: Str) -> Text {
 
 test "--stir finds a Hubbard ring's ground state" with scenarios {
   expect_rows("--stir -t 1e-06 -e 1000", hubbard_ring("1010", "1010"), """
-         0                   8           1     0.0096           1  0.000e+00
-       160      -2.10273551388          36     0.3462          36  0.000e+00
+         0                   8           1     0.0189           1  0.000e+00
+       160      -2.10273551388          36     0.6792          36  0.000e+00
     # the tolerance was met
     # lowest estimate: -2.10273551388
     """)

@@ -214,8 +214,8 @@ pub fn random_model(edit rng: random.Rng) -> Model {
   model_file.parse(text)
 }
 
-// Hops join its sites into up to five sets, which only energies connect. Half of these models have a
-// mixed start.
+// Hops join its sites into up to five sets, which only energies connect. Half of these models have
+// a mixed start.
 pub fn random_split_model(edit rng: random.Rng) -> Model {
   sites = 2 + rng.below(11)
   var text = "particles {Statistics.all[rng.below(2)].name}\nstart 1"

@@ -1,8 +1,9 @@
 import math { pi }
 import random
-import ./layout { Demand }
+import ./layout
 import ./model_file
 import ./plain { SmallModel, State }
+import ./reach { Reach }
 import ./reference { Reference }
 import ./rosters { all_sums, bytes_in, kept_state }
 import ./router { Router }
@@ -10,7 +11,7 @@ import ./router { Router }
 const plenty = 1 << 30
 
 fn stepper_for(lattice: Model, memory_bytes: Int, keep: Quota?) -> Stepper {
-  Stepper(lattice, layout.plan(Demand.of_model(lattice, keep), memory_bytes), memory_bytes)
+  Stepper(lattice, layout.for_model(lattice, Reach(lattice), keep, memory_bytes), memory_bytes)
 }
 
 // Before the first step, it holds just the start.
