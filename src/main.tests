@@ -87,6 +87,19 @@ test "bad input is refused, with its reason" with scenarios {
   })
 }
 
+test "a run that ends while its energy is falling says so" with scenarios {
+  expect_rows(
+    "-e 500",
+    "particles fermions\nstart 100100010\nring 1 1000",
+    """
+           0                   0           1     0.0080           1  0.000e+00
+         500      -2.07896914682          84     0.6720          84  0.000e+00
+      # the energy was still falling
+      # lowest estimate: -2.07896914682
+      """,
+  )
+}
+
 test "a reader that goes away ends the tool with 141" with scenarios {
   with_tool(() => {
     process = start_command("pair")
@@ -433,6 +446,25 @@ test "a line that would reach an energy that no state has gives no extrapolation
     expect run_command("--ladder 10,20,40 -e 500", input: model).stdout
       .contains("# extrapolated: none\n")
   })
+}
+
+test "each rung is judged by its own last step" with scenarios {
+  expect_measured_rows(
+    "--ladder 6,12,24 -n 40 -e 40",
+    "particles fermions\nstart 110000011\ntorus 3 1 1\nbond 6 7 -0.2 0\nbond 1 2 -0.2 0.7\nbond 4 5 -0.2 0.7",
+    """
+           0                   3           1     0.0053           1  0.000e+00  9.280e+00
+          40      0.432662657589          43     0.2287           6  8.948e-02  7.319e+00
+      # end of rung 1
+          80     -0.514777590935          65     0.3457          12  6.988e-02  6.293e+00
+      # the energy was still falling
+      # end of rung 2
+         120      -1.98151537519          98     0.5213          24  4.419e-02  4.584e+00
+      # end of rung 3
+      # extrapolated: -5.99748 (not a bound)
+      # lowest estimate: -1.98151537519
+      """,
+  )
 }
 
 test "a line that falls by more than twice the variance's root gives no extrapolation"
