@@ -1,4 +1,5 @@
 // These tests run the real main on a simulated machine.
+import random
 import server/scenarios { CommandResult, run_command, start_command }
 
 // One particle on two sites, whose levels are -1 and 1.
@@ -662,4 +663,54 @@ test "each arrangement that a mix can reach is counted once" with scenarios {
       # lowest estimate: -3.10084530119
       """,
   )
+}
+
+// A ring of eight with up to three start lines, which may repeat or cancel.
+fn random_ring(edit rng: random.Rng) -> Text {
+  starts = ["10101000", "01010010", "11100000"]
+  var model = "particles {["fermions", "bosons"][rng.below(2)]}\nstart 00001011"
+  for _ in 0..rng.below(3) {
+    model.add("\nstart {starts[rng.below(3)]} weight {2 * rng.below(2) - 1}")
+  }
+
+  model + "\nring 1 {[-2, 0, 2, 1000][rng.below(4)]}\nbond 2 5 0.3 0"
+}
+
+fn random_options(edit rng: random.Rng) -> Text {
+  limit = ["", "-k {3 + rng.below(60)}", "-l 3,20,{21 + rng.below(60)}"][rng.below(3)]
+  steps = rng.below(1 << rng.below(8)) + Int(limit.starts_with("-l"))
+  "{limit} -n {steps} {["", "", "-s", "-t 1e-4"][rng.below(4)]}"
+}
+
+fn number_in(row: Str, index: Int) -> F64 {
+  row.words().list()[index].to_float() else panic("a row has only numbers")
+}
+
+test "just the rungs whose rows end on a fall of over a millionth say so" (seed: u32)
+    with scenarios {
+  var rng = random.new(seed)
+  (model, options) = (random_ring(edit rng), random_options(edit rng))
+  with_tool(() => {
+    ran = run_command(options, input: model)
+    expect ran.exit_code == 0
+    var energies = List<F64>(), notes = 0
+    lines = ran.stdout.lines()
+    for at, line in lines {
+      if line.starts_with("#") { continue }
+      energies.push(number_in(line, 1))
+      if not lines[at + 1].starts_with("#") { continue }
+
+      says_so = lines[at + 1] == "# the energy was still falling"
+      notes += Int(says_so)
+      if energies.last_items(2) is [before, after] and not options.contains("-t") {
+        // The rows have only 12 digits, so they can't settle a near tie.
+        excess = before - after - 1e-6 * after.abs()
+        expect says_so == (excess > 0.0) or excess.abs() < 1e-11 * after.abs()
+      } else {
+        expect not says_so
+      }
+    }
+
+    expect ran.stdout.count("still falling") == notes
+  })
 }
