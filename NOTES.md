@@ -88,7 +88,8 @@ They hold on every rung of a ladder, within one `--memory`.
   and `--stir` go by those numbers, so the tolerance can't end a stirred run's rung before step 6.
 - `--steps` and `--tolerance` end a rung. Step 0 isn't counted, and a rung's first step is compared
   with the step before it.
-- A rung's last row is always printed, then the line about any tolerance, then `# end of rung N`.
+- A rung's last row is always printed, then any line about the tolerance or a falling energy, then
+  `# end of rung N`.
 - The extrapolation uses each rung's last energy and variance, unrounded. With E and V for the last
   rung's, each earlier rung has x, its variance minus V, and y, its energy minus E. The slope is the
   sum of x·y over the sum of x². The result is E minus the slope times V, or the lowest estimate if
@@ -97,6 +98,11 @@ They hold on every rung of a ladder, within one `--memory`.
   rung's variance, the slope is above 0, and the slope times V is at most twice the square root of V.
   Either way the run exits with 0.
 - A run prints the same on any number of cores.
+
+### Warnings
+- Without `--tolerance`, `# the energy was still falling` follows the last row of a run or a rung, if that
+  step lowered the energy by more than a millionth of the new energy's magnitude. That goes by the
+  unrounded energies, stirred or not. Step 0 never counts as a fall.
 
 ### The rest
 - Of two weights with the same magnitude, the one with the higher bit pattern is kept.

@@ -14,6 +14,7 @@ prints
         20       -5.2146544267     2231304     0.9458      148931  1.009e-03
         40      -5.33249871504     2231304     0.9458      148931  1.841e-03
         60      -5.33453865773     2231718     0.9460      148931  1.958e-03
+    # the energy was still falling
     # lowest estimate: -5.33453865773
 
 | Column | Meaning |
@@ -76,6 +77,9 @@ each site to its twin by a bond with no hopping.
 - A start that a symmetry makes orthogonal to the ground state leads to a higher level, with no
   warning. With `grid 3 1 1`, fermions settle on -2.508 from `100100`, and with `--stir` on the true
   -3.206.
+- Without `--tolerance`, a run or a rung says `# the energy was still falling` if its last step lowered
+  the energy by more than a millionth of the new energy's magnitude. Give it more `--steps`. That line's
+  absence doesn't prove that a run has settled, since steps can be tiny while it's still far from done.
 - A tolerance that's met doesn't bound the error. Steps are small when neighbor energies dwarf the
   hopping, and heavy pruning can leave the state swapping between two sets of the same energy.
 
@@ -335,6 +339,9 @@ Two gaps apply throughout:
 **Rule 12: what hops can reach**
 - Only tested: the count, against a plain search, that `occupancy` and what fits go by it, and that no
   model that would otherwise be kept whole is pruned. That none is slower was only measured by hand.
+
+**Warnings**
+- Only tested: when a run says that its energy was still falling.
 
 **The numbers themselves** are only tested, mostly against a slow, plain stepper on generated models.
 Kept weights and energies match it bit for bit, however many routes fit. With the perfect hash, the

@@ -16,6 +16,9 @@ import ./stirring
 
 const default_memory = ByteSize { bytes: 64 << 20 }
 
+// A step that lowers the energy by more than this share of it shows that a run isn't done.
+const max_settled_fall = 1e-6
+
 // Estimates the lowest energy of particles on a lattice. Reads standard input if there's no MODEL.
 data Options {
   model: cli.File?,
@@ -131,18 +134,23 @@ fn run_rung(edit state: Engine, edit progress: Progress, options: Options) -> Re
     step = progress.next_step
     stirs = options.stir and stirring.is_due(step)
     report = state.step(stirs, options.shows_variance())
-    change = (report.energy - progress.previous).abs()
+    fall = progress.previous - report.energy
     progress = Progress {
       next_step: step + 1,
       previous: report.energy,
       lowest: min(progress.lowest, report.energy),
     }
 
-    has_settled = not stirs and options.tolerance is some(limit) and change < limit
+    has_settled = not stirs and options.tolerance is some(limit) and fall.abs() < limit
     is_last = has_settled or progress.next_step - first_counted == options.steps
     if is_last or step % options.interval == 0 { io.write_stdout(output.row(step, report)) }
     if is_last {
-      if options.tolerance is not none { io.write_stdout(output.tolerance_note(has_settled)) }
+      if options.tolerance is not none {
+        io.write_stdout(output.tolerance_note(has_settled))
+      } else if step > 0 and fall > max_settled_fall * report.energy.abs() {
+        io.write_stdout(output.falling_note)
+      }
+
       return report
     }
   }

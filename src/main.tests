@@ -26,6 +26,7 @@ test "a run prints each step, from a file or from standard input" with scenarios
       # step              energy     reached  occupancy        kept  discarded
            0                   0           1     0.5000           1  0.000e+00
            1      -0.84452975048           2     1.0000           2  0.000e+00
+      # the energy was still falling
       # lowest estimate: -0.84452975048
 
       """,
@@ -181,6 +182,7 @@ test "--stir multiplies the weights in steps 1 to 5" with scenarios {
          5       -2.3655127254          15     0.7143          15  0.000e+00
          6      -2.53599055168          15     0.7143          15  0.000e+00
          7      -2.62456891634          15     0.7143          15  0.000e+00
+    # the energy was still falling
     # lowest estimate: -2.62456891634
     """)
 }
@@ -198,6 +200,7 @@ test "--stir prunes by the sums before they're multiplied" with scenarios {
            5      -1.52228380636          22     0.3729           4  1.343e-01
            6      -1.69734692803          22     0.3729           4  1.352e-01
            7      -1.72460211101          22     0.3729           4  1.485e-01
+      # the energy was still falling
       # lowest estimate: -1.72460211101
       """,
   )
@@ -215,6 +218,7 @@ test "--stir has exact factors when site 63 is filled" with scenarios {
            4     -0.366275690434          33     0.0005          33  0.000e+00
            5      -1.48618811813          55     0.0009          55  0.000e+00
            6      -2.62073954522          86     0.0014          86  0.000e+00
+      # the energy was still falling
       # lowest estimate: -2.62073954522
       """,
   )
@@ -277,6 +281,7 @@ test "--variance adds a last column" with scenarios {
          1       -1.7093557522          11     0.0292          11  0.000e+00  5.086e+00
          2       -2.5512652959          46     0.1220          46  0.000e+00  2.870e+00
          3       -3.0144485904         106     0.2812         106  0.000e+00  1.680e+00
+    # the energy was still falling
     # lowest estimate: -3.0144485904
     """)
 }
@@ -290,6 +295,7 @@ test "the variance is the stirred state's, and counts what isn't kept" with scen
          4      -1.08428669532          25     0.3378           5  6.885e-02  6.807e+00
          5      -1.00510666771          25     0.3378           5  7.278e-02  7.239e+00
          6      -1.28089024471          25     0.3378           5  7.481e-02  5.537e+00
+    # the energy was still falling
     # lowest estimate: -1.33552636001
     """)
 }
@@ -344,7 +350,7 @@ test "each rung takes --steps of its own, and its last row is printed once" with
     stdout = run_command("-l 2,3,5 -n 3 -e 2", input: ring).stdout
     expect column(stdout, 0) == ["0", "2", "3", "4", "6", "8", "9"]
     expect column(stdout, 4) == ["1", "2", "2", "3", "3", "5", "5"]
-    expect stdout.lines()[4] == "# end of rung 1" and stdout.lines()[10] == "# end of rung 3"
+    expect stdout.lines()[5] == "# end of rung 1" and stdout.lines()[13] == "# end of rung 3"
   })
 }
 
@@ -377,10 +383,12 @@ test "a ladder ends with an extrapolation to zero variance" with scenarios {
         12      -2.31298808098          49     0.4712          16  1.915e-02  2.037e+00
         16      -2.36468509386          49     0.4712          16  2.535e-02  2.173e+00
         20      -2.36629014598          49     0.4712          16  2.602e-02  2.204e+00
+    # the energy was still falling
     # end of rung 2
         24      -2.77695345842          66     0.6346          32  8.558e-03  8.626e-01
         28      -2.78742740886          66     0.6346          32  1.091e-02  9.753e-01
         30      -2.78796855051          66     0.6346          32  1.125e-02  9.950e-01
+    # the energy was still falling
     # end of rung 3
     # extrapolated: -3.15023 (not a bound)
     # lowest estimate: -2.78796855051
@@ -432,8 +440,10 @@ test "rungs that are too close give no extrapolation" with scenarios {
   expect_measured_rows("--ladder 8,9 -n 5 -e 1000", uneven, """
          0                   0           1     0.0096           1  0.000e+00  8.011e+00
          5      -1.87168357791          33     0.3173           8  4.202e-02  3.458e+00
+    # the energy was still falling
     # end of rung 1
         10      -1.97354948204          33     0.3173           9  4.026e-02  3.297e+00
+    # the energy was still falling
     # end of rung 2
     # extrapolated: none
     # lowest estimate: -1.97354948204
@@ -525,6 +535,7 @@ test "step 0 reports on the weighted sum of the start lines" with scenarios {
            0               -0.96           2     1.0000           2  0.000e+00  7.840e-02
            1     -0.974915468478           2     1.0000           2  0.000e+00  4.954e-02
            2      -0.98388454221           2     1.0000           2  0.000e+00  3.197e-02
+      # the energy was still falling
       # lowest estimate: -0.98388454221
       """,
   )
@@ -551,6 +562,7 @@ test "a mixed start of fermions has the hops' signs" with scenarios {
            0                 1.4           2     0.2500           2  0.000e+00  2.090e+00
            1     -0.761863799371           4     0.5000           4  0.000e+00  1.439e+00
            2      -1.42099857091           6     0.7500           6  0.000e+00  9.516e-02
+      # the energy was still falling
       # lowest estimate: -1.42099857091
       """,
   )
@@ -565,6 +577,7 @@ test "a mixed start of bosons keeps its own signs" with scenarios {
            1      0.156413463701           8     0.3810           8  0.000e+00  1.727e+00
            2      -1.22298564571          12     0.5714          12  0.000e+00  1.665e+00
            3      -1.97562066968          15     0.7143          15  0.000e+00  3.446e-01
+      # the energy was still falling
       # lowest estimate: -1.97562066968
       """,
   )
@@ -577,8 +590,10 @@ test "a mixed start can be stirred, and climb a ladder" with scenarios {
     """
            0                   3           2     0.0690           2  0.000e+00  3.138e+00
            4      0.848580903522          12     0.4138           4  1.200e-01  3.332e+00
+      # the energy was still falling
       # end of rung 1
            8      -1.30573038823          19     0.6552           9  5.200e-02  1.865e+00
+      # the energy was still falling
       # end of rung 2
       # extrapolated: none
       # lowest estimate: -1.30573038823
@@ -595,6 +610,7 @@ test "a lone start's weight changes nothing" with scenarios {
            1      -1.85667551386           5     0.3571           5  0.000e+00
            2      -2.59335075823          10     0.7143          10  0.000e+00
            3      -2.96283569077          10     0.7143          10  0.000e+00
+      # the energy was still falling
       # lowest estimate: -2.96283569077
       """,
   )
@@ -635,6 +651,7 @@ test "a model whose hops reach few arrangements is small, whatever --memory allo
     """
            0                   4           1     0.0007           1  0.000e+00
         2000      -1.64924635828        1024     0.6671        1024  0.000e+00
+      # the energy was still falling
       # lowest estimate: -1.64924635828
       """,
   )
@@ -660,6 +677,7 @@ test "each arrangement that a mix can reach is counted once" with scenarios {
     """
            0      0.160447761194           3     0.0682           3  0.000e+00
           30      -3.10084530119          30     0.6818          30  0.000e+00
+      # the energy was still falling
       # lowest estimate: -3.10084530119
       """,
   )

@@ -31,6 +31,8 @@ pub fn tolerance_note(was_met: Bool) -> Str {
   }
 }
 
+pub const falling_note = "# the energy was still falling\n"
+
 pub fn end_of_rung(number: Int) -> Text { "# end of rung {number}\n" }
 
 pub fn extrapolated(energy: F64?) -> Text {

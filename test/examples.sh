@@ -9,10 +9,10 @@ expect_rows() {
   [ "$(cksum < out)" = "$2" ] || { echo "$1 printed other rows:"; cat out; exit 1; }
 }
 
-expect_rows torus '1322156461 3100'
-expect_rows fermion_torus '1865100933 3100'
-expect_rows hubbard '2117881947 3100'
-expect_rows long_ring '4105966646 3100'
+expect_rows torus '617780405 3131'
+expect_rows fermion_torus '2109686554 3131'
+expect_rows hubbard '4014986857 3131'
+expect_rows long_ring '1428725584 3131'
 
 # This is README.md's ladder. The true energy is -6.44.
 "$PROGRAM" "$examples/torus.txt" --ladder 16000,32000,64000 --steps 60 > out
