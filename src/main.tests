@@ -554,6 +554,31 @@ test "a pattern minus its shifted copy settles on the next level" with scenarios
   )
 }
 
+test "a mixed run that's pruned warns that it may have lost its level" with scenarios {
+  model = "particles fermions\nstart 1010101010\nstart 0101010101 weight -1\nring 1 2"
+  with_tool(() => {
+    lines = run_command("--keep 200 -t 1e-9", input: model).stdout.lines()
+    expect lines.last_items(3)[..2] == [
+      "# the tolerance was met",
+      "# pruning began at step 4, and may have broken the start's symmetry",
+    ]
+  })
+}
+
+test "the warning names the first pruned step, even if its row isn't printed" with scenarios {
+  expect_rows(
+    "-k 30 -t 1e-06 -e 1000",
+    "particles fermions\nstart 10101000\nstart 01010010 weight -0.7\nchain 1 2\nbond 0 7 0.6 1\nbond 2 5 0.3 0",
+    """
+           0                   0           2     0.0241           2  0.000e+00
+          47       -3.8762798965          56     0.6747          30  8.197e-03
+      # the tolerance was met
+      # pruning began at step 2, and may have broken the start's symmetry
+      # lowest estimate: -3.8762798965
+      """,
+  )
+}
+
 test "a mixed start of fermions has the hops' signs" with scenarios {
   expect_measured_rows(
     "-v -n 2",
