@@ -757,3 +757,32 @@ test "just the rungs whose rows end on a fall of over a millionth say so" (seed:
     expect ran.stdout.count("still falling") == notes
   })
 }
+
+test "just the mixed runs whose rows discard weight say so, once and near the end" (seed: u32)
+    with scenarios {
+  var rng = random.new(seed)
+  (model, options) = (random_ring(edit rng), random_options(edit rng))
+  with_tool(() => {
+    rows =
+      run_command(options, input: model).stdout.lines().filter(line => not line.starts_with("#"))
+    is_mixed = number_in(rows[0], 2) > 1.0
+    first_pruned = rows.find_where(row => number_in(row, 5) > 0.0)
+
+    thinned = run_command("{options} -e 1000", input: model).stdout
+    if is_mixed and first_pruned is some(step) {
+      expect thinned.count("pruning") == 1
+      expect thinned.lines().reversed()[if options.contains("-l") { 2 } else { 1 }]
+        == "# pruning began at step {step}, and may have broken the start's symmetry"
+    } else {
+      expect not thinned.contains("pruning")
+    }
+  })
+}
+
+test "lines that add up to one arrangement aren't a mix, and get no warning" with scenarios {
+  starts = each("start 1010\nstart 1010", "start 0101\nstart 1010\nstart 0101 weight -1")
+  with_tool(() => {
+    stdout = run_command("-k 2 -n 1", input: "particles bosons\n{starts}\nring 1 0").stdout
+    expect column(stdout, 5)[1] != "0.000e+00" and not stdout.contains("pruning")
+  })
+}
