@@ -103,6 +103,9 @@ They hold on every rung of a ladder, within one `--memory`.
 - Without `--tolerance`, `# the energy was still falling` follows the last row of a run or a rung, if that
   step lowered the energy by more than a millionth of the new energy's magnitude. That goes by the
   unrounded energies, stirred or not. Step 0 never counts as a fall.
+- If the start has more than one arrangement once it's added up, and any step's `discarded` is above 0,
+  `# pruning began at step N, and may have broken the start's symmetry` is printed once. N is the first
+  such step, printed or not. It goes just above the extrapolation, or else just above the last line.
 
 ### The rest
 - Of two weights with the same magnitude, the one with the higher bit pattern is kept.

@@ -103,10 +103,12 @@ With `--tolerance 1e-9 --every 1000`, it prints
 
 The ring's lowest level is -4.0309 and this is the next, -3.1844, so the gap is 0.8465.
 
-**A run can slip down to a lower level, with no warning.** Only the start has the symmetry, and no step
-restores it. An estimate is still a bound on the lowest energy, but not on the level that you wanted.
-- **Pruning** can keep an arrangement and drop its partner. With `--keep 200`, the run above ends at
-  -4.02. Keep the model whole if you can, and check that `discarded` stays 0.
+**A run can slip down to a lower level.** Only the start has the symmetry, and no step restores it. An
+estimate is still a bound on the lowest energy, but not on the level that you wanted. Of these three
+causes, only the first gets a warning.
+- **Pruning** can keep an arrangement and drop its partner, so keep the model whole if you can. With
+  `--keep 200`, the run above ends at -4.02. Any run from a mix that discards weight has a line near its
+  end, such as `# pruning began at step 4, and may have broken the start's symmetry`.
 - **Stirring** breaks the symmetry on purpose. With `--stir`, it ends at -4.0309.
 - **Rounding** can leave a trace of a lower level, which grows with each step. From `1111100000` minus
   `0111110000`, the ring is at -3.1844 from step 100 to step 450, and at -4.0309 by step 650. Use
@@ -341,7 +343,7 @@ Two gaps apply throughout:
   model that would otherwise be kept whole is pruned. That none is slower was only measured by hand.
 
 **Warnings**
-- Only tested: when a run says that its energy was still falling.
+- Only tested: when a run says that its energy was still falling, or that pruning began.
 
 **The numbers themselves** are only tested, mostly against a slow, plain stepper on generated models.
 Kept weights and energies match it bit for bit, however many routes fit. With the perfect hash, the

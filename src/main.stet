@@ -83,7 +83,21 @@ fn prepare(options: Options) -> Engine {
 }
 
 // How far a run has come.
-type Progress { next_step: Int = 0, previous: F64 = F64.infinity(), lowest: F64 = F64.infinity() }
+type Progress {
+  next_step: Int = 0,
+  previous: F64 = F64.infinity(),
+  lowest: F64 = F64.infinity(),
+  is_mixed: Bool = false,
+  first_pruned: Int? = none,  // The first step that discarded any weight.
+}
+
+fn Progress.record(edit self, report: Report) {
+  if @next_step == 0 { @is_mixed = report.kept > 1 }  // Step 0 keeps all of the start.
+  if @first_pruned is none and report.discarded > 0.0 { @first_pruned = @next_step }
+  @next_step += 1
+  @previous = report.energy
+  @lowest = min(@lowest, report.energy)
+}
 
 fn run(edit state: Engine, options: Options) {
   proved require state.is_ready()
@@ -94,17 +108,31 @@ fn run(edit state: Engine, options: Options) {
   }
 
   io.write_stdout(output.heading(options.shows_variance()))
-  var progress = Progress {}
+  var progress = Progress {}, ends = List<Point>()
   if options.ladder is some(limits) {
-    climb(edit state, edit progress, options, limits)
+    ends = climb(edit state, edit progress, options, limits)
   } else {
     _ = run_rung(edit state, edit progress, options)
+  }
+
+  if progress.is_mixed and progress.first_pruned is some(step) {
+    io.write_stdout(output.pruning_note(step))
+  }
+
+  if options.ladder is not none {
+    io.write_stdout(output.extrapolated(extrapolation.to_zero_variance(ends, progress.lowest)))
   }
 
   io.write_stdout(output.conclusion(progress.lowest))
 }
 
-fn climb(edit state: Engine, edit progress: Progress, options: Options, limits: Ladder) {
+// Returns where each rung ended.
+fn climb(
+  edit state: Engine,
+  edit progress: Progress,
+  options: Options,
+  limits: Ladder,
+) -> List<Point> {
   proved require state.is_ready()
 
   var ends = List<Point>()
@@ -116,7 +144,7 @@ fn climb(edit state: Engine, edit progress: Progress, options: Options, limits: 
     io.write_stdout(output.end_of_rung(ends.size))
   }
 
-  io.write_stdout(output.extrapolated(extrapolation.to_zero_variance(ends, progress.lowest)))
+  ends
 }
 
 // Steps until --steps or --tolerance says to stop, and returns the last report. A run without a
@@ -135,11 +163,7 @@ fn run_rung(edit state: Engine, edit progress: Progress, options: Options) -> Re
     stirs = options.stir and stirring.is_due(step)
     report = state.step(stirs, options.shows_variance())
     fall = progress.previous - report.energy
-    progress = Progress {
-      next_step: step + 1,
-      previous: report.energy,
-      lowest: min(progress.lowest, report.energy),
-    }
+    progress.record(report)
 
     has_settled = not stirs and options.tolerance is some(limit) and fall.abs() < limit
     is_last = has_settled or progress.next_step - first_counted == options.steps

@@ -620,6 +620,7 @@ test "a mixed start can be stirred, and climb a ladder" with scenarios {
            8      -1.30573038823          19     0.6552           9  5.200e-02  1.865e+00
       # the energy was still falling
       # end of rung 2
+      # pruning began at step 1, and may have broken the start's symmetry
       # extrapolated: none
       # lowest estimate: -1.30573038823
       """,

@@ -33,6 +33,10 @@ pub fn tolerance_note(was_met: Bool) -> Str {
 
 pub const falling_note = "# the energy was still falling\n"
 
+pub fn pruning_note(first_step: Int) -> Text {
+  "# pruning began at step {first_step}, and may have broken the start's symmetry\n"
+}
+
 pub fn end_of_rung(number: Int) -> Text { "# end of rung {number}\n" }
 
 pub fn extrapolated(energy: F64?) -> Text {
