@@ -709,6 +709,19 @@ test "each arrangement that a mix can reach is counted once" with scenarios {
   )
 }
 
+test "both refusals of the gap example name the memory that it runs in" with scenarios {
+  model = "particles fermions\nstart 1010101010\nstart 0101010101 weight -1\nring 1 2"
+  with_tool(() => {
+    for (memory, exit_code) in [(64, 2), (303, 2), (304, 1), (655, 1)] {
+      refused = run_command("--memory {memory}", input: model)
+      expect refused.exit_code == exit_code and refused.stdout == ""
+      expect refused.stderr.contains(" 656 bytes")
+    }
+
+    expect run_command("--memory 656 -n 2", input: model).exit_code == 0
+  })
+}
+
 // A ring of eight with up to three start lines, which may repeat or cancel.
 fn random_ring(edit rng: random.Rng) -> Text {
   starts = ["10101000", "01010010", "11100000"]
