@@ -800,3 +800,38 @@ test "lines that add up to one arrangement aren't a mix, and get no warning" wit
     expect column(stdout, 5)[1] != "0.000e+00" and not stdout.contains("pruning")
   })
 }
+
+fn named_size(refused: CommandResult) -> Int? {
+  (before, some(_)) = refused.stderr.cut_text(" bytes") else return none
+  before.cut_last(' ').1?.to_int()
+}
+
+test "a refusal names the least memory that would do, unless none would" (seed: u32)
+    with scenarios {
+  var rng = random.new(seed)
+  starts = 1 + rng.below(12)
+  var digits: List<Text> = ["1", "1", "1", "0", "0", "0", "0", "0", "0"]
+  var model = "particles fermions"
+  for _ in 0..starts {
+    rng.shuffle(edit digits)
+    model.add("\nstart {digits.join("")}")
+  }
+
+  model.add(["", "\nchain 1 2", "\ntorus 3 1 0", "\nbond 0 1 1 0\nbond 4 8 1 0"][rng.below(4)])
+  limit = ["", "-k {1 + rng.below(12)}", "-l {1 + rng.below(12)},20"][rng.below(3)]
+  memory = rng.below(1 << (6 + rng.below(6)))
+  with_tool(() => {
+    refused = run_command("{limit} -n 1 -m {memory}", input: model)
+    if refused.exit_code == 0 { return }
+    expect refused.stdout == "" and (refused.exit_code == 1 or refused.exit_code == 2)
+    expect refused.stderr.contains("line {starts + 1}: ") == (refused.exit_code == 1)
+    if named_size(refused) is some(size) {
+      expect size > memory and run_command("{limit} -n 1 -m {size}", input: model).exit_code == 0
+      for less in [size - 1, memory + rng.below(size - memory)] {
+        expect named_size(run_command("{limit} -n 1 -m {less}", input: model)) == some(size)
+      }
+    } else {
+      expect refused.exit_code == 1 and run_command("{limit} -n 1 -m 1T", input: model) == refused
+    }
+  })
+}
