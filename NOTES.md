@@ -1,11 +1,7 @@
 # Notes
 
 ## Open questions about the spec
-1. **Should a start that doesn't fit be pruned instead?** For now it's refused, since step 0 has to report
-   on the whole start, and pruning could break the symmetry that it was written for. That includes a
-   start with more arrangements than a ladder's first rung, even if the tables have room for it.
-2. **Should an arrangement whose start lines cancel count as reached in step 0?** For now it doesn't,
-   since that row reports on the lines' sum. In a later step, a sum that cancels does count.
+None.
 
 ## Rules that must always hold
 1. Every stored arrangement has exactly as many particles as I started with.
@@ -23,6 +19,7 @@
     energy, unless it's the lowest estimate itself.
 12. Going by what hops can reach never prunes a model that tables for all its arrangements would keep
     whole. If hops can reach all of them, it changes no row.
+13. A size that a refusal names is always enough, and one byte less isn't.
 
 They hold on every rung of a ladder, within one `--memory`.
 
@@ -45,6 +42,10 @@ They hold on every rung of a ladder, within one `--memory`.
 - **The extrapolation is rounded to the nearest,** so it can look just above the lowest estimate.
 - **A new rung** goes on from as many as were found to fit, and doesn't try its full number again.
 - **For fermions,** a hop's sign flips once for each particle on a site numbered between its two ends.
+- **A start that doesn't fit** is refused, and never pruned. That includes one with more arrangements than
+  a ladder's first rung, even if the tables have room for it.
+- **An arrangement whose start lines cancel** isn't counted in step 0. In a later step, a sum that cancels
+  does count as reached.
 
 ### Start lines
 - A model has one or more, all before its bonds. Each may end with `weight` and a number, which is
@@ -118,8 +119,11 @@ They hold on every rung of a ladder, within one `--memory`.
   to 0, reach nothing. `occupancy` and what fits go by that size.
 - `--keep` is a ceiling: a step keeps fewer if their sums wouldn't fit.
 - Remembered routes get the room that's spare in the memory limit. K, M and G are powers of 1,024.
-- A limit too small for one arrangement and a neighbor for each hopping bond is refused, with the
-  least that would do.
+- A limit too small for one arrangement and a neighbor for each hopping bond is refused with 2. One that
+  has room for those, but not for the start, is refused with 1. Both name the least higher limit in which
+  the same command runs. If there's none, the exit is with 1, and names the last start line and no size.
+- A limit a little above one that's enough can still be refused, and then names a higher size. That's
+  because the second table is divided again just past each power of two from 512K, and not quite evenly.
 - A start needs at least one particle, since the empty pattern marks a free slot.
 - A strength as it's written is 0, or from 1e-100 to 1e100 in magnitude.
 - A ring or a torus doesn't wrap a side of one or two sites, so it never doubles a bond.

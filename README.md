@@ -122,7 +122,8 @@ causes, only the first gets a warning.
   shift that carries one of an even number of fermions around a ring's ends flips that pattern's sign.
 - Step 0 reports on the whole start, which is never pruned to fit. It's refused if it has more
   arrangements than `--keep`, a ladder's first rung or `--memory` allows, or if their sums would
-  overflow the second table.
+  overflow the second table. If more memory would help, the refusal names a size in bytes that's just
+  enough.
 
 ## Stirring
 
@@ -328,15 +329,19 @@ Two gaps apply throughout:
 - Only tested: which steps stir, that the factor is 1 + R/100, that each weight gets its own with the
   perfect hash, and that the tolerance waits for step 6.
 
-**Mixed starts, and rules 9 and 10**
+**Mixed starts, and rules 9, 10 and 13**
 - Proved: once a mix's lines have been added up, each of its arrangements is put in the first table
   with its weight. A mix never goes to the perfect hash, which would lose its signs.
 - Proved: a start that's accepted has no more arrangements than `--keep` or the first rung, and they
   leave a fifth of `--memory` free, at 34 bytes each.
-- Checked: that they all have the same number of particles, and that none is there twice.
+- Proved: with the same model, `--keep` and first rung, a start is accepted in the size that its refusal
+  names.
+- Checked: that a start's arrangements all have the same number of particles, and none is there twice.
 - Only tested: adding up the lines, that just the starts that don't fit are refused, and that step 0
   reports on exactly the start. So is that the lines' order, the weights' scale and the number of cores
   change no output. The speed of a lone start was only measured by hand.
+- Only tested: that one byte less than a named size is refused, that a size is named whenever one would
+  do, and that the sums of an accepted start are counted rightly, so that step 0 doesn't overflow.
 
 **Rule 12: what hops can reach**
 - Only tested: the count, against a plain search, that `occupancy` and what fits go by it, and that no

@@ -1,5 +1,6 @@
 // Chooses between the two steppers, whose reports differ only in how their sums are rounded.
 import ./census
+import ./fitting
 import ./layout
 import ./model { Model }
 import ./pruning
@@ -60,6 +61,9 @@ pub fn Engine.new(
       and not (first_ceiling is some(first) and lattice.start.size > first)
       and 5 * lattice.start.size * sizes.member_bytes <= 4 * memory_bytes
   }
+
+  // Rule 13: it runs in any size that a refusal names.
+  claim if fitting.fits(lattice, memory_bytes, keep, first_ceiling) { succeeds }
 
   // The perfect hash, which leaves out the signs, never gets a mixed start.
   claim if succeeds and result is :whole(_) { lattice.start.size == 1 }

@@ -5,7 +5,6 @@ import ./model_file
 import ./plain { SmallModel }
 import ./ranking { Entry }
 import ./reference
-import ./sharding
 
 // Bosons whose hops all have the same sign usually get the perfect hash.
 fn with_and_without_signs(lattice: Model) -> Model {
@@ -147,24 +146,9 @@ test "the perfect hash is still used if hops reach much of a model" {
   expect Engine(lattice, 1 << 20, none) is :whole(_)
 }
 
-// Each particle hops between two sites that the hash doesn't tell apart, in up to this many shards.
-fn crowded_pairs(pairs: Int, shard_count: Int) -> Model {
-  var unpaired = Map<Int, Int>(), bonds = List<Bond>()
-  for high in 0..64 {
-    shard = sharding.shard_of(u64(1) << high, shard_count)
-    match unpaired.swap_remove(shard) {
-      some(low) => bonds.push(Bond { low, high, hopping: 1.0, energy: 0.0 })
-      none => unpaired[shard] = high
-    }
-  }
-
-  start = plain.only(bonds[..pairs].sum(bond => u64(1) << bond.low))
-  Model { statistics: :bosons, sites: 64, start, bonds: bonds[..pairs] }
-}
-
 test "a small model is kept whole even if it crowds into few shards" {
   set_time_limit(120s)
-  lattice = crowded_pairs(15, each(4, 64))
+  lattice = reference.crowded_pairs(15, each(4, 64))
   var state = Engine(lattice, 1 << each(26, 28), none)
   for _ in 0..15 { expect state.step(stirs: false).discarded == 0.0 }
   expect state.step(stirs: false).kept == 1 << 15

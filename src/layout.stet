@@ -7,6 +7,7 @@ import ./sizes { slot_bytes }
 import ./sharding { ShardCount }
 
 const max_shard_slots = 32_768  // That's 512 KB, which fits in a core's own cache.
+pub const max_shard_capacity = sizes.capacity(max_shard_slots)
 
 // A model that's cut off from some of its arrangements is laid out as if it reached up to this many
 // times as many. That leaves each shard a few hundred, which is enough to be worth a visit.
@@ -36,7 +37,8 @@ pub fn Layout.shard_capacity(self) -> Int { sizes.capacity(@shard_slots()) }
 // What occupancy is a share of.
 pub fn Layout.capacity(self) -> Int { @shard_capacity() * @shard_count - @spare_capacity }
 
-pub data TooLittleMemory { needed_bytes: Int }
+// There's no room for one arrangement and a neighbor for each hopping bond.
+pub data TooLittleMemory {}
 
 // What may be kept, and the capacity, go by how many arrangements hops can reach. If there's room
 // for all their sums, more shards only change the rounding. Those keep more cores busy, and take in
@@ -91,9 +93,7 @@ pub fn plan(demand: Demand, memory_bytes: Int) -> Layout {
   min_kept_slots = sizes.slots_for(1)
   min_sum_slots = sizes.slots_for(demand.fan_out)
   slots = memory_bytes / slot_bytes
-  if slots < min_kept_slots + min_sum_slots {
-    fail TooLittleMemory { needed_bytes: (min_kept_slots + min_sum_slots) * slot_bytes }
-  }
+  if slots < min_kept_slots + min_sum_slots { fail TooLittleMemory {} }
 
   most_kept = min(min(demand.keep else slots, slots), demand.arrangements)
   most_sums = Int(min(i128(most_kept) * demand.fan_out, i128(min(demand.arrangements, slots))))

@@ -25,8 +25,8 @@ test "a limit on what's kept is met exactly, and shrinks both tables" {
   expect limited.max_kept == keep and limited.sum_slots == 2 * 129 * keep
 }
 
-test "a refusal names the least memory that works" {
-  expect plan(huge, 2815) fails TooLittleMemory { needed_bytes: 2816 }
+test "the tables need room for one arrangement and all that it sends" {
+  expect plan(huge, 2815) fails TooLittleMemory {}
   expect plan(huge, 2816).max_kept == 1
 }
 

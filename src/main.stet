@@ -6,6 +6,7 @@ import io
 import settings
 import ./engine { Engine }
 import ./extrapolation { Point }
+import ./fitting
 import ./ladder { Ladder }
 import ./layout { TooLittleMemory }
 import ./model_file { ModelError }
@@ -71,14 +72,23 @@ fn read_options() -> Options {
   options
 }
 
+// It has a line if there's room for the tables, but not for all of the start.
+type NeedsMemory { bytes: Int, start_line: Int? }
+
 fn prepare(options: Options) -> Engine {
   claim if succeeds { result.is_ready() }
 
   text = io.reader_or_stdin(options.model?.path()).read_all().utf8_lossy()
   keep = options.ladder?.top() else options.keep
+  first_ceiling = options.ladder?.bottom()
   lattice = model_file.parse(text)
-  Engine(lattice, options.memory.bytes, keep, options.ladder?.bottom()) catch StartTooLarge {} {
-    fail ModelError { line_number: lattice.last_start_line, problem: :start_too_large }
+  Engine(lattice, options.memory.bytes, keep, first_ceiling) catch e {
+    bytes = fitting.least_memory(lattice, options.memory.bytes, keep, first_ceiling)
+      else fail ModelError { line_number: lattice.last_start_line, problem: :start_too_large }
+    match e {
+      TooLittleMemory {} => fail NeedsMemory { bytes, start_line: none }
+      StartTooLarge {} => fail NeedsMemory { bytes, start_line: lattice.last_start_line }
+    }
   }
 }
 
@@ -190,8 +200,12 @@ fn main() -> u8 {
     return match e {
       ModelError(mistake) => report_error(1, "{mistake}")
       io.Error(reason) => report_error(2, "{reason}")
-      TooLittleMemory { needed_bytes } =>
-        report_error(2, "this model needs a --memory of at least {needed_bytes} bytes")
+      NeedsMemory { bytes, start_line: none } =>
+        report_error(2, "this model needs a --memory of at least {bytes} bytes")
+      NeedsMemory { bytes, start_line: some(line) } => report_error(
+        1,
+        "line {line}: the start doesn't fit, but would in a --memory of {bytes} bytes",
+      )
     }
   }
 

@@ -656,11 +656,18 @@ test "a mistake in a start line is refused, with its number" with scenarios {
 
 test "a start that doesn't fit is refused before anything is printed" with scenarios {
   model = "particles fermions\nstart 1010101010\nstart 0101010101 weight -1\nring 1 2"
-  message = "line 3: the start doesn't fit, so raise --memory, --keep or the first rung of --ladder"
   with_tool(() => {
+    for options in ["-k 1", "-l 1,100", "-k 1 -m 64", "-l 1,100 -m 500"] {
+      expect run_command(options, input: model) == refusal(
+        1,
+        "line 3: the start doesn't fit in any --memory, so raise --keep or the first rung of --ladder",
+      )
+    }
+
     // In 500 bytes there's room to keep both, but not for their 22 sums.
-    for options in ["-k 1", "-l 1,100", "-m 304", "-m 500"] {
-      expect run_command(options, input: model) == refusal(1, message)
+    for options in ["-m 304", "-m 500"] {
+      expect run_command(options, input: model)
+        == refusal(1, "line 3: the start doesn't fit, but would in a --memory of 656 bytes")
     }
 
     for options in ["-k 2", "-l 2,100", "-m 700"] {

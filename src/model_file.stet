@@ -20,7 +20,7 @@ pub table Problem    | message: LogLine {
   unequal_particles  | "every start needs as many particles as the first"
   late_start         | "every `start` line has to come before the bonds"
   canceled_start     | "the `start` lines add up to nothing"
-  start_too_large    | "the start doesn't fit, so raise --memory, --keep or the first rung of --ladder"
+  start_too_large    | "the start doesn't fit in any --memory, so raise --keep or the first rung of --ladder"
   missing_start      | "the model needs a line such as `start 1010`, above its bonds"
   bad_bond           | "expected `bond SITE SITE HOPPING ENERGY`"
   bad_chain          | "expected HOPPING and ENERGY after `chain` or `ring`"

@@ -4,7 +4,7 @@ import random
 import ./arrangement { Statistics }
 import ./hamiltonian { Hamiltonian }
 import ./layout { Layout }
-import ./model { Model }
+import ./model { Bond, Model }
 import ./model_file
 import ./plain { State }
 import ./ranking
@@ -231,6 +231,21 @@ pub fn random_split_model(edit rng: random.Rng) -> Model {
   }
 
   with_random_start(model_file.parse(text), [1, 6][rng.below(2)], edit rng)
+}
+
+// Each particle hops between two sites that the hash doesn't tell apart, in up to this many shards.
+pub fn crowded_pairs(pairs: Int, shard_count: Int) -> Model {
+  var unpaired = Map<Int, Int>(), bonds = List<Bond>()
+  for high in 0..64 {
+    shard = shard_of(u64(1) << high, shard_count)
+    match unpaired.swap_remove(shard) {
+      some(low) => bonds.push(Bond { low, high, hopping: 1.0, energy: 0.0 })
+      none => unpaired[shard] = high
+    }
+  }
+
+  start = plain.only(bonds[..pairs].sum(bond => u64(1) << bond.low))
+  Model { statistics: :bosons, sites: 64, start, bonds: bonds[..pairs] }
 }
 
 // The same model, started from up to `most` arrangements. Their weights often tie or cancel.

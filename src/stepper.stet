@@ -1,6 +1,6 @@
 // The power method on a pair of tables: prune the sums into one, and spread that back into the
 // other.
-import parallel
+import ./fitting
 import ./hamiltonian { Hamiltonian }
 import ./layout { Layout }
 import ./model { Model }
@@ -68,6 +68,7 @@ pub spec fn Stepper.has_just_measured(self, reported: Moments) -> Bool {
 
 // It fails unless the first step can report on the whole start, and so never has to prune it.
 pub fn Stepper.new(lattice: Model, plan: Layout, memory_bytes: Int) -> Stepper {
+  claim succeeds == fitting.holds_start(plan, lattice)
   claim if succeeds {
     result.is_ready() and result.particles == lattice.particles()
   }
@@ -77,7 +78,7 @@ pub fn Stepper.new(lattice: Model, plan: Layout, memory_bytes: Int) -> Stepper {
     every entry in lattice.start { result.source.members.keeps(entry) }
   }
 
-  if lattice.start.size > plan.max_kept { fail StartTooLarge {} }
+  if not fitting.holds_start(plan, lattice) { fail StartTooLarge {} }
   var members = Roster(lattice.particles(), plan.shard_count)
   var summed = SumTable(plan.shard_count, plan.shard_slots())
   var norm = 0.0
@@ -90,7 +91,6 @@ pub fn Stepper.new(lattice: Model, plan: Layout, memory_bytes: Int) -> Stepper {
     invariant every later in index..plan.shard_count { members.shards[later].size() == 0 }
 
     if entries.is_empty() { continue }
-    if entries.size > plan.shard_capacity() { fail StartTooLarge {} }
     weights = entries.map(entry => entry.weight)
     seats = List.filled_by(entries.size, id => Seat { id: u16(id), slot: u16(id) })
     members.shards[index].enroll(entries.map(entry => entry.arrangement))
@@ -103,9 +103,7 @@ pub fn Stepper.new(lattice: Model, plan: Layout, memory_bytes: Int) -> Stepper {
     summed.shards[index] = SumShard { sums: weights, reached: entries.size }
   }
 
-  operator = Hamiltonian(lattice)
-  if would_overflow(operator, members, plan.shard_capacity()) { fail StartTooLarge {} }
-  source = Source { operator, members, norm, shard_slots: plan.shard_slots() }
+  source = Source { operator: Hamiltonian(lattice), members, norm, shard_slots: plan.shard_slots() }
   Stepper {
     particles: proof_only(lattice.particles()),
     plan,
@@ -136,16 +134,6 @@ fn split_by_shard(start: [Entry], shard_count: ShardCount) -> List<List<Entry>> 
   }
 
   by_shard
-}
-
-fn would_overflow(operator: Hamiltonian, members: Roster, capacity: Int) -> Bool {
-  if members.kept_count() * (1 + operator.hoppings.size) <= capacity { return false }
-  parallel
-    .filled_by(
-      members.shards.size,
-      index => sums.shard_overflows(operator, members, index, capacity),
-    )
-    .has(true)
 }
 
 // What's been learned about how many fit still holds, so the quota stays as it is.

@@ -32,8 +32,17 @@ if taskset -c 0 true 2> /dev/null; then
 fi
 
 # In 8M they could all be kept, but their sums would overflow.
-code=0
-"$PROGRAM" forward --memory 8M > out 2> err || code=$?
-[ "$code" = 1 ]
-[ ! -s out ]
-grep -q "line 60001: the start doesn't fit" err
+expect_refusal() {
+  code=0
+  "$PROGRAM" forward --memory "$1" > out 2> err || code=$?
+  [ "$code" = 1 ]
+  [ ! -s out ]
+  grep -q "line 60001: the start doesn't fit" err
+}
+expect_refusal 8M
+
+# The size that it names is enough, and one byte less isn't.
+size=$(sed 's/.* \([0-9]*\) bytes$/\1/' err)
+"$PROGRAM" forward --memory "$size" --steps 1 > out
+expect_refusal $((size - 1))
+grep -q " $size bytes" err
