@@ -22,12 +22,13 @@ pub fn Reach.new(lattice: Model) -> Reach {
   Reach { regions, sectors, count: sectors.sum(first => sector_size(regions, first)) }
 }
 
+// A site with no hopping bond never changes, so it's left out.
 fn find_regions(lattice: Model) -> List<Region> {
-  var regions = List.filled_by(lattice.sites, site => site_bit(site))
+  var regions = List<Region>()
   for bond in lattice.bonds {
     if bond.hopping == 0.0 { continue }
     ends = site_bit(bond.low) | site_bit(bond.high)
-    joined = regions.filter(region => region & ends != 0).sum()
+    joined = ends | regions.filter(region => region & ends != 0).sum()
     regions.retain(region => region & ends == 0)
     regions.push(joined)
   }
@@ -36,7 +37,12 @@ fn find_regions(lattice: Model) -> List<Region> {
 }
 
 fn first_in_sector(regions: [Region], pattern: Arrangement) -> Arrangement {
-  regions.sum(region => lowest_sites(region, (pattern & region).count_ones()))
+  var first = pattern
+  for region in regions {
+    first = (first & ~region) | lowest_sites(region, (pattern & region).count_ones())
+  }
+
+  first
 }
 
 fn sector_size(regions: [Region], pattern: Arrangement) -> Int {
