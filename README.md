@@ -69,10 +69,9 @@ each site to its twin by a bond with no hopping.
 ## Reading the estimate
 
 - A model is kept whole if there are about 44 bytes for each arrangement that hops can reach from the
-  start, and 22 for each bond. Its tables then take only what they can use, however high `--memory`
-  is. Otherwise the estimate settles above the true energy, even when little is discarded in each step,
-  so compare several limits, or climb a ladder. The torus above gives -5.33 in 64M and -5.80 in 1G, and
-  its true energy is -6.44.
+  start, and 22 for each bond. Otherwise the estimate settles above the true energy, even when little
+  is discarded in each step, so compare several limits, or climb a ladder. The torus above gives -5.33
+  in 64M and -5.80 in 1G, and its true energy is -6.44.
 - What's kept stays near the start, so start from an arrangement that you expect to matter.
 - A start that a symmetry makes orthogonal to the ground state leads to a higher level, with no
   warning. With `grid 3 1 1`, fermions settle on -2.508 from `100100`, and with `--stir` on the true
@@ -219,6 +218,11 @@ that doesn't use the perfect hash sums twice: to find how many fit, and then wit
 `--variance` adds about a quarter to a step with the perfect hash, and too little to measure otherwise.
 A start of several arrangements never uses the perfect hash. So examples/long_ring.txt minus its shifted
 copy takes 4 s and 239 MB.
+
+A model's size is what its hops can reach, so a generous limit costs a small one little. A Hubbard ring
+of 32 sites that reaches 1,024 arrangements takes 0.03 s for 500 steps, in 64M or in 16G. But if hops
+reach between a tenth and a third of a model, and the limit has room for all of it, it may get the
+perfect hash. That's as quick or quicker for a few dozen steps, and up to 5 times as slow for many.
 
 The limit covers the tables and the routes, and isn't a cap on the process. Scratch space, the heap's
 overhead and the freed memory that it holds on to are extra, and nothing bounds those. So is reading
