@@ -222,7 +222,7 @@ copy takes 4 s and 239 MB.
 A model's size is what its hops can reach, so a generous limit costs a small one little. A Hubbard ring
 of 32 sites that reaches 1,024 arrangements takes 0.03 s for 500 steps, in 64M or in 16G. But if hops
 reach between a tenth and a third of a model, and the limit has room for all of it, it may get the
-perfect hash. That's as quick or quicker for a few dozen steps, and up to 5 times as slow for many.
+perfect hash. That can be quicker for a few dozen steps, but several times as slow for many.
 
 The limit covers the tables and the routes, and isn't a cap on the process. Scratch space, the heap's
 overhead and the freed memory that it holds on to are extra, and nothing bounds those. So is reading
@@ -258,7 +258,7 @@ itself, with no locks, and the output doesn't depend on the number of cores.
   So what they reach is counted exactly, and sets the tables' capacity. Spare memory lets such a
   model have more shards than it needs, which keeps the cores busy and makes up for an uneven hash.
 
-To read the code, begin with src/stepper.stet, or src/whole.stet for that last case. The rules are
+To read the code, begin with src/stepper.stet, or src/whole.stet for the perfect hash. The rules are
 claimed in src/engine.stet, and `stet doc FILE --code` prints a file without its proofs.
 
 ## What's proved, and what's tested
@@ -319,7 +319,7 @@ Two gaps apply throughout:
   the energy come from one summing of what was finally kept, after any overflow or stirring.
 - Checked: that a variance isn't negative.
 - Proved: before they're rounded for printing, the extrapolation isn't above the last line's number.
-  If it's below that, it's no more than twice the root of the last rung's variance below that rung's energy.
+  Unless it is that number, it's at most twice the root of V below the last rung's energy.
 - Only tested: the variance's value, which state it's of with the perfect hash, and that it changes no
   other number. So are where rungs end, the extrapolation's value, and that the last line has the
   lowest step's energy.

@@ -9,7 +9,7 @@ import ./sharding { ShardCount }
 const max_shard_slots = 32_768  // That's 512 KB, which fits in a core's own cache.
 pub const max_shard_capacity = sizes.capacity(max_shard_slots)
 
-// A model that's cut off from some of its arrangements is laid out as if it reached up to this many
+// A model that's cut off from some of its arrangements is first laid out as if it reached this many
 // times as many. That leaves each shard a few hundred, which is enough to be worth a visit.
 const spread = 32
 

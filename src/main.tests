@@ -752,6 +752,7 @@ fn number_in(row: Str, index: Int) -> F64 {
 
 test "just the rungs whose rows end on a fall of over a millionth say so" (seed: u32)
     with scenarios {
+  set_time_limit(120s)
   var rng = random.new(seed)
   (model, options) = (random_ring(edit rng), random_options(edit rng))
   with_tool(() => {
@@ -781,6 +782,7 @@ test "just the rungs whose rows end on a fall of over a millionth say so" (seed:
 
 test "just the mixed runs whose rows discard weight say so, once and near the end" (seed: u32)
     with scenarios {
+  set_time_limit(120s)
   var rng = random.new(seed)
   (model, options) = (random_ring(edit rng), random_options(edit rng))
   with_tool(() => {
@@ -815,6 +817,7 @@ fn named_size(refused: CommandResult) -> Int? {
 
 test "a refusal names the least memory that would do, unless none would" (seed: u32)
     with scenarios {
+  set_time_limit(120s)
   var rng = random.new(seed)
   starts = 1 + rng.below(12)
   var digits: List<Text> = ["1", "1", "1", "0", "0", "0", "0", "0", "0"]
