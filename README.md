@@ -314,7 +314,7 @@ Two gaps apply throughout:
 - Only tested, on generated models, and on free particles and two Heisenberg models whose energies are
   known. That a run heads for the lowest level is only tested too.
 
-**Rules 7, 8 and 11: the variance and the extrapolation**
+**Rules 7 and 8: the variance and the extrapolation**
 - Proved: a step reports a variance just if it's asked for one. Except with the perfect hash, that and
   the energy come from one summing of what was finally kept, after any overflow or stirring.
 - Checked: that a variance isn't negative.
@@ -333,7 +333,7 @@ Two gaps apply throughout:
 - Only tested: which steps stir, that the factor is 1 + R/100, that each weight gets its own with the
   perfect hash, and that the tolerance waits for step 6.
 
-**Mixed starts, and rules 9, 10 and 13**
+**Mixed starts, and rules 9 and 11**
 - Proved: once a mix's lines have been added up, each of its arrangements is put in the first table
   with its weight. A mix never goes to the perfect hash, which would lose its signs.
 - Proved: a start that's accepted has no more arrangements than `--keep` or the first rung, and they
@@ -347,7 +347,7 @@ Two gaps apply throughout:
 - Only tested: that one byte less than a named size is refused, that a size is named whenever one would
   do, and that the sums of an accepted start are counted rightly, so that step 0 doesn't overflow.
 
-**Rule 12: what hops can reach**
+**Rule 10: what hops can reach**
 - Only tested: the count, against a plain search, that `occupancy` and what fits go by it, and that no
   model that would otherwise be kept whole is pruned. That none is slower was only measured by hand.
 

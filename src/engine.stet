@@ -62,7 +62,7 @@ pub fn Engine.new(
       and 5 * lattice.start.size * sizes.member_bytes <= 4 * memory_bytes
   }
 
-  // Rule 13: it runs in any size that a refusal names.
+  // Rule 11: it runs in any size that a refusal names.
   claim if fitting.fits(lattice, memory_bytes, keep, first_ceiling) { succeeds }
 
   // The perfect hash, which leaves out the signs, never gets a mixed start.

@@ -16,7 +16,7 @@ pub fn to_zero_variance(ends: [Point], lowest: F64) -> F64? {
   // Rule 8: it's never above the lowest estimate.
   claim if result is some(energy) { not (energy > lowest) }
 
-  // Rule 11: only an estimate can take it more than twice the variance's root below the last rung.
+  // Rule 8: only an estimate can take it more than twice the variance's root below the last rung.
   claim if result is some(energy) and energy < lowest and ends.last() is some(end) {
     not (energy < end.energy - 2.0 * end.variance.sqrt())
   }

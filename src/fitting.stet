@@ -65,7 +65,7 @@ pub fn least_memory(
 ) -> Int? {
   proved require not fits(lattice, refused_bytes, keep, first_ceiling)
 
-  // Rule 13: a size that's named is enough, and one byte less isn't.
+  // Rule 11: a size that's named is enough, and one byte less isn't.
   claim if result is some(bytes) {
     fits(lattice, bytes, keep, first_ceiling) and not fits(lattice, bytes - 1, keep, first_ceiling)
   }
