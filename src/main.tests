@@ -1,23 +1,8 @@
 // These tests run the real main on a simulated machine.
 import random
 import server/scenarios { CommandResult, run_command, start_command }
-
-// One particle on two sites, whose levels are -1 and 1.
-const pair = "particles bosons\nstart 10\nchain 1 0\n"
-
-fn with_tool(scene: fn()) {
-  scenarios.run(main, autostart: false, files: [("pair", pair)], scene)
-}
-
-fn column(stdout: Str, index: Int) -> List<Text> {
-  stdout.lines()
-    .filter(line => not line.starts_with("#"))
-    .map(line => "{line.words().list()[index]}")
-}
-
-fn refusal(exit_code: u8, message: Str) -> CommandResult {
-  CommandResult { exit_code, stderr: "lattice-stepper: {message}\n" }
-}
+import ./end_to_end/harness { column, expect_measured_rows, expect_rows, refusal, with_tool }
+import ./end_to_end/models { gap, hubbard_ring, pair, ring, symmetric, uneven, uneven_bonds }
 
 test "a run prints each step, from a file or from standard input" with scenarios {
   // The first step makes the state (0.55, 1), whose energy is -1.1 / 1.3025.
@@ -110,17 +95,6 @@ test "a reader that goes away ends the tool with 141" with scenarios {
   })
 }
 
-// The rows are all that's printed below the heading.
-fn expect_rows(options: Str, model: Str, rows: Str, more_columns: Str = "") {
-  heading = "# step              energy     reached  occupancy        kept  discarded{more_columns}"
-  with_tool(() => {
-    expect run_command(options, input: model) == CommandResult { stdout: "{heading}\n{rows}\n" }
-  })
-}
-
-// Its start has no overlap with its ground state.
-const symmetric = "particles fermions\nstart 100100\ngrid 3 1 1"
-
 test "without --stir, a run keeps its start's symmetry" with scenarios {
   expect_rows("-t 1e-9 -e 1000", symmetric, """
          0                   1           1     0.0476           1  0.000e+00
@@ -150,17 +124,6 @@ test "--stir finds a half-filled grid's ground state" with scenarios {
       # lowest estimate: -2.720701949
       """,
   )
-}
-
-fn hubbard_ring(ups: Str, downs: Str) -> Text {
-  var model = "particles fermions\nstart {ups} {downs}"
-  for site in 0..ups.size {
-    next = (site + 1) % ups.size
-    model.add("\nbond {site} {next} 1 0\nbond {site + ups.size} {next + ups.size} 1 0")
-    model.add("\nbond {site} {site + ups.size} 0 4")
-  }
-
-  model
 }
 
 test "--stir finds a Hubbard ring's ground state" with scenarios {
@@ -252,28 +215,6 @@ test "with --stir, --steps can stop a run sooner, and the tolerance isn't met" w
     )
   })
 }
-
-fn expect_measured_rows(options: Str, model: Str, rows: Str) {
-  expect_rows(options, model, rows, more_columns: "   variance")
-}
-
-const ring = "particles fermions\nstart 1010101010\nring 1 2"
-
-// Its strengths all differ, so that no weights tie.
-const uneven_bonds = """
-  start 10101010
-  bond 0 1 1 2
-  bond 1 2 0.83 2.3
-  bond 2 3 1.17 1.8
-  bond 3 4 0.91 2.1
-  bond 4 5 1.06 1.7
-  bond 5 6 0.74 2.4
-  bond 6 7 1.23 1.9
-  bond 7 0 0.97 2.2
-  bond 0 4 0.31 0
-  """
-
-const uneven = "particles fermions\n{uneven_bonds}"
 
 test "--variance adds a last column" with scenarios {
   expect_measured_rows("-v -n 3", ring, """
@@ -542,22 +483,17 @@ test "step 0 reports on the weighted sum of the start lines" with scenarios {
 }
 
 test "a pattern minus its shifted copy settles on the next level" with scenarios {
-  expect_rows(
-    "-t 1e-09 -e 1000",
-    "particles fermions\nstart 1010101010\nstart 0101010101 weight -1\nring 1 2",
-    """
-           0                   0           2     0.0053           2  0.000e+00
-          31      -3.18441469287         252     0.6684         252  0.000e+00
-      # the tolerance was met
-      # lowest estimate: -3.18441469287
-      """,
-  )
+  expect_rows("-t 1e-09 -e 1000", gap, """
+         0                   0           2     0.0053           2  0.000e+00
+        31      -3.18441469287         252     0.6684         252  0.000e+00
+    # the tolerance was met
+    # lowest estimate: -3.18441469287
+    """)
 }
 
 test "a mixed run that's pruned warns that it may have lost its level" with scenarios {
-  model = "particles fermions\nstart 1010101010\nstart 0101010101 weight -1\nring 1 2"
   with_tool(() => {
-    lines = run_command("--keep 200 -t 1e-9", input: model).stdout.lines()
+    lines = run_command("--keep 200 -t 1e-9", input: gap).stdout.lines()
     expect lines.last_items(3)[..2] == [
       "# the tolerance was met",
       "# pruning began at step 4, and may have broken the start's symmetry",
@@ -655,10 +591,9 @@ test "a mistake in a start line is refused, with its number" with scenarios {
 }
 
 test "a start that doesn't fit is refused before anything is printed" with scenarios {
-  model = "particles fermions\nstart 1010101010\nstart 0101010101 weight -1\nring 1 2"
   with_tool(() => {
     for options in ["-k 1", "-l 1,100", "-k 1 -m 64", "-l 1,100 -m 500"] {
-      expect run_command(options, input: model) == refusal(
+      expect run_command(options, input: gap) == refusal(
         1,
         "line 3: the start doesn't fit in any --memory, so raise --keep or the first rung of --ladder",
       )
@@ -666,12 +601,12 @@ test "a start that doesn't fit is refused before anything is printed" with scena
 
     // In 500 bytes there's room to keep both, but not for their 22 sums.
     for options in ["-m 304", "-m 500"] {
-      expect run_command(options, input: model)
+      expect run_command(options, input: gap)
         == refusal(1, "line 3: the start doesn't fit, but would in a --memory of 656 bytes")
     }
 
     for options in ["-k 2", "-l 2,100", "-m 700"] {
-      expect column(run_command("-n 2 {options}", input: model).stdout, 4)[0] == "2"
+      expect column(run_command("-n 2 {options}", input: gap).stdout, 4)[0] == "2"
     }
   })
 }
@@ -717,15 +652,14 @@ test "each arrangement that a mix can reach is counted once" with scenarios {
 }
 
 test "both refusals of the gap example name the memory that it runs in" with scenarios {
-  model = "particles fermions\nstart 1010101010\nstart 0101010101 weight -1\nring 1 2"
   with_tool(() => {
     for (memory, exit_code) in [(64, 2), (303, 2), (304, 1), (655, 1)] {
-      refused = run_command("--memory {memory}", input: model)
+      refused = run_command("--memory {memory}", input: gap)
       expect refused.exit_code == exit_code and refused.stdout == ""
       expect refused.stderr.contains(" 656 bytes")
     }
 
-    expect run_command("--memory 656 -n 2", input: model).exit_code == 0
+    expect run_command("--memory 656 -n 2", input: gap).exit_code == 0
   })
 }
 
