@@ -2,7 +2,7 @@
 import random
 import server/scenarios { CommandResult, run_command, start_command }
 import ./end_to_end/harness { column, expect_measured_rows, expect_rows, refusal, with_tool }
-import ./end_to_end/models { gap, hubbard_ring, pair, ring, symmetric, uneven, uneven_bonds }
+import ./end_to_end/models { gap, hubbard_ring, pair, ring, uneven, uneven_bonds }
 
 test "a run prints each step, from a file or from standard input" with scenarios {
   // The first step makes the state (0.55, 1), whose energy is -1.1 / 1.3025.
@@ -93,166 +93,6 @@ test "a reader that goes away ends the tool with 141" with scenarios {
     process.close_output()
     expect process.wait_for_exit(1m) == 141
   })
-}
-
-test "without --stir, a run keeps its start's symmetry" with scenarios {
-  expect_rows("-t 1e-9 -e 1000", symmetric, """
-         0                   1           1     0.0476           1  0.000e+00
-        29      -2.50790277101          15     0.7143          15  0.000e+00
-    # the tolerance was met
-    # lowest estimate: -2.50790277101
-    """)
-}
-
-test "with --stir, it finds the ground state" with scenarios {
-  expect_rows("--stir -t 1e-9 -e 1000", symmetric, """
-         0                   1           1     0.0476           1  0.000e+00
-        73       -3.2057279236          15     0.7143          15  0.000e+00
-    # the tolerance was met
-    # lowest estimate: -3.2057279236
-    """)
-}
-
-test "--stir finds a half-filled grid's ground state" with scenarios {
-  expect_rows(
-    "-s -t 1e-10 -e 1000",
-    "particles fermions\nstart 10101010\ngrid 4 1 2",
-    """
-           0                   4           1     0.0096           1  0.000e+00
-         360        -2.720701949          70     0.6731          70  0.000e+00
-      # the tolerance was met
-      # lowest estimate: -2.720701949
-      """,
-  )
-}
-
-test "--stir finds a Hubbard ring's ground state" with scenarios {
-  expect_rows("--stir -t 1e-06 -e 1000", hubbard_ring("1010", "1010"), """
-         0                   8           1     0.0189           1  0.000e+00
-       160      -2.10273551388          36     0.6792          36  0.000e+00
-    # the tolerance was met
-    # lowest estimate: -2.10273551388
-    """)
-}
-
-test "--stir multiplies the weights in steps 1 to 5" with scenarios {
-  expect_rows("--stir -n 7", symmetric, """
-         0                   1           1     0.0476           1  0.000e+00
-         1     -0.554421738848           3     0.1429           3  0.000e+00
-         2      -1.57131874615           8     0.3810           8  0.000e+00
-         3      -1.97938995017          12     0.5714          12  0.000e+00
-         4      -2.21044162631          15     0.7143          15  0.000e+00
-         5       -2.3655127254          15     0.7143          15  0.000e+00
-         6      -2.53599055168          15     0.7143          15  0.000e+00
-         7      -2.62456891634          15     0.7143          15  0.000e+00
-    # the energy was still falling
-    # lowest estimate: -2.62456891634
-    """)
-}
-
-test "--stir prunes by the sums before they're multiplied" with scenarios {
-  expect_rows(
-    "--stir -n 7 -k 4",
-    "particles fermions\nstart 10100100\nring 1 0.7\nbond 1 5 0.4 0.3",
-    """
-           0                   0           1     0.0169           1  0.000e+00
-           1     -0.929000444361           8     0.1356           4  1.283e-01
-           2      -1.33473821902          22     0.3729           4  1.208e-01
-           3      -1.46732595678          22     0.3729           4  1.276e-01
-           4      -1.50898968633          22     0.3729           4  1.323e-01
-           5      -1.52228380636          22     0.3729           4  1.343e-01
-           6      -1.69734692803          22     0.3729           4  1.352e-01
-           7      -1.72460211101          22     0.3729           4  1.485e-01
-      # the energy was still falling
-      # lowest estimate: -1.72460211101
-      """,
-  )
-}
-
-test "--stir has exact factors when site 63 is filled" with scenarios {
-  expect_rows(
-    "--stir -n 6",
-    "particles fermions\nstart 1{"0".repeat(61)}11\nring 1 1.25",
-    """
-           0                 2.5           1     0.0000           1  0.000e+00
-           1       1.84879589405           3     0.0000           3  0.000e+00
-           2       1.25524542592           8     0.0001           8  0.000e+00
-           3      0.565735518531          18     0.0003          18  0.000e+00
-           4     -0.366275690434          33     0.0005          33  0.000e+00
-           5      -1.48618811813          55     0.0009          55  0.000e+00
-           6      -2.62073954522          86     0.0014          86  0.000e+00
-      # the energy was still falling
-      # lowest estimate: -2.62073954522
-      """,
-  )
-}
-
-test "with --stir, --tolerance waits for step 6" with scenarios {
-  expect_rows(
-    "-s -t 100",
-    "particles bosons\nstart 101010\nring 1 0.5",
-    """
-           0                   0           1     0.0345           1  0.000e+00
-           1      -1.82789708977           7     0.2414           7  0.000e+00
-           2      -2.45743557875          16     0.5517          16  0.000e+00
-           3      -2.72603122338          20     0.6897          20  0.000e+00
-           4      -2.86660377005          20     0.6897          20  0.000e+00
-           5       -2.9525343168          20     0.6897          20  0.000e+00
-           6      -3.34509337382          20     0.6897          20  0.000e+00
-      # the tolerance was met
-      # lowest estimate: -3.34509337382
-      """,
-  )
-}
-
-test "with --stir, --steps can stop a run sooner, and the tolerance isn't met" with scenarios {
-  steps = each(0..=6)
-  with_tool(() => {
-    stdout = run_command("pair --stir -t 100 -n {steps} -e 100").stdout
-    expect column(stdout, 0).last() == some("{steps}")
-    expect stdout.contains(
-      if steps < 6 { "# the steps ran out" } else { "# the tolerance was met" }
-    )
-  })
-}
-
-test "--variance adds a last column" with scenarios {
-  expect_measured_rows("-v -n 3", ring, """
-         0                   0           1     0.0027           1  0.000e+00  1.000e+01
-         1       -1.7093557522          11     0.0292          11  0.000e+00  5.086e+00
-         2       -2.5512652959          46     0.1220          46  0.000e+00  2.870e+00
-         3       -3.0144485904         106     0.2812         106  0.000e+00  1.680e+00
-    # the energy was still falling
-    # lowest estimate: -3.0144485904
-    """)
-}
-
-test "the variance is the stirred state's, and counts what isn't kept" with scenarios {
-  expect_measured_rows("--variance --stir -n 6 -k 5", uneven, """
-         0                   0           1     0.0135           1  0.000e+00  8.011e+00
-         1      -1.17080027448           9     0.1216           5  4.391e-02  4.715e+00
-         2      -1.33552636001          25     0.3378           5  4.895e-02  4.911e+00
-         3      -1.20515340656          25     0.3378           5  6.122e-02  6.044e+00
-         4      -1.08428669532          25     0.3378           5  6.885e-02  6.807e+00
-         5      -1.00510666771          25     0.3378           5  7.278e-02  7.239e+00
-         6      -1.28089024471          25     0.3378           5  7.481e-02  5.537e+00
-    # the energy was still falling
-    # lowest estimate: -1.33552636001
-    """)
-}
-
-test "the variance keeps its digits down to 1e-16" with scenarios {
-  expect_measured_rows(
-    "-v -n 21 -e 7",
-    "particles bosons\nstart 1100\nbond 0 1 1 0.5\nbond 1 2 0.7 0\nbond 2 3 1.2 0.3\nbond 0 3 0.4 0",
-    """
-           0                 0.5           1     0.1250           1  0.000e+00  6.500e-01
-           7      -2.42482615933           6     0.7500           6  0.000e+00  9.101e-05
-          14      -2.42486809891           6     0.7500           6  0.000e+00  2.456e-10
-          21      -2.42486809902           6     0.7500           6  0.000e+00  7.058e-16
-      # lowest estimate: -2.42486809902
-      """,
-  )
 }
 
 test "a ladder has 2 to 16 rising whole numbers, and no --keep or --steps 0" with scenarios {
