@@ -14,10 +14,6 @@ pub fn column(stdout: Str, index: Int) -> List<Text> {
     .map(line => "{line.words().list()[index]}")
 }
 
-pub fn refusal(exit_code: u8, message: Str) -> CommandResult {
-  CommandResult { exit_code, stderr: "lattice-stepper: {message}\n" }
-}
-
 // The rows are all that's printed below the heading.
 pub fn expect_rows(options: Str, model: Str, rows: Str, more_columns: Str = "") {
   heading = "# step              energy     reached  occupancy        kept  discarded{more_columns}"
