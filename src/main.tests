@@ -1,7 +1,7 @@
 // A plain run of the real main: its rows, when it stops, and how it exits. Each other feature has a
 // file in end_to_end/.
-import server/scenarios { CommandResult, run_command, start_command }
-import ./end_to_end/harness { column, with_tool }
+import server/scenarios { CommandResult, run_command, start_command, write_file }
+import ./end_to_end/harness { column, expect_rows, with_tool }
 import ./end_to_end/models { pair }
 
 test "a run prints each step, from a file or from standard input" with scenarios {
@@ -23,6 +23,28 @@ test "a run prints each step, from a file or from standard input" with scenarios
   })
 }
 
+test "a model's file can have CR LF, comments, and its particles last" with scenarios {
+  prism = "# A prism.\r\nstart 10 01 10\r\ntorus 2 1 0.5  # The rungs aren't doubled.\r\nbond 1 0 -0.3 0.25\r\nparticles bosons\r\n"
+  expected = CommandResult {
+    stdout: """
+      # step              energy     reached  occupancy        kept  discarded   variance
+           0                 0.5           1     0.0345           1  0.000e+00  6.490e+00
+           1      -1.43159220534           8     0.2759           8  0.000e+00  4.470e+00
+           2      -2.63748743457          19     0.6552          19  0.000e+00  3.661e+00
+           3      -3.54115423296          20     0.6897          20  0.000e+00  2.593e+00
+           4      -4.10622919905          20     0.6897          20  0.000e+00  1.354e+00
+      # the energy was still falling
+      # lowest estimate: -4.10622919905
+
+      """,
+  }
+
+  with_tool(() => {
+    write_file("prism.txt", prism)
+    expect run_command("prism.txt -v -n 4") == expected
+  })
+}
+
 test "a limit on memory or on what's kept discards weight" with scenarios {
   with_tool(() => {
     for limit in ["--keep 1", "--memory 112"] {
@@ -34,14 +56,15 @@ test "a limit on memory or on what's kept discards weight" with scenarios {
 }
 
 test "the conclusion is the lowest energy, even if pruning later raised it" with scenarios {
-  with_tool(() => {
-    stdout = run_command(
-      "-n 1 -k 1",
-      input: "particles bosons\nstart 110\nbond 0 1 0 -0.25\nbond 1 2 1 0",
-    ).stdout
-    expect column(stdout, 1) == ["-0.25", "0"]
-    expect stdout.ends_with("# lowest estimate: -0.25\n")
-  })
+  expect_rows(
+    "-n 1 -k 1",
+    "particles bosons\nstart 110\nbond 0 1 0 -0.25\nbond 1 2 1 0",
+    """
+           0               -0.25           1     0.5000           1  0.000e+00
+           1                   0           2     1.0000           1  3.210e-01
+      # lowest estimate: -0.25
+      """,
+  )
 }
 
 test "--every thins the rows, but keeps the last" with scenarios {

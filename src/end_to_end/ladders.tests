@@ -143,16 +143,28 @@ test "a ladder works with the largest and smallest strengths" with scenarios {
 
 // Here the line itself ends at about -0.799, as stirring has raised the last rung's energy.
 test "the extrapolation is never above an earlier rung's estimate" with scenarios {
-  model = "particles bosons\nstart 110\nbond 0 1 -1.44 0\nbond 0 2 1.31 2.4\nbond 1 2 1.29 1.7"
-  with_tool(() => {
-    stdout = run_command("-l 2,3,5,6,7 -n 1 -s", input: model).stdout
-    expect column(stdout, 1)[3..] == ["-0.805821691794", "-0.74038448206", "-0.784993414858"]
-    expect stdout.ends_with("""
+  expect_measured_rows(
+    "-s --ladder 2,3,5,6,7 -n 1",
+    "particles bosons\nstart 110\nbond 0 1 -1.44 0\nbond 0 2 1.31 2.4\nbond 1 2 1.29 1.7",
+    """
+           0                   0           1     0.2500           1  0.000e+00  3.380e+00
+           1     -0.708726629454           3     0.7500           2  1.459e-01  2.620e-01
+      # the energy was still falling
+      # end of rung 1
+           2     -0.698106572394           3     0.7500           3  0.000e+00  5.073e-01
+      # end of rung 2
+           3     -0.805821691794           3     0.7500           3  0.000e+00  4.201e-04
+      # the energy was still falling
+      # end of rung 3
+           4      -0.74038448206           3     0.7500           3  0.000e+00  3.155e-01
+      # end of rung 4
+           5     -0.784993414858           3     0.7500           3  0.000e+00  6.266e-02
+      # the energy was still falling
+      # end of rung 5
       # extrapolated: -0.805822 (not a bound)
       # lowest estimate: -0.805821691794
-
-      """)
-  })
+      """,
+  )
 }
 
 test "rungs that are too close give no extrapolation" with scenarios {

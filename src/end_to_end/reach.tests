@@ -42,3 +42,28 @@ test "each arrangement that a mix can reach is counted once" with scenarios {
       """,
   )
 }
+
+test "start lines that cancel, and bonds whose hopping does, reach nothing" with scenarios {
+  expect_rows(
+    "-n 3 -k 4",
+    """
+      particles fermions
+      start 1000 110 weight 0.1
+      start 1010 100 weight -2
+      start 1000 110 weight 0.2
+      start 1000 110 weight -0.3
+      chain 1 1.5
+      bond 3 4 -1 0
+      bond 0 1 0.3 0
+      bond 4 5 -0.4 0
+      """,
+    """
+           0                   0           1     0.0385           1  0.000e+00
+           1      -1.12973392453           5     0.1923           4  1.373e-02
+           2      -1.30009799786           9     0.3462           4  2.089e-02
+           3      -1.31145548922           9     0.3462           4  2.813e-02
+      # the energy was still falling
+      # lowest estimate: -1.31145548922
+      """,
+  )
+}

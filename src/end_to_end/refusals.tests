@@ -1,7 +1,7 @@
 // Commands that don't run, because of a mistake or because the start doesn't fit.
 import random
 import server/scenarios { CommandResult, run_command }
-import ./harness { column, with_tool }
+import ./harness { column, expect_rows, with_tool }
 import ./models { gap }
 
 fn refusal(exit_code: u8, message: Str) -> CommandResult {
@@ -40,9 +40,24 @@ test "a mistake in a start line is refused, with its number" with scenarios {
   })
 }
 
+test "start lines that all cancel are refused, at the last of them" with scenarios {
+  model = """
+    particles bosons
+    start 1010 weight 0.5
+    start 0101
+    start 1010 weight -0.5
+    start 0101 weight -1
+    chain 1 0
+    """
+  with_tool(() => {
+    expect run_command("", input: model)
+      == refusal(1, "line 5: the `start` lines add up to nothing")
+  })
+}
+
 test "a start has to fit under --keep and the first rung, in any memory" with scenarios {
   with_tool(() => {
-    for options in ["-k 1", "-l 1,100", "-k 1 -m 64", "-l 1,100 -m 500"] {
+    for options in ["-k 1", "-l 1,100", "-k 1 -m 64", "-l 1,100 -m 64", "-l 1,100 -m 500"] {
       expect run_command(options, input: gap) == refusal(
         1,
         "line 3: the start doesn't fit in any --memory, so raise --keep or the first rung of --ladder",
@@ -68,6 +83,13 @@ test "both refusals of the gap example name the memory that it runs in" with sce
 
     for memory in [656, 700] { expect_gap_to_start("--memory {memory}") }
   })
+}
+
+test "in the least memory that it runs in, step 0 has all of the gap example" with scenarios {
+  expect_rows("--memory 656 --steps 0", gap, """
+         0                   0           2     0.0909           2  0.000e+00
+    # lowest estimate: 0
+    """)
 }
 
 fn named_size(refused: CommandResult) -> Int? {

@@ -41,3 +41,16 @@ test "the variance keeps its digits down to 1e-16" with scenarios {
       """,
   )
 }
+
+test "the variance is of the higher bit pattern, where pruning had a tie" with scenarios {
+  expect_measured_rows(
+    "-v -n 1 -k 2",
+    "particles bosons\nstart 00100\nchain 1 0\nbond 3 4 0.5 0",
+    """
+           0                   0           1     0.1667           1  0.000e+00  2.000e+00
+           1     -0.951351351351           3     0.5000           2  2.570e-01  1.527e+00
+      # the energy was still falling
+      # lowest estimate: -0.951351351351
+      """,
+  )
+}

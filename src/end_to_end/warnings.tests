@@ -1,10 +1,10 @@
 // The lines that say that the energy was still falling, or that pruning began.
-// A ring of eight with up to three start lines, which may repeat or cancel.
 import random
 import server/scenarios { run_command }
 import ./harness { column, expect_measured_rows, expect_rows, with_tool }
 import ./models { gap }
 
+// A ring of eight with up to three start lines, which may repeat or cancel.
 fn random_ring(edit rng: random.Rng) -> Text {
   starts = ["10101000", "01010010", "11100000"]
   var model = "particles {["fermions", "bosons"][rng.below(2)]}\nstart 00001011"
