@@ -1,10 +1,10 @@
 import random
+import ./helpers/generators { SmallModel }
 import ./layout { Demand }
 import ./model { Bond }
 import ./model_file
-import ./plain { SmallModel }
+import ./plain
 import ./ranking { Entry }
-import ./reference
 
 // Bosons whose hops all have the same sign usually get the perfect hash.
 fn with_and_without_signs(lattice: Model) -> Model {
@@ -111,7 +111,7 @@ test "a model that could be kept whole is still pruned to its first ceiling" {
 
 test "occupancy and what fits go by how many arrangements hops can reach" (seed: u32) {
   var rng = random.new(seed)
-  lattice = reference.random_split_model(edit rng)
+  lattice = generators.random_split_model(edit rng)
   (count, bonds) = (plain.reachable(lattice).size, lattice.bonds.size)
   memory_bytes =
     100 + 22 * bonds + [44 * count, rng.below(400 * count) + 44 * count, 1 << 24][rng.below(3)]
@@ -131,7 +131,7 @@ test "occupancy and what fits go by how many arrangements hops can reach" (seed:
 // A step visits every shard, or every slot of the perfect hash, however few of them are in use.
 test "however generous the limit, a step's work goes by what hops can reach" (seed: u32) {
   var rng = random.new(seed)
-  var lattice = reference.random_split_model(edit rng)
+  var lattice = generators.random_split_model(edit rng)
   count = plain.reachable(lattice).size
   lattice.sites += rng.below(20)
   match Engine(lattice, 1 << (20 + rng.below(15)), none) {
@@ -148,7 +148,7 @@ test "the perfect hash is still used if hops reach much of a model" {
 
 test "a small model is kept whole even if it crowds into few shards" {
   set_time_limit(120s)
-  lattice = reference.crowded_pairs(15, each(4, 64))
+  lattice = generators.crowded_pairs(15, each(4, 64))
   var state = Engine(lattice, 1 << each(26, 28), none)
   for _ in 0..15 { expect state.step(stirs: false).discarded == 0.0 }
   expect state.step(stirs: false).kept == 1 << 15

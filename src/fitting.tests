@@ -1,8 +1,8 @@
 import random
 import ./engine { Engine }
+import ./helpers/generators
 import ./model_file
 import ./plain
-import ./reference
 
 fn runs_in(lattice: Model, memory_bytes: Int, keep: Quota?) -> Bool {
   var state = Engine(lattice, memory_bytes, keep) catch _ { return false }
@@ -23,7 +23,7 @@ test "the size is exact for a start that needs several shards" {
   bonds = each("torus 8 1 1", "chain 1 1\nbond 31 32 -1 0", "chain 0 1")
   lone = model_file.parse("particles fermions\nstart {"10".repeat(32)}\n{bonds}")
   lattice =
-    reference.with_random_start(lone, if bonds == "chain 0 1" { 20_000 } else { 1000 }, edit rng)
+    generators.with_random_start(lone, if bonds == "chain 0 1" { 20_000 } else { 1000 }, edit rng)
   expect expect_least_memory(lattice, 0, each(none, some(lattice.start.size))) > 512 * 1024
 }
 
@@ -32,7 +32,7 @@ test "a size is found even if all higher ones are refused" {
 
   // Its 20,000 sums fit in a lone shard. Past 512K there are two smaller ones, and one gets them
   // all.
-  var lattice = reference.crowded_pairs(9, 2), rng = random.new(1), start = Set<u64>()
+  var lattice = generators.crowded_pairs(9, 2), rng = random.new(1), start = Set<u64>()
   mobile = lattice.bonds.sum(bond => (u64(1) << bond.low) | (u64(1) << bond.high))
   var idle = List.filled_by(64, site => u64(1) << site).filter(bit => bit & mobile == 0)
   while start.size < 2000 {

@@ -1,5 +1,6 @@
+import ./helpers/generators { Quarters, SmallModel }
 import ./model_file
-import ./plain { Quarters, SmallModel }
+import ./plain
 import ./reference { neighbor_energy }
 
 test "grouped bonds give the energy that single ones do" (small: SmallModel) {
@@ -32,7 +33,7 @@ test "no level is above the ceiling" (small: SmallModel) {
 // energy, so it wins if every level is below that energy's mirror image.
 test "the shift never favors the highest level" (small: SmallModel, weights: [Quarters; 64]) {
   lattice = small.build()
-  energy = plain.energy(lattice, plain.state_from(lattice, weights))
+  energy = plain.energy(lattice, generators.state_from(lattice, weights))
   shift = Hamiltonian(lattice).shift(energy)
   expect shift > energy and plain.is_above_every_level(lattice, 2.0 * shift - energy)
   expect shift == plain.shift_for(lattice, energy)

@@ -1,7 +1,7 @@
 import random
 import ./hamiltonian { Hamiltonian }
+import ./helpers/generators
 import ./plain
-import ./reference
 import ./rosters
 import ./router { Router }
 
@@ -10,7 +10,7 @@ const shard_slots = 20
 
 test "routes that are patched again and again give the plain version's sums" (seed: u32) {
   var rng = random.new(seed)
-  lattice = reference.random_model(edit rng)
+  lattice = generators.random_model(edit rng)
   operator = Hamiltonian(lattice)
   var members = rosters.roster_of(plain.start_of(lattice), 1 << rng.below(2))
   members.regroup(2, _ => 400)
@@ -20,7 +20,7 @@ test "routes that are patched again and again give the plain version's sums" (se
   })
 
   for _ in 0..4 {
-    state = reference.random_state(lattice, edit rng)
+    state = generators.random_state(lattice, edit rng)
     before = copy members.buckets
     rosters.keep_state(edit members, state)
     expect members.admit()

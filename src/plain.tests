@@ -163,40 +163,6 @@ pub fn is_above_every_level(lattice: Model, bound: F64) -> Bool {
   are_levels_beyond(lattice, bound, -1.0)
 }
 
-// A model on six sites, for tests to generate. Its strengths are quarters, so that weights often
-// tie or cancel.
-pub data SmallModel {
-  statistics: Statistics,
-  start: u8 where 1 <= it < 64,
-  strengths: [(Quarters, Quarters); 15],
-}
-
-pub type Quarters = Int where -8 <= it <= 8
-
-pub fn SmallModel.build(self) -> Model {
-  var bonds = List<Bond>()
-  for high in 0..6 {
-    for low in 0..high {
-      (hopping, energy) = @strengths[bonds.size]
-      bonds.push(Bond { low, high, hopping: F64(hopping) / 4.0, energy: F64(energy) / 4.0 })
-    }
-  }
-
-  Model { statistics: @statistics, sites: 6, start: only(@start), bonds }
-}
-
-// The start, and each arrangement of a small model whose weight isn't 0.
-pub fn state_from(lattice: Model, weights: [Quarters; 64]) -> State {
-  var state = start_of(lattice)
-  for pattern, weight in weights {
-    if weight != 0 and pattern.count_ones() == particles_in(lattice) {
-      state[u64(pattern)] = F64(weight)
-    }
-  }
-
-  state
-}
-
 test "two particles on a triangle have the textbook levels" {
   bonds =
     [(0, 1), (1, 2), (0, 2)].map(((low, high)) => Bond { low, high, hopping: 1.0, energy: 0.0 })

@@ -1,10 +1,10 @@
 import random
 import ./engine { Engine }
 import ./hamiltonian { Hamiltonian }
+import ./helpers/generators
 import ./model { Model }
 import ./model_file
 import ./plain
-import ./reference
 import ./rosters { all_sums, bytes_in, kept_state, roster_of }
 import ./sharding
 import ./stepper { Stepper }
@@ -90,7 +90,7 @@ test "what the tables really hold fits the limit, even in the middle of a step" 
 // These limits range from heavy pruning to room for every route. NOTES.md says why none is lower.
 test "a generated model's tables fit any limit from 12K" (seed: u32) {
   var rng = random.new(seed)
-  lattice = reference.random_model(edit rng)
+  lattice = generators.random_model(edit rng)
   memory_bytes = 12 * 1024 + rng.below(80 * lattice.arrangement_count())
   expect peak_of_run(lattice, memory_bytes, 12) <= memory_bytes
 }
@@ -98,7 +98,7 @@ test "a generated model's tables fit any limit from 12K" (seed: u32) {
 // A settled state has had time to fill the spare room with routes, and then its recruits flood in.
 test "the tables fit the limit when a ceiling is raised" (seed: u32) {
   var rng = random.new(seed)
-  lattice = reference.random_model(edit rng)
+  lattice = generators.random_model(edit rng)
   count = lattice.arrangement_count()
   (memory_bytes, first) = (12 * 1024 + rng.below(80 * count), 1 + rng.below(count))
   ceilings = [first, first + 1 + rng.below(first), 2 * count + 1]

@@ -1,4 +1,5 @@
-import ./plain { Quarters }
+import ./helpers/generators { Quarters }
+import ./plain
 
 type Listed { shards: List<(List<Arrangement>, List<F64>)> }
 

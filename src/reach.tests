@@ -1,7 +1,7 @@
 import random
+import ./helpers/generators
 import ./model_file
 import ./plain
-import ./reference
 
 fn expect_plain_search(lattice: Model) {
   (reachable, expected) = (Reach(lattice), plain.reachable(lattice))
@@ -12,7 +12,7 @@ fn expect_plain_search(lattice: Model) {
 
 test "it counts and visits just what a plain search finds" (seed: u32) {
   var rng = random.new(seed)
-  expect_plain_search(reference.random_split_model(edit rng))
+  expect_plain_search(generators.random_split_model(edit rng))
 }
 
 test "it's right on the top sites, with nothing to move, and where hops cancel" {

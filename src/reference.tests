@@ -1,13 +1,10 @@
 // The stepper in its plain form: two tables of entries, both filled afresh in every step. It fixes
 // the order of each sum, and so the rounding that decides which of two equal weights is kept.
 import random
-import ./arrangement { Statistics }
 import ./hamiltonian { Hamiltonian }
 import ./layout { Layout }
-import ./model { Bond, Model }
-import ./model_file
+import ./model { Model }
 import ./plain { State }
-import ./ranking
 import ./stepper { Report }
 
 pub data Entry { pattern: u64, weight: F64 }
@@ -23,7 +20,7 @@ fn draw_site_codes() -> List<Int> {
   List.filled_by(64, _ => rng.below(1 << 32))
 }
 
-fn shard_of(pattern: u64, shard_count: Int) -> Int {
+pub fn shard_of(pattern: u64, shard_count: Int) -> Int {
   var code = 0
   for site in 0..pattern.bit_width() {
     if (pattern >> site) & 1 == 1 { code ^= site_codes[site] }
@@ -196,79 +193,4 @@ pub fn Reference.step(edit self, stirs: Bool, ceiling: Int = Int.max_value()) ->
       variance: none,
     }
   }
-}
-
-// A ring of 4 to 14 sites with a few more bonds. Its strengths are halves, so that weights often
-// tie or cancel.
-pub fn random_model(edit rng: random.Rng) -> Model {
-  sites = 4 + rng.below(11)
-  var text = "particles {Statistics.all[rng.below(2)].name}\nstart 1"
-  for _ in 1..sites { text.add("{rng.below(2)}") }
-  text.add("\nring {F64(2 * rng.below(4) - 3) / 2.0} {rng.below(4) - 1}")
-  for _ in 0..rng.below(10) {
-    site = rng.below(sites)
-    other = (site + 1 + rng.below(sites - 1)) % sites
-    text.add("\nbond {site} {other} {F64(rng.below(7) - 3) / 2.0} {rng.below(3) - 1}")
-  }
-
-  model_file.parse(text)
-}
-
-// Hops join its sites into up to five sets, which only energies connect. Half of these models have
-// a mixed start.
-pub fn random_split_model(edit rng: random.Rng) -> Model {
-  sites = 2 + rng.below(11)
-  var text = "particles {Statistics.all[rng.below(2)].name}\nstart 1"
-  for _ in 1..sites { text.add("{rng.below(2)}") }
-
-  set_count = 1 + rng.below(5)
-  sets = List.filled_by(sites, _ => rng.below(set_count))
-  for _ in 0..3 * sites {
-    site = rng.below(sites)
-    other = (site + 1 + rng.below(sites - 1)) % sites
-    hopping = if sets[site] == sets[other] { F64(1 + rng.below(3)) / 2.0 } else { 0.0 }
-    text.add("\nbond {site} {other} {hopping} {rng.below(3) - 1}")
-  }
-
-  with_random_start(model_file.parse(text), [1, 6][rng.below(2)], edit rng)
-}
-
-// Each particle hops between two sites that the hash doesn't tell apart, in up to this many shards.
-pub fn crowded_pairs(pairs: Int, shard_count: Int) -> Model {
-  var unpaired = Map<Int, Int>(), bonds = List<Bond>()
-  for high in 0..64 {
-    shard = shard_of(u64(1) << high, shard_count)
-    match unpaired.swap_remove(shard) {
-      some(low) => bonds.push(Bond { low, high, hopping: 1.0, energy: 0.0 })
-      none => unpaired[shard] = high
-    }
-  }
-
-  start = plain.only(bonds[..pairs].sum(bond => u64(1) << bond.low))
-  Model { statistics: :bosons, sites: 64, start, bonds: bonds[..pairs] }
-}
-
-// The same model, started from up to `most` arrangements. Their weights often tie or cancel.
-pub fn with_random_start(lattice: Model, most: Int, edit rng: random.Rng) -> Model {
-  var sites = List.filled_by(lattice.sites, site => u64(1) << site), start = Map<u64, F64>()
-  for _ in 0..most {
-    rng.shuffle(edit sites)
-    start[sites[..lattice.particles()].sum()] = [-1.0, -0.5, 0.3, 1.0][rng.below(4)]
-  }
-
-  Model {
-    ..lattice,
-    start: start.map((arrangement, weight) => ranking.Entry { arrangement, weight }),
-  }
-}
-
-// Its weights are small whole numbers, and some are 0.
-pub fn random_state(lattice: Model, edit rng: random.Rng) -> State {
-  var state = plain.start_of(lattice)
-  for _ in 0..300 {
-    pattern = u64(rng.below(1 << lattice.sites))
-    if pattern.count_ones() == lattice.particles() { state[pattern] = F64(rng.below(5) - 2) }
-  }
-
-  state
 }

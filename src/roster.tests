@@ -1,4 +1,5 @@
-import ./plain { Quarters, State }
+import ./helpers/generators { Quarters }
+import ./plain { State }
 import ./rosters { kept_state }
 
 // Every pattern has 32 particles.

@@ -1,15 +1,15 @@
 import random
 import ./hamiltonian { Hamiltonian }
+import ./helpers/generators
 import ./plain
-import ./reference
 import ./rosters { roster_of }
 
 test "routes give each arrangement that's reached one sum, which is the plain version's" (
   seed: u32,
 ) {
   var rng = random.new(seed)
-  lattice = reference.random_model(edit rng)
-  state = reference.random_state(lattice, edit rng)
+  lattice = generators.random_model(edit rng)
+  state = generators.random_state(lattice, edit rng)
   operator = Hamiltonian(lattice)
   var members = roster_of(state, 1 << rng.below(3))
   members.regroup(1 << rng.below(3), size => 2 * size)

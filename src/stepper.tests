@@ -1,8 +1,9 @@
 import math { pi }
 import random
+import ./helpers/generators { SmallModel }
 import ./layout
 import ./model_file
-import ./plain { SmallModel, State }
+import ./plain { State }
 import ./reach { Reach }
 import ./reference { Reference }
 import ./rosters { all_sums, bytes_in, kept_state }
@@ -174,13 +175,13 @@ fn small_layout(shard_count: Int, shard_slots: Int) -> Layout {
 
 test "generated models step as the reference does, bit for bit" (seed: u32) {
   var rng = random.new(seed)
-  lattice = reference.random_model(edit rng)
+  lattice = generators.random_model(edit rng)
   expect_reference_steps(lattice, small_layout(1 << rng.below(5), 40 + rng.below(40)), 8)
 }
 
 test "under rising ceilings, generated models step as the reference does" (seed: u32) {
   var rng = random.new(seed)
-  lattice = reference.random_model(edit rng)
+  lattice = generators.random_model(edit rng)
   (low, rise) = (1 + rng.below(10), 1 + rng.below(30))
   plan = small_layout(1 << rng.below(5), 40 + rng.below(40))
   expect_reference_steps(lattice, plan, 3, ceilings: [low, low + rise, 1000])
@@ -189,7 +190,7 @@ test "under rising ceilings, generated models step as the reference does" (seed:
 test "from a mixed start, generated models step as the reference does" (seed: u32) {
   var rng = random.new(seed)
   lattice =
-    reference.with_random_start(reference.random_model(edit rng), 2 + rng.below(6), edit rng)
+    generators.with_random_start(generators.random_model(edit rng), 2 + rng.below(6), edit rng)
   expect_reference_steps(lattice, small_layout(1 << rng.below(4), 250), 6)
 }
 
@@ -198,7 +199,7 @@ test "step 0 reports on all of a mixed start, and the rules hold from there" (
   seed: u32,
 ) {
   var rng = random.new(seed)
-  lattice = reference.with_random_start(small.build(), 2 + rng.below(20), edit rng)
+  lattice = generators.with_random_start(small.build(), 2 + rng.below(20), edit rng)
   var stepper = Stepper(lattice, small_layout(1 << rng.below(3), 80), plenty)
   expect checked_step(edit stepper, lattice, stirs: false).discarded == 0.0
   expect kept_state(stepper.source.members) == plain.start_of(lattice)
@@ -213,7 +214,7 @@ test "step 0 reports on all of a mixed start, and the rules hold from there" (
 test "a start is refused just if the reference would prune it, and otherwise fits" (seed: u32) {
   var rng = random.new(seed)
   lattice =
-    reference.with_random_start(reference.random_model(edit rng), 1 + rng.below(30), edit rng)
+    generators.with_random_start(generators.random_model(edit rng), 1 + rng.below(30), edit rng)
   plan = small_layout(1 << rng.below(4), 40 + rng.below(40))
   var slow = Reference(lattice, plan)
   fits = slow.step(stirs: false).kept == lattice.start.size

@@ -1,6 +1,7 @@
+import ./helpers/generators { Quarters, SmallModel }
 import ./model { Model }
 import ./model_file
-import ./plain { Quarters, SmallModel, State }
+import ./plain { State }
 import ./rosters { all_sums, roster_of }
 import ./sizes
 
@@ -32,7 +33,7 @@ test "the sums, the energy and the variance are the plain version's" (
   weights: [Quarters; 64],
 ) {
   lattice = small.build()
-  state = plain.state_from(lattice, weights)
+  state = generators.state_from(lattice, weights)
   (moments, sums) = spread_state(lattice, state, each(1, 4), 32)
   expect moments.energy.is_near(plain.energy(lattice, state), 1e-12)
   expect moments.variance is some(found) and found.is_near(plain.variance(lattice, state), 1e-11)

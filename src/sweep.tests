@@ -1,11 +1,11 @@
 import random
+import ./helpers/generators
 import ./model { Model }
 import ./plain
-import ./reference
 
 test "a sweep gives the plain version's sums" (seed: u32) {
   var rng = random.new(seed)
-  drawn = reference.random_model(edit rng)
+  drawn = generators.random_model(edit rng)
   bonds = drawn.bonds.map(bond => Bond { ..bond, hopping: bond.hopping.abs() })
   lattice = Model { ..drawn, statistics: :bosons, bonds }
   sweep = Sweep(Census(lattice), lattice.bonds)

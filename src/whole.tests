@@ -1,4 +1,5 @@
 import random
+import ./helpers/generators
 import ./model_file
 import ./plain { State }
 import ./reference { Reference }
@@ -48,8 +49,8 @@ fn expect_reference_steps(lattice: Model, steps: Int) {
 }
 
 test "a model that suits it steps as the reference does" (seed: u32) {
-  var rng = random.new(seed), lattice = reference.random_model(edit rng)
-  while not suits(lattice, roomy) { lattice = reference.random_model(edit rng) }
+  var rng = random.new(seed), lattice = generators.random_model(edit rng)
+  while not suits(lattice, roomy) { lattice = generators.random_model(edit rng) }
   expect_reference_steps(lattice, 7)
 }
 
