@@ -1,8 +1,8 @@
 import random
 import ./hamiltonian { Hamiltonian }
 import ./helpers/generators
+import ./helpers/tables
 import ./plain
-import ./rosters
 import ./router { Router }
 
 // So few slots make many targets share a home.
@@ -12,7 +12,7 @@ test "routes that are patched again and again give the plain version's sums" (se
   var rng = random.new(seed)
   lattice = generators.random_model(edit rng)
   operator = Hamiltonian(lattice)
-  var members = rosters.roster_of(plain.start_of(lattice), 1 << rng.below(2))
+  var members = tables.roster_of(plain.start_of(lattice), 1 << rng.below(2))
   members.regroup(2, _ => 400)
   var fresh = Router(shard_slots), patcher = Patcher(shard_slots)
   var stored = List.filled_by(members.buckets.size, bucket => {
@@ -22,13 +22,13 @@ test "routes that are patched again and again give the plain version's sums" (se
   for _ in 0..4 {
     state = generators.random_state(lattice, edit rng)
     before = copy members.buckets
-    rosters.keep_state(edit members, state)
+    tables.keep_state(edit members, state)
     expect members.admit()
     var found = Map<u64, F64>()
     for bucket, edit routed in stored {
       from = Stage { operator, members, bucket }
       expect patcher.patch(edit routed, from, before)
-      rosters.add_sums(edit found, from, routed, -1.0)
+      tables.add_sums(edit found, from, routed, -1.0)
     }
 
     expect found == plain.apply(lattice, plain.largest(state, state.size))

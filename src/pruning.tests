@@ -2,10 +2,10 @@ import random
 import ./engine { Engine }
 import ./hamiltonian { Hamiltonian }
 import ./helpers/generators
+import ./helpers/tables { all_sums, bytes_in, kept_state, roster_of }
 import ./model { Model }
 import ./model_file
 import ./plain
-import ./rosters { all_sums, bytes_in, kept_state, roster_of }
 import ./sharding
 import ./stepper { Stepper }
 

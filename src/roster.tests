@@ -1,6 +1,6 @@
 import ./helpers/generators { Quarters }
+import ./helpers/tables { kept_state }
 import ./plain { State }
-import ./rosters { kept_state }
 
 // Every pattern has 32 particles.
 fn half_filled(drawn: [(u32, Quarters)]) -> State {
@@ -12,7 +12,7 @@ test "regrouping sorts members by their hash, and keeps just those that are kept
 ) {
   state = half_filled(drawn)
   var members = Roster(32, each(1, 4))
-  rosters.keep_state(edit members, state)
+  tables.keep_state(edit members, state)
   members.regroup(each(1, 8), size => size)
   expect kept_state(members) == plain.largest(state, state.size)
   expect_sorted(members)
@@ -21,7 +21,7 @@ test "regrouping sorts members by their hash, and keeps just those that are kept
 fn expect_sorted(members: Roster) {
   expect members.buckets.sum(bucket => Int(bucket.size)) == members.kept_count()
   expect not members.has_recruits()
-  rosters.expect_in_buckets(members)
+  tables.expect_in_buckets(members)
 }
 
 test "recruits take spare ids, and none is lost if there are too few" (
@@ -29,10 +29,10 @@ test "recruits take spare ids, and none is lost if there are too few" (
 ) {
   state = half_filled(drawn)
   var members = Roster(32, each(1, 4))
-  rosters.keep_state(edit members, plain.largest(state, state.size / 2))
+  tables.keep_state(edit members, plain.largest(state, state.size / 2))
   spare = each(1, state.size)
   members.regroup(2, size => size + spare)
-  rosters.keep_state(edit members, state)
+  tables.keep_state(edit members, state)
   if not members.admit() {
     expect spare == 1 and kept_state(members) == plain.largest(state, state.size)
     members.regroup(2, size => size)

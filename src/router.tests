@@ -1,8 +1,8 @@
 import random
 import ./hamiltonian { Hamiltonian }
 import ./helpers/generators
+import ./helpers/tables { roster_of }
 import ./plain
-import ./rosters { roster_of }
 
 test "routes give each arrangement that's reached one sum, which is the plain version's" (
   seed: u32,
@@ -16,7 +16,7 @@ test "routes give each arrangement that's reached one sum, which is the plain ve
   var router = Router(100), found = Map<u64, F64>()
   for bucket in 0..members.buckets.size {
     from = Stage { operator, members, bucket }
-    rosters.add_sums(edit found, from, router.route(from), -1.0)
+    tables.add_sums(edit found, from, router.route(from), -1.0)
   }
 
   expect found == plain.apply(lattice, plain.largest(state, state.size))

@@ -1,12 +1,12 @@
 import math { pi }
 import random
 import ./helpers/generators { SmallModel }
+import ./helpers/tables { all_sums, bytes_in, kept_state }
 import ./layout
 import ./model_file
 import ./plain { State }
 import ./reach { Reach }
 import ./reference { Reference }
-import ./rosters { all_sums, bytes_in, kept_state }
 import ./router { Router }
 
 const plenty = 1 << 30
@@ -40,7 +40,7 @@ fn checked_step(edit stepper: Stepper, lattice: Model, stirs: Bool) -> Report {
   sums = stepper.second_table()
   report = stepper.step_and_stir(stirs, measures: true)
   kept = kept_state(stepper.source.members)
-  rosters.expect_in_buckets(stepper.source.members)
+  tables.expect_in_buckets(stepper.source.members)
   expect report.reached == sums.size and report.kept == kept.size
   expect 0.0 < report.occupancy <= 1.0
   chosen = plain.largest(sums, kept.size)
@@ -163,7 +163,7 @@ fn expect_reference_steps(lattice: Model, plan: Layout, steps: Int, ceilings: [Q
     expect Report { ..report, discarded: 0.0 } == Report { ..expected, discarded: 0.0 }
     expect (report.discarded - expected.discarded).abs() <= 1e-12 * expected.discarded
     expect kept_state(stepper.source.members) == slow.kept_state()
-    rosters.expect_in_buckets(stepper.source.members)
+    tables.expect_in_buckets(stepper.source.members)
   }
 }
 

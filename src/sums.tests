@@ -1,8 +1,8 @@
 import ./helpers/generators { Quarters, SmallModel }
+import ./helpers/tables { all_sums, roster_of }
 import ./model { Model }
 import ./model_file
 import ./plain { State }
-import ./rosters { all_sums, roster_of }
 import ./sizes
 
 // Spreads twice, so that any routes that there was room for are used again.

@@ -1,9 +1,9 @@
 import random
 import ./helpers/generators
+import ./helpers/tables { bytes_in }
 import ./model_file
 import ./plain { State }
 import ./reference { Reference }
-import ./rosters { bytes_in }
 
 const roomy = Layout { shard_count: 2, kept_slots: 20_000, sum_slots: 6000, max_kept: 4000 }
 

@@ -1,15 +1,15 @@
 // Helpers that move a state between the tables and the Map that the plain version uses.
 import bytes
-import ./plain { State }
-import ./ranking
-import ./roster { Roster }
-import ./seating { Seat }
-import ./sizes
-import ./sharding { ShardCount }
-import ./router { Router }
-import ./routes { Routes }
-import ./stage { Stage }
-import ./sums { Source, SumShard }
+import ../plain { State }
+import ../ranking
+import ../roster { Roster }
+import ../router { Router }
+import ../routes { Routes }
+import ../seating { Seat }
+import ../sharding { ShardCount }
+import ../sizes
+import ../stage { Stage }
+import ../sums { Source, SumShard }
 
 // The memory that a value holds, by the runtime's own count.
 pub fn bytes_in<T: Owned>(value: T) -> Int {
