@@ -5,9 +5,9 @@ import ./hamiltonian { Hamiltonian }
 import ./layout { Layout }
 import ./model { Model }
 import ./plain { State }
+import ./ranking { Entry }
 import ./stepper { Report }
 
-pub data Entry { pattern: u64, weight: F64 }
 pub type Slots = List<Entry?>
 
 fn capacity(slot_count: Int) -> Int { (slot_count - 1) * 3 / 4 }
@@ -42,9 +42,9 @@ pub fn add_all(edit to: [Entry?], from: [Entry?]) -> Bool {
     while not waiting.is_empty() {
       if round == to.size { return false }
       waiting.retain(entry => {
-        at = (home(entry.pattern, to.size) + round) % to.size
+        at = (home(entry.arrangement, to.size) + round) % to.size
         found = to[at] else Entry { ..entry, weight: 0.0 }
-        if found.pattern != entry.pattern { return true }
+        if found.arrangement != entry.arrangement { return true }
         to[at] = Entry { ..entry, weight: found.weight + entry.weight }
         false
       })
@@ -64,7 +64,7 @@ pub fn neighbor_energy(operator: Hamiltonian, pattern: u64) -> F64 {
 }
 
 fn state_of(shards: [Slots]) -> State {
-  Map.of(shards.flat_map(slots => entries(slots)), entry => (entry.pattern, entry.weight))
+  Map.of(shards.flat_map(slots => entries(slots)), entry => (entry.arrangement, entry.weight))
 }
 
 // Returns the table of the largest entries, and the squared weights that were kept and discarded.
@@ -74,7 +74,7 @@ fn prune(shards: [Slots], quota: Int) -> (List<Slots>, F64, F64) {
   for slots in shards {
     var survivors = copy slots
     for edit slot in survivors {
-      if slot is some(entry) and not largest.has(entry.pattern) {
+      if slot is some(entry) and not largest.has(entry.arrangement) {
         discarded += entry.weight * entry.weight
         slot = none
       }
@@ -93,7 +93,7 @@ fn prune(shards: [Slots], quota: Int) -> (List<Slots>, F64, F64) {
 fn stir(edit shards: [Slots]) -> F64 {
   for edit slots in shards {
     for edit slot in slots {
-      if edit slot is some(entry) { entry.weight *= plain.factor(entry.pattern) }
+      if edit slot is some(entry) { entry.weight *= plain.factor(entry.arrangement) }
     }
   }
 
@@ -111,8 +111,8 @@ pub type Reference {
 
 pub fn Reference.new(lattice: Model, plan: Layout) -> Reference {
   var sums = List<Slots>.filled(plan.shard_count, [])
-  for pattern, weight in plain.start_of(lattice) {
-    sums[shard_of(pattern, plan.shard_count)].push(Entry { pattern, weight })
+  for arrangement, weight in plain.start_of(lattice) {
+    sums[shard_of(arrangement, plan.shard_count)].push(Entry { arrangement, weight })
   }
 
   Reference { lattice, operator: Hamiltonian(lattice), plan, kept: [], sums, quota: plan.max_kept }
@@ -124,7 +124,10 @@ pub fn Reference.kept_state(self) -> State { state_of(@kept) }
 fn Reference.spread_into(self, index: Int, scale: F64) -> Slots? {
   var slots = List<Entry?>.filled(@plan.sum_slots / @plan.shard_count, none)
   stays = @kept[index].map(slot => slot.map(entry => {
-    Entry { ..entry, weight: -neighbor_energy(@operator, entry.pattern) * (scale * entry.weight) }
+    Entry {
+      ..entry,
+      weight: -neighbor_energy(@operator, entry.arrangement) * (scale * entry.weight),
+    }
   }))
 
   if not add_all(edit slots, stays) { return none }
@@ -132,9 +135,17 @@ fn Reference.spread_into(self, index: Int, scale: F64) -> Slots? {
     hop = hopping.hop
     var moved = copy @kept[index ^ shard_of(hop.ends, @plan.shard_count)]
     for edit slot in moved {
-      if slot is some(entry) and hop.is_open(entry.pattern) {
-        strength = if hop.flips_sign(entry.pattern) { -hopping.strength } else { hopping.strength }
-        slot = Entry { pattern: hop.apply(entry.pattern), weight: strength * scale * entry.weight }
+      if slot is some(entry) and hop.is_open(entry.arrangement) {
+        strength = if hop.flips_sign(entry.arrangement) {
+          -hopping.strength
+        } else {
+          hopping.strength
+        }
+
+        slot = Entry {
+          arrangement: hop.apply(entry.arrangement),
+          weight: strength * scale * entry.weight,
+        }
       } else {
         slot = none
       }
@@ -166,13 +177,13 @@ pub fn Reference.step(edit self, stirs: Bool, ceiling: Int = Int.max_value()) ->
     @sums = spread.filter_map(slots => slots)
     product = state_of(@sums)
     energy = -@kept.sum(slots => {
-      entries(slots).sum(entry => scale * entry.weight * product[entry.pattern])
+      entries(slots).sum(entry => scale * entry.weight * product[entry.arrangement])
     })
 
     shift = plain.shift_for(@lattice, energy)
     for edit slots in @sums {
       for edit slot in slots {
-        if edit slot is some(entry) and state.get(entry.pattern) is some(weight) {
+        if edit slot is some(entry) and state.get(entry.arrangement) is some(weight) {
           entry.weight += shift * (scale * weight)
         }
       }

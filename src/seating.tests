@@ -1,11 +1,12 @@
 import random
-import ./reference { Entry }
+import ./ranking { Entry }
+import ./reference
 
 test "arrangements get the slots that the reference gives them" (seed: u32) {
   var rng = random.new(seed)
   from = List.filled_by(rng.below(700), turn => {
     pattern = u64(rng.below(1 << 40) << 10 | turn)
-    if rng.below(4) == 0 { none } else { Entry { pattern, weight: F64(turn) } }
+    if rng.below(4) == 0 { none } else { Entry { arrangement: pattern, weight: F64(turn) } }
   })
 
   // An entry's weight is its turn and its id. Every fifth is a bystander.
@@ -14,7 +15,11 @@ test "arrangements get the slots that the reference gives them" (seed: u32) {
   for turn, slot in from {
     entry = slot else continue
     id = if turn % 5 == 0 { bystander } else { u16(turn) }
-    arrivals.push(Arrival { id, home: u16(home_slot(slot_count, entry.pattern)), turn: u32(turn) })
+    arrivals.push(Arrival {
+      id,
+      home: u16(home_slot(slot_count, entry.arrangement)),
+      turn: u32(turn),
+    })
   }
 
   var to = List<Entry?>.filled(slot_count, none), expected = List<Seat>()
