@@ -20,7 +20,7 @@ test "no stirred energy is below the true lowest, whether or not it's pruned" (s
   lattice = with_and_without_signs(small.build())
   var state = Engine(lattice, each(416, 1 << 20), none)
   for step in 0..8 {
-    energy = state.step(stirs: 1 <= step <= 5).energy
+    energy = state.step(stirs: plain.stirs_in(step)).energy
     expect not plain.is_below_every_level(lattice, energy + 1e-9)
   }
 }
@@ -29,7 +29,7 @@ test "measuring the variance changes no other number" (small: SmallModel) {
   var measured = Engine(with_and_without_signs(small.build()), each(416, 1 << 20), none)
   var unmeasured = copy measured
   for step in 0..8 {
-    stirs = 1 <= step <= 5
+    stirs = plain.stirs_in(step)
     report = measured.step(stirs, measures: true)
     expect report.variance is not none
     expect Report { ..report, variance: none } == unmeasured.step(stirs)

@@ -73,6 +73,8 @@ pub fn largest(state: State, count: Int) -> State {
   Map.of_pairs(ranked.last_items(count).list())
 }
 
+pub fn stirs_in(step: Int) -> Bool { 1 <= step <= 5 }
+
 pub fn factor(pattern: u64) -> F64 { 1.0 + F64(Int(37 * i128(pattern) % 101)) / 100.0 }
 
 pub fn stirred(state: State) -> State {

@@ -61,7 +61,7 @@ fn peak_of_run(lattice: Model, memory_bytes: Int, steps: Int) -> Int {
   var state = Engine(lattice, memory_bytes, none), peak = 0
   is_stirred = each(false, true)
   for step in 0..steps {
-    _ = state.step(stirs: is_stirred and 1 <= step <= 5)
+    _ = state.step(stirs: is_stirred and plain.stirs_in(step))
     peak = max(peak, held_bytes(state))
   }
 

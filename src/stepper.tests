@@ -68,7 +68,7 @@ test "every step keeps the rules, however tight the memory" (small: SmallModel, 
   for step in 0..5 {
     expect not plain.is_below_every_level(
       lattice,
-      checked_step(edit stepper, lattice, stirs and step > 0).energy + 1e-9,
+      checked_step(edit stepper, lattice, stirs and plain.stirs_in(step)).energy + 1e-9,
     )
     expect stepper.stored_bytes() <= memory_bytes
   }
@@ -79,7 +79,10 @@ test "the rules hold through overflows, on 64 sites and several shards" {
   lattice = model_file.parse("particles fermions\nstart {"1001".repeat(16)}\ntorus 8 1 0.5")
   var stepper = stepper_for(lattice, 600_000, none)
   stirs = each(false, true)
-  for step in 0..5 { _ = checked_step(edit stepper, lattice, stirs and step > 0) }
+  for step in 0..5 {
+    _ = checked_step(edit stepper, lattice, stirs and plain.stirs_in(step))
+  }
+
   expect stepper.summed.shards.size > 1 and stepper.quota < stepper.plan.max_kept
 }
 
@@ -89,7 +92,9 @@ test "a stirred step that overflows chooses by its sums, and multiplies each wei
   for step in 0..=5 {
     quota = stepper.quota
     offered = plain.largest(stepper.second_table(), quota).size
-    if checked_step(edit stepper, torus, stirs: step > 0).kept < offered { overflows += 1 }
+    if checked_step(edit stepper, torus, stirs: plain.stirs_in(step)).kept < offered {
+      overflows += 1
+    }
   }
 
   expect overflows > 0
@@ -156,7 +161,7 @@ fn expect_reference_steps(lattice: Model, plan: Layout, steps: Int, ceilings: [Q
   var slow = Reference(lattice, plan)
   is_stirred = each(false, true)
   for step in 0..steps * max(ceilings.size, 1) {
-    stirs = is_stirred and 1 <= step <= 5
+    stirs = is_stirred and plain.stirs_in(step)
     ceiling = ceilings.get(step / steps) else Int.max_value()
     if not ceilings.is_empty() { stepper.set_ceiling(ceiling) }
     (report, expected) = (stepper.step_and_stir(stirs, measures: false), slow.step(stirs, ceiling))

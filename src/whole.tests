@@ -36,7 +36,7 @@ fn expect_reference_steps(lattice: Model, steps: Int) {
   var quick = WholeStepper(lattice, roomy), slow = Reference(lattice, roomy)
   is_stirred = each(false, true)
   for step in 0..steps {
-    stirs = is_stirred and 1 <= step <= 5
+    stirs = is_stirred and plain.stirs_in(step)
     if stirs { quick.stir() }
     stored = quick.stored_state(lattice)
     (report, expected) = (quick.step(measures: true), slow.step(stirs))
