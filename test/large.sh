@@ -1,22 +1,19 @@
 #!/bin/sh
 # Runs the built program, $PROGRAM, on large models whose energies are known exactly.
 set -e
-
-expect_estimate() {
-  awk "/^# lowest estimate/ { error = \$4 - ($1); found = 1 }
-    END { exit !(found && error < 1e-8 && error > -1e-8) }" out || { tail -3 out; exit 1; }
-}
+. "$(dirname "$0")/checks.sh"
 
 # Nine free fermions on a ring of 20 have 167,960 arrangements, which all fit.
 printf 'particles fermions\nstart 1010101010 0101010100\nring 1 0\n' > ring
+ring_energy='-2 * sin(9 * pi / 20) / sin(pi / 20)'
 "$PROGRAM" ring --tolerance 1e-11 > out
 grep -q ' 167960  0.000e+00' out
-expect_estimate '-2 * sin(9 * atan2(0, -1) / 20) / sin(atan2(0, -1) / 20)'
+expect_estimate out "$ring_energy"
 
 # Stirring doesn't keep a run from the true energy.
 "$PROGRAM" ring --stir --tolerance 1e-11 --steps 2000 > stirred_ring
-cp stirred_ring out
-expect_estimate '-2 * sin(9 * atan2(0, -1) / 20) / sin(atan2(0, -1) / 20)'
+expect_estimate stirred_ring "$ring_energy"
+expect_same_on_one_core stirred_ring ring --stir --tolerance 1e-11 --steps 2000
 
 # The largest model has all 2,016 bonds on 64 sites. One fermion has -63, and each of the others 1.
 # Every arrangement two hops from the start gets contributions that have to cancel.
@@ -26,29 +23,23 @@ awk 'BEGIN {
   for (i = 0; i < 64; i++) for (j = 0; j < i; j++) printf "\nbond %d %d 1 0", i, j
 }' > complete
 "$PROGRAM" complete --memory 16M --steps 80 > out
-expect_estimate -32
+expect_estimate out -32
+expect_same_on_one_core out complete --memory 16M --steps 80
 
 # Its stirred steps overflow, and have to keep fewer.
 "$PROGRAM" complete --stir --memory 16M --steps 8 > stirred_complete
 awk '!/^#/ && $2 < -32 - 1e-8 { exit 1 }' stirred_complete
+expect_same_on_one_core stirred_complete complete --stir --memory 16M --steps 8
 
 # It climbs the longest ladder, whose top rungs don't fit.
 rungs=1,2,3,4,6,8,12,16,24,32,64,128,256,1024,4096,1000000
 "$PROGRAM" complete --stir --memory 16M --steps 2 --ladder $rungs > climbed_complete
 awk '!/^#/ && ($2 < -32 - 1e-8 || $7 < 0) { exit 1 }' climbed_complete
 grep -q '^# end of rung 16$' climbed_complete
+expect_same_on_one_core climbed_complete complete --stir --memory 16M --steps 2 --ladder $rungs
 
 # The ring's variance falls with its error, and measuring it changes no other number.
 "$PROGRAM" ring --stir --tolerance 1e-11 --steps 2000 --variance > measured_ring
 cut -c 1-72 measured_ring | cmp - stirred_ring
 awk '!/^#/ { last = $7 } END { exit !(0 < last && last < 1e-8) }' measured_ring
-
-# Threads share each table, and mustn't change a digit of the output.
-if taskset -c 0 true 2> /dev/null; then
-  taskset -c 0 "$PROGRAM" complete --memory 16M --steps 80 > alone
-  cmp out alone
-  taskset -c 0 "$PROGRAM" complete --stir --memory 16M --steps 8 | cmp - stirred_complete
-  taskset -c 0 "$PROGRAM" ring --stir --tolerance 1e-11 --steps 2000 | cmp - stirred_ring
-  taskset -c 0 "$PROGRAM" complete --stir --memory 16M --steps 2 --ladder $rungs | cmp - climbed_complete
-  taskset -c 0 "$PROGRAM" ring --stir --tolerance 1e-11 --steps 2000 --variance | cmp - measured_ring
-fi
+expect_same_on_one_core measured_ring ring --stir --tolerance 1e-11 --steps 2000 --variance

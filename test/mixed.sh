@@ -1,13 +1,13 @@
 #!/bin/sh
 # Runs the built program, $PROGRAM, from large mixed starts.
 set -e
+. "$(dirname "$0")/checks.sh"
 
 # Nine free fermions on a ring of 18. A pattern minus its shifted copy lifts the highest one from
 # momentum 4 to momentum 13.
 printf 'particles fermions\nstart 101010101010101010\nstart 010101010101010101 weight -1\nring 1 0\n' > ring
 "$PROGRAM" ring --tolerance 1e-11 > out
-awk '/^# lowest estimate/ { pi = atan2(0, -1); error = $4 + 2 / sin(pi / 18) - 4 * cos(4 * pi / 9); found = 1 }
-  END { exit !(found && error < 1e-8 && error > -1e-8) }' out || { tail -3 out; exit 1; }
+expect_estimate out '-2 / sin(pi / 18) + 4 * cos(4 * pi / 9)'
 
 # These 60,000 lines have 20,000 arrangements of 64 sites, each with three weights. Their sums fill
 # many shards, and many tie.
@@ -27,9 +27,7 @@ options='--stir --variance --steps 6'
 "$PROGRAM" forward $options > out
 awk '$1 == 0 { found = $3 == 20000 && $5 == 20000 && $6 == 0 } END { exit !found }' out
 "$PROGRAM" sorted $options | cmp - out
-if taskset -c 0 true 2> /dev/null; then
-  taskset -c 0 "$PROGRAM" sorted $options | cmp - out
-fi
+expect_same_on_one_core out sorted $options
 
 # In 8M they could all be kept, but their sums would overflow.
 expect_refusal() {
