@@ -140,15 +140,7 @@ pub fn Engine.step(edit self, stirs: Bool, measures: Bool = false) -> Report {
   }
 
   match edit self {
-    :general(state) => {
-      report = state.step(measures)
-      if not stirs { return report }
-
-      spec chosen = state.source.members
-      moments = state.stir(measures)
-      proof pruning.stirring_leaves_the_kept_largest(chosen, state.source.members)
-      Report { ..report, energy: moments.energy, variance: moments.variance }
-    }
+    :general(state) => state.step(stirs, measures)
     :whole(state) => {
       if stirs { state.stir() }
       state.step(measures)

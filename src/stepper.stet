@@ -143,7 +143,26 @@ pub fn Stepper.set_ceiling(edit self, ceiling: Quota) { @ceiling = ceiling }
 pub fn Stepper.allowance(self) -> Quota { min(@quota, @ceiling) }
 
 // The first call reports on the start itself, which is kept already.
-pub fn Stepper.step(edit self, measures: Bool = false) -> Report {
+pub fn Stepper.step(edit self, stirs: Bool = false, measures: Bool = false) -> Report {
+  proved require @is_ready()
+  claim @is_ready() and @particles == old @particles
+  claim every pruning.discarded(members, shards) returned _ {
+    pruning.discards_less_than(members, shards, @source.members)
+  }
+
+  claim (result.variance is not none) == measures
+  claim @has_just_measured(Moments { energy: result.energy, variance: result.variance })
+
+  report = @prune_and_sum(measures)
+  if not stirs { return report }
+
+  spec chosen = @source.members
+  moments = @stir(measures)
+  proof pruning.stirring_leaves_the_kept_largest(chosen, @source.members)
+  Report { ..report, energy: moments.energy, variance: moments.variance }
+}
+
+fn Stepper.prune_and_sum(edit self, measures: Bool) -> Report {
   proved require @is_ready()
   claim @is_ready() and @particles == old @particles
   claim every pruning.discarded(members, shards) returned _ {
@@ -192,10 +211,9 @@ pub fn Stepper.step(edit self, measures: Bool = false) -> Report {
   }
 }
 
-// Stirs what the last step kept, sums it afresh, and returns its moments. Only a finished step
-// knows what it keeps, as an overflow has to prune the weights further while they're still its
-// sums.
-pub fn Stepper.stir(edit self, measures: Bool) -> Moments {
+// Stirs what's kept, sums it afresh, and returns its moments. This has to wait until the unstirred
+// sums have fitted, as an overflow has to prune the weights further while they're still unstirred.
+fn Stepper.stir(edit self, measures: Bool) -> Moments {
   proved require @is_ready()
   claim @is_ready() and @particles == old @particles
   claim @source.members.is_stirred_from(old @source.members)

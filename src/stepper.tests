@@ -28,17 +28,10 @@ fn Stepper.stored_bytes(self) -> Int {
   member_bytes * @source.members.size() + @summed.shards.sum(shard => shard.route_bytes())
 }
 
-fn Stepper.step_and_stir(edit self, stirs: Bool, measures: Bool) -> Report {
-  report = @step(measures)
-  if not stirs { return report }
-  moments = @stir(measures)
-  Report { ..report, energy: moments.energy, variance: moments.variance }
-}
-
 // Takes a step, and checks the rules in NOTES.md and each number in the report.
 fn checked_step(edit stepper: Stepper, lattice: Model, stirs: Bool) -> Report {
   sums = stepper.second_table()
-  report = stepper.step_and_stir(stirs, measures: true)
+  report = stepper.step(stirs, measures: true)
   kept = kept_state(stepper.source.members)
   tables.expect_in_buckets(stepper.source.members)
   expect report.reached == sums.size and report.kept == kept.size
@@ -164,7 +157,7 @@ fn expect_reference_steps(lattice: Model, plan: Layout, steps: Int, ceilings: [Q
     stirs = is_stirred and plain.stirs_in(step)
     ceiling = ceilings.get(step / steps) else Int.max_value()
     if not ceilings.is_empty() { stepper.set_ceiling(ceiling) }
-    (report, expected) = (stepper.step_and_stir(stirs, measures: false), slow.step(stirs, ceiling))
+    (report, expected) = (stepper.step(stirs, measures: false), slow.step(stirs, ceiling))
     expect Report { ..report, discarded: 0.0 } == Report { ..expected, discarded: 0.0 }
     expect (report.discarded - expected.discarded).abs() <= 1e-12 * expected.discarded
     expect kept_state(stepper.source.members) == slow.kept_state()
