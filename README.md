@@ -174,7 +174,7 @@ and the slope times V is at most twice the square root of V.
 
 **Choosing rungs**
 - Start with three, each twice the one before. Make the last as large as you can afford.
-- Look at `kept`. A rung is only a ceiling, and those that don't fit all end up alike. The torus keeps
+- Look at `kept`. A rung is only a limit, and those that don't fit all end up alike. The torus keeps
   about 158,000 in 64M, so 200,000, 400,000 and 800,000 give `none` there.
 - Give each rung enough steps for its energy and variance to settle. The torus needs about 60.
 - If the variance hardly falls, spread the rungs further apart, or raise them all.

@@ -4,7 +4,7 @@ import ./fitting
 import ./layout
 import ./model { Model }
 import ./pruning
-import ./ranking { Quota }
+import ./ranking { Count }
 import ./reach { Reach }
 import ./roster { Roster }
 import ./sizes
@@ -42,13 +42,13 @@ pub spec fn Engine.is_ready(self) -> Bool {
   }
 }
 
-// The tables are sized for `keep`. With a `first_ceiling`, steps keep no more than that until it's
-// raised.
+// The tables are sized for `keep`. With a `first_rung`, steps keep no more than that until
+// they climb.
 pub fn Engine.new(
   lattice: Model,
   memory_bytes: Int,
-  keep: Quota?,
-  first_ceiling: Quota? = none,
+  keep: Count?,
+  first_rung: Count? = none,
 ) -> Engine {
   claim if succeeds {
     result.is_ready() and result.particles() == lattice.particles()
@@ -58,38 +58,38 @@ pub fn Engine.new(
   claim if succeeds {
     (every entry in lattice.start { entry.arrangement.count_ones() == result.particles() })
       and not (keep is some(most) and lattice.start.size > most)
-      and not (first_ceiling is some(first) and lattice.start.size > first)
+      and not (first_rung is some(first) and lattice.start.size > first)
       and 5 * lattice.start.size * sizes.member_bytes <= 4 * memory_bytes
   }
 
   // Rule 11: it runs in any size that a refusal names.
-  claim if fitting.fits(lattice, memory_bytes, keep, first_ceiling) { succeeds }
+  claim if fitting.fits(lattice, memory_bytes, keep, first_rung) { succeeds }
 
   // The perfect hash, which leaves out the signs, never gets a mixed start.
   claim if succeeds and result is :whole(_) { lattice.start.size == 1 }
 
   reachable = Reach(lattice)
   plan = layout.for_model(lattice, reachable, keep, memory_bytes)
-  ceiling = first_ceiling else plan.max_kept
-  if lattice.start.size > ceiling { fail StartTooLarge {} }
+  rung = first_rung else plan.max_kept
+  if lattice.start.size > rung { fail StartTooLarge {} }
   all = lattice.arrangement_count()
-  if ceiling >= all
+  if rung >= all
       and all.ceil_div(max_swept_ratio) <= reachable.count
       and whole.suits(lattice, plan) {
     return :whole(WholeStepper(lattice, plan))
   }
 
   var state = Stepper(lattice, plan, memory_bytes)
-  state.set_ceiling(ceiling)
+  state.set_rung(rung)
   :general(state)
 }
 
-// The perfect hash has no ceiling to raise, as it's only used if the first lets it keep everything.
-pub fn Engine.raise_ceiling(edit self, ceiling: Quota) {
+// The perfect hash ignores rungs, as it's only used if the first lets it keep everything.
+pub fn Engine.climb_to(edit self, rung: Count) {
   proved require @is_ready()
   claim @is_ready() and @particles() == old @particles()
 
-  if edit self is :general(state) { state.set_ceiling(ceiling) }
+  if edit self is :general(state) { state.set_rung(rung) }
 }
 
 // The report has a variance just if the step `measures` it.

@@ -86,7 +86,7 @@ test "a mixed start keeps its signs, in a model whose hops have none" {
   for _ in 0..3 { expect state.step(stirs: false).energy.is_near(1.0, 1e-12) }
 }
 
-test "a start has to fit under --keep and under the first ceiling" {
+test "a start has to fit under --keep and under the first rung" {
   var lattice = model_file.parse("particles bosons\nstart 1000\nchain 1 0")
   lattice.start.push(Entry { arrangement: 0b10, weight: 1.0 })
   expect Engine(lattice, 1 << 20, 1) fails StartTooLarge {}
@@ -96,7 +96,7 @@ test "a start has to fit under --keep and under the first ceiling" {
   expect state.step(stirs: false).kept == 2
 }
 
-test "a model that could be kept whole is still pruned to its first ceiling" {
+test "a model that could be kept whole is still pruned to its first rung" {
   lattice = model_file.parse("particles bosons\nstart 101010\nring 1 1")
   first = each(5, 19, 20)
   var state = Engine(lattice, 1 << 20, 1000, first)
@@ -104,7 +104,7 @@ test "a model that could be kept whole is still pruned to its first ceiling" {
   for _ in 0..10 { expect state.step(stirs: false).kept <= first }
   expect state.step(stirs: false).kept == first
 
-  state.raise_ceiling(1000)
+  state.climb_to(1000)
   for _ in 0..3 { _ = state.step(stirs: false) }
   expect state.step(stirs: false).kept == 20
 }

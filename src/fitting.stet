@@ -5,7 +5,7 @@ import ./arrangement { Arrangement }
 import ./hamiltonian { Hamiltonian, Hopping }
 import ./layout { Layout }
 import ./model { Model }
-import ./ranking { Quota }
+import ./ranking { Count }
 import ./reach { Reach }
 import ./sharding { ShardCount }
 
@@ -51,26 +51,21 @@ fn count_sums(
 }
 
 // Whether a run with these limits can begin.
-pub spec fn fits(lattice: Model, memory_bytes: Int, keep: Quota?, first_ceiling: Quota?) -> Bool {
+pub spec fn fits(lattice: Model, memory_bytes: Int, keep: Count?, first_rung: Count?) -> Bool {
   plan = layout.for_model(lattice, Reach(lattice), keep, memory_bytes) catch _ { return false }
-  not (first_ceiling is some(first) and lattice.start.size > first) and holds_start(plan, lattice)
+  not (first_rung is some(first) and lattice.start.size > first) and holds_start(plan, lattice)
 }
 
 // Finds how far a limit that was refused has to be raised. Returns none if no higher one would do.
-pub fn least_memory(
-  lattice: Model,
-  refused_bytes: Int,
-  keep: Quota?,
-  first_ceiling: Quota?,
-) -> Int? {
-  proved require not fits(lattice, refused_bytes, keep, first_ceiling)
+pub fn least_memory(lattice: Model, refused_bytes: Int, keep: Count?, first_rung: Count?) -> Int? {
+  proved require not fits(lattice, refused_bytes, keep, first_rung)
 
   // Rule 11: a size that's named is enough, and one byte less isn't.
   claim if result is some(bytes) {
-    fits(lattice, bytes, keep, first_ceiling) and not fits(lattice, bytes - 1, keep, first_ceiling)
+    fits(lattice, bytes, keep, first_rung) and not fits(lattice, bytes - 1, keep, first_rung)
   }
 
-  if first_ceiling is some(first) and lattice.start.size > first { return none }
+  if first_rung is some(first) and lattice.start.size > first { return none }
   if keep is some(most) and lattice.start.size > most { return none }
 
   // More memory can make things worse, when it splits the shards unevenly. That only happens just
@@ -109,7 +104,7 @@ fn next_power_of_two(bytes: Int) -> Int {
 type Trials {
   lattice: read Model,
   reachable: Reach,
-  keep: Quota?,
+  keep: Count?,
   fullest: Map<ShardCount, Int> = Map(),
 }
   claim identical(@reachable, Reach(@lattice))

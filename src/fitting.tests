@@ -4,13 +4,13 @@ import ./helpers/generators
 import ./model_file
 import ./plain
 
-fn runs_in(lattice: Model, memory_bytes: Int, keep: Quota?) -> Bool {
+fn runs_in(lattice: Model, memory_bytes: Int, keep: Count?) -> Bool {
   var state = Engine(lattice, memory_bytes, keep) catch _ { return false }
   expect state.step(stirs: false).kept == lattice.start.size
   true
 }
 
-fn expect_least_memory(lattice: Model, refused_bytes: Int, keep: Quota?) -> Int {
+fn expect_least_memory(lattice: Model, refused_bytes: Int, keep: Count?) -> Int {
   bytes = least_memory(lattice, refused_bytes, keep, none) else panic("some size would do")
   expect bytes > refused_bytes
   expect runs_in(lattice, bytes, keep) and not runs_in(lattice, bytes - 1, keep)

@@ -1,7 +1,7 @@
 // Divides the memory limit between the two tables, which settles how much each of them may hold.
 import ./arrangement { max_sites }
 import ./model { Model }
-import ./ranking { Quota }
+import ./ranking { Count }
 import ./reach { Reach }
 import ./sizes { slot_bytes }
 import ./sharding { ShardCount }
@@ -17,16 +17,16 @@ const spread = 32
 pub type FanOut = Int where 1 <= it <= 1 + max_sites * (max_sites - 1) / 2
 
 pub data Demand {
-  arrangements: Quota,  // How many the tables could ever be given.
+  arrangements: Count,  // How many the tables could ever be given.
   fan_out: FanOut,
-  keep: Quota?,  // The user's limit on how many to keep.
+  keep: Count?,  // The user's limit on how many to keep.
 }
 
 pub data Layout {
   shard_count: ShardCount,
   kept_slots: Int,
   sum_slots: Int,
-  max_kept: Quota,
+  max_kept: Count,
   spare_capacity: Int = 0,  // What the shards can hold just because the sums were spread out.
 }
 
@@ -43,7 +43,7 @@ pub data TooLittleMemory {}
 // What may be kept, and the capacity, go by how many arrangements hops can reach. If there's room
 // for all their sums, more shards only change the rounding. Those keep more cores busy, and take in
 // a model that the hash divides unevenly.
-pub fn for_model(lattice: Model, reachable: Reach, keep: Quota?, memory_bytes: Int) -> Layout {
+pub fn for_model(lattice: Model, reachable: Reach, keep: Count?, memory_bytes: Int) -> Layout {
   claim if succeeds { result.is_within(keep, memory_bytes) }
   claim if memory_bytes >= 64 * 1024 { succeeds }
 
@@ -72,7 +72,7 @@ fn Layout.holds_all_sums(self, reachable: Reach) -> Bool {
   counts.all(count => count <= @shard_capacity())
 }
 
-pub spec fn Layout.is_within(self, keep: Quota?, memory_bytes: Int) -> Bool {
+pub spec fn Layout.is_within(self, keep: Count?, memory_bytes: Int) -> Bool {
   (@kept_slots + @sum_slots) * 16 <= memory_bytes
     // As many members as may be kept leave a fifth of the limit free.
     and 5 * @max_kept * sizes.member_bytes <= 4 * memory_bytes

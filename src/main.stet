@@ -11,7 +11,7 @@ import ./ladder { Ladder }
 import ./layout { TooLittleMemory }
 import ./model_file { ModelError }
 import ./output
-import ./ranking { Quota }
+import ./ranking { Count }
 import ./stepper { Report, StartTooLarge }
 import ./stirring
 
@@ -24,7 +24,7 @@ const max_settled_fall = 1e-6
 data Options {
   model: cli.File?,
   memory: ByteSize = default_memory,  // the most that the two tables may take, such as 500K or 2G
-  keep: Quota?,  // keep at most N arrangements, even if more would fit
+  keep: Count?,  // keep at most N arrangements, even if more would fit
   steps: Int where it >= 0 = 500,  // stop after N steps
   tolerance: Tolerance?,  // stop sooner, once a step changes the energy by less than this
   interval: Int where it >= 1 = 1,  // print only every Nth step, and the last
@@ -80,10 +80,10 @@ fn prepare(options: Options) -> Engine {
 
   text = io.reader_or_stdin(options.model?.path()).read_all().utf8_lossy()
   keep = options.ladder?.top() else options.keep
-  first_ceiling = options.ladder?.bottom()
+  first_rung = options.ladder?.bottom()
   lattice = model_file.parse(text)
-  Engine(lattice, options.memory.bytes, keep, first_ceiling) catch e {
-    bytes = fitting.least_memory(lattice, options.memory.bytes, keep, first_ceiling)
+  Engine(lattice, options.memory.bytes, keep, first_rung) catch e {
+    bytes = fitting.least_memory(lattice, options.memory.bytes, keep, first_rung)
       else fail ModelError { line_number: lattice.last_start_line, problem: :start_too_large }
     match e {
       TooLittleMemory {} => fail NeedsMemory { bytes, start_line: none }
@@ -146,8 +146,8 @@ fn climb(
   proved require state.is_ready()
 
   var ends = List<Point>()
-  for ceiling in limits.rungs {
-    state.raise_ceiling(ceiling)
+  for rung in limits.rungs {
+    state.climb_to(rung)
     last = run_rung(edit state, edit progress, options)
     variance = last.variance else panic("a ladder turns on --variance")
     ends.push(Point { energy: last.energy, variance })

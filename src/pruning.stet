@@ -2,7 +2,7 @@
 import math
 import parallel
 import ./candidates { Candidates }
-import ./ranking { Quota, Rank }
+import ./ranking { Count, Rank }
 import ./roster { Roster, Shard }
 import ./routes { Routes }
 import ./sample { Sample }
@@ -26,7 +26,7 @@ spec fn has_no_outsider_over(shard: SumShard, cutoff: Rank) -> Bool {
 }
 
 // The cutoff that leaves the `quota` largest of the members' sums. A zero is never left.
-fn cutoff_among_members(members: Roster, shards: [SumShard], quota: Quota) -> Rank {
+fn cutoff_among_members(members: Roster, shards: [SumShard], quota: Count) -> Rank {
   smallest_kept = shards.map(shard => shard.extremes.smallest_kept).min()
     else panic("a table has at least one shard")
   is_unchanged = members.kept_count() == quota
@@ -40,7 +40,7 @@ fn cutoff_among_members(members: Roster, shards: [SumShard], quota: Quota) -> Ra
 
 // Keeps the `quota` largest sums. If outsiders are among them, they're left enrolled in the roster.
 // If that's a lot of them, the roster is also left ungrouped, and the routes are freed.
-pub fn prune(edit source: Source, edit summed: SumTable, quota: Quota) {
+pub fn prune(edit source: Source, edit summed: SumTable, quota: Count) {
   proved require summed.is_complete_for(source.members)
   proved require sums.has_true_extremes(source.members, summed.shards)
   claim is_pruned(source, summed.shards) and source.members.has_scopes_of(old source.members)
@@ -62,7 +62,7 @@ pub fn prune(edit source: Source, edit summed: SumTable, quota: Quota) {
 type Search { floor: Rank, found: List<Candidates?>, is_upheaval: Bool }
 
 // Lowers a floor until `quota` sums pass it, or it's down to `least`.
-fn search_for_quota(source: Source, edit summed: SumTable, least: Rank, quota: Quota) -> Search {
+fn search_for_quota(source: Source, edit summed: SumTable, least: Rank, quota: Count) -> Search {
   claim summed.has_sums_of(old summed.shards)
   claim are_searched(summed.shards, result.found, result.floor)
 
@@ -201,7 +201,7 @@ fn keep_in(
 }
 
 // Prunes what was kept further. It goes by way of the second table, in as many slots as it had.
-pub fn keep_fewer(edit source: Source, shards: [SumShard], quota: Quota) {
+pub fn keep_fewer(edit source: Source, shards: [SumShard], quota: Count) {
   proved require is_pruned(source, shards)
   claim is_pruned(source, shards) and source.members.has_scopes_of(old source.members)
   claim source.cutoff >= old source.cutoff

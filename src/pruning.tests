@@ -41,8 +41,8 @@ test "the largest sums are kept, even if the sampled shards are unlike the rest"
 fn peak_bytes(state: Stepper) -> Int {
   var members = copy state.source.members, summed = copy state.summed
   at_rest = bytes_in(members) + bytes_in(summed.shards)
-  least = cutoff_among_members(members, summed.shards, state.allowance())
-  var searched = search_for_quota(state.source, edit summed, least, state.allowance())
+  least = cutoff_among_members(members, summed.shards, state.quota())
+  var searched = search_for_quota(state.source, edit summed, least, state.quota())
   with_candidates = bytes_in(members) + bytes_in(summed.shards) + bytes_in(searched.found)
   enroll(edit members, edit summed.shards, edit searched.found, proof_only(searched.floor))
   with_recruits = bytes_in(members) + bytes_in(summed.shards) + bytes_in(searched.found)
@@ -96,19 +96,19 @@ test "a generated model's tables fit any limit from 12K" (seed: u32) {
 }
 
 // A settled state has had time to fill the spare room with routes, and then its recruits flood in.
-test "the tables fit the limit when a ceiling is raised" (seed: u32) {
+test "the tables fit the limit when a run climbs to a higher rung" (seed: u32) {
   var rng = random.new(seed)
   lattice = generators.random_model(edit rng)
   count = lattice.arrangement_count()
   (memory_bytes, first) = (12 * 1024 + rng.below(80 * count), 1 + rng.below(count))
-  ceilings = [first, first + 1 + rng.below(first), 2 * count + 1]
-  var state = Engine(lattice, memory_bytes, ceilings[2], first)
+  rungs = [first, first + 1 + rng.below(first), 2 * count + 1]
+  var state = Engine(lattice, memory_bytes, rungs[2], first)
   _ = state.step(stirs: false)
-  for ceiling in ceilings {
-    state.raise_ceiling(ceiling)
+  for rung in rungs {
+    state.climb_to(rung)
     for _ in 0..8 {
       expect held_bytes(state) <= memory_bytes
-      expect state.step(stirs: false, measures: true).kept <= ceiling
+      expect state.step(stirs: false, measures: true).kept <= rung
     }
   }
 }

@@ -4,7 +4,8 @@ import sorted
 import ./arrangement { Arrangement }
 import ./scanning { each_index_where }
 
-pub type Quota = Int where it >= 1
+// How many there are of something, or may be, where that can't be 0.
+pub type Count = Int where it >= 1
 
 pub data Entry { arrangement: Arrangement, weight: F64 }
 
@@ -75,7 +76,7 @@ pub trait Sharded {
 //
 // Listing every rank would take too much memory. So a sample gives two ranks that the answer is
 // nearly sure to lie between, and only those between are listed. If it doesn't, they move apart.
-pub fn cutoff<T: Sharded>(table: T, n: Quota, sample_size: Quota = 8192) -> Rank {
+pub fn cutoff<T: Sharded>(table: T, n: Count, sample_size: Count = 8192) -> Rank {
   size = List.filled_by(table.shard_count(), index => table.columns(index).weights.size).sum()
   if n >= size { return lowest_nonzero_rank }
 
@@ -115,7 +116,7 @@ pub fn nth_highest(edit ranks: [Rank], n: Int) -> Rank {
   ranks[n - 1]
 }
 
-fn sample_ranks<T: Sharded>(table: T, stride: Quota) -> List<Rank> {
+fn sample_ranks<T: Sharded>(table: T, stride: Count) -> List<Rank> {
   var ranks = List<Rank>(), at = 0
   for index in 0..table.shard_count() {
     Columns { arrangements, weights } = table.columns(index)

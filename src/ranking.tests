@@ -18,7 +18,7 @@ fn Drawn.weight(self) -> F64 {
   if @is_nudged { weight.nextafter(9.0) } else { weight }
 }
 
-fn check_cutoff(weights: [F64], shard_count: Int, quota: Quota, sample_size: Quota) {
+fn check_cutoff(weights: [F64], shard_count: Int, quota: Count, sample_size: Count) {
   var table = Listed { shards: List.filled(shard_count, (List<u64>(), List<F64>())) }
   var state = Map<u64, F64>()
   for at, weight in weights {

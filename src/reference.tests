@@ -106,7 +106,7 @@ pub type Reference {
   plan: Layout,
   kept: List<Slots>,
   sums: List<Slots>,
-  quota: Int,
+  thought_to_fit: Int,
 }
 
 pub fn Reference.new(lattice: Model, plan: Layout) -> Reference {
@@ -115,7 +115,14 @@ pub fn Reference.new(lattice: Model, plan: Layout) -> Reference {
     sums[shard_of(arrangement, plan.shard_count)].push(Entry { arrangement, weight })
   }
 
-  Reference { lattice, operator: Hamiltonian(lattice), plan, kept: [], sums, quota: plan.max_kept }
+  Reference {
+    lattice,
+    operator: Hamiltonian(lattice),
+    plan,
+    kept: [],
+    sums,
+    thought_to_fit: plan.max_kept,
+  }
 }
 
 pub fn Reference.kept_state(self) -> State { state_of(@kept) }
@@ -157,19 +164,19 @@ fn Reference.spread_into(self, index: Int, scale: F64) -> Slots? {
   if entries(slots).size > capacity(slots.size) { none } else { slots }
 }
 
-pub fn Reference.step(edit self, stirs: Bool, ceiling: Int = Int.max_value()) -> Report {
+pub fn Reference.step(edit self, stirs: Bool, rung: Int = Int.max_value()) -> Report {
   reached = state_of(@sums).size
   room = capacity(@plan.sum_slots / @plan.shard_count)
   var discarded = 0.0
   loop {
-    (pruned, norm, dropped) = prune(@sums, min(@quota, ceiling))
+    (pruned, norm, dropped) = prune(@sums, min(@thought_to_fit, rung))
     @kept = pruned
     discarded += dropped
     kept_norm = if stirs { stir(edit @kept) } else { norm }
     (state, scale) = (state_of(@kept), 1.0 / kept_norm.sqrt())
     spread = List.filled_by(@plan.shard_count, index => @spread_into(index, scale))
     if spread.has(none) {
-      @quota = state.size * 3 / 4
+      @thought_to_fit = state.size * 3 / 4
       @sums = prune(pruned, state.size).0
       continue
     }
@@ -192,7 +199,7 @@ pub fn Reference.step(edit self, stirs: Bool, ceiling: Int = Int.max_value()) ->
     fill = F64(@sums.map(slots => entries(slots).size).max() else 0) / F64(room)
     if fill < 0.93 {
       growth = 1.0 + (1.0 / fill - 1.0) / 3.0
-      @quota = (F64(state.size) * growth).to_int_clamped(@quota, @plan.max_kept)
+      @thought_to_fit = (F64(state.size) * growth).to_int_clamped(@thought_to_fit, @plan.max_kept)
     }
 
     return Report {

@@ -1,7 +1,7 @@
 // Estimates the pruning cutoff from a few shards, so that only the outsiders near or above it have
 // to be listed. The hash makes any shard a fair sample.
 import ./outsiders { Leader }
-import ./ranking { Entry, Quota, Rank, lowest_nonzero_rank }
+import ./ranking { Entry, Count, Rank, lowest_nonzero_rank }
 import ./routes { Routes }
 import ./sums { MemberSums, Source, SumShard, SumTable, Workspace }
 
@@ -17,7 +17,7 @@ pub type Sample {
   ratio: Int,         // How many shards there are for each that was sampled.
 }
 
-pub fn Sample.new(source: Source, edit summed: SumTable, least: Rank, quota: Quota) -> Sample {
+pub fn Sample.new(source: Source, edit summed: SumTable, least: Rank, quota: Count) -> Sample {
   claim summed.has_sums_of(old summed.shards)
 
   shard_count = summed.shards.size

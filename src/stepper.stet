@@ -5,7 +5,7 @@ import ./hamiltonian { Hamiltonian }
 import ./layout { Layout }
 import ./model { Model }
 import ./pruning
-import ./ranking { Entry, Quota }
+import ./ranking { Entry, Count }
 import ./roster { Roster }
 import ./seating { Seat }
 import ./sharding { ShardCount }
@@ -14,8 +14,8 @@ import ./stage
 import ./sums { Overflow, Source, SumShard, SumTable }
 import ./variance { Moments, Variance }
 
-// How many sums a kept arrangement leads to depends on the state, so the quota is found by trial.
-// It's cut after an overflow, and raised until the fullest shard is this close to its capacity.
+// How many sums a kept arrangement leads to depends on the state, so `thought_to_fit` is found by
+// trial. It's cut after an overflow, and raised until the fullest shard is this near its capacity.
 const target_fill = 0.93
 
 // Spare ids and routes leave this much for the lists' headers and rounding.
@@ -31,8 +31,8 @@ pub type Stepper {
   pub readonly source: Source,
   // Between steps, this has the complete sums that the next one will prune.
   pub readonly summed: SumTable,
-  pub readonly quota: Quota,  // How many are thought to fit.
-  ceiling: Quota,             // How many may be kept for now, even if more would fit.
+  pub readonly thought_to_fit: Count,
+  rung: Count,  // Without a ladder, it's `max_kept`.
 }
 
 pub data Report {
@@ -110,8 +110,8 @@ pub fn Stepper.new(lattice: Model, plan: Layout, memory_bytes: Int) -> Stepper {
     memory_bytes,
     source,
     summed,
-    quota: plan.max_kept,
-    ceiling: plan.max_kept,
+    thought_to_fit: plan.max_kept,
+    rung: plan.max_kept,
   }
 }
 
@@ -136,11 +136,11 @@ fn split_by_shard(start: [Entry], shard_count: ShardCount) -> List<List<Entry>> 
   by_shard
 }
 
-// What's been learned about how many fit still holds, so the quota stays as it is.
-pub fn Stepper.set_ceiling(edit self, ceiling: Quota) { @ceiling = ceiling }
+// What's been learned about how many fit still holds, so `thought_to_fit` stays as it is.
+pub fn Stepper.set_rung(edit self, rung: Count) { @rung = rung }
 
 // How many the next step will try to keep.
-pub fn Stepper.allowance(self) -> Quota { min(@quota, @ceiling) }
+pub fn Stepper.quota(self) -> Count { min(@thought_to_fit, @rung) }
 
 // The first call reports on the start itself, which is kept already.
 pub fn Stepper.step(edit self, stirs: Bool = false, measures: Bool = false) -> Report {
@@ -173,7 +173,7 @@ fn Stepper.prune_and_sum(edit self, measures: Bool) -> Report {
   claim @has_just_measured(Moments { energy: result.energy, variance: result.variance })
 
   reached = @summed.shards.sum(shard => shard.reached)
-  if @source.members.is_grouped() { pruning.prune(edit @source, edit @summed, @allowance()) }
+  if @source.members.is_grouped() { pruning.prune(edit @source, edit @summed, @quota()) }
   while not @source.members.is_grouped() and @is_sure_to_overflow() {
     invariant @source.members.is_for(@particles) and pruning.is_pruned(@source, @summed.shards)
 
@@ -199,7 +199,7 @@ fn Stepper.prune_and_sum(edit self, measures: Bool) -> Report {
       continue
     }
 
-    @raise_quota()
+    @raise_thought_to_fit()
     return Report {
       energy: moments.energy,
       reached,
@@ -307,11 +307,11 @@ fn Stepper.back_off(edit self) {
     panic("the layout leaves room for all that one arrangement reaches")
   }
 
-  @quota = @kept_count() * 3 / 4
-  pruning.keep_fewer(edit @source, @summed.shards, @quota)
+  @thought_to_fit = @kept_count() * 3 / 4
+  pruning.keep_fewer(edit @source, @summed.shards, @thought_to_fit)
 }
 
-fn Stepper.raise_quota(edit self) {
+fn Stepper.raise_thought_to_fit(edit self) {
   fullest =
     @summed.shards.map(shard => shard.reached).max() else panic("a table has at least one shard")
   fill = F64(fullest) / F64(@plan.shard_capacity())
@@ -320,5 +320,5 @@ fn Stepper.raise_quota(edit self) {
   // A newly kept arrangement shares fewer neighbors with the rest than an average one does. Growing
   // in proportion to the room that's left would overflow again and again, so take a third of it.
   growth = 1.0 + (1.0 / fill - 1.0) / 3.0
-  @quota = (F64(@kept_count()) * growth).to_int_clamped(@quota, @plan.max_kept)
+  @thought_to_fit = (F64(@kept_count()) * growth).to_int_clamped(@thought_to_fit, @plan.max_kept)
 }

@@ -11,7 +11,7 @@ import ./router { Router }
 
 const plenty = 1 << 30
 
-fn stepper_for(lattice: Model, memory_bytes: Int, keep: Quota?) -> Stepper {
+fn stepper_for(lattice: Model, memory_bytes: Int, keep: Count?) -> Stepper {
   Stepper(lattice, layout.for_model(lattice, Reach(lattice), keep, memory_bytes), memory_bytes)
 }
 
@@ -76,15 +76,14 @@ test "the rules hold through overflows, on 64 sites and several shards" {
     _ = checked_step(edit stepper, lattice, stirs and plain.stirs_in(step))
   }
 
-  expect stepper.summed.shards.size > 1 and stepper.quota < stepper.plan.max_kept
+  expect stepper.summed.shards.size > 1 and stepper.thought_to_fit < stepper.plan.max_kept
 }
 
 test "a stirred step that overflows chooses by its sums, and multiplies each weight once" {
   torus = model_file.parse("particles fermions\nstart 1010 0101 1010 0101\ntorus 4 1 2")
   var stepper = Stepper(torus, small_layout(2, 300), plenty), overflows = 0
   for step in 0..=5 {
-    quota = stepper.quota
-    offered = plain.largest(stepper.second_table(), quota).size
+    offered = plain.largest(stepper.second_table(), stepper.quota()).size
     if checked_step(edit stepper, torus, stirs: plain.stirs_in(step)).kept < offered {
       overflows += 1
     }
@@ -101,7 +100,7 @@ test "the quota settles with the second table nearly full" {
   for _ in 0..5 { expect stepper.step().occupancy > 0.85 }
 }
 
-fn estimate(text: Str, steps: Int, keep: Quota? = none) -> F64 {
+fn estimate(text: Str, steps: Int, keep: Count? = none) -> F64 {
   var stepper = stepper_for(model_file.parse(text), plenty, keep)
   for _ in 0..steps { _ = stepper.step() }
   stepper.step().energy
@@ -148,16 +147,16 @@ test "the largest and smallest strengths neither overflow nor vanish" {
 }
 
 // The discarded weight is only printed, so its sum may be in any order. All else has to be exact.
-// With `ceilings`, it takes that many steps under each of them.
-fn expect_reference_steps(lattice: Model, plan: Layout, steps: Int, ceilings: [Quota] = []) {
+// With `rungs`, it takes that many steps under each of them.
+fn expect_reference_steps(lattice: Model, plan: Layout, steps: Int, rungs: [Count] = []) {
   var stepper = Stepper(lattice, plan, each(0, plan.bytes(), plenty))
   var slow = Reference(lattice, plan)
   is_stirred = each(false, true)
-  for step in 0..steps * max(ceilings.size, 1) {
+  for step in 0..steps * max(rungs.size, 1) {
     stirs = is_stirred and plain.stirs_in(step)
-    ceiling = ceilings.get(step / steps) else Int.max_value()
-    if not ceilings.is_empty() { stepper.set_ceiling(ceiling) }
-    (report, expected) = (stepper.step(stirs, measures: false), slow.step(stirs, ceiling))
+    rung = rungs.get(step / steps) else Int.max_value()
+    if not rungs.is_empty() { stepper.set_rung(rung) }
+    (report, expected) = (stepper.step(stirs, measures: false), slow.step(stirs, rung))
     expect Report { ..report, discarded: 0.0 } == Report { ..expected, discarded: 0.0 }
     expect (report.discarded - expected.discarded).abs() <= 1e-12 * expected.discarded
     expect kept_state(stepper.source.members) == slow.kept_state()
@@ -177,12 +176,12 @@ test "generated models step as the reference does, bit for bit" (seed: u32) {
   expect_reference_steps(lattice, small_layout(1 << rng.below(5), 40 + rng.below(40)), 8)
 }
 
-test "under rising ceilings, generated models step as the reference does" (seed: u32) {
+test "under rising rungs, generated models step as the reference does" (seed: u32) {
   var rng = random.new(seed)
   lattice = generators.random_model(edit rng)
   (low, rise) = (1 + rng.below(10), 1 + rng.below(30))
   plan = small_layout(1 << rng.below(5), 40 + rng.below(40))
-  expect_reference_steps(lattice, plan, 3, ceilings: [low, low + rise, 1000])
+  expect_reference_steps(lattice, plan, 3, rungs: [low, low + rise, 1000])
 }
 
 test "from a mixed start, generated models step as the reference does" (seed: u32) {
@@ -202,7 +201,7 @@ test "step 0 reports on all of a mixed start, and the rules hold from there" (
   expect checked_step(edit stepper, lattice, stirs: false).discarded == 0.0
   expect kept_state(stepper.source.members) == plain.start_of(lattice)
 
-  stepper.set_ceiling(1 + rng.below(20))
+  stepper.set_rung(1 + rng.below(20))
   for _ in 0..3 {
     energy = checked_step(edit stepper, lattice, stirs: rng.below(2) == 0).energy
     expect not plain.is_below_every_level(lattice, energy + 1e-9)
@@ -240,20 +239,20 @@ test "a start that crowds one shard is refused, though the table has room" {
   expect Stepper(lattice, plan, plenty) fails StartTooLarge {}
 }
 
-test "the rules hold under each ceiling, and when a higher one doesn't fit" {
+test "the rules hold under each rung, and when a higher one doesn't fit" {
   torus = model_file.parse("particles fermions\nstart 1010 0101 1010 0101\ntorus 4 1 2")
   var stepper = Stepper(torus, small_layout(2, 300), plenty)
   _ = stepper.step()
   stirs = each(false, true)
-  for ceiling in [2, 9, 150] {
-    stepper.set_ceiling(ceiling)
+  for rung in [2, 9, 150] {
+    stepper.set_rung(rung)
     for _ in 0..3 {
       kept = checked_step(edit stepper, torus, stirs).kept
-      expect if ceiling < 150 { kept == ceiling } else { 9 < kept < ceiling }
+      expect if rung < 150 { kept == rung } else { 9 < kept < rung }
     }
   }
 
-  expect stepper.quota < stepper.plan.max_kept
+  expect stepper.thought_to_fit < stepper.plan.max_kept
 }
 
 test "real models step as the reference does, bit for bit" {
