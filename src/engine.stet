@@ -2,6 +2,7 @@
 import ./census
 import ./fitting
 import ./layout
+import ./limits { Limits }
 import ./model { Model }
 import ./pruning
 import ./ranking { Count }
@@ -42,14 +43,7 @@ pub spec fn Engine.is_ready(self) -> Bool {
   }
 }
 
-// The tables are sized for `keep`. With a `first_rung`, steps keep no more than that until
-// they climb.
-pub fn Engine.new(
-  lattice: Model,
-  memory_bytes: Int,
-  keep: Count?,
-  first_rung: Count? = none,
-) -> Engine {
+pub fn Engine.new(lattice: Model, limits: Limits) -> Engine {
   claim if succeeds {
     result.is_ready() and result.particles() == lattice.particles()
   }
@@ -57,20 +51,20 @@ pub fn Engine.new(
   // Rule 1 holds for every part of the start, and no start is larger than a step may keep.
   claim if succeeds {
     (every entry in lattice.start { entry.arrangement.count_ones() == result.particles() })
-      and not (keep is some(most) and lattice.start.size > most)
-      and not (first_rung is some(first) and lattice.start.size > first)
-      and 5 * lattice.start.size * sizes.member_bytes <= 4 * memory_bytes
+      and not (limits.keep is some(most) and lattice.start.size > most)
+      and not (limits.first_rung is some(first) and lattice.start.size > first)
+      and 5 * lattice.start.size * sizes.member_bytes <= 4 * limits.memory_bytes
   }
 
   // Rule 11: it runs in any size that a refusal names.
-  claim if fitting.fits(lattice, memory_bytes, keep, first_rung) { succeeds }
+  claim if fitting.fits(lattice, limits) { succeeds }
 
   // The perfect hash, which leaves out the signs, never gets a mixed start.
   claim if succeeds and result is :whole(_) { lattice.start.size == 1 }
 
   reachable = Reach(lattice)
-  plan = layout.for_model(lattice, reachable, keep, memory_bytes)
-  rung = first_rung else plan.max_kept
+  plan = layout.for_model(lattice, reachable, limits)
+  rung = limits.first_rung else plan.max_kept
   if lattice.start.size > rung { fail StartTooLarge {} }
   all = lattice.arrangement_count()
   if rung >= all
@@ -79,9 +73,7 @@ pub fn Engine.new(
     return :whole(WholeStepper(lattice, plan))
   }
 
-  var state = Stepper(lattice, plan, memory_bytes)
-  state.set_rung(rung)
-  :general(state)
+  :general(Stepper(lattice, plan, limits))
 }
 
 // The perfect hash ignores rungs, as it's only used if the first lets it keep everything.

@@ -6,6 +6,8 @@ import ./model_file
 import ./plain
 import ./ranking { Entry }
 
+const plenty = Limits { memory_bytes: 1 << 20 }
+
 // Bosons whose hops all have the same sign usually get the perfect hash.
 fn with_and_without_signs(lattice: Model) -> Model {
   if each(true, false) { return lattice }
@@ -18,7 +20,7 @@ fn with_and_without_signs(lattice: Model) -> Model {
 
 test "no stirred energy is below the true lowest, whether or not it's pruned" (small: SmallModel) {
   lattice = with_and_without_signs(small.build())
-  var state = Engine(lattice, each(416, 1 << 20), none)
+  var state = Engine(lattice, Limits { memory_bytes: each(416, 1 << 20) })
   for step in 0..8 {
     energy = state.step(stirs: plain.stirs_in(step)).energy
     expect not plain.is_below_every_level(lattice, energy + 1e-9)
@@ -26,7 +28,8 @@ test "no stirred energy is below the true lowest, whether or not it's pruned" (s
 }
 
 test "measuring the variance changes no other number" (small: SmallModel) {
-  var measured = Engine(with_and_without_signs(small.build()), each(416, 1 << 20), none)
+  var measured =
+    Engine(with_and_without_signs(small.build()), Limits { memory_bytes: each(416, 1 << 20) })
   var unmeasured = copy measured
   for step in 0..8 {
     stirs = plain.stirs_in(step)
@@ -42,7 +45,7 @@ fn Engine.next_variance(edit self, stirs: Bool) -> F64 {
 
 test "a stirred row has the stirred state's variance" {
   lattice = model_file.parse("particles bosons\nstart 1010\nring 1 0.5")
-  var state = Engine(lattice, 1 << 20, each(none, some(5)))
+  var state = Engine(lattice, Limits { ..plenty, keep: each(none, some(5)) })
   var weights = plain.start_of(lattice)
   _ = state.step(stirs: false)
   weights = plain.stirred(plain.stepped(lattice, weights))
@@ -55,7 +58,7 @@ test "a small variance keeps its digits, with any strength and either stepper" {
   t = each(1.0, 1e-100, 1e100)
   lattice = model_file.parse("particles bosons\nstart 100\nbond 0 1 {t} 0")
   keep = each(none, some(2))
-  var state = Engine(lattice, 1 << 20, keep)
+  var state = Engine(lattice, Limits { ..plenty, keep })
   expect (state is :whole(_)) == (keep is none)
 
   // This is the upper level's weight over the lower's, which involves no small difference.
@@ -71,7 +74,7 @@ test "a small variance keeps its digits, with any strength and either stepper" {
 
 test "a vast energy that the state avoids doesn't blur its variance" {
   lattice = model_file.parse("particles bosons\nstart 101000\nring 1 1e100")
-  var state = Engine(lattice, 1 << 20, none), weights = plain.start_of(lattice)
+  var state = Engine(lattice, plenty), weights = plain.start_of(lattice)
   for _ in 0..5 {
     expect state.next_variance(stirs: false).is_near(plain.variance(lattice, weights), 1e-12)
     weights = plain.stepped(lattice, weights)
@@ -82,24 +85,24 @@ test "a mixed start keeps its signs, in a model whose hops have none" {
   // One particle on two sites has the level 1, whose weights are opposite.
   var lattice = model_file.parse("particles bosons\nstart 10\nchain 1 0")
   lattice.start.push(Entry { arrangement: 0b10, weight: -1.0 })
-  var state = Engine(lattice, 1 << 20, none)
+  var state = Engine(lattice, plenty)
   for _ in 0..3 { expect state.step(stirs: false).energy.is_near(1.0, 1e-12) }
 }
 
 test "a start has to fit under --keep and under the first rung" {
   var lattice = model_file.parse("particles bosons\nstart 1000\nchain 1 0")
   lattice.start.push(Entry { arrangement: 0b10, weight: 1.0 })
-  expect Engine(lattice, 1 << 20, 1) fails StartTooLarge {}
-  expect Engine(lattice, 1 << 20, 4, 1) fails StartTooLarge {}
+  expect Engine(lattice, Limits { ..plenty, keep: 1 }) fails StartTooLarge {}
+  expect Engine(lattice, Limits { ..plenty, keep: 4, first_rung: 1 }) fails StartTooLarge {}
 
-  var state = Engine(lattice, 1 << 20, each(2, 4), 2)
+  var state = Engine(lattice, Limits { ..plenty, keep: each(2, 4), first_rung: 2 })
   expect state.step(stirs: false).kept == 2
 }
 
 test "a model that could be kept whole is still pruned to its first rung" {
   lattice = model_file.parse("particles bosons\nstart 101010\nring 1 1")
   first = each(5, 19, 20)
-  var state = Engine(lattice, 1 << 20, 1000, first)
+  var state = Engine(lattice, Limits { ..plenty, keep: 1000, first_rung: first })
   expect (state is :whole(_)) == (first == 20)
   for _ in 0..10 { expect state.step(stirs: false).kept <= first }
   expect state.step(stirs: false).kept == first
@@ -117,9 +120,10 @@ test "occupancy and what fits go by how many arrangements hops can reach" (seed:
     100 + 22 * bonds + [44 * count, rng.below(400 * count) + 44 * count, 1 << 24][rng.below(3)]
   keep = [none, some(count), some(2 * count)][rng.below(3)]
   fan_out = 1 + lattice.bonds.count(bond => bond.hopping != 0.0)
-  capacity = layout.plan(Demand { arrangements: count, fan_out, keep }, memory_bytes).capacity()
+  limits = Limits { memory_bytes, keep }
+  capacity = layout.plan(Demand { arrangements: count, fan_out }, limits).capacity()
 
-  var state = Engine(lattice, memory_bytes, keep), weights = plain.start_of(lattice)
+  var state = Engine(lattice, limits), weights = plain.start_of(lattice)
   for _ in 0..8 {
     report = state.step(stirs: false)
     expect report.occupancy == F64(report.reached) / F64(capacity) and report.discarded == 0.0
@@ -134,7 +138,7 @@ test "however generous the limit, a step's work goes by what hops can reach" (se
   var lattice = generators.random_split_model(edit rng)
   count = plain.reachable(lattice).size
   lattice.sites += rng.below(20)
-  match Engine(lattice, 1 << (20 + rng.below(15)), none) {
+  match Engine(lattice, Limits { memory_bytes: 1 << (20 + rng.below(15)) }) {
     :general(state) => expect state.summed.shards.size <= count.ceil_div(128)
     :whole(state) => expect state.hops.slots.size <= 10 * count
   }
@@ -143,13 +147,13 @@ test "however generous the limit, a step's work goes by what hops can reach" (se
 test "the perfect hash is still used if hops reach much of a model" {
   lattice =
     model_file.parse("particles bosons\nstart 101010 01\nchain 1 1\nbond 5 6 -1 0\nbond 6 7 -1 0")
-  expect Engine(lattice, 1 << 20, none) is :whole(_)
+  expect Engine(lattice, plenty) is :whole(_)
 }
 
 test "a small model is kept whole even if it crowds into few shards" {
   set_time_limit(120s)
   lattice = generators.crowded_pairs(15, each(4, 64))
-  var state = Engine(lattice, 1 << each(26, 28), none)
+  var state = Engine(lattice, Limits { memory_bytes: 1 << each(26, 28) })
   for _ in 0..15 { expect state.step(stirs: false).discarded == 0.0 }
   expect state.step(stirs: false).kept == 1 << 15
 }

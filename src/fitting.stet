@@ -4,8 +4,8 @@ import parallel
 import ./arrangement { Arrangement }
 import ./hamiltonian { Hamiltonian, Hopping }
 import ./layout { Layout }
+import ./limits { Limits }
 import ./model { Model }
-import ./ranking { Count }
 import ./reach { Reach }
 import ./sharding { ShardCount }
 
@@ -51,43 +51,44 @@ fn count_sums(
 }
 
 // Whether a run with these limits can begin.
-pub spec fn fits(lattice: Model, memory_bytes: Int, keep: Count?, first_rung: Count?) -> Bool {
-  plan = layout.for_model(lattice, Reach(lattice), keep, memory_bytes) catch _ { return false }
-  not (first_rung is some(first) and lattice.start.size > first) and holds_start(plan, lattice)
+pub spec fn fits(lattice: Model, limits: Limits) -> Bool {
+  plan = layout.for_model(lattice, Reach(lattice), limits) catch _ { return false }
+  not (limits.first_rung is some(first) and lattice.start.size > first)
+    and holds_start(plan, lattice)
 }
 
 // Finds how far a limit that was refused has to be raised. Returns none if no higher one would do.
-pub fn least_memory(lattice: Model, refused_bytes: Int, keep: Count?, first_rung: Count?) -> Int? {
-  proved require not fits(lattice, refused_bytes, keep, first_rung)
+pub fn least_memory(lattice: Model, refused: Limits) -> Int? {
+  proved require not fits(lattice, refused)
 
   // Rule 11: a size that's named is enough, and one byte less isn't.
   claim if result is some(bytes) {
-    fits(lattice, bytes, keep, first_rung) and not fits(lattice, bytes - 1, keep, first_rung)
+    fits(lattice, refused.with_memory(bytes)) and not fits(lattice, refused.with_memory(bytes - 1))
   }
 
-  if first_rung is some(first) and lattice.start.size > first { return none }
-  if keep is some(most) and lattice.start.size > most { return none }
+  if refused.first_rung is some(first) and lattice.start.size > first { return none }
+  if refused.keep is some(most) and lattice.start.size > most { return none }
 
   // More memory can make things worse, when it splits the shards unevenly. That only happens just
   // past a power of two, so this tries each of those before it bisects.
-  var trials = Trials { lattice, reachable: Reach(lattice), keep }
-  var too_few = refused_bytes, enough = next_power_of_two(refused_bytes)
-  while not trials.fits_in(enough) {
-    invariant identical(trials.lattice, lattice) and trials.keep == keep
-    invariant too_few <= enough and not fits(lattice, too_few, keep, none)
+  var trials = Trials { lattice, reachable: Reach(lattice) }
+  var too_few = refused.memory_bytes, enough = next_power_of_two(too_few)
+  while not trials.fits_in(refused.with_memory(enough)) {
+    invariant identical(trials.lattice, lattice)
+    invariant too_few <= enough and not fits(lattice, refused.with_memory(too_few))
 
     if enough == Int.max_value() { return none }
     (too_few, enough) = (enough, next_power_of_two(enough))
   }
 
   while enough - too_few > 1 {
-    invariant identical(trials.lattice, lattice) and trials.keep == keep
+    invariant identical(trials.lattice, lattice)
     invariant too_few < enough
-      and not fits(lattice, too_few, keep, none)
-      and fits(lattice, enough, keep, none)
+      and not fits(lattice, refused.with_memory(too_few))
+      and fits(lattice, refused.with_memory(enough))
 
     middle = too_few + (enough - too_few) / 2
-    if trials.fits_in(middle) { enough = middle } else { too_few = middle }
+    if trials.fits_in(refused.with_memory(middle)) { enough = middle } else { too_few = middle }
   }
 
   enough
@@ -101,19 +102,14 @@ fn next_power_of_two(bytes: Int) -> Int {
 }
 
 // Counting a large start's sums is slow, so it's done just once for each number of shards.
-type Trials {
-  lattice: read Model,
-  reachable: Reach,
-  keep: Count?,
-  fullest: Map<ShardCount, Int> = Map(),
-}
+type Trials { lattice: read Model, reachable: Reach, fullest: Map<ShardCount, Int> = Map() }
   claim identical(@reachable, Reach(@lattice))
   claim every shard_count, sums in @fullest { sums == fullest_shard(@lattice, shard_count) }
 
-fn Trials.fits_in(edit self, memory_bytes: Int) -> Bool {
-  claim result == fits(@lattice, memory_bytes, @keep, none)
+fn Trials.fits_in(edit self, limits: Limits) -> Bool {
+  claim result == fits(@lattice, Limits { ..limits, first_rung: none })
 
-  plan = layout.for_model(@lattice, @reachable, @keep, memory_bytes) catch _ { return false }
+  plan = layout.for_model(@lattice, @reachable, limits) catch _ { return false }
   if @lattice.start.size > plan.max_kept { return false }
   if not @fullest.has(plan.shard_count) {
     @fullest[plan.shard_count] = fullest_shard(@lattice, plan.shard_count)

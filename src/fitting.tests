@@ -3,15 +3,17 @@ import ./engine { Engine }
 import ./helpers/generators
 import ./model_file
 import ./plain
+import ./ranking { Count }
 
 fn runs_in(lattice: Model, memory_bytes: Int, keep: Count?) -> Bool {
-  var state = Engine(lattice, memory_bytes, keep) catch _ { return false }
+  var state = Engine(lattice, Limits { memory_bytes, keep }) catch _ { return false }
   expect state.step(stirs: false).kept == lattice.start.size
   true
 }
 
 fn expect_least_memory(lattice: Model, refused_bytes: Int, keep: Count?) -> Int {
-  bytes = least_memory(lattice, refused_bytes, keep, none) else panic("some size would do")
+  bytes = least_memory(lattice, Limits { memory_bytes: refused_bytes, keep })
+    else panic("some size would do")
   expect bytes > refused_bytes
   expect runs_in(lattice, bytes, keep) and not runs_in(lattice, bytes - 1, keep)
   bytes
@@ -45,7 +47,7 @@ test "a size is found even if all higher ones are refused" {
   expect expect_least_memory(lattice, 64, 2000) < 512 * 1024
   for refused_bytes in [1 << 20, Int.max_value()] {
     expect not runs_in(lattice, refused_bytes, 2000)
-    expect least_memory(lattice, refused_bytes, 2000, none) is none
+    expect least_memory(lattice, Limits { memory_bytes: refused_bytes, keep: 2000 }) is none
   }
 
   expect expect_least_memory(lattice, 512 * 1024 + 16, none) > 512 * 1024

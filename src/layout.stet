@@ -1,10 +1,11 @@
 // Divides the memory limit between the two tables, which settles how much each of them may hold.
 import ./arrangement { max_sites }
+import ./limits { Limits }
 import ./model { Model }
 import ./ranking { Count }
 import ./reach { Reach }
-import ./sizes { slot_bytes }
 import ./sharding { ShardCount }
+import ./sizes { slot_bytes }
 
 const max_shard_slots = 32_768  // That's 512 KB, which fits in a core's own cache.
 pub const max_shard_capacity = sizes.capacity(max_shard_slots)
@@ -19,7 +20,6 @@ pub type FanOut = Int where 1 <= it <= 1 + max_sites * (max_sites - 1) / 2
 pub data Demand {
   arrangements: Count,  // How many the tables could ever be given.
   fan_out: FanOut,
-  keep: Count?,  // The user's limit on how many to keep.
 }
 
 pub data Layout {
@@ -43,20 +43,20 @@ pub data TooLittleMemory {}
 // What may be kept, and the capacity, go by how many arrangements hops can reach. If there's room
 // for all their sums, more shards only change the rounding. Those keep more cores busy, and take in
 // a model that the hash divides unevenly.
-pub fn for_model(lattice: Model, reachable: Reach, keep: Count?, memory_bytes: Int) -> Layout {
-  claim if succeeds { result.is_within(keep, memory_bytes) }
-  claim if memory_bytes >= 64 * 1024 { succeeds }
+pub fn for_model(lattice: Model, reachable: Reach, limits: Limits) -> Layout {
+  claim if succeeds { result.is_within(limits) }
+  claim if limits.memory_bytes >= 64 * 1024 { succeeds }
 
   fan_out = 1 + lattice.bonds.count(bond => bond.hopping != 0.0)
-  var demand = Demand { arrangements: reachable.count, fan_out, keep }
-  snug = plan(demand, memory_bytes)
+  var demand = Demand { arrangements: reachable.count, fan_out }
+  snug = plan(demand, limits)
   if snug.capacity() < reachable.count { return snug }
 
   all = lattice.arrangement_count()
-  widest = plan(Demand { ..demand, arrangements: all }, memory_bytes)
+  widest = plan(Demand { ..demand, arrangements: all }, limits)
   demand.arrangements = Int(min(i128(reachable.count) * spread, i128(all)))
   loop {
-    wider = plan(demand, memory_bytes)
+    wider = plan(demand, limits)
     if wider.max_kept < snug.max_kept { return snug }
     if wider == widest or wider.holds_all_sums(reachable) {
       return Layout { ..wider, spare_capacity: wider.capacity() - snug.capacity() }
@@ -72,17 +72,17 @@ fn Layout.holds_all_sums(self, reachable: Reach) -> Bool {
   counts.all(count => count <= @shard_capacity())
 }
 
-pub spec fn Layout.is_within(self, keep: Count?, memory_bytes: Int) -> Bool {
-  (@kept_slots + @sum_slots) * 16 <= memory_bytes
+pub spec fn Layout.is_within(self, limits: Limits) -> Bool {
+  (@kept_slots + @sum_slots) * 16 <= limits.memory_bytes
     // As many members as may be kept leave a fifth of the limit free.
-    and 5 * @max_kept * sizes.member_bytes <= 4 * memory_bytes
-    and not (keep is some(most) and @max_kept > most)
+    and 5 * @max_kept * sizes.member_bytes <= 4 * limits.memory_bytes
+    and not (limits.keep is some(most) and @max_kept > most)
 }
 
 // A small model gets only the memory that it can use.
-pub fn plan(demand: Demand, memory_bytes: Int) -> Layout {
-  claim if succeeds { result.is_within(demand.keep, memory_bytes) }
-  claim if memory_bytes >= 64 * 1024 { succeeds }
+pub fn plan(demand: Demand, limits: Limits) -> Layout {
+  claim if succeeds { result.is_within(limits) }
+  claim if limits.memory_bytes >= 64 * 1024 { succeeds }
 
   // Keeping fewer arrangements always ends an overflow, as one shard has room for all that one
   // sends.
@@ -92,10 +92,10 @@ pub fn plan(demand: Demand, memory_bytes: Int) -> Layout {
 
   min_kept_slots = sizes.slots_for(1)
   min_sum_slots = sizes.slots_for(demand.fan_out)
-  slots = memory_bytes / slot_bytes
+  slots = limits.memory_bytes / slot_bytes
   if slots < min_kept_slots + min_sum_slots { fail TooLittleMemory {} }
 
-  most_kept = min(min(demand.keep else slots, slots), demand.arrangements)
+  most_kept = min(min(limits.keep else slots, slots), demand.arrangements)
   most_sums = Int(min(i128(most_kept) * demand.fan_out, i128(min(demand.arrangements, slots))))
 
   // The sums are quickest in a table that's half empty. A snug one just allows for uneven shards.

@@ -9,6 +9,7 @@ import ./extrapolation { Point }
 import ./fitting
 import ./ladder { Ladder }
 import ./layout { TooLittleMemory }
+import ./limits { Limits }
 import ./model_file { ModelError }
 import ./output
 import ./ranking { Count }
@@ -34,6 +35,14 @@ data Options {
 }
 
 fn Options.shows_variance(self) -> Bool { @variance or @ladder is not none }
+
+fn Options.limits(self) -> Limits {
+  Limits {
+    memory_bytes: @memory.bytes,
+    keep: @ladder?.top() else @keep,
+    first_rung: @ladder?.bottom(),
+  }
+}
 
 Options is cli.Cli {
   model as "MODEL",
@@ -79,11 +88,9 @@ fn prepare(options: Options) -> Engine {
   claim if succeeds { result.is_ready() }
 
   text = io.reader_or_stdin(options.model?.path()).read_all().utf8_lossy()
-  keep = options.ladder?.top() else options.keep
-  first_rung = options.ladder?.bottom()
   lattice = model_file.parse(text)
-  Engine(lattice, options.memory.bytes, keep, first_rung) catch e {
-    bytes = fitting.least_memory(lattice, options.memory.bytes, keep, first_rung)
+  Engine(lattice, options.limits()) catch e {
+    bytes = fitting.least_memory(lattice, options.limits())
       else fail ModelError { line_number: lattice.last_start_line, problem: :start_too_large }
     match e {
       TooLittleMemory {} => fail NeedsMemory { bytes, start_line: none }
@@ -119,8 +126,8 @@ fn run(edit state: Engine, options: Options) {
 
   io.write_stdout(output.heading(options.shows_variance()))
   var progress = Progress {}, ends = List<Point>()
-  if options.ladder is some(limits) {
-    ends = climb(edit state, edit progress, options, limits)
+  if options.ladder is some(ladder) {
+    ends = climb(edit state, edit progress, options, ladder)
   } else {
     _ = run_rung(edit state, edit progress, options)
   }
@@ -141,12 +148,12 @@ fn climb(
   edit state: Engine,
   edit progress: Progress,
   options: Options,
-  limits: Ladder,
+  ladder: Ladder,
 ) -> List<Point> {
   proved require state.is_ready()
 
   var ends = List<Point>()
-  for rung in limits.rungs {
+  for rung in ladder.rungs {
     state.climb_to(rung)
     last = run_rung(edit state, edit progress, options)
     variance = last.variance else panic("a ladder turns on --variance")

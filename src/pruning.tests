@@ -3,6 +3,7 @@ import ./engine { Engine }
 import ./hamiltonian { Hamiltonian }
 import ./helpers/generators
 import ./helpers/tables { all_sums, bytes_in, kept_state, roster_of }
+import ./limits { Limits }
 import ./model { Model }
 import ./model_file
 import ./plain
@@ -58,7 +59,7 @@ fn held_bytes(state: Engine) -> Int {
 
 // It starts as main does. The limit for routes changes no output, so only this can check it.
 fn peak_of_run(lattice: Model, memory_bytes: Int, steps: Int) -> Int {
-  var state = Engine(lattice, memory_bytes, none), peak = 0
+  var state = Engine(lattice, Limits { memory_bytes }), peak = 0
   is_stirred = each(false, true)
   for step in 0..steps {
     _ = state.step(stirs: is_stirred and plain.stirs_in(step))
@@ -102,7 +103,7 @@ test "the tables fit the limit when a run climbs to a higher rung" (seed: u32) {
   count = lattice.arrangement_count()
   (memory_bytes, first) = (12 * 1024 + rng.below(80 * count), 1 + rng.below(count))
   rungs = [first, first + 1 + rng.below(first), 2 * count + 1]
-  var state = Engine(lattice, memory_bytes, rungs[2], first)
+  var state = Engine(lattice, Limits { memory_bytes, keep: rungs[2], first_rung: first })
   _ = state.step(stirs: false)
   for rung in rungs {
     state.climb_to(rung)

@@ -3,6 +3,7 @@
 import ./fitting
 import ./hamiltonian { Hamiltonian }
 import ./layout { Layout }
+import ./limits { Limits }
 import ./model { Model }
 import ./pruning
 import ./ranking { Entry, Count }
@@ -67,7 +68,7 @@ pub spec fn Stepper.has_just_measured(self, reported: Moments) -> Bool {
 }
 
 // It fails unless the first step can report on the whole start, and so never has to prune it.
-pub fn Stepper.new(lattice: Model, plan: Layout, memory_bytes: Int) -> Stepper {
+pub fn Stepper.new(lattice: Model, plan: Layout, limits: Limits) -> Stepper {
   claim succeeds == fitting.holds_start(plan, lattice)
   claim if succeeds {
     result.is_ready() and result.particles == lattice.particles()
@@ -107,11 +108,11 @@ pub fn Stepper.new(lattice: Model, plan: Layout, memory_bytes: Int) -> Stepper {
   Stepper {
     particles: proof_only(lattice.particles()),
     plan,
-    memory_bytes,
+    memory_bytes: limits.memory_bytes,
     source,
     summed,
     thought_to_fit: plan.max_kept,
-    rung: plan.max_kept,
+    rung: limits.first_rung else plan.max_kept,
   }
 }
 

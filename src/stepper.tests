@@ -9,10 +9,10 @@ import ./reach { Reach }
 import ./reference { Reference }
 import ./router { Router }
 
-const plenty = 1 << 30
+const plenty = Limits { memory_bytes: 1 << 30 }
 
-fn stepper_for(lattice: Model, memory_bytes: Int, keep: Count?) -> Stepper {
-  Stepper(lattice, layout.for_model(lattice, Reach(lattice), keep, memory_bytes), memory_bytes)
+fn stepper_for(lattice: Model, limits: Limits) -> Stepper {
+  Stepper(lattice, layout.for_model(lattice, Reach(lattice), limits), limits)
 }
 
 // Before the first step, it holds just the start.
@@ -56,7 +56,7 @@ fn checked_step(edit stepper: Stepper, lattice: Model, stirs: Bool) -> Report {
 test "every step keeps the rules, however tight the memory" (small: SmallModel, spare: u8) {
   lattice = small.build()
   memory_bytes = 416 + 2 * Int(spare)
-  var stepper = stepper_for(lattice, memory_bytes, none)
+  var stepper = stepper_for(lattice, Limits { memory_bytes })
   stirs = each(false, true)
   for step in 0..5 {
     expect not plain.is_below_every_level(
@@ -70,7 +70,7 @@ test "every step keeps the rules, however tight the memory" (small: SmallModel, 
 test "the rules hold through overflows, on 64 sites and several shards" {
   set_time_limit(120s)
   lattice = model_file.parse("particles fermions\nstart {"1001".repeat(16)}\ntorus 8 1 0.5")
-  var stepper = stepper_for(lattice, 600_000, none)
+  var stepper = stepper_for(lattice, Limits { memory_bytes: 600_000 })
   stirs = each(false, true)
   for step in 0..5 {
     _ = checked_step(edit stepper, lattice, stirs and plain.stirs_in(step))
@@ -95,13 +95,13 @@ test "a stirred step that overflows chooses by its sums, and multiplies each wei
 test "the quota settles with the second table nearly full" {
   set_time_limit(120s)
   torus = model_file.parse("particles bosons\nstart {"101010 010101".repeat(3)}\ntorus 6 -0.5 1")
-  var stepper = stepper_for(torus, each(100_000, 2_000_000), none)
+  var stepper = stepper_for(torus, Limits { memory_bytes: each(100_000, 2_000_000) })
   for _ in 0..40 { _ = stepper.step() }
   for _ in 0..5 { expect stepper.step().occupancy > 0.85 }
 }
 
 fn estimate(text: Str, steps: Int, keep: Count? = none) -> F64 {
-  var stepper = stepper_for(model_file.parse(text), plenty, keep)
+  var stepper = stepper_for(model_file.parse(text), Limits { ..plenty, keep })
   for _ in 0..steps { _ = stepper.step() }
   stepper.step().energy
 }
@@ -123,7 +123,7 @@ test "the Heisenberg ring of ten spins has its published energy" {
 }
 
 test "without pruning, the energy never rises" (small: SmallModel) {
-  var stepper = stepper_for(small.build(), plenty, none), previous = F64.infinity()
+  var stepper = stepper_for(small.build(), plenty), previous = F64.infinity()
   for _ in 0..10 {
     report = stepper.step()
     expect report.energy <= previous + 1e-12 and report.discarded == 0.0
@@ -149,7 +149,7 @@ test "the largest and smallest strengths neither overflow nor vanish" {
 // The discarded weight is only printed, so its sum may be in any order. All else has to be exact.
 // With `rungs`, it takes that many steps under each of them.
 fn expect_reference_steps(lattice: Model, plan: Layout, steps: Int, rungs: [Count] = []) {
-  var stepper = Stepper(lattice, plan, each(0, plan.bytes(), plenty))
+  var stepper = Stepper(lattice, plan, Limits { memory_bytes: each(0, plan.bytes(), 1 << 30) })
   var slow = Reference(lattice, plan)
   is_stirred = each(false, true)
   for step in 0..steps * max(rungs.size, 1) {
@@ -288,7 +288,7 @@ test "a model with several buckets in each shard steps as the reference does, bi
 test "a member and a route take the bytes that they're charged" {
   set_time_limit(120s)
   ring = model_file.parse("particles fermions\nstart 1010 1010 1010 1010\nring 1 1")
-  var stepper = stepper_for(ring, 44 * 12_870, none)
+  var stepper = stepper_for(ring, Limits { memory_bytes: 44 * 12_870 })
   for _ in 0..40 { _ = stepper.step() }
   expect stepper.kept_count() == stepper.source.members.size() == 12_870
 
