@@ -1,15 +1,15 @@
 // Chooses between the two steppers, whose reports differ only in how their sums are rounded.
 import ./census
 import ./fitting
-import ./layout
 import ./limits { Limits }
 import ./model { Model }
 import ./pruning
 import ./ranking { Count }
 import ./reach { Reach }
+import ./refusal { Refusal }
 import ./roster { Roster }
 import ./sizes
-import ./stepper { Report, StartTooLarge, Stepper }
+import ./stepper { Report, Stepper }
 import ./sums { SumTable }
 import ./sweep { Sweep }
 import ./variance { Moments }
@@ -56,19 +56,20 @@ pub fn Engine.new(lattice: Model, limits: Limits) -> Engine {
       and 5 * lattice.start.size * sizes.member_bytes <= 4 * limits.memory_bytes
   }
 
-  // Rule 11: it runs in any size that a refusal names.
-  claim if fitting.fits(lattice, limits) { succeeds }
+  // Rule 11: it runs in any size that a refusal names, and not in one byte less.
+  claim succeeds == fitting.fits(lattice, limits)
+  claim if fails Refusal { enough_bytes: some(bytes), .. } {
+    fitting.is_just_enough(lattice, limits, bytes)
+  }
 
   // The perfect hash, which leaves out the signs, never gets a mixed start.
   claim if succeeds and result is :whole(_) { lattice.start.size == 1 }
 
-  reachable = Reach(lattice)
-  plan = layout.for_model(lattice, reachable, limits)
-  rung = limits.first_rung else plan.max_kept
-  if lattice.start.size > rung { fail StartTooLarge {} }
+  plan = fitting.layout_for(lattice, limits)
   all = lattice.arrangement_count()
-  if rung >= all
-      and all.ceil_div(max_swept_ratio) <= reachable.count
+  if limits.allow_keeping(all)
+      and lattice.start.size == 1
+      and all.ceil_div(max_swept_ratio) <= Reach(lattice).count
       and whole.suits(lattice, plan) {
     return :whole(WholeStepper(lattice, plan))
   }

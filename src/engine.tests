@@ -92,8 +92,15 @@ test "a mixed start keeps its signs, in a model whose hops have none" {
 test "a start has to fit under --keep and under the first rung" {
   var lattice = model_file.parse("particles bosons\nstart 1000\nchain 1 0")
   lattice.start.push(Entry { arrangement: 0b10, weight: 1.0 })
-  expect Engine(lattice, Limits { ..plenty, keep: 1 }) fails StartTooLarge {}
-  expect Engine(lattice, Limits { ..plenty, keep: 4, first_rung: 1 }) fails StartTooLarge {}
+  expect Engine(lattice, Limits { ..plenty, keep: 1 }) fails Refusal {
+    cause: :too_many_to_keep,
+    ..,
+  }
+
+  expect Engine(lattice, Limits { ..plenty, keep: 4, first_rung: 1 }) fails Refusal {
+    cause: :too_many_to_keep,
+    ..,
+  }
 
   var state = Engine(lattice, Limits { ..plenty, keep: each(2, 4), first_rung: 2 })
   expect state.step(stirs: false).kept == 2
@@ -121,7 +128,8 @@ test "occupancy and what fits go by how many arrangements hops can reach" (seed:
   keep = [none, some(count), some(2 * count)][rng.below(3)]
   fan_out = 1 + lattice.bonds.count(bond => bond.hopping != 0.0)
   limits = Limits { memory_bytes, keep }
-  capacity = layout.plan(Demand { arrangements: count, fan_out }, limits).capacity()
+  capacity =
+    layout.plan(Demand { arrangements: count, fan_out }, limits)?.capacity() else panic("it fits")
 
   var state = Engine(lattice, limits), weights = plain.start_of(lattice)
   for _ in 0..8 {

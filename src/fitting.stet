@@ -1,5 +1,5 @@
 // Step 0 reports on the whole start, so the tables have to hold all of it and all of its sums. This
-// says whether they can, and if not, in how much memory they could.
+// decides whether they can, and if not, in how much memory they could.
 import parallel
 import ./arrangement { Arrangement }
 import ./hamiltonian { Hamiltonian, Hopping }
@@ -7,11 +7,107 @@ import ./layout { Layout }
 import ./limits { Limits }
 import ./model { Model }
 import ./reach { Reach }
+import ./refusal { Cause, Refusal }
 import ./sharding { ShardCount }
 
-pub fn holds_start(plan: Layout, lattice: Model) -> Bool {
+// Whether a run with these limits can begin.
+pub spec fn fits(lattice: Model, limits: Limits) -> Bool {
+  plan = layout.for_model(lattice, Reach(lattice), limits) else return false
+  not (limits.first_rung is some(first) and lattice.start.size > first)
+    and holds_start(plan, lattice)
+}
+
+pub spec fn holds_start(plan: Layout, lattice: Model) -> Bool {
   lattice.start.size <= plan.max_kept
     and fullest_shard(lattice, plan.shard_count) <= plan.shard_capacity()
+}
+
+// Rule 11: this size is enough, and one byte less isn't.
+pub spec fn is_just_enough(lattice: Model, limits: Limits, bytes: Int) -> Bool {
+  fits(lattice, limits.with_memory(bytes)) and not fits(lattice, limits.with_memory(bytes - 1))
+}
+
+// Returns the layout that a run begins in, or fails with a Refusal.
+pub fn layout_for(lattice: Model, limits: Limits) -> Layout {
+  claim succeeds == fits(lattice, limits)
+  claim if succeeds { result.is_within(limits) and holds_start(result, lattice) }
+  claim if fails Refusal { enough_bytes: some(bytes), .. } {
+    is_just_enough(lattice, limits, bytes)
+  }
+
+  var trials = Trials(lattice)
+  trials.decide(limits) catch cause {
+    enough_bytes = if cause is :too_many_to_keep { none } else { trials.least_memory(limits) }
+    fail Refusal { cause, enough_bytes, start_line: lattice.last_start_line }
+  }
+}
+
+// Tries one model in several limits. Counting a large start's sums is slow, so it's done just once
+// for each number of shards.
+type Trials { lattice: read Model, reachable: Reach, fullest: Map<ShardCount, Int> = Map() }
+  claim identical(@reachable, Reach(@lattice))
+  claim every shard_count, sums in @fullest { sums == fullest_shard(@lattice, shard_count) }
+
+fn Trials.new(lattice: Model) -> Trials { Trials { lattice, reachable: Reach(lattice) } }
+
+fn Trials.decide(edit self, limits: Limits) -> Layout {
+  claim succeeds == fits(@lattice, limits)
+  claim if succeeds { result.is_within(limits) and holds_start(result, @lattice) }
+
+  if not limits.allow_keeping(@lattice.start.size) { fail Cause.too_many_to_keep }
+  plan = layout.for_model(@lattice, @reachable, limits) else fail Cause.no_room_for_tables
+  if not @has_room_in(plan) { fail Cause.no_room_for_start }
+  plan
+}
+
+fn Trials.has_room_in(edit self, plan: Layout) -> Bool {
+  claim result == holds_start(plan, @lattice)
+
+  if @lattice.start.size > plan.max_kept { return false }
+  if not @fullest.has(plan.shard_count) {
+    @fullest[plan.shard_count] = fullest_shard(@lattice, plan.shard_count)
+  }
+
+  @fullest[plan.shard_count] <= plan.shard_capacity()
+}
+
+fn Trials.accepts(edit self, limits: Limits) -> Bool {
+  _ = @decide(limits) catch _ { return false }
+  true
+}
+
+// Finds how far a limit that was refused has to be raised. Returns none if no higher one would do.
+fn Trials.least_memory(edit self, refused: Limits) -> Int? {
+  proved require not fits(@lattice, refused)
+  claim if result is some(bytes) { is_just_enough(@lattice, refused, bytes) }
+
+  // More memory can make things worse, when it splits the shards unevenly. That only happens just
+  // past a power of two, so this tries each of those before it bisects.
+  var too_few = refused.memory_bytes, enough = next_power_of_two(too_few)
+  while not @accepts(refused.with_memory(enough)) {
+    invariant too_few <= enough and not fits(@lattice, refused.with_memory(too_few))
+
+    if enough == Int.max_value() { return none }
+    (too_few, enough) = (enough, next_power_of_two(enough))
+  }
+
+  while enough - too_few > 1 {
+    invariant too_few < enough
+      and not fits(@lattice, refused.with_memory(too_few))
+      and fits(@lattice, refused.with_memory(enough))
+
+    middle = too_few + (enough - too_few) / 2
+    if @accepts(refused.with_memory(middle)) { enough = middle } else { too_few = middle }
+  }
+
+  enough
+}
+
+// The highest limit stands in for the power that an Int can't hold.
+fn next_power_of_two(bytes: Int) -> Int {
+  require bytes >= 0
+
+  if bytes >= 1 << 62 { Int.max_value() } else { 1 << u64(bytes).bit_width() }
 }
 
 // The most sums that step 0 makes in one shard. It stops counting once no shard could hold them.
@@ -48,72 +144,4 @@ fn count_sums(
   }
 
   sums.size
-}
-
-// Whether a run with these limits can begin.
-pub spec fn fits(lattice: Model, limits: Limits) -> Bool {
-  plan = layout.for_model(lattice, Reach(lattice), limits) catch _ { return false }
-  not (limits.first_rung is some(first) and lattice.start.size > first)
-    and holds_start(plan, lattice)
-}
-
-// Finds how far a limit that was refused has to be raised. Returns none if no higher one would do.
-pub fn least_memory(lattice: Model, refused: Limits) -> Int? {
-  proved require not fits(lattice, refused)
-
-  // Rule 11: a size that's named is enough, and one byte less isn't.
-  claim if result is some(bytes) {
-    fits(lattice, refused.with_memory(bytes)) and not fits(lattice, refused.with_memory(bytes - 1))
-  }
-
-  if refused.first_rung is some(first) and lattice.start.size > first { return none }
-  if refused.keep is some(most) and lattice.start.size > most { return none }
-
-  // More memory can make things worse, when it splits the shards unevenly. That only happens just
-  // past a power of two, so this tries each of those before it bisects.
-  var trials = Trials { lattice, reachable: Reach(lattice) }
-  var too_few = refused.memory_bytes, enough = next_power_of_two(too_few)
-  while not trials.fits_in(refused.with_memory(enough)) {
-    invariant identical(trials.lattice, lattice)
-    invariant too_few <= enough and not fits(lattice, refused.with_memory(too_few))
-
-    if enough == Int.max_value() { return none }
-    (too_few, enough) = (enough, next_power_of_two(enough))
-  }
-
-  while enough - too_few > 1 {
-    invariant identical(trials.lattice, lattice)
-    invariant too_few < enough
-      and not fits(lattice, refused.with_memory(too_few))
-      and fits(lattice, refused.with_memory(enough))
-
-    middle = too_few + (enough - too_few) / 2
-    if trials.fits_in(refused.with_memory(middle)) { enough = middle } else { too_few = middle }
-  }
-
-  enough
-}
-
-// The highest limit stands in for the power that an Int can't hold.
-fn next_power_of_two(bytes: Int) -> Int {
-  require bytes >= 0
-
-  if bytes >= 1 << 62 { Int.max_value() } else { 1 << u64(bytes).bit_width() }
-}
-
-// Counting a large start's sums is slow, so it's done just once for each number of shards.
-type Trials { lattice: read Model, reachable: Reach, fullest: Map<ShardCount, Int> = Map() }
-  claim identical(@reachable, Reach(@lattice))
-  claim every shard_count, sums in @fullest { sums == fullest_shard(@lattice, shard_count) }
-
-fn Trials.fits_in(edit self, limits: Limits) -> Bool {
-  claim result == fits(@lattice, Limits { ..limits, first_rung: none })
-
-  plan = layout.for_model(@lattice, @reachable, limits) catch _ { return false }
-  if @lattice.start.size > plan.max_kept { return false }
-  if not @fullest.has(plan.shard_count) {
-    @fullest[plan.shard_count] = fullest_shard(@lattice, plan.shard_count)
-  }
-
-  @fullest[plan.shard_count] <= plan.shard_capacity()
 }

@@ -1,9 +1,11 @@
 import random
 import ./engine { Engine }
-import ./helpers/generators
+import ./helpers/generators { small_layout }
 import ./model_file
 import ./plain
 import ./ranking { Count }
+import ./reference { Reference }
+import ./stepper { Stepper, checked_step }
 
 fn runs_in(lattice: Model, memory_bytes: Int, keep: Count?) -> Bool {
   var state = Engine(lattice, Limits { memory_bytes, keep }) catch _ { return false }
@@ -11,9 +13,16 @@ fn runs_in(lattice: Model, memory_bytes: Int, keep: Count?) -> Bool {
   true
 }
 
+fn named_size(lattice: Model, memory_bytes: Int, keep: Count?) -> Int? {
+  _ = layout_for(lattice, Limits { memory_bytes, keep }) catch refused {
+    return refused.enough_bytes
+  }
+
+  panic("the limit is refused")
+}
+
 fn expect_least_memory(lattice: Model, refused_bytes: Int, keep: Count?) -> Int {
-  bytes = least_memory(lattice, Limits { memory_bytes: refused_bytes, keep })
-    else panic("some size would do")
+  bytes = named_size(lattice, refused_bytes, keep) else panic("some size would do")
   expect bytes > refused_bytes
   expect runs_in(lattice, bytes, keep) and not runs_in(lattice, bytes - 1, keep)
   bytes
@@ -47,8 +56,45 @@ test "a size is found even if all higher ones are refused" {
   expect expect_least_memory(lattice, 64, 2000) < 512 * 1024
   for refused_bytes in [1 << 20, Int.max_value()] {
     expect not runs_in(lattice, refused_bytes, 2000)
-    expect least_memory(lattice, Limits { memory_bytes: refused_bytes, keep: 2000 }) is none
+    expect named_size(lattice, refused_bytes, 2000) is none
   }
 
   expect expect_least_memory(lattice, 512 * 1024 + 16, none) > 512 * 1024
+}
+
+const plenty = Limits { memory_bytes: 1 << 30 }
+
+fn has_room(plan: Layout, lattice: Model) -> Bool {
+  var trials = Trials(lattice)
+  trials.has_room_in(plan)
+}
+
+test "a start is refused just if the reference would prune it, and otherwise fits" (seed: u32) {
+  var rng = random.new(seed)
+  lattice =
+    generators.with_random_start(generators.random_model(edit rng), 1 + rng.below(30), edit rng)
+  plan = small_layout(1 << rng.below(4), 40 + rng.below(40))
+  var slow = Reference(lattice, plan)
+  is_whole = slow.step(stirs: false).kept == lattice.start.size
+  expect has_room(plan, lattice) == is_whole
+  if not is_whole { return }
+
+  var state = Stepper(lattice, plan, plenty)
+  expect checked_step(edit state, lattice, stirs: false).kept == lattice.start.size
+  for _ in 0..2 { _ = checked_step(edit state, lattice, stirs: false) }
+}
+
+test "a start that crowds one shard is refused, though the table has room" {
+  var lattice = model_file.parse("particles bosons\nstart 1{"0".repeat(63)}")
+  shard = each(0, 1)
+  crowd = List
+    .filled_by(64, site => u64(1) << site)
+    .filter(pattern => sharding.shard_of(pattern, 2) == shard)
+  plan = Layout { ..small_layout(2, 9), max_kept: 12 }
+  lattice.start = crowd[..6].flat_map(pattern => plain.only(pattern))
+  var state = Stepper(lattice, plan, plenty)
+  expect has_room(plan, lattice) and state.step().kept == 6
+
+  lattice.start.extend(plain.only(crowd[6]))
+  expect not has_room(plan, lattice)
 }

@@ -37,26 +37,23 @@ pub fn Layout.shard_capacity(self) -> Int { sizes.capacity(@shard_slots()) }
 // What occupancy is a share of.
 pub fn Layout.capacity(self) -> Int { @shard_capacity() * @shard_count - @spare_capacity }
 
-// There's no room for one arrangement and a neighbor for each hopping bond.
-pub data TooLittleMemory {}
-
 // What may be kept, and the capacity, go by how many arrangements hops can reach. If there's room
 // for all their sums, more shards only change the rounding. Those keep more cores busy, and take in
 // a model that the hash divides unevenly.
-pub fn for_model(lattice: Model, reachable: Reach, limits: Limits) -> Layout {
-  claim if succeeds { result.is_within(limits) }
-  claim if limits.memory_bytes >= 64 * 1024 { succeeds }
+pub fn for_model(lattice: Model, reachable: Reach, limits: Limits) -> Layout? {
+  claim if result is some(planned) { planned.is_within(limits) }
+  claim if limits.memory_bytes >= 64 * 1024 { result is not none }
 
   fan_out = 1 + lattice.bonds.count(bond => bond.hopping != 0.0)
   var demand = Demand { arrangements: reachable.count, fan_out }
-  snug = plan(demand, limits)
+  snug = try plan(demand, limits)
   if snug.capacity() < reachable.count { return snug }
 
   all = lattice.arrangement_count()
-  widest = plan(Demand { ..demand, arrangements: all }, limits)
+  widest = try plan(Demand { ..demand, arrangements: all }, limits)
   demand.arrangements = Int(min(i128(reachable.count) * spread, i128(all)))
   loop {
-    wider = plan(demand, limits)
+    wider = try plan(demand, limits)
     if wider.max_kept < snug.max_kept { return snug }
     if wider == widest or wider.holds_all_sums(reachable) {
       return Layout { ..wider, spare_capacity: wider.capacity() - snug.capacity() }
@@ -79,21 +76,22 @@ pub spec fn Layout.is_within(self, limits: Limits) -> Bool {
     and not (limits.keep is some(most) and @max_kept > most)
 }
 
-// A small model gets only the memory that it can use.
-pub fn plan(demand: Demand, limits: Limits) -> Layout {
-  claim if succeeds { result.is_within(limits) }
-  claim if limits.memory_bytes >= 64 * 1024 { succeeds }
+// A small model gets only the memory that it can use. Returns none if there's no room for one
+// arrangement and all that it sends.
+pub fn plan(demand: Demand, limits: Limits) -> Layout? {
+  claim if result is some(planned) { planned.is_within(limits) }
+  claim if limits.memory_bytes >= 64 * 1024 { result is not none }
 
   // Keeping fewer arrangements always ends an overflow, as one shard has room for all that one
   // sends.
-  claim if succeeds {
-    sizes.capacity(result.sum_slots / result.shard_count) >= demand.fan_out
+  claim if result is some(planned) {
+    sizes.capacity(planned.sum_slots / planned.shard_count) >= demand.fan_out
   }
 
   min_kept_slots = sizes.slots_for(1)
   min_sum_slots = sizes.slots_for(demand.fan_out)
   slots = limits.memory_bytes / slot_bytes
-  if slots < min_kept_slots + min_sum_slots { fail TooLittleMemory {} }
+  if slots < min_kept_slots + min_sum_slots { return none }
 
   most_kept = min(min(limits.keep else slots, slots), demand.arrangements)
   most_sums = Int(min(i128(most_kept) * demand.fan_out, i128(min(demand.arrangements, slots))))

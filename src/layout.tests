@@ -6,32 +6,31 @@ const huge = Demand { arrangements: Int.max_value(), fan_out: 129 }
 const gigabyte = Limits { memory_bytes: 1 << 30 }
 
 test "a small model is kept whole, in little memory" {
-  small = plan(Demand { arrangements: 924, fan_out: 13 }, gigabyte)
+  small = try plan(Demand { arrangements: 924, fan_out: 13 }, gigabyte)
   expect small == Layout { shard_count: 1, kept_slots: 1234, sum_slots: 1848, max_kept: 924 }
 }
 
 test "a model is kept whole at 44 bytes for each arrangement" {
-  expect plan(
-    Demand { ..huge, arrangements: 1_000_000 },
-    Limits { memory_bytes: 44_000_000 },
-  ).max_kept == 1_000_000
+  million = Demand { ..huge, arrangements: 1_000_000 }
+  expect plan(million, Limits { memory_bytes: 44_000_000 })?.max_kept == 1_000_000
 }
 
 test "a large model gets all the memory, mostly for its sums" {
-  large = plan(huge, gigabyte)
+  large = try plan(huge, gigabyte)
   expect (large.shard_count, large.kept_slots, large.sum_slots) == (2048, 1 << 24, 3 << 24)
-  expect plan(huge, Limits { memory_bytes: Int.max_value() }).max_kept > large.max_kept
+  largest = try plan(huge, Limits { memory_bytes: Int.max_value() })
+  expect largest.max_kept > large.max_kept
 }
 
 test "a limit on what's kept is met exactly, and shrinks both tables" {
   keep = each(1, 2, 3, 1000)
-  limited = plan(huge, Limits { ..gigabyte, keep })
+  limited = try plan(huge, Limits { ..gigabyte, keep })
   expect limited.max_kept == keep and limited.sum_slots == 2 * 129 * keep
 }
 
 test "the tables need room for one arrangement and all that it sends" {
-  expect plan(huge, Limits { memory_bytes: 2815 }) fails TooLittleMemory {}
-  expect plan(huge, Limits { memory_bytes: 2816 }).max_kept == 1
+  expect plan(huge, Limits { memory_bytes: 2815 }) is none
+  expect plan(huge, Limits { memory_bytes: 2816 })?.max_kept == 1
 }
 
 test "what's kept fits, even if every shard rounds up" (
@@ -39,7 +38,7 @@ test "what's kept fits, even if every shard rounds up" (
   keep: Count?,
   memory_bytes: u32,
 ) {
-  planned = plan(demand, Limits { memory_bytes, keep }) catch _ { return }
+  planned = plan(demand, Limits { memory_bytes, keep }) else return
   singles = planned.shard_count - 1
   expect singles * sizes.slots_for(1) + sizes.slots_for(planned.max_kept - singles)
     <= planned.kept_slots
@@ -64,10 +63,10 @@ test "a model loses nothing by being laid out for just what hops can reach" (see
   fan_out = 1 + lattice.bonds.count(bond => bond.hopping != 0.0)
   demand = Demand { arrangements: reachable.count, fan_out }
   limits = Limits { memory_bytes, keep }
-  snug = plan(demand, limits)
-  full = plan(Demand { ..demand, arrangements: lattice.arrangement_count() }, limits)
+  snug = try plan(demand, limits)
+  full = try plan(Demand { ..demand, arrangements: lattice.arrangement_count() }, limits)
 
-  chosen = for_model(lattice, reachable, limits)
+  chosen = try for_model(lattice, reachable, limits)
   expect chosen.capacity() == snug.capacity()
   expect min(chosen.max_kept, reachable.count) == snug.max_kept
   if reachable.count == lattice.arrangement_count() { expect chosen == full }

@@ -14,3 +14,8 @@ import ./ranking { Count }
 pub data Limits { memory_bytes: Int, keep: Count? = none, first_rung: Count? = none }
 
 pub fn Limits.with_memory(self, memory_bytes: Int) -> Limits { Limits { ..self, memory_bytes } }
+
+// Whether the first step may keep this many, if there's room for them.
+pub fn Limits.allow_keeping(self, count: Int) -> Bool {
+  count <= (@keep else count) and count <= (@first_rung else count)
+}

@@ -6,14 +6,13 @@ import io
 import settings
 import ./engine { Engine }
 import ./extrapolation { Point }
-import ./fitting
 import ./ladder { Ladder }
-import ./layout { TooLittleMemory }
 import ./limits { Limits }
 import ./model_file { ModelError }
 import ./output
 import ./ranking { Count }
-import ./stepper { Report, StartTooLarge }
+import ./refusal { Refusal }
+import ./stepper { Report }
 import ./stirring
 
 const default_memory = ByteSize { bytes: 64 << 20 }
@@ -81,22 +80,11 @@ fn read_options() -> Options {
   options
 }
 
-// It has a line if there's room for the tables, but not for all of the start.
-type NeedsMemory { bytes: Int, start_line: Int? }
-
 fn prepare(options: Options) -> Engine {
   claim if succeeds { result.is_ready() }
 
   text = io.reader_or_stdin(options.model?.path()).read_all().utf8_lossy()
-  lattice = model_file.parse(text)
-  Engine(lattice, options.limits()) catch e {
-    bytes = fitting.least_memory(lattice, options.limits())
-      else fail ModelError { line_number: lattice.last_start_line, problem: :start_too_large }
-    match e {
-      TooLittleMemory {} => fail NeedsMemory { bytes, start_line: none }
-      StartTooLarge {} => fail NeedsMemory { bytes, start_line: lattice.last_start_line }
-    }
-  }
+  Engine(model_file.parse(text), options.limits())
 }
 
 // How far a run has come.
@@ -207,12 +195,7 @@ fn main() -> u8 {
     return match e {
       ModelError(mistake) => report_error(1, "{mistake}")
       io.Error(reason) => report_error(2, "{reason}")
-      NeedsMemory { bytes, start_line: none } =>
-        report_error(2, "this model needs a --memory of at least {bytes} bytes")
-      NeedsMemory { bytes, start_line: some(line) } => report_error(
-        1,
-        "line {line}: the start doesn't fit, but would in a --memory of {bytes} bytes",
-      )
+      Refusal(refused) => report_error(refused.exit_code(), "{refused}")
     }
   }
 

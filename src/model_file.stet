@@ -20,7 +20,6 @@ pub table Problem    | message: LogLine {
   unequal_particles  | "every start needs as many particles as the first"
   late_start         | "every `start` line has to come before the bonds"
   canceled_start     | "the `start` lines add up to nothing"
-  start_too_large    | "the start doesn't fit in any --memory, so raise --keep or the first rung of --ladder"
   missing_start      | "the model needs a line such as `start 1010`, above its bonds"
   bad_bond           | "expected `bond SITE SITE HOPPING ENERGY`"
   bad_chain          | "expected HOPPING and ENERGY after `chain` or `ring`"
@@ -35,9 +34,11 @@ pub table Problem    | message: LogLine {
 pub data ModelError { line_number: Int?, problem: Problem }
 
 pub ModelError is Shown {
-  fn text(self) -> LogLine {
-    if @line_number is some(line) { "line {line}: {@problem.message}" } else { @problem.message }
-  }
+  fn text(self) -> LogLine { at_line(@line_number, @problem.message) }
+}
+
+pub fn at_line(line_number: Int?, message: LogLine) -> LogLine {
+  if line_number is some(line) { "line {line}: {message}" } else { message }
 }
 
 // What the lines so far have said.

@@ -45,9 +45,6 @@ pub data Report {
   variance: Variance?,  // That of the state that was kept, if the step measured it.
 }
 
-// The first step couldn't keep all of the start, or couldn't hold all the sums that it leads to.
-pub data StartTooLarge {}
-
 // What holds between steps. The roster is only ungrouped before the first.
 pub spec fn Stepper.is_ready(self) -> Bool {
   @source.members.is_for(@particles)
@@ -67,19 +64,14 @@ pub spec fn Stepper.has_just_measured(self, reported: Moments) -> Bool {
     and identical(moments, reported)
 }
 
-// It fails unless the first step can report on the whole start, and so never has to prune it.
 pub fn Stepper.new(lattice: Model, plan: Layout, limits: Limits) -> Stepper {
-  claim succeeds == fitting.holds_start(plan, lattice)
-  claim if succeeds {
-    result.is_ready() and result.particles == lattice.particles()
-  }
+  // The first step reports on the whole start, so it must never have to prune it.
+  proved require fitting.holds_start(plan, lattice)
+  claim result.is_ready() and result.particles == lattice.particles()
 
   // Nothing of the start is lost on its way into the first table.
-  claim if succeeds {
-    every entry in lattice.start { result.source.members.keeps(entry) }
-  }
+  claim every entry in lattice.start { result.source.members.keeps(entry) }
 
-  if not fitting.holds_start(plan, lattice) { fail StartTooLarge {} }
   var members = Roster(lattice.particles(), plan.shard_count)
   var summed = SumTable(plan.shard_count, plan.shard_slots())
   var norm = 0.0

@@ -1,18 +1,16 @@
 import math { pi }
 import random
-import ./helpers/generators { SmallModel }
+import ./helpers/generators { SmallModel, small_layout }
 import ./helpers/tables { all_sums, bytes_in, kept_state }
-import ./layout
 import ./model_file
 import ./plain { State }
-import ./reach { Reach }
 import ./reference { Reference }
 import ./router { Router }
 
 const plenty = Limits { memory_bytes: 1 << 30 }
 
 fn stepper_for(lattice: Model, limits: Limits) -> Stepper {
-  Stepper(lattice, layout.for_model(lattice, Reach(lattice), limits), limits)
+  Stepper(lattice, fitting.layout_for(lattice, limits), limits)
 }
 
 // Before the first step, it holds just the start.
@@ -29,7 +27,7 @@ fn Stepper.stored_bytes(self) -> Int {
 }
 
 // Takes a step, and checks the rules in NOTES.md and each number in the report.
-fn checked_step(edit stepper: Stepper, lattice: Model, stirs: Bool) -> Report {
+pub fn checked_step(edit stepper: Stepper, lattice: Model, stirs: Bool) -> Report {
   sums = stepper.second_table()
   report = stepper.step(stirs, measures: true)
   kept = kept_state(stepper.source.members)
@@ -164,12 +162,6 @@ fn expect_reference_steps(lattice: Model, plan: Layout, steps: Int, rungs: [Coun
   }
 }
 
-// Real shards are much larger. Small ones give a small model overflows, ties and collisions.
-fn small_layout(shard_count: Int, shard_slots: Int) -> Layout {
-  slots = shard_count * shard_slots
-  Layout { shard_count, kept_slots: slots, sum_slots: slots, max_kept: slots / 4 }
-}
-
 test "generated models step as the reference does, bit for bit" (seed: u32) {
   var rng = random.new(seed)
   lattice = generators.random_model(edit rng)
@@ -206,37 +198,6 @@ test "step 0 reports on all of a mixed start, and the rules hold from there" (
     energy = checked_step(edit stepper, lattice, stirs: rng.below(2) == 0).energy
     expect not plain.is_below_every_level(lattice, energy + 1e-9)
   }
-}
-
-test "a start is refused just if the reference would prune it, and otherwise fits" (seed: u32) {
-  var rng = random.new(seed)
-  lattice =
-    generators.with_random_start(generators.random_model(edit rng), 1 + rng.below(30), edit rng)
-  plan = small_layout(1 << rng.below(4), 40 + rng.below(40))
-  var slow = Reference(lattice, plan)
-  fits = slow.step(stirs: false).kept == lattice.start.size
-  var stepper = Stepper(lattice, plan, plenty) catch StartTooLarge {} {
-    expect not fits
-    return
-  }
-
-  expect fits and checked_step(edit stepper, lattice, stirs: false).kept == lattice.start.size
-  for _ in 0..2 { _ = checked_step(edit stepper, lattice, stirs: false) }
-}
-
-test "a start that crowds one shard is refused, though the table has room" {
-  var lattice = model_file.parse("particles bosons\nstart 1{"0".repeat(63)}")
-  shard = each(0, 1)
-  crowd = List
-    .filled_by(64, site => u64(1) << site)
-    .filter(pattern => sharding.shard_of(pattern, 2) == shard)
-  plan = Layout { ..small_layout(2, 9), max_kept: 12 }
-  lattice.start = crowd[..6].flat_map(pattern => plain.only(pattern))
-  var stepper = Stepper(lattice, plan, plenty)
-  expect stepper.step().kept == 6
-
-  lattice.start.extend(plain.only(crowd[6]))
-  expect Stepper(lattice, plan, plenty) fails StartTooLarge {}
 }
 
 test "the rules hold under each rung, and when a higher one doesn't fit" {

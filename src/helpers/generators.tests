@@ -1,6 +1,7 @@
-// Makes models and states for the other tests to try.
+// Makes models, states and layouts for the other tests to try.
 import random
 import ../arrangement { Statistics }
+import ../layout { Layout }
 import ../model { Bond, Model }
 import ../model_file
 import ../plain { State }
@@ -111,4 +112,10 @@ pub fn crowded_pairs(pairs: Int, shard_count: Int) -> Model {
 
   start = plain.only(bonds[..pairs].sum(bond => u64(1) << bond.low))
   Model { statistics: :bosons, sites: 64, start, bonds: bonds[..pairs] }
+}
+
+// Real shards are much larger. Small ones give a small model overflows, ties and collisions.
+pub fn small_layout(shard_count: Int, shard_slots: Int) -> Layout {
+  slots = shard_count * shard_slots
+  Layout { shard_count, kept_slots: slots, sum_slots: slots, max_kept: slots / 4 }
 }
