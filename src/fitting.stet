@@ -1,14 +1,14 @@
 // Step 0 reports on the whole start, so the tables have to hold all of it and all of its sums. This
 // decides whether they can, and if not, in how much memory they could.
 import parallel
-import ./arrangement { Arrangement }
-import ./hamiltonian { Hamiltonian, Hopping }
+import ./hamiltonian { Hamiltonian }
 import ./layout { Layout }
 import ./limits { Limits }
 import ./model { Model }
 import ./reach { Reach }
 import ./refusal { Cause, Refusal }
 import ./sharding { ShardCount }
+import ./sums
 
 // Whether a run with these limits can begin.
 pub spec fn fits(lattice: Model, limits: Limits) -> Bool {
@@ -46,7 +46,7 @@ pub fn layout_for(lattice: Model, limits: Limits) -> Layout {
 // for each number of shards.
 type Trials { lattice: read Model, reachable: Reach, fullest: Map<ShardCount, Int> = Map() }
   claim identical(@reachable, Reach(@lattice))
-  claim every shard_count, sums in @fullest { sums == fullest_shard(@lattice, shard_count) }
+  claim every shard_count, count in @fullest { count == fullest_shard(@lattice, shard_count) }
 
 fn Trials.new(lattice: Model) -> Trials { Trials { lattice, reachable: Reach(lattice) } }
 
@@ -112,36 +112,22 @@ fn next_power_of_two(bytes: Int) -> Int {
 
 // The most sums that step 0 makes in one shard. It stops counting once no shard could hold them.
 fn fullest_shard(lattice: Model, shard_count: ShardCount) -> Int {
-  hoppings = Hamiltonian(lattice).hoppings
+  operator = Hamiltonian(lattice)
   by_shard = lattice.start
     .map(entry => entry.arrangement)
     .group_by(pattern => sharding.shard_of(pattern, shard_count))
   var reached = Set.of(by_shard.keys())
   for shard, _ in by_shard {
-    for hopping in hoppings { reached.add((shard ^ hopping.code) & (shard_count - 1)) }
+    for hopping in operator.hoppings { reached.add((shard ^ hopping.code) & (shard_count - 1)) }
   }
 
-  shards = reached.keys()
-  counts =
-    parallel.filled_by(shards.size, at => count_sums(by_shard, hoppings, shards[at], shard_count))
+  (shards, most) = (reached.keys(), layout.max_shard_capacity)
+  counts = parallel.filled_by(shards.size, at => {
+    sums.count_in_shard(operator, shards[at], shard_count, most, (shard, visit) => {
+      patterns = by_shard.get(shard) else return
+      for pattern in patterns { visit(pattern) }
+    })
+  })
+
   counts.max() else panic("a start has an arrangement")
-}
-
-fn count_sums(
-  by_shard: Map<Int, List<Arrangement>>,
-  hoppings: [Hopping],
-  shard: Int,
-  shard_count: ShardCount,
-) -> Int {
-  var sums = Set<Arrangement>()
-  if by_shard.get(shard) is some(own) { sums.extend(own) }
-  for hopping in hoppings {
-    if sums.size > layout.max_shard_capacity { break }
-    sources = by_shard.get((shard ^ hopping.code) & (shard_count - 1)) else continue
-    for source in sources {
-      if hopping.hop.is_open(source) { sums.add(hopping.hop.apply(source)) }
-    }
-  }
-
-  sums.size
 }

@@ -1,6 +1,7 @@
 // The second table. It's summed a bucket at a time, in a core's cache. The sums of the roster's
 // members are stored, and of the rest just enough to tell whether pruning has to see them again.
 import parallel
+import ./arrangement { Arrangement }
 import ./chains
 import ./crew
 import ./hamiltonian { Hamiltonian }
@@ -400,17 +401,31 @@ simd fn add_shift(edit sums: [F64], weights: [F64], shift: F64, scale: F64) -> E
 
 // Says whether `spread` would overflow a shard. The roster needn't be grouped.
 pub fn shard_overflows(operator: Hamiltonian, members: Roster, index: Int, capacity: Int) -> Bool {
-  own = members.shards[index]
-  var reached = Set.of(own.by_slot.map(id => own.arrangements[id]))
-  for hopping in operator.hoppings {
-    from = members.shard_with(index ^ hopping.code)
-    for id in from.by_slot {
-      member = from.arrangements[id]
-      if hopping.hop.is_open(member) { reached.add(hopping.hop.apply(member)) }
-    }
+  count = count_in_shard(operator, index, members.shards.size, capacity, (shard, visit) => {
+    from = members.shards[shard]
+    for id in from.by_slot { visit(from.arrangements[id]) }
+  })
 
-    if reached.size > capacity { break }
+  count > capacity
+}
+
+// How many sums `spread` would make in one shard, from a state whose arrangements `each_kept`
+// visits a shard at a time. It stops counting once there are more than `most`.
+pub inline fn count_in_shard(
+  operator: Hamiltonian,
+  shard: Int,
+  shard_count: Int,
+  most: Int,
+  each_kept: fn(Int, fn(Arrangement)),
+) -> Int {
+  var reached = Set<Arrangement>()
+  each_kept(shard, pattern => { reached.add(pattern) })
+  for hopping in operator.hoppings {
+    if reached.size > most { break }
+    each_kept((shard ^ hopping.code) & (shard_count - 1), pattern => {
+      if hopping.hop.is_open(pattern) { reached.add(hopping.hop.apply(pattern)) }
+    })
   }
 
-  reached.size > capacity
+  reached.size
 }
