@@ -128,8 +128,8 @@ test "occupancy and what fits go by how many arrangements hops can reach" (seed:
   keep = [none, some(count), some(2 * count)][rng.below(3)]
   fan_out = 1 + lattice.bonds.count(bond => bond.hopping != 0.0)
   limits = Limits { memory_bytes, keep }
-  capacity =
-    layout.plan(Demand { arrangements: count, fan_out }, limits)?.capacity() else panic("it fits")
+  capacity = layout.plan(Demand { arrangements: count, fan_out }, limits)?.full_occupancy
+    else panic("it fits")
 
   var state = Engine(lattice, limits), weights = plain.start_of(lattice)
   for _ in 0..8 {

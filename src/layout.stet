@@ -10,9 +10,9 @@ import ./sizes { slot_bytes }
 const max_shard_slots = 32_768  // That's 512 KB, which fits in a core's own cache.
 pub const max_shard_capacity = sizes.capacity(max_shard_slots)
 
-// A model that's cut off from some of its arrangements is first laid out as if it reached this many
+// A model that's cut off from some of its arrangements is first widened as if it reached this many
 // times as many. That leaves each shard a few hundred, which is enough to be worth a visit.
-const spread = 32
+const first_widening = 32
 
 // The most arrangements that one can send weight to: itself, and one for each bond.
 pub type FanOut = Int where 1 <= it <= 1 + max_sites * (max_sites - 1) / 2
@@ -22,41 +22,50 @@ pub data Demand {
   fan_out: FanOut,
 }
 
+fn Demand.new(lattice: Model, arrangements: Count) -> Demand {
+  Demand { arrangements, fan_out: 1 + lattice.bonds.count(bond => bond.hopping != 0.0) }
+}
+
 pub data Layout {
   shard_count: ShardCount,
   kept_slots: Int,
   sum_slots: Int,
   max_kept: Count,
-  spare_capacity: Int = 0,  // What the shards can hold just because the sums were spread out.
+  full_occupancy: Int,  // How many sums make an occupancy of 1. Widening doesn't add to it.
 }
 
 pub fn Layout.bytes(self) -> Int { (@kept_slots + @sum_slots) * slot_bytes }
 pub fn Layout.shard_slots(self) -> Int { @sum_slots / @shard_count }
 pub fn Layout.shard_capacity(self) -> Int { sizes.capacity(@shard_slots()) }
+fn Layout.capacity(self) -> Int { @shard_capacity() * @shard_count }
+pub fn Layout.occupancy(self, reached: Int) -> F64 { F64(reached) / F64(@full_occupancy) }
 
-// What occupancy is a share of.
-pub fn Layout.capacity(self) -> Int { @shard_capacity() * @shard_count - @spare_capacity }
-
-// What may be kept, and the capacity, go by how many arrangements hops can reach. If there's room
-// for all their sums, more shards only change the rounding. Those keep more cores busy, and take in
-// a model that the hash divides unevenly.
+// Occupancy and what may be kept go by how many arrangements hops can reach. Returns none if the
+// limits have no room for the tables.
 pub fn for_model(lattice: Model, reachable: Reach, limits: Limits) -> Layout? {
   claim if result is some(planned) { planned.is_within(limits) }
   claim if limits.memory_bytes >= 64 * 1024 { result is not none }
 
-  fan_out = 1 + lattice.bonds.count(bond => bond.hopping != 0.0)
-  var demand = Demand { arrangements: reachable.count, fan_out }
-  snug = try plan(demand, limits)
-  if snug.capacity() < reachable.count { return snug }
+  basic = try plan(Demand(lattice, reachable.count), limits)
+  basic.widened(lattice, reachable, limits) else basic
+}
+
+// If a layout has room for all the sums that hops can reach, more shards only change the rounding.
+// They keep more cores busy, and take in a model that the hash divides unevenly. So this plans for
+// more and more arrangements, until no shard can overflow. Returns none if memory isn't spare.
+fn Layout.widened(self, lattice: Model, reachable: Reach, limits: Limits) -> Layout? {
+  claim if result is some(wider) { wider.is_within(limits) }
+
+  if @capacity() < reachable.count { return none }
 
   all = lattice.arrangement_count()
-  widest = try plan(Demand { ..demand, arrangements: all }, limits)
-  demand.arrangements = Int(min(i128(reachable.count) * spread, i128(all)))
+  widest = try plan(Demand(lattice, all), limits)
+  var demand = Demand(lattice, Int(min(i128(reachable.count) * first_widening, i128(all))))
   loop {
     wider = try plan(demand, limits)
-    if wider.max_kept < snug.max_kept { return snug }
+    if wider.max_kept < @max_kept { return none }
     if wider == widest or wider.holds_all_sums(reachable) {
-      return Layout { ..wider, spare_capacity: wider.capacity() - snug.capacity() }
+      return Layout { ..wider, full_occupancy: @full_occupancy }
     }
 
     demand.arrangements = min(2 * demand.arrangements, all)
@@ -106,11 +115,13 @@ pub fn plan(demand: Demand, limits: Limits) -> Layout? {
 
   // A kept entry takes 4/3 of a slot, and a shard's rounding and spare slot take up to 5/3.
   kept_slots = min((4 * most_kept + 5 * shard_count).ceil_div(3), offered_slots)
+  sum_slots = min(roomy_slots, slots - kept_slots)
   Layout {
     shard_count,
     kept_slots,
-    sum_slots: min(roomy_slots, slots - kept_slots),
+    sum_slots,
     max_kept: (3 * kept_slots - 5 * shard_count) / 4,
+    full_occupancy: sizes.capacity(sum_slots / shard_count) * shard_count,
   }
 }
 

@@ -7,7 +7,13 @@ const gigabyte = Limits { memory_bytes: 1 << 30 }
 
 test "a small model is kept whole, in little memory" {
   small = try plan(Demand { arrangements: 924, fan_out: 13 }, gigabyte)
-  expect small == Layout { shard_count: 1, kept_slots: 1234, sum_slots: 1848, max_kept: 924 }
+  expect small == Layout {
+    shard_count: 1,
+    kept_slots: 1234,
+    sum_slots: 1848,
+    max_kept: 924,
+    full_occupancy: 1385,
+  }
 }
 
 test "a model is kept whole at 44 bytes for each arrangement" {
@@ -63,14 +69,14 @@ test "a model loses nothing by being laid out for just what hops can reach" (see
   fan_out = 1 + lattice.bonds.count(bond => bond.hopping != 0.0)
   demand = Demand { arrangements: reachable.count, fan_out }
   limits = Limits { memory_bytes, keep }
-  snug = try plan(demand, limits)
+  basic = try plan(demand, limits)
   full = try plan(Demand { ..demand, arrangements: lattice.arrangement_count() }, limits)
 
   chosen = try for_model(lattice, reachable, limits)
-  expect chosen.capacity() == snug.capacity()
-  expect min(chosen.max_kept, reachable.count) == snug.max_kept
+  expect chosen.full_occupancy == basic.capacity()
+  expect min(chosen.max_kept, reachable.count) == basic.max_kept
   if reachable.count == lattice.arrangement_count() { expect chosen == full }
-  if [snug, full].any(
+  if [basic, full].any(
     other => other.max_kept >= reachable.count and other.holds_all_sums(reachable)
   ) {
     expect chosen.max_kept >= reachable.count and chosen.holds_all_sums(reachable)

@@ -196,7 +196,7 @@ fn Stepper.prune_and_sum(edit self, measures: Bool) -> Report {
     return Report {
       energy: moments.energy,
       reached,
-      occupancy: F64(reached) / F64(@plan.capacity()),
+      occupancy: @plan.occupancy(reached),
       kept: @kept_count(),
       discarded: discarded / (@source.norm + discarded),
       variance: moments.variance,

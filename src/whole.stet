@@ -24,7 +24,7 @@ pub type WholeStepper {
   operator: Hamiltonian,
   pub readonly hops: Sweep,
   weakest_hop: F64,
-  capacity: Int,
+  plan: Layout,
   weights: List<F64>,
   sums: List<F64>,
   summary: Summary,
@@ -98,7 +98,7 @@ pub fn WholeStepper.new(lattice: Model, plan: Layout) -> WholeStepper {
   WholeStepper {
     operator: Hamiltonian(lattice),
     weakest_hop: weakest_hop(lattice),
-    capacity: plan.capacity(),
+    plan,
     weights,
     sums: List.filled(slots.size, 0.0),
     hops: Sweep(slots, lattice.bonds.map(bond => Bond { ..bond, hopping: bond.hopping.abs() })),
@@ -123,7 +123,7 @@ pub fn WholeStepper.step(edit self, measures: Bool = false) -> Report {
   Report {
     energy,
     reached,
-    occupancy: F64(reached) / F64(@capacity),
+    occupancy: @plan.occupancy(reached),
     kept,
     discarded: 0.0,
     variance: measured,

@@ -5,7 +5,13 @@ import ./model_file
 import ./plain { State }
 import ./reference { Reference }
 
-const roomy = Layout { shard_count: 2, kept_slots: 20_000, sum_slots: 6000, max_kept: 4000 }
+const roomy = Layout {
+  shard_count: 2,
+  kept_slots: 20_000,
+  sum_slots: 6000,
+  max_kept: 4000,
+  full_occupancy: 4498,
+}
 
 // Reads the table by its rows and columns, and checks that each slot has an arrangement of its own.
 fn WholeStepper.stored_state(self, lattice: Model) -> State {
@@ -82,7 +88,7 @@ test "it's only for models whose contributions can't cancel" {
 
 test "it's only for models that are never pruned" {
   ring = "particles bosons\nstart 101010\nring 1 1"
-  snug = Layout { shard_count: 1, kept_slots: 1000, sum_slots: 28, max_kept: 20 }
+  snug = Layout { ..roomy, shard_count: 1, kept_slots: 1000, sum_slots: 28, max_kept: 20 }
   expect suits_text(ring, snug)
   expect not suits_text(ring, Layout { ..snug, max_kept: 19 })
   expect not suits_text(ring, Layout { ..snug, sum_slots: 27 })

@@ -7,6 +7,7 @@ import ../model_file
 import ../plain { State }
 import ../ranking { Entry }
 import ../reference
+import ../sizes
 
 // A model on six sites, for tests to generate. Its strengths are quarters, so that weights often
 // tie or cancel.
@@ -117,5 +118,11 @@ pub fn crowded_pairs(pairs: Int, shard_count: Int) -> Model {
 // Real shards are much larger. Small ones give a small model overflows, ties and collisions.
 pub fn small_layout(shard_count: Int, shard_slots: Int) -> Layout {
   slots = shard_count * shard_slots
-  Layout { shard_count, kept_slots: slots, sum_slots: slots, max_kept: slots / 4 }
+  Layout {
+    shard_count,
+    kept_slots: slots,
+    sum_slots: slots,
+    max_kept: slots / 4,
+    full_occupancy: shard_count * sizes.capacity(shard_slots),
+  }
 }
