@@ -5,7 +5,6 @@ import ./limits { Limits }
 import ./model { Model }
 import ./pruning
 import ./ranking { Count }
-import ./reach { Reach }
 import ./refusal { Refusal }
 import ./roster { Roster }
 import ./sizes
@@ -14,9 +13,6 @@ import ./sums { SumTable }
 import ./sweep { Sweep }
 import ./variance { Moments }
 import ./whole { WholeStepper }
-
-// The perfect hash sweeps every arrangement, reached or not, but at best ten times as quickly.
-const max_swept_ratio = 10
 
 pub type Engine = general(Stepper) | whole(WholeStepper)
 
@@ -66,15 +62,11 @@ pub fn Engine.new(lattice: Model, limits: Limits) -> Engine {
   claim if succeeds and result is :whole(_) { lattice.start.size == 1 }
 
   plan = fitting.layout_for(lattice, limits)
-  all = lattice.arrangement_count()
-  if limits.allow_keeping(all)
-      and lattice.start.size == 1
-      and all.ceil_div(max_swept_ratio) <= Reach(lattice).count
-      and whole.suits(lattice, plan) {
-    return :whole(WholeStepper(lattice, plan))
+  if whole.suits(lattice, plan, limits) {
+    :whole(WholeStepper(lattice, plan))
+  } else {
+    :general(Stepper(lattice, plan, limits))
   }
-
-  :general(Stepper(lattice, plan, limits))
 }
 
 // The perfect hash ignores rungs, as it's only used if the first lets it keep everything.

@@ -5,12 +5,17 @@ import parallel
 import ./census { Census }
 import ./hamiltonian { Hamiltonian }
 import ./layout { Layout }
+import ./limits { Limits }
 import ./model { Bond, Model }
+import ./reach { Reach }
 import ./sharding
 import ./stepper { Report }
 import ./stirring
 import ./sweep { Sweep }
 import ./variance { Variance }
+
+// The perfect hash sweeps every arrangement, reached or not, but at best ten times as quickly.
+const max_swept_ratio = 10
 
 // If a hop is far weaker than another strength, what it adds can be lost in that one's rounding.
 const max_strength_ratio = 1e4
@@ -35,15 +40,29 @@ pub type WholeStepper {
 // Describes the weights that aren't zero.
 type Summary { count: Int, norm: F64, has_faint: Bool }
 
-pub fn suits(lattice: Model, plan: Layout) -> Bool {
-  strongest = lattice.bonds.map(bond => max(bond.hopping.abs(), bond.energy.abs())).max() else 0.0
+// Whether a run should use the perfect hash. Only a lone start can, as the parts of a mix can
+// cancel each other even if the hops' signs can't.
+pub fn suits(lattice: Model, plan: Layout, limits: Limits) -> Bool {
+  claim if result { lattice.start.size == 1 }
 
-  // The parts of a mixed start can cancel each other, even if the hops' signs can't.
+  all = lattice.arrangement_count()
   lattice.start.size == 1
-    and plan.max_kept >= lattice.arrangement_count()
+    and limits.allow_keeping(all)
+    and all.ceil_div(max_swept_ratio) <= Reach(lattice).count
+    and never_cancels(lattice)
+    and is_never_pruned(lattice, plan)
+}
+
+// No contribution can cancel another, or be lost in its rounding.
+fn never_cancels(lattice: Model) -> Bool {
+  strongest = lattice.bonds.map(bond => max(bond.hopping.abs(), bond.energy.abs())).max() else 0.0
+  strongest <= max_strength_ratio * weakest_hop(lattice) and is_sign_free(lattice)
+}
+
+// The other stepper would never prune, and this one's tables take no more memory than that one's.
+fn is_never_pruned(lattice: Model, plan: Layout) -> Bool {
+  plan.max_kept >= lattice.arrangement_count()
     and bytes_needed(lattice) <= plan.bytes()
-    and strongest <= max_strength_ratio * weakest_hop(lattice)
-    and is_sign_free(lattice)
     and sharding.full_sizes(lattice, plan.shard_count).all(size => size <= plan.shard_capacity())
 }
 

@@ -56,7 +56,10 @@ fn expect_reference_steps(lattice: Model, steps: Int) {
 
 test "a model that suits it steps as the reference does" (seed: u32) {
   var rng = random.new(seed), lattice = generators.random_model(edit rng)
-  while not suits(lattice, roomy) { lattice = generators.random_model(edit rng) }
+  while not (never_cancels(lattice) and is_never_pruned(lattice, roomy)) {
+    lattice = generators.random_model(edit rng)
+  }
+
   expect_reference_steps(lattice, 7)
 }
 
@@ -74,7 +77,9 @@ test "the stored weights are right on the top sites, and with a half that's full
   expect_reference_steps(model_file.parse(text), 5)
 }
 
-fn suits_text(text: Str, plan: Layout = roomy) -> Bool { suits(model_file.parse(text), plan) }
+fn suits_text(text: Str, plan: Layout = roomy) -> Bool {
+  suits(model_file.parse(text), plan, Limits { memory_bytes: plan.bytes() })
+}
 
 test "it's only for models whose contributions can't cancel" {
   expect suits_text("particles bosons\nstart 101010\nring -1 1")
