@@ -3,82 +3,17 @@
 // Reads a model, steps its state, and prints a row of numbers as each step ends.
 import cli
 import io
-import settings
 import ./engine { Engine }
 import ./extrapolation { Point }
 import ./ladder { Ladder }
-import ./limits { Limits }
 import ./model_file { ModelError }
+import ./options { Options, read_options }
 import ./output
-import ./ranking { Count }
 import ./refusal { Refusal }
 import ./stepper { Report }
-import ./stirring
-
-const default_memory = ByteSize { bytes: 64 << 20 }
 
 // A step that lowers the energy by more than this share of it shows that a run isn't done.
 const max_settled_fall = 1e-6
-
-// Estimates the lowest energy of particles on a lattice. Reads standard input if there's no MODEL.
-data Options {
-  model: cli.File?,
-  memory: ByteSize = default_memory,  // the most that the two tables may take, such as 500K or 2G
-  keep: Count?,  // keep at most N arrangements, even if more would fit
-  steps: Int where it >= 0 = 500,  // stop after N steps
-  tolerance: Tolerance?,  // stop sooner, once a step changes the energy by less than this
-  interval: Int where it >= 1 = 1,  // print only every Nth step, and the last
-  stir: Bool,  // vary the weights in steps 1 to 5, to escape the start's symmetry
-  variance: Bool,  // add a column with the variance of each state's energy
-  ladder: Ladder?,  // run as with --keep for each N in turn, and extrapolate to zero variance
-}
-
-fn Options.shows_variance(self) -> Bool { @variance or @ladder is not none }
-
-fn Options.limits(self) -> Limits {
-  Limits {
-    memory_bytes: @memory.bytes,
-    keep: @ladder?.top() else @keep,
-    first_rung: @ladder?.bottom(),
-  }
-}
-
-Options is cli.Cli {
-  model as "MODEL",
-  memory as "-m --memory SIZE",
-  keep as "-k --keep N",
-  steps as "-n --steps N",
-  tolerance as "-t --tolerance ENERGY",
-  interval as "-e --every N",
-  stir as "-s --stir",
-  variance as "-v --variance",
-  ladder as "-l --ladder N,N,..."
-}
-
-type Tolerance = F64 where it > 0.0, "has to be above 0"
-
-data ByteSize { bytes: Int }
-
-ByteSize is Shown {
-  fn text(self) -> Text { "{@bytes}" }
-}
-
-ByteSize is FromText {
-  misfit = "has to be a size, such as 500K, 64M or 2G"
-  fn read(text: Str) -> ByteSize? {
-    ByteSize { bytes: try settings.SizeBase.binary.parse_size(text) }
-  }
-}
-
-// This rule isn't a `where` on Options, which would hide that the only file read is the MODEL.
-fn read_options() -> Options {
-  options = cli.read<Options>("lattice-stepper")
-  if options.ladder is not none and (options.keep is not none or options.steps == 0) {
-    fail cli.invalid("lattice-stepper", "--ladder can't be used with --keep or --steps 0")
-  }
-
-  options
-}
 
 fn prepare(options: Options) -> Engine {
   claim if succeeds { result.is_ready() }
@@ -165,7 +100,7 @@ fn run_rung(edit state: Engine, edit progress: Progress, options: Options) -> Re
     invariant state.is_ready()
 
     step = progress.next_step
-    stirs = options.stir and stirring.is_due(step)
+    stirs = options.stirs_in(step)
     report = state.step(stirs, options.shows_variance())
     fall = progress.previous - report.energy
     progress.record(report)
