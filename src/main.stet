@@ -9,37 +9,19 @@ import ./ladder { Ladder }
 import ./model_file { ModelError }
 import ./options { Options, read_options }
 import ./output
+import ./progress { Progress }
 import ./refusal { Refusal }
 import ./stepper { Report }
 
-// A step that lowers the energy by more than this share of it shows that a run isn't done.
-const max_settled_fall = 1e-6
-
-fn prepare(options: Options) -> Engine {
-  claim if succeeds { result.is_ready() }
+fn prepare(options: Options) -> (Engine, Progress) {
+  claim if succeeds { result.0.is_ready() }
 
   text = io.reader_or_stdin(options.model?.path()).read_all().utf8_lossy()
-  Engine(model_file.parse(text), options.limits())
+  lattice = model_file.parse(text)
+  (Engine(lattice, options.limits()), Progress(lattice.is_mixed()))
 }
 
-// How far a run has come.
-type Progress {
-  next_step: Int = 0,
-  previous: F64 = F64.infinity(),
-  lowest: F64 = F64.infinity(),
-  is_mixed: Bool = false,
-  first_pruned: Int? = none,  // The first step that discarded any weight.
-}
-
-fn Progress.record(edit self, report: Report) {
-  if @next_step == 0 { @is_mixed = report.kept > 1 }  // Step 0 keeps all of the start.
-  if @first_pruned is none and report.discarded > 0.0 { @first_pruned = @next_step }
-  @next_step += 1
-  @previous = report.energy
-  @lowest = min(@lowest, report.energy)
-}
-
-fn run(edit state: Engine, options: Options) {
+fn run(edit state: Engine, edit progress: Progress, options: Options) {
   proved require state.is_ready()
 
   // Rule 8: no extrapolation that's printed is above the lowest estimate.
@@ -48,16 +30,14 @@ fn run(edit state: Engine, options: Options) {
   }
 
   io.write_stdout(output.heading(options.shows_variance()))
-  var progress = Progress {}, ends = List<Point>()
+  var ends = List<Point>()
   if options.ladder is some(ladder) {
     ends = climb(edit state, edit progress, options, ladder)
   } else {
     _ = run_rung(edit state, edit progress, options)
   }
 
-  if progress.is_mixed and progress.first_pruned is some(step) {
-    io.write_stdout(output.pruning_note(step))
-  }
+  if progress.symmetry_at_risk_from() is some(step) { io.write_stdout(output.pruning_note(step)) }
 
   if options.ladder is not none {
     io.write_stdout(output.extrapolated(extrapolation.to_zero_variance(ends, progress.lowest)))
@@ -93,30 +73,20 @@ fn run_rung(edit state: Engine, edit progress: Progress, options: Options) -> Re
   proved require state.is_ready()
   claim state.is_ready()
 
-  // Step 0 only reports on the start, so it isn't counted.
-  first_counted = max(progress.next_step, 1)
+  progress.begin_rung()
   loop {
     // So the claims of `Engine.step` hold at every step of a run.
     invariant state.is_ready()
 
     step = progress.next_step
-    stirs = options.stirs_in(step)
-    report = state.step(stirs, options.shows_variance())
-    fall = progress.previous - report.energy
+    report = state.step(options.stirs_in(step), options.shows_variance())
     progress.record(report)
-
-    has_settled = not stirs and options.tolerance is some(limit) and fall.abs() < limit
-    is_last = has_settled or progress.next_step - first_counted == options.steps
-    if is_last or step % options.interval == 0 { io.write_stdout(output.row(step, report)) }
-    if is_last {
-      if options.tolerance is not none {
-        io.write_stdout(output.tolerance_note(has_settled))
-      } else if step > 0 and fall > max_settled_fall * report.energy.abs() {
-        io.write_stdout(output.falling_note)
-      }
-
+    if progress.ending(options) is some(ending) {
+      io.write_stdout(output.row(step, report) + output.ending_note(ending))
       return report
     }
+
+    if step % options.interval == 0 { io.write_stdout(output.row(step, report)) }
   }
 }
 
@@ -126,7 +96,7 @@ fn report_error(exit_code: u8, message: LogLine) -> u8 {
 
 fn main() -> u8 {
   options = read_options() catch e { return cli.report(e) }
-  var state = prepare(options) catch e {
+  var prepared = prepare(options) catch e {
     return match e {
       ModelError(mistake) => report_error(1, "{mistake}")
       io.Error(reason) => report_error(2, "{reason}")
@@ -134,7 +104,7 @@ fn main() -> u8 {
     }
   }
 
-  run(edit state, options) catch e {
+  run(edit prepared.0, edit prepared.1, options) catch e {
     if e.reason is :closed { return 141 }  // End quietly after `| head`, as a C program does.
     return report_error(3, "the output is incomplete: {e}")
   }

@@ -27,6 +27,7 @@ fn is_start(entries: [Entry], sites: SiteCount) -> Bool {
 }
 
 pub fn Model.particles(self) -> Int { @start[0].arrangement.count_ones() }
+pub fn Model.is_mixed(self) -> Bool { @start.size > 1 }
 
 // How many arrangements it has in all, whether or not hops can reach them.
 pub fn Model.arrangement_count(self) -> Int { ways_to_place(@particles(), @sites) }

@@ -1,5 +1,6 @@
 // The output is columns of numbers. Every other line begins with #, so plotting tools skip it.
 import printf { format_double }
+import ./progress { Ending }
 import ./stepper { Report }
 
 const column_widths = [6, 19, 11, 10, 11, 10, 10]
@@ -23,15 +24,12 @@ pub fn row(step: Int, report: Report) -> Text {
   line(cells)
 }
 
-pub fn tolerance_note(was_met: Bool) -> Str {
-  if was_met {
-    "# the tolerance was met\n"
-  } else {
-    "# the steps ran out before the tolerance was met\n"
-  }
+pub table ending_note(ending: Ending) -> Str {
+  :tolerance_met    => "# the tolerance was met\n"
+  :tolerance_missed => "# the steps ran out before the tolerance was met\n"
+  :still_falling    => "# the energy was still falling\n"
+  :stopped_falling  => ""
 }
-
-pub const falling_note = "# the energy was still falling\n"
 
 pub fn pruning_note(first_step: Int) -> Text {
   "# pruning began at step {first_step}, and may have broken the start's symmetry\n"
