@@ -24,7 +24,8 @@ pub spec fn holds_start(plan: Layout, lattice: Model) -> Bool {
 
 // Rule 11: this size is enough, and one byte less isn't.
 pub spec fn is_just_enough(lattice: Model, limits: Limits, bytes: Int) -> Bool {
-  fits(lattice, limits.with_memory(bytes)) and not fits(lattice, limits.with_memory(bytes - 1))
+  fits(lattice, Limits { ..limits, memory_bytes: bytes })
+    and not fits(lattice, Limits { ..limits, memory_bytes: bytes - 1 })
 }
 
 // Returns the layout that a run begins in, or fails with a Refusal.
