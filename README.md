@@ -1,13 +1,49 @@
 # Sparse lattice state stepper
 
-Estimates the lowest energy of fermions or hard-core bosons on a lattice of up to 64 sites, within a
-memory limit. Each step multiplies the state by `shift - H`, summing into a second hash table, and
-then keeps only the largest weights.
+This command estimates the lowest energy of quantum particles on a lattice of up to 64 sites. It's for
+a quick check on a model that has too many arrangements of its particles to list. It keeps only the most
+important ones, within a memory limit that you choose, and its estimate is an upper bound on the true
+energy. A model that's small enough to be kept whole can be solved to many digits.
+
+## A first run
+
+A model is a short text that says what the particles are, where they start, and how the sites are joined.
+This one is examples/ring.txt:
+
+    # Five fermions that repel each other, on a ring of ten sites.
+    particles fermions
+    start 1010101010
+    ring 1 2
+
+The `start` line has a digit for each site, and puts a particle on every other one. The `ring` line joins
+each site to the next, with a hopping strength of 1, and an energy of 2 for two particles side by side.
+Build the program, and run the model until its energy settles:
 
     stet build -o tmp/lattice-stepper
+    tmp/lattice-stepper examples/ring.txt --tolerance 1e-9 --every 40
+
+It prints every 40th step and the last, and then its answer:
+
+    # step              energy     reached  occupancy        kept  discarded
+         0                   0           1     0.0027           1  0.000e+00
+        40      -4.02685894641         252     0.6684         252  0.000e+00
+        80      -4.03088323119         252     0.6684         252  0.000e+00
+       120      -4.03089268682         252     0.6684         252  0.000e+00
+       129      -4.03089270331         252     0.6684         252  0.000e+00
+    # the tolerance was met
+    # lowest estimate: -4.03089270331
+
+The program holds a *state*, which gives a signed weight to each *arrangement* of the particles. Each
+step multiplies the state by `shift - H`, where the shift is a number that makes the lowest level grow
+fastest. The step adds up the new weights in a second table, and then *prunes* them, by keeping only the
+largest in the first table. This ring has just 252 arrangements, so all of them were kept, and the run
+found its true lowest energy of -4.0308927.
+
+A half-filled 6 by 6 torus has nine billion, so most have to be discarded:
+
     tmp/lattice-stepper examples/torus.txt --memory 64M --steps 60 --every 20
 
-prints
+This prints
 
     # step              energy     reached  occupancy        kept  discarded
          0                   0           1     0.0000           1  0.000e+00
@@ -16,6 +52,12 @@ prints
         60      -5.33453865773     2231718     0.9460      148931  1.958e-03
     # the energy was still falling
     # lowest estimate: -5.33453865773
+
+That's well above its true energy of -6.44. [Reading the estimate](#reading-the-estimate) says how to
+judge such a result, and [What's proved, and what's tested](#whats-proved-and-whats-tested) says how far
+the program itself can be trusted.
+
+## Columns and options
 
 | Column | Meaning |
 |-|-|
@@ -37,22 +79,18 @@ prints
 | `-v`, `--variance` | Add the last column, which changes no other number |
 | `-l`, `--ladder N,N,...` | Run as with `--keep` for each N in turn, and extrapolate (see Ladders) |
 
-It exits with 1 for a mistake in the model or a start that doesn't fit, 2 for a bad option or an
+The program exits with 1 for a mistake in the model or a start that doesn't fit, 2 for a bad option or an
 unreadable file, 3 if output was lost, 141 if its reader has gone, and 102 if the machine refuses the
 memory.
 
 ## Models
 
-A model is a file, or standard input. Its Hamiltonian is a sum over bonds (i, j):
+The model is read from the file that you name, or else from standard input. Its particles are spinless
+fermions or hard-core bosons, and its Hamiltonian is a sum over bonds (i, j):
 
     H = sum of  -HOPPING * (c†_i c_j + c†_j c_i) + ENERGY * n_i n_j
 
-This is examples/ring.txt, whose lowest energy is -4.0308927:
-
-    # Five fermions that repel each other, on a ring of ten sites.
-    particles fermions
-    start 1010101010
-    ring 1 2
+A `#` begins a comment. A model needs its `particles` line and at least one `start`.
 
 | Line | Meaning |
 |-|-|
@@ -129,7 +167,8 @@ causes, only the first gets a warning.
 Use `--stir` when you want the ground state, and your start shares a symmetry with the model, such as
 a mirror, a rotation or a swap of the spins. If you aren't sure, run both ways and trust the lower
 estimate. Leave it off if you want the lowest level of your start's symmetry. A stirred run can take
-several times as many steps to settle, and the example above takes 73 in place of 29, with `-t 1e-9`.
+several times as many steps to settle, and `grid 3 1 1` from `100100` takes 73 in place of 29, with
+`-t 1e-9`.
 
 In each of steps 1 to 5, once pruning has chosen what's kept, each kept weight is multiplied by
 1 + R/100. R is the remainder of 37 A on division by 101, and A is the arrangement as a number, in
@@ -150,7 +189,7 @@ variance. So `--ladder` runs under several limits, and follows a line through th
 
     tmp/lattice-stepper examples/torus.txt --ladder 16000,32000,64000 --steps 60 --every 60
 
-prints
+This prints
 
     # step              energy     reached  occupancy        kept  discarded   variance
          0                   0           1     0.0000           1  0.000e+00  1.800e+01
@@ -212,8 +251,9 @@ These are for `--memory 256M --steps 40`, on four cores:
 | examples/hubbard.txt | 2.9 s | 270 MB |
 | examples/long_ring.txt | 0.37 s | 45 MB |
 
-Steps are quickest once few arrangements come and go. If what's kept fills most of the limit, there's
-no room to remember routes (below), and a step takes several times as long. A stirred step
+Steps are quickest once few arrangements come and go, as the program remembers the *routes* that their
+weights take. If what's kept fills most of the limit, there's no room for those, and a step takes several
+times as long. Some models that are kept whole get quicker tables, with a *perfect hash*. A stirred step
 that doesn't use the perfect hash sums twice: to find how many fit, and then with the stirred weights.
 `--variance` adds about a quarter to a step with the perfect hash, and too little to measure otherwise.
 A start of several arrangements never uses the perfect hash. So examples/long_ring.txt minus its shifted
@@ -236,6 +276,31 @@ cores, and vary by several MB from run to run:
 | The same | `-m 128M -n 50` | 171 MB |
 | The same | `-m 512M -n 30` | 551 MB |
 | examples/hubbard.txt | `-m 1G -n 25` | 1,059 MB |
+
+## What's proved, and what's tested
+
+Stet's compiler proves some of the program's bookkeeping, for every model, with or without stirring, and
+on every rung of a ladder. It proves nothing about the value of an energy.
+
+These things are **proved**:
+- After every step, each kept arrangement has the start's number of particles, and is stored just once.
+- A step doesn't prune until every part of its second table has been summed.
+- No weight that's counted as discarded is larger in magnitude than one that's kept.
+- Before it's rounded, an extrapolation is never above the lowest estimate.
+- If a refusal names a size of memory, the start is accepted in that size, and refused in one byte less.
+
+The first three rest in part on checks that the program makes as it runs. If one of those ever failed,
+it would stop with exit code 101, and not go on to print a wrong row.
+
+These things are **only tested**:
+- The weights, signs, energies and variances are right. They're compared with a slow, plain version of
+  the method on generated models, and with the known energies of free particles and Heisenberg models.
+- An estimate is never below the true lowest energy, apart from rounding.
+- The tables stay within `--memory`, if that's 12K or more. The process as a whole can take more.
+- The model and the options are read rightly, and the rows and warnings are printed rightly.
+- The output is the same on any number of cores.
+
+The rest of this page is for programmers, and ends with the same account in full.
 
 ## How it works
 
@@ -261,12 +326,10 @@ itself, with no locks, and the output doesn't depend on the number of cores.
 To read the code, begin with src/stepper.stet, or src/whole.stet for the perfect hash. The rules are
 claimed in src/engine.stet, and `stet doc FILE --code` prints a file without its proofs.
 
-## What's proved, and what's tested
+## The proofs and tests, rule by rule
 
-The rules are numbered as in NOTES.md, and the section above explains buckets, routes and the perfect hash.
-What's *proved* holds from any start, stirred or not, and on every rung of a ladder. What's *checked* is
-tested on every call, and the program exits with 101 if it fails. Indexes and integer arithmetic are
-either proved safe or checked.
+The rules are numbered as in NOTES.md. What's *checked* is tested on every call, and the program exits
+with 101 if it fails. Indexes and integer arithmetic are either proved safe or checked.
 
 Two gaps apply throughout:
 - The proofs begin once the model and the options have been read. Reading them, passing them to the
@@ -339,17 +402,17 @@ Two gaps apply throughout:
 - Proved: a start that's accepted has no more arrangements than `--keep` or the first rung, and they
   leave a fifth of `--memory` free, at 34 bytes each.
 - Proved: with the same model, `--keep` and first rung, a start is accepted in the size that its refusal
-  names.
+  names, and refused in one byte less.
 - Checked: that a start's arrangements all have the same number of particles, and none is there twice.
 - Only tested: adding up the lines, that just the starts that don't fit are refused, and that step 0
   reports on exactly the start. So is that the lines' order, the weights' scale and the number of cores
-  change no output. The speed of a lone start was only measured by hand.
-- Only tested: that one byte less than a named size is refused, that a size is named whenever one would
-  do, and that the sums of an accepted start are counted rightly, so that step 0 doesn't overflow.
+  change no output.
+- Only tested: that a size is named whenever one would do, and that the sums of an accepted start are
+  counted rightly, so that step 0 doesn't overflow.
 
 **Rule 10: what hops can reach**
 - Only tested: the count, against a plain search, that `occupancy` and what fits go by it, and that no
-  model that would otherwise be kept whole is pruned. That none is slower was only measured by hand.
+  model that would otherwise be kept whole is pruned.
 
 **Warnings**
 - Only tested: when a run says that its energy was still falling, or that pruning began.

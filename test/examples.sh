@@ -14,6 +14,10 @@ expect_rows fermion_torus '2109686554 3131'
 expect_rows hubbard '4014986857 3131'
 expect_rows long_ring '1428725584 3131'
 
+# This is README.md's first run.
+"$PROGRAM" "$examples/ring.txt" --tolerance 1e-9 --every 40 > out
+grep -q '^# lowest estimate: -4.03089270331$' out || { tail -3 out; exit 1; }
+
 # This is README.md's ladder. The true energy is -6.44.
 "$PROGRAM" "$examples/torus.txt" --ladder 16000,32000,64000 --steps 60 > out
 grep -q '^# extrapolated: -6.33336 (not a bound)$' out || { tail -3 out; exit 1; }
