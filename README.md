@@ -323,8 +323,47 @@ itself, with no locks, and the output doesn't depend on the number of cores.
   So what they reach is counted exactly, and sets the tables' capacity. Spare memory lets such a
   model have more shards than it needs, which keeps the cores busy and makes up for an uneven hash.
 
-To read the code, begin with src/stepper.stet, or src/whole.stet for the perfect hash. The rules are
-claimed in src/engine.stet, and `stet doc FILE --code` prints a file without its proofs.
+## A map of the code
+
+Begin with src/run.stet, and then src/stepper.stet. `stet doc FILE --code` prints a file without its
+proofs. The modules below are all in src/.
+
+| Job | Modules |
+|-|-|
+| Read the command and the model | main, options, ladder, model_file, mix, model |
+| Size the tables, or refuse the start | limits, reach, layout, sizes, fitting, refusal |
+| Run the rungs, and print | run, progress, extrapolation, output |
+| Choose a stepper, and claim the rules of a step | engine |
+| Describe the physics | arrangement, hamiltonian, stirring, variance |
+| Step with hash tables | stepper, roster (the first table), sums (the second), pruning, and their helpers |
+| Step with the perfect hash | whole, census, patterns, sweep |
+
+| Word | Meaning | Modules |
+|-|-|-|
+| shard | A part of either table, which is a hash table by itself | sharding |
+| bucket | A part of a shard, which is summed all at once | roster |
+| member | An arrangement in the first table. It's *kept*, or else *idle* with a weight of 0 | roster |
+| outsider | An arrangement that has a sum, but isn't a member | outsiders |
+| leader | An outsider whose sum is large enough to be stored for pruning | outsiders |
+| recruit | An outsider that pruning brings into the first table | candidates, sample |
+| cutoff | The rank, by magnitude and then bit pattern, that a sum needs to be kept | ranking |
+| seat | An arrangement's slot in its shard, which fixes the order of adding up | seating, clusters |
+| stage | A list of every contribution that could reach one bucket | stage, aims |
+| routes | Which places in a stage make up each of its bucket's sums | routes, router, patching |
+| ceiling | An energy that no state is above | hamiltonian |
+
+Five numbers say how many arrangements may be kept: `keep`, `rung`, `max_kept`, `thought_to_fit` and
+`quota`. The top of src/limits.stet sets them side by side.
+
+A module's tests are beside it, in a .tests file of the same name. The rest are here:
+
+| Place | What's there |
+|-|-|
+| src/main.tests, src/end_to_end/ | Runs of the whole command, with a file for each feature |
+| src/plain.tests | The physics in its slow and obvious form |
+| src/reference.tests | A slow stepper, which fixes the order of every sum |
+| src/helpers/ | Generators of models and states, and readers of the tables |
+| test/ | Scripts that run the built program on large models, and the checks.sh that they share |
 
 ## The proofs and tests, rule by rule
 
