@@ -284,17 +284,18 @@ on every rung of a ladder. It proves nothing about the value of an energy.
 
 These things are **proved**:
 - After every step, each kept arrangement has the start's number of particles, and is stored just once.
-- A step doesn't prune until every part of its second table has been summed.
+- A step doesn't begin to prune until every part of its second table has reported its sums.
 - No weight that's counted as discarded is larger in magnitude than one that's kept.
 - Before it's rounded, an extrapolation is never above the lowest estimate.
 - If a refusal names a size of memory, the start is accepted in that size, and refused in one byte less.
 
 The first three rest in part on checks that the program makes as it runs. If one of those ever failed,
-it would stop with exit code 101, and not go on to print a wrong row.
+it would stop with exit code 101.
 
 These things are **only tested**:
 - The weights, signs, energies and variances are right. They're compared with a slow, plain version of
   the method on generated models, and with the known energies of free particles and Heisenberg models.
+- Every contribution gets into its sum, and every sum is either kept or counted as discarded.
 - An estimate is never below the true lowest energy, apart from rounding.
 - The tables stay within `--memory`, if that's 12K or more. The process as a whole can take more.
 - The model and the options are read rightly, and the rows and warnings are printed rightly.
